@@ -1,0 +1,52 @@
+# Notes
+
+## Open questions
+The brief is silent on these. Each says what the app does today.
+
+1. **May an office raise its quote?** No. If it could, it could edit its overrun away. So once a quote is saved, its total can only go down, and an office that mistyped it too low asks the other to share the overrun. The app can't tell whether a quote is the one that was really given, so the history shows when it was entered.
+2. **Is an overrun measured by charge, or by shipment?** By an office's total for the shipment, so its saving on one charge offsets its excess on another. A saving on the total is shared, like any profit.
+3. **Whose manager closes a month?** A manager of either office, alone.
+4. **What about an invoice that comes after its month is closed?** The office corrects its figures, and the difference goes on the next statement.
+5. **Do the offices use different currencies?** Every figure is entered in one currency, which is chosen at the start. The app converts nothing.
+
+## Rules that always hold
+
+### Who may see and do what
+- **A visitor** sees only the sign-in form. Nobody joins without an invitation.
+- **A clerk** belongs to one office, and sees both sides of every shipment, and every statement. They book shipments, enter their office's figures, ask the other office to share an overrun, answer when it asks, and write comments.
+- **A manager** also closes months, confirms that their office has been paid, and invites or disables their own office's clerks. Only managers and admins see email addresses.
+- **An admin** is a manager who also names the offices, invites people to either one, and gives roles. The first admin belongs to the forwarder.
+- Nobody ever moves to the other office, not even an admin.
+- A note for my own office is never shown to the other.
+
+### Figures and overruns
+- Only my office can change my office's figures.
+- Nobody gets rid of an overrun by raising their quote.
+- An overrun stays with the office that quoted too low, unless the other office agrees to share it.
+- When I agree to share an overrun, I agree only to the amount that I was shown. If it grows, the rest stays with its author.
+- The two offices halve the profit, or the loss, to within a cent.
+- What one office is due always equals what the other owes, on every shipment and every statement.
+
+### Months
+- Only a manager closes a month, only once it has ended, and only for the amounts that they were shown.
+- A closed statement never changes.
+- Nothing is settled twice. A shipment's lines on all the statements add up to what it came to when it was last settled.
+- A shipment is only settled when both offices have marked their figures final.
+- Only a manager of the office that's due can say that a statement has been paid.
+- No shipment is ever deleted, and nor is anything in its history.
+
+## Other rules
+- Either office can book a shipment. Only that office edits its details, and only until it's first settled.
+- No two shipments have the same reference, whatever its case.
+- An odd cent of profit or of loss goes to the office that booked the shipment.
+- A charge that hasn't been paid yet counts at its quote, and figures can't be final until every charge is paid.
+- An office has given its quote once it saves a charge or marks its side final. A charge that's added later was quoted at nothing, unless another is lowered by as much.
+- Changing figures that were final makes them open again.
+- If an overrun falls below what was agreed, the agreement shrinks with it, and doesn't grow back.
+- A request to share, or a refusal, lapses when the overrun changes. An office can agree without being asked, or after refusing, and can't take an agreement back.
+- An unanswered request doesn't hold up a month. If it's agreed later, that's a correction.
+- The booking office can cancel a shipment on which no money has moved and that has never been settled. Either office can restore it.
+- A shipment belongs to the month that it sails in. If that's closed, it goes to the month after the last closed one.
+- Months end by UTC, and close in order. One with nothing to settle is passed over.
+- Amounts run from 0 to 99,999,999.99, a side has up to 30 charges, and a sailing date is in the years 2000 to 2099.
+- The currency can't change once there's a shipment.
