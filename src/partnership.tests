@@ -1,0 +1,27 @@
+import test_tabs { css, open_tab }
+import server/scenarios
+import ./account { signed_in }
+import ./main { play }
+import ./people { invited }
+
+test "the admin names the offices, and each sees its own name first" with scenarios, test_tabs {
+  play(() => {
+    tab = signed_in("admin").open_tab("/offices")
+    tab.type("The forwarder's office", "Hamburg")
+    tab.type("The partner office", "hamburg ")
+    tab.click("Save")
+    expect tab.is_visible("Give the two offices different names.")
+    tab.type("The partner office", "Shanghai")
+    tab.click("Save")
+    expect invited("wei", :partner).open_tab("/").texts(css("h1")) == ["Shanghai and Hamburg"]
+  })
+}
+
+test "a manager can't name the offices" with scenarios {
+  play(() => {
+    mei = invited("mei", :partner, :manager)
+    terms = mei.send(Server.account.me()).terms
+    renaming = Server.partnership.update(Edit.of(terms, Partnership { ..terms, partner: "Ningbo" }))
+    expect mei.send(renaming) fails e and e.message == "Only an admin can do that."
+  })
+}

@@ -1,0 +1,56 @@
+// These tests find each route by themselves, so they also cover any that's added later.
+import server/access_test { Customer }
+import server/scenarios { anonymous }
+import server/two_worlds
+import ./account { signed_in }
+import ./main { play }
+import ./people { id_of, invited }
+
+// Both offices work on the same books, so what's tested is who is turned away.
+test "each route refuses those whom it isn't for" with scenarios {
+  set_time_limit(5m)
+  access_test.run(play, set_up_users, [:shared("/*")])
+}
+
+test "a clerk can't tell what someone's email address is" with scenarios {
+  set_time_limit(5m)
+  two_worlds.run(play, worlds => {
+    (admin, bo) = (signed_in("admin"), invited("bo"))
+    _ = worlds.secretly_either(
+      owner: admin,
+      outsiders: [bo, anonymous()],
+      () => admin.post_call(Server.people.invite("Ann", "ann@example.com", :forwarder, :clerk)),
+      () => admin.post_call(Server.people.invite("Ann", "amy@example.com", :forwarder, :clerk)),
+    )
+  })
+}
+
+const only_for_admins = """
+  /_calls/partnership/* /_calls/people/* except /_calls/people/list /_calls/people/invite
+  /_calls/people/withdraw /_calls/people/set_disabled
+  """
+
+const only_for_managers = "/_calls/partnership/* /_calls/people/*"
+
+const only_for_users =
+  "/_calls/* except /_calls/account/sign_in /_calls/reset/* /_calls/session /_calls/sign_out"
+
+// This is called for each of two names, on one server.
+fn set_up_users(name: Str) -> Customer {
+  (admin, clerk) = (signed_in("admin"), invited(name))
+  manager = invited("manager-{name}", :partner, :manager)
+  (signed_out, leaver) = (invited("old-{name}"), invited("left-{name}", role: :manager))
+  expect signed_out.post("/_calls/sign_out", "").status() == 204
+  admin.send(Server.people.set_disabled(id_of(admin, "left-{name}"), true))
+  Customer {
+    people: [copy clerk],
+    staff: [admin, copy manager],
+    staff_only: ["/_calls/people/*"],
+    refused: [
+      (signed_out, only_for_users),
+      (leaver, only_for_users),
+      (clerk, only_for_managers),
+      (manager, only_for_admins),
+    ],
+  }
+}
