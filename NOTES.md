@@ -38,7 +38,7 @@ The brief is silent on these. Each says what the app does today.
 ## Other rules
 - Either office can book a shipment. Only that office edits its details, and only until it's first settled.
 - No two shipments have the same reference, whatever its case.
-- An odd cent of profit or of loss goes to the office that booked the shipment.
+- An odd cent falls in favor of the office that booked the shipment, in a profit or a loss.
 - A charge that hasn't been paid yet counts at its quote, and figures can't be final until every charge is paid.
 - An office has given its quote once it saves a charge or marks its side final. A charge that's added later was quoted at nothing, unless another is lowered by as much.
 - Changing figures that were final makes them open again.

@@ -11,9 +11,14 @@ pub check Viewer {
   rank: Int,
 }
 
-pub fn State.viewer(self, user: User) -> Viewer {
-  person = @people.get(user.id) else fail calls.forbidden("You don't belong to either office.")
-  Viewer { id: user.id, name: person.name, office: person.office, rank: user.role }
+pub fn State.viewer(self, user: User) -> Viewer { @viewer_with(user.id, user.role) }
+
+// A mutation asks this, since the rules and their proofs only know the caller by `tx`.
+pub fn State.actor(self, tx: Tx) -> Viewer { @viewer_with(tx.user_id, tx.role) }
+
+fn State.viewer_with(self, id: Str, rank: Int) -> Viewer {
+  person = @people.get(id) else fail calls.forbidden("You don't belong to either office.")
+  Viewer { id, name: person.name, office: person.office, rank }
 }
 
 pub fn Viewer.is_manager(self) -> Bool { @rank >= Role.manager.rank() }

@@ -1,13 +1,13 @@
 // The admin names the two offices, and chooses their currency.
 import calls { Edit }
 import unicode
-import server/backend { User }
+import server/backend { Tx }
 import ../share/offices { Partnership }
 import ./state { State }
 
 // allow(mass-assignment): an admin may set every field.
-export mutation update(user: User, edit db: State, change: Edit<Partnership>) -> Partnership {
-  viewer = db.viewer(user)
+export mutation update(edit db: State, edit tx: Tx, change: Edit<Partnership>) -> Partnership {
+  viewer = db.actor(tx)
   viewer.check_admin()
   terms = change.over(db.terms(viewer))
   if unicode.name_key(terms.forwarder) == unicode.name_key(terms.partner) {

@@ -25,7 +25,7 @@ pub fn add_first_admin() {
     database,
     Role.admin.rank(),
     (draft, admin) => {
-      draft.state.put_person(admin.id, Person { name: "Admin", office: :forwarder })
+      draft.state.add_person(admin.id, Person { name: "Admin", office: :forwarder })
     },
   )
 }

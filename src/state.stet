@@ -40,25 +40,12 @@ pub const store_options: saved_state.Options = saved_state.Options {
   },
 }
 
-pub State is saved_state.Stored {
-  keeps_members = true
-  keeps_jobs = true
-  staff_role = Role.manager.rank()  // The lowest rank for an export that takes `Staff`.
-
-  // This runs after every change. If a rule is broken, nothing is saved.
-  fn rules(before: State, after: State, edit tx: Tx) {
-    // A new table won't compile until it's listed here, as a reminder to give it a rule.
-    State { partnership: _, people: _ } = after
-
-    rules_for_people(before, after, edit tx)
-  }
-}
-
 // ## Changing rows
 
 pub fn State.set_partnership(edit self, take partnership: Partnership) {
   @partnership = partnership
 }
 
+pub fn State.add_person(edit self, id: Str, take person: Person) { @people.insert(id, person) }
 pub fn State.put_person(edit self, id: Str, take person: Person) { @people.put(id, person) }
 pub fn State.remove_person(edit self, id: Str) { @people.remove(id) }

@@ -84,6 +84,7 @@ view PersonMenu(me: Me, person: Account) {
 view InviteDialog(me: Me, on.close) {
   <dialog.Dialog aria-label="Invitation" on.close={on.close()}>
     <h2>"Invite someone"</h2>
+    // allow(unchecked-edit): it only suggests the inviter's own office.
     <form
       on.submit={
         await Server.people.invite(form)

@@ -1,0 +1,33 @@
+// What one office enters for a shipment.
+import fields
+
+pub type Money = Decimal(2)
+
+pub type Amount = Money where 0 <= it <= 99_999_999.99, "Enter an amount from 0 to 99,999,999.99."
+
+pub type ChargeName = Text
+  where not it.is_blank() and it.char_count() <= 60, "Name the charge, in up to 60 characters."
+
+// One cost, such as trucking. `paid` is none until the invoice has come.
+pub data Charge { key id: Int, name: ChargeName, quoted: Amount, paid: Amount? = none }
+
+pub Charge is fields.Fields
+
+pub const max_charges = 30
+
+pub data Figures { charges: List<Charge> = [], collected: Amount = 0 }
+  where @charges.size <= max_charges and has_distinct_ids(@charges)
+
+// The page tells rows apart by their ids, so one office could otherwise break the other's screen.
+fn has_distinct_ids(charges: [Charge]) -> Bool {
+  charges.all(charge => charges.count(other => other.id == charge.id) == 1)
+}
+
+pub fn Figures.quoted(self) -> Money { @charges.sum(charge => charge.quoted) }
+
+// Until a charge is paid, its quote is the best guess at it.
+pub fn Figures.cost(self) -> Money { @charges.sum(charge => charge.paid else charge.quoted) }
+
+pub fn Figures.overrun(self) -> Money { max(@cost() - @quoted(), 0) }
+
+pub fn Figures.is_all_paid(self) -> Bool { @charges.all(charge => charge.paid is not none) }
