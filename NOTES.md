@@ -46,7 +46,7 @@ The brief is silent on these. Each says what the app does today.
 - A request to share, or a refusal, lapses when the overrun changes. An office can agree without being asked, or after refusing, and can't take an agreement back.
 - An unanswered request doesn't hold up a month. If it's agreed later, that's a correction.
 - The booking office can cancel a shipment on which no money has moved and that has never been settled. Either office can restore it.
-- A shipment belongs to the month that it sails in. If that's closed, it goes to the month after the last closed one.
+- A shipment belongs to the month that it departs in. If that's closed, it goes to the month after the last closed one.
 - Months end by UTC, and close in order. One with nothing to settle is passed over.
-- Amounts run from 0 to 99,999,999.99, a side has up to 30 charges, and a sailing date is in the years 2000 to 2099.
+- Amounts run from 0 to 99,999,999.99, a side has up to 30 charges, and a departure date is in the years 2000 to 2099.
 - The currency can't change once there's a shipment.

@@ -34,6 +34,10 @@ pub fn State.terms(self, _viewer: Viewer) -> Partnership { @partnership }
 
 pub fn State.person(self, _viewer: Viewer, id: Str) -> Person? { @people.get(id) }
 
+pub fn State.name_of(self, _viewer: Viewer, id: Str) -> Text {
+  @people.get(id)?.name else panic("only someone who has never signed in is removed")
+}
+
 // A manager who could add people to the other office could agree to their own overruns.
 pub fn Viewer.manages(self, office: Office) -> Bool {
   @is_admin() or (@is_manager() and @office == office)
@@ -48,4 +52,37 @@ pub fn Viewer.check_manages(self, office: Office) {
 // The accounts' library also refuses a change to someone whom the viewer doesn't outrank.
 pub fn Viewer.outranks(self, member: members.Member) -> Bool {
   member.role < @rank or (@is_admin() and member.id != @id)
+}
+
+// ## Shipments
+// The books are open between the two offices, so any viewer may read these.
+
+pub fn State.shipment(self, _viewer: Viewer, id: Str) -> Shipment {
+  @shipments.get(id) else fail calls.not_found("There's no such shipment.")
+}
+
+pub fn State.has_shipments(self, _viewer: Viewer) -> Bool { @shipments.size() > 0 }
+
+pub fn State.id_with_reference(self, _viewer: Viewer, reference: Str) -> Text? {
+  @shipments.find(it => it.reference, unicode.name_key(reference))?.0
+}
+
+// Gives the newest entry first.
+pub fn State.history_of(self, _viewer: Viewer, shipment_id: Str) -> List<Event> {
+  @history.all().under(shipment_id).reversed().values()
+}
+
+// Returns why the viewer may not change this booking, or none if they may.
+pub fn Viewer.booking_refusal(self, saved: Shipment) -> Text? {
+  if saved.booked_by != @office {
+    return "Only the office that booked a shipment can change the booking."
+  }
+
+  none
+}
+
+pub fn State.own_booking(self, viewer: Viewer, id: Str) -> Shipment {
+  saved = @shipment(viewer, id)
+  if viewer.booking_refusal(saved) is some(reason) { fail calls.forbidden(reason) }
+  saved
 }

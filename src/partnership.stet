@@ -7,11 +7,15 @@ import ./state { State }
 
 // allow(mass-assignment): an admin may set every field.
 export mutation update(edit db: State, edit tx: Tx, change: Edit<Partnership>) -> Partnership {
-  viewer = db.actor(tx)
-  viewer.check_admin()
-  terms = change.over(db.terms(viewer))
+  actor = db.actor(tx)
+  actor.check_admin()
+  terms = change.over(db.terms(actor))
   if unicode.name_key(terms.forwarder) == unicode.name_key(terms.partner) {
     fail calls.invalid("Give the two offices different names.")
+  }
+
+  if terms.currency != db.terms(actor).currency and db.has_shipments(actor) {
+    fail calls.invalid("The currency can't change now that there are shipments.")
   }
 
   db.set_partnership(terms)

@@ -1,8 +1,18 @@
 import test_tabs { css, open_tab }
-import server/scenarios
+import server/scenarios { TestClient }
 import ./account { signed_in }
+import ./bookings { book }
+import ./roles { Role }
 import ./main { play }
 import ./people { invited }
+
+// Names the forwarder Hamburg and the partner Shanghai, and returns Ann and Wei, who work at those.
+pub fn two_offices(role: Role = :clerk) -> (TestClient, TestClient) {
+  admin = signed_in("admin")
+  named = Partnership { forwarder: "Hamburg", partner: "Shanghai", currency: :usd }
+  _ = admin.send(Server.partnership.update(Edit.of(admin.send(Server.account.me()).terms, named)))
+  (invited("Ann", :forwarder, role), invited("Wei", :partner, role))
+}
 
 test "the admin names the offices, and each sees its own name first" with scenarios, test_tabs {
   play(() => {
@@ -23,5 +33,20 @@ test "a manager can't name the offices" with scenarios {
     terms = mei.send(Server.account.me()).terms
     renaming = Server.partnership.update(Edit.of(terms, Partnership { ..terms, partner: "Ningbo" }))
     expect mei.send(renaming) fails e and e.message == "Only an admin can do that."
+  })
+}
+
+test "the currency can change until there's a shipment" with scenarios {
+  play(() => {
+    admin = signed_in("admin")
+    dollars = admin.send(Server.account.me()).terms
+    euros = admin.send(Server.partnership.update(Edit.of(dollars, Partnership {
+      ..dollars,
+      currency: :eur,
+    })))
+
+    _ = book(admin, "HAM-1")
+    expect admin.send(Server.partnership.update(Edit.of(euros, dollars))) fails e
+      and e.message == "The currency can't change now that there are shipments."
   })
 }

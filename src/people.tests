@@ -8,7 +8,7 @@ import ./reset
 // Returns someone whom the admin has invited, once they've signed in.
 pub fn invited(name: Str, office: Office = :forwarder, role: Role = :clerk) -> TestClient {
   (admin, since) = (signed_in("admin"), checkpoint())
-  admin.send(Server.people.invite(name, "{name}@example.com", office, role))
+  admin.send(Server.people.invite(name, "{name.lower_ascii()}@example.com", office, role))
   anonymous().send(Server.reset.set_password(mailed_code(name, since), "a-password"))
   signed_in(name)
 }

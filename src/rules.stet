@@ -9,7 +9,7 @@ pub State is saved_state.Stored {
 
   fn rules(before: State, after: State, edit tx: Tx) {
     // A new table won't compile until it's listed here, as a reminder to give it a rule.
-    State { partnership, people } = after
+    State { partnership, people, shipments, history } = after
 
     kept_partnership = tx.keeps_rule(
       "only an admin names the offices",
@@ -25,5 +25,36 @@ pub State is saved_state.Stored {
       ),
     )
     proved require kept_offices
+
+    kept_currency = tx.keeps_rule(
+      "the currency is fixed once there's a shipment",
+      before.shipments.size() == 0 or partnership.currency == before.partnership.currency,
+    )
+    proved require kept_currency
+
+    office = before.people.get(tx.user_id)?.office
+    kept_bookings = tx.keeps_rule(
+      "only the booking office changes a booking, and nobody deletes one",
+      shipments.all_changes(before.shipments, (_, was, now) => respects_booking(office, was, now)),
+    )
+    proved require kept_bookings
+
+    kept_history = tx.keeps_rule(
+      "the history is only added to, in one's own name",
+      history.all_changes(
+        before.history,
+        (_, was, now) => was is none and now?.author_id == tx.user_id,
+      ),
+    )
+    proved require kept_history
   }
+}
+
+// In each of these, `actor` is the office that makes the change. A row is none before it's added,
+// and after it's removed.
+
+fn respects_booking(actor: Office?, before: Shipment?, after: Shipment?) -> Bool {
+  now = after else return false
+  was = before else return actor == now.booked_by
+  now.booked_by == was.booked_by and (now.details == was.details or actor == was.booked_by)
 }

@@ -4,11 +4,14 @@ part access
 part rules
 
 import calls
+import unicode
 import server/backend { User }
 import server/members
 import server/saved_state { Tx }
 import server/store
 import ../share/offices { Office, Partnership }
+import ./model/event { Deed, Event }
+import ./model/shipment { Shipment }
 import ./roles { Role }
 
 // A form shows the message that follows each `where`.
@@ -16,6 +19,14 @@ pub type UserName = Text
   where not it.is_blank() and it.char_count() <= 100, "Enter a name of up to 100 characters."
 
 pub data Person { name: UserName, office: Office }
+
+pub data ShipmentIndexes { reference: store.Index<Text> }
+
+pub ShipmentIndexes is store.Indexes<Text, Shipment> {
+  fn add_keys(edit self, _id: Text, saved: Shipment) {
+    @reference.add_unique(unicode.name_key(saved.details.reference))
+  }
+}
 
 // The fields are private, so other modules can only read them through access.stet.
 pub type State {
@@ -25,6 +36,8 @@ pub type State {
     currency: :usd,
   },
   people: store.Table<Text, Person> = store.Table(),  // by user id
+  shipments: store.Table<Text, Shipment, store.InMemory, ShipmentIndexes> = store.Table(),
+  history: store.Table<(Text, Text), Event> = store.Table(),  // by shipment, and then in order
 }
 
 pub State is store.Tables
@@ -49,3 +62,25 @@ pub fn State.set_partnership(edit self, take partnership: Partnership) {
 pub fn State.add_person(edit self, id: Str, take person: Person) { @people.insert(id, person) }
 pub fn State.put_person(edit self, id: Str, take person: Person) { @people.put(id, person) }
 pub fn State.remove_person(edit self, id: Str) { @people.remove(id) }
+
+pub fn State.add_shipment(edit self, edit tx: Tx, actor: Viewer, id: Str, take booked: Shipment) {
+  @shipments.insert(id, booked)
+  @record(edit tx, actor, id, :booked)
+}
+
+pub fn State.save_shipment(
+  edit self,
+  edit tx: Tx,
+  actor: Viewer,
+  id: Str,
+  take changed: Shipment,
+  take deed: Deed,
+) {
+  @shipments.put(id, changed)
+  @record(edit tx, actor, id, deed)
+}
+
+pub fn State.record(edit self, edit tx: Tx, actor: Viewer, shipment_id: Str, take deed: Deed) {
+  entry = Event { author_id: actor.id, office: actor.office, at: tx.now, deed }
+  @history.insert((shipment_id, tx.new_id()), entry)
+}

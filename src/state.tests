@@ -1,12 +1,19 @@
 // These tests break each rule in rules.stet on purpose. The mutations never do, so nothing else
 // would notice if a rule were weakened or removed.
+import ./bookings { sample_details }
 
-// Ann works at the forwarder, and Wei at the partner.
+// Ann works at the forwarder, which has booked shipment 1, and Wei works at the partner.
 fn sample_state() -> State {
   var sample = State {}
   sample.people.put("ann", Person { name: "Ann", office: :forwarder })
   sample.people.put("wei", Person { name: "Wei", office: :partner })
+  sample.shipments.put("1", Shipment { details: sample_details("HAM-1"), booked_by: :forwarder })
+  sample.history.put(("1", "a"), booking_by("ann"))
   sample
+}
+
+fn booking_by(author_id: Str) -> Event {
+  Event { author_id, office: :forwarder, at: Moment.epoch(), deed: :booked }
 }
 
 // Returns the name of the rule that refuses this edit, or none if it's allowed.
@@ -16,6 +23,13 @@ fn broken_rule(user_id: Str, role: Role, make_edit: fn(edit State)) -> Text? {
   make_edit(edit after)
   saved_state.run_rules(before, after, edit tx)
   tx.broken_rule.map(rule => "{rule.text()}")
+}
+
+// The same for a clerk's edit to shipment 1.
+fn broken_by_edit(user_id: Str, make_edit: fn(edit Shipment)) -> Text? {
+  broken_rule(user_id, :clerk, db => {
+    _ = db.shipments.update("1", saved => make_edit(edit saved))
+  })
 }
 
 test "only an admin names the offices" {
@@ -28,4 +42,25 @@ test "nobody moves to the other office" {
   moved = Person { name: "Ann", office: :partner }
   expect broken_rule("ann", :admin, db => db.people.put("ann", moved))
     == "nobody moves to the other office"
+}
+
+test "the currency is fixed once there's a shipment" {
+  expect broken_rule("ann", :admin, db => { db.partnership.currency = :eur })
+    == "the currency is fixed once there's a shipment"
+}
+
+test "only the booking office changes a booking, and nobody deletes one" {
+  rule = "only the booking office changes a booking, and nobody deletes one"
+  expect broken_by_edit("ann", saved => { saved.details.customer = "Other" }) is none
+  expect broken_by_edit("wei", saved => { saved.details.customer = "Other" }) == rule
+  expect broken_by_edit(each("ann", "wei"), saved => { saved.booked_by = :partner }) == rule
+  expect broken_rule("ann", :admin, db => db.shipments.remove("1")) == rule
+}
+
+test "the history is only added to, in one's own name" {
+  rule = "the history is only added to, in one's own name"
+  expect broken_rule("wei", :clerk, db => db.history.put(("1", "b"), booking_by("wei"))) is none
+  expect broken_rule("wei", :clerk, db => db.history.put(("1", "b"), booking_by("ann"))) == rule
+  expect broken_rule("wei", :clerk, db => db.history.put(("1", "a"), booking_by("wei"))) == rule
+  expect broken_rule("ann", :admin, db => db.history.remove(("1", "a"))) == rule
 }

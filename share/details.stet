@@ -1,0 +1,28 @@
+// What a shipment is, as the office that books it describes it.
+import time
+
+pub type Reference = Text
+  where not it.is_blank() and it.char_count() <= 30, "Enter a reference of up to 30 characters."
+
+pub type Name = Text
+  where not it.is_blank() and it.char_count() <= 60, "Enter a name of up to 60 characters."
+
+pub type DepartureDate = time.Date where 2000 <= it.year <= 2099, "Enter a date from 2000 to 2099."
+
+pub table Mode | title: Str {
+  sea          | "Sea"
+  air          | "Air"
+  rail         | "Rail"
+  road         | "Road"
+}
+
+pub data Details {
+  reference: Reference,
+  customer: Name,
+  origin: Name,
+  destination: Name,
+  mode: Mode = :sea,
+  departs_on: DepartureDate,
+}
+
+pub fn Details.route(self) -> Text { "{@origin} → {@destination}" }

@@ -1,0 +1,38 @@
+// Booking a shipment, and changing its details.
+import calls { Edit }
+import server/backend { Tx }
+import ../share/details { Details }
+import ./model/shipment { Shipment }
+import ./state { State, Viewer }
+
+// Returns the new shipment's id.
+export mutation add(edit db: State, edit tx: Tx, booking: Details) -> Text {
+  actor = db.actor(tx)
+  id = tx.new_id()
+  check_reference_is_free(db, actor, id, booking.reference)
+  db.add_shipment(edit tx, actor, id, Shipment { details: booking, booked_by: actor.office })
+  id
+}
+
+export mutation update(edit db: State, edit tx: Tx, id: Text, change: Edit<Details>) -> Details {
+  actor = db.actor(tx)
+  saved = db.own_booking(actor, id)
+  changed = change.over(saved.details)
+  if changed == saved.details { return changed }
+  check_reference_is_free(db, actor, id, changed.reference)
+  db.save_shipment(
+    edit tx,
+    actor,
+    id,
+    Shipment { ..saved, details: changed },
+    :changed_details(saved.details, changed),
+  )
+  changed
+}
+
+// Both offices know of each shipment, so without this they could both book it.
+fn check_reference_is_free(db: State, actor: Viewer, id: Str, reference: Str) {
+  if db.id_with_reference(actor, reference) is some(holder) and holder != id {
+    fail calls.invalid("There's already a shipment with that reference.", field: "reference")
+  }
+}
