@@ -31,3 +31,7 @@ pub fn Figures.cost(self) -> Money { @charges.sum(charge => charge.paid else cha
 pub fn Figures.overrun(self) -> Money { max(@cost() - @quoted(), 0) }
 
 pub fn Figures.is_all_paid(self) -> Bool { @charges.all(charge => charge.paid is not none) }
+
+pub fn Figures.has_moved_money(self) -> Bool {
+  @collected > 0 or @charges.any(charge => (charge.paid else 0) > 0)
+}

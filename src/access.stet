@@ -61,6 +61,15 @@ pub fn State.shipment(self, _viewer: Viewer, id: Str) -> Shipment {
   @shipments.get(id) else fail calls.not_found("There's no such shipment.")
 }
 
+pub fn State.active_shipment(self, viewer: Viewer, id: Str) -> Shipment {
+  saved = @shipment(viewer, id)
+  if saved.is_canceled {
+    fail calls.invalid("This shipment has been canceled. Restore it first.")
+  }
+
+  saved
+}
+
 pub fn State.has_shipments(self, _viewer: Viewer) -> Bool { @shipments.size() > 0 }
 
 pub fn State.id_with_reference(self, _viewer: Viewer, reference: Str) -> Text? {
@@ -82,7 +91,7 @@ pub fn Viewer.booking_refusal(self, saved: Shipment) -> Text? {
 }
 
 pub fn State.own_booking(self, viewer: Viewer, id: Str) -> Shipment {
-  saved = @shipment(viewer, id)
+  saved = @active_shipment(viewer, id)
   if viewer.booking_refusal(saved) is some(reason) { fail calls.forbidden(reason) }
   saved
 }

@@ -1,4 +1,4 @@
-// Booking a shipment, and changing its details.
+// Booking a shipment, changing its details, and canceling it.
 import calls { Edit }
 import server/backend { Tx }
 import ../share/details { Details }
@@ -28,6 +28,26 @@ export mutation update(edit db: State, edit tx: Tx, id: Text, change: Edit<Detai
     :changed_details(saved.details, changed),
   )
   changed
+}
+
+export mutation cancel(edit db: State, edit tx: Tx, id: Text) {
+  actor = db.actor(tx)
+  saved = db.own_booking(actor, id)
+  if saved.has_moved_money() {
+    fail calls.invalid(
+      "Money has been paid or collected on this shipment, so it has to be settled."
+    )
+  }
+
+  db.save_shipment(edit tx, actor, id, Shipment { ..saved, is_canceled: true }, :canceled)
+}
+
+// Either office may, since it can have paid for something that it hasn't entered yet.
+export mutation restore(edit db: State, edit tx: Tx, id: Text) {
+  actor = db.actor(tx)
+  saved = db.shipment(actor, id)
+  if not saved.is_canceled { return }
+  db.save_shipment(edit tx, actor, id, Shipment { ..saved, is_canceled: false }, :restored)
 }
 
 // Both offices know of each shipment, so without this they could both book it.

@@ -8,6 +8,7 @@ import ./partnership
 import ./people
 import ./reset
 import ./shipments
+import ./sides
 import ./state { database }
 
 pub fn config() -> http.Config {
@@ -24,6 +25,7 @@ pub fn add(edit router: backend.Router) {
   people.add_routes(edit router)
   reset.add_routes(edit router)
   shipments.add_routes(edit router)
+  sides.add_routes(edit router)
   backend.add_sign_out(edit router, database)
   router.background(() => account_mail.send_links(database))
 }

@@ -39,6 +39,23 @@ pub State is saved_state.Stored {
     )
     proved require kept_bookings
 
+    kept_own_figures = tx.keeps_rule(
+      "only an office changes its own figures",
+      all_side_changes(
+        before,
+        after,
+        (owner, was, now) => office == owner
+          or (now.figures == was.figures and now.is_final == was.is_final),
+      ),
+    )
+    proved require kept_own_figures
+
+    kept_quotes = tx.keeps_rule(
+      "a quote is never raised",
+      all_side_changes(before, after, (_, was, now) => respects_quote(was, now)),
+    )
+    proved require kept_quotes
+
     kept_history = tx.keeps_rule(
       "the history is only added to, in one's own name",
       history.all_changes(
@@ -50,11 +67,27 @@ pub State is saved_state.Stored {
   }
 }
 
-// In each of these, `actor` is the office that makes the change. A row is none before it's added,
-// and after it's removed.
-
+// `actor` is the office that makes the change. A row is none before it's added, and after it's
+// removed.
 fn respects_booking(actor: Office?, before: Shipment?, after: Shipment?) -> Bool {
   now = after else return false
   was = before else return actor == now.booked_by
   now.booked_by == was.booked_by and (now.details == was.details or actor == was.booked_by)
+}
+
+// Tests both sides of each shipment that changed. `rule` is given a side's office, what the side
+// was and what it is now. A new shipment's sides were blank.
+fn all_side_changes(before: State, after: State, rule: fn(Office, Side, Side) -> Bool) -> Bool {
+  after.shipments.all_changes(before.shipments, (_, was, now) => {
+    rule(:forwarder, was?.forwarder else Side {}, now?.forwarder else Side {})
+      and rule(:partner, was?.partner else Side {}, now?.partner else Side {})
+  })
+}
+
+fn respects_quote(was: Side, now: Side) -> Bool {
+  if was.has_quoted {
+    return now.has_quoted and now.figures.quoted() <= was.figures.quoted()
+  }
+
+  now.has_quoted or now.figures.charges.is_empty() or now.figures == was.figures
 }

@@ -12,6 +12,7 @@ import server/store
 import ../share/offices { Office, Partnership }
 import ./model/event { Deed, Event }
 import ./model/shipment { Shipment }
+import ./model/side { Side }
 import ./roles { Role }
 
 // A form shows the message that follows each `where`.

@@ -1,13 +1,21 @@
 // These tests break each rule in rules.stet on purpose. The mutations never do, so nothing else
 // would notice if a rule were weakened or removed.
 import ./bookings { sample_details }
+import ./sides { one_charge }
 
-// Ann works at the forwarder, which has booked shipment 1, and Wei works at the partner.
+// Ann works at the forwarder, which has booked shipment 1, and Wei works at the partner, which has
+// paid 200 over its quote.
 fn sample_state() -> State {
   var sample = State {}
   sample.people.put("ann", Person { name: "Ann", office: :forwarder })
   sample.people.put("wei", Person { name: "Wei", office: :partner })
-  sample.shipments.put("1", Shipment { details: sample_details("HAM-1"), booked_by: :forwarder })
+  partner = Side { figures: one_charge(1_000, 1_200), has_quoted: true }
+  sample.shipments.put("1", Shipment {
+    details: sample_details("HAM-1"),
+    booked_by: :forwarder,
+    partner,
+  })
+
   sample.history.put(("1", "a"), booking_by("ann"))
   sample
 }
@@ -63,4 +71,22 @@ test "the history is only added to, in one's own name" {
   expect broken_rule("wei", :clerk, db => db.history.put(("1", "b"), booking_by("ann"))) == rule
   expect broken_rule("wei", :clerk, db => db.history.put(("1", "a"), booking_by("wei"))) == rule
   expect broken_rule("ann", :admin, db => db.history.remove(("1", "a"))) == rule
+}
+
+test "only an office changes its own figures" {
+  rule = "only an office changes its own figures"
+  expect broken_by_edit("wei", saved => { saved.partner.figures.collected = 5 }) is none
+  expect broken_by_edit(each("ann", ""), saved => { saved.partner.figures.collected = 5 }) == rule
+  expect broken_by_edit("wei", saved => { saved.forwarder.figures.collected = 5 }) == rule
+  expect broken_by_edit("ann", saved => { saved.partner.is_final = true }) == rule
+}
+
+test "a quote is never raised" {
+  rule = "a quote is never raised"
+  expect broken_by_edit("wei", saved => { saved.partner.figures = one_charge(999.99, 1_200) })
+    is none
+  expect broken_by_edit("wei", saved => { saved.partner.figures = one_charge(1_000.01, 1_200) })
+    == rule
+  expect broken_by_edit("wei", saved => { saved.partner.has_quoted = false }) == rule
+  expect broken_by_edit("ann", saved => { saved.forwarder.figures = one_charge(5, 5) }) == rule
 }

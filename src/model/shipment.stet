@@ -1,5 +1,40 @@
 // A shipment, as it's saved.
 import /share/details { Details }
 import /share/offices { Office }
+import /share/split { Split }
+import ./side { Side }
 
-pub data Shipment { details: Details, booked_by: Office }
+pub data Shipment {
+  details: Details,
+  booked_by: Office,
+  forwarder: Side = Side {},
+  partner: Side = Side {},
+  is_canceled: Bool = false,
+}
+
+pub fn Shipment.side(self, office: Office) -> Side {
+  match office {
+    :forwarder => @forwarder
+    :partner => @partner
+  }
+}
+
+pub fn Shipment.with_side(self, office: Office, take changed: Side) -> Shipment {
+  match office {
+    :forwarder => Shipment { ..self, forwarder: changed }
+    :partner => Shipment { ..self, partner: changed }
+  }
+}
+
+pub fn Shipment.split(self) -> Split { Split(@forwarder.totals(), @partner.totals(), @booked_by) }
+
+pub fn Shipment.has_moved_money(self) -> Bool {
+  @forwarder.figures.has_moved_money() or @partner.figures.has_moved_money()
+}
+
+pub type Stage = open | ready | canceled
+
+pub fn Shipment.stage(self) -> Stage {
+  if @is_canceled { return :canceled }
+  if @forwarder.is_final and @partner.is_final { :ready } else { :open }
+}
