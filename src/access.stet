@@ -95,3 +95,15 @@ pub fn State.own_booking(self, viewer: Viewer, id: Str) -> Shipment {
   if viewer.booking_refusal(saved) is some(reason) { fail calls.forbidden(reason) }
   saved
 }
+
+// ## Overruns
+
+pub fn Viewer.check_may_ask_for(self, author: Office) {
+  if author != @office { fail calls.forbidden("That isn't your office's overrun.") }
+}
+
+pub fn Viewer.check_may_answer(self, author: Office) {
+  if author == @office {
+    fail calls.forbidden("Only the other office can decide whether to share your overrun.")
+  }
+}

@@ -56,6 +56,15 @@ pub State is saved_state.Stored {
     )
     proved require kept_quotes
 
+    kept_consent = tx.keeps_rule(
+      "only the other office agrees to share an overrun, and never more than there is",
+      all_side_changes(before, after, (owner, was, now) => {
+        now.agreed <= was.agreed
+          or (office == owner.other() and now.agreed <= was.figures.overrun())
+      }),
+    )
+    proved require kept_consent
+
     kept_history = tx.keeps_rule(
       "the history is only added to, in one's own name",
       history.all_changes(

@@ -1,20 +1,45 @@
 // One shipment, with all that its screen shows.
 import server/backend { User }
 import ../share/details { Details }
+import ../share/figures { Figures, Money }
 import ../share/offices { Office }
 import ../share/split { Split }
 import ./model/event { Deed }
-import ./model/shipment { Stage }
-import ./model/side { Side }
+import ./model/shipment { Shipment, Stage }
+import ./model/side { Request }
+import ./overruns { Overrun }
 import ./state { State }
+
+pub data SideFile {
+  office: Office,
+  figures: Figures,
+  has_quoted: Bool,
+  is_final: Bool,
+  agreed: Money,
+  request: Request,
+  overrun: Overrun,
+}
+
+fn SideFile.new(id: Str, saved: Shipment, office: Office) -> SideFile {
+  entered = saved.side(office)
+  SideFile {
+    office,
+    figures: entered.figures,
+    has_quoted: entered.has_quoted,
+    is_final: entered.is_final,
+    agreed: entered.agreed,
+    request: entered.request,
+    overrun: Overrun(id, saved, office),
+  }
+}
 
 pub data ShipmentFile {
   id: Text,
   details: Details,
   booked_by: Office,
   stage: Stage,
-  ours: Side,
-  theirs: Side,
+  ours: SideFile,
+  theirs: SideFile,
   split: Split,
   may_edit_details: Bool,
   may_cancel: Bool,
@@ -29,8 +54,8 @@ export query get(user: User, db: State, id: Text) -> ShipmentFile {
     details: saved.details,
     booked_by: saved.booked_by,
     stage: saved.stage(),
-    ours: saved.side(viewer.office),
-    theirs: saved.side(viewer.office.other()),
+    ours: SideFile(id, saved, viewer.office),
+    theirs: SideFile(id, saved, viewer.office.other()),
     split: saved.split(),
     may_edit_details,
     may_cancel: may_edit_details and not saved.has_moved_money(),

@@ -90,3 +90,10 @@ test "a quote is never raised" {
   expect broken_by_edit("wei", saved => { saved.partner.has_quoted = false }) == rule
   expect broken_by_edit("ann", saved => { saved.forwarder.figures = one_charge(5, 5) }) == rule
 }
+
+test "only the other office agrees to share an overrun, and never more than there is" {
+  rule = "only the other office agrees to share an overrun, and never more than there is"
+  expect broken_by_edit("ann", saved => { saved.partner.agreed = 200 }) is none
+  expect broken_by_edit("ann", saved => { saved.partner.agreed = 200.01 }) == rule
+  expect broken_by_edit(each("wei", ""), saved => { saved.partner.agreed = 200 }) == rule
+}

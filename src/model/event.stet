@@ -1,5 +1,6 @@
 // An entry in a shipment's history.
 import /share/details { Details }
+import /share/figures { Money }
 import /share/offices { Office }
 import /share/split { Totals }
 
@@ -11,5 +12,8 @@ pub type Deed =
   | entered_figures(was: Totals, now: Totals)
   | marked_final
   | reopened
+  | asked(amount: Money, reason: Text)
+  | agreed(amount: Money)
+  | declined(amount: Money, reason: Text)
 
 pub data Event { author_id: Text, office: Office, at: Moment, deed: Deed }

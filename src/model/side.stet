@@ -1,11 +1,20 @@
 // One office's side of a shipment, and the ways in which it can change.
 import calls
-import /share/figures { Figures }
+import /share/figures { Figures, Money }
 import /share/split { Totals }
 
-pub data Side { figures: Figures = Figures {}, has_quoted: Bool = false, is_final: Bool = false }
+// Where things stand with the part of an overrun that isn't shared.
+pub type Request = not_asked | asked(reason: Text) | declined(reason: Text)
 
-pub fn Side.totals(self) -> Totals { Totals(@figures, 0) }
+pub data Side {
+  figures: Figures = Figures {},
+  has_quoted: Bool = false,
+  is_final: Bool = false,
+  agreed: Money = 0,  // how much of its overrun the other office has agreed to share
+  request: Request = :not_asked,
+}
+
+pub fn Side.totals(self) -> Totals { Totals(@figures, @agreed) }
 
 pub fn Side.enter(edit self, entered: Figures) {
   claim fails == (old @has_quoted and entered.quoted() > (old @figures).quoted())
@@ -17,6 +26,10 @@ pub fn Side.enter(edit self, entered: Figures) {
     )
   }
 
+  if entered.overrun() != @figures.overrun() { @request = :not_asked }
+
+  // Otherwise what's left of an old agreement would cover a later, different overrun.
+  @agreed = min(@agreed, entered.overrun())
   @figures = entered
   @has_quoted = @has_quoted or not entered.charges.is_empty()
   @is_final = false
@@ -30,4 +43,12 @@ pub fn Side.mark_final(edit self) {
   // An office that finishes with no charges has quoted nothing.
   @has_quoted = true
   @is_final = true
+}
+
+// `shown` is the amount that was on the other office's screen.
+pub fn Side.agree(edit self, shown: Money) {
+  claim @agreed == old @agreed + shown
+
+  @agreed += shown
+  @request = :not_asked
 }

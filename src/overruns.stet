@@ -1,0 +1,89 @@
+// Asking the other office to share an overrun, and its answer. Each call takes the overrun as it
+// was shown, and is refused if that has changed.
+import calls { Seen }
+import server/backend { Tx }
+import ../share/figures { Money }
+import ../share/offices { Office }
+import ./model/shipment { Shipment }
+import ./model/side { Side }
+import ./state { State }
+
+pub type Reason = Text
+  where not it.is_blank() and it.char_count() <= 300, "Give a reason, in up to 300 characters."
+
+// `office` is its author, and `unshared` is how much of it they bear alone.
+pub data Overrun { shipment_id: Text, office: Office, quoted: Money, cost: Money, unshared: Money }
+
+pub fn Overrun.new(shipment_id: Str, saved: Shipment, office: Office) -> Overrun {
+  totals = saved.side(office).totals()
+  Overrun {
+    shipment_id,
+    office,
+    quoted: totals.quoted,
+    cost: totals.cost,
+    unshared: totals.own_overrun(),
+  }
+}
+
+export mutation ask(edit db: State, edit tx: Tx, seen: Seen<Overrun>, reason: Reason) {
+  Overrun { shipment_id, office, unshared, .. } = seen.value
+  actor = db.actor(tx)
+  actor.check_may_ask_for(office)
+  saved = db.active_shipment(actor, shipment_id)
+  var ours = side_as_seen(saved, seen)
+  if ours.request is :asked(_) { fail calls.invalid("Your office has already asked.") }
+
+  ours.request = :asked(reason)
+  db.save_shipment(
+    edit tx,
+    actor,
+    shipment_id,
+    saved.with_side(office, ours),
+    :asked(unshared, reason),
+  )
+}
+
+export mutation agree(edit db: State, edit tx: Tx, seen: Seen<Overrun>) {
+  // What's agreed is the amount that was shown, and it's agreed once.
+  claim before Side.agree(_, amount) { amount == seen.value.unshared }
+  claim Side.agree.calls.size <= 1
+
+  Overrun { shipment_id, office, unshared, .. } = seen.value
+  actor = db.actor(tx)
+  actor.check_may_answer(office)
+  saved = db.active_shipment(actor, shipment_id)
+  var theirs = side_as_seen(saved, seen)
+  theirs.agree(unshared)
+  db.save_shipment(edit tx, actor, shipment_id, saved.with_side(office, theirs), :agreed(unshared))
+}
+
+export mutation decline(edit db: State, edit tx: Tx, seen: Seen<Overrun>, reason: Reason) {
+  Overrun { shipment_id, office, unshared, .. } = seen.value
+  actor = db.actor(tx)
+  actor.check_may_answer(office)
+  saved = db.active_shipment(actor, shipment_id)
+  var theirs = side_as_seen(saved, seen)
+  if theirs.request is not :asked(_) {
+    fail calls.invalid("There's no request waiting for an answer.")
+  }
+
+  theirs.request = :declined(reason)
+  db.save_shipment(
+    edit tx,
+    actor,
+    shipment_id,
+    saved.with_side(office, theirs),
+    :declined(unshared, reason),
+  )
+}
+
+// Returns the side that has this overrun, if there still is one and it hasn't changed.
+fn side_as_seen(saved: Shipment, seen: Seen<Overrun>) -> Side {
+  current = Overrun(seen.value.shipment_id, saved, seen.value.office)
+  seen.check_unchanged(
+    current,
+    message: "This overrun has changed since you saw it. Check the new amount.",
+  )
+  if current.unshared == 0 { fail calls.invalid("There's no overrun left to share.") }
+  saved.side(current.office)
+}

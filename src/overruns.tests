@@ -1,0 +1,117 @@
+import calls { Edit }
+import tasks
+import server/scenarios { TestClient }
+import ./bookings { book }
+import ./main { play }
+import ./partnership { two_offices }
+import ./sides { file_of, one_charge, save_figures }
+
+// Books a shipment that makes 600 as quoted, on which Wei has paid 200 over his quote of 2,000.
+pub fn book_with_overrun(ann: TestClient, wei: TestClient, reference: Str = "HAM-1") -> Text {
+  id = book(ann, reference)
+  save_figures(ann, id, one_charge(400, 400, collected: 3_000))
+  save_figures(wei, id, one_charge(2_000, 2_200))
+  id
+}
+
+pub fn own_overrun(clerk: TestClient, id: Str) -> Seen<Overrun> {
+  Seen.of(file_of(clerk, id).ours.overrun)
+}
+
+pub fn their_overrun(clerk: TestClient, id: Str) -> Seen<Overrun> {
+  Seen.of(file_of(clerk, id).theirs.overrun)
+}
+
+fn due_to_partner(clerk: TestClient, id: Str) -> Money { file_of(clerk, id).split.partner.due() }
+
+test "an agreement doesn't cover what the overrun grows by" with scenarios {
+  play(() => {
+    (ann, wei) = two_offices()
+    id = book_with_overrun(ann, wei)
+    wei.send(Server.overruns.ask(own_overrun(wei, id), "Port congestion"))
+    expect due_to_partner(ann, id) == 2_300
+    ann.send(Server.overruns.agree(their_overrun(ann, id)))
+    expect due_to_partner(ann, id) == 2_400
+
+    save_figures(wei, id, one_charge(2_000, 2_900))
+    expect due_to_partner(ann, id) == 2_400 and their_overrun(ann, id).value.unshared == 700
+    ann.send(Server.overruns.agree(their_overrun(ann, id)))
+    expect due_to_partner(ann, id) == 2_750
+  })
+}
+
+test "an agreement shrinks with its overrun, and doesn't grow back" with scenarios {
+  play(() => {
+    (ann, wei) = two_offices()
+    id = book_with_overrun(ann, wei)
+    ann.send(Server.overruns.agree(their_overrun(ann, id)))
+    save_figures(wei, id, one_charge(2_000, 2_050))
+    save_figures(wei, id, one_charge(2_000, 2_200))
+    expect file_of(wei, id).ours.agreed == 50
+  })
+}
+
+test "an answer is refused if the overrun has changed since it was shown" with scenarios {
+  play(() => {
+    (ann, wei) = two_offices()
+    id = book_with_overrun(ann, wei)
+    wei.send(Server.overruns.ask(own_overrun(wei, id), "Port congestion"))
+    shown = their_overrun(ann, id)
+    save_figures(wei, id, one_charge(2_000, 9_000))
+    expect ann.send(Server.overruns.agree(shown)) fails e
+      and e.message.contains("has changed since")
+    expect ann.send(Server.overruns.decline(shown, "No")) fails e
+      and e.message.contains("has changed since")
+    expect due_to_partner(ann, id) == 2_300 and file_of(wei, id).ours.request is :not_asked
+  })
+}
+
+test "when two agreements race with a bigger invoice, no more than was shown is agreed"
+    with scenarios {
+  play(() => {
+    (ann, wei) = two_offices()
+    id = book_with_overrun(ann, wei)
+    agreeing = ann.new_call(Server.overruns.agree(their_overrun(ann, id)))
+    raising = wei.new_call(
+      Server.sides.enter(id, Edit.of(one_charge(2_000, 2_200), one_charge(2_000, 9_000)))
+    )
+    replies = simulate(only: [], () => tasks.map_index(3, i => if i == 1 {
+      raising.send()
+    } else {
+      agreeing.send()
+    }))
+
+    agreements = [0, 2].count(i => replies[i].status() == 200)
+    expect agreements <= 1 and file_of(wei, id).ours.agreed == Money(200) * agreements
+    expect file_of(wei, id).ours.overrun.cost == 9_000
+  })
+}
+
+test "an office can't answer for its own overrun, or ask about the other's" with scenarios {
+  play(() => {
+    (ann, wei) = two_offices(:admin)
+    id = book_with_overrun(ann, wei)
+    shown = own_overrun(wei, id)
+    expect ann.send(Server.overruns.ask(shown, "Please")) fails e and e.kind is :forbidden
+    wei.send(Server.overruns.ask(shown, "Please"))
+    expect wei.send(Server.overruns.agree(shown)) fails e and e.kind is :forbidden
+    expect wei.send(Server.overruns.decline(shown, "No")) fails e and e.kind is :forbidden
+    expect wei.send(Server.overruns.agree(their_overrun(wei, id))) fails e
+      and e.message == "There's no overrun left to share."
+  })
+}
+
+test "a declined overrun stays with its author, who may ask again" with scenarios {
+  play(() => {
+    (ann, wei) = two_offices()
+    id = book_with_overrun(ann, wei)
+    asking = Server.overruns.ask(own_overrun(wei, id), "Please")
+    declining = Server.overruns.decline(their_overrun(ann, id), "It was on the rate sheet")
+    expect ann.send(declining) fails e and e.message == "There's no request waiting for an answer."
+    wei.send(asking)
+    expect wei.send(asking) fails e and e.message == "Your office has already asked."
+    ann.send(declining)
+    expect due_to_partner(ann, id) == 2_300 and file_of(wei, id).ours.request is :declined(_)
+    wei.send(asking)
+  })
+}
