@@ -70,6 +70,14 @@ pub fn State.active_shipment(self, viewer: Viewer, id: Str) -> Shipment {
   saved
 }
 
+pub fn State.map_shipments<T: Owned>(
+  self,
+  _viewer: Viewer,
+  describe: fn(Text, Shipment) -> T,
+) -> List<T> {
+  @shipments.all().map(row => describe(row.key(), row.value()))
+}
+
 pub fn State.has_shipments(self, _viewer: Viewer) -> Bool { @shipments.size() > 0 }
 
 pub fn State.id_with_reference(self, _viewer: Viewer, reference: Str) -> Text? {

@@ -1,4 +1,5 @@
 import tasks
+import test_tabs { css, open_tab }
 import time
 import server/scenarios { TestClient, kill, start }
 import ./main { play }
@@ -58,5 +59,36 @@ test "only the booking office changes the details, which both can see" with scen
     clashing = Edit.of(sample_details("SHA-2"), sample_details("SHA-3"))
     expect wei.send(Server.bookings.update(id, clashing)) fails e
       and e.message == "There's already a shipment with that reference."
+  })
+}
+
+test "a clerk books a shipment, mends its details, cancels it and restores it"
+    with scenarios, test_tabs {
+  play(() => {
+    (ann, wei) = two_offices()
+    _ = book(wei, "HAM-1")
+    tab = ann.open_tab("/shipments")
+    tab.click("Book a shipment")
+    tab.type("Reference", "ham-1")
+    tab.type("Customer", "Baltic Paper")
+    tab.type("From", "Bremen")
+    tab.type("To", "Ningbo")
+    tab.type("Departure", "2027-03-09")
+    tab.click("Book it")
+    expect tab.is_visible("There's already a shipment with that reference.")
+    tab.type("Reference", "HAM-2")
+    tab.click("Book it")
+
+    tab.click("Edit details")
+    tab.type("To", "Qingdao")
+    tab.click("Save")
+    expect tab.texts(css(".facts > span"))
+      == ["Bremen → Qingdao", "Baltic Paper", "Departs Mar 9, 2027", "Booked by Hamburg"]
+
+    tab.click("Cancel shipment")
+    tab.click("Cancel it")
+    expect tab.is_visible("Canceled") and not tab.is_visible("Edit details")
+    tab.click("Restore")
+    expect tab.is_visible("Needs your figures")
   })
 }

@@ -8,6 +8,7 @@ import ./overruns
 import ./partnership
 import ./people
 import ./reset
+import ./shipment_list
 import ./shipments
 import ./sides
 import ./state { database }
@@ -26,6 +27,7 @@ pub fn add(edit router: backend.Router) {
   partnership.add_routes(edit router)
   people.add_routes(edit router)
   reset.add_routes(edit router)
+  shipment_list.add_routes(edit router)
   shipments.add_routes(edit router)
   sides.add_routes(edit router)
   backend.add_sign_out(edit router, database)

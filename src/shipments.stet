@@ -5,9 +5,10 @@ import ../share/figures { Figures, Money }
 import ../share/offices { Office }
 import ../share/split { Split }
 import ./model/event { Deed }
-import ./model/shipment { Shipment, Stage }
+import ./model/shipment { Shipment }
 import ./model/side { Request }
 import ./overruns { Overrun }
+import ./shipment_list { Status, status_for }
 import ./state { State }
 
 pub data SideFile {
@@ -37,7 +38,7 @@ pub data ShipmentFile {
   id: Text,
   details: Details,
   booked_by: Office,
-  stage: Stage,
+  status: Status,
   ours: SideFile,
   theirs: SideFile,
   split: Split,
@@ -53,7 +54,7 @@ export query get(user: User, db: State, id: Text) -> ShipmentFile {
     id,
     details: saved.details,
     booked_by: saved.booked_by,
-    stage: saved.stage(),
+    status: status_for(viewer.office, saved),
     ours: SideFile(id, saved, viewer.office),
     theirs: SideFile(id, saved, viewer.office.other()),
     split: saved.split(),

@@ -60,9 +60,9 @@ test "figures are final only when they're all paid, and until they change" with 
       and e.message == "Enter what you paid for every charge first."
     save_final(wei, id, one_charge(2_000, 2_000))
     save_figures(wei, id, one_charge(2_000, 2_000))
-    expect file_of(ann, id).stage is :ready
+    expect file_of(ann, id).status is :ready
     save_figures(wei, id, one_charge(2_000, 1_900))
-    expect file_of(ann, id).stage is :open
+    expect file_of(ann, id).status is :waiting and file_of(wei, id).status is :needs_figures
   })
 }
 

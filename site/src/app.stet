@@ -6,6 +6,8 @@ import ./offices_screen
 import ./overview_screen
 import ./people_screen
 import ./reset_screens
+import ./shipment_screen
+import ./shipments_screen
 import ./sign_in { SignInForm }
 
 // This takes a screen's place if there's no such address, or if a query that the screen awaits is

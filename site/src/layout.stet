@@ -37,6 +37,9 @@ pub view Shell(children: view()) in Layout {
         <a href="/" aria-current={if @section == "" { "page" }}>
           <Icon name={icons.scale}/>"Overview"
         </a>
+        <a href="/shipments" aria-current={if @section == "shipments" { "page" }}>
+          <Icon name={icons.container}/>"Shipments"
+        </a>
         if @me.is_manager {
           <a href="/people" aria-current={if @section == "people" { "page" }}>
             <Icon name={icons.users}/>"People"

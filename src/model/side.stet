@@ -16,6 +16,8 @@ pub data Side {
 
 pub fn Side.totals(self) -> Totals { Totals(@figures, @agreed) }
 
+pub fn Side.is_blank(self) -> Bool { not @has_quoted and @figures.collected == 0 }
+
 pub fn Side.enter(edit self, entered: Figures) {
   claim fails == (old @has_quoted and entered.quoted() > (old @figures).quoted())
   claim if succeeds { @figures == entered }

@@ -1,0 +1,82 @@
+// The dialogs that book a shipment and change its details.
+import editing { Draft }
+import icons { Icon }
+import router
+import widgets/dialog
+import ../../share/details { Details, Mode }
+import ../../src/bookings
+import ./layout { Field }
+
+pub view BookButton() {
+  var is_open = false
+
+  <button class="primary" on.click={@is_open = true}>
+    <Icon name={icons.plus}/>"Book a shipment"
+  </button>
+  if @is_open { <BookingDialog on.close={@is_open = false}/> }
+}
+
+view BookingDialog(on.close) {
+  var draft = Draft<Details>.blank()
+
+  <dialog.Dialog aria-label="New shipment" on.close={on.close()}>
+    <h2>"New shipment"</h2>
+    <form
+      edits={edit @draft}
+      key={1}
+      on.submit={
+        id = await Server.bookings.add(form)
+        router.push("/shipments/{id}")
+      }
+    >
+      <DetailsFields draft={edit @draft}/>
+      <footer>
+        <button type="button" on.click={on.close()}>"Cancel"</button>
+        <button class="primary">"Book it"</button>
+      </footer>
+    </form>
+  </dialog.Dialog>
+}
+
+pub view DetailsDialog(id: Text, saved: Details, on.close) {
+  var draft = Draft.of(saved)
+
+  <dialog.Dialog aria-label="Shipment details" on.close={on.close()}>
+    <h2>"Shipment details"</h2>
+    <form
+      edits={edit @draft}
+      key={id}
+      on.submit={
+        await Server.bookings.update(id, form)
+        on.close()
+      }
+    >
+      <DetailsFields draft={edit @draft}/>
+      <footer>
+        <button type="button" on.click={on.close()}>"Cancel"</button>
+        <button class="primary">"Save"</button>
+      </footer>
+    </form>
+  </dialog.Dialog>
+}
+
+view DetailsFields(edit draft: Draft<Details>) {
+  <div class="pairs">
+    <Field
+      label="Reference"
+      value={edit @draft.reference}
+      placeholder="Bill of lading or job"
+      required
+    />
+    <Field label="Customer" value={edit @draft.customer} required/>
+    <Field label="From" value={edit @draft.origin} required/>
+    <Field label="To" value={edit @draft.destination} required/>
+    <Field label="Departure" type="date" value={edit @draft.departs_on} required/>
+    <label>
+      "Mode"
+      <select value={edit @draft.mode}>
+        for mode in Mode.all { <option value={mode.name}>{mode.title}</option> }
+      </select>
+    </label>
+  </div>
+}

@@ -1,0 +1,19 @@
+// How amounts and offices are put into words, from the reader's side.
+import locale
+import ../../share/figures { Money }
+import ../../src/account { Me }
+
+pub fn money(me: Me, amount: Money) -> Text { locale.money(amount, me.terms.currency.code) }
+
+pub fn our_name(me: Me) -> Text { me.terms.name(me.office) }
+pub fn their_name(me: Me) -> Text { me.terms.name(me.office.other()) }
+
+// Names both offices, so that it reads the same on paper at either one.
+pub fn who_owes(me: Me, due_to_us: Money) -> Text {
+  if due_to_us == 0 { return "Neither office owes anything" }
+  if due_to_us > 0 {
+    return "{their_name(me)} owes {our_name(me)} {money(me, due_to_us)}"
+  }
+
+  "{our_name(me)} owes {their_name(me)} {money(me, -due_to_us)}"
+}

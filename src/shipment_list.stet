@@ -1,0 +1,88 @@
+// Shipments as rows, to search, filter and sort.
+import fields
+import text_search
+import time
+import unicode
+import extra/data_table { Query, ServerPage }
+import server/backend { User }
+import ../share/details { Mode }
+import ../share/figures { Money }
+import ../share/offices { Office }
+import ./model/shipment { Shipment }
+import ./state { State }
+
+// Where a shipment stands for one office, with the most urgent first.
+pub type Status = needs_answer | needs_figures | waiting | ready | canceled
+
+pub fn status_for(office: Office, saved: Shipment) -> Status {
+  stage = saved.stage()
+  if stage is not :canceled and saved.side(office.other()).request is :asked(_) {
+    return :needs_answer
+  }
+
+  match stage {
+    :open => if saved.side(office).is_final { :waiting } else { :needs_figures }
+    :ready => :ready
+    :canceled => :canceled
+  }
+}
+
+// `due` is from the reader's side. It and `profit` are none until both offices have entered
+// something, since they'd only mislead.
+pub data ShipmentRow {
+  key id: Text,
+  reference: Text,
+  customer: Text,
+  route: Text,
+  mode: Mode,
+  departs_on: time.Date,
+  status: Status,
+  profit: Money?,
+  due: Money?,
+}
+
+pub ShipmentRow is fields.Fields
+
+pub fn ShipmentRow.new(office: Office, id: Str, saved: Shipment) -> ShipmentRow {
+  has_figures = not (saved.is_canceled or saved.forwarder.is_blank() or saved.partner.is_blank())
+  split = if has_figures { some(saved.split()) } else { none }
+  ShipmentRow {
+    id,
+    reference: saved.details.reference,
+    customer: saved.details.customer,
+    route: saved.details.route(),
+    mode: saved.details.mode,
+    departs_on: saved.details.departs_on,
+    status: status_for(office, saved),
+    profit: split?.profit(),
+    due: split?.share(office).due(),
+  }
+}
+
+export query search(user: User, db: State, query: Query) -> ServerPage<ShipmentRow> {
+  viewer = db.viewer(user)
+  (words, statuses) = (query.search_words(), query.filter_values("status"))
+  var found = db.map_shipments(viewer, (id, saved) => ShipmentRow(viewer.office, id, saved))
+  found.retain(row => statuses.is_empty() or statuses.has(row.status.name))
+  found.retain(
+    row => words.all(
+      word => text_search.contains("{row.reference} {row.customer} {row.route}", word)
+    )
+  )
+
+  order = query.order("-departs_on")
+  sort_rows(edit found, order.field)
+  if order.is_descending { found.reverse() }
+  query.page_of(found)
+}
+
+fn sort_rows(edit rows: List<ShipmentRow>, field: Str) {
+  match field {
+    "reference" => rows.sort_by(row => unicode.lower(row.reference))
+    "route" => rows.sort_by(row => unicode.lower(row.route))
+    "status" => rows.sort_by(row => Int(row.status))
+    "profit" => rows.sort_by(row => row.profit else 0)
+    "due" => rows.sort_by(row => row.due else 0)
+    else => rows.sort_by(row => row.departs_on)
+  }
+}
