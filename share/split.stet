@@ -1,4 +1,4 @@
-// How a shipment's profit is split. The server settles by this, and the page previews with it.
+// How a shipment's profit is split. The server settles by this, and the page shows the working.
 import ./figures { Figures, Money }
 import ./offices { Office }
 

@@ -15,6 +15,48 @@
 .facts { display: flex; flex-wrap: wrap; gap: 0.2rem 1.25rem; max-width: none }
 .pairs { display: grid; grid-template-columns: repeat(auto-fit, minmax(11rem, 1fr)); gap: 1rem; align-items: start }
 
+/* A shipment */
+.office-forwarder { --office: var(--primary-text) }
+.office-partner { --office: light-dark(#c2601a, #f0a060) }
+.halves { display: grid; grid-template-columns: repeat(2, minmax(0, 1fr)); gap: 2rem 1.5rem }
+.halves > section { align-content: start }
+.verdict { display: flex; flex-wrap: wrap; align-items: center; justify-content: space-between; gap: 0.25rem 1.5rem; padding: 1.1rem 1.4rem; border-radius: calc(var(--radius) * 1.5); background: #12344d; color: #cfe2f0 }
+.verdict strong { font-size: 1.4rem; font-weight: 600; color: #fff }
+.side-card { display: flex; flex-direction: column; border-top: 3px solid var(--office) }
+.side-buttons { margin-top: auto }
+.sums { display: grid; grid-template-columns: repeat(auto-fit, minmax(5.5rem, auto)); gap: 0.75rem; margin: 0 }
+.sums > div { display: block }
+.sums dt { color: var(--muted-foreground); font-size: 0.85em }
+.sums dd { margin: 0; font-size: 1.15em; font-weight: 600; font-variant-numeric: tabular-nums }
+.worksheet { width: 100% }
+.worksheet tbody th { font-size: inherit; font-weight: inherit; color: inherit; white-space: normal }
+.worksheet .together { color: var(--muted-foreground) }
+.worksheet .subtotal { font-weight: 600; background: var(--muted) }
+.worksheet .total { font-weight: 700; background: var(--selected) }
+.worksheet :is(th, td) { padding-inline: 0.5rem }
+
+/* Entering figures */
+.figures-dialog { width: 42rem }
+.figures-dialog .pairs { max-width: 16rem }
+.figures-dialog [inputmode=decimal] { text-align: end }
+.charge-rows { display: grid; gap: 0.5rem }
+.charge-rows > button { justify-self: start }
+.charge-row { display: grid; grid-template-columns: 1fr 8rem 8rem 2.25rem; gap: 0.5rem; align-items: start }
+.charge-row input { width: 100% }
+.charge-headings { font-weight: 500 }
+.charge-headings > :not(:first-child) { text-align: end }
+.preview { padding: 0.75rem 1rem; border-radius: var(--radius); background: var(--muted) }
+
+@media (max-width: 68rem) {
+  .halves { grid-template-columns: minmax(0, 1fr) }
+}
+
+@media (max-width: 40rem) {
+  .charge-row { grid-template-columns: 1fr 1fr 2.25rem; margin-bottom: 0.5rem }
+  .charge-row > :first-child { grid-column: 1 / -1 }
+  .charge-headings > :first-child { display: none }
+}
+
 /* Signing in */
 .doorway { min-height: 100dvh; align-content: center }
 .sign-in h1 { display: flex; align-items: center; gap: 0.5rem; color: var(--primary-text) }

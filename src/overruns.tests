@@ -22,7 +22,7 @@ pub fn their_overrun(clerk: TestClient, id: Str) -> Seen<Overrun> {
   Seen.of(file_of(clerk, id).theirs.overrun)
 }
 
-fn due_to_partner(clerk: TestClient, id: Str) -> Money { file_of(clerk, id).split.partner.due() }
+fn due_to_partner(clerk: TestClient, id: Str) -> Money? { file_of(clerk, id).split?.partner.due() }
 
 test "an agreement doesn't cover what the overrun grows by" with scenarios {
   play(() => {

@@ -27,8 +27,7 @@ pub fn status_for(office: Office, saved: Shipment) -> Status {
   }
 }
 
-// `due` is from the reader's side. It and `profit` are none until both offices have entered
-// something, since they'd only mislead.
+// `status` and `due` are from the reader's side.
 pub data ShipmentRow {
   key id: Text,
   reference: Text,
@@ -44,8 +43,7 @@ pub data ShipmentRow {
 pub ShipmentRow is fields.Fields
 
 pub fn ShipmentRow.new(office: Office, id: Str, saved: Shipment) -> ShipmentRow {
-  has_figures = not (saved.is_canceled or saved.forwarder.is_blank() or saved.partner.is_blank())
-  split = if has_figures { some(saved.split()) } else { none }
+  split = saved.split_so_far()
   ShipmentRow {
     id,
     reference: saved.details.reference,

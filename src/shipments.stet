@@ -41,7 +41,7 @@ pub data ShipmentFile {
   status: Status,
   ours: SideFile,
   theirs: SideFile,
-  split: Split,
+  split: Split?,
   may_edit_details: Bool,
   may_cancel: Bool,
 }
@@ -57,7 +57,7 @@ export query get(user: User, db: State, id: Text) -> ShipmentFile {
     status: status_for(viewer.office, saved),
     ours: SideFile(id, saved, viewer.office),
     theirs: SideFile(id, saved, viewer.office.other()),
-    split: saved.split(),
+    split: saved.split_so_far(),
     may_edit_details,
     may_cancel: may_edit_details and not saved.has_moved_money(),
   }

@@ -1,4 +1,5 @@
-import server/scenarios { TestClient }
+import test_tabs { BrowserTab, css, open_tab }
+import server/scenarios { TestClient, becomes_true, wait }
 import ../share/figures { Amount, Charge }
 import ./bookings { book }
 import ./main { play }
@@ -28,7 +29,7 @@ test "each office's figures go on its own side, and both see the same split" wit
     save_figures(wei, id, one_charge(2_000, 2_500))
     (hers, his) = (file_of(ann, id), file_of(wei, id))
     expect hers.theirs.figures == one_charge(2_000, 2_500) and hers.theirs == his.ours
-    expect hers.split == his.split and his.split.partner.due() == 2_300
+    expect hers.split == his.split and his.split?.partner.due() == 2_300
   })
 }
 
@@ -94,5 +95,84 @@ test "a booking can be canceled until money has moved, and either office can res
     save_figures(wei, id, one_charge(2_000, 80))
     expect not file_of(ann, id).may_cancel
     expect ann.send(Server.bookings.cancel(id)) fails e and e.message.contains("has to be settled")
+  })
+}
+
+// ## Through the page
+
+fn add_charge(tab: BrowserTab, number: Int, name: Str, quoted: Str, paid: Str) {
+  tab.click("Add a charge")
+  tab.type("Charge {number}", name)
+  tab.type("Quoted {number}", quoted)
+  tab.type("Paid {number}", paid)
+}
+
+test "a clerk enters figures that make a loss, and the other office's screen follows"
+    with scenarios, test_tabs {
+  play(() => {
+    (ann, wei) = two_offices()
+    id = book(ann, "HAM-1")
+    save_final(ann, id, one_charge(400, 380, collected: 2_000))
+    (hers, his) = (ann.open_tab("/shipments/{id}"), wei.open_tab("/shipments/{id}"))
+    expect his.count(css(".worksheet")) == 0 and his.count(css(".office-forwarder button")) == 0
+
+    his.click("Enter figures")
+    add_charge(his, 1, "Ocean freight", "1800", "2050.50")
+    add_charge(his, 2, "Trucking", "300", "")
+    his.type("Collected from the customer", "100")
+    expect his.texts(css(".preview dd")) == ["$2,100.00", "$2,350.50", "$250.50"]
+    his.click("Save figures")
+    expect not his.is_visible("Mark as final")
+    expect his.texts(css(".worksheet .ours"))
+      == ["$100.00", "-$2,350.50", "-$2,250.50", "-$190.00", "-$250.50", "-$440.50", "$1,810.00"]
+    expect his.texts(css(".worksheet .theirs"))
+      == ["$2,000.00", "-$380.00", "$1,620.00", "-$190.00", "$0.00", "-$190.00", "-$1,810.00"]
+    expect his.texts(css(".worksheet .together"))[3..]
+      == ["-$380.00", "-$250.50", "-$630.50", "$0.00"]
+    expect his.is_visible("Hamburg owes Shanghai $1,810.00")
+
+    expect becomes_true(15s, () => hers.is_visible("Hamburg owes Shanghai $1,810.00"))
+    expect hers.is_visible("Shared loss of $380.00, on the figures so far")
+    expect hers.texts(css(".office-partner dd")) == ["$2,100.00", "$2,350.50", "$100.00"]
+    expect hers.texts(css(".office-partner td"))
+      == ["Ocean freight", "$1,800.00", "$2,050.50", "Trucking", "$300.00", "—"]
+  })
+}
+
+test "mistakes are explained, and figures whose reply is lost are saved once"
+    with scenarios, test_tabs {
+  play(() => {
+    (ann, _) = two_offices()
+    id = book(ann, "HAM-1")
+    save_figures(ann, id, one_charge(400, none))
+    tab = ann.open_tab("/shipments/{id}")
+    tab.click("Edit figures")
+    tab.type("Paid 1", "-450")
+    tab.click("Save figures")
+    expect tab.is_visible("Enter an amount from 0 to 99,999,999.99.")
+    tab.type("Paid 1", "450")
+    tab.type("Quoted 1", "450")
+    tab.click("Save figures")
+    expect tab.has_text(css("dialog"), "Your quote came to 400.00, and can't be raised.")
+
+    tab.type("Quoted 1", "400")
+    tab.set_network(:lost_reply(1))
+    tab.click("Save figures")
+    wait(20s)
+    tab.click("Mark as final")
+    expect file_of(ann, id).ours.is_final and file_of(ann, id).ours.figures == one_charge(400, 450)
+    expect ann.send(Server.shipments.history(id)).size == 4
+  })
+}
+
+test "an office is warned before it finishes with no quote" with scenarios, test_tabs {
+  play(() => {
+    (ann, _) = two_offices()
+    id = book(ann, "HAM-1")
+    tab = ann.open_tab("/shipments/{id}")
+    tab.click("Mark as final")
+    expect not file_of(ann, id).ours.is_final
+    tab.click("We had no costs")
+    expect save_figures(ann, id, one_charge(1, 1)) fails e and e.message.contains("can't be raised")
   })
 }

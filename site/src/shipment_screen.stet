@@ -1,4 +1,4 @@
-// One shipment.
+// One shipment: both offices' figures, and how they're split.
 import locale
 import widgets/dialog
 import ../../src/account { Me }
@@ -7,6 +7,9 @@ import ../../src/shipments { ShipmentFile }
 import ./booking_forms { DetailsDialog }
 import ./layout { Shell }
 import ./marks { ModeIcon, StatusBadge }
+import ./side_card { SideCard }
+import ./wording { money, who_owes }
+import ./worksheet { Worksheet }
 
 view ShipmentScreen(id: Text) at "/shipments/{id}" in Shell {
   live me = await Server.account.me()
@@ -14,6 +17,30 @@ view ShipmentScreen(id: Text) at "/shipments/{id}" in Shell {
 
   <title>{@file.details.reference}</title>
   <Heading me={@me} file={@file}/>
+  if @file.split is some(split) {
+    <div class="verdict">
+      <strong>{who_owes(@me, split.share(@me.office).due())}</strong>
+      <span>
+        if split.profit() < 0 { "Shared loss of " } else { "Shared profit of " }
+        {money(@me, split.profit().abs())}
+        if not (@file.ours.is_final and @file.theirs.is_final) { ", on the figures so far" }
+      </span>
+    </div>
+  }
+  <div class="halves">
+    <SideCard me={@me} id={id} side={@file.ours} may_edit={@file.status is not :canceled}/>
+    <SideCard me={@me} id={id} side={@file.theirs} may_edit={false}/>
+    <section class="stack">
+      <h2>"How it's split"</h2>
+      if @file.split is some(split) {
+        <Worksheet me={@me} split={split}/>
+      } else if @file.status is :canceled {
+        <p class="empty">"A canceled shipment has nothing to split."</p>
+      } else {
+        <p class="empty">"The split will show here once both offices have entered figures."</p>
+      }
+    </section>
+  </div>
 }
 
 view Heading(me: Me, file: ShipmentFile) {

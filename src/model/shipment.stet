@@ -28,6 +28,11 @@ pub fn Shipment.with_side(self, office: Office, take changed: Side) -> Shipment 
 
 pub fn Shipment.split(self) -> Split { Split(@forwarder.totals(), @partner.totals(), @booked_by) }
 
+// None until both offices have entered something, since half of a split would only mislead.
+pub fn Shipment.split_so_far(self) -> Split? {
+  if @is_canceled or @forwarder.is_blank() or @partner.is_blank() { none } else { @split() }
+}
+
 pub fn Shipment.has_moved_money(self) -> Bool {
   @forwarder.figures.has_moved_money() or @partner.figures.has_moved_money()
 }

@@ -1,0 +1,124 @@
+// The form in which an office enters what it quoted, paid and collected.
+import editing { Draft }
+import icons { Icon }
+import widgets/dialog
+import ../../share/figures { Charge, Figures, max_charges }
+import ../../src/account { Me }
+import ../../src/shipments { SideFile }
+import ../../src/sides
+import ./layout { Field }
+import ./wording { money, our_name, their_name }
+
+pub view FiguresDialog(me: Me, id: Text, side: SideFile, on.close) {
+  var draft = Draft.of(side.figures)
+
+  fn add_charge() {
+    @draft.charges.add().id.set(Random.below(1 << 50))
+    Window.focus("charge-{@draft.charges.size}")
+  }
+
+  // A stray click outside shouldn't close a form that's this long.
+  <dialog.AlertDialog class="figures-dialog" aria-label="Your figures" on.close={on.close()}>
+    <h2>"{our_name(me)}'s figures, in {me.terms.currency.code}"</h2>
+    <form
+      edits={edit @draft}
+      key={id}
+      on.submit={
+        await Server.sides.enter(id, form)
+        on.close()
+      }
+    >
+      <p class="muted">
+        if side.has_quoted {
+          "Your quote of {money(me, side.figures.quoted())} can go down, but not up. For a charge that you didn't expect, enter 0 as quoted."
+        } else {
+          "Enter every charge that you quoted, since the total can't be raised once it's saved. Leave Paid blank until the invoice comes."
+        }
+      </p>
+      <div class="charge-rows">
+        if @draft.charges.size > 0 {
+          <div class="charge-row charge-headings" aria-hidden="true">
+            <span>"Charge"</span><span>"Quoted"</span><span>"Paid"</span>
+          </div>
+        }
+        for i, _charge in @draft.charges {
+          <ChargeFields
+            number={i + 1}
+            charge={edit @draft.charges[i]}
+            on.remove={_ = @draft.charges.remove(i)}
+          />
+        }
+        <button type="button" disabled={@draft.charges.size >= max_charges} on.click={add_charge()}>
+          <Icon name={icons.plus}/>"Add a charge"
+        </button>
+      </div>
+      <div class="pairs">
+        <Field
+          label="Collected from the customer"
+          inputmode="decimal"
+          value={edit @draft.collected}
+          required
+        />
+      </div>
+      if @draft.value() is some(typed) { <Preview me={me} typed={typed}/> }
+      <footer>
+        <button type="button" on.click={on.close()}>"Cancel"</button>
+        <button class="primary">"Save figures"</button>
+      </footer>
+    </form>
+  </dialog.AlertDialog>
+}
+
+view ChargeFields(number: Int, edit charge: Draft<Charge>, on.remove) {
+  <div class="charge-row">
+    <div>
+      <input
+        id="charge-{number}"
+        aria-label="Charge {number}"
+        placeholder="Such as trucking"
+        value={edit @charge.name}
+        required
+      />
+    </div>
+    <div>
+      <input
+        aria-label="Quoted {number}"
+        placeholder="Quoted"
+        inputmode="decimal"
+        value={edit @charge.quoted}
+        required
+      />
+    </div>
+    <div>
+      <input
+        aria-label="Paid {number}"
+        placeholder="Not paid yet"
+        inputmode="decimal"
+        value={edit @charge.paid}
+      />
+    </div>
+    <button
+      type="button"
+      class="ghost icon"
+      aria-label="Remove charge {number}"
+      on.click={on.remove()}
+    >
+      <Icon name={icons.x}/>
+    </button>
+  </div>
+}
+
+view Preview(me: Me, typed: Figures) {
+  <dl class="sums preview">
+    <div><dt>"Quoted"</dt><dd>{money(me, typed.quoted())}</dd></div>
+    <div>
+      <dt>
+        if typed.is_all_paid() { "Paid" } else { "Expected cost" }
+      </dt>
+      <dd>{money(me, typed.cost())}</dd>
+    </div>
+    <div>
+      <dt>"Overrun"</dt><dd class.negative={typed.overrun() > 0}>{money(me, typed.overrun())}</dd>
+    </div>
+  </dl>
+}
