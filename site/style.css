@@ -35,6 +35,12 @@
 .worksheet .total { font-weight: 700; background: var(--selected) }
 .worksheet :is(th, td) { padding-inline: 0.5rem }
 
+/* An overrun */
+.overrun { display: flex; flex-wrap: wrap; align-items: center; gap: 0.75rem 1.5rem; padding: 1rem 1.4rem; border: 0; border-radius: calc(var(--radius) * 1.5); background: var(--warning-soft) }
+.overrun.shared { background: var(--success-soft) }
+.overrun > :first-child { flex: 1 1 20rem; min-width: 0 }
+.overrun .reason { margin-top: 0.4rem; font-weight: 500; overflow-wrap: anywhere }
+
 /* Entering figures */
 .figures-dialog { width: 42rem }
 .figures-dialog .pairs { max-width: 16rem }

@@ -1,6 +1,7 @@
 import calls { Edit }
 import tasks
-import server/scenarios { TestClient }
+import test_tabs { css, open_tab }
+import server/scenarios { TestClient, becomes_true }
 import ./bookings { book }
 import ./main { play }
 import ./partnership { two_offices }
@@ -113,5 +114,57 @@ test "a declined overrun stays with its author, who may ask again" with scenario
     ann.send(declining)
     expect due_to_partner(ann, id) == 2_300 and file_of(wei, id).ours.request is :declined(_)
     wei.send(asking)
+  })
+}
+
+// ## Through the page
+
+test "one office asks, and the other declines and then thinks again" with scenarios, test_tabs {
+  play(() => {
+    (ann, wei) = two_offices()
+    id = book_with_overrun(ann, wei)
+    his = wei.open_tab("/shipments/{id}")
+    expect his.is_visible("Shanghai is $200.00 over its quote")
+      and not his.is_visible("Agree to share $200.00")
+    his.click("Ask Hamburg to share $200.00")
+    his.type("Why did it cost more than you quoted?", "Port congestion")
+    his.click("Send")
+
+    hers = ann.open_tab("/shipments/{id}")
+    expect hers.is_visible("Needs your answer")
+    expect hers.is_visible("Shanghai asks to share it: “Port congestion”")
+    hers.click("Decline")
+    hers.type("Why should it stay with Shanghai?", "It was announced")
+    hers.click("Send")
+    expect becomes_true(15s, () => his.is_visible("Hamburg declined: “It was announced”"))
+    expect his.is_visible("Hamburg owes Shanghai $2,300.00")
+
+    hers.click("Agree to share $200.00")
+    hers.click("Share it")
+    expect becomes_true(15s, () => his.is_visible("Hamburg has agreed to share all of it."))
+    expect his.is_visible("Hamburg owes Shanghai $2,400.00")
+  })
+}
+
+test "an overrun that grows while the question is open isn't agreed to" with scenarios, test_tabs {
+  play(() => {
+    (ann, wei) = two_offices()
+    id = book_with_overrun(ann, wei)
+    tab = ann.open_tab("/shipments/{id}")
+    tab.click("Agree to share $200.00")
+    save_figures(wei, id, one_charge(2_000, 9_000))
+    expect becomes_true(15s, () => tab.has_text(css("body"), "$7,000.00 over its quote"))
+    tab.click("Share it")
+    expect tab.has_text(css("body"), "has changed since") and file_of(wei, id).ours.agreed == 0
+
+    tab.click("Agree to share $7,000.00")
+    tab.click("Share it")
+    save_figures(wei, id, one_charge(2_000, 9_050))
+    expect becomes_true(
+      15s,
+      () => tab.is_visible(
+        "Hamburg agreed to share $7,000.00. The other $50.00 stays with Shanghai."
+      ),
+    )
   })
 }

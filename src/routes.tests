@@ -1,9 +1,12 @@
 // These tests find each route by themselves, so they also cover any that's added later.
 import server/access_test { Customer }
-import server/scenarios { anonymous }
+import server/scenarios { TestClient, anonymous }
 import server/two_worlds
+import ../share/figures { Charge }
 import ./account { signed_in }
 import ./main { play }
+import ./overruns { book_with_overrun, own_overrun }
+import ./sides { one_charge, save_figures }
 import ./people { id_of, invited }
 
 // Both offices work on the same books, so what's tested is who is turned away.
@@ -42,6 +45,7 @@ fn set_up_users(name: Str) -> Customer {
   (signed_out, leaver) = (invited("old-{name}"), invited("left-{name}", role: :manager))
   expect signed_out.post("/_calls/sign_out", "").status() == 204
   admin.send(Server.people.set_disabled(id_of(admin, "left-{name}"), true))
+  work_on_a_shipment(clerk, manager, name)
   Customer {
     people: [copy clerk],
     staff: [admin, copy manager],
@@ -53,4 +57,17 @@ fn set_up_users(name: Str) -> Customer {
       (manager, only_for_admins),
     ],
   }
+}
+
+// The access test can't find these requests by itself, since each depends on the one before.
+fn work_on_a_shipment(forwarder: TestClient, partner: TestClient, reference: Str) {
+  id = book_with_overrun(forwarder, partner, reference)
+  shown = own_overrun(partner, id)
+  partner.send(Server.overruns.ask(shown, "Port congestion"))
+  forwarder.send(Server.overruns.decline(shown, "It was announced"))
+  forwarder.send(Server.overruns.agree(shown))
+
+  var extended = one_charge(2_000, 2_200)
+  extended.charges.push(Charge { id: 2, name: "Storage", quoted: 0, paid: 80 })
+  save_figures(partner, id, extended)
 }

@@ -7,6 +7,7 @@ import ../../src/shipments { ShipmentFile }
 import ./booking_forms { DetailsDialog }
 import ./layout { Shell }
 import ./marks { ModeIcon, StatusBadge }
+import ./overrun_notice { OverrunNotice }
 import ./side_card { SideCard }
 import ./wording { money, who_owes }
 import ./worksheet { Worksheet }
@@ -27,6 +28,8 @@ view ShipmentScreen(id: Text) at "/shipments/{id}" in Shell {
       </span>
     </div>
   }
+  if @file.theirs.figures.overrun() > 0 { <OverrunNotice me={@me} side={@file.theirs}/> }
+  if @file.ours.figures.overrun() > 0 { <OverrunNotice me={@me} side={@file.ours}/> }
   <div class="halves">
     <SideCard me={@me} id={id} side={@file.ours} may_edit={@file.status is not :canceled}/>
     <SideCard me={@me} id={id} side={@file.theirs} may_edit={false}/>
