@@ -67,6 +67,36 @@ fn share_for(totals: Totals, half: Money) -> Share {
   Share { collected: totals.collected, cost: totals.cost, half, own_overrun: totals.own_overrun() }
 }
 
+// ## Adding shipments up
+
+// Whatever is saved has this type, so that it's tested again on the way in and out of the store.
+pub type BalancedSplit = Split where it.is_balanced()
+
+pub fn Split.plus(self, other: Split) -> Split {
+  claim if @is_balanced() and other.is_balanced() { result.is_balanced() }
+
+  Split { forwarder: @forwarder.plus(other.forwarder), partner: @partner.plus(other.partner) }
+}
+
+pub fn Split.minus(self, other: Split) -> Split {
+  claim if @is_balanced() and other.is_balanced() { result.is_balanced() }
+
+  @plus(Split { forwarder: other.forwarder.negated(), partner: other.partner.negated() })
+}
+
+fn Share.plus(self, other: Share) -> Share {
+  Share {
+    collected: @collected + other.collected,
+    cost: @cost + other.cost,
+    half: @half + other.half,
+    own_overrun: @own_overrun + other.own_overrun,
+  }
+}
+
+fn Share.negated(self) -> Share {
+  Share { collected: -@collected, cost: -@cost, half: -@half, own_overrun: -@own_overrun }
+}
+
 // ## The harm that must never happen
 
 // Once an office's cost has reached its quote and whatever was agreed, no further overspending can

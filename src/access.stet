@@ -78,6 +78,11 @@ pub fn State.map_shipments<T: Owned>(
   @shipments.all().map(row => describe(row.key(), row.value()))
 }
 
+// Gives each with its id, in the order that they depart.
+pub fn State.unsettled_shipments(self, _viewer: Viewer) -> List<(Text, Shipment)> {
+  @shipments.all_by(it => it.unsettled).map(row => (row.key(), row.value()))
+}
+
 pub fn State.has_shipments(self, _viewer: Viewer) -> Bool { @shipments.size() > 0 }
 
 pub fn State.id_with_reference(self, _viewer: Viewer, reference: Str) -> Text? {
@@ -93,6 +98,10 @@ pub fn State.history_of(self, _viewer: Viewer, shipment_id: Str) -> List<Event> 
 pub fn Viewer.booking_refusal(self, saved: Shipment) -> Text? {
   if saved.booked_by != @office {
     return "Only the office that booked a shipment can change the booking."
+  }
+
+  if saved.settled is not none {
+    return "This shipment is on a closed statement, so its booking can't change."
   }
 
   none
@@ -114,4 +123,15 @@ pub fn Viewer.check_may_answer(self, author: Office) {
   if author == @office {
     fail calls.forbidden("Only the other office can decide whether to share your overrun.")
   }
+}
+
+// ## Statements
+// Any viewer may read these too.
+
+pub fn State.last_closed_month(self, _viewer: Viewer) -> YearMonth? {
+  @statements.all().reversed().limit(1).keys().first()
+}
+
+pub fn Viewer.check_may_close(self) {
+  if not @is_manager() { fail calls.forbidden("Only a manager can close a month.") }
 }

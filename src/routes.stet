@@ -4,6 +4,7 @@ import server/http
 import ./account
 import ./account_mail
 import ./bookings
+import ./closing
 import ./overruns
 import ./partnership
 import ./people
@@ -23,6 +24,7 @@ pub fn config() -> http.Config {
 pub fn add(edit router: backend.Router) {
   account.add_routes(edit router)
   bookings.add_routes(edit router)
+  closing.add_routes(edit router)
   overruns.add_routes(edit router)
   partnership.add_routes(edit router)
   people.add_routes(edit router)

@@ -9,7 +9,7 @@ pub State is saved_state.Stored {
 
   fn rules(before: State, after: State, edit tx: Tx) {
     // A new table won't compile until it's listed here, as a reminder to give it a rule.
-    State { partnership, people, shipments, history } = after
+    State { partnership, people, shipments, history, statements, lines } = after
 
     kept_partnership = tx.keeps_rule(
       "only an admin names the offices",
@@ -73,15 +73,68 @@ pub State is saved_state.Stored {
       ),
     )
     proved require kept_history
+
+    is_manager = tx.role >= Role.manager.rank()
+    kept_closing = tx.keeps_rule(
+      "only a manager closes a month, once it has ended",
+      statements.all_changes(
+        before.statements,
+        (month, _, _) => is_manager and has_ended(month, tx.now),
+      ),
+    )
+    proved require kept_closing
+
+    kept_statements = tx.keeps_rule(
+      "a closed statement never changes",
+      statements.all_old_rows(before.statements, _ => false)
+        and lines.all_changes(before.lines, (key, _, _) => not before.statements.has(key.0)),
+    )
+    proved require kept_statements
+
+    kept_settling = tx.keeps_rule(
+      "a shipment is only settled at its final figures",
+      shipments.all_changes(before.shipments, (_, was, now) => respects_settling(was, now)),
+    )
+    proved require kept_settling
+  }
+
+  // A release also tests these on all the rows that it starts with.
+  fn invariants(before: State, after: State, edit checks: saved_state.Checks) {
+    settled_once = after.lines.totals_match(
+      before.lines,
+      key: line => line.shipment_id,
+      amount: line => cents_due(line.change),
+      totals: after.shipments,
+      totals_before: before.shipments,
+      total: saved => cents_due(saved.settled else Split {}),
+    )
+    kept_settled_once = checks.keeps_rule("nothing is settled twice", settled_once)
+    proved require kept_settled_once
+
+    lines_add_up = after.lines.totals_match(
+      before.lines,
+      key: line => line.month,
+      amount: line => cents_due(line.change),
+      totals: after.statements,
+      totals_before: before.statements,
+      total: closed => cents_due(closed.total),
+    )
+    kept_totals = checks.keeps_rule("a statement's amount is the sum of its lines", lines_add_up)
+    proved require kept_totals
   }
 }
+
+// The forwarder's due stands for both, since a saved split is balanced.
+fn cents_due(saved: Split) -> Int { saved.forwarder.due().units }
 
 // `actor` is the office that makes the change. A row is none before it's added, and after it's
 // removed.
 fn respects_booking(actor: Office?, before: Shipment?, after: Shipment?) -> Bool {
   now = after else return false
   was = before else return actor == now.booked_by
-  now.booked_by == was.booked_by and (now.details == was.details or actor == was.booked_by)
+  may_edit = actor == was.booked_by and was.settled is none
+  is_edited = now.details != was.details or (now.is_canceled and not was.is_canceled)
+  now.booked_by == was.booked_by and (may_edit or not is_edited)
 }
 
 // Tests both sides of each shipment that changed. `rule` is given a side's office, what the side
@@ -99,4 +152,10 @@ fn respects_quote(was: Side, now: Side) -> Bool {
   }
 
   now.has_quoted or now.figures.charges.is_empty() or now.figures == was.figures
+}
+
+fn respects_settling(was: Shipment?, after: Shipment?) -> Bool {
+  now = after else return true
+  if now.settled == was?.settled { return true }
+  now.forwarder.is_final and now.partner.is_final and now.settled == now.split()
 }

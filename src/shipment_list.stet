@@ -12,7 +12,7 @@ import ./model/shipment { Shipment }
 import ./state { State }
 
 // Where a shipment stands for one office, with the most urgent first.
-pub type Status = needs_answer | needs_figures | waiting | ready | canceled
+pub type Status = needs_answer | needs_figures | waiting | ready | settled | canceled
 
 pub fn status_for(office: Office, saved: Shipment) -> Status {
   stage = saved.stage()
@@ -23,6 +23,7 @@ pub fn status_for(office: Office, saved: Shipment) -> Status {
   match stage {
     :open => if saved.side(office).is_final { :waiting } else { :needs_figures }
     :ready => :ready
+    :settled => :settled
     :canceled => :canceled
   }
 }

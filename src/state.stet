@@ -4,15 +4,18 @@ part access
 part rules
 
 import calls
+import time { YearMonth }
 import unicode
 import server/backend { User }
 import server/members
 import server/saved_state { Tx }
 import server/store
 import ../share/offices { Office, Partnership }
+import ../share/split { Split }
 import ./model/event { Deed, Event }
 import ./model/shipment { Shipment }
 import ./model/side { Side }
+import ./model/statement { Line, Signature, Statement, has_ended }
 import ./roles { Role }
 
 // A form shows the message that follows each `where`.
@@ -21,11 +24,12 @@ pub type UserName = Text
 
 pub data Person { name: UserName, office: Office }
 
-pub data ShipmentIndexes { reference: store.Index<Text> }
+pub data ShipmentIndexes { reference: store.Index<Text>, unsettled: store.Index<time.Date> }
 
 pub ShipmentIndexes is store.Indexes<Text, Shipment> {
   fn add_keys(edit self, _id: Text, saved: Shipment) {
     @reference.add_unique(unicode.name_key(saved.details.reference))
+    if saved.stage() is :open | :ready { @unsettled.add(saved.details.departs_on) }
   }
 }
 
@@ -39,6 +43,8 @@ pub type State {
   people: store.Table<Text, Person> = store.Table(),  // by user id
   shipments: store.Table<Text, Shipment, store.InMemory, ShipmentIndexes> = store.Table(),
   history: store.Table<(Text, Text), Event> = store.Table(),  // by shipment, and then in order
+  statements: store.Table<YearMonth, Statement> = store.Table(),
+  lines: store.Table<(YearMonth, Text), Line> = store.Table(),  // by month and shipment
 }
 
 pub State is store.Tables
@@ -84,4 +90,26 @@ pub fn State.save_shipment(
 pub fn State.record(edit self, edit tx: Tx, actor: Viewer, shipment_id: Str, take deed: Deed) {
   entry = Event { author_id: actor.id, office: actor.office, at: tx.now, deed }
   @history.insert((shipment_id, tx.new_id()), entry)
+}
+
+pub fn State.close_month(
+  edit self,
+  edit tx: Tx,
+  actor: Viewer,
+  month: YearMonth,
+  shipment_ids: [Text],
+) {
+  @statements.insert(month, Statement { closed: Signature { user_id: actor.id, at: tx.now } })
+  for id in shipment_ids { @settle(edit tx, actor, month, id) }
+}
+
+fn State.settle(edit self, edit tx: Tx, actor: Viewer, month: YearMonth, id: Str) {
+  saved = @shipments.get(id) else panic("shipments are never deleted")
+  if saved.stage() is not :ready { panic("a statement only lists shipments that are ready") }
+
+  line = Line(month, id, saved)
+  so_far = @statements.get(month) else panic("close_month has just added it")
+  @statements.put(month, Statement { ..so_far, total: so_far.total.plus(line.change) })
+  @lines.insert((month, id), line)
+  @save_shipment(edit tx, actor, id, Shipment { ..saved, settled: saved.split() }, :settled(month))
 }

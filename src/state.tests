@@ -1,6 +1,7 @@
 // These tests break each rule in rules.stet on purpose. The mutations never do, so nothing else
 // would notice if a rule were weakened or removed.
 import ./bookings { sample_details }
+import ./closing { february, january, march }
 import ./sides { one_charge }
 
 // Ann works at the forwarder, which has booked shipment 1, and Wei works at the partner, which has
@@ -26,8 +27,13 @@ fn booking_by(author_id: Str) -> Event {
 
 // Returns the name of the rule that refuses this edit, or none if it's allowed.
 fn broken_rule(user_id: Str, role: Role, make_edit: fn(edit State)) -> Text? {
-  before = sample_state()
-  var after = copy before, tx = saved_state.fake_tx(user_id, Moment.epoch(), role.rank())
+  broken_from(sample_state(), user_id, role, db => make_edit(edit db))
+}
+
+// The edit is made in the first moment of March 2027.
+fn broken_from(before: State, user_id: Str, role: Role, make_edit: fn(edit State)) -> Text? {
+  var after = copy before
+  var tx = saved_state.fake_tx(user_id, march.first_day().start_of_day(), role.rank())
   make_edit(edit after)
   saved_state.run_rules(before, after, edit tx)
   tx.broken_rule.map(rule => "{rule.text()}")
@@ -96,4 +102,69 @@ test "only the other office agrees to share an overrun, and never more than ther
   expect broken_by_edit("ann", saved => { saved.partner.agreed = 200 }) is none
   expect broken_by_edit("ann", saved => { saved.partner.agreed = 200.01 }) == rule
   expect broken_by_edit(each("wei", ""), saved => { saved.partner.agreed = 200 }) == rule
+}
+
+// ## Closing
+
+// Both sides of shipment 1 are final.
+fn ready_state() -> State {
+  var db = sample_state()
+  _ = db.shipments.update("1", saved => {
+    saved.forwarder.is_final = true
+    saved.partner.is_final = true
+  })
+
+  db
+}
+
+// Puts all of shipment 1 on a statement, with none of close_month's care.
+fn force_close(edit db: State, month: YearMonth) {
+  saved = db.shipments.get("1") else panic("it's in the sample")
+  total = saved.split()
+  db.statements.put(month, Statement {
+    closed: Signature { user_id: "ann", at: Moment.epoch() },
+    total,
+  })
+
+  db.lines.put((month, "1"), Line { month, shipment_id: "1", change: total, is_correction: false })
+  db.shipments.put("1", Shipment { ..saved, settled: total })
+}
+
+// Shipment 1 was settled in January, and the partner is due 500.
+fn closed_state() -> State {
+  var db = ready_state()
+  force_close(edit db, january)
+  db
+}
+
+test "only a manager closes a month, once it has ended" {
+  rule = "only a manager closes a month, once it has ended"
+  expect broken_from(ready_state(), "ann", :manager, db => force_close(edit db, february)) is none
+  expect broken_from(ready_state(), "ann", :clerk, db => force_close(edit db, february)) == rule
+  expect broken_from(ready_state(), "ann", :manager, db => force_close(edit db, march)) == rule
+}
+
+test "a shipment is only settled at its final figures" {
+  expect broken_rule("ann", :manager, db => force_close(edit db, february))
+    == "a shipment is only settled at its final figures"
+}
+
+test "a closed statement never changes" {
+  rule = "a closed statement never changes"
+  expect broken_from(closed_state(), "ann", :admin, db => db.statements.remove(january)) == rule
+  expect broken_from(closed_state(), "ann", :admin, db => db.lines.remove((january, "1"))) == rule
+}
+
+test "nothing is settled twice" {
+  expect broken_from(closed_state(), "ann", :manager, db => force_close(edit db, february))
+    == "nothing is settled twice"
+}
+
+test "a statement's amount is the sum of its lines" {
+  broken = broken_from(ready_state(), "ann", :manager, db => {
+    force_close(edit db, february)
+    _ = db.statements.update(february, closed => { closed.total = Split {} })
+  })
+
+  expect broken == "a statement's amount is the sum of its lines"
 }

@@ -31,6 +31,7 @@ pub fn status_label(me: Me, status: Status) -> Text {
     :needs_figures => "Needs your figures"
     :waiting => "Waiting for {their_name(me)}"
     :ready => "Ready to settle"
+    :settled => "Settled"
     :canceled => "Canceled"
   }
 }
@@ -41,6 +42,7 @@ pub view StatusBadge(me: Me, status: Status) {
     class.danger={status is :needs_answer}
     class.warning={status is :needs_figures}
     class.primary={status is :ready}
+    class.success={status is :settled}
   >
     {status_label(me, status)}
   </span>

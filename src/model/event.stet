@@ -1,4 +1,5 @@
 // An entry in a shipment's history.
+import time { YearMonth }
 import /share/details { Details }
 import /share/figures { Money }
 import /share/offices { Office }
@@ -15,5 +16,6 @@ pub type Deed =
   | asked(amount: Money, reason: Text)
   | agreed(amount: Money)
   | declined(amount: Money, reason: Text)
+  | settled(month: YearMonth)
 
 pub data Event { author_id: Text, office: Office, at: Moment, deed: Deed }

@@ -1,7 +1,7 @@
 // A shipment, as it's saved.
 import /share/details { Details }
 import /share/offices { Office }
-import /share/split { Split }
+import /share/split { BalancedSplit, Split }
 import ./side { Side }
 
 pub data Shipment {
@@ -10,6 +10,7 @@ pub data Shipment {
   forwarder: Side = Side {},
   partner: Side = Side {},
   is_canceled: Bool = false,
+  settled: BalancedSplit? = none,  // what it came to when a statement last took it
 }
 
 pub fn Shipment.side(self, office: Office) -> Side {
@@ -37,9 +38,11 @@ pub fn Shipment.has_moved_money(self) -> Bool {
   @forwarder.figures.has_moved_money() or @partner.figures.has_moved_money()
 }
 
-pub type Stage = open | ready | canceled
+// A settled shipment goes round again if it's corrected.
+pub type Stage = open | ready | settled | canceled
 
 pub fn Shipment.stage(self) -> Stage {
   if @is_canceled { return :canceled }
-  if @forwarder.is_final and @partner.is_final { :ready } else { :open }
+  if not (@forwarder.is_final and @partner.is_final) { return :open }
+  if @settled == @split() { :settled } else { :ready }
 }
