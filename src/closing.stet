@@ -47,6 +47,8 @@ fn listed(share: Share) -> Text {
 pub type Readiness = closable(Tally) | blocked(reason: Text)
 
 fn readiness_of(db: State, viewer: Viewer, month: YearMonth, now: Moment) -> Readiness {
+  claim if result is :closable(_) { has_ended(month, now) }
+
   title = title_of(month)
   if db.last_closed_month(viewer) is some(last) and month <= last {
     return :blocked("{title} is already closed.")

@@ -119,8 +119,7 @@ pub State is saved_state.Stored {
       totals_before: before.statements,
       total: closed => cents_due(closed.total),
     )
-    kept_totals = checks.keeps_rule("a statement's amount is the sum of its lines", lines_add_up)
-    proved require kept_totals
+    checks.guard_rule("a statement's amount is the sum of its lines", lines_add_up)
   }
 }
 

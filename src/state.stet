@@ -99,17 +99,28 @@ pub fn State.close_month(
   month: YearMonth,
   shipment_ids: [Text],
 ) {
-  @statements.insert(month, Statement { closed: Signature { user_id: actor.id, at: tx.now } })
-  for id in shipment_ids { @settle(edit tx, actor, month, id) }
+  if @statements.has(month) { panic("a closed month isn't closable") }
+
+  spec earlier_lines = @lines
+  for id in shipment_ids {
+    invariant every key: (YearMonth, Text) {
+      key.0 == month or @lines.row(key) == earlier_lines.row(key)
+    }
+
+    @settle(edit tx, actor, month, id)
+  }
+
+  total = statement.net(@lines.all().under(month).values())
+  @statements.insert(month, Statement {
+    closed: Signature { user_id: actor.id, at: tx.now },
+    total,
+  })
 }
 
 fn State.settle(edit self, edit tx: Tx, actor: Viewer, month: YearMonth, id: Str) {
   saved = @shipments.get(id) else panic("shipments are never deleted")
   if saved.stage() is not :ready { panic("a statement only lists shipments that are ready") }
 
-  line = Line(month, id, saved)
-  so_far = @statements.get(month) else panic("close_month has just added it")
-  @statements.put(month, Statement { ..so_far, total: so_far.total.plus(line.change) })
-  @lines.insert((month, id), line)
+  @lines.insert((month, id), Line(month, id, saved))
   @save_shipment(edit tx, actor, id, Shipment { ..saved, settled: saved.split() }, :settled(month))
 }

@@ -14,7 +14,7 @@ pub fn Line.new(month: YearMonth, shipment_id: Str, saved: Shipment) -> Line {
 
 pub data Signature { user_id: Text, at: Moment }
 
-pub data Statement { closed: Signature, total: BalancedSplit = Split {} }
+pub data Statement { closed: Signature, total: BalancedSplit }
 
 pub fn net(lines: [Line]) -> Split {
   claim result.forwarder.due() == -result.partner.due()
