@@ -10,6 +10,7 @@
 /* Small pieces */
 .figure { font-variant-numeric: tabular-nums; white-space: nowrap }
 .negative { color: var(--destructive) }
+.row-link, .list a { font-weight: 600 }
 .under { display: block; color: var(--muted-foreground); font-weight: normal; white-space: normal }
 .mode { display: inline-flex; margin-inline-end: 0.45em; vertical-align: -0.15em; color: var(--muted-foreground) }
 .facts { display: flex; flex-wrap: wrap; gap: 0.2rem 1.25rem; max-width: none }
@@ -36,10 +37,11 @@
 .worksheet :is(th, td) { padding-inline: 0.5rem }
 
 /* An overrun */
-.overrun { display: flex; flex-wrap: wrap; align-items: center; gap: 0.75rem 1.5rem; padding: 1rem 1.4rem; border: 0; border-radius: calc(var(--radius) * 1.5); background: var(--warning-soft) }
+.overrun { margin-top: 1rem; display: flex; flex-wrap: wrap; align-items: center; gap: 0.75rem 1.5rem; padding: 1rem 1.4rem; border: 0; border-radius: calc(var(--radius) * 1.5); background: var(--warning-soft) }
 .overrun.shared { background: var(--success-soft) }
 .overrun > :first-child { flex: 1 1 20rem; min-width: 0 }
-.overrun .reason { margin-top: 0.4rem; font-weight: 500; overflow-wrap: anywhere }
+.overrun p { margin-block: 0.3rem 0 }
+.overrun .reason { font-weight: 500; overflow-wrap: anywhere }
 
 /* Entering figures */
 .figures-dialog { width: 42rem }
@@ -52,6 +54,17 @@
 .charge-headings { font-weight: 500 }
 .charge-headings > :not(:first-child) { text-align: end }
 .preview { padding: 0.75rem 1rem; border-radius: var(--radius); background: var(--muted) }
+
+/* A statement */
+@media screen {
+  .lines { max-height: 70vh }
+}
+
+@media print {
+  main button { display: none }
+  .verdict { padding-inline: 0; background: none }
+  .verdict, .verdict strong { color: inherit }
+}
 
 @media (max-width: 68rem) {
   .halves { grid-template-columns: minmax(0, 1fr) }

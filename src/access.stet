@@ -128,6 +128,23 @@ pub fn Viewer.check_may_answer(self, author: Office) {
 // ## Statements
 // Any viewer may read these too.
 
+pub fn State.statement(self, _viewer: Viewer, month: YearMonth) -> Statement? {
+  @statements.get(month)
+}
+
+pub fn State.lines_of(self, _viewer: Viewer, month: YearMonth) -> List<Line> {
+  @lines.all().under(month).values()
+}
+
+pub fn State.line_count(self, _viewer: Viewer, month: YearMonth) -> Int {
+  @lines.count_under(month)
+}
+
+// Gives each with its total, with the earliest first.
+pub fn State.closed_months(self, _viewer: Viewer) -> List<(YearMonth, Split)> {
+  @statements.all().map(row => (row.key(), row.value().total))
+}
+
 pub fn State.last_closed_month(self, _viewer: Viewer) -> YearMonth? {
   @statements.all().reversed().limit(1).keys().first()
 }

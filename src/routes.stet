@@ -13,6 +13,7 @@ import ./shipment_list
 import ./shipments
 import ./sides
 import ./state { database }
+import ./statements
 
 pub fn config() -> http.Config {
   http.Config {
@@ -32,6 +33,7 @@ pub fn add(edit router: backend.Router) {
   shipment_list.add_routes(edit router)
   shipments.add_routes(edit router)
   sides.add_routes(edit router)
+  statements.add_routes(edit router)
   backend.add_sign_out(edit router, database)
   router.background(() => account_mail.send_links(database))
 }

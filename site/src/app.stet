@@ -9,6 +9,8 @@ import ./reset_screens
 import ./shipment_screen
 import ./shipments_screen
 import ./sign_in { SignInForm }
+import ./statement_screen
+import ./statements_screen
 
 // This takes a screen's place if there's no such address, or if a query that the screen awaits is
 // refused.

@@ -40,6 +40,9 @@ pub view Shell(children: view()) in Layout {
         <a href="/shipments" aria-current={if @section == "shipments" { "page" }}>
           <Icon name={icons.container}/>"Shipments"
         </a>
+        <a href="/statements" aria-current={if @section == "statements" { "page" }}>
+          <Icon name={icons.receipt_text}/>"Statements"
+        </a>
         if @me.is_manager {
           <a href="/people" aria-current={if @section == "people" { "page" }}>
             <Icon name={icons.users}/>"People"

@@ -3,15 +3,21 @@ import icons { Icon }
 import ../../share/details { Mode }
 import ../../share/figures { Money }
 import ../../src/account { Me }
-import ../../src/shipment_list { Status }
+import ../../src/shipment_list { ShipmentRow, Status }
+import ../../src/statements { Phase }
 import ./wording { money, their_name }
 
 pub view Figure(me: Me, amount: Money?) {
   if amount is some(known) {
-    <span class="figure" class.negative={known < 0}>{money(me, known)}</span>
+    <span class="figure">{money(me, known)}</span>
   } else {
     <span class="muted">"—"</span>
   }
+}
+
+// A loss is red. Owing the other office isn't, since that's no bad news.
+pub view Profit(me: Me, amount: Money?) {
+  <span class.negative={(amount else 0) < 0}><Figure me={me} amount={amount}/></span>
 }
 
 pub view ModeIcon(mode: Mode) {
@@ -46,4 +52,26 @@ pub view StatusBadge(me: Me, status: Status) {
   >
     {status_label(me, status)}
   </span>
+}
+
+pub view PhaseBadge(phase: Phase) {
+  match phase {
+    :running => <span class="badge">"Open"</span>
+    :ended => <span class="badge warning">"Not closed yet"</span>
+    :closed => <span class="badge success">"Closed"</span>
+  }
+}
+
+pub view ShipmentLinks(me: Me, rows: [ShipmentRow]) {
+  <ul class="list">
+    for row in rows {
+      <li>
+        <div>
+          <a href="/shipments/{row.id}">{row.reference}</a>
+          <small>"{row.customer} · {row.route}"</small>
+        </div>
+        <StatusBadge me={me} status={row.status}/>
+      </li>
+    }
+  </ul>
 }

@@ -9,7 +9,7 @@ import ./layout { Shell }
 import ./marks { ModeIcon, StatusBadge }
 import ./overrun_notice { OverrunNotice }
 import ./side_card { SideCard }
-import ./wording { money, who_owes }
+import ./wording { profit_or_loss, who_owes }
 import ./worksheet { Worksheet }
 
 view ShipmentScreen(id: Text) at "/shipments/{id}" in Shell {
@@ -22,8 +22,7 @@ view ShipmentScreen(id: Text) at "/shipments/{id}" in Shell {
     <div class="verdict">
       <strong>{who_owes(@me, split.share(@me.office).due())}</strong>
       <span>
-        if split.profit() < 0 { "Shared loss of " } else { "Shared profit of " }
-        {money(@me, split.profit().abs())}
+        {profit_or_loss(@me, split.profit())}
         if not (@file.ours.is_final and @file.theirs.is_final) { ", on the figures so far" }
       </span>
     </div>

@@ -5,7 +5,7 @@ import ../../src/account { Me }
 import ../../src/shipment_list { ShipmentRow, Status }
 import ./booking_forms { BookButton }
 import ./layout { Shell }
-import ./marks { Figure, ModeIcon, StatusBadge, status_label }
+import ./marks { Figure, ModeIcon, Profit, StatusBadge, status_label }
 
 view ShipmentsScreen(
   edit search: Text = "",
@@ -78,7 +78,7 @@ view ShipmentCell(me: Me, row: ShipmentRow, field: Str) {
     "route" => <span><ModeIcon mode={row.mode}/>{row.route}</span>
     "departs_on" => "{locale.date(row.departs_on)}"
     "status" => <StatusBadge me={me} status={row.status}/>
-    "profit" => <Figure me={me} amount={row.profit}/>
+    "profit" => <Profit me={me} amount={row.profit}/>
     else => <Figure me={me} amount={row.due}/>
   }
 }

@@ -1,5 +1,6 @@
 // How amounts and offices are put into words, from the reader's side.
 import locale
+import time { YearMonth }
 import ../../share/figures { Money }
 import ../../src/account { Me }
 
@@ -17,3 +18,13 @@ pub fn who_owes(me: Me, due_to_us: Money) -> Text {
 
   "{our_name(me)} owes {their_name(me)} {money(me, -due_to_us)}"
 }
+
+pub fn profit_or_loss(me: Me, profit: Money) -> Text {
+  if profit < 0 {
+    "Shared loss of {money(me, -profit)}"
+  } else {
+    "Shared profit of {money(me, profit)}"
+  }
+}
+
+pub fn month_title(month: YearMonth) -> Text { locale.date(month.first_day(), :month_and_year) }

@@ -16,7 +16,7 @@ pub view Worksheet(me: Me, split: Split) {
   <table class="worksheet">
     <thead>
       <tr>
-        <td></td>
+        <th scope="col"><span class="sr-only">"Step"</span></th>
         <th scope="col" class="number">{our_name(me)}</th>
         <th scope="col" class="number">{their_name(me)}</th>
         <th scope="col" class="number wide-only">"Together"</th>

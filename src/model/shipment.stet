@@ -34,6 +34,10 @@ pub fn Shipment.split_so_far(self) -> Split? {
   if @is_canceled or @forwarder.is_blank() or @partner.is_blank() { none } else { @split() }
 }
 
+pub fn Shipment.has_request(self) -> Bool {
+  @forwarder.request is :asked(_) or @partner.request is :asked(_)
+}
+
 pub fn Shipment.has_moved_money(self) -> Bool {
   @forwarder.figures.has_moved_money() or @partner.figures.has_moved_money()
 }

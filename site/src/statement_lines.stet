@@ -1,0 +1,53 @@
+// The shipments on a statement.
+import locale
+import extra/data_table
+import ../../src/account { Me }
+import ../../src/statements { LineRow, StatementFile }
+import ./marks { Figure, Profit }
+import ./wording { our_name }
+
+pub view StatementLines(me: Me, file: StatementFile) {
+  live columns = [
+    data_table.column("reference", "Shipment", also_shows: ["customer"]),
+    data_table.column("departs_on", "Departs"),
+    data_table.column("profit", "Shared profit"),
+    data_table.column("own_overrun", "Your overrun"),
+    data_table.column("earned", "You earn"),
+    data_table.column("in_hand", "You have in hand"),
+    data_table.column("due", "Due to {our_name(me)}"),
+  ]
+
+  // It isn't in pages, so that a printout has every line.
+  live table = data_table.table(
+    file.lines,
+    line => line.shipment_id,
+    @columns,
+    default_sort: "departs_on",
+    is_paged: false,
+  )
+
+  <data_table.Table
+    class="lines"
+    table={@table}
+    label="Lines"
+    empty="No shipments are ready to settle in this month."
+  >
+    view cell(line, field) { <LineCell me={me} line={line} field={field}/> }
+  </data_table.Table>
+}
+
+view LineCell(me: Me, line: LineRow, field: Str) {
+  match field {
+    "reference" => {
+      <a class="row-link" href="/shipments/{line.shipment_id}">{line.reference}</a>
+      if line.is_correction { " " <span class="badge">"Correction"</span> }
+      <small class="under">{line.customer}</small>
+    }
+    "departs_on" => "{locale.date(line.departs_on)}"
+    "profit" => <Profit me={me} amount={line.profit}/>
+    "own_overrun" => <Profit me={me} amount={-line.own_overrun}/>
+    "earned" => <Profit me={me} amount={line.earned}/>
+    "in_hand" => <Figure me={me} amount={line.in_hand}/>
+    else => <strong><Figure me={me} amount={line.due}/></strong>
+  }
+}

@@ -1,0 +1,83 @@
+// One month's statement, which a manager closes.
+import calls
+import icons { Icon }
+import locale
+import time { YearMonth }
+import widgets/dialog
+import ../../src/account { Me }
+import ../../src/closing { Tally }
+import ../../src/statements { Signed, StatementFile }
+import ./layout { Shell }
+import ./marks { PhaseBadge, ShipmentLinks }
+import ./statement_lines { StatementLines }
+import ./wording { month_title, profit_or_loss, who_owes }
+import ./worksheet { Worksheet }
+
+view StatementScreen(month: YearMonth) at "/statements/{month}" in Shell {
+  live me = await Server.account.me()
+  live file = await Server.statements.get(month)
+  live readiness = await Server.closing.readiness(month)
+
+  <title>{month_title(month)}</title>
+  <header>
+    <hgroup>
+      <div class="row"><h1>{month_title(month)}</h1><PhaseBadge phase={@file.phase}/></div>
+      <p class="facts">
+        if @file.closed is some(closed) {
+          <span>"Closed {by_whom(closed)}"</span>
+        } else if @readiness is :blocked(reason) {
+          <span>{reason}</span>
+        } else {
+          <span>"These amounts can change until a manager closes the month."</span>
+        }
+      </p>
+    </hgroup>
+    if @me.is_manager and @readiness is :closable(tally) { <CloseButton me={@me} tally={tally}/> }
+  </header>
+  <div class="verdict">
+    <strong>{who_owes(@me, @file.total.share(@me.office).due())}</strong>
+    <span>
+      "{profit_or_loss(@me, @file.total.profit())} on {@file.lines.size.with_noun("shipment", "shipments")}"
+    </span>
+  </div>
+  if not @file.unanswered.is_empty() {
+    <p class="alert warning">
+      "There's an unanswered request to share an overrun on {locale.list(@file.unanswered)}. Whatever is agreed after the close goes on the next statement."
+    </p>
+  }
+  <StatementLines me={@me} file={@file}/>
+  <div class="halves">
+    <section class="stack">
+      <h2>"How it adds up"</h2>
+      <Worksheet me={@me} split={@file.total}/>
+    </section>
+    if not @file.waiting.is_empty() {
+      <section class="stack">
+        <hgroup>
+          <h2>"Not included yet"</h2>
+          <p>"These move to the next month unless both sides are final by the close."</p>
+        </hgroup>
+        <ShipmentLinks me={@me} rows={@file.waiting}/>
+      </section>
+    }
+  </div>
+}
+
+fn by_whom(signed: Signed) -> Text { "by {signed.name} on {locale.moment_date(signed.at)}" }
+
+view CloseButton(me: Me, tally: Tally) {
+  live decision = calls.deciding_on(tally)
+
+  fn close() {
+    is_sure = await dialog.confirm(
+      "Close {month_title(tally.month)}?",
+      detail: "{who_owes(me, tally.total.share(me.office).due())}. A closed statement can't be changed, so any correction will go on the next one.",
+      accept: "Close it",
+    )
+    if is_sure { await Server.closing.close(@decision.seen) }
+  }
+
+  <button class="primary" on.click={await close()}>
+    <Icon name={icons.lock}/>"Close the month"
+  </button>
+}

@@ -1,0 +1,128 @@
+// Reading the months' statements. One that's still open shows what closing it now would settle.
+import calls
+import fields
+import time { YearMonth }
+import server/backend { Now, User }
+import ../share/figures { Money }
+import ../share/split { Split }
+import ./closing { OpenMonth, open_months }
+import ./model/statement { Line, Signature, has_ended, net, title_of }
+import ./shipment_list { ShipmentRow }
+import ./state { State, Viewer }
+
+pub type Phase = running | ended | closed
+
+fn phase_of(db: State, viewer: Viewer, month: YearMonth, now: Moment) -> Phase {
+  if db.statement(viewer, month) is not none { return :closed }
+  if has_ended(month, now) { :ended } else { :running }
+}
+
+// In these rows, `earned` and `due` are from the reader's side.
+pub data MonthRow {
+  month: YearMonth,
+  phase: Phase,
+  shipments: Int,
+  profit: Money,
+  earned: Money,
+  due: Money,
+}
+
+pub MonthRow is fields.Fields
+
+// Gives each month that has shipments, with the latest first.
+export query list(user: User, now: Now, db: State) -> List<MonthRow> {
+  viewer = db.viewer(user)
+  var months =
+    db.closed_months(viewer).map(((month, total)) => (month, total, db.line_count(viewer, month)))
+  for month, open in open_months(db, viewer) {
+    months.push((month, net(open.lines), open.lines.size))
+  }
+
+  months.reversed().map(((month, total, shipments)) => MonthRow {
+    month,
+    phase: phase_of(db, viewer, month, now),
+    shipments,
+    profit: total.profit(),
+    earned: total.share(viewer.office).earned(),
+    due: total.share(viewer.office).due(),
+  })
+}
+
+pub data LineRow {
+  shipment_id: Text,
+  reference: Text,
+  customer: Text,
+  departs_on: time.Date,
+  is_correction: Bool,
+  profit: Money,
+  own_overrun: Money,
+  earned: Money,
+  in_hand: Money,
+  due: Money,
+}
+
+pub LineRow is fields.Fields
+
+fn LineRow.new(db: State, viewer: Viewer, line: Line) -> LineRow {
+  details = db.shipment(viewer, line.shipment_id).details
+  ours = line.change.share(viewer.office)
+  LineRow {
+    shipment_id: line.shipment_id,
+    reference: details.reference,
+    customer: details.customer,
+    departs_on: details.departs_on,
+    is_correction: line.is_correction,
+    profit: line.change.profit(),
+    own_overrun: ours.own_overrun,
+    earned: ours.earned(),
+    in_hand: ours.in_hand(),
+    due: ours.due(),
+  }
+}
+
+pub data Signed { name: Text, at: Moment }
+
+fn Signed.new(db: State, viewer: Viewer, signature: Signature) -> Signed {
+  Signed { name: db.name_of(viewer, signature.user_id), at: signature.at }
+}
+
+pub data StatementFile {
+  month: YearMonth,
+  phase: Phase,
+  total: Split,
+  lines: List<LineRow>,
+  closed: Signed? = none,
+  waiting: List<ShipmentRow> = [],
+  unanswered: List<Text> = [],  // the references of the lines that have a request to share
+}
+
+export query get(user: User, now: Now, db: State, month: YearMonth) -> StatementFile {
+  viewer = db.viewer(user)
+  phase = phase_of(db, viewer, month, now)
+  closed = db.statement(viewer, month) else return open_statement(db, viewer, month, phase)
+  StatementFile {
+    month,
+    phase,
+    total: closed.total,
+    lines: db.lines_of(viewer, month).map(line => LineRow(db, viewer, line)),
+    closed: Signed(db, viewer, closed.closed),
+  }
+}
+
+fn open_statement(db: State, viewer: Viewer, month: YearMonth, phase: Phase) -> StatementFile {
+  if db.last_closed_month(viewer) is some(last) and month < last {
+    fail calls.not_found("Nothing was settled in {title_of(month)}.")
+  }
+
+  open = open_months(db, viewer).get(month) else OpenMonth {}
+  lines = open.lines.map(line => LineRow(db, viewer, line))
+  unanswered = lines.filter(line => db.shipment(viewer, line.shipment_id).has_request())
+  StatementFile {
+    month,
+    phase,
+    total: net(open.lines),
+    lines,
+    waiting: open.waiting.map(id => ShipmentRow(viewer.office, id, db.shipment(viewer, id))),
+    unanswered: unanswered.map(line => line.reference),
+  }
+}

@@ -1,0 +1,94 @@
+import test_tabs { css, open_tab }
+import server/scenarios { TestClient, becomes_true, kill, start }
+import ./bookings { book }
+import ./closing { book_ready, close_month, february, january }
+import ./main { play }
+import ./overruns { own_overrun }
+import ./partnership { two_offices }
+import ./people { invited }
+import ./sides { one_charge, save_figures, save_final }
+
+// January is closed, with 2,300 due to Shanghai. In February, Hamburg is due 40 from a refund on
+// that shipment, owes 2,300 on one with an overrun, and is due 650 on one that lost 100 and went 30
+// over Hamburg's own quote. A fourth is waiting for Hamburg's figures. Ann and Wei are managers.
+pub fn two_months() -> (TestClient, TestClient) {
+  (ann, wei) = two_offices(:manager)
+  refunded = book_ready(ann, wei, "HAM-1", "2027-01-10")
+  _ = close_month(ann, january)
+  save_final(wei, refunded, one_charge(2_000, 1_920))
+
+  overspent = book_ready(ann, wei, "HAM-2", "2027-02-05", paid: 2_200)
+  wei.send(Server.overruns.ask(own_overrun(wei, overspent), "Port congestion"))
+  losing = book(wei, "SHA-3", "2027-02-20")
+  save_final(ann, losing, one_charge(700, 730))
+  save_final(wei, losing, one_charge(300, 300, collected: 900))
+  save_final(wei, book(wei, "SHA-4", "2027-02-25"), one_charge(50, 50))
+  (ann, wei)
+}
+
+test "a manager reads the month's lines and closes it" with scenarios, test_tabs {
+  play(() => {
+    tab = two_months().0.open_tab("/statements")
+    tab.click("February 2027")
+    expect tab.is_visible("Hamburg owes Shanghai $1,610.00")
+    expect tab.is_visible("Shared profit of $580.00 on 3 shipments")
+    expect tab.texts(css(".list a")) == ["SHA-4"] and tab.has_text(css(".alert"), "HAM-2")
+    expect tab.texts(css(".worksheet .ours"))
+      == ["$3,000.00", "-$1,130.00", "$1,870.00", "$290.00", "-$30.00", "$260.00", "-$1,610.00"]
+
+    figures = tab.texts(css(".lines .figure"))
+    expect figures[0..5] == ["$80.00", "$0.00", "$40.00", "$0.00", "$40.00"]
+    expect figures[5..10] == ["$600.00", "$0.00", "$300.00", "$2,600.00", "-$2,300.00"]
+    expect figures[10..] == ["-$100.00", "-$30.00", "-$80.00", "-$730.00", "$650.00"]
+
+    tab.click("Close the month")
+    expect tab.has_text(css("dialog"), "Hamburg owes Shanghai $1,610.00.")
+    tab.click("Close it")
+    expect tab.is_visible("Closed by Ann on Mar 1, 2027") and not tab.is_visible("Close the month")
+    expect tab.texts(css(".lines .figure")) == figures
+      and tab.is_visible("Hamburg owes Shanghai $1,610.00")
+    expect tab.texts(css(".lines :is(a, .badge)")) == ["HAM-1", "Correction", "HAM-2", "SHA-3"]
+  })
+}
+
+test "a clerk at the other office sees the months from its side, and can't close one"
+    with scenarios, test_tabs {
+  play(() => {
+    _ = two_months()
+    tab = invited("Mei", :partner).open_tab("/statements")
+    cells = tab.texts(css("tbody td"))
+    expect cells[..6] == ["February 2027", "Not closed yet", "3", "$580.00", "$90.00", "$1,610.00"]
+    expect cells[6..] == ["January 2027", "Closed", "1", "$600.00", "$300.00", "$2,300.00"]
+    tab.click("February 2027")
+    expect tab.is_visible("Hamburg owes Shanghai $1,610.00")
+      and not tab.is_visible("Close the month")
+    tab.visit("/statements/2026-12")
+    expect tab.is_visible("Nothing was settled in December 2026.")
+  })
+}
+
+test "a statement that changes while the manager is confirming isn't closed"
+    with scenarios, test_tabs {
+  play(() => {
+    (ann, wei) = two_months()
+    tab = ann.open_tab("/statements/2027-02")
+    tab.click("Close the month")
+    _ = book_ready(ann, wei, "HAM-5", "2027-02-27")
+    expect becomes_true(15s, () => tab.has_text(css("body"), "$3,910.00"))
+    tab.click("Close it")
+    expect tab.has_text(css("body"), "has changed since")
+    expect ann.send(Server.statements.get(february)).closed is none
+  })
+}
+
+test "a closed statement reads the same after a correction and a restart" with scenarios {
+  play(() => {
+    (ann, wei) = two_months()
+    closed = ann.send(Server.statements.get(january))
+    save_final(wei, closed.lines[0].shipment_id, one_charge(100, 100))
+    _ = close_month(wei, february)
+    kill()
+    start([])
+    expect ann.send(Server.statements.get(january)) == closed
+  })
+}
