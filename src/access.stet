@@ -132,6 +132,8 @@ pub fn State.statement(self, _viewer: Viewer, month: YearMonth) -> Statement? {
   @statements.get(month)
 }
 
+pub fn State.receipt(self, _viewer: Viewer, month: YearMonth) -> Signature? { @receipts.get(month) }
+
 pub fn State.lines_of(self, _viewer: Viewer, month: YearMonth) -> List<Line> {
   @lines.all().under(month).values()
 }
@@ -151,4 +153,8 @@ pub fn State.last_closed_month(self, _viewer: Viewer) -> YearMonth? {
 
 pub fn Viewer.check_may_close(self) {
   if not @is_manager() { fail calls.forbidden("Only a manager can close a month.") }
+}
+
+pub fn Viewer.may_confirm_payment(self, closed: Statement) -> Bool {
+  @is_manager() and closed.total.share(@office).due() > 0
 }

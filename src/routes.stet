@@ -7,6 +7,7 @@ import ./bookings
 import ./closing
 import ./overruns
 import ./partnership
+import ./payments
 import ./people
 import ./reset
 import ./shipment_list
@@ -28,6 +29,7 @@ pub fn add(edit router: backend.Router) {
   closing.add_routes(edit router)
   overruns.add_routes(edit router)
   partnership.add_routes(edit router)
+  payments.add_routes(edit router)
   people.add_routes(edit router)
   reset.add_routes(edit router)
   shipment_list.add_routes(edit router)

@@ -9,7 +9,7 @@ pub State is saved_state.Stored {
 
   fn rules(before: State, after: State, edit tx: Tx) {
     // A new table won't compile until it's listed here, as a reminder to give it a rule.
-    State { partnership, people, shipments, history, statements, lines } = after
+    State { partnership, people, shipments, history, statements, lines, receipts } = after
 
     kept_partnership = tx.keeps_rule(
       "only an admin names the offices",
@@ -96,6 +96,15 @@ pub State is saved_state.Stored {
       shipments.all_changes(before.shipments, (_, was, now) => respects_settling(was, now)),
     )
     proved require kept_settling
+
+    kept_receipts = tx.keeps_rule(
+      "only a manager of the office that's due confirms a payment",
+      receipts.all_changes(
+        before.receipts,
+        (month, _, _) => is_manager and is_due(office, statements.get(month)),
+      ),
+    )
+    proved require kept_receipts
   }
 
   // A release also tests these on all the rows that it starts with.
@@ -157,4 +166,8 @@ fn respects_settling(was: Shipment?, after: Shipment?) -> Bool {
   now = after else return true
   if now.settled == was?.settled { return true }
   now.forwarder.is_final and now.partner.is_final and now.settled == now.split()
+}
+
+fn is_due(actor: Office?, closed: Statement?) -> Bool {
+  actor is some(office) and closed is some(found) and found.total.share(office).due() > 0
 }

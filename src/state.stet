@@ -45,6 +45,7 @@ pub type State {
   history: store.Table<(Text, Text), Event> = store.Table(),  // by shipment, and then in order
   statements: store.Table<YearMonth, Statement> = store.Table(),
   lines: store.Table<(YearMonth, Text), Line> = store.Table(),  // by month and shipment
+  receipts: store.Table<YearMonth, Signature> = store.Table(),  // for the statements that are paid
 }
 
 pub State is store.Tables
@@ -90,6 +91,10 @@ pub fn State.save_shipment(
 pub fn State.record(edit self, edit tx: Tx, actor: Viewer, shipment_id: Str, take deed: Deed) {
   entry = Event { author_id: actor.id, office: actor.office, at: tx.now, deed }
   @history.insert((shipment_id, tx.new_id()), entry)
+}
+
+pub fn State.add_receipt(edit self, month: YearMonth, take receipt: Signature) {
+  @receipts.insert(month, receipt)
 }
 
 pub fn State.close_month(

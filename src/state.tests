@@ -168,3 +168,12 @@ test "a statement's amount is the sum of its lines" {
 
   expect broken == "a statement's amount is the sum of its lines"
 }
+
+test "only a manager of the office that's due confirms a payment" {
+  rule = "only a manager of the office that's due confirms a payment"
+  receipt = Signature { user_id: "wei", at: Moment.epoch() }
+  expect broken_from(closed_state(), "wei", :manager, db => db.receipts.put(january, receipt))
+    is none
+  expect broken_from(closed_state(), "wei", :clerk, db => db.receipts.put(january, receipt)) == rule
+  expect broken_from(closed_state(), "ann", :admin, db => db.receipts.put(january, receipt)) == rule
+}

@@ -10,10 +10,15 @@ import ./model/statement { Line, Signature, has_ended, net, title_of }
 import ./shipment_list { ShipmentRow }
 import ./state { State, Viewer }
 
-pub type Phase = running | ended | closed
+// The last three are closed. An even month came to nothing, so there's no payment to wait for.
+pub type Phase = running | ended | unpaid | paid | even
 
 fn phase_of(db: State, viewer: Viewer, month: YearMonth, now: Moment) -> Phase {
-  if db.statement(viewer, month) is not none { return :closed }
+  if db.receipt(viewer, month) is not none { return :paid }
+  if db.statement(viewer, month) is some(closed) {
+    return if closed.total.forwarder.due() == 0 { :even } else { :unpaid }
+  }
+
   if has_ended(month, now) { :ended } else { :running }
 }
 
@@ -92,6 +97,8 @@ pub data StatementFile {
   total: Split,
   lines: List<LineRow>,
   closed: Signed? = none,
+  paid: Signed? = none,
+  may_confirm_payment: Bool = false,
   waiting: List<ShipmentRow> = [],
   unanswered: List<Text> = [],  // the references of the lines that have a request to share
 }
@@ -106,6 +113,8 @@ export query get(user: User, now: Now, db: State, month: YearMonth) -> Statement
     total: closed.total,
     lines: db.lines_of(viewer, month).map(line => LineRow(db, viewer, line)),
     closed: Signed(db, viewer, closed.closed),
+    paid: db.receipt(viewer, month).map(receipt => Signed(db, viewer, receipt)),
+    may_confirm_payment: phase is :unpaid and viewer.may_confirm_payment(closed),
   }
 }
 

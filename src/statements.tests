@@ -58,7 +58,8 @@ test "a clerk at the other office sees the months from its side, and can't close
     tab = invited("Mei", :partner).open_tab("/statements")
     cells = tab.texts(css("tbody td"))
     expect cells[..6] == ["February 2027", "Not closed yet", "3", "$580.00", "$90.00", "$1,610.00"]
-    expect cells[6..] == ["January 2027", "Closed", "1", "$600.00", "$300.00", "$2,300.00"]
+    expect cells[6..]
+      == ["January 2027", "Awaiting payment", "1", "$600.00", "$300.00", "$2,300.00"]
     tab.click("February 2027")
     expect tab.is_visible("Hamburg owes Shanghai $1,610.00")
       and not tab.is_visible("Close the month")

@@ -58,7 +58,9 @@ pub view PhaseBadge(phase: Phase) {
   match phase {
     :running => <span class="badge">"Open"</span>
     :ended => <span class="badge warning">"Not closed yet"</span>
-    :closed => <span class="badge success">"Closed"</span>
+    :unpaid => <span class="badge primary">"Awaiting payment"</span>
+    :paid => <span class="badge success">"Paid"</span>
+    :even => <span class="badge success">"Nothing to pay"</span>
   }
 }
 

@@ -6,17 +6,19 @@ import time { YearMonth }
 import widgets/dialog
 import ../../src/account { Me }
 import ../../src/closing { Tally }
+import ../../src/payments
 import ../../src/statements { Signed, StatementFile }
 import ./layout { Shell }
 import ./marks { PhaseBadge, ShipmentLinks }
 import ./statement_lines { StatementLines }
-import ./wording { month_title, profit_or_loss, who_owes }
+import ./wording { money, month_title, profit_or_loss, who_owes }
 import ./worksheet { Worksheet }
 
 view StatementScreen(month: YearMonth) at "/statements/{month}" in Shell {
   live me = await Server.account.me()
   live file = await Server.statements.get(month)
   live readiness = await Server.closing.readiness(month)
+  live verb = if @file.phase is :paid { "paid" } else { "owes" }
 
   <title>{month_title(month)}</title>
   <header>
@@ -25,6 +27,7 @@ view StatementScreen(month: YearMonth) at "/statements/{month}" in Shell {
       <p class="facts">
         if @file.closed is some(closed) {
           <span>"Closed {by_whom(closed)}"</span>
+          if @file.paid is some(paid) { <span>"Payment confirmed {by_whom(paid)}"</span> }
         } else if @readiness is :blocked(reason) {
           <span>{reason}</span>
         } else {
@@ -33,9 +36,10 @@ view StatementScreen(month: YearMonth) at "/statements/{month}" in Shell {
       </p>
     </hgroup>
     if @me.is_manager and @readiness is :closable(tally) { <CloseButton me={@me} tally={tally}/> }
+    if @file.may_confirm_payment { <PaymentButton me={@me} file={@file}/> }
   </header>
   <div class="verdict">
-    <strong>{who_owes(@me, @file.total.share(@me.office).due())}</strong>
+    <strong>{who_owes(@me, @file.total.share(@me.office).due(), verb: @verb)}</strong>
     <span>
       "{profit_or_loss(@me, @file.total.profit())} on {@file.lines.size.with_noun("shipment", "shipments")}"
     </span>
@@ -80,4 +84,17 @@ view CloseButton(me: Me, tally: Tally) {
   <button class="primary" on.click={await close()}>
     <Icon name={icons.lock}/>"Close the month"
   </button>
+}
+
+view PaymentButton(me: Me, file: StatementFile) {
+  fn confirm() {
+    is_sure = await dialog.confirm(
+      "Has your office received {money(me, file.total.share(me.office).due())}?",
+      detail: "This marks {month_title(file.month)} as paid, and can't be undone.",
+      accept: "We've received it",
+    )
+    if is_sure { await Server.payments.confirm(file.month) }
+  }
+
+  <button class="primary" on.click={await confirm()}>"Confirm payment"</button>
 }

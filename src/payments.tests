@@ -1,0 +1,42 @@
+import test_tabs { open_tab }
+import server/scenarios
+import ../share/figures { Figures }
+import ./bookings { book }
+import ./closing { close_month, february, january }
+import ./main { play }
+import ./partnership { two_offices }
+import ./people { invited }
+import ./sides { save_final }
+import ./statements { two_months }
+
+test "the office that's due confirms the payment, and nobody else can" with scenarios, test_tabs {
+  play(() => {
+    (ann, wei) = two_months()
+    for other in [ann, invited("Mei", :partner)] {
+      expect not other.send(Server.statements.get(january)).may_confirm_payment
+      expect other.send(Server.payments.confirm(january)) fails e and e.kind is :forbidden
+    }
+
+    expect wei.send(Server.payments.confirm(february)) fails e
+      and e.message == "That month hasn't been closed."
+
+    tab = wei.open_tab("/statements/2027-01")
+    tab.click("Confirm payment")
+    expect tab.is_visible("Has your office received $2,300.00?")
+    tab.click("We've received it")
+    expect tab.is_visible("Hamburg paid Shanghai $2,300.00")
+      and not tab.is_visible("Confirm payment")
+    expect tab.is_visible("Payment confirmed by Wei on Mar 1, 2027")
+  })
+}
+
+test "a month that comes to nothing doesn't wait for a payment" with scenarios {
+  play(() => {
+    (ann, wei) = two_offices(:manager)
+    id = book(ann, "HAM-1")
+    save_final(ann, id, Figures { collected: 100 })
+    save_final(wei, id, Figures { collected: 100 })
+    expect close_month(ann, february) == 0
+    expect ann.send(Server.statements.get(february)).phase is :even
+  })
+}
