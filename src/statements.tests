@@ -93,3 +93,21 @@ test "a closed statement reads the same after a correction and a restart" with s
     expect ann.send(Server.statements.get(january)) == closed
   })
 }
+
+test "a statement downloads as a spreadsheet" with scenarios, test_tabs {
+  play(() => {
+    tab = two_months().1.open_tab("/statements/2027-02")
+    tab.click("Download CSV")
+    sheet = copy tab.downloads()[0]
+    expect sheet.name == "statement-2027-02-draft.csv"
+
+    // The writer is free to quote any cell, which means the same to a spreadsheet.
+    text = sheet.text().replace("\"", "")
+    expect text.lines()[0].ends_with("In hand at Shanghai,Due to Shanghai")
+    expect text.lines()[1..] == [
+      "HAM-1,Nordic Tools,2027-01-10,Correction,USD,80.00,0.00,40.00,80.00,-40.00",
+      "HAM-2,Nordic Tools,2027-02-05,Shipment,USD,600.00,200.00,100.00,-2200.00,2300.00",
+      "SHA-3,Nordic Tools,2027-02-20,Shipment,USD,-100.00,0.00,-50.00,600.00,-650.00",
+    ]
+  })
+}

@@ -11,6 +11,7 @@ import ../../src/statements { Signed, StatementFile }
 import ./layout { Shell }
 import ./marks { PhaseBadge, ShipmentLinks }
 import ./statement_lines { StatementLines }
+import ./statement_sheet { download_statement }
 import ./wording { money, month_title, profit_or_loss, who_owes }
 import ./worksheet { Worksheet }
 
@@ -35,6 +36,12 @@ view StatementScreen(month: YearMonth) at "/statements/{month}" in Shell {
         }
       </p>
     </hgroup>
+    <button class="ghost" on.click={download_statement(@me, @file)}>
+      <Icon name={icons.download}/>"Download CSV"
+    </button>
+    <button class="ghost wide-only" on.click={Window.print()}>
+      <Icon name={icons.printer}/>"Print"
+    </button>
     if @me.is_manager and @readiness is :closable(tally) { <CloseButton me={@me} tally={tally}/> }
     if @file.may_confirm_payment { <PaymentButton me={@me} file={@file}/> }
   </header>
