@@ -43,6 +43,16 @@
 .overrun p { margin-block: 0.3rem 0 }
 .overrun .reason { font-weight: 500; overflow-wrap: anywhere }
 
+/* A shipment's history */
+.activity form > div { flex: 1 }
+.activity input { width: 100% }
+.timeline { margin: 0; padding: 0; list-style: none }
+.timeline li { position: relative; display: grid; grid-template-columns: 1fr auto; gap: 0.15rem 1rem; margin: 0; margin-inline-start: 0.3rem; padding-block: 0 0.9rem; padding-inline-start: 1.1rem; border-inline-start: 1px solid var(--border); overflow-wrap: anywhere }
+.timeline li:last-child { border-color: transparent }
+.timeline li::before { content: ""; position: absolute; inset-inline-start: -5px; top: 0.4em; width: 9px; height: 9px; border-radius: 50%; background: var(--office) }
+.timeline time { color: var(--muted-foreground); font-size: 0.85em }
+.timeline p { grid-column: 1 / -1; margin: 0; color: var(--muted-foreground); white-space: pre-line }
+
 /* Entering figures */
 .figures-dialog { width: 42rem }
 .figures-dialog .pairs { max-width: 16rem }

@@ -113,6 +113,20 @@ pub fn State.own_booking(self, viewer: Viewer, id: Str) -> Shipment {
   saved
 }
 
+// ## Notes
+
+// Gives the newest first.
+pub fn State.own_notes(self, viewer: Viewer, shipment_id: Str) -> List<Note> {
+  @notes.all().under(shipment_id).reversed().values().filter_map(stored => viewer.read_note(stored))
+}
+
+// Returns none if the note is the other office's.
+pub fn Viewer.read_note(self, stored: Private<Note>) -> Note? {
+  claim if result is not none { stored.owner == @office.name }
+
+  stored.read(private_rows.read_as(@office.name))
+}
+
 // ## Overruns
 
 pub fn Viewer.check_may_ask_for(self, author: Office) {

@@ -9,6 +9,7 @@ import ./overruns
 import ./partnership
 import ./payments
 import ./people
+import ./remarks
 import ./reset
 import ./shipment_list
 import ./shipments
@@ -31,6 +32,7 @@ pub fn add(edit router: backend.Router) {
   partnership.add_routes(edit router)
   payments.add_routes(edit router)
   people.add_routes(edit router)
+  remarks.add_routes(edit router)
   reset.add_routes(edit router)
   shipment_list.add_routes(edit router)
   shipments.add_routes(edit router)

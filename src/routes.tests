@@ -4,6 +4,7 @@ import server/scenarios { TestClient, anonymous }
 import server/two_worlds
 import ../share/figures { Charge }
 import ./account { signed_in }
+import ./closing { book_ready, close_month, february }
 import ./main { play }
 import ./overruns { book_with_overrun, own_overrun }
 import ./sides { one_charge, save_figures }
@@ -28,12 +29,28 @@ test "a clerk can't tell what someone's email address is" with scenarios {
   })
 }
 
+test "the other office can't tell what's in a note, and nor can its admin" with scenarios {
+  set_time_limit(5m)
+  two_worlds.run(play, worlds => {
+    (admin, wei) = (signed_in("admin"), invited("wei", :partner))
+    id = book_ready(admin, wei, "HAM-1", "2027-02-10")
+    _ = worlds.secretly_either(
+      owner: wei,
+      outsiders: [admin],
+      () => wei.post_call(Server.remarks.add_note(id, "rebate")),
+      () => wei.post_call(Server.remarks.add_note(id, "refund")),
+    )
+    _ = close_month(admin, february)
+  })
+}
+
 const only_for_admins = """
   /_calls/partnership/* /_calls/people/* except /_calls/people/list /_calls/people/invite
   /_calls/people/withdraw /_calls/people/set_disabled
   """
 
-const only_for_managers = "/_calls/partnership/* /_calls/people/*"
+const only_for_managers =
+  "/_calls/partnership/* /_calls/people/* /_calls/closing/close /_calls/payments/*"
 
 const only_for_users =
   "/_calls/* except /_calls/account/sign_in /_calls/reset/* /_calls/session /_calls/sign_out"

@@ -9,7 +9,7 @@ pub State is saved_state.Stored {
 
   fn rules(before: State, after: State, edit tx: Tx) {
     // A new table won't compile until it's listed here, as a reminder to give it a rule.
-    State { partnership, people, shipments, history, statements, lines, receipts } = after
+    State { partnership, people, shipments, history, statements, lines, receipts, notes } = after
 
     kept_partnership = tx.keeps_rule(
       "only an admin names the offices",
@@ -73,6 +73,15 @@ pub State is saved_state.Stored {
       ),
     )
     proved require kept_history
+
+    kept_notes = tx.keeps_rule(
+      "only an office writes its own notes",
+      notes.all_changes(
+        before.notes,
+        (_, was, now) => was is none and now is some(note) and office?.name == note.owner,
+      ),
+    )
+    proved require kept_notes
 
     is_manager = tx.role >= Role.manager.rank()
     kept_closing = tx.keeps_rule(

@@ -4,7 +4,7 @@ import ../share/details { Details }
 import ../share/figures { Figures, Money }
 import ../share/offices { Office }
 import ../share/split { Split }
-import ./model/event { Deed }
+import ./model/event
 import ./model/shipment { Shipment }
 import ./model/side { Request }
 import ./overruns { Overrun }
@@ -62,6 +62,8 @@ export query get(user: User, db: State, id: Text) -> ShipmentFile {
     may_cancel: may_edit_details and not saved.has_moved_money(),
   }
 }
+
+pub type Deed = event.Deed
 
 pub data HistoryEntry { author: Text, office: Office, at: Moment, deed: Deed }
 

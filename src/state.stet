@@ -8,6 +8,7 @@ import time { YearMonth }
 import unicode
 import server/backend { User }
 import server/members
+import server/private_rows { Private }
 import server/saved_state { Tx }
 import server/store
 import ../share/offices { Office, Partnership }
@@ -23,6 +24,8 @@ pub type UserName = Text
   where not it.is_blank() and it.char_count() <= 100, "Enter a name of up to 100 characters."
 
 pub data Person { name: UserName, office: Office }
+
+pub data Note { author_id: Text, at: Moment, text: Text }
 
 pub data ShipmentIndexes { reference: store.Index<Text>, unsettled: store.Index<time.Date> }
 
@@ -46,6 +49,9 @@ pub type State {
   statements: store.Table<YearMonth, Statement> = store.Table(),
   lines: store.Table<(YearMonth, Text), Line> = store.Table(),  // by month and shipment
   receipts: store.Table<YearMonth, Signature> = store.Table(),  // for the statements that are paid
+
+  // By shipment, and then in order. A note's owner is its office.
+  notes: store.Table<(Text, Text), Private<Note>> = store.Table(),
 }
 
 pub State is store.Tables
@@ -91,6 +97,10 @@ pub fn State.save_shipment(
 pub fn State.record(edit self, edit tx: Tx, actor: Viewer, shipment_id: Str, take deed: Deed) {
   entry = Event { author_id: actor.id, office: actor.office, at: tx.now, deed }
   @history.insert((shipment_id, tx.new_id()), entry)
+}
+
+pub fn State.add_note(edit self, edit tx: Tx, actor: Viewer, shipment_id: Str, take note: Note) {
+  @notes.insert((shipment_id, tx.new_id()), Private(actor.office.name, note))
 }
 
 pub fn State.add_receipt(edit self, month: YearMonth, take receipt: Signature) {

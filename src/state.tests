@@ -177,3 +177,13 @@ test "only a manager of the office that's due confirms a payment" {
   expect broken_from(closed_state(), "wei", :clerk, db => db.receipts.put(january, receipt)) == rule
   expect broken_from(closed_state(), "ann", :admin, db => db.receipts.put(january, receipt)) == rule
 }
+
+// ## Notes
+
+test "only an office writes its own notes" {
+  note =
+    Private("partner", Note { author_id: "wei", at: Moment.epoch(), text: "Chase the trucker" })
+  expect broken_rule("wei", :clerk, db => db.notes.put(("1", "a"), note)) is none
+  expect broken_rule("ann", :admin, db => db.notes.put(("1", "a"), note))
+    == "only an office writes its own notes"
+}

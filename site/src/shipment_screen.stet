@@ -3,7 +3,9 @@ import locale
 import widgets/dialog
 import ../../src/account { Me }
 import ../../src/bookings
+import ../../src/remarks
 import ../../src/shipments { ShipmentFile }
+import ./activity { Activity }
 import ./booking_forms { DetailsDialog }
 import ./layout { Shell }
 import ./marks { ModeIcon, StatusBadge }
@@ -15,6 +17,8 @@ import ./worksheet { Worksheet }
 view ShipmentScreen(id: Text) at "/shipments/{id}" in Shell {
   live me = await Server.account.me()
   live file = await Server.shipments.get(id)
+  live history = await Server.shipments.history(id)
+  live notes = await Server.remarks.notes(id)
 
   <title>{@file.details.reference}</title>
   <Heading me={@me} file={@file}/>
@@ -42,6 +46,7 @@ view ShipmentScreen(id: Text) at "/shipments/{id}" in Shell {
         <p class="empty">"The split will show here once both offices have entered figures."</p>
       }
     </section>
+    <Activity me={@me} id={id} history={@history} notes={@notes}/>
   </div>
 }
 

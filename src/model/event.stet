@@ -17,5 +17,6 @@ pub type Deed =
   | agreed(amount: Money)
   | declined(amount: Money, reason: Text)
   | settled(month: YearMonth)
+  | commented(text: Text)
 
 pub data Event { author_id: Text, office: Office, at: Moment, deed: Deed }

@@ -1,0 +1,66 @@
+// Puts an entry of a shipment's history into words.
+import locale
+import ../../share/details { Details }
+import ../../share/split { Totals }
+import ../../src/account { Me }
+import ../../src/shipments { Deed }
+import ./wording { money, month_title }
+
+// This follows the author's name.
+pub fn summary_of(me: Me, deed: Deed) -> Text {
+  match deed {
+    :booked => "booked the shipment"
+    :changed_details(_, _) => "changed the details"
+    :canceled => "canceled the shipment"
+    :restored => "restored the shipment"
+    :entered_figures(_, _) => "entered figures"
+    :marked_final => "marked their figures final"
+    :reopened => "reopened their figures"
+    :asked(amount, _) => "asked to share {money(me, amount)}"
+    :agreed(amount) => "agreed to share {money(me, amount)}"
+    :declined(amount, _) => "declined to share {money(me, amount)}"
+    :settled(month) => "put it on the {month_title(month)} statement"
+    :commented(_) => "commented"
+  }
+}
+
+// Returns "" if the summary says it all.
+pub fn detail_of(me: Me, deed: Deed) -> Text {
+  match deed {
+    :changed_details(was, now) => differences(listed_details(was), listed_details(now))
+    :entered_figures(was, now) => differences(listed_totals(me, was), listed_totals(me, now))
+    :asked(_, text) | :declined(_, text) | :commented(text) => "“{text}”"
+    else => ""
+  }
+}
+
+data Fact { label: Text, value: Text }
+
+fn listed_details(details: Details) -> List<Fact> {
+  [
+    Fact { label: "Reference", value: details.reference },
+    Fact { label: "Customer", value: details.customer },
+    Fact { label: "From", value: details.origin },
+    Fact { label: "To", value: details.destination },
+    Fact { label: "Mode", value: details.mode.title },
+    Fact { label: "Departure", value: locale.date(details.departs_on) },
+  ]
+}
+
+fn listed_totals(me: Me, totals: Totals) -> List<Fact> {
+  [
+    Fact { label: "Quoted", value: money(me, totals.quoted) },
+    Fact { label: "Cost", value: money(me, totals.cost) },
+    Fact { label: "Collected", value: money(me, totals.collected) },
+    Fact { label: "Shared overrun", value: money(me, totals.agreed) },
+  ]
+}
+
+fn differences(was: [Fact], now: [Fact]) -> Text {
+  var changes = List<Text>()
+  for i, fact in now {
+    if fact != was[i] { changes.push("{fact.label}: {was[i].value} → {fact.value}") }
+  }
+
+  changes.join("\n")
+}

@@ -1,0 +1,45 @@
+import test_tabs { css, open_tab }
+import server/scenarios
+import ./bookings { book }
+import ./main { play }
+import ./overruns { book_with_overrun, their_overrun }
+import ./partnership { two_offices }
+import ./sides { one_charge, save_figures }
+
+test "both offices read a comment, but only one reads its note" with scenarios, test_tabs {
+  play(() => {
+    (ann, wei) = two_offices()
+    id = book(ann, "HAM-1")
+    his = wei.open_tab("/shipments/{id}")
+    his.type("Your comment", "The invoice comes on Friday")
+    his.click("Comment")
+    his.click("Our notes (0)")
+    his.type("Your note", "Try another trucker")
+    his.click("Add note")
+    expect his.texts(css(".timeline p")) == ["Try another trucker"]
+
+    hers = ann.open_tab("/shipments/{id}")
+    expect hers.texts(css(".timeline p")) == ["“The invoice comes on Friday”"]
+    hers.click("Our notes (0)")
+    expect not hers.received_text().contains("another trucker")
+  })
+}
+
+test "the history says who changed what, with the newest first" with scenarios, test_tabs {
+  play(() => {
+    (ann, wei) = two_offices()
+    id = book_with_overrun(ann, wei)
+    ann.send(Server.overruns.agree(their_overrun(ann, id)))
+    save_figures(wei, id, one_charge(2_000, 2_050))
+    tab = ann.open_tab("/shipments/{id}")
+    expect tab.texts(css(".timeline li > span")) == [
+      "Wei entered figures",
+      "Ann agreed to share $200.00",
+      "Wei entered figures",
+      "Ann entered figures",
+      "Ann booked the shipment",
+    ]
+    expect tab.texts(css(".timeline p"))[0]
+      == "Cost: $2,200.00 → $2,050.00 Shared overrun: $200.00 → $50.00"
+  })
+}
