@@ -65,6 +65,21 @@
 .charge-headings > :not(:first-child) { text-align: end }
 .preview { padding: 0.75rem 1rem; border-radius: var(--radius); background: var(--muted) }
 
+/* The overview */
+.balance { gap: 1rem 2rem; padding-block: 1.5rem }
+.balance small { display: block; color: inherit }
+.balance .sums { grid-template-columns: auto auto; gap: 2rem }
+.balance dt { color: inherit }
+.balance dd { color: #fff }
+.month-bars { display: grid; grid-template-columns: auto 1fr auto auto; column-gap: 1.25rem }
+.month { display: grid; grid-column: 1 / -1; grid-template-columns: subgrid; align-items: center }
+.month > :is(.figure, .badge) { justify-self: end }
+.bars { display: grid; grid-template-columns: 1fr 1fr; column-gap: 1px; align-items: center; min-height: 2.4rem; background: linear-gradient(var(--input), var(--input)) center / 1px 100% no-repeat }
+.bar { grid-column: 2; height: 1.1rem; border-radius: 0 4px 4px 0; background: var(--office) }
+.bar.we-pay { grid-column: 1; justify-self: end; border-radius: 4px 0 0 4px }
+.legend { grid-column: 2; column-gap: 1.5rem; min-height: 1.5rem; color: var(--muted-foreground); font-size: 0.85em }
+.legend > :first-child { text-align: end }
+
 /* A statement */
 @media screen {
   .lines { max-height: 70vh }
@@ -81,6 +96,10 @@
 }
 
 @media (max-width: 40rem) {
+  .month-bars { grid-template-columns: 1fr auto auto; column-gap: 0.75rem }
+  .month { margin-top: 0.4rem }
+  .bars { grid-column: 1 / -1 }
+  .month .bars { order: 1 }
   .charge-row { grid-template-columns: 1fr 1fr 2.25rem; margin-bottom: 0.5rem }
   .charge-row > :first-child { grid-column: 1 / -1 }
   .charge-headings > :first-child { display: none }

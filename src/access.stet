@@ -78,9 +78,9 @@ pub fn State.map_shipments<T: Owned>(
   @shipments.all().map(row => describe(row.key(), row.value()))
 }
 
-// Gives each with its id, in the order that they depart.
-pub fn State.unsettled_shipments(self, _viewer: Viewer) -> List<(Text, Shipment)> {
-  @shipments.all_by(it => it.unsettled).map(row => (row.key(), row.value()))
+// Gives those that aren't settled or have a request to answer, in the order that they depart.
+pub fn State.unfinished_shipments(self, _viewer: Viewer) -> List<(Text, Shipment)> {
+  @shipments.all_by(it => it.unfinished).map(row => (row.key(), row.value()))
 }
 
 pub fn State.has_shipments(self, _viewer: Viewer) -> Bool { @shipments.size() > 0 }

@@ -16,7 +16,8 @@ pub data OpenMonth { lines: List<Line> = [], waiting: List<Text> = [] }
 pub fn open_months(db: State, viewer: Viewer) -> Map<YearMonth, OpenMonth> {
   last_closed = db.last_closed_month(viewer)
   var months = Map<YearMonth, OpenMonth>()
-  for (id, saved) in db.unsettled_shipments(viewer) {
+  for (id, saved) in db.unfinished_shipments(viewer) {
+    if saved.stage() is :settled { continue }
     month = month_for(saved.details.departs_on, last_closed)
     edit open = months.get_or_insert(month, OpenMonth {})
     if saved.stage() is :ready {

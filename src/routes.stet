@@ -6,6 +6,7 @@ import ./account_mail
 import ./bookings
 import ./closing
 import ./overruns
+import ./overview
 import ./partnership
 import ./payments
 import ./people
@@ -29,6 +30,7 @@ pub fn add(edit router: backend.Router) {
   bookings.add_routes(edit router)
   closing.add_routes(edit router)
   overruns.add_routes(edit router)
+  overview.add_routes(edit router)
   partnership.add_routes(edit router)
   payments.add_routes(edit router)
   people.add_routes(edit router)

@@ -12,19 +12,18 @@ import ./model/shipment { Shipment }
 import ./state { State }
 
 // Where a shipment stands for one office, with the most urgent first.
-pub type Status = needs_answer | needs_figures | waiting | ready | settled | canceled
+pub type Status = needs_answer | needs_figures | asked | waiting | ready | settled | canceled
 
 pub fn status_for(office: Office, saved: Shipment) -> Status {
-  stage = saved.stage()
-  if stage is not :canceled and saved.side(office.other()).request is :asked(_) {
-    return :needs_answer
-  }
-
-  match stage {
-    :open => if saved.side(office).is_final { :waiting } else { :needs_figures }
+  (ours, theirs) = (saved.side(office), saved.side(office.other()))
+  match saved.stage() {
+    :canceled => :canceled
+    _ if theirs.request is :asked(_) => :needs_answer
+    _ if not ours.is_final => :needs_figures
+    _ if ours.request is :asked(_) => :asked
+    :open => :waiting
     :ready => :ready
     :settled => :settled
-    :canceled => :canceled
   }
 }
 

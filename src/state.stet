@@ -27,12 +27,14 @@ pub data Person { name: UserName, office: Office }
 
 pub data Note { author_id: Text, at: Moment, text: Text }
 
-pub data ShipmentIndexes { reference: store.Index<Text>, unsettled: store.Index<time.Date> }
+pub data ShipmentIndexes { reference: store.Index<Text>, unfinished: store.Index<time.Date> }
 
 pub ShipmentIndexes is store.Indexes<Text, Shipment> {
   fn add_keys(edit self, _id: Text, saved: Shipment) {
     @reference.add_unique(unicode.name_key(saved.details.reference))
-    if saved.stage() is :open | :ready { @unsettled.add(saved.details.departs_on) }
+    if saved.stage() is :open | :ready or saved.has_request() {
+      @unfinished.add(saved.details.departs_on)
+    }
   }
 }
 

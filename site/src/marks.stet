@@ -35,6 +35,7 @@ pub fn status_label(me: Me, status: Status) -> Text {
   match status {
     :needs_answer => "Needs your answer"
     :needs_figures => "Needs your figures"
+    :asked => "You asked to share"
     :waiting => "Waiting for {their_name(me)}"
     :ready => "Ready to settle"
     :settled => "Settled"

@@ -1,0 +1,52 @@
+import test_tabs { css, open_tab }
+import server/scenarios
+import ./bookings { book }
+import ./closing { close_month, february, january }
+import ./main { play }
+import ./partnership { two_offices }
+import ./payments
+import ./statements { two_months }
+
+test "each office sees the same balance, and its own work" with scenarios, test_tabs {
+  play(() => {
+    (ann, wei) = two_months()
+    (hers, his) = (ann.open_tab("/"), wei.open_tab("/"))
+    for tab in [hers, his] { expect tab.is_visible("Hamburg owes Shanghai $3,910.00") }
+    expect hers.texts(css(".balance dd")) == ["$2,300.00 to pay", "$1,610.00 to pay"]
+    expect his.texts(css(".balance dd")) == ["$2,300.00 to receive", "$1,610.00 to receive"]
+    expect hers.texts(css(".queue :is(h2, a)"))
+      == ["Needs your office", "HAM-2", "SHA-4", "Needs Shanghai"]
+    expect his.texts(css(".queue :is(h2, a)"))
+      == ["Needs your office", "Needs Hamburg", "HAM-2", "SHA-4"]
+
+    expect hers.texts(css(".month .figure")) == ["$1,610.00", "$2,300.00"]
+    bars = hers.bounding_boxes(css(".bar.we-pay"))
+    expect (bars[0].width / bars[1].width).to_fixed(2) == "0.70"
+    expect his.count(css(".bar")) == 2 and his.count(css(".bar.we-pay")) == 0
+  })
+}
+
+test "a paid month leaves the balance, but a request outlasts its month" with scenarios, test_tabs {
+  play(() => {
+    (ann, wei) = two_months()
+    wei.send(Server.payments.confirm(january))
+    _ = close_month(ann, february)
+    tab = ann.open_tab("/")
+    expect tab.texts(css(".balance dd")) == ["$1,610.00 to pay", "Nothing"]
+    expect tab.texts(css(".queue .badge")) == ["Needs your answer", "Needs your figures"]
+    expect tab.texts(css(".month .badge")) == ["Open", "Awaiting payment", "Paid"]
+    tab.click("March 2027")
+    expect tab.texts(css(".list a")) == ["SHA-4"]
+  })
+}
+
+test "a long queue shows the earliest departures, and links to the rest" with scenarios, test_tabs {
+  play(() => {
+    (ann, _) = two_offices()
+    for number in reverse 1..=7 { _ = book(ann, "{number}", "2027-02-0{number}") }
+    tab = ann.open_tab("/")
+    expect tab.texts(css(".list a")) == ["1", "2", "3", "4", "5", "6"]
+    tab.click("See all 7")
+    expect tab.count(css(".row-link")) == 7
+  })
+}
