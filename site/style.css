@@ -23,6 +23,8 @@
 .halves > section { align-content: start }
 .verdict { display: flex; flex-wrap: wrap; align-items: center; justify-content: space-between; gap: 0.25rem 1.5rem; padding: 1.1rem 1.4rem; border-radius: calc(var(--radius) * 1.5); background: #12344d; color: #cfe2f0 }
 .verdict strong { font-size: 1.4rem; font-weight: 600; color: #fff }
+.verdict small { display: block }
+.verdict :is(small, a) { color: inherit }
 .side-card { display: flex; flex-direction: column; border-top: 3px solid var(--office) }
 .side-buttons { margin-top: auto }
 .sums { display: grid; grid-template-columns: repeat(auto-fit, minmax(5.5rem, auto)); gap: 0.75rem; margin: 0 }
@@ -67,7 +69,6 @@
 
 /* The overview */
 .balance { gap: 1rem 2rem; padding-block: 1.5rem }
-.balance small { display: block; color: inherit }
 .balance .sums { grid-template-columns: auto auto; gap: 2rem }
 .balance dt { color: inherit }
 .balance dd { color: #fff }

@@ -1,4 +1,5 @@
 // One shipment, with all that its screen shows.
+import time { YearMonth }
 import server/backend { User }
 import ../share/details { Details }
 import ../share/figures { Figures, Money }
@@ -7,6 +8,7 @@ import ../share/split { Split }
 import ./model/event
 import ./model/shipment { Shipment }
 import ./model/side { Request }
+import ./model/statement { month_for }
 import ./overruns { Overrun }
 import ./shipment_list { Status, status_for }
 import ./state { State }
@@ -42,6 +44,8 @@ pub data ShipmentFile {
   ours: SideFile,
   theirs: SideFile,
   split: Split?,
+  settled: Split?,             // what closed statements have taken so far
+  next_statement: YearMonth?,  // none if there's nothing left to settle
   may_edit_details: Bool,
   may_cancel: Bool,
 }
@@ -49,6 +53,7 @@ pub data ShipmentFile {
 export query get(user: User, db: State, id: Text) -> ShipmentFile {
   viewer = db.viewer(user)
   saved = db.shipment(viewer, id)
+  month = month_for(saved.details.departs_on, db.last_closed_month(viewer))
   may_edit_details = not saved.is_canceled and viewer.booking_refusal(saved) is none
   ShipmentFile {
     id,
@@ -58,6 +63,8 @@ export query get(user: User, db: State, id: Text) -> ShipmentFile {
     ours: SideFile(id, saved, viewer.office),
     theirs: SideFile(id, saved, viewer.office.other()),
     split: saved.split_so_far(),
+    settled: saved.settled,
+    next_statement: if saved.stage() is :open | :ready { month } else { none },
     may_edit_details,
     may_cancel: may_edit_details and not saved.has_moved_money(),
   }

@@ -1,6 +1,7 @@
 // One shipment: both offices' figures, and how they're split.
 import locale
 import widgets/dialog
+import ../../share/split { Split }
 import ../../src/account { Me }
 import ../../src/bookings
 import ../../src/remarks
@@ -11,7 +12,7 @@ import ./layout { Shell }
 import ./marks { ModeIcon, StatusBadge }
 import ./overrun_notice { OverrunNotice }
 import ./side_card { SideCard }
-import ./wording { profit_or_loss, who_owes }
+import ./wording { month_title, profit_or_loss, who_owes }
 import ./worksheet { Worksheet }
 
 view ShipmentScreen(id: Text) at "/shipments/{id}" in Shell {
@@ -22,15 +23,7 @@ view ShipmentScreen(id: Text) at "/shipments/{id}" in Shell {
 
   <title>{@file.details.reference}</title>
   <Heading me={@me} file={@file}/>
-  if @file.split is some(split) {
-    <div class="verdict">
-      <strong>{who_owes(@me, split.share(@me.office).due())}</strong>
-      <span>
-        {profit_or_loss(@me, split.profit())}
-        if not (@file.ours.is_final and @file.theirs.is_final) { ", on the figures so far" }
-      </span>
-    </div>
-  }
+  if @file.split is some(split) { <Verdict me={@me} file={@file} split={split}/> }
   if @file.theirs.figures.overrun() > 0 { <OverrunNotice me={@me} side={@file.theirs}/> }
   if @file.ours.figures.overrun() > 0 { <OverrunNotice me={@me} side={@file.ours}/> }
   <div class="halves">
@@ -47,6 +40,36 @@ view ShipmentScreen(id: Text) at "/shipments/{id}" in Shell {
       }
     </section>
     <Activity me={@me} id={id} history={@history} notes={@notes}/>
+  </div>
+}
+
+view Verdict(me: Me, file: ShipmentFile, split: Split) {
+  live due = split.share(me.office).due()
+  live is_provisional = not (file.ours.is_final and file.theirs.is_final)
+
+  <div class="verdict">
+    <div>
+      if file.next_statement is some(month) {
+        settled = file.settled?.share(me.office).due()
+        <strong>{who_owes(me, @due - (settled else 0))}</strong>
+        <small>
+          if settled is none {
+            "This goes on the "
+          } else {
+            "This corrects what was settled, on the "
+          }
+          <a href="/statements/{month}">"{month_title(month)} statement"</a>
+          if @is_provisional { " once both sides are final" }
+        </small>
+      } else {
+        <strong>{who_owes(me, @due, verb: "owed")}</strong>
+        <small>"This has been settled. Any correction will go on the next statement"</small>
+      }
+    </div>
+    <span>
+      {profit_or_loss(me, split.profit())}
+      if @is_provisional { ", on the figures so far" }
+    </span>
   </div>
 }
 

@@ -11,7 +11,7 @@ pub fn their_name(me: Me) -> Text { me.terms.name(me.office.other()) }
 
 // Names both offices, so that it reads the same on paper at either one.
 pub fn who_owes(me: Me, due_to_us: Money, verb: Str = "owes") -> Text {
-  if due_to_us == 0 { return "Neither office owes anything" }
+  if due_to_us == 0 { return "Neither office {verb} anything" }
   if due_to_us > 0 {
     return "{their_name(me)} {verb} {our_name(me)} {money(me, due_to_us)}"
   }
