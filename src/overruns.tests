@@ -1,7 +1,7 @@
 import calls { Edit }
 import tasks
 import test_tabs { css, open_tab }
-import server/scenarios { TestClient, becomes_true }
+import server/scenarios { TestClient, becomes_true, wait }
 import ./bookings { book }
 import ./main { play }
 import ./partnership { two_offices }
@@ -166,5 +166,23 @@ test "an overrun that grows while the question is open isn't agreed to" with sce
         "Hamburg agreed to share $7,000.00. The other $50.00 stays with Shanghai."
       ),
     )
+  })
+}
+
+test "nor is one whose growth arrives with the reply to the clerk's own comment"
+    with scenarios, test_tabs {
+  play(() => {
+    (ann, wei) = two_offices()
+    id = book_with_overrun(ann, wei)
+    tab = ann.open_tab("/shipments/{id}")
+    tab.set_network(:late_request(2s))
+    tab.type("Your comment", "We'll share it this once")
+    tab.click("Comment")
+    tab.click("Agree to share $200.00")
+    save_figures(wei, id, one_charge(2_000, 9_000))
+    tab.set_network(:ok)
+    wait(20s)
+    tab.click("Share it")
+    expect file_of(wei, id).ours.agreed == 0 and tab.has_text(css("body"), "has changed since")
   })
 }

@@ -64,12 +64,14 @@ view AnswerButtons(me: Me, overrun: Overrun, is_asked: Bool) {
   var is_declining = false
 
   fn agree() {
+    // The question's words don't follow the screen behind it, so what's sent mustn't either.
+    asked_about = @decision.seen
     is_sure = await dialog.confirm(
       "Share {@amount} of {their_name(me)}'s overrun?",
       detail: "Your office will bear half of it, and you can't take this back. If the overrun grows, the extra stays with {their_name(me)}.",
       accept: "Share it",
     )
-    if is_sure { await Server.overruns.agree(@decision.seen) }
+    if is_sure { await Server.overruns.agree(asked_about) }
   }
 
   <div class="row">

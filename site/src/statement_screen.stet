@@ -80,12 +80,13 @@ view CloseButton(me: Me, tally: Tally) {
   live decision = calls.deciding_on(tally)
 
   fn close() {
+    asked_about = @decision.seen
     is_sure = await dialog.confirm(
       "Close {month_title(tally.month)}?",
       detail: "{who_owes(me, tally.total.share(me.office).due())}. A closed statement can't be changed, so any correction will go on the next one.",
       accept: "Close it",
     )
-    if is_sure { await Server.closing.close(@decision.seen) }
+    if is_sure { await Server.closing.close(asked_about) }
   }
 
   <button class="primary" on.click={await close()}>
