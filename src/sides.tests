@@ -122,6 +122,8 @@ test "a clerk enters figures that make a loss, and the other office's screen fol
     his.type("Collected from the customer", "100")
     expect his.texts(css(".preview dd")) == ["$2,100.00", "$2,350.50", "$250.50"]
     his.click("Save figures")
+    expect his.is_visible("Is $2,100.00 your whole quote?")
+    his.click("Save this quote")
     expect not his.is_visible("Mark as final")
     expect his.texts(css(".worksheet .ours"))
       == ["$100.00", "-$2,350.50", "-$2,250.50", "-$190.00", "-$250.50", "-$440.50", "$1,810.00"]
@@ -154,6 +156,10 @@ test "mistakes are explained, and figures whose reply is lost are saved once"
     tab.type("Quoted 1", "450")
     tab.click("Save figures")
     expect tab.has_text(css("dialog"), "Your quote came to 400.00, and can't be raised.")
+
+    tab.type("Quoted 1", "40")
+    tab.click("Save figures")
+    tab.click("Keep editing")
 
     tab.type("Quoted 1", "400")
     tab.set_network(:lost_reply(1))

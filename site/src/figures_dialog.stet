@@ -17,6 +17,25 @@ pub view FiguresDialog(me: Me, id: Text, side: SideFile, on.close) {
     Window.focus("charge-{@draft.charges.size}")
   }
 
+  // A slip, or an Enter after the first charge, would otherwise fix the quote too low for good.
+  fn is_sure_of_quote() -> Bool {
+    typed = @draft.value() else return true  // Sending the form will point out what's wrong.
+    sets_quote = if side.has_quoted {
+      typed.quoted() < side.figures.quoted()
+    } else {
+      not typed.charges.is_empty()
+    }
+
+    if not sets_quote { return true }
+
+    await dialog.confirm(
+      "Is {money(me, typed.quoted())} your whole quote?",
+      detail: "You can't raise it later. Any cost above it stays with {our_name(me)}, unless {their_name(me)} agrees to share it.",
+      accept: "Save this quote",
+      decline: "Keep editing",
+    )
+  }
+
   // A stray click outside shouldn't close a form that's this long.
   <dialog.AlertDialog class="figures-dialog" aria-label="Your figures" on.close={on.close()}>
     <h2>"{our_name(me)}'s figures, in {me.terms.currency.code}"</h2>
@@ -24,8 +43,10 @@ pub view FiguresDialog(me: Me, id: Text, side: SideFile, on.close) {
       edits={edit @draft}
       key={id}
       on.submit={
-        await Server.sides.enter(id, form)
-        on.close()
+        if await is_sure_of_quote() {
+          await Server.sides.enter(id, form)
+          on.close()
+        }
       }
     >
       <p class="muted">
