@@ -118,7 +118,7 @@ test "a corrected shipment shows only what's left to settle" with scenarios, tes
     tab = ann.open_tab("/statements/2027-01")
     tab.click("HAM-1")
     expect tab.is_visible("Shanghai owes Hamburg $40.00")
-    expect tab.is_visible("This corrects what was settled, on the February 2027 statement")
+    expect tab.is_visible("This correction goes on the February 2027 statement")
     _ = close_month(ann, february)
     expect becomes_true(15s, () => tab.is_visible("Hamburg owed Shanghai $2,260.00"))
   })

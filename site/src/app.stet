@@ -1,6 +1,6 @@
 // The page. Each screen is a view with an address, in one of the files that's imported here.
 import calls { CallError }
-import ./layout { Doorway }
+import ./layout { Layout }
 import ./account_screen
 import ./offices_screen
 import ./overview_screen
@@ -14,12 +14,14 @@ import ./statements_screen
 
 // This takes a screen's place if there's no such address, or if a query that the screen awaits is
 // refused.
-view ErrorPage(error: CallError) at else in Doorway {
-  // If a session has just ended, the layout is already offering a sign-in.
-  if error.kind is :signed_out and not Server.session_ended {
-    <SignInForm/>
-  } else {
-    <h1>{error.message}</h1>
-    <a href="/">"Go to the overview"</a>
-  }
+view ErrorPage(error: CallError) at else in Layout {
+  <div class="stack doorway">
+    // If a session has just ended, the layout is already offering a sign-in.
+    if error.kind is :signed_out and not Server.session_ended {
+      <SignInForm/>
+    } else {
+      <h1>{error.message}</h1>
+      <a href="/">"Go to the overview"</a>
+    }
+  </div>
 }

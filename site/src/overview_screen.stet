@@ -39,7 +39,7 @@ view OverviewScreen() at "/" in Shell {
         filter="status:asked,status:waiting"
       />
     </div>
-    <section class="stack">
+    <section class="card stack months">
       <h2>"Latest months"</h2>
       <MonthBars me={@me} months={@months[..min(@months.size, months_shown)]}/>
     </section>

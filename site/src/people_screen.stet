@@ -21,13 +21,7 @@ view PeopleScreen() at "/people" in Shell {
     data_table.column("standing", "Status"),
     data_table.actions_column("Actions"),
   ]
-  live table = data_table.table(
-    @everyone,
-    person => person.id,
-    @columns,
-    default_sort: "office,name",
-    is_paged: false,
-  )
+  live table = data_table.table(@everyone, person => person.id, @columns, default_sort: "office")
   var is_inviting = false
 
   <title>"People"</title>
@@ -57,6 +51,7 @@ view PeopleScreen() at "/people" in Shell {
       }
     }
   </data_table.Table>
+  <data_table.Footer table={@table}/>
   if @is_inviting { <InviteDialog me={@me} on.close={@is_inviting = false}/> }
 }
 

@@ -53,11 +53,7 @@ view Verdict(me: Me, file: ShipmentFile, split: Split) {
         settled = file.settled?.share(me.office).due()
         <strong>{who_owes(me, @due - (settled else 0))}</strong>
         <small>
-          if settled is none {
-            "This goes on the "
-          } else {
-            "This corrects what was settled, on the "
-          }
+          if settled is none { "This goes on the " } else { "This correction goes on the " }
           <a href="/statements/{month}">"{month_title(month)} statement"</a>
           if @is_provisional { " once both sides are final" }
         </small>

@@ -4,17 +4,16 @@ import extra/data_table
 import ../../src/account { Me }
 import ../../src/statements { LineRow, StatementFile }
 import ./marks { Figure, Profit }
-import ./wording { our_name }
 
 pub view StatementLines(me: Me, file: StatementFile) {
   live columns = [
-    data_table.column("reference", "Shipment", also_shows: ["customer"]),
+    data_table.column("reference", "Shipment", width: 240, cell_class: "wrap"),
     data_table.column("departs_on", "Departs"),
     data_table.column("profit", "Shared profit"),
     data_table.column("own_overrun", "Your overrun"),
     data_table.column("earned", "You earn"),
-    data_table.column("in_hand", "You have in hand"),
-    data_table.column("due", "Due to {our_name(me)}"),
+    data_table.column("in_hand", "You hold"),
+    data_table.column("due", "Due to you"),
   ]
 
   // It isn't in pages, so that a printout has every line.
