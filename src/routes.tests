@@ -4,7 +4,7 @@ import server/scenarios { TestClient, anonymous }
 import server/two_worlds
 import ../share/figures { Charge }
 import ./account { signed_in }
-import ./closing { book_ready, close_month, february }
+import ./closing { book_ready, close_month, february, january }
 import ./main { play }
 import ./overruns { book_with_overrun, own_overrun }
 import ./sides { one_charge, save_figures }
@@ -63,6 +63,7 @@ fn set_up_users(name: Str) -> Customer {
   expect signed_out.post("/_calls/sign_out", "").status() == 204
   admin.send(Server.people.set_disabled(id_of(admin, "left-{name}"), true))
   work_on_a_shipment(clerk, manager, name)
+  settle_a_month(clerk, manager, name)
   Customer {
     people: [copy clerk],
     staff: [admin, copy manager],
@@ -87,4 +88,12 @@ fn work_on_a_shipment(forwarder: TestClient, partner: TestClient, reference: Str
   var extended = one_charge(2_000, 2_200)
   extended.charges.push(Charge { id: 2, name: "Storage", quoted: 0, paid: 80 })
   save_figures(partner, id, extended)
+}
+
+fn settle_a_month(forwarder: TestClient, partner_manager: TestClient, name: Str) {
+  month = if name == access_test.names[0] { january } else { february }
+  _ = book_ready(forwarder, partner_manager, "{name}-ready", "{month}-10")
+  _ = close_month(partner_manager, month)
+  partner_manager.send(Server.payments.confirm(month))
+  _ = forwarder.send(Server.statements.get(month))
 }
