@@ -98,6 +98,29 @@ test "a booking can be canceled until money has moved, and either office can res
   })
 }
 
+test "figures that no form would send are refused" with scenarios {
+  play(() => {
+    (ann, _) = two_offices()
+    id = book(ann, "HAM-1")
+    charge = `{"id":1,"name":"Freight","quoted":5}`
+    attempts: List<Text> = [
+      `"collected":-1`,
+      `"collected":0.001`,
+      `"collected":100000000`,
+      "\"charges\":[{charge},{charge}]",
+    ]
+    for fields in attempts { expect post_figures(ann, id, fields) == 400 }
+    expect post_figures(ann, id, "\"charges\":[{charge}]") == 200
+  })
+}
+
+// Returns the reply's status.
+fn post_figures(clerk: TestClient, id: Str, fields: Str) -> Int {
+  body =
+    `{"id":"ID","change":{"was":{},"now":{FIELDS}}}`.replace("ID", id).replace("FIELDS", fields)
+  clerk.post("/_calls/sides/enter", body).status()
+}
+
 // ## Through the page
 
 fn add_charge(tab: BrowserTab, number: Int, name: Str, quoted: Str, paid: Str) {
