@@ -166,6 +166,7 @@ test "an overrun that grows while the question is open isn't agreed to" with sce
         "Hamburg agreed to share $7,000.00. The other $50.00 stays with Shanghai."
       ),
     )
+    expect tab.is_visible("Agree to share $50.00")
   })
 }
 

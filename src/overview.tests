@@ -1,7 +1,7 @@
 import test_tabs { css, open_tab }
 import server/scenarios
 import ./bookings { book }
-import ./closing { close_month, february, january }
+import ./closing { book_ready, close_month, february, january }
 import ./main { play }
 import ./partnership { two_offices }
 import ./payments
@@ -35,6 +35,9 @@ test "a paid month leaves the balance, but a request outlasts its month" with sc
     expect tab.texts(css(".balance dd")) == ["$1,610.00 to pay", "Nothing"]
     expect tab.texts(css(".queue .badge")) == ["Needs your answer", "Needs your figures"]
     expect tab.texts(css(".month .badge")) == ["Open", "Awaiting payment", "Paid"]
+    _ = book_ready(wei, ann, "SHA-5", "2027-03-01")
+    tab.reload()
+    expect tab.texts(css(".balance dd")) == ["$1,610.00 to pay", "$2,300.00 to receive"]
     tab.click("March 2027")
     expect tab.texts(css(".list a")) == ["SHA-4"]
   })

@@ -5,6 +5,7 @@ import ./bookings { book }
 import ./main { play }
 import ./partnership { two_offices }
 import ./shipments { ShipmentFile }
+import ./statements
 
 pub fn one_charge(quoted: Amount, paid: Amount?, collected: Amount = 0) -> Figures {
   Figures { charges: [Charge { id: 1, name: "Freight", quoted, paid }], collected }
@@ -95,6 +96,17 @@ test "a booking can be canceled until money has moved, and either office can res
     save_figures(wei, id, one_charge(2_000, 80))
     expect not file_of(ann, id).may_cancel
     expect ann.send(Server.bookings.cancel(id)) fails e and e.message.contains("has to be settled")
+  })
+}
+
+test "a canceled shipment has no split, and is on no statement" with scenarios {
+  play(() => {
+    (ann, wei) = two_offices()
+    id = book(ann, "HAM-1")
+    save_figures(ann, id, one_charge(400, none))
+    save_figures(wei, id, one_charge(2_000, none))
+    ann.send(Server.bookings.cancel(id))
+    expect file_of(wei, id).split is none and wei.send(Server.statements.list()).is_empty()
   })
 }
 

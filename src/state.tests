@@ -155,6 +155,14 @@ test "a closed statement never changes" {
   expect broken_from(closed_state(), "ann", :admin, db => db.lines.remove((january, "1"))) == rule
 }
 
+test "a settled shipment's booking is fixed" {
+  broken = broken_from(closed_state(), "ann", :admin, db => {
+    _ = db.shipments.update("1", saved => { saved.is_canceled = true })
+  })
+
+  expect broken == "only the booking office changes a booking, and nobody deletes one"
+}
+
 test "nothing is settled twice" {
   expect broken_from(closed_state(), "ann", :manager, db => force_close(edit db, february))
     == "nothing is settled twice"
