@@ -46,6 +46,12 @@ pub fn Split.new(forwarder: Totals, partner: Totals, booked_by: Office) -> Split
   // The halves are equal, but for an odd cent.
   claim -0.01 <= result.forwarder.half - result.partner.half <= 0.01
 
+  // That cent falls in the booking office's favor, in a profit or a loss.
+  claim match booked_by {
+    :forwarder => result.forwarder.half >= result.partner.half
+    :partner => result.partner.half >= result.forwarder.half
+  }
+
   profit = contribution(forwarder) + contribution(partner)
   (forwarder_half, partner_half) = halve(profit, booked_by)
   Split {
