@@ -23,15 +23,42 @@ fn has_distinct_ids(charges: [Charge]) -> Bool {
   charges.all(charge => charges.count(other => other.id == charge.id) == 1)
 }
 
-pub fn Figures.quoted(self) -> Money { @charges.sum(charge => charge.quoted) }
+pub fn Figures.quoted(self) -> Money {
+  claim result.units == cents_quoted(self)
+
+  @charges.sum(charge => charge.quoted)
+}
 
 // Until a charge is paid, its quote is the best guess at it.
-pub fn Figures.cost(self) -> Money { @charges.sum(charge => charge.paid else charge.quoted) }
+pub fn Figures.cost(self) -> Money {
+  claim result.units == cents_spent(self)
 
-pub fn Figures.overrun(self) -> Money { max(@cost() - @quoted(), 0) }
+  @charges.sum(charge => charge.paid else charge.quoted)
+}
+
+pub fn Figures.overrun(self) -> Money {
+  claim result.units == max(cents_spent(self) - cents_quoted(self), 0)
+
+  max(@cost() - @quoted(), 0)
+}
 
 pub fn Figures.is_all_paid(self) -> Bool { @charges.all(charge => charge.paid is not none) }
 
 pub fn Figures.has_moved_money(self) -> Bool {
   @collected > 0 or @charges.any(charge => (charge.paid else 0) > 0)
+}
+
+// ## What the claims measure against
+// These share no code with the sums above, so that one slip can't change both.
+
+pub spec fn cents_quoted(entered: Figures) -> Int {
+  entered.charges.sum(charge => charge.quoted.units)
+}
+
+pub spec fn cents_spent(entered: Figures) -> Int {
+  entered.charges.sum(charge => if charge.paid is some(paid) {
+    paid.units
+  } else {
+    charge.quoted.units
+  })
 }

@@ -1,7 +1,8 @@
 // A shipment, as it's saved.
 import /share/details { Details }
+import /share/figures { Figures, cents_quoted, cents_spent }
 import /share/offices { Office }
-import /share/split { BalancedSplit, Split }
+import /share/split { BalancedSplit, Share, Split }
 import ./side { Side }
 
 pub data Shipment {
@@ -27,7 +28,36 @@ pub fn Shipment.with_side(self, office: Office, take changed: Side) -> Shipment 
   }
 }
 
-pub fn Shipment.split(self) -> Split { Split(@forwarder.totals(), @partner.totals(), @booked_by) }
+pub fn Shipment.split(self) -> Split {
+  // Each office's part comes from its own charges.
+  claim follows_charges(result.forwarder, @forwarder) and follows_charges(result.partner, @partner)
+
+  // What's halved is what the two have left after their costs, but for an overrun that isn't
+  // shared.
+  claim result.forwarder.half.units + result.partner.half.units
+    == cents_left(@forwarder) + cents_left(@partner)
+
+  // The halves are equal, or else the booking office has the odd cent.
+  spec lead = result.forwarder.half.units - result.partner.half.units
+  claim lead == 0 or lead == if @booked_by is :forwarder { 1 } else { -1 }
+
+  Split(@forwarder.totals(), @partner.totals(), @booked_by)
+}
+
+spec fn follows_charges(share: Share, entered: Side) -> Bool {
+  share.collected == entered.figures.collected
+    and share.cost.units == cents_spent(entered.figures)
+    and share.own_overrun.units == cents_spent(entered.figures) - cents_covered(entered)
+}
+
+// An office gets its cost back, up to its quote and what was agreed.
+spec fn cents_covered(entered: Side) -> Int {
+  min(cents_spent(entered.figures), cents_quoted(entered.figures) + entered.agreed.units)
+}
+
+spec fn cents_left(entered: Side) -> Int {
+  entered.figures.collected.units - cents_covered(entered)
+}
 
 // None until both offices have entered something, since half of a split would only mislead.
 pub fn Shipment.split_so_far(self) -> Split? {
@@ -49,4 +79,31 @@ pub fn Shipment.stage(self) -> Stage {
   if @is_canceled { return :canceled }
   if not (@forwarder.is_final and @partner.is_final) { return :open }
   if @settled == @split() { :settled } else { :ready }
+}
+
+// ## The harm that must never happen
+
+// Once an office has spent its quote and whatever was agreed, nothing that it does to its charges
+// can cost the other office a cent. It may raise, add, remove or requote any of them. Nothing calls
+// this, which is here to be proved.
+pub fn editing_charges_never_costs_the_other(
+  saved: Shipment,
+  author: Office,
+  entered: Figures,
+) -> ProofOnly<Bool> {
+  claim result
+
+  var theirs = saved.side(author)
+  spec has_spent_it_all =
+    cents_spent(theirs.figures) >= cents_quoted(theirs.figures) + theirs.agreed.units
+  if not theirs.has_quoted or entered.collected != theirs.figures.collected {
+    return proof_only(true)
+  }
+
+  theirs.enter(entered) catch _ { return proof_only(true) }
+
+  was = saved.split().share(author.other())
+  now = saved.with_side(author, theirs).split().share(author.other())
+  is_unharmed = now.earned() >= was.earned() and now.due() >= was.due()
+  proof_only(is_unharmed or not has_spent_it_all)
 }
