@@ -65,6 +65,16 @@ pub State is saved_state.Stored {
     )
     proved require kept_consent
 
+    kept_agreements = tx.keeps_rule(
+      "an agreement is never taken back, and only shrinks with its overrun",
+      all_side_changes(
+        before,
+        after,
+        (_, was, now) => now.agreed >= min(was.agreed, now.figures.overrun()),
+      ),
+    )
+    proved require kept_agreements
+
     kept_history = tx.keeps_rule(
       "the history is only added to, in one's own name",
       history.all_changes(
@@ -118,6 +128,12 @@ pub State is saved_state.Stored {
 
   // A release also tests these on all the rows that it starts with.
   fn invariants(before: State, after: State, edit checks: saved_state.Checks) {
+    kept_within_overrun = checks.keeps_rule(
+      "what's agreed lies between zero and the overrun",
+      all_sides_keep(before, after, side => 0 <= side.agreed <= side.figures.overrun()),
+    )
+    proved require kept_within_overrun
+
     settled_once = after.lines.totals_match(
       before.lines,
       key: line => line.shipment_id,
@@ -161,6 +177,12 @@ fn all_side_changes(before: State, after: State, rule: fn(Office, Side, Side) ->
     rule(:forwarder, was?.forwarder else Side {}, now?.forwarder else Side {})
       and rule(:partner, was?.partner else Side {}, now?.partner else Side {})
   })
+}
+
+// Tests that each side that was sound still is. At a start they all count as new, and a blank one
+// is sound, so this holds of every saved side.
+fn all_sides_keep(before: State, after: State, is_sound: fn(Side) -> Bool) -> Bool {
+  all_side_changes(before, after, (_, was, now) => is_sound(now) or not is_sound(was))
 }
 
 fn respects_quote(was: Side, now: Side) -> Bool {

@@ -69,6 +69,12 @@ pub const store_options: saved_state.Options = saved_state.Options {
   },
 }
 
+// ## Rows, as other modules' claims read them
+
+pub spec fn State.shipment_row(self, id: Text) -> Shipment? { @shipments.row(id) }
+
+pub spec fn State.office_of(self, user_id: Text) -> Office? { @people.row(user_id)?.office }
+
 // ## Changing rows
 
 pub fn State.set_partnership(edit self, take partnership: Partnership) {

@@ -1,5 +1,6 @@
 // These tests break each rule in rules.stet on purpose. The mutations never do, so nothing else
 // would notice if a rule were weakened or removed.
+import ../share/figures { Figures, Money }
 import ./bookings { sample_details }
 import ./closing { february, january, march }
 import ./sides { one_charge }
@@ -102,6 +103,32 @@ test "only the other office agrees to share an overrun, and never more than ther
   expect broken_by_edit("ann", saved => { saved.partner.agreed = 200 }) is none
   expect broken_by_edit("ann", saved => { saved.partner.agreed = 200.01 }) == rule
   expect broken_by_edit(each("wei", ""), saved => { saved.partner.agreed = 200 }) == rule
+}
+
+// The same as `broken_by_edit`, once the forwarder has agreed to share all of the 200.
+fn broken_once_agreed(user_id: Str, figures: Figures, agreed: Money) -> Text? {
+  var before = sample_state()
+  _ = before.shipments.update("1", saved => { saved.partner.agreed = 200 })
+  broken_from(before, user_id, :admin, db => {
+    _ = db.shipments.update("1", saved => {
+      saved.partner = Side { ..saved.partner, figures, agreed }
+    })
+  })
+}
+
+test "an agreement is never taken back, and only shrinks with its overrun" {
+  rule = "an agreement is never taken back, and only shrinks with its overrun"
+  expect broken_once_agreed(each("ann", "wei", ""), one_charge(1_000, 1_200), 199.99) == rule
+  expect broken_once_agreed("wei", one_charge(1_000, 1_900), 0) == rule
+  expect broken_once_agreed("wei", one_charge(1_000, 1_050), 49.99) == rule
+  expect broken_once_agreed("wei", one_charge(1_000, 1_050), 50) is none
+}
+
+test "what's agreed lies between zero and the overrun" {
+  rule = "what's agreed lies between zero and the overrun"
+  expect broken_once_agreed("wei", one_charge(1_000, 1_050), 50.01) == rule
+  expect broken_once_agreed("wei", one_charge(1_000, 900), 200) == rule
+  expect broken_once_agreed("wei", one_charge(1_000, 900), 0) is none
 }
 
 // ## Closing
