@@ -1,5 +1,6 @@
+import tasks
 import test_tabs { open_tab }
-import server/scenarios
+import server/scenarios { wait }
 import ../share/figures { Figures }
 import ./bookings { book }
 import ./closing { close_month, february, january }
@@ -30,6 +31,24 @@ test "the office that's due confirms the payment, and nobody else can" with scen
   })
 }
 
+test "a payment that's confirmed again, even at the same moment, keeps its first signature"
+    with scenarios {
+  play(() => {
+    (ann, wei) = two_months()
+    managers = [wei, invited("Mei", :partner, :manager)]
+    attempts = managers.map(manager => manager.new_call(Server.payments.confirm(january)))
+    expect tasks.map_index(2, i => attempts[i].send()).all(reply => reply.status() == 200)
+    first = ann.send(Server.statements.get(january)).paid
+    expect first is not none
+
+    wait(1h)
+    for manager in managers {
+      manager.send(Server.payments.confirm(january))
+      expect ann.send(Server.statements.get(january)).paid == first
+    }
+  })
+}
+
 test "a month that comes to nothing doesn't wait for a payment" with scenarios {
   play(() => {
     (ann, wei) = two_offices(:manager)
@@ -38,5 +57,8 @@ test "a month that comes to nothing doesn't wait for a payment" with scenarios {
     save_final(wei, id, Figures { collected: 100 })
     expect close_month(ann, february) == 0
     expect ann.send(Server.statements.get(february)).phase is :even
+    for manager in [ann, wei] {
+      expect manager.send(Server.payments.confirm(february)) fails e and e.kind is :forbidden
+    }
   })
 }

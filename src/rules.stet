@@ -124,6 +124,20 @@ pub State is saved_state.Stored {
       ),
     )
     proved require kept_receipts
+
+    kept_payments = tx.keeps_rule(
+      "a confirmed payment is never removed or rewritten",
+      receipts.all_old_rows(before.receipts, _ => false),
+    )
+    proved require kept_payments
+
+    signature = Signature { user_id: tx.user_id, at: tx.now }
+    kept_signatures = tx.keeps_rule(
+      "a close or a payment is signed by whoever made it, at that time",
+      statements.all_changes(before.statements, (_, _, now) => now?.closed == signature)
+        and receipts.all_changes(before.receipts, (_, _, now) => now == signature),
+    )
+    proved require kept_signatures
   }
 
   // A release also tests these on all the rows that it starts with.
@@ -133,6 +147,21 @@ pub State is saved_state.Stored {
       all_sides_keep(before, after, side => 0 <= side.agreed <= side.figures.overrun()),
     )
     proved require kept_within_overrun
+
+    kept_final_paid = checks.keeps_rule(
+      "final figures are all paid, and their quote is given",
+      all_sides_keep(before, after, side => not side.is_final or is_complete(side)),
+    )
+    proved require kept_final_paid
+
+    kept_canceling = checks.keeps_rule(
+      "no money has moved on a canceled shipment",
+      after.shipments.all_changes(
+        before.shipments,
+        (_, was, now) => not strands_money(now) or strands_money(was),
+      ),
+    )
+    proved require kept_canceling
 
     settled_once = after.lines.totals_match(
       before.lines,
@@ -191,6 +220,26 @@ fn respects_quote(was: Side, now: Side) -> Bool {
   }
 
   now.has_quoted or now.figures.charges.is_empty() or now.figures == was.figures
+}
+
+// These three don't call the mutations' helpers, so that a slip in one of those can't loosen a
+// rule.
+fn is_complete(side: Side) -> Bool {
+  side.has_quoted and not side.figures.charges.any(charge => charge.paid is none)
+}
+
+fn is_moneyless(side: Side) -> Bool {
+  side.figures.collected == 0
+    and side.figures.charges.all(charge => charge.paid is none or charge.paid == 0)
+}
+
+// No statement takes a canceled shipment, so any money on one would never be shared.
+fn strands_money(row: Shipment?) -> Bool {
+  saved = row else return false
+  saved.is_canceled
+    and not (is_moneyless(saved.forwarder)
+      and is_moneyless(saved.partner)
+      and saved.settled is none)
 }
 
 fn respects_settling(was: Shipment?, after: Shipment?) -> Bool {

@@ -31,10 +31,14 @@ fn broken_rule(user_id: Str, role: Role, make_edit: fn(edit State)) -> Text? {
   broken_from(sample_state(), user_id, role, db => make_edit(edit db))
 }
 
-// The edit is made in the first moment of March 2027.
+// Every edit is made in the first moment of March 2027.
+fn signed_by(user_id: Str) -> Signature {
+  Signature { user_id, at: march.first_day().start_of_day() }
+}
+
 fn broken_from(before: State, user_id: Str, role: Role, make_edit: fn(edit State)) -> Text? {
   var after = copy before
-  var tx = saved_state.fake_tx(user_id, march.first_day().start_of_day(), role.rank())
+  var tx = saved_state.fake_tx(user_id, signed_by(user_id).at, role.rank())
   make_edit(edit after)
   saved_state.run_rules(before, after, edit tx)
   tx.broken_rule.map(rule => "{rule.text()}")
@@ -131,6 +135,43 @@ test "what's agreed lies between zero and the overrun" {
   expect broken_once_agreed("wei", one_charge(1_000, 900), 0) is none
 }
 
+test "final figures are all paid, and their quote is given" {
+  rule = "final figures are all paid, and their quote is given"
+  unpaid = Side { figures: one_charge(1_000, none), has_quoted: true, is_final: true }
+  expect broken_by_edit("wei", saved => { saved.partner.is_final = true }) is none
+  expect broken_by_edit("wei", saved => { saved.partner = unpaid }) == rule
+  expect broken_by_edit("ann", saved => { saved.forwarder.is_final = true }) == rule
+}
+
+// Shipment 1 has just these figures, on this office's side.
+fn state_with(office: Office, figures: Figures, is_canceled: Bool) -> State {
+  var db = sample_state()
+  blank = Shipment { details: sample_details("HAM-1"), booked_by: :forwarder, is_canceled }
+  db.shipments.put("1", blank.with_side(office, Side { figures, has_quoted: true }))
+  db
+}
+
+fn broken_by_canceling(office: Office, figures: Figures) -> Text? {
+  broken_from(state_with(office, figures, is_canceled: false), "ann", :admin, db => {
+    _ = db.shipments.update("1", saved => { saved.is_canceled = true })
+  })
+}
+
+test "no money has moved on a canceled shipment" {
+  rule = "no money has moved on a canceled shipment"
+  office = each(Office.forwarder, Office.partner)
+  expect broken_by_canceling(office, one_charge(1_000, none)) is none
+  expect broken_by_canceling(office, one_charge(1_000, 0)) is none
+  expect broken_by_canceling(office, one_charge(1_000, 0.01)) == rule
+  expect broken_by_canceling(office, Figures { collected: 0.01 }) == rule
+
+  broken = broken_from(state_with(office, Figures {}, is_canceled: true), "wei", :clerk, db => {
+    _ = db.shipments.update("1", saved => { saved.partner.figures.collected = 0.01 })
+  })
+
+  expect broken == rule
+}
+
 // ## Closing
 
 // Both sides of shipment 1 are final.
@@ -148,11 +189,7 @@ fn ready_state() -> State {
 fn force_close(edit db: State, month: YearMonth) {
   saved = db.shipments.get("1") else panic("it's in the sample")
   total = saved.split()
-  db.statements.put(month, Statement {
-    closed: Signature { user_id: "ann", at: Moment.epoch() },
-    total,
-  })
-
+  db.statements.put(month, Statement { closed: signed_by("ann"), total })
   db.lines.put((month, "1"), Line { month, shipment_id: "1", change: total, is_correction: false })
   db.shipments.put("1", Shipment { ..saved, settled: total })
 }
@@ -206,11 +243,27 @@ test "a statement's amount is the sum of its lines" {
 
 test "only a manager of the office that's due confirms a payment" {
   rule = "only a manager of the office that's due confirms a payment"
-  receipt = Signature { user_id: "wei", at: Moment.epoch() }
+  receipt = signed_by("wei")
   expect broken_from(closed_state(), "wei", :manager, db => db.receipts.put(january, receipt))
     is none
   expect broken_from(closed_state(), "wei", :clerk, db => db.receipts.put(january, receipt)) == rule
   expect broken_from(closed_state(), "ann", :admin, db => db.receipts.put(january, receipt)) == rule
+}
+
+test "a confirmed payment is never removed or rewritten" {
+  rule = "a confirmed payment is never removed or rewritten"
+  var paid = closed_state()
+  paid.receipts.put(january, Signature { user_id: "mei", at: Moment.epoch() })
+  expect broken_from(paid, "wei", :admin, db => db.receipts.remove(january)) == rule
+  expect broken_from(paid, "wei", :admin, db => db.receipts.put(january, signed_by("wei"))) == rule
+}
+
+test "a close or a payment is signed by whoever made it, at that time" {
+  rule = "a close or a payment is signed by whoever made it, at that time"
+  forged = each(signed_by("ann"), Signature { user_id: "wei", at: Moment.epoch() })
+  expect broken_from(closed_state(), "wei", :manager, db => db.receipts.put(january, forged))
+    == rule
+  expect broken_from(ready_state(), "wei", :manager, db => force_close(edit db, february)) == rule
 }
 
 // ## Notes
