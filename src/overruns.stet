@@ -51,16 +51,19 @@ export mutation agree(edit db: State, edit tx: Tx, seen: Seen<Overrun>) {
   // The saved agreement grows by just that amount.
   spec was = (old db).shipment_row(seen.value.shipment_id)
   claim if succeeds {
-    was is some(earlier) and db.shipment_row(seen.value.shipment_id) is some(later)
-      and later.side(seen.value.office).agreed == earlier.side(seen.value.office).agreed + seen.value.unshared
+    was is some(earlier)
+      and db.shipment_row(seen.value.shipment_id) is some(later)
+      and later.side(seen.value.office).agreed
+        == earlier.side(seen.value.office).agreed + seen.value.unshared
   }
 
   // The other office can agree just when what it was shown is still the unshared overrun.
   claim if was is some(earlier) {
-    succeeds == ((old db).office_of(tx.user_id) == seen.value.office.other()
-      and not earlier.is_canceled
-      and seen.value == Overrun(seen.value.shipment_id, earlier, seen.value.office)
-      and seen.value.unshared > 0)
+    succeeds
+      == ((old db).office_of(tx.user_id) == seen.value.office.other()
+        and not earlier.is_canceled
+        and seen.value == Overrun(seen.value.shipment_id, earlier, seen.value.office)
+        and seen.value.unshared > 0)
   }
 
   Overrun { shipment_id, office, unshared, .. } = seen.value

@@ -174,16 +174,21 @@ pub State is saved_state.Stored {
     kept_settled_once = checks.keeps_rule("nothing is settled twice", settled_once)
     proved require kept_settled_once
 
-    lines_add_up = after.lines.totals_match(
-      before.lines,
-      key: line => line.month,
-      amount: line => cents_due(line.change),
-      totals: after.statements,
-      totals_before: before.statements,
-      total: closed => cents_due(closed.total),
-    )
-    checks.guard_rule("a statement's amount is the sum of its lines", lines_add_up)
+    kept_sums =
+      checks.keeps_rule("a statement's amount is the sum of its lines", lines_add_up(before, after))
+    proved require kept_sums
   }
+}
+
+fn lines_add_up(before: State, after: State) -> Bool {
+  after.lines.totals_match(
+    before.lines,
+    key: line => line.month,
+    amount: line => cents_due(line.change),
+    totals: after.statements,
+    totals_before: before.statements,
+    total: closed => cents_due(closed.total),
+  )
 }
 
 // The forwarder's due stands for both, since a saved split is balanced.

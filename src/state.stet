@@ -1,6 +1,7 @@
 // What the server saves. rules.stet has the rules that every change follows, and access.stet says
 // who may see and do what.
 part access
+part proofs/settling
 part rules
 
 import calls
@@ -122,28 +123,35 @@ pub fn State.close_month(
   month: YearMonth,
   shipment_ids: [Text],
 ) {
-  if @statements.has(month) { panic("a closed month isn't closable") }
-
-  spec earlier_lines = @lines
-  for id in shipment_ids {
-    invariant every key: (YearMonth, Text) {
-      key.0 == month or @lines.row(key) == earlier_lines.row(key)
-    }
-
-    @settle(edit tx, actor, month, id)
+  claim if lines_add_up(old self, self) returns is_kept { is_kept } by {
+    new_statement_adds_up(old self, self, month)
   }
 
-  total = statement.net(@lines.all().under(month).values())
+  if @statements.has(month) { panic("a closed month isn't closable") }
+
+  var added = List<Line>()
+  for id in shipment_ids {
+    invariant every key: (YearMonth, Text) {
+      key.0 == month or @lines.row(key) == (old @lines).row(key)
+    }
+
+    invariant adds_only_to(old self, self, month, added.sum(line => cents_due(line.change)))
+
+    added.push(@settle(edit tx, actor, month, id))
+  }
+
   @statements.insert(month, Statement {
     closed: Signature { user_id: actor.id, at: tx.now },
-    total,
+    total: statement.net(added),
   })
 }
 
-fn State.settle(edit self, edit tx: Tx, actor: Viewer, month: YearMonth, id: Str) {
+fn State.settle(edit self, edit tx: Tx, actor: Viewer, month: YearMonth, id: Str) -> Line {
   saved = @shipments.get(id) else panic("shipments are never deleted")
   if saved.stage() is not :ready { panic("a statement only lists shipments that are ready") }
 
-  @lines.insert((month, id), Line(month, id, saved))
+  line = Line(month, id, saved)
+  @lines.insert((month, id), line)
   @save_shipment(edit tx, actor, id, Shipment { ..saved, settled: saved.split() }, :settled(month))
+  line
 }
