@@ -80,7 +80,14 @@ pub fn State.map_shipments<T: Owned>(
 
 // Gives those that aren't settled or have a request to answer, in the order that they depart.
 pub fn State.unfinished_shipments(self, _viewer: Viewer) -> List<(Text, Shipment)> {
-  @shipments.all_by(it => it.unfinished).map(row => (row.key(), row.value()))
+  claim every (id, saved) in result { @shipment_row(id) == saved }
+  claim every id: Text {
+    if @shipment_row(id) is some(saved) and saved.stage() is :ready {
+      any row in result { row.0 == id }
+    }
+  }
+
+  @shipments.all_by(it => it.unfinished).to_list()
 }
 
 pub fn State.has_shipments(self, _viewer: Viewer) -> Bool { @shipments.size() > 0 }
@@ -162,6 +169,11 @@ pub fn State.closed_months(self, _viewer: Viewer) -> List<(YearMonth, Split)> {
 }
 
 pub fn State.last_closed_month(self, _viewer: Viewer) -> YearMonth? {
+  claim if result is some(last) { @statement_row(last) is not none }
+  claim every month: YearMonth {
+    if @statement_row(month) is not none { result is some(last) and month <= last }
+  }
+
   @statements.all().reversed().limit(1).keys().first()
 }
 

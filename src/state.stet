@@ -70,12 +70,6 @@ pub const store_options: saved_state.Options = saved_state.Options {
   },
 }
 
-// ## Rows, as other modules' claims read them
-
-pub spec fn State.shipment_row(self, id: Text) -> Shipment? { @shipments.row(id) }
-
-pub spec fn State.office_of(self, user_id: Text) -> Office? { @people.row(user_id)?.office }
-
 // ## Changing rows
 
 pub fn State.set_partnership(edit self, take partnership: Partnership) {
@@ -116,42 +110,84 @@ pub fn State.add_receipt(edit self, month: YearMonth, take receipt: Signature) {
   @receipts.insert(month, receipt)
 }
 
-pub fn State.close_month(
-  edit self,
-  edit tx: Tx,
-  actor: Viewer,
-  month: YearMonth,
-  shipment_ids: [Text],
-) {
+pub fn State.close_month(edit self, edit tx: Tx, actor: Viewer, month: YearMonth, lines: [Line]) {
+  proved require every line in lines { is_current(self, month, line) }
+
+  claim @statements.row(month)?.total == statement.net(lines)
+  claim settles_just(old self, self, month, lines)
   claim if lines_add_up(old self, self) returns is_kept { is_kept } by {
     new_statement_adds_up(old self, self, month)
   }
 
   if @statements.has(month) { panic("a closed month isn't closable") }
 
-  var added = List<Line>()
-  for id in shipment_ids {
+  for done, line in lines {
     invariant every key: (YearMonth, Text) {
       key.0 == month or @lines.row(key) == (old @lines).row(key)
     }
 
-    invariant adds_only_to(old self, self, month, added.sum(line => cents_due(line.change)))
+    invariant settles_just(old self, self, month, lines[..done])
+    invariant adds_only_to(
+      old self,
+      self,
+      month,
+      lines[..done].sum(added => cents_due(added.change)),
+    )
 
-    added.push(@settle(edit tx, actor, month, id))
+    prove identical(line.month, month)
+    @settle(edit tx, actor, month, line)
   }
 
   @statements.insert(month, Statement {
     closed: Signature { user_id: actor.id, at: tx.now },
-    total: statement.net(added),
+    total: statement.net(lines),
   })
 }
 
-fn State.settle(edit self, edit tx: Tx, actor: Viewer, month: YearMonth, id: Str) -> Line {
+fn State.settle(edit self, edit tx: Tx, actor: Viewer, month: YearMonth, line: Line) {
+  id = line.shipment_id
   saved = @shipments.get(id) else panic("shipments are never deleted")
   if saved.stage() is not :ready { panic("a statement only lists shipments that are ready") }
 
-  line = Line(month, id, saved)
   @lines.insert((month, id), line)
   @save_shipment(edit tx, actor, id, Shipment { ..saved, settled: saved.split() }, :settled(month))
-  line
+}
+
+// ## Rows, as other modules' claims read them
+
+pub spec fn State.shipment_row(self, id: Text) -> Shipment? { @shipments.row(id) }
+
+pub spec fn State.statement_row(self, month: YearMonth) -> Statement? { @statements.row(month) }
+
+pub spec fn State.line_row(self, month: YearMonth, id: Text) -> Line? { @lines.row((month, id)) }
+
+pub spec fn State.office_of(self, user_id: Text) -> Office? { @people.row(user_id)?.office }
+
+// Whether a line has what's left to settle of its shipment, as that stands.
+pub spec fn is_current(db: State, month: YearMonth, line: Line) -> Bool {
+  db.shipment_row(line.shipment_id) is some(saved)
+    and Line(month, line.shipment_id, saved) returns _
+    and identical(line, Line(month, line.shipment_id, saved))
+}
+
+pub spec fn lists(lines: [Line], id: Text) -> Bool {
+  any line in lines { line.shipment_id == id }
+}
+
+// Each of these lines is saved and its shipment is marked as settled, and no other is touched.
+pub spec fn settles_just(before: State, after: State, month: YearMonth, lines: [Line]) -> Bool {
+  are_saved = every line in lines {
+    after.line_row(month, line.shipment_id) == line
+      and before.shipment_row(line.shipment_id) is some(was)
+      and after.shipment_row(line.shipment_id) is some(now)
+      and now.settled == was.split()
+  }
+
+  spares_others = every id: Text {
+    lists(lines, id)
+      or (identical(after.line_row(month, id), before.line_row(month, id))
+        and identical(after.shipment_row(id), before.shipment_row(id)))
+  }
+
+  are_saved and spares_others
 }

@@ -8,6 +8,8 @@ import ./shipment { Shipment }
 pub data Line { month: YearMonth, shipment_id: Text, change: BalancedSplit, is_correction: Bool }
 
 pub fn Line.new(month: YearMonth, shipment_id: Str, saved: Shipment) -> Line {
+  claim result.month == month and result.shipment_id == shipment_id
+
   change = saved.split().minus(saved.settled else Split {})
   Line { month, shipment_id, change, is_correction: saved.settled is not none }
 }
@@ -25,8 +27,19 @@ pub fn net(lines: [Line]) -> Split {
   total
 }
 
+// Claims count months by this, and not by the calendar's code.
+pub spec fn month_number(month: YearMonth) -> Int { month.year * 12 + month.month }
+
 // Returns the month whose statement will take a shipment, if it's ready by then.
 pub fn month_for(departs_on: time.Date, last_closed: YearMonth?) -> YearMonth {
+  spec departure = departs_on.year * 12 + departs_on.month
+  claim month_number(result)
+    == if last_closed is some(closed) {
+      max(departure, month_number(closed) + 1)
+    } else {
+      departure
+    }
+
   own_month = departs_on.year_month()
   closed = last_closed else return own_month
   if own_month > closed { return own_month }
