@@ -61,6 +61,8 @@ pub fn open_months(db: State, viewer: Viewer) -> Map<YearMonth, OpenMonth> {
 pub data Tally { month: YearMonth, total: Split, fingerprint: Text }
 
 fn Tally.new(month: YearMonth, lines: [Line]) -> Tally {
+  claim result.month == month and result.total == net(lines)
+
   listing = lines.map(
     line => "{line.shipment_id} {listed(line.change.forwarder)} {listed(line.change.partner)}"
   )
@@ -75,6 +77,9 @@ pub type Readiness = closable(Tally) | blocked(reason: Text)
 
 fn readiness_of(db: State, viewer: Viewer, month: YearMonth, now: Moment) -> Readiness {
   claim if result is :closable(_) { has_ended(month, now) }
+  claim if result is :closable(_) {
+    every closed: YearMonth { db.statement_row(closed) is none or closed < month }
+  }
 
   // A month can be closed just when it has ended, and is the earliest that has a ready shipment.
   spec has_ready = any id: Text { is_ready_in(db, month, id) }
@@ -154,6 +159,7 @@ export mutation close(edit db: State, edit tx: Tx, seen: Seen<Tally>) {
   }
 
   lines = open_months(db, actor).get(month)?.lines else panic("a closable month has lines")
+  prove Tally(month, lines) == shown  // These are the lines that `readiness_of` tallied.
   db.close_month(edit tx, actor, month, lines)
 }
 

@@ -7,6 +7,7 @@ import ./overruns { their_overrun }
 import ./partnership { two_offices }
 import ./sides { file_of, one_charge, save_figures, save_final }
 import ./shipments
+import ./statements
 
 pub const january = YearMonth { year: 2027, month: 1 }
 pub const february = YearMonth { year: 2027, month: 2 }
@@ -111,6 +112,55 @@ test "a close is refused if the lines have changed, even to the same total" with
     _ = book_ready(ann, wei, "HAM-2", "2027-02-10")
     expect tally_of(ann, february).total == shown.total
     expect ann.send(Server.closing.close(Seen.of(shown))) fails e and e.code == "changed_elsewhere"
+  })
+}
+
+test "a tally changes when a cent of any figure moves from one line to another" {
+  // Moving two figures together keeps a split balanced.
+  cent = each(
+    Share { collected: 0.01, cost: 0.01 },
+    Share { half: 0.01, own_overrun: 0.01 },
+    Share { collected: 0.01, half: 0.01 },
+    Share { cost: 0.01, own_overrun: 0.01 },
+  )
+  moved = each(Split { forwarder: cent }, Split { partner: cent })
+  first = Tally(february, [line_of("1", moved), line_of("2", Split {})])
+  second = Tally(february, [line_of("1", Split {}), line_of("2", moved)])
+  expect first.total == second.total and first != second
+}
+
+fn line_of(shipment_id: Str, change: Split) -> Line {
+  Line { month: february, shipment_id, change, is_correction: false }
+}
+
+test "a month ends at midnight by UTC" {
+  (month, next) = each((february, march), (YearMonth { year: 2026, month: 12 }, january))
+  midnight = next.first_day().start_of_day()
+  expect has_ended(month, midnight) and not has_ended(month, midnight - 1ms)
+}
+
+test "a close that races with a correction saves what was shown, or nothing" with scenarios {
+  play(() => {
+    (ann, wei) = two_offices(:manager)
+    id = book_ready(ann, wei, "HAM-1", "2027-02-10", paid: 2_200)
+    attempts = [
+      ann.new_call(Server.overruns.agree(their_overrun(ann, id))),
+      wei.new_call(Server.closing.close(Seen.of(tally_of(wei, february)))),
+    ]
+    replies = simulate(only: [], () => tasks.map_index(2, i => attempts[i].send()))
+    expect replies[0].status() == 200
+    is_closed = replies[1].status() == 200
+    expect is_closed or replies[1].contains("changed_elsewhere")
+
+    months = wei.send(Server.statements.list())
+      .map(row => "{row.month} {row.phase.name} {row.due}")
+      .join(", ")
+    expect months
+      == if is_closed {
+        "2027-03 running 100.00, 2027-02 unpaid 2300.00"
+      } else {
+        "2027-02 ended 2400.00"
+      }
   })
 }
 

@@ -103,6 +103,15 @@ pub State is saved_state.Stored {
     )
     proved require kept_closing
 
+    kept_order = tx.keeps_rule(
+      "months close in order",
+      statements.all_changes(
+        before.statements,
+        (month, _, _) => not before.has_closed_after(month),
+      ),
+    )
+    proved require kept_order
+
     kept_statements = tx.keeps_rule(
       "a closed statement never changes",
       statements.all_old_rows(before.statements, _ => false)
@@ -251,6 +260,14 @@ fn respects_settling(was: Shipment?, after: Shipment?) -> Bool {
   now = after else return true
   if now.settled == was?.settled { return true }
   now.forwarder.is_final and now.partner.is_final and now.settled == now.split()
+}
+
+fn State.has_closed_after(self, month: YearMonth) -> Bool {
+  claim if result {
+    any closed: YearMonth { @statements.row(closed) is not none and closed > month }
+  }
+
+  @statements.all().keys().any(closed => closed > month)
 }
 
 fn is_due(actor: Office?, closed: Statement?) -> Bool {

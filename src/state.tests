@@ -208,6 +208,15 @@ test "only a manager closes a month, once it has ended" {
   expect broken_from(ready_state(), "ann", :manager, db => force_close(edit db, march)) == rule
 }
 
+test "months close in order" {
+  var before = ready_state()
+  before.statements.put(january, Statement { closed: signed_by("ann"), total: Split {} })
+  december = YearMonth { year: 2026, month: 12 }
+  expect broken_from(before, "ann", :manager, db => force_close(edit db, february)) is none
+  expect broken_from(before, "ann", :manager, db => force_close(edit db, december))
+    == "months close in order"
+}
+
 test "a shipment is only settled at its final figures" {
   expect broken_rule("ann", :manager, db => force_close(edit db, february))
     == "a shipment is only settled at its final figures"

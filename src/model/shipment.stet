@@ -76,6 +76,10 @@ pub fn Shipment.has_moved_money(self) -> Bool {
 pub type Stage = open | ready | settled | canceled
 
 pub fn Shipment.stage(self) -> Stage {
+  // It's ready once both sides are final, for as long as some of it is left to settle.
+  claim (result is :ready)
+    == (@forwarder.is_final and @partner.is_final and not @is_canceled and @settled != @split())
+
   if @is_canceled { return :canceled }
   if not (@forwarder.is_final and @partner.is_final) { return :open }
   if @settled == @split() { :settled } else { :ready }

@@ -1,6 +1,7 @@
 // A month's statement, which nets the shipments that it settles into one amount.
 import time { YearMonth }
-import /share/split { BalancedSplit, Split }
+import /share/offices { Office }
+import /share/split { BalancedSplit, Share, Split }
 import ./shipment { Shipment }
 
 // What a statement settles for one shipment. A correction has only what has changed since the
@@ -10,8 +11,23 @@ pub data Line { month: YearMonth, shipment_id: Text, change: BalancedSplit, is_c
 pub fn Line.new(month: YearMonth, shipment_id: Str, saved: Shipment) -> Line {
   claim result.month == month and result.shipment_id == shipment_id
 
+  // With what was settled before, it makes up all that the shipment comes to.
+  claim makes_up(
+    saved.split().forwarder,
+    saved.settled?.forwarder else Share {},
+    result.change.forwarder,
+  )
+  claim makes_up(saved.split().partner, saved.settled?.partner else Share {}, result.change.partner)
+
   change = saved.split().minus(saved.settled else Split {})
   Line { month, shipment_id, change, is_correction: saved.settled is not none }
+}
+
+spec fn makes_up(whole: Share, earlier: Share, rest: Share) -> Bool {
+  earlier.collected + rest.collected == whole.collected
+    and earlier.cost + rest.cost == whole.cost
+    and earlier.half + rest.half == whole.half
+    and earlier.own_overrun + rest.own_overrun == whole.own_overrun
 }
 
 pub data Signature { user_id: Text, at: Moment }
@@ -22,9 +38,20 @@ pub fn net(lines: [Line]) -> Split {
   claim result.forwarder.due() == -result.partner.due()
   claim result.forwarder.due() == lines.sum(line => line.change.forwarder.due())
 
+  // Every other figure on the statement's worksheet is a sum of the lines too.
+  claim is_sum_for(:forwarder, lines, result.forwarder)
+    and is_sum_for(:partner, lines, result.partner)
+
   var total = Split {}
   for line in lines { total = total.plus(line.change) }
   total
+}
+
+spec fn is_sum_for(office: Office, lines: [Line], total: Share) -> Bool {
+  total.collected == lines.sum(line => line.change.share(office).collected)
+    and total.cost == lines.sum(line => line.change.share(office).cost)
+    and total.half == lines.sum(line => line.change.share(office).half)
+    and total.own_overrun == lines.sum(line => line.change.share(office).own_overrun)
 }
 
 // Claims count months by this, and not by the calendar's code.
