@@ -1,87 +1,319 @@
 // Plays generated histories against the server, beside a plain model that shares none of its sums.
+import calls { Seen }
 import server/scenarios { TestClient }
-import /share/figures { Figures, Money }
+import /share/figures { Charge, Figures, Money }
 import ../bookings { book }
 import ../closing { close_month }
 import ../main { play }
 import ../overruns { their_overrun }
 import ../partnership { two_offices }
-import ../sides { one_charge, save_final }
+import ../sides { file_of, save_figures }
 import ../statements
 
-// There are two shipments, and two offices. The office with a shipment's number booked it.
-type Number = Int where 0 <= it <= 1
+// ## The model
+
+// The forwarder is office 0, and books shipments 0 and 2.
+type OfficeNumber = Int where 0 <= it <= 1
+type ShipmentNumber = Int where 0 <= it <= 2
+
+// Months count from January 2025. Two shipments share one, and the next has none of its own.
+const departures = [0, 0, 2]
 
 // Small amounts make ties, losses and odd cents common.
 type Cents = Int where 0 <= it <= 9
 
-data Entry { quoted: Cents, paid: Cents, collected: Cents }
+data PlainCharge { quoted: Cents, paid: Cents? }
+data Entry { charges: List<PlainCharge> = [], collected: Cents = 0 } where @charges.size <= 4
 
-type Step =
-  | correct(shipment: Number, office: Number, entry: Entry)
-  | agree(shipment: Number, author: Number)
-  | close
+fn Entry.quoted(self) -> Int { @charges.sum(charge => charge.quoted) }
 
-data PlainSide { entry: Entry, agreed: Int = 0 }
+// Only an invoice can differ from the quote. This is negative for a saving.
+fn Entry.excess(self) -> Int {
+  @charges.sum(charge => if charge.paid is some(paid) { paid - charge.quoted } else { 0 })
+}
 
-fn PlainSide.overrun(self) -> Int { max(@entry.paid - @entry.quoted, 0) }
+data PlainSide {
+  entry: Entry = Entry {},
+  has_quoted: Bool = false,
+  is_final: Bool = false,
+  agreed: Int = 0,
+}
+
+fn PlainSide.overrun(self) -> Int { max(@entry.excess(), 0) }
 
 // An office gets its cost back, up to its quote and what was agreed.
-fn PlainSide.surplus(self) -> Int { @entry.collected - min(@entry.paid, @entry.quoted + @agreed) }
-
-// The office with the larger surplus hands over half of the difference.
-fn due_to_forwarder(sides: [PlainSide], booked_by: Number) -> Int {
-  gap = sides[1].surplus() - sides[0].surplus()
-  if booked_by == 0 { gap.ceil_div(2) } else { gap.floor_div(2) }
+fn PlainSide.surplus(self) -> Int {
+  @entry.collected - @entry.quoted() - min(@entry.excess(), @agreed)
 }
 
-fn Entry.figures(self) -> Figures {
-  one_charge(Money.units(@quoted), Money.units(@paid), Money.units(@collected))
+fn PlainSide.money_moved(self) -> Int {
+  @entry.collected + @entry.charges.sum(charge => charge.paid else 0)
 }
 
-fn close_earliest_month(manager: TestClient) {
-  months = manager.send(Server.statements.list())
-  earliest = months.last_where(row => row.phase is :ended) else return
-  _ = close_month(manager, earliest.month)
+data PlainShipment {
+  booked_by: Int,
+  departure: Int,
+  sides: List<PlainSide> = [PlainSide {}, PlainSide {}],
+  is_canceled: Bool = false,
+  settled_figures: List<Int> = [],
+  settled_due: Int = 0,
 }
 
-test "however they're corrected, the statements add up to what the shipments come to" (
-  first: Entry,
-  steps: [Step; 12],
-) with scenarios {
-  set_time_limit(10m)
-  play(() => {
-    (ann, wei) = two_offices(:manager)
-    managers = [copy ann, copy wei]
-    ids = [book(ann, "HAM-1", "2025-01-10"), book(wei, "SHA-2", "2025-02-10")]
-    for id in ids {
-      for manager in managers { save_final(manager, id, first.figures()) }
-    }
+// What's due to the forwarder. The office with the larger surplus hands over half of the
+// difference.
+fn PlainShipment.due(self) -> Int {
+  gap = @sides[1].surplus() - @sides[0].surplus()
+  if @booked_by == 0 { gap.ceil_div(2) } else { gap.floor_div(2) }
+}
 
-    var model = List.filled(2, List.filled(2, PlainSide { entry: first }))
+// A change to any of these is a correction, even one that leaves the same amount due.
+fn PlainShipment.figures(self) -> List<Int> {
+  @sides.flat_map(side => [
+    side.entry.collected,
+    side.entry.quoted() + side.entry.excess(),
+    side.surplus(),
+  ])
+}
 
-    for step in steps {
-      match step {
-        :correct(number, office, entry) => {
-          edit plain = model[number][office]
-          is_refused = save_final(managers[office], ids[number], entry.figures()) fails _
-          expect is_refused == (entry.quoted > plain.entry.quoted)
-          if not is_refused { plain.entry = entry }
-          plain.agreed = min(plain.agreed, plain.overrun())
-        }
-        :agree(number, author) => {
-          edit plain = model[number][author]
-          other = managers[1 - author]
-          is_refused = other.send(Server.overruns.agree(their_overrun(other, ids[number]))) fails _
-          expect is_refused == (plain.agreed == plain.overrun())
-          plain.agreed = plain.overrun()
-        }
-        :close => close_earliest_month(wei)
+fn PlainShipment.is_ready(self) -> Bool {
+  not @is_canceled and @sides.all(side => side.is_final) and @figures() != @settled_figures
+}
+
+// `lines` has each shipment's number, and what's due to the forwarder on it.
+data PlainStatement { month: Int, lines: List<(Int, Int)> }
+
+data Books { shipments: List<PlainShipment>, closed: List<PlainStatement> = [] }
+
+// Gives what each open month would settle, with the earliest first.
+fn Books.drafts(self) -> List<PlainStatement> {
+  first_open = (@closed.last()?.month else -1) + 1
+  var drafts = List<PlainStatement>()
+  for month in first_open..first_open + 3 {
+    var lines = List<(Int, Int)>()
+    for number, plain in @shipments {
+      if plain.is_ready() and max(plain.departure, first_open) == month {
+        lines.push((number, plain.due() - plain.settled_due))
       }
     }
 
-    expected = Money.units(due_to_forwarder(model[0], 0) + due_to_forwarder(model[1], 1))
-    expect ann.send(Server.statements.list()).sum(row => row.due) == expected
-    expect wei.send(Server.statements.list()).sum(row => row.due) == -expected
+    if not lines.is_empty() { drafts.push(PlainStatement { month, lines }) }
+  }
+
+  drafts
+}
+
+// ## Taking a step in both
+
+type Action = enter(Entry) | set_final(Bool) | agree | cancel | restore
+
+// `correct` changes one invoice and finishes the side again, which single actions would seldom do.
+type Step =
+  | act(shipment: ShipmentNumber, office: OfficeNumber, action: Action)
+  | correct(shipment: ShipmentNumber, office: OfficeNumber, paid: Cents, is_agreed: Bool)
+  | close(OfficeNumber)
+
+data Trial { managers: List<TestClient>, ids: List<Text>, books: Books }
+
+fn month_at(number: Int) -> YearMonth {
+  YearMonth { year: 2025 + number / 12, month: number % 12 + 1 }
+}
+
+fn Trial.new() -> Trial {
+  (ann, wei) = two_offices(:manager)
+  var trial = Trial { managers: [ann, wei], ids: [], books: Books { shipments: [] } }
+  for number, departure in departures {
+    booked_by = number % 2
+    trial.ids.push(book(trial.managers[booked_by], "{number}", "{month_at(departure)}-1{number}"))
+    trial.books.shipments.push(PlainShipment { booked_by, departure })
+  }
+
+  trial
+}
+
+fn Entry.figures(self) -> Figures {
+  charges = List.filled_by(@charges.size, id => Charge {
+    id,
+    name: "Freight",
+    quoted: Money.units(@charges[id].quoted),
+    paid: @charges[id].paid.map(cents => Money.units(cents)),
+  })
+
+  Figures { charges, collected: Money.units(@collected) }
+}
+
+// Expects the server to refuse just what the model does.
+fn Trial.act(edit self, number: Int, office: Int, action: Action) {
+  (manager, id) = (copy @managers[office], copy @ids[number])
+  var plain = @books.shipments[number]
+  entry = copy plain.sides[office].entry
+  match action {
+    :enter(entered) => {
+      edit ours = plain.sides[office]
+      is_refused = save_figures(manager, id, entered.figures()) fails _
+      expect is_refused
+        == (plain.is_canceled or (ours.has_quoted and entered.quoted() > entry.quoted()))
+      if is_refused or entered == entry { return }
+      ours.entry = entered
+      ours.has_quoted = ours.has_quoted or entered.charges.size > 0
+      ours.is_final = false
+      ours.agreed = min(ours.agreed, ours.overrun())
+    }
+    :set_final(is_final) => {
+      edit ours = plain.sides[office]
+      is_unpaid = entry.charges.any(charge => charge.paid is none)
+      is_refused =
+        manager.send(Server.sides.set_final(id, Seen.of(entry.figures()), is_final)) fails _
+      expect is_refused == (plain.is_canceled or (is_final and is_unpaid))
+      if is_refused { return }
+      ours.is_final = is_final
+      ours.has_quoted = ours.has_quoted or is_final
+    }
+    :agree => {
+      edit theirs = plain.sides[1 - office]
+      is_refused = manager.send(Server.overruns.agree(their_overrun(manager, id))) fails _
+      expect is_refused == (theirs.agreed == theirs.overrun())
+      theirs.agreed = theirs.overrun()
+    }
+    :cancel => {
+      is_untouched =
+        plain.settled_figures.is_empty() and plain.sides.all(side => side.money_moved() == 0)
+      is_refused = manager.send(Server.bookings.cancel(id)) fails _
+      expect is_refused == (plain.is_canceled or office != plain.booked_by or not is_untouched)
+      if not is_refused { plain.is_canceled = true }
+    }
+    :restore => {
+      manager.send(Server.bookings.restore(id))
+      plain.is_canceled = false
+    }
+  }
+
+  @books.shipments[number] = plain
+}
+
+// Pays this for the side's last charge and for any that's unpaid, and marks it final.
+fn Trial.finish(edit self, number: Int, office: Int, paid: Cents) {
+  var entry = @books.shipments[number].sides[office].entry
+  for i in 0..entry.charges.size {
+    if entry.charges[i].paid is none or i == entry.charges.size - 1 { entry.charges[i].paid = paid }
+  }
+
+  @act(number, office, :enter(entry))
+  @act(number, office, :set_final(true))
+}
+
+fn Trial.close_earliest(edit self, office: Int) {
+  drafts = @books.drafts()
+  earliest = drafts.first() else return
+  for later in drafts[1..] {
+    expect close_month(@managers[office], month_at(later.month)) fails _
+  }
+
+  _ = close_month(@managers[office], month_at(earliest.month))
+  for (number, _) in earliest.lines {
+    edit plain = @books.shipments[number]
+    plain.settled_figures = plain.figures()
+    plain.settled_due = plain.due()
+  }
+
+  @books.closed.push(earliest)
+}
+
+// ## Comparing them
+
+fn Trial.compare_shipment(self, number: Int) {
+  plain = @books.shipments[number]
+  file = file_of(@managers[0], @ids[number])
+  for office, shown in [file.ours, file.theirs] {
+    side = plain.sides[office]
+    expect shown.figures == side.entry.figures() and shown.is_final == side.is_final
+    expect shown.agreed.units == side.agreed
+    expect shown.overrun.unshared.units == side.overrun() - side.agreed
+  }
+
+  has_split =
+    not plain.is_canceled and plain.sides.all(side => side.has_quoted or side.entry.collected > 0)
+  expect file.split?.forwarder.due().units == if has_split { some(plain.due()) } else { none }
+}
+
+fn Trial.compare_statements(self) {
+  expected = @books.closed + @books.drafts()
+  for office, manager in @managers {
+    sign = 1 - 2 * office
+    rows = manager.send(Server.statements.list()).filter(row => row.shipments > 0).reversed()
+    expect rows.map(row => (row.month, row.due.units))
+      == expected.map(plain => (month_at(plain.month), sign * plain.lines.sum(line => line.1)))
+  }
+}
+
+fn Trial.compare_lines(self) {
+  for plain in @books.closed + @books.drafts() {
+    file = @managers[0].send(Server.statements.get(month_at(plain.month)))
+    expect (file.closed is not none) == @books.closed.has(plain)
+    expect file.lines.map(line => (line.shipment_id, line.due.units))
+      == plain.lines.map(((number, due)) => (@ids[number], due))
+  }
+}
+
+fn Trial.take_step(edit self, step: Step) {
+  match step {
+    :act(number, office, action) => {
+      @act(number, office, action)
+      @compare_shipment(number)
+    }
+    :correct(number, office, paid, is_agreed) => {
+      @finish(number, office, paid)
+      if is_agreed { @act(number, 1 - office, :agree) }
+      @compare_shipment(number)
+    }
+    :close(office) => {
+      @close_earliest(office)
+      @compare_lines()
+    }
+  }
+
+  @compare_statements()
+}
+
+test "however they're corrected, the statements add up to what the shipments come to" (
+  first: [(Entry, Cents); 4],
+  steps: [Step; 16],
+) with scenarios {
+  set_time_limit(10m)
+  play(() => {
+    var trial = Trial()
+
+    // Shipment 0 starts blank, and the others start ready.
+    for i, (entry, paid) in first {
+      trial.take_step(:act(1 + i / 2, i % 2, :enter(entry)))
+      trial.take_step(:correct(1 + i / 2, i % 2, paid, is_agreed: false))
+    }
+
+    for step in steps { trial.take_step(step) }
+
+    // Once everything is finished and closed, nothing has been lost or settled twice.
+    for number in 0..3 {
+      trial.act(number, 0, :restore)
+      for office in 0..2 { trial.finish(number, office, 5) }
+    }
+
+    for office in 0..2 { trial.take_step(:close(office)) }
+    rows = trial.managers[0].send(Server.statements.list())
+    expect rows.all(row => row.phase is :unpaid | :even)
+    expect rows.sum(row => row.due).units == trial.books.shipments.sum(plain => plain.due())
+  })
+}
+
+// A generated history seldom cancels a shipment that's final.
+test "a canceled shipment is left out of its month even if it's final, until it's restored"
+    with scenarios {
+  play(() => {
+    var trial = Trial()
+    for number in 0..2 {
+      for office in 0..2 { trial.take_step(:act(number, office, :set_final(true))) }
+    }
+
+    steps: List<Step> = [:act(0, 0, :cancel), :close(0), :act(0, 1, :restore), :close(1)]
+    for step in steps { trial.take_step(step) }
+    expect trial.books.closed.map(plain => plain.lines) == [[(1, 0)], [(0, 0)]]
   })
 }
