@@ -27,7 +27,7 @@ pub fn book_ready(
   id
 }
 
-fn tally_of(manager: TestClient, month: YearMonth) -> Tally {
+pub fn tally_of(manager: TestClient, month: YearMonth) -> Tally {
   match manager.send(Server.closing.readiness(month)) {
     :closable(tally) => tally
     :blocked(reason) => fail calls.invalid(reason)

@@ -1,13 +1,15 @@
 // These tests find each route by themselves, so they also cover any that's added later.
+import calls { Seen }
 import server/access_test { Customer }
 import server/scenarios { TestClient, anonymous }
 import server/two_worlds
 import ../share/figures { Charge }
 import ./account { signed_in }
-import ./closing { book_ready, close_month, february, january }
+import ./bookings { book }
+import ./closing { book_ready, close_month, february, january, tally_of }
 import ./main { play }
-import ./overruns { book_with_overrun, own_overrun }
-import ./sides { one_charge, save_figures }
+import ./overruns { book_with_overrun, own_overrun, their_overrun }
+import ./sides { one_charge, save_final }
 import ./people { id_of, invited }
 
 // Both offices work on the same books, so what's tested is who is turned away.
@@ -19,29 +21,68 @@ test "each route refuses those whom it isn't for" with scenarios {
 test "a clerk can't tell what someone's email address is" with scenarios {
   set_time_limit(5m)
   two_worlds.run(play, worlds => {
-    (admin, bo) = (signed_in("admin"), invited("bo"))
+    (admin, bo, wei) = (signed_in("admin"), invited("bo"), invited("wei", :partner, :manager))
+    id = book_with_two_overruns(bo, wei)
     _ = worlds.secretly_either(
       owner: admin,
       outsiders: [bo, anonymous()],
       () => admin.post_call(Server.people.invite("Ann", "ann@example.com", :forwarder, :clerk)),
       () => admin.post_call(Server.people.invite("Ann", "amy@example.com", :forwarder, :clerk)),
     )
+    try_each_decision([anonymous(), bo], wei, id)
   })
 }
 
 test "the other office can't tell what's in a note, and nor can its admin" with scenarios {
   set_time_limit(5m)
   two_worlds.run(play, worlds => {
-    (admin, wei) = (signed_in("admin"), invited("wei", :partner))
-    id = book_ready(admin, wei, "HAM-1", "2027-02-10")
+    (admin, wei) = (signed_in("admin"), invited("wei", :partner, :manager))
+    id = book_with_two_overruns(admin, wei)
     _ = worlds.secretly_either(
       owner: wei,
       outsiders: [admin],
       () => wei.post_call(Server.remarks.add_note(id, "rebate")),
       () => wei.post_call(Server.remarks.add_note(id, "refund")),
     )
-    _ = close_month(admin, february)
+    try_each_decision([admin], wei, id)
   })
+}
+
+// Books a shipment that's ready for February, on which the forwarder is due.
+fn book_with_two_overruns(forwarder: TestClient, partner: TestClient) -> Text {
+  id = book(forwarder, "HAM-1")
+  save_final(forwarder, id, one_charge(400, 450))
+  save_final(partner, id, one_charge(2_000, 2_200, collected: 3_000))
+  id
+}
+
+// The leak tests can't make these requests up, since each has to match what's on the screen. So
+// each outsider sends them here, and the replies are compared, whether they're refusals or not. The
+// last outsider works at the forwarder.
+fn try_each_decision(outsiders: [TestClient], partner_manager: TestClient, id: Str) {
+  (forwarders, partners) = (their_overrun(partner_manager, id), own_overrun(partner_manager, id))
+  partner_manager.send(Server.overruns.ask(partners, "Congestion"))
+  for outsider in outsiders {
+    _ = outsider.post_call(Server.overruns.ask(forwarders, "Storage"))
+    _ = outsider.post_call(Server.overruns.decline(partners, "Announced"))
+    _ = outsider.post_call(Server.overruns.agree(partners))
+  }
+
+  expect own_overrun(partner_manager, id).value.unshared == 0
+
+  closing = Server.closing.close(Seen.of(tally_of(partner_manager, february)))
+  for caller in outsiders + [partner_manager] {
+    _ = caller.post_call(Server.closing.readiness(february))
+    _ = caller.post_call(Server.statements.get(february))
+    _ = caller.post_call(closing)
+  }
+
+  expect partner_manager.send(Server.statements.get(february)).phase is :unpaid
+
+  for outsider in outsiders {
+    _ = outsider.post_call(Server.payments.confirm(february))
+    _ = outsider.post_call(Server.statements.get(february))
+  }
 }
 
 const only_for_admins = """
@@ -87,7 +128,8 @@ fn work_on_a_shipment(forwarder: TestClient, partner: TestClient, reference: Str
 
   var extended = one_charge(2_000, 2_200)
   extended.charges.push(Charge { id: 2, name: "Storage", quoted: 0, paid: 80 })
-  save_figures(partner, id, extended)
+  save_final(partner, id, extended)
+  partner.send(Server.sides.set_final(id, Seen.of(extended), false))
 }
 
 fn settle_a_month(forwarder: TestClient, partner_manager: TestClient, name: Str) {
