@@ -45,7 +45,9 @@ pub State is saved_state.Stored {
         before,
         after,
         (owner, was, now) => office == owner
-          or (now.figures == was.figures and now.is_final == was.is_final),
+          or (now.figures == was.figures
+            and now.is_final == was.is_final
+            and now.has_quoted == was.has_quoted),
       ),
     )
     proved require kept_own_figures

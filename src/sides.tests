@@ -99,6 +99,19 @@ test "a booking can be canceled until money has moved, and either office can res
   })
 }
 
+test "a cent that either office has paid or collected is enough to stop a cancellation"
+    with scenarios {
+  entered = each(Figures { collected: 0.01 }, one_charge(0, 0.01))
+  is_bookers = each(true, false)
+  play(() => {
+    (ann, wei) = two_offices()
+    id = book(ann, "HAM-1")
+    save_figures(if is_bookers { ann } else { wei }, id, entered)
+    expect not file_of(ann, id).may_cancel
+    expect ann.send(Server.bookings.cancel(id)) fails e and e.message.contains("has to be settled")
+  })
+}
+
 test "a canceled shipment has no split, and is on no statement" with scenarios {
   play(() => {
     (ann, wei) = two_offices()

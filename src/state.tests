@@ -72,8 +72,13 @@ test "only the booking office changes a booking, and nobody deletes one" {
   rule = "only the booking office changes a booking, and nobody deletes one"
   expect broken_by_edit("ann", saved => { saved.details.customer = "Other" }) is none
   expect broken_by_edit("wei", saved => { saved.details.customer = "Other" }) == rule
+  expect broken_by_edit("wei", saved => { saved.is_canceled = true }) == rule
   expect broken_by_edit(each("ann", "wei"), saved => { saved.booked_by = :partner }) == rule
   expect broken_rule("ann", :admin, db => db.shipments.remove("1")) == rule
+
+  booked = Shipment { details: sample_details("SHA-2"), booked_by: :partner }
+  expect broken_rule("wei", :clerk, db => db.shipments.put("2", booked)) is none
+  expect broken_rule("ann", :admin, db => db.shipments.put("2", booked)) == rule
 }
 
 test "the history is only added to, in one's own name" {
@@ -90,6 +95,9 @@ test "only an office changes its own figures" {
   expect broken_by_edit(each("ann", ""), saved => { saved.partner.figures.collected = 5 }) == rule
   expect broken_by_edit("wei", saved => { saved.forwarder.figures.collected = 5 }) == rule
   expect broken_by_edit("ann", saved => { saved.partner.is_final = true }) == rule
+
+  // This would fix the forwarder's quote at nothing.
+  expect broken_by_edit("wei", saved => { saved.forwarder.has_quoted = true }) == rule
 }
 
 test "a quote is never raised" {
@@ -218,19 +226,43 @@ test "months close in order" {
 }
 
 test "a shipment is only settled at its final figures" {
-  expect broken_rule("ann", :manager, db => force_close(edit db, february))
-    == "a shipment is only settled at its final figures"
+  rule = "a shipment is only settled at its final figures"
+  expect broken_rule("ann", :manager, db => force_close(edit db, february)) == rule
+
+  var half_final = ready_state()
+  _ = half_final.shipments.update("1", saved => {
+    if each(true, false) {
+      saved.forwarder.is_final = false
+    } else {
+      saved.partner.is_final = false
+    }
+  })
+
+  expect broken_from(half_final, "ann", :manager, db => force_close(edit db, february)) == rule
+
+  at_nothing = broken_from(ready_state(), "ann", :manager, db => {
+    _ = db.shipments.update("1", saved => { saved.settled = Split {} })
+  })
+
+  expect at_nothing == rule
 }
 
 test "a closed statement never changes" {
   rule = "a closed statement never changes"
   expect broken_from(closed_state(), "ann", :admin, db => db.statements.remove(january)) == rule
   expect broken_from(closed_state(), "ann", :admin, db => db.lines.remove((january, "1"))) == rule
+
+  late = Line { month: january, shipment_id: "2", change: Split {}, is_correction: false }
+  expect broken_from(closed_state(), "ann", :admin, db => db.lines.put((january, "2"), late))
+    == rule
 }
 
 test "a settled shipment's booking is fixed" {
+  is_canceling = each(true, false)
   broken = broken_from(closed_state(), "ann", :admin, db => {
-    _ = db.shipments.update("1", saved => { saved.is_canceled = true })
+    _ = db.shipments.update("1", saved => {
+      if is_canceling { saved.is_canceled = true } else { saved.details.customer = "Other" }
+    })
   })
 
   expect broken == "only the booking office changes a booking, and nobody deletes one"
@@ -281,6 +313,12 @@ test "only an office writes its own notes" {
   note =
     Private("partner", Note { author_id: "wei", at: Moment.epoch(), text: "Chase the trucker" })
   expect broken_rule("wei", :clerk, db => db.notes.put(("1", "a"), note)) is none
-  expect broken_rule("ann", :admin, db => db.notes.put(("1", "a"), note))
-    == "only an office writes its own notes"
+  rule = "only an office writes its own notes"
+  expect broken_rule("ann", :admin, db => db.notes.put(("1", "a"), note)) == rule
+
+  var noted = sample_state()
+  noted.notes.put(("1", "a"), note)
+  hers = Private("forwarder", Note { author_id: "ann", at: Moment.epoch(), text: "Mine now" })
+  expect broken_from(noted, "ann", :admin, db => db.notes.put(("1", "a"), hers)) == rule
+  expect broken_from(noted, "ann", :admin, db => db.notes.remove(("1", "a"))) == rule
 }
