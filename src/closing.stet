@@ -81,6 +81,10 @@ fn readiness_of(db: State, viewer: Viewer, month: YearMonth, now: Moment) -> Rea
     every closed: YearMonth { db.statement_row(closed) is none or closed < month }
   }
 
+  claim if result is :closable(tally) {
+    open_months(db, viewer).get(month) is some(open) and tally == Tally(month, open.lines)
+  }
+
   // A month can be closed just when it has ended, and is the earliest that has a ready shipment.
   spec has_ready = any id: Text { is_ready_in(db, month, id) }
   spec is_first = every earlier: YearMonth {
