@@ -8,6 +8,7 @@ The brief is silent on these. Each says what the app does today.
 3. **Whose manager closes a month?** A manager of either office, alone.
 4. **What about an invoice that comes after its month is closed?** The office corrects its figures, and the difference goes on the next statement.
 5. **Do the offices use different currencies?** Every figure is entered in one currency, which is chosen at the start. The app converts nothing.
+6. **Has money moved on a shipment whose payments were entered and then taken out again?** No. Only the present figures count, so it can be canceled, and the history keeps what was entered.
 
 ## Rules that always hold
 
@@ -24,26 +25,27 @@ The brief is silent on these. Each says what the app does today.
 - Nobody gets rid of an overrun by raising their quote.
 - An overrun stays with the office that quoted too low, unless the other office agrees to share it.
 - When I agree to share an overrun, I agree only to the amount that I was shown. If it grows, the rest stays with its author.
-- The two offices halve the profit, or the loss, to within a cent.
+- Nobody can take an agreement back. It always lies between zero and the present overrun, so if that falls below it, it shrinks too, and doesn't grow back.
+- The two offices halve the profit, or the loss, to within a cent. An odd cent falls in favor of the office that booked the shipment.
 - What one office is due always equals what the other owes, on every shipment and every statement.
 
 ### Months
 - Only a manager closes a month, only once it has ended, and only for the amounts that they were shown.
-- A closed statement never changes.
+- A close takes every ready shipment of its month, and no other.
+- A closed statement is the sum of its lines, and never changes.
 - Nothing is settled twice. A shipment's lines on all the statements add up to what it came to when it was last settled.
 - A shipment is only settled when both offices have marked their figures final.
-- Only a manager of the office that's due can say that a statement has been paid.
+- Only a manager of the office that's due can say that a statement has been paid, and that's never undone or rewritten.
+- A canceled shipment has nothing paid or collected on it.
 - No shipment is ever deleted, and nor is anything in its history.
 
 ## Other rules
 - Either office can book a shipment. Only that office edits its details, and only until it's first settled.
 - No two shipments have the same reference, whatever its case.
-- An odd cent falls in favor of the office that booked the shipment, in a profit or a loss.
 - A charge that hasn't been paid yet counts at its quote, and figures can't be final until every charge is paid.
 - An office has given its quote once it saves a charge or marks its side final. A charge that's added later was quoted at nothing, unless another is lowered by as much.
 - Changing figures that were final makes them open again.
-- If an overrun falls below what was agreed, the agreement shrinks with it, and doesn't grow back.
-- A request to share, or a refusal, lapses when the overrun changes. An office can agree without being asked, or after refusing, and can't take an agreement back.
+- A request to share, or a refusal, lapses when the overrun changes. An office can agree without being asked, or after refusing.
 - An unanswered request doesn't hold up a month. If it's agreed later, that's a correction.
 - The booking office can cancel a shipment on which no money has moved and that has never been settled. Either office can restore it.
 - A shipment belongs to the month that it departs in. If that's closed, it goes to the month after the last closed one.

@@ -7,36 +7,49 @@ A web app in which a freight forwarder and its partner office overseas split eac
 Open http://127.0.0.1:8081 and sign in. Name the offices, and invite their people. `stet run` prints each invitation in place of mailing it, and needs Node 22.15 or later. To try a close, book a shipment that departed last month.
 
 ## What's proved
-`stet prove` shows these, for calls that return. It takes the store's library on trust.
+`stet prove` shows these, for calls that return, so not where a sum would overflow. It takes the store's library on trust. Nothing on the page is proved, and nor is copying the amounts into what a screen shows.
 
-**About the split of any two offices' totals** (share/split.stet):
+**About the split** (share/split.stet and src/model/shipment.stet):
 - What one office is due is what the other owes, in a profit or a loss. That holds for a correction and a month's sum too.
-- No cent is made or lost, and the two halves differ by at most a cent.
-- Spending beyond the quote and what was agreed costs the other office nothing. Agreeing to share an amount costs it at most half of that, rounded up.
+- No cent is made or lost. The two halves are equal, but for an odd cent, which goes to the booking office.
+- A saved shipment's split follows from each side's charges, with an unpaid one counted at its quote. An office's cost is shared up to its quote and what was agreed, and it bears the rest alone.
+- Once an office has given its quote and spent all of that, no edit of its charges costs the other office anything. Agreeing to share an amount costs at most half of it, rounded up.
 
-Adding an office's charges up into those totals is only tested.
+**About agreeing** (src/overruns.stet): the other office can agree just when what it sends is still the unshared overrun, and the saved agreement then grows by that amount. That the page sends the amount that it showed is only tested.
 
-**About every change to the saved data** (src/rules.stet):
-- Only an office changes its own figures, and their quoted total never rises once it's given.
-- Only the other office raises what's shared of an overrun, and never past the overrun. The call that agrees adds just the amount that it's sent. That the page sends the amount that it showed is only tested.
-- Only a manager closes a month, and only once it has ended. A closed statement's amounts never change.
-- A shipment is only settled at its final figures, and the amounts due on its lines add up to what it was last settled at. Choosing which shipments go in which month is only tested.
-- Only a manager of the office that's due confirms a payment.
-- Only the booking office edits or cancels a booking, and not once it's settled. No shipment is deleted, and its history is only added to.
+**About closing** (src/closing.stet):
+- A month can be closed just when it has ended, and is the earliest that has a ready shipment. A manager who sends its present tally is never refused. When a month ends is only tested.
+- A close takes every ready shipment of its month, and no other. Each line is what was left to settle of its shipment.
+- The statement has just the totals that the manager sent, and each is the sum of the lines. The lines have the fingerprint that was sent. That other lines would have another fingerprint, and that the page sends the tally that it showed, are only tested.
+
+**About every change to the saved data** (src/rules.stet), each of which is also checked on every save:
+- Only an office changes its own figures, and their quoted total never rises once it's given. Final figures are all paid.
+- Only the other office raises what's shared of an overrun. Nobody takes an agreement back, and it only falls as far as its overrun does. It always lies between zero and the present overrun.
+- Only a manager closes a month, once it has ended and while no later one is closed. A closed statement's amounts never change, and what's due on it is the sum of its lines.
+- A shipment is only settled at its final figures, and the amounts due on its lines add up to what it was last settled at.
+- Only a manager of the office that's due confirms a payment, which is then never removed or rewritten. A close or a payment bears the name of whoever made it, and the time.
+- Only the booking office edits or cancels a booking, and not once it's settled. A canceled shipment has nothing paid or collected on it. No shipment is deleted, and its history is only added to.
 - Nobody's account moves to the other office. Only an admin names the offices, and the currency is fixed once there's a shipment.
-- Only an office writes its own notes, and the one function that can open a note only opens those of the viewer's office.
+- Only an office writes its own notes.
 
-## What's only checked or tested
-That a saved statement's amount is the sum of its lines is checked on every save. The rest is tested by `stet test --scripts`: everything on the page, who may read what, managing accounts, screens that are out of date, races, lost replies and crashes. Generated histories are compared with a plain model, and a month of 1,000 shipments is run through the built server.
+Rows that another release saved aren't covered by those proofs. They're checked against `State.invariants` when the server starts on them.
+
+**About notes:** the one function that can open a note only opens those of the viewer's office.
+
+## What's only tested
+`stet test --scripts` tests the rest: that valid requests other than agreeing and closing are accepted, asking and declining, everything on the page, who may read what, managing accounts, screens that are out of date, races, lost replies and crashes.
+- Generated histories are compared with a plain model after each step. They have up to four charges a side, some unpaid, with agreements, corrections, cancellations and closes.
+- Two leak tests show that no reply tells the other office what a note says, or tells a clerk an email address. They don't show that it's hidden whether a note was written.
+- A month of 1,000 shipments is run through the built server.
 
 Both offices have to trust the admins. One can invite a second account of their own to the other office, and can demote or disable any other admin. Every manager can see who has been invited. The app can't tell whether a figure is true.
 
 ## The code
 - share/ has the figures and the split, which both the server and the page use.
-- src/state.stet has the data, src/rules.stet the rules, and src/access.stet who may do what. src/model/ has the saved rows, and most other files in src/ export what the screens call.
+- src/state.stet has the data, src/rules.stet the rules, and src/access.stet who may do what. src/model/ has the saved rows, src/proofs/ a lemma, and most other files in src/ export what the screens call.
 - site/src/ is the page. It uses Stet's look, data tables, dialogs, menus, tabs, toasts and icons. The worksheet is a plain table and not a data_table, since its rows are the steps of one sum. The charges are edited in a form and not in the table's grid, since a quote has to be saved all at once. There's no combobox, because the choices are few, and no tooltips or shortcuts, because each screen has only a few buttons.
 
-After changing a saved type, run `stet accept`.
+After changing a saved type, run `stet accept`. If `stet prove --thorough` saves a proof in proofs/, commit it.
 
 ## Putting it online
 Stet's pages are experimental, and `stet doc KNOWN.pages` lists their known bugs.

@@ -126,7 +126,7 @@ export query readiness(user: User, now: Now, db: State, month: YearMonth) -> Rea
 export mutation close(edit db: State, edit tx: Tx, seen: Seen<Tally>) {
   spec shown = seen.value
 
-  // The statement has just the amounts that the manager was shown, and its lines that fingerprint.
+  // What's saved has just the totals and the fingerprint that the manager was shown.
   claim if succeeds { db.statement_row(shown.month)?.total == shown.total }
   claim before State.close_month(_, _, _, month, lines) { Tally(month, lines) == shown }
 
