@@ -35,6 +35,17 @@ test "if both offices book a shipment at once, only one booking is saved" with s
   })
 }
 
+test "a reference that's typed on a Chinese keyboard, or pasted from a mail, is still taken"
+    with scenarios {
+  play(() => {
+    (ann, wei) = two_offices()
+    _ = book(ann, "HAM-1")
+    for reference in ["ＨＡＭ－１", "HAM-1\u{200b}", "HAM\u{2011}1"] {
+      expect book(wei, reference) fails e and e.message.contains("already a shipment")
+    }
+  })
+}
+
 test "a booking that's sent again after a crash is saved once" with scenarios {
   play(() => {
     same_call = two_offices().0.with_header("idempotency-key", "k1")
