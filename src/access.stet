@@ -92,8 +92,8 @@ pub fn State.unfinished_shipments(self, _viewer: Viewer) -> List<(Text, Shipment
 
 pub fn State.has_shipments(self, _viewer: Viewer) -> Bool { @shipments.size() > 0 }
 
-pub fn State.id_with_reference(self, _viewer: Viewer, reference: Str) -> Text? {
-  @shipments.find(it => it.reference, unicode.name_key(reference))?.0
+pub fn State.ids_with_reference(self, _viewer: Viewer, reference: Str) -> List<Text> {
+  @shipments.all_with_key(it => it.reading, reading_key(reference)).keys()
 }
 
 // Gives the newest entry first.

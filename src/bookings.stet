@@ -19,7 +19,10 @@ export mutation update(edit db: State, edit tx: Tx, id: Text, change: Edit<Detai
   saved = db.own_booking(actor, id)
   changed = change.over(saved.details)
   if changed == saved.details { return changed }
-  check_reference_is_free(db, actor, id, changed.reference)
+  if changed.reference != saved.details.reference {
+    check_reference_is_free(db, actor, id, changed.reference)
+  }
+
   db.save_shipment(
     edit tx,
     actor,
@@ -52,7 +55,7 @@ export mutation restore(edit db: State, edit tx: Tx, id: Text) {
 
 // Both offices know of each shipment, so without this they could both book it.
 fn check_reference_is_free(db: State, actor: Viewer, id: Str, reference: Str) {
-  if db.id_with_reference(actor, reference) is some(holder) and holder != id {
+  if db.ids_with_reference(actor, reference).any(holder => holder != id) {
     fail calls.invalid("There's already a shipment with that reference.", field: "reference")
   }
 }

@@ -1,8 +1,8 @@
 // The admin names the two offices, and chooses their currency.
 import calls { Edit }
-import unicode
 import server/backend { Tx }
 import ../share/offices { Partnership }
+import ./names { reading_key }
 import ./state { State }
 
 // allow(mass-assignment): an admin may set every field.
@@ -10,7 +10,7 @@ export mutation update(edit db: State, edit tx: Tx, change: Edit<Partnership>) -
   actor = db.actor(tx)
   actor.check_admin()
   terms = change.over(db.terms(actor))
-  if unicode.name_key(terms.forwarder) == unicode.name_key(terms.partner) {
+  if reading_key(terms.forwarder) == reading_key(terms.partner) {
     fail calls.invalid("Give the two offices different names.")
   }
 

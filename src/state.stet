@@ -18,6 +18,7 @@ import ./model/event { Deed, Event }
 import ./model/shipment { Shipment }
 import ./model/side { Side }
 import ./model/statement { Line, Signature, Statement, has_ended }
+import ./names { reading_key }
 import ./roles { Role }
 
 // A form shows the message that follows each `where`.
@@ -28,11 +29,18 @@ pub data Person { name: UserName, office: Office }
 
 pub data Note { author_id: Text, at: Moment, text: Text }
 
-pub data ShipmentIndexes { reference: store.Index<Text>, unfinished: store.Index<time.Date> }
+pub data ShipmentIndexes {
+  reference: store.Index<Text>,
+
+  // This isn't unique, or the server wouldn't start on look-alikes that an earlier release saved.
+  reading: store.Index<Text>,
+  unfinished: store.Index<time.Date>,
+}
 
 pub ShipmentIndexes is store.Indexes<Text, Shipment> {
   fn add_keys(edit self, _id: Text, saved: Shipment) {
     @reference.add_unique(unicode.name_key(saved.details.reference))
+    @reading.add(reading_key(saved.details.reference))
     if saved.stage() is :open | :ready or saved.has_request() {
       @unfinished.add(saved.details.departs_on)
     }
