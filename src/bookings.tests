@@ -5,6 +5,7 @@ import server/scenarios { TestClient, kill, start }
 import ./main { play }
 import ./partnership { two_offices }
 import ./shipments
+import ./sides { one_charge, save_figures }
 
 // A scene starts on March 1, 2027, so by default the shipment's month has just ended.
 pub fn sample_details(reference: Str, departs_on: Str = "2027-02-10") -> Details {
@@ -70,6 +71,24 @@ test "only the booking office changes the details, which both can see" with scen
     clashing = Edit.of(sample_details("SHA-2"), sample_details("SHA-3"))
     expect wei.send(Server.bookings.update(id, clashing)) fails e
       and e.message == "There's already a shipment with that reference."
+  })
+}
+
+fn rename(clerk: TestClient, id: Str, reference: Str) {
+  saved = clerk.send(Server.shipments.get(id)).details
+  _ = clerk.send(Server.bookings.update(id, Edit.of(saved, sample_details(reference))))
+}
+
+test "an office can't quote again by setting a booking aside and reusing its reference"
+    with scenarios {
+  play(() => {
+    (ann, _) = two_offices()
+    id = book(ann, "HAM-1")
+    save_figures(ann, id, one_charge(400, none))
+    rename(ann, id, "VOID")
+    ann.send(Server.bookings.cancel(id))
+    expect book(ann, "ham-1") fails e
+      and e.message == "A quote was given under that reference, for the shipment that's now VOID."
   })
 }
 
