@@ -92,6 +92,54 @@ test "an office can't quote again by setting a booking aside and reusing its ref
   })
 }
 
+type Choice = Int where 0 <= it <= 3
+
+// Either office may quote just before a shipment is renamed.
+type Step =
+  | book(reference: Choice)
+  | rename(shipment: Choice, reference: Choice, booker_quotes: Bool, other_quotes: Bool)
+
+// `quoted_under` has each reference that it has had since its booking office quoted.
+data PlainBooking { id: Text, reference: Choice, quoted_under: List<Choice> = [] }
+
+fn PlainBooking.holds(self, reference: Choice) -> Bool {
+  @reference == reference or @quoted_under.has(reference)
+}
+
+test "a reference that has led to the booking office's quote never leads to another" (
+  steps: [Step; 24],
+) with scenarios {
+  set_time_limit(2m)
+  is_forwarders = each(true, false)
+  play(() => {
+    (ann, wei) = two_offices()
+    (booker, other) = if is_forwarders { (ann, wei) } else { (wei, ann) }
+    var booked: List<PlainBooking> = [PlainBooking { id: book(booker, "R-0"), reference: 0 }]
+    for step in steps {
+      match step {
+        :book(reference) => if booked.any(plain => plain.holds(reference)) {
+          expect book(booker, "R-{reference}") fails e and e.message.contains("that reference")
+        } else {
+          booked.push(PlainBooking { id: book(booker, "R-{reference}"), reference })
+        }
+        :rename(choice, reference, booker_quotes, other_quotes) => {
+          var plain = booked.remove(choice % booked.size)
+          if other_quotes { save_figures(other, plain.id, one_charge(400, none)) }
+          if booker_quotes { save_figures(booker, plain.id, one_charge(400, none)) }
+          if booker_quotes or not plain.quoted_under.is_empty() {
+            plain.quoted_under.push(plain.reference)
+          }
+
+          is_refused = rename(booker, plain.id, "r-{reference}") fails _
+          expect is_refused == booked.any(rest => rest.holds(reference))
+          if not is_refused { plain.reference = reference }
+          booked.push(plain)
+        }
+      }
+    }
+  })
+}
+
 test "a clerk books a shipment, mends its details, cancels it and restores it"
     with scenarios, test_tabs {
   play(() => {
