@@ -96,6 +96,10 @@ pub fn State.ids_with_reference(self, _viewer: Viewer, reference: Str) -> List<T
   @shipments.all_with_key(it => it.reading, reading_key(reference)).keys()
 }
 
+pub fn State.id_with_former_reference(self, _viewer: Viewer, reference: Str) -> Text? {
+  @former_references.get(reading_key(reference))
+}
+
 // Gives the newest entry first.
 pub fn State.history_of(self, _viewer: Viewer, shipment_id: Str) -> List<Event> {
   @history.all().under(shipment_id).reversed().values()

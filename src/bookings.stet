@@ -21,6 +21,9 @@ export mutation update(edit db: State, edit tx: Tx, id: Text, change: Edit<Detai
   if changed == saved.details { return changed }
   if changed.reference != saved.details.reference {
     check_reference_is_free(db, actor, id, changed.reference)
+
+    // Otherwise the office could book that reference again, with a higher quote.
+    if saved.side(actor.office).has_quoted { db.hold_reference(saved.details.reference, id) }
   }
 
   db.save_shipment(
@@ -57,5 +60,13 @@ export mutation restore(edit db: State, edit tx: Tx, id: Text) {
 fn check_reference_is_free(db: State, actor: Viewer, id: Str, reference: Str) {
   if db.ids_with_reference(actor, reference).any(holder => holder != id) {
     fail calls.invalid("There's already a shipment with that reference.", field: "reference")
+  }
+
+  if db.id_with_former_reference(actor, reference) is some(holder) and holder != id {
+    renamed = db.shipment(actor, holder).details.reference
+    fail calls.invalid(
+      "A quote was given under that reference, for the shipment that's now {renamed}.",
+      field: "reference",
+    )
   }
 }

@@ -9,7 +9,17 @@ pub State is saved_state.Stored {
 
   fn rules(before: State, after: State, edit tx: Tx) {
     // A new table won't compile until it's listed here, as a reminder to give it a rule.
-    State { partnership, people, shipments, history, statements, lines, receipts, notes } = after
+    State {
+      partnership,
+      people,
+      shipments,
+      history,
+      statements,
+      lines,
+      receipts,
+      former_references,
+      notes,
+    } = after
 
     kept_partnership = tx.keeps_rule(
       "only an admin names the offices",
@@ -57,6 +67,16 @@ pub State is saved_state.Stored {
       all_side_changes(before, after, (_, was, now) => respects_quote(was, now)),
     )
     proved require kept_quotes
+
+    kept_references = tx.keeps_rule(
+      "a reference that was quoted under stays with its shipment",
+      former_references.all_old_rows(before.former_references, _ => false)
+        and shipments.all_changes(
+          before.shipments,
+          (id, was, now) => respects_references(before, after, id, was, now),
+        ),
+    )
+    proved require kept_references
 
     kept_consent = tx.keeps_rule(
       "only the other office agrees to share an overrun, and never more than there is",
@@ -236,6 +256,26 @@ fn respects_quote(was: Side, now: Side) -> Bool {
   }
 
   now.has_quoted or now.figures.charges.is_empty() or now.figures == was.figures
+}
+
+// A shipment doesn't take another's former reference, and holds on to one that its booking office
+// has quoted under.
+fn respects_references(
+  before: State,
+  after: State,
+  id: Str,
+  was: Shipment?,
+  now: Shipment?,
+) -> Bool {
+  reference = now?.details.reference else return true
+  if was?.details.reference == reference { return true }
+  if before.former_references.get(reading_key(reference)) is some(holder) and holder != id {
+    return false
+  }
+
+  renamed = was else return true
+  not renamed.side(renamed.booked_by).has_quoted
+    or after.former_references.has(reading_key(renamed.details.reference))
 }
 
 // These three don't call the mutations' helpers, so that a slip in one of those can't loosen a

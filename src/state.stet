@@ -61,6 +61,10 @@ pub type State {
   lines: store.Table<(YearMonth, Text), Line> = store.Table(),  // by month and shipment
   receipts: store.Table<YearMonth, Signature> = store.Table(),  // for the statements that are paid
 
+  // The id of each shipment that was renamed after its booking office had quoted, by the
+  // `reading_key` of the reference that it had.
+  former_references: store.Table<Text, Text> = store.Table(),
+
   // By shipment, and then in order. A note's owner is its office.
   notes: store.Table<(Text, Text), Private<Note>> = store.Table(),
 }
@@ -103,6 +107,11 @@ pub fn State.save_shipment(
 ) {
   @shipments.put(id, changed)
   @record(edit tx, actor, id, deed)
+}
+
+pub fn State.hold_reference(edit self, reference: Str, id: Str) {
+  key = reading_key(reference)
+  if not @former_references.has(key) { @former_references.insert(key, id) }
 }
 
 pub fn State.record(edit self, edit tx: Tx, actor: Viewer, shipment_id: Str, take deed: Deed) {

@@ -110,6 +110,21 @@ test "a quote is never raised" {
   expect broken_by_edit("ann", saved => { saved.forwarder.figures = one_charge(5, 5) }) == rule
 }
 
+test "a reference that was quoted under stays with its shipment" {
+  rule = "a reference that was quoted under stays with its shipment"
+  quoted = state_with(:forwarder, one_charge(400, none), is_canceled: false)
+  var renamed = copy quoted
+  _ = renamed.shipments.update("1", saved => { saved.details.reference = "VOID" })
+  expect broken_from(quoted, "ann", :admin, db => { db = copy renamed }) == rule
+
+  renamed.hold_reference("HAM-1", "1")
+  expect broken_from(quoted, "ann", :clerk, db => { db = copy renamed }) is none
+
+  again = Shipment { details: sample_details("ham-1"), booked_by: :forwarder }
+  expect broken_from(renamed, "ann", :admin, db => db.shipments.put("2", again)) == rule
+  expect broken_from(renamed, "ann", :admin, db => db.former_references.remove("ham-1")) == rule
+}
+
 test "only the other office agrees to share an overrun, and never more than there is" {
   rule = "only the other office agrees to share an overrun, and never more than there is"
   expect broken_by_edit("ann", saved => { saved.partner.agreed = 200 }) is none
