@@ -43,3 +43,16 @@ test "the history says who changed what, with the newest first" with scenarios, 
       == "Cost: $2,200.00 → $2,050.00 Shared overrun: $200.00 → $50.00"
   })
 }
+
+test "the history shows a payment that was entered at its quote, and taken out again"
+    with scenarios, test_tabs {
+  play(() => {
+    (ann, wei) = two_offices()
+    id = book(ann, "HAM-1")
+    save_figures(ann, id, one_charge(400, 400))
+    save_figures(ann, id, one_charge(400, none))
+    ann.send(Server.bookings.cancel(id))
+    expect wei.open_tab("/shipments/{id}").texts(css(".timeline p"))[0]
+      == "Freight (quoted $400.00, paid $400.00) → Freight (quoted $400.00, not paid)"
+  })
+}
