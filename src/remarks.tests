@@ -1,5 +1,6 @@
 import test_tabs { css, open_tab }
 import server/scenarios
+import ../share/figures { Charge, Figures, Money }
 import ./bookings { book }
 import ./main { play }
 import ./overruns { book_with_overrun, their_overrun }
@@ -54,5 +55,53 @@ test "the history shows a payment that was entered at its quote, and taken out a
     ann.send(Server.bookings.cancel(id))
     expect wei.open_tab("/shipments/{id}").texts(css(".timeline p"))[0]
       == "Freight (quoted $400.00, paid $400.00) → Freight (quoted $400.00, not paid)"
+  })
+}
+
+// With so few amounts, many edits leave the totals as they were.
+type Dollars = Int where 0 <= it <= 1
+
+data PlainCharge { is_renamed: Bool, quoted: Dollars, paid: Dollars? }
+
+// The first charge takes what's left of a quote of 3, so every edit is allowed.
+fn charges_of(slots: [PlainCharge?]) -> List<Charge> {
+  rest = 3 - slots.sum(slot => Int(slot?.quoted else 0))
+  var charges: List<Charge> = [Charge { id: -1, name: "Freight", quoted: Money(rest) }]
+  for id, slot in slots {
+    plain = slot else continue
+    charges.push(Charge {
+      id,
+      name: if plain.is_renamed { "Toll {id}" } else { "Fee {id}" },
+      quoted: Money(plain.quoted),
+      paid: plain.paid.map(dollars => Money(dollars)),
+    })
+  }
+
+  charges
+}
+
+test "the other office can read each charge that an edit changed, as it was and as it is" (
+  edits: [[PlainCharge?; 3]; 6],
+) with scenarios, test_tabs {
+  set_time_limit(5m)
+  play(() => {
+    (ann, wei) = two_offices()
+    id = book(ann, "HAM-1")
+    tab = wei.open_tab("/shipments/{id}")
+    var was = List<Charge>()
+    for slots in edits {
+      now = charges_of(slots)
+      if now == was { continue }
+      save_figures(ann, id, Figures { charges: now })
+      tab.reload()
+      newest = copy tab.texts(css(".timeline li"))[0]
+      for charge in was + now {
+        payment = if charge.paid is some(paid) { "paid ${paid}" } else { "not paid" }
+        expect newest.contains("{charge.name} (quoted ${charge.quoted}, {payment})")
+          == (was.has(charge) != now.has(charge))
+      }
+
+      was = now
+    }
   })
 }
