@@ -46,6 +46,7 @@ The brief is silent on these. Each says what the app does today.
 - A charge that hasn't been paid yet counts at its quote, and figures can't be final until every charge is paid.
 - An office has given its quote once it saves a charge or marks its side final. A charge that's added later was quoted at nothing, unless another is lowered by as much.
 - Changing figures that were final makes them open again.
+- The history shows each charge that an edit added, changed or removed. Entries that the first release saved have only the totals.
 - A request to share, or a refusal, lapses when the overrun changes. An office can agree without being asked, or after refusing.
 - An unanswered request doesn't hold up a month. If it's agreed later, that's a correction.
 - The booking office can cancel a shipment on which no money has moved and that has never been settled. Either office can restore it.

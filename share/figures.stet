@@ -48,6 +48,24 @@ pub fn Figures.has_moved_money(self) -> Bool {
   @collected > 0 or @charges.any(charge => (charge.paid else 0) > 0)
 }
 
+pub type ChargeChange = added(Charge) | edited(was: Charge, now: Charge) | removed(Charge)
+
+pub fn Figures.changes_since(self, earlier: Figures) -> List<ChargeChange> {
+  var changes = List<ChargeChange>()
+  for now in @charges {
+    match earlier.charges.first_where(was => was.id == now.id) {
+      some(was) => if was != now { changes.push(:edited(was, now)) }
+      none => changes.push(:added(now))
+    }
+  }
+
+  for was in earlier.charges {
+    if not @charges.any(now => now.id == was.id) { changes.push(:removed(was)) }
+  }
+
+  changes
+}
+
 // ## What the claims measure against
 // These share no code with the sums above, so that one slip can't change both.
 

@@ -41,7 +41,8 @@ test "the history says who changed what, with the newest first" with scenarios, 
       "Ann booked the shipment",
     ]
     expect tab.texts(css(".timeline p"))[0]
-      == "Cost: $2,200.00 → $2,050.00 Shared overrun: $200.00 → $50.00"
+      == "Cost: $2,200.00 → $2,050.00 Shared overrun: $200.00 → $50.00 "
+        + "Freight (quoted $2,000.00, paid $2,200.00) → Freight (quoted $2,000.00, paid $2,050.00)"
   })
 }
 

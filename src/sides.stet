@@ -11,14 +11,14 @@ export mutation enter(edit db: State, edit tx: Tx, id: Text, change: Edit<Figure
   entered = change.over(ours.figures)
   if entered == ours.figures { return entered }
 
-  was = ours.totals()
+  (was, charges) = (ours.totals(), entered.changes_since(ours.figures))
   ours.enter(entered)
   db.save_shipment(
     edit tx,
     actor,
     id,
     saved.with_side(actor.office, ours),
-    :entered_figures(was, ours.totals()),
+    :changed_figures(was, ours.totals(), charges),
   )
   entered
 }

@@ -6,7 +6,7 @@ import ../../share/offices { Office }
 import ../../src/account { Me }
 import ../../src/remarks { OfficeNote }
 import ../../src/shipments { HistoryEntry }
-import ./history_wording { detail_of, summary_of }
+import ./history_wording { detail_lines, summary_of }
 import ./wording { our_name, their_name }
 
 type Tab = history | notes
@@ -64,7 +64,7 @@ view History(me: Me, id: Text, entries: List<HistoryEntry>) {
         author={entry.author}
         at={entry.at}
         summary={summary_of(me, entry.deed)}
-        detail={detail_of(me, entry.deed)}
+        detail={detail_lines(me, entry.deed).join("\n")}
       />
     }
   </ol>

@@ -1,6 +1,7 @@
 // Puts an entry of a shipment's history into words.
 import locale
 import ../../share/details { Details }
+import ../../share/figures { Charge, ChargeChange }
 import ../../share/split { Totals }
 import ../../src/account { Me }
 import ../../src/shipments { Deed }
@@ -13,7 +14,7 @@ pub fn summary_of(me: Me, deed: Deed) -> Text {
     :changed_details(_, _) => "changed the details"
     :canceled => "canceled the shipment"
     :restored => "restored the shipment"
-    :entered_figures(_, _) => "entered figures"
+    :entered_figures(_, _) | :changed_figures(_, _, _) => "entered figures"
     :marked_final => "marked their figures final"
     :reopened => "reopened their figures"
     :asked(amount, _) => "asked to share {money(me, amount)}"
@@ -24,14 +25,31 @@ pub fn summary_of(me: Me, deed: Deed) -> Text {
   }
 }
 
-// Returns "" if the summary says it all.
-pub fn detail_of(me: Me, deed: Deed) -> Text {
+// Returns no lines if the summary says it all.
+pub fn detail_lines(me: Me, deed: Deed) -> List<Text> {
   match deed {
     :changed_details(was, now) => differences(listed_details(was), listed_details(now))
     :entered_figures(was, now) => differences(listed_totals(me, was), listed_totals(me, now))
-    :asked(_, text) | :declined(_, text) | :commented(text) => "“{text}”"
-    else => ""
+    :changed_figures(was, now, charges) => {
+      totals = differences(listed_totals(me, was), listed_totals(me, now))
+      totals + charges.map(change => change_text(me, change))
+    }
+    :asked(_, text) | :declined(_, text) | :commented(text) => ["“{text}”"]
+    else => []
   }
+}
+
+fn change_text(me: Me, change: ChargeChange) -> Text {
+  match change {
+    :added(charge) => "Added {charge_text(me, charge)}"
+    :edited(was, now) => "{charge_text(me, was)} → {charge_text(me, now)}"
+    :removed(charge) => "Removed {charge_text(me, charge)}"
+  }
+}
+
+fn charge_text(me: Me, charge: Charge) -> Text {
+  payment = if charge.paid is some(paid) { "paid {money(me, paid)}" } else { "not paid" }
+  "{charge.name} (quoted {money(me, charge.quoted)}, {payment})"
 }
 
 data Fact { label: Text, value: Text }
@@ -56,11 +74,11 @@ fn listed_totals(me: Me, totals: Totals) -> List<Fact> {
   ]
 }
 
-fn differences(was: [Fact], now: [Fact]) -> Text {
+fn differences(was: [Fact], now: [Fact]) -> List<Text> {
   var changes = List<Text>()
   for i, fact in now {
     if fact != was[i] { changes.push("{fact.label}: {was[i].value} → {fact.value}") }
   }
 
-  changes.join("\n")
+  changes
 }

@@ -1,7 +1,7 @@
 // An entry in a shipment's history.
 import time { YearMonth }
 import /share/details { Details }
-import /share/figures { Money }
+import /share/figures { ChargeChange, Money }
 import /share/offices { Office }
 import /share/split { Totals }
 
@@ -10,7 +10,8 @@ pub type Deed =
   | changed_details(was: Details, now: Details)
   | canceled
   | restored
-  | entered_figures(was: Totals, now: Totals)
+  | entered_figures(was: Totals, now: Totals)  // Only earlier releases saved this.
+  | changed_figures(was: Totals, now: Totals, charges: List<ChargeChange>)
   | marked_final
   | reopened
   | asked(amount: Money, reason: Text)
