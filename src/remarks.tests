@@ -26,6 +26,21 @@ test "both offices read a comment, but only one reads its note" with scenarios, 
   })
 }
 
+test "a comment that's half written is still there after a look at the notes"
+    with scenarios, test_tabs {
+  play(() => {
+    (ann, _) = two_offices()
+    tab = ann.open_tab("/shipments/{book(ann, "HAM-1")}")
+    tab.type("Your comment", "The invoice comes on")
+    tab.click("Our notes (0)")
+    tab.click("History")
+    expect tab.value("Your comment") == "The invoice comes on"
+    tab.click("Comment")
+    expect tab.texts(css(".timeline p")) == ["“The invoice comes on”"]
+    expect tab.value("Your comment") == ""
+  })
+}
+
 test "the history says who changed what, with the newest first" with scenarios, test_tabs {
   play(() => {
     (ann, wei) = two_offices()
