@@ -1,0 +1,58 @@
+// Types into each form that a click can take off the screen, and then makes that click.
+import test_tabs { css, open_tab }
+import server/scenarios
+import ./main { play }
+import ./overruns { book_with_overrun, own_overrun }
+import ./partnership { two_offices }
+import ./sides { one_charge, save_figures }
+
+test "no click outside a dialog, or on another tab, throws away what was typed"
+    with scenarios, test_tabs {
+  set_time_limit(2m)
+  play(() => {
+    (ann, wei) = two_offices(:manager)
+    id = book_with_overrun(ann, wei)
+    wei.send(Server.overruns.ask(own_overrun(wei, id), "Congestion"))
+    save_figures(ann, id, one_charge(400, 450))
+    tab = ann.open_tab("/shipments/{id}")
+
+    // Each has its screen, the button that opens it, and a field.
+    dialogs: List<(Text, Text, Text)> = [
+      ("/", "Book a shipment", "Customer"),
+      ("/people", "Invite someone", "Their name"),
+      ("/shipments/{id}", "Edit details", "Customer"),
+      ("/shipments/{id}", "Edit figures", "Charge 1"),
+      ("/shipments/{id}", "Ask Shanghai to share $50.00", "Why did it cost more than you quoted?"),
+      ("/shipments/{id}", "Decline", "Why should it stay with Shanghai?"),
+    ]
+    var lost = List<Text>()
+    for (address, button, field) in dialogs {
+      tab.visit(address)
+      tab.click(button)
+      tab.type(field, "Half written")
+      tab.point_at(css("dialog"), -50.0, 20.0)
+      tab.pointer_down()
+      tab.pointer_up()
+      if tab.count(css("dialog")) == 0 {
+        lost.push(button)
+        continue
+      }
+
+      expect tab.value(field) == "Half written"
+      tab.click("Cancel")
+    }
+
+    panels: List<(Text, Text)> = [("History", "Your comment"), ("Our notes (0)", "Your note")]
+    for (panel, field) in panels {
+      tab.click(panel)
+      tab.type(field, "For {panel}")
+    }
+
+    for (panel, field) in panels {
+      tab.click(panel)
+      if tab.value(field) != "For {panel}" { lost.push(panel) }
+    }
+
+    expect lost == []
+  })
+}
