@@ -17,6 +17,7 @@ test "both offices read a comment, but only one reads its note" with scenarios, 
     his.click("Our notes (0)")
     his.type("Your note", "Try another trucker")
     his.click("Add note")
+    expect not his.is_visible("Your comment")
     expect his.texts(css(".timeline p")) == ["Try another trucker"]
 
     hers = ann.open_tab("/shipments/{id}")

@@ -30,11 +30,12 @@ pub view Activity(me: Me, id: Text, history: List<HistoryEntry>, notes: List<Off
         }
       }
     </tabs.Tabs>
-    <tabs.Panel id="activity" class="stack">
-      match @selected {
-        :history => <History me={me} id={id} entries={history}/>
-        :notes => <Notes me={me} id={id} notes={notes}/>
-      }
+    <tabs.Panel id="activity">
+      // Both stay drawn, so that each keeps what has been typed in it.
+      <div class="stack" hidden={@selected is not :history}>
+        <History me={me} id={id} entries={history}/>
+      </div>
+      <div class="stack" hidden={@selected is not :notes}><Notes me={me} id={id} notes={notes}/></div>
     </tabs.Panel>
   </section>
 }

@@ -19,7 +19,7 @@ pub view BookButton() {
 view BookingDialog(on.close) {
   var draft = Draft<Details>.blank()
 
-  <dialog.Dialog aria-label="New shipment" on.close={on.close()}>
+  <dialog.AlertDialog aria-label="New shipment" on.close={on.close()}>
     <h2>"New shipment"</h2>
     <form
       edits={edit @draft}
@@ -35,13 +35,13 @@ view BookingDialog(on.close) {
         <button class="primary">"Book it"</button>
       </footer>
     </form>
-  </dialog.Dialog>
+  </dialog.AlertDialog>
 }
 
 pub view DetailsDialog(id: Text, saved: Details, on.close) {
   var draft = Draft.of(saved)
 
-  <dialog.Dialog aria-label="Shipment details" on.close={on.close()}>
+  <dialog.AlertDialog aria-label="Shipment details" on.close={on.close()}>
     <h2>"Shipment details"</h2>
     <form
       edits={edit @draft}
@@ -57,7 +57,7 @@ pub view DetailsDialog(id: Text, saved: Details, on.close) {
         <button class="primary">"Save"</button>
       </footer>
     </form>
-  </dialog.Dialog>
+  </dialog.AlertDialog>
 }
 
 view DetailsFields(edit draft: Draft<Details>) {

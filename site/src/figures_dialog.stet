@@ -36,7 +36,6 @@ pub view FiguresDialog(me: Me, id: Text, side: SideFile, on.close) {
     )
   }
 
-  // A stray click outside shouldn't close a form that's this long.
   <dialog.AlertDialog class="figures-dialog" aria-label="Your figures" on.close={on.close()}>
     <h2>"{our_name(me)}'s figures, in {me.terms.currency.code}"</h2>
     <form

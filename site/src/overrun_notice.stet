@@ -94,7 +94,7 @@ view ReasonDialog(title: Text, question: Text, on.send: Reason, on.close) {
     await on.close()
   }
 
-  <dialog.Dialog aria-label="Give a reason" on.close={on.close()}>
+  <dialog.AlertDialog aria-label="Give a reason" on.close={on.close()}>
     <h2>{title}</h2>
     <form on.submit={await send(form)}>
       <div><label>{question} <textarea name="reason" rows="3" required></textarea></label></div>
@@ -103,5 +103,5 @@ view ReasonDialog(title: Text, question: Text, on.send: Reason, on.close) {
         <button class="primary">"Send"</button>
       </footer>
     </form>
-  </dialog.Dialog>
+  </dialog.AlertDialog>
 }

@@ -77,7 +77,7 @@ view PersonMenu(me: Me, person: Account) {
 }
 
 view InviteDialog(me: Me, on.close) {
-  <dialog.Dialog aria-label="Invitation" on.close={on.close()}>
+  <dialog.AlertDialog aria-label="Invitation" on.close={on.close()}>
     <h2>"Invite someone"</h2>
     // allow(unchecked-edit): it only suggests the inviter's own office.
     <form
@@ -114,5 +114,5 @@ view InviteDialog(me: Me, on.close) {
         <button class="primary">"Invite"</button>
       </footer>
     </form>
-  </dialog.Dialog>
+  </dialog.AlertDialog>
 }
