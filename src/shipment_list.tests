@@ -47,3 +47,11 @@ test "the list can be searched, sorted and paged" with scenarios {
     expect references(ann, Query { sort: "reference", page: 2, page_size: 2 }) == ["C-3"]
   })
 }
+
+test "a search of thousands of words is refused" with scenarios {
+  play(() => {
+    search = List.filled_by(2_000, number => "s{number}").join(" ")
+    expect references(two_offices().0, Query { search }) fails e
+      and e.message == "That search is too long."
+  })
+}
