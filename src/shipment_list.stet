@@ -9,7 +9,7 @@ import ../share/details { Mode }
 import ../share/figures { Money }
 import ../share/offices { Office }
 import ./model/shipment { Shipment }
-import ./state { State }
+import ./state { State, Viewer }
 
 // Where a shipment stands for one office, with the most urgent first.
 pub type Status = needs_answer | needs_figures | asked | waiting | ready | settled | canceled
@@ -57,8 +57,14 @@ pub fn ShipmentRow.new(office: Office, id: Str, saved: Shipment) -> ShipmentRow 
   }
 }
 
+// The time to read a query grows as the square of its length.
+type ShortQuery = Query where it.search.size + it.filter.size + it.sort.size <= 2_000
+
 export query search(user: User, db: State, query: Query) -> ServerPage<ShipmentRow> {
-  viewer = db.viewer(user)
+  find_rows(db, db.viewer(user), query)
+}
+
+fn find_rows(db: State, viewer: Viewer, query: ShortQuery) -> ServerPage<ShipmentRow> {
   (words, statuses) = (query.search_words(), query.filter_values("status"))
   var found = db.map_shipments(viewer, (id, saved) => ShipmentRow(viewer.office, id, saved))
   found.retain(row => statuses.is_empty() or statuses.has(row.status.name))
