@@ -54,3 +54,4 @@ The brief is silent on these. Each says what the app does today.
 - Months end by UTC, and close in order. One with nothing to settle is passed over.
 - Amounts run from 0 to 99,999,999.99, a side has up to 30 charges, and a departure date is in the years 2000 to 2099.
 - The currency can't change once there's a shipment.
+- A search is refused if it's over 2,000 bytes, with its filter and order.

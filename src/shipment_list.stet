@@ -1,4 +1,5 @@
 // Shipments as rows, to search, filter and sort.
+import calls
 import fields
 import text_search
 import time
@@ -61,7 +62,8 @@ pub fn ShipmentRow.new(office: Office, id: Str, saved: Shipment) -> ShipmentRow 
 type ShortQuery = Query where it.search.size + it.filter.size + it.sort.size <= 2_000
 
 export query search(user: User, db: State, query: Query) -> ServerPage<ShipmentRow> {
-  find_rows(db, db.viewer(user), query)
+  short = ShortQuery.of(query) else fail calls.invalid("That search is too long.")
+  find_rows(db, db.viewer(user), short)
 }
 
 fn find_rows(db: State, viewer: Viewer, query: ShortQuery) -> ServerPage<ShipmentRow> {

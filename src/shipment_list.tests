@@ -1,6 +1,7 @@
 import test_tabs { css, open_tab }
 import server/scenarios { TestClient }
-import ./bookings { book }
+import ../share/details { Details }
+import ./bookings { book, sample_details }
 import ./main { play }
 import ./partnership { two_offices }
 import ./sides { one_charge, save_figures, save_final }
@@ -53,5 +54,23 @@ test "a search of thousands of words is refused" with scenarios {
     search = List.filled_by(2_000, number => "s{number}").join(" ")
     expect references(two_offices().0, Query { search }) fails e
       and e.message == "That search is too long."
+  })
+}
+
+test "a search can have all of the longest booking, and every status" with scenarios {
+  play(() => {
+    (ann, _) = two_offices()
+    (reference, name) = ("𠮷".repeat(30), "𠮷".repeat(60))
+    longest = Details {
+      ..sample_details(reference),
+      customer: name,
+      origin: name,
+      destination: name,
+    }
+
+    _ = ann.send(Server.bookings.add(longest))
+    filter = Status.all.map(status => "status:{status.name}").join(",")
+    search = "{reference} {name} {longest.route()}"
+    expect references(ann, Query { search, filter, sort: "-departs_on" }) == [reference]
   })
 }
