@@ -35,7 +35,9 @@ pub view Activity(me: Me, id: Text, history: List<HistoryEntry>, notes: List<Off
       <div class="stack" hidden={@selected is not :history}>
         <History me={me} id={id} entries={history}/>
       </div>
-      <div class="stack" hidden={@selected is not :notes}><Notes me={me} id={id} notes={notes}/></div>
+      <div class="stack" hidden={@selected is not :notes}>
+        <Notes me={me} id={id} notes={notes}/>
+      </div>
     </tabs.Panel>
   </section>
 }
