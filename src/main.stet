@@ -12,12 +12,17 @@ import server/earlier_pages
 import server/http
 import server/private_rows
 import server/saved_state
+import ./model/side
+import ./overruns
 import ./people
 import ./routes
 import ./state { database }
 
 // Only read_note can look inside an office's saved note.
 claim never uses private_rows.read_as except [state.Viewer.read_note]
+
+// The rules would let any call by the other office agree for it, even one that declines.
+claim never uses side.Side.agree except [overruns.agree]
 
 fn main() {
   system.private_file_modes()  // so that this machine's other users can't read what it saves

@@ -2,7 +2,7 @@
 // was shown, and is refused if that has changed.
 import calls { Seen }
 import server/backend { Tx }
-import ../share/figures { Money }
+import ../share/figures { Money, cents_quoted, cents_spent }
 import ../share/offices { Office }
 import ./model/shipment { Shipment }
 import ./model/side { Side }
@@ -15,6 +15,11 @@ pub type Reason = Text
 pub data Overrun { shipment_id: Text, office: Office, quoted: Money, cost: Money, unshared: Money }
 
 pub fn Overrun.new(shipment_id: Str, saved: Shipment, office: Office) -> Overrun {
+  spec author = if office is :forwarder { saved.forwarder } else { saved.partner }
+  claim result.shipment_id == shipment_id and result.office == office
+  claim result.unshared.units
+    == max(cents_spent(author.figures) - cents_quoted(author.figures) - author.agreed.units, 0)
+
   totals = saved.side(office).totals()
   Overrun {
     shipment_id,

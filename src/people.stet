@@ -25,6 +25,10 @@ pub fn add_first_admin() {
     database,
     Role.admin.rank(),
     (draft, admin) => {
+      if draft.tx.role < Role.admin.rank() {
+        panic("the library makes this change as the new admin")
+      }
+
       draft.state.add_person(admin.id, Person { name: "Admin", office: :forwarder })
     },
   )
@@ -85,7 +89,7 @@ data Invitation { name: UserName, email: Text, office: Office, role: Role }
 
 Invitation is backend.Change {
   fn save(self, staff: Staff, edit db: State, edit tx: Tx) {
-    viewer = db.viewer(User.of_staff(staff))
+    viewer = db.actor(tx)
     viewer.check_manages(@office)
     if @role is not :clerk { viewer.check_admin() }
     member = password_reset.invite(edit tx, @email, members.as_staff(staff), database)
@@ -98,21 +102,21 @@ Invitation is backend.Change {
   }
 }
 
-fn check_manages(db: State, staff: Staff, id: Str) {
-  viewer = db.viewer(User.of_staff(staff))
+fn check_manages(db: State, tx: Tx, id: Str) {
+  viewer = db.actor(tx)
   person = db.person(viewer, id) else fail calls.not_found("There's no such person.")
   viewer.check_manages(person.office)
 }
 
 // Removes someone who hasn't accepted, which ends their link and frees their address.
 export mutation withdraw(staff: Staff, edit db: State, edit tx: Tx, id: Text) {
-  check_manages(db, staff, id)
+  check_manages(db, tx, id)
   members.withdraw_invitation(edit tx, id, members.as_staff(staff), database)
   db.remove_person(id)
 }
 
 export mutation set_role(staff: Staff, edit db: State, edit tx: Tx, id: Text, role: Role) {
-  db.viewer(User.of_staff(staff)).check_admin()
+  db.actor(tx).check_admin()
   members.set_role(edit tx, id, role.rank(), members.as_staff(staff), database)
 }
 
@@ -124,7 +128,7 @@ export mutation set_disabled(
   id: Text,
   is_disabled: Bool,
 ) {
-  check_manages(db, staff, id)
+  check_manages(db, tx, id)
   if is_disabled {
     members.disable(edit tx, id, members.as_staff(staff), database)
   } else {

@@ -43,6 +43,19 @@ pub State is saved_state.Stored {
     proved require kept_currency
 
     office = before.people.get(tx.user_id)?.office
+    is_manager = tx.role >= Role.manager.rank()
+    kept_staffing = tx.keeps_rule(
+      "only an admin or an office's own manager adds or removes its people",
+      tx.role >= Role.admin.rank()
+        or people.all_changes(
+          before.people,
+          (_, was, now) => is_manager
+            and office is some(own)
+            and (was?.office == own or now?.office == own),
+        ),
+    )
+    proved require kept_staffing
+
     kept_bookings = tx.keeps_rule(
       "only the booking office changes a booking, and nobody deletes one",
       shipments.all_changes(before.shipments, (_, was, now) => respects_booking(office, was, now)),
@@ -101,7 +114,11 @@ pub State is saved_state.Stored {
       "the history is only added to, in one's own name",
       history.all_changes(
         before.history,
-        (_, was, now) => was is none and now?.author_id == tx.user_id,
+        (_, was, now) => was is none
+          and now is some(entry)
+          and entry.author_id == tx.user_id
+          and office == entry.office
+          and entry.at == tx.now,
       ),
     )
     proved require kept_history
@@ -115,7 +132,6 @@ pub State is saved_state.Stored {
     )
     proved require kept_notes
 
-    is_manager = tx.role >= Role.manager.rank()
     kept_closing = tx.keeps_rule(
       "only a manager closes a month, once it has ended",
       statements.all_changes(
@@ -194,21 +210,24 @@ pub State is saved_state.Stored {
     )
     proved require kept_canceling
 
-    settled_once = after.lines.totals_match(
-      before.lines,
-      key: line => line.shipment_id,
-      amount: line => cents_due(line.change),
-      totals: after.shipments,
-      totals_before: before.shipments,
-      total: saved => cents_due(saved.settled else Split {}),
-    )
-    kept_settled_once = checks.keeps_rule("nothing is settled twice", settled_once)
+    kept_settled_once = checks.keeps_rule("nothing is settled twice", settles_once(before, after))
     proved require kept_settled_once
 
     kept_sums =
       checks.keeps_rule("a statement's amount is the sum of its lines", lines_add_up(before, after))
     proved require kept_sums
   }
+}
+
+fn settles_once(before: State, after: State) -> Bool {
+  after.lines.totals_match(
+    before.lines,
+    key: line => line.shipment_id,
+    amount: line => cents_due(line.change),
+    totals: after.shipments,
+    totals_before: before.shipments,
+    total: saved => cents_due(saved.settled else Split {}),
+  )
 }
 
 fn lines_add_up(before: State, after: State) -> Bool {

@@ -132,6 +132,10 @@ pub fn State.close_month(edit self, edit tx: Tx, actor: Viewer, month: YearMonth
 
   claim @statements.row(month)?.total == statement.net(lines)
   claim settles_just(old self, self, month, lines)
+  claim if settles_once(old self, self) returns is_kept { is_kept } by {
+    following_settles_once(old self, self)
+  }
+
   claim if lines_add_up(old self, self) returns is_kept { is_kept } by {
     new_statement_adds_up(old self, self, month)
   }
@@ -144,6 +148,7 @@ pub fn State.close_month(edit self, edit tx: Tx, actor: Viewer, month: YearMonth
     }
 
     invariant settles_just(old self, self, month, lines[..done])
+    invariant lines_follow_shipments(old self, self)
     invariant adds_only_to(
       old self,
       self,

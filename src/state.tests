@@ -18,12 +18,12 @@ fn sample_state() -> State {
     partner,
   })
 
-  sample.history.put(("1", "a"), booking_by("ann"))
+  sample.history.put(("1", "a"), booking_by("ann", :forwarder))
   sample
 }
 
-fn booking_by(author_id: Str) -> Event {
-  Event { author_id, office: :forwarder, at: Moment.epoch(), deed: :booked }
+fn booking_by(author_id: Str, office: Office) -> Event {
+  Event { author_id, office, at: signed_by(author_id).at, deed: :booked }
 }
 
 // Returns the name of the rule that refuses this edit, or none if it's allowed.
@@ -63,6 +63,16 @@ test "nobody moves to the other office" {
     == "nobody moves to the other office"
 }
 
+test "only an admin or an office's own manager adds or removes its people" {
+  rule = "only an admin or an office's own manager adds or removes its people"
+  mei = Person { name: "Mei", office: :partner }
+  expect broken_rule("wei", :manager, db => db.people.put("mei", mei)) is none
+  expect broken_rule("ann", :admin, db => db.people.put("mei", mei)) is none
+  expect broken_rule("wei", :clerk, db => db.people.put("mei", mei)) == rule
+  expect broken_rule(each("ann", ""), :manager, db => db.people.put("mei", mei)) == rule
+  expect broken_rule("ann", :manager, db => db.people.remove("wei")) == rule
+}
+
 test "the currency is fixed once there's a shipment" {
   expect broken_rule("ann", :admin, db => { db.partnership.currency = :eur })
     == "the currency is fixed once there's a shipment"
@@ -83,9 +93,15 @@ test "only the booking office changes a booking, and nobody deletes one" {
 
 test "the history is only added to, in one's own name" {
   rule = "the history is only added to, in one's own name"
-  expect broken_rule("wei", :clerk, db => db.history.put(("1", "b"), booking_by("wei"))) is none
-  expect broken_rule("wei", :clerk, db => db.history.put(("1", "b"), booking_by("ann"))) == rule
-  expect broken_rule("wei", :clerk, db => db.history.put(("1", "a"), booking_by("wei"))) == rule
+  honest = booking_by("wei", :partner)
+  forged = each(booking_by("ann", :partner), booking_by("wei", :forwarder), Event {
+    ..honest,
+    at: Moment.epoch(),
+  })
+
+  expect broken_rule("wei", :clerk, db => db.history.put(("1", "b"), honest)) is none
+  expect broken_rule("wei", :clerk, db => db.history.put(("1", "b"), forged)) == rule
+  expect broken_rule("wei", :clerk, db => db.history.put(("1", "a"), honest)) == rule
   expect broken_rule("ann", :admin, db => db.history.remove(("1", "a"))) == rule
 }
 

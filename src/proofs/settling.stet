@@ -18,3 +18,22 @@ proof fn new_statement_adds_up(before: State, after: State, month: YearMonth) {
 
   claim if lines_add_up(before, after) returns is_kept { is_kept }
 }
+
+// Each shipment's lines have grown by just as much as what it's settled at.
+spec fn lines_follow_shipments(before: State, after: State) -> Bool {
+  every id: Text {
+    after.lines.sum_change(before.lines, line => {
+      if identical(line.shipment_id, id) { cents_due(line.change) } else { 0 }
+    }) == cents_settled(after, id) - cents_settled(before, id)
+  }
+}
+
+spec fn cents_settled(db: State, id: Text) -> Int {
+  if db.shipments.row(id) is some(saved) { cents_due(saved.settled else Split {}) } else { 0 }
+}
+
+proof fn following_settles_once(before: State, after: State) {
+  require lines_follow_shipments(before, after)
+
+  claim if settles_once(before, after) returns is_kept { is_kept }
+}
