@@ -48,6 +48,21 @@ test "the other office can't tell what's in a note, and nor can its admin" with 
   })
 }
 
+test "nor can it tell whether a shipment has a note" with scenarios {
+  set_time_limit(5m)
+  two_worlds.run(play, worlds => {
+    (admin, wei) = (signed_in("admin"), invited("wei", :partner, :manager))
+    (id, other) = (book_with_two_overruns(admin, wei), book(wei, "SHA-2"))
+    _ = worlds.secretly_either(
+      owner: wei,
+      outsiders: [admin],
+      () => wei.post_call(Server.remarks.add_note(id, "rebate")),
+      () => wei.post_call(Server.remarks.add_note(other, "rebate")),
+    )
+    try_each_decision([admin], wei, id)
+  })
+}
+
 // Books a shipment that's ready for February, on which the forwarder is due.
 fn book_with_two_overruns(forwarder: TestClient, partner: TestClient) -> Text {
   id = book(forwarder, "HAM-1")
