@@ -41,7 +41,7 @@ test "a reference that's typed on a Chinese keyboard, or pasted from a mail, is 
   play(() => {
     (ann, wei) = two_offices()
     _ = book(ann, "HAM-1")
-    for reference in ["ＨＡＭ－１", "HAM-1\u{200b}", "HAM\u{2011}1"] {
+    for reference in ["ＨＡＭ－１", "HAM-1\u{200b}", "HAM\u{2011}1", "HAM-1\u{0}"] {
       expect book(wei, reference) fails e and e.message.contains("already a shipment")
     }
   })

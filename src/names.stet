@@ -7,12 +7,18 @@ import unicode
 pub fn reading_key(name: Str) -> Text {
   var visible = ""
   for character in name.chars {
-    if unicode.is_default_ignorable(character) { continue }
+    if is_invisible(character) { continue }
     visible.push_char(if is_dash(character) { '-' } else { character })
   }
 
   plain = unicode.nfkc(visible)
   unicode.name_key(unicode.words(plain).join(" "))
+}
+
+// A tab or a line break shows as a gap.
+fn is_invisible(character: Char) -> Bool {
+  unicode.is_default_ignorable(character)
+    or (unicode.category(character) is :control and not character.is_space())
 }
 
 const minus_sign: Char = '\u{2212}'

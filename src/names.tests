@@ -20,7 +20,7 @@ const ways: [[Str; 4]; 6] = [
   ["S", "s", "Ｓ", "ｓ"],
 ]
 
-const margins: [Str; 4] = ["", " ", "\u{202a}", "\u{feff}\t"]
+const margins: [Str; 4] = ["", " ", "\u{202a}\u{1d}", "\u{feff}\t"]
 
 data Spelling { characters: [Way; 6], start: Way, end: Way }
 
