@@ -1,7 +1,7 @@
 # Notes
 
 ## Open questions
-The brief is silent on these. Each says what the app does today.
+The brief is silent on these. Each says what the app does today. Questions 7 to 10 each let one office harm the other, so answer them before a release.
 
 1. **May an office raise its quote?** No. If it could, it could edit its overrun away. So once a quote is saved, its total can only go down, and an office that mistyped it too low asks the other to share the overrun. The app can't tell whether a quote is the one that was really given, so the history shows when it was entered.
 2. **Is an overrun measured by charge, or by shipment?** By an office's total for the shipment, so its saving on one charge offsets its excess on another. A saving on the total is shared, like any profit.
@@ -9,6 +9,12 @@ The brief is silent on these. Each says what the app does today.
 4. **What about an invoice that comes after its month is closed?** The office corrects its figures, and the difference goes on the next statement.
 5. **Do the offices use different currencies?** Every figure is entered in one currency, which is chosen at the start. The app converts nothing.
 6. **Has money moved on a shipment whose payments were entered and then taken out again?** No. Only the present figures count, so it can be canceled, and the history keeps what was entered.
+7. **May one office's admin add people to the other?** Yes, at any time. So an admin can invite a second address of their own, under any name, and with it edit the other office's figures, read its notes and agree to their own overruns. They can also disable its people. The alternative is that, once an office has its own admin, only that office changes its people. An office that lost its last admin would then need whoever runs the server.
+8. **May an office put off paying for a shipment?** Yes, for as long as it likes. It can leave its side open, or reopen it, even after agreeing to share an overrun. The booking office can also move a ready shipment's departure as far as 2099, where it's on neither office's list of work. The alternative is a deadline, after which the other office's manager may settle it as it stands.
+9. **May the booking office change what the other has quoted for?** Yes. It can turn a sea shipment into an air one, and the other office still can't raise its quote, so it bears an overrun that isn't its mistake. The alternative is that such a change needs its consent, or lets it quote again.
+10. **May the booking office cancel a shipment that it has quoted, alone?** Yes. It can't reuse the reference, but it can book the same cargo as HAM-1B, or with a Cyrillic letter that looks like H, and quote higher. Only the other office's clerks can notice that. The alternative is that both offices have to agree to cancel.
+11. **Do someone's invitations end when they're disabled?** No. So a manager who is leaving can invite another address of their own, and come back as a clerk. It's listed under People, where it can be withdrawn. The alternative is to record who sent each invitation, and withdraw theirs with them.
+12. **Is there a limit on comments and notes?** No, and a shipment's screen loads them all. A script added 20,000 comments in 20 seconds, which made that 22 MB. The alternative is a daily limit, or a history in pages.
 
 ## Rules that always hold
 
@@ -22,7 +28,7 @@ The brief is silent on these. Each says what the app does today.
 
 ### Figures and overruns
 - Only my office can change my office's figures.
-- Nobody gets rid of an overrun by raising their quote.
+- Nobody gets rid of an overrun by raising their quote, or by booking its reference again.
 - An overrun stays with the office that quoted too low, unless the other office agrees to share it.
 - When I agree to share an overrun, I agree only to the amount that I was shown. If it grows, the rest stays with its author.
 - Nobody can take an agreement back. It always lies between zero and the present overrun, so if that falls below it, it shrinks too, and doesn't grow back.

@@ -15,7 +15,7 @@ Open http://127.0.0.1:8081 and sign in. Name the offices, and invite their peopl
 - A saved shipment's split follows from each side's charges, with an unpaid one counted at its quote. An office's cost is shared up to its quote and what was agreed, and it bears the rest alone.
 - Once an office has given its quote and spent all of that, no edit of its charges costs the other office anything. Agreeing to share an amount costs at most half of it, rounded up.
 
-**About agreeing** (src/overruns.stet): the other office can agree just when what it sends is still the unshared overrun, and the saved agreement then grows by that amount. That the page sends the amount that it showed is only tested.
+**About agreeing** (src/overruns.stet): the other office can agree just when what it sends is still the unshared overrun, and the saved agreement then grows by that amount. No other call uses the function that agrees. That none sets the amount directly, and that the page sends the amount that it showed, are only tested.
 
 **About closing** (src/closing.stet):
 - A month can be closed just when it has ended, and is the earliest that has a ready shipment. A manager who sends its present tally is never refused. When a month ends is only tested.
@@ -24,12 +24,13 @@ Open http://127.0.0.1:8081 and sign in. Name the offices, and invite their peopl
 
 **About every change to the saved data** (src/rules.stet), each of which is also checked on every save:
 - Only an office changes its own figures, and their quoted total never rises once it's given. Final figures are all paid.
+- Once the booking office has quoted, no other shipment takes a reference that its shipment is renamed from. Which references read the same, and that two shipments don't have one at once, are only tested.
 - Only the other office raises what's shared of an overrun. Nobody takes an agreement back, and it only falls as far as its overrun does. It always lies between zero and the present overrun.
 - Only a manager closes a month, once it has ended and while no later one is closed. A closed statement's amounts never change, and what's due on it is the sum of its lines.
 - A shipment is only settled at its final figures, and the amounts due on its lines add up to what it was last settled at.
 - Only a manager of the office that's due confirms a payment, which is then never removed or rewritten. A close or a payment bears the name of whoever made it, and the time.
-- Only the booking office edits or cancels a booking, and not once it's settled. A canceled shipment has nothing paid or collected on it. No shipment is deleted, and its history is only added to.
-- Nobody's account moves to the other office. Only an admin names the offices, and the currency is fixed once there's a shipment.
+- Only the booking office edits or cancels a booking, and not once it's settled. A canceled shipment has nothing paid or collected on it. No shipment is deleted, and its history is only added to, with the true author, office and time. That each change gets an entry is only tested.
+- Nobody's account moves to the other office, and only an admin or an office's own manager adds or removes its people. Only an admin names the offices, and the currency is fixed once there's a shipment.
 - Only an office writes its own notes.
 
 Rows that another release saved aren't covered by those proofs. They're checked against `State.invariants` when the server starts on them.
@@ -37,16 +38,17 @@ Rows that another release saved aren't covered by those proofs. They're checked 
 **About notes:** the one function that can open a note only opens those of the viewer's office.
 
 ## What's only tested
-`stet test --scripts` tests the rest: that valid requests other than agreeing and closing are accepted, asking and declining, everything on the page, who may read what, managing accounts, screens that are out of date, races, lost replies and crashes.
+`stet test --scripts` tests the rest: that valid requests other than agreeing and closing are accepted, asking and declining, everything on the page, who may read what, giving roles, disabling accounts, screens that are out of date, races, lost replies and crashes.
 - Generated histories are compared with a plain model after each step. They have up to four charges a side, some unpaid, with agreements, corrections, cancellations and closes.
-- Two leak tests show that no reply tells the other office what a note says, or tells a clerk an email address. They don't show that it's hidden whether a note was written.
+- Other generated tests cover spellings of a name, renamings, and what the history shows of an edit.
+- Three leak tests show that no reply tells the other office what a note says or which shipment has one, or tells a clerk an email address.
 - A month of 1,000 shipments is run through the built server.
 
-Both offices have to trust the admins. One can invite a second account of their own to the other office, and can demote or disable any other admin. Every manager can see who has been invited. The app can't tell whether a figure is true.
+Both offices have to trust the admins. One can invite a second account of their own to the other office, which every rule above then counts as that office's. They can also demote or disable any other admin. Every manager can see who has been invited. The app can't tell whether a figure is true.
 
 ## The code
 - share/ has the figures and the split, which both the server and the page use.
-- src/state.stet has the data, src/rules.stet the rules, and src/access.stet who may do what. src/model/ has the saved rows, src/proofs/ a lemma, and most other files in src/ export what the screens call.
+- src/state.stet has the data, src/rules.stet the rules, and src/access.stet who may do what. src/model/ has the saved rows, src/proofs/ two lemmas, and most other files in src/ export what the screens call.
 - site/src/ is the page. It uses Stet's look, data tables, dialogs, menus, tabs, toasts and icons. The worksheet is a plain table and not a data_table, since its rows are the steps of one sum. The charges are edited in a form and not in the table's grid, since a quote has to be saved all at once. There's no combobox, because the choices are few, and no tooltips or shortcuts, because each screen has only a few buttons.
 
 After changing a saved type, run `stet accept`. If `stet prove --thorough` saves a proof in proofs/, commit it.
