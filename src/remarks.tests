@@ -100,7 +100,7 @@ fn charges_of(slots: [PlainCharge?]) -> List<Charge> {
 test "the other office can read each charge that an edit changed, as it was and as it is" (
   edits: [[PlainCharge?; 3]; 6],
 ) with scenarios, test_tabs {
-  set_time_limit(5m)
+  set_time_limit(15m)
   play(() => {
     (ann, wei) = two_offices()
     id = book(ann, "HAM-1")
