@@ -293,8 +293,10 @@ fn respects_references(
   }
 
   renamed = was else return true
+  given_up = reading_key(renamed.details.reference)
   not renamed.side(renamed.booked_by).has_quoted
-    or after.former_references.has(reading_key(renamed.details.reference))
+    or before.former_references.has(given_up)
+    or after.former_references.get(given_up) == id
 }
 
 // These three don't call the mutations' helpers, so that a slip in one of those can't loosen a

@@ -133,6 +133,10 @@ test "a reference that was quoted under stays with its shipment" {
   _ = renamed.shipments.update("1", saved => { saved.details.reference = "VOID" })
   expect broken_from(quoted, "ann", :admin, db => { db = copy renamed }) == rule
 
+  var misheld = copy renamed
+  misheld.hold_reference("HAM-1", "2")
+  expect broken_from(quoted, "ann", :admin, db => { db = copy misheld }) == rule
+
   renamed.hold_reference("HAM-1", "1")
   expect broken_from(quoted, "ann", :clerk, db => { db = copy renamed }) is none
 
