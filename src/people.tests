@@ -5,12 +5,24 @@ import ./main { play }
 import ./people
 import ./reset
 
-// Returns someone whom the admin has invited, once they've signed in.
+// Returns someone whom their office's admin has invited, once they've signed in.
 pub fn invited(name: Str, office: Office = :forwarder, role: Role = :clerk) -> TestClient {
-  (admin, since) = (signed_in("admin"), checkpoint())
-  admin.send(Server.people.invite(name, "{name.lower_ascii()}@example.com", office, role))
+  invited_by(admin_of(office), name, office, role)
+}
+
+fn invited_by(inviter: TestClient, name: Str, office: Office, role: Role) -> TestClient {
+  since = checkpoint()
+  inviter.send(Server.people.invite(name, "{name.lower_ascii()}@example.com", office, role))
   anonymous().send(Server.reset.set_password(mailed_code(name, since), "a-password"))
   signed_in(name)
+}
+
+// The partner's is Li, who is invited when they're first needed.
+pub fn admin_of(office: Office) -> TestClient {
+  first = signed_in("admin")
+  if office is :forwarder { return first }
+  if first.send(Server.people.list()).any(it => it.name == "li") { return signed_in("li") }
+  invited_by(first, "li", :partner, :admin)
 }
 
 pub fn id_of(manager: TestClient, name: Str) -> Text {
@@ -83,5 +95,18 @@ test "an admin can disable another, even the first, but not themselves" with sce
     expect first.send(Server.people.list()) fails e and e.kind is :signed_out
     expect ann.send(Server.people.set_disabled(id_of(ann, "ann"), true)) fails e
       and e.kind is :forbidden
+  })
+}
+
+test "an admin can't put a second address in the other office, or disable its manager"
+    with scenarios {
+  play(() => {
+    (admin, _) = (signed_in("admin"), invited("wei", :partner, :manager))
+    for call in [
+      Server.people.invite("Mei", "admin+2@example.com", :partner, :clerk),
+      Server.people.set_disabled(id_of(admin, "wei"), true),
+    ] {
+      expect admin.send(call) fails e and e.kind is :forbidden
+    }
   })
 }
