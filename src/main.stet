@@ -10,6 +10,7 @@ import server/compression
 import server/config
 import server/earlier_pages
 import server/http
+import server/members
 import server/private_rows
 import server/saved_state
 import ./model/side
@@ -23,6 +24,10 @@ claim never uses private_rows.read_as except [state.Viewer.read_note]
 
 // The rules would let any call by the other office agree for it, even one that declines.
 claim never uses side.Side.agree except [overruns.agree]
+
+// The rules can't see who is disabled or enabled, so that's left to one call, which has a claim.
+claim never uses members.disable except [people.set_disabled]
+claim never uses members.enable except [people.set_disabled]
 
 fn main() {
   system.private_file_modes()  // so that this machine's other users can't read what it saves

@@ -128,6 +128,11 @@ export mutation set_disabled(
   id: Text,
   is_disabled: Bool,
 ) {
+  // Only someone's own office disables or enables them.
+  spec own = (old db).office_of((old tx).user_id)
+  claim before members.disable(_, member_id, _, _) { (old db).office_of(member_id) == own }
+  claim before members.enable(_, member_id, _, _) { (old db).office_of(member_id) == own }
+
   check_manages(db, tx, id)
   if is_disabled {
     members.disable(edit tx, id, members.as_staff(staff), database)

@@ -56,6 +56,12 @@ pub State is saved_state.Stored {
     )
     proved require kept_staffing
 
+    // A proof can't follow the accounts through a change, so this one is only guarded.
+    tx.guard_rule(
+      "an office's people only change from outside to give it an admin that it lacks",
+      office is not some(own) or spares_people(own.other(), before, after, tx.members),
+    )
+
     kept_bookings = tx.keeps_rule(
       "only the booking office changes a booking, and nobody deletes one",
       shipments.all_changes(before.shipments, (_, was, now) => respects_booking(office, was, now)),
@@ -243,6 +249,32 @@ fn lines_add_up(before: State, after: State) -> Bool {
 
 // The forwarder's due stands for both, since a saved split is balanced.
 fn cents_due(saved: Split) -> Int { saved.forwarder.due().units }
+
+// Tests a change that comes from outside this office. `accounts` are as the change left them, so an
+// admin whom it has just made doesn't count.
+fn spares_people(office: Office, before: State, after: State, accounts: members.Members) -> Bool {
+  keeps_rows = after.people.all_changes(before.people, (_, was, now) => {
+    (was?.office != office and now?.office != office)
+      or admins_of(office, after, accounts).is_empty()
+  })
+
+  keeps_roles = accounts.new_roles().all(given => {
+    after.people.get(given.id)?.office != office
+      or (given.role == Role.admin.rank()
+        and admins_of(office, after, accounts).all(admin => admin.id == given.id))
+  })
+
+  keeps_rows and keeps_roles
+}
+
+// Gives those who can sign in.
+fn admins_of(office: Office, db: State, accounts: members.Members) -> List<members.Member> {
+  accounts.list().items.filter(member => {
+    db.people.get(member.id)?.office == office
+      and member.role >= Role.admin.rank()
+      and not (member.invited or member.disabled)
+  })
+}
 
 // `actor` is the office that makes the change. A row is none before it's added, and after it's
 // removed.
