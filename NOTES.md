@@ -1,7 +1,7 @@
 # Notes
 
 ## Open questions
-The brief is silent on these. Each says what the app does today. Questions 7 to 10 each let one office harm the other, so answer them before a release.
+The brief is silent on these. Each says what the app does today. Questions 8 to 10 each let one office harm the other, so answer them before a release.
 
 1. **May an office raise its quote?** No. If it could, it could edit its overrun away. So once a quote is saved, its total can only go down, and an office that mistyped it too low asks the other to share the overrun. The app can't tell whether a quote is the one that was really given, so the history shows when it was entered.
 2. **Is an overrun measured by charge, or by shipment?** By an office's total for the shipment, so its saving on one charge offsets its excess on another. A saving on the total is shared, like any profit.
@@ -9,7 +9,6 @@ The brief is silent on these. Each says what the app does today. Questions 7 to 
 4. **What about an invoice that comes after its month is closed?** The office corrects its figures, and the difference goes on the next statement.
 5. **Do the offices use different currencies?** Every figure is entered in one currency, which is chosen at the start. The app converts nothing.
 6. **Has money moved on a shipment whose payments were entered and then taken out again?** No. Only the present figures count, so it can be canceled, and the history keeps what was entered.
-7. **May one office's admin add people to the other?** Yes, at any time. So an admin can invite a second address of their own, under any name, and with it edit the other office's figures, read its notes and agree to their own overruns. They can also disable its people. The alternative is that, once an office has its own admin, only that office changes its people. An office that lost its last admin would then need whoever runs the server.
 8. **May an office put off paying for a shipment?** Yes, for as long as it likes. It can leave its side open, or reopen it, even after agreeing to share an overrun. The booking office can also move a ready shipment's departure as far as 2099, where it's on neither office's list of work. The alternative is a deadline, after which the other office's manager may settle it as it stands.
 9. **May the booking office change what the other has quoted for?** Yes. It can turn a sea shipment into an air one, and the other office still can't raise its quote, so it bears an overrun that isn't its mistake. The alternative is that such a change needs its consent, or lets it quote again.
 10. **May the booking office cancel a shipment that it has quoted, alone?** Yes. It can't reuse the reference, but it can book the same cargo as HAM-1B, or with a Cyrillic letter that looks like H, and quote higher. Only the other office's clerks can notice that. The alternative is that both offices have to agree to cancel.
@@ -22,7 +21,10 @@ The brief is silent on these. Each says what the app does today. Questions 7 to 
 - **A visitor** sees only the sign-in form. Nobody joins without an invitation.
 - **A clerk** belongs to one office, and sees both sides of every shipment, and every statement. They book shipments, enter their office's figures, ask the other office to share an overrun, answer when it asks, and write comments.
 - **A manager** also closes months, confirms that their office has been paid, and invites or disables their own office's clerks. Only managers and admins see email addresses.
-- **An admin** is a manager who also names the offices, invites people to either one, and gives roles. The first admin belongs to the forwarder.
+- **An admin** is a manager who also names the offices. In their own office, they invite, withdraw, disable and enable anyone else, and give roles. The first admin belongs to the forwarder.
+- Once an office has an admin who can sign in, nobody outside it changes its people or their roles. Until then, the other office's admin can do just two things:
+  - While nobody in it can sign in, invite its admin. One such invitation waits at a time, and they can resend or withdraw it.
+  - While it has people who can sign in, make one of those its admin.
 - Nobody ever moves to the other office, not even an admin.
 - A note for my own office is never shown to the other.
 
@@ -46,6 +48,7 @@ The brief is silent on these. Each says what the app does today. Questions 7 to 
 - No shipment is ever deleted, and nor is anything in its history.
 
 ## Other rules
+- Someone can sign in once they've accepted their invitation, unless they're disabled. An invitation waits until it's accepted, withdrawn or disabled, even if its link has expired.
 - Either office can book a shipment. Only that office edits its details, and only until it's first settled.
 - A reference is refused if it reads the same as another shipment's, whatever its case, the width of its letters and gaps, its kind of dash or its invisible characters. So are two such names for the offices. Letters of different alphabets count as different, even if they look alike.
 - Once the booking office has given its quote, the shipment keeps its hold on each reference that it's renamed from. It can go back to one, but no other shipment can take it.

@@ -4,7 +4,7 @@ A web app in which a freight forwarder and its partner office overseas split eac
 
     ADMIN_EMAIL=you@example.com ADMIN_PASSWORD=… stet run --watch
 
-Open http://127.0.0.1:8081 and sign in. Name the offices, and invite their people. `stet run` prints each invitation in place of mailing it, and needs Node 22.15 or later. To try a close, book a shipment that departed last month.
+Open http://127.0.0.1:8081 and sign in. Name the offices, and invite your own people and the partner's admin, who invites theirs. `stet run` prints each invitation in place of mailing it, and needs Node 22.15 or later. To try a close, book a shipment that departed last month.
 
 ## What's proved
 `stet prove` shows these, for calls that return, so not where a sum would overflow. It takes the store's library on trust. Nothing on the page is proved, and nor is copying the amounts into what a screen shows.
@@ -22,6 +22,8 @@ Open http://127.0.0.1:8081 and sign in. Name the offices, and invite their peopl
 - A close takes every ready shipment of its month, and no other. Each line is what was left to settle of its shipment.
 - The statement has just the totals that the manager sent, and each is the sum of the lines. The lines have the fingerprint that was sent. That other lines would have another fingerprint, and that the page sends the tally that it showed, are only tested.
 
+**About people** (src/people.stet): once an office has an admin who can sign in, nobody outside it can invite to it, withdraw its invitations or give its roles. That's proved of the three calls that do those things, and a rule checks it of any other on every save. Only someone's own office disables or enables them, and no other call does that.
+
 **About every change to the saved data** (src/rules.stet), each of which is also checked on every save:
 - Only an office changes its own figures, and their quoted total never rises once it's given. Final figures are all paid.
 - Once the booking office has quoted, no other shipment takes a reference that its shipment is renamed from. Which references read the same, and that two shipments don't have one at once, are only tested.
@@ -38,13 +40,17 @@ Rows that another release saved aren't covered by those proofs. They're checked 
 **About notes:** the one function that can open a note only opens those of the viewer's office.
 
 ## What's only tested
-`stet test --scripts` tests the rest: that valid requests other than agreeing and closing are accepted, asking and declining, everything on the page, who may read what, giving roles, disabling accounts, screens that are out of date, races, lost replies and crashes.
+`stet test --scripts` tests the rest: that valid requests other than agreeing and closing are accepted, asking and declining, everything on the page, who may read what, who may change whom within an office, just how an office with no admin gets one, screens that are out of date, races, lost replies and crashes.
 - Generated histories are compared with a plain model after each step. They have up to four charges a side, some unpaid, with agreements, corrections, cancellations and closes.
-- Other generated tests cover spellings of a name, renamings, and what the history shows of an edit.
+- Other generated tests cover changes to the accounts, spellings of a name, renamings, and what the history shows of an edit.
 - Three leak tests show that no reply tells the other office what a note says or which shipment has one, or tells a clerk an email address.
 - A month of 1,000 shipments is run through the built server.
 
-Both offices have to trust the admins. One can invite a second account of their own to the other office, which every rule above then counts as that office's. They can also demote or disable any other admin. Every manager can see who has been invited. The app can't tell whether a figure is true.
+## What's taken on trust
+- **An office's first admin.** The other office's admin chooses them, and the app can't tell whose address that is. Accounts and invitations from earlier releases stay too, whoever added them. So a new admin should read the People screen, and disable or withdraw anyone whom they don't know.
+- **Whoever runs the server.** They can read and change the data, and add an admin to the forwarder.
+- **An office's own admins.** Each can demote or disable any other there.
+- **The figures.** The app can't tell whether one is true.
 
 ## The code
 - share/ has the figures and the split, which both the server and the page use.

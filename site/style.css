@@ -14,6 +14,7 @@
 }
 .me small { display: block }
 .alert { max-width: none }
+.vacancy { flex-wrap: wrap; align-items: center; justify-content: space-between }
 .settings { max-width: 32rem }
 
 /* Small pieces */

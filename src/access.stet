@@ -38,15 +38,57 @@ pub fn State.name_of(self, _viewer: Viewer, id: Str) -> Text {
   @people.get(id)?.name else panic("only someone who has never signed in is removed")
 }
 
-// A manager who could add people to the other office could agree to their own overruns.
-pub fn Viewer.manages(self, office: Office) -> Bool {
-  @is_admin() or (@is_manager() and @office == office)
+// Whoever could add people to the other office could agree to their own overruns.
+pub fn Viewer.manages(self, office: Office) -> Bool { @is_manager() and @office == office }
+
+// How far an office is from having an admin. The first two mean that nobody in it can sign in.
+pub type Staffing = empty | admin_invited | without_admin | with_admin
+
+pub fn State.other_staffing(self, viewer: Viewer, accounts: members.Members) -> Staffing {
+  claim (result is :with_admin) == @has_admin(viewer.office.other(), accounts)
+
+  office = viewer.office.other()
+  staff = accounts.list().items.filter(member => @people.get(member.id)?.office == office)
+  if staff.any(member => can_sign_in(member) and is_admin(member)) { return :with_admin }
+  if staff.any(can_sign_in) { return :without_admin }
+  if staff.any(is_awaited_admin) { :admin_invited } else { :empty }
 }
 
-pub fn Viewer.check_manages(self, office: Office) {
-  if not @manages(office) {
-    fail calls.forbidden("You can only manage your own office's people.")
-  }
+fn can_sign_in(member: members.Member) -> Bool { not member.invited and not member.disabled }
+fn is_admin(member: members.Member) -> Bool { member.role >= Role.admin.rank() }
+
+fn is_awaited_admin(member: members.Member) -> Bool {
+  is_admin(member) and member.invited and not member.disabled
+}
+
+// In these three, `office` is the person's, and `theirs` is the other office's staffing.
+
+// `earlier` is the account that their address already has.
+pub fn Viewer.may_invite(
+  self,
+  office: Office,
+  earlier: members.Member?,
+  role: Role,
+  theirs: Staffing,
+) -> Bool {
+  if @manages(office) { return @is_admin() or role is :clerk }
+  is_resent = earlier is some(member) and @may_withdraw(office, member, theirs)
+  @is_admin() and role is :admin and (theirs is :empty or is_resent)
+}
+
+pub fn Viewer.may_withdraw(self, office: Office, member: members.Member, theirs: Staffing) -> Bool {
+  @manages(office) or (@is_admin() and theirs is :admin_invited and is_awaited_admin(member))
+}
+
+pub fn Viewer.may_give_role(
+  self,
+  office: Office,
+  member: members.Member,
+  role: Role,
+  theirs: Staffing,
+) -> Bool {
+  @is_admin()
+    and (@manages(office) or (theirs is :without_admin and can_sign_in(member) and role is :admin))
 }
 
 // The accounts' library also refuses a change to someone whom the viewer doesn't outrank.

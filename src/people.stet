@@ -1,6 +1,6 @@
 // What managers and admins do to other people's accounts. A manager can change their own office's
-// clerks, and an admin can change anyone else. Nobody can change their own, so an admin is always
-// left.
+// clerks, and an admin anyone else in their own office. Nobody can change their own, so an admin is
+// always left. An admin can also give the other office an admin, while it has none.
 //
 // Nothing here sets a password or an address, since whoever can do that can sign in as anyone.
 // People choose their own passwords, by a link that's mailed to them.
@@ -12,7 +12,7 @@ import server/password_reset
 import ../share/offices { Office }
 import ./account_mail
 import ./roles { Role }
-import ./state { database, Person, State }
+import ./state { database, Person, State, Viewer }
 
 pub type UserName = state.UserName
 
@@ -43,32 +43,51 @@ pub data Account {
   office: Office,
   role: Role,
   standing: Standing,
-  may_change: Bool,
+  roles_to_give: List<Role>,
+  may_set_disabled: Bool,
+  may_withdraw: Bool,  // or resend
 }
 
 pub Account is fields.Fields
 
 export query list(staff: Staff) -> List<Account> {
-  db = database.state()
+  (db, accounts) = (database.state(), database.members())
   viewer = db.viewer(User.of_staff(staff))
-  database.members().list().items.filter_map(member => {
+  theirs = db.other_staffing(viewer, accounts)
+  accounts.list().items.filter_map(member => {
     person = try db.person(viewer, member.id)
+    (role, is_outranked) = (roles.with_rank(member.role), viewer.outranks(member))
+    standing: Standing = if member.disabled {
+      :disabled
+    } else if member.invited {
+      :invited
+    } else {
+      :active
+    }
+
     some(Account {
       id: member.id,
       name: person.name,
       email: member.name,
       office: person.office,
-      role: roles.with_rank(member.role),
-      standing: if member.disabled {
-        :disabled
-      } else if member.invited {
-        :invited
-      } else {
-        :active
-      },
-      may_change: viewer.manages(person.office) and viewer.outranks(member),
+      role,
+      standing,
+      roles_to_give: Role.all.filter(it => {
+        is_outranked and it != role and viewer.may_give_role(person.office, member, it, theirs)
+      }),
+      may_set_disabled: is_outranked and viewer.manages(person.office),
+      may_withdraw: is_outranked
+        and standing is :invited
+        and viewer.may_withdraw(person.office, member, theirs),
     })
   })
+}
+
+pub type Staffing = state.Staffing
+
+export query other_staffing(staff: Staff) -> Staffing {
+  db = database.state()
+  db.other_staffing(db.viewer(User.of_staff(staff)), database.members())
 }
 
 // Adds someone, and mails them a link. Until they've used it, inviting them again sends a new one.
@@ -89,9 +108,17 @@ data Invitation { name: UserName, email: Text, office: Office, role: Role }
 
 Invitation is backend.Change {
   fn save(self, staff: Staff, edit db: State, edit tx: Tx) {
+    claim if succeeds { is_open_to(old db, old tx, @office) }
+
     viewer = db.actor(tx)
-    viewer.check_manages(@office)
     if @role is not :clerk { viewer.check_admin() }
+    theirs = db.other_staffing(viewer, tx.members)
+    if not viewer.may_invite(@office, tx.members.by_name(@email), @role, theirs) {
+      fail calls.forbidden(
+        if @role is :admin and theirs is :admin_invited { one_at_a_time } else { not_your_office }
+      )
+    }
+
     member = password_reset.invite(edit tx, @email, members.as_staff(staff), database)
     if db.person(viewer, member.id) is some(earlier) and earlier.office != @office {
       fail calls.invalid("They've already been invited to the other office.", field: "email")
@@ -102,21 +129,42 @@ Invitation is backend.Change {
   }
 }
 
-fn check_manages(db: State, tx: Tx, id: Str) {
-  viewer = db.actor(tx)
+const not_your_office = "You can only manage your own office's people."
+const one_at_a_time = "Their admin has already been invited. Withdraw that invitation first."
+
+fn account_of(db: State, tx: Tx, viewer: Viewer, id: Str) -> (Office, members.Member) {
   person = db.person(viewer, id) else fail calls.not_found("There's no such person.")
-  viewer.check_manages(person.office)
+  (person.office, tx.members.get(id) else panic("each person has an account"))
 }
 
 // Removes someone who hasn't accepted, which ends their link and frees their address.
 export mutation withdraw(staff: Staff, edit db: State, edit tx: Tx, id: Text) {
-  check_manages(db, tx, id)
+  claim if succeeds {
+    (old db).office_of(id) is some(office) and is_open_to(old db, old tx, office)
+  }
+
+  viewer = db.actor(tx)
+  (office, member) = account_of(db, tx, viewer, id)
+  if not viewer.may_withdraw(office, member, db.other_staffing(viewer, tx.members)) {
+    fail calls.forbidden(not_your_office)
+  }
+
   members.withdraw_invitation(edit tx, id, members.as_staff(staff), database)
   db.remove_person(id)
 }
 
 export mutation set_role(staff: Staff, edit db: State, edit tx: Tx, id: Text, role: Role) {
-  db.actor(tx).check_admin()
+  claim if succeeds {
+    (old db).office_of(id) is some(office) and is_open_to(old db, old tx, office)
+  }
+
+  viewer = db.actor(tx)
+  viewer.check_admin()
+  (office, member) = account_of(db, tx, viewer, id)
+  if not viewer.may_give_role(office, member, role, db.other_staffing(viewer, tx.members)) {
+    fail calls.forbidden(not_your_office)
+  }
+
   members.set_role(edit tx, id, role.rank(), members.as_staff(staff), database)
 }
 
@@ -133,10 +181,17 @@ export mutation set_disabled(
   claim before members.disable(_, member_id, _, _) { (old db).office_of(member_id) == own }
   claim before members.enable(_, member_id, _, _) { (old db).office_of(member_id) == own }
 
-  check_manages(db, tx, id)
+  viewer = db.actor(tx)
+  (office, _) = account_of(db, tx, viewer, id)
+  if not viewer.manages(office) { fail calls.forbidden(not_your_office) }
   if is_disabled {
     members.disable(edit tx, id, members.as_staff(staff), database)
   } else {
     members.enable(edit tx, id, members.as_staff(staff), database)
   }
+}
+
+// The caller works at this office, or else it has no admin who can sign in.
+spec fn is_open_to(db: State, tx: Tx, office: Office) -> Bool {
+  db.office_of(tx.user_id) == office or not db.has_admin(office, tx.members)
 }

@@ -10,12 +10,20 @@ import ./closing { book_ready, close_month, february, january, tally_of }
 import ./main { play }
 import ./overruns { book_with_overrun, own_overrun, their_overrun }
 import ./sides { one_charge, save_final }
-import ./people { id_of, invited }
+import ./people { admin_of, id_of, invited }
 
 // Both offices work on the same books, so what's tested is who is turned away.
 test "each route refuses those whom it isn't for" with scenarios {
   set_time_limit(5m)
-  access_test.run(play, set_up_users, [:shared("/*")])
+  access_test.run(play_with_both_admins, set_up_users, [:shared("/*")])
+}
+
+// The set-up has to send the same requests each time, so it can't be the one to invite Li.
+fn play_with_both_admins(scene: fn()) {
+  play(() => {
+    _ = admin_of(:partner)
+    scene()
+  })
 }
 
 test "a clerk can't tell what someone's email address is" with scenarios {
@@ -102,7 +110,7 @@ fn try_each_decision(outsiders: [TestClient], partner_manager: TestClient, id: S
 
 const only_for_admins = """
   /_calls/partnership/* /_calls/people/* except /_calls/people/list /_calls/people/invite
-  /_calls/people/withdraw /_calls/people/set_disabled
+  /_calls/people/withdraw /_calls/people/set_disabled /_calls/people/other_staffing
   """
 
 const only_for_managers =

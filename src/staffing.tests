@@ -1,6 +1,6 @@
 // Plays generated changes to the accounts against the server, beside a plain model of who may make
 // them. The partner starts with any accounts that an earlier release could have saved.
-import server/scenarios { Checkpoint, anonymous, checkpoint, wait }
+import server/scenarios { Checkpoint, anonymous, wait }
 import ../share/offices { Office }
 import ./account { mailed_code, signed_in }
 import ./main { SavedAccount, play_with_saved }
@@ -10,7 +10,14 @@ import ./roles { Role }
 
 type Choice = Int where 0 <= it <= 3
 
-data PlainAccount { name: Text, office: Office, role: Role, is_invited: Bool, is_disabled: Bool }
+data PlainAccount {
+  name: Text,
+  office: Office,
+  role: Role,
+  is_invited: Bool = false,
+  is_disabled: Bool = false,
+  has_link: Bool = false,
+}
 
 fn PlainAccount.can_sign_in(self) -> Bool { not @is_invited and not @is_disabled }
 
@@ -58,17 +65,12 @@ fn is_allowed(
 // Returns the subject's account once the action has been taken.
 fn applied(name: Str, subject: PlainAccount?, action: Action) -> PlainAccount? {
   match action {
-    :invite(office, role) => PlainAccount {
-      name,
-      office,
-      role,
-      is_invited: true,
-      is_disabled: false,
-    }
-    :accept => PlainAccount { ..try subject, is_invited: false }
+    :invite(office, role) => PlainAccount { name, office, role, is_invited: true, has_link: true }
+    :accept => PlainAccount { ..try subject, is_invited: false, has_link: false }
     :withdraw => none
     :set_role(role) => PlainAccount { ..try subject, role }
-    :set_disabled(is_disabled) => PlainAccount { ..try subject, is_disabled }
+    :set_disabled(true) => PlainAccount { ..try subject, is_disabled: true, has_link: false }
+    :set_disabled(false) => PlainAccount { ..try subject, is_disabled: false }
   }
 }
 
@@ -77,41 +79,36 @@ fn send(actor: Str, name: Str, has_account: Bool, action: Action) {
   id = if has_account { id_of(client, name) } else { "nobody" }
   match action {
     :invite(office, role) => client.send(Server.people.invite(name, email, office, role))
-    :accept => accept_invitation(name)
+    :accept =>
+      anonymous().send(Server.reset.set_password(mailed_code(name, Checkpoint {}), "a-password"))
     :withdraw => client.send(Server.people.withdraw(id))
     :set_role(role) => client.send(Server.people.set_role(id, role))
     :set_disabled(is_disabled) => client.send(Server.people.set_disabled(id, is_disabled))
   }
 }
 
-// Disabling someone ends their link, so they ask for a new one.
-fn accept_invitation(name: Str) {
-  wait(11m)
-  since = checkpoint()
-  anonymous().send(Server.reset.send_link("{name}@example.com"))
-  anonymous().send(Server.reset.set_password(mailed_code(name, since), "a-password"))
-}
-
-fn compare_accounts(everyone: [PlainAccount]) {
-  reader =
-    everyone.first_where(it => it.can_sign_in() and it.role is :admin) else panic("one is left")
+// The list has each account as it stands, and offers its reader just what's allowed.
+fn compare_list(everyone: [PlainAccount], reader: PlainAccount) {
   listed = signed_in(reader.name).send(Server.people.list())
-  expect listed.map(it => (it.email, it.office.name, it.role.name, it.standing.name)).sorted()
-    == everyone
-      .map(
-        it => (
-          "{it.name}@example.com",
-          it.office.name,
-          it.role.name,
-          if it.is_disabled { "disabled" } else if it.is_invited { "invited" } else { "active" },
-        )
-      )
-      .sorted()
+  expect listed.size == everyone.size
+  for plain in everyone {
+    shown =
+      listed.first_where(it => it.email == "{plain.name}@example.com") else panic("not listed")
+    expect shown.office == plain.office and shown.role == plain.role
+    expect (shown.standing is :disabled) == plain.is_disabled
+    expect (shown.standing is :active) == plain.can_sign_in()
+    expect shown.may_set_disabled == is_allowed(everyone, reader, plain, :set_disabled(true))
+    expect shown.may_withdraw
+      == is_allowed(everyone, reader, plain, :invite(plain.office, plain.role))
+    expect shown.roles_to_give == Role.all.filter(
+      it => it != plain.role and is_allowed(everyone, reader, plain, :set_role(it))
+    )
+  }
 }
 
 const names: [Str; 4] = ["admin", "ann", "bo", "cy"]
 
-type Saved = active(Role) | invited(Role) | disabled(Role)
+type Saved = active(Role) | invited(Role) | disabled(Role, is_invited: Bool)
 
 test "an office's people are changed by that office alone, but for getting it an admin" (
   saved: [Saved?; 2],
@@ -124,7 +121,8 @@ test "an office's people are changed by that office alone, but for getting it an
     match account {
       some(:active(role)) => accounts.push(SavedAccount { name, role })
       some(:invited(role)) => accounts.push(SavedAccount { name, role, is_invited: true })
-      some(:disabled(role)) => accounts.push(SavedAccount { name, role, is_disabled: true })
+      some(:disabled(role, is_invited)) =>
+        accounts.push(SavedAccount { name, role, is_invited, is_disabled: true })
       none => {}
     }
   }
@@ -136,24 +134,18 @@ test "an office's people are changed by that office alone, but for getting it an
       role: it.role,
       is_invited: it.is_invited,
       is_disabled: it.is_disabled,
+      has_link: it.is_invited and not it.is_disabled,
     })
 
-    everyone.push(PlainAccount {
-      name: "admin",
-      office: :forwarder,
-      role: :admin,
-      is_invited: false,
-      is_disabled: false,
-    })
+    everyone.push(PlainAccount { name: "admin", office: :forwarder, role: :admin })
 
     for step in steps {
       actors = everyone.filter(it => it.can_sign_in() and it.role is not :clerk)
       (actor, name) = (actors[step.actor % actors.size], names[step.subject])
       subject = copy everyone.first_where(it => it.name == name)
-      if step.action is :accept and (subject?.is_invited != true or subject?.is_disabled == true) {
-        continue
-      }
+      if step.action is :accept and subject?.has_link != true { continue }
 
+      wait(5s)  // for the last step's mail
       is_refused = send(actor.name, name, subject is not none, step.action) fails _
       expect is_refused
         != (step.action is :accept or is_allowed(everyone, actor, subject, step.action))
@@ -162,7 +154,7 @@ test "an office's people are changed by that office alone, but for getting it an
         if applied(name, subject, step.action) is some(changed) { everyone.push(changed) }
       }
 
-      compare_accounts(everyone)
+      compare_list(everyone, actor)
     }
   })
 }

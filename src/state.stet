@@ -185,6 +185,15 @@ pub spec fn State.line_row(self, month: YearMonth, id: Text) -> Line? { @lines.r
 
 pub spec fn State.office_of(self, user_id: Text) -> Office? { @people.row(user_id)?.office }
 
+// Whether the office has an admin who can sign in.
+pub spec fn State.has_admin(self, office: Office, accounts: members.Members) -> Bool {
+  any member in accounts.list().items {
+    @office_of(member.id) == office
+      and member.role >= Role.admin.rank()
+      and not (member.invited or member.disabled)
+  }
+}
+
 // Whether a line has what's left to settle of its shipment, as that stands.
 pub spec fn is_current(db: State, month: YearMonth, line: Line) -> Bool {
   db.shipment_row(line.shipment_id) is some(saved)

@@ -1,5 +1,6 @@
 // These tests break each rule in rules.stet on purpose. The mutations never do, so nothing else
 // would notice if a rule were weakened or removed.
+import system { FakeDisk }
 import ../share/figures { Figures, Money }
 import ./bookings { sample_details }
 import ./closing { february, january, march }
@@ -71,6 +72,40 @@ test "only an admin or an office's own manager adds or removes its people" {
   expect broken_rule("wei", :clerk, db => db.people.put("mei", mei)) == rule
   expect broken_rule(each("ann", ""), :manager, db => db.people.put("mei", mei)) == rule
   expect broken_rule("ann", :manager, db => db.people.remove("wei")) == rule
+}
+
+// The forwarder's admin edits the rows, and gives these roles to Li and Bo. Those two can sign in
+// at the partner, and each begins as a clerk.
+fn broken_from_outside(given: [Role], make_edit: fn(edit State)) -> Text? {
+  with saved_state.Store = database.open(store_options) {
+    var before = sample_state()
+    var tx = saved_state.fake_tx("ann", signed_by("ann").at, Role.admin.rank())
+    password = members.hash_password("a-password", database)
+    for i, name in ["li", "bo"] {
+      id = members.add_account(edit tx, "{name}@example.com", password, database).id
+      before.people.put(id, Person { name, office: :partner })
+      if given.get(i) is some(role) {
+        members.set_role(edit tx, id, role.rank(), members.allowed_by_app(), database)
+      }
+    }
+
+    var after = copy before
+    make_edit(edit after)
+    saved_state.run_rules(before, after, edit tx)
+    tx.broken_rule.map(rule => "{rule.text()}")
+  }
+}
+
+test "an office's people only change from outside to give it an admin that it lacks"
+    with Fs, Disk = FakeDisk() {
+  rule = "an office's people only change from outside to give it an admin that it lacks"
+  mei = Person { name: "Mei", office: :partner }
+  expect broken_from_outside([], db => db.people.put("mei", mei)) is none
+  expect broken_from_outside([:admin], _ => {}) is none
+  expect broken_from_outside([:manager], _ => {}) == rule
+  expect broken_from_outside([:admin, :admin], _ => {}) == rule
+  expect broken_from_outside([:admin], db => db.people.put("mei", mei)) == rule
+  expect broken_from_outside([:admin], db => db.people.remove("wei")) == rule
 }
 
 test "the currency is fixed once there's a shipment" {

@@ -54,7 +54,7 @@ def signed_in(email):
 
 
 def invite_partner(admin, log):
-    admin.call("people/invite", name="Wei", email="wei@example.com", office="partner", role="clerk")
+    admin.call("people/invite", name="Wei", email="wei@example.com", office="partner", role="admin")
     link = eventually(lambda: re.search(r"/reset#(\w+)", log.read_text()))
     Client().call("reset/set_password", code=link[1], password=PASSWORD)
     return signed_in("wei@example.com")

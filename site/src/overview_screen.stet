@@ -87,7 +87,7 @@ view Welcome(me: Me) {
       <span>
         "Before the first shipment, "
         <a href="/offices">"name the offices and choose their currency"</a>
-        ", and then " <a href="/people">"invite their people"</a> "."
+        ", and then " <a href="/people">"invite your people and the other office's admin"</a> "."
       </span>
     </p>
   }
