@@ -68,6 +68,12 @@ pub State is saved_state.Stored {
     )
     proved require kept_bookings
 
+    kept_deals = tx.keeps_rule(
+      "the booking office doesn't change or cancel a quoted deal alone",
+      shipments.all_changes(before.shipments, (_, was, now) => respects_deal(office, was, now)),
+    )
+    proved require kept_deals
+
     kept_own_figures = tx.keeps_rule(
       "only an office changes its own figures",
       all_side_changes(
@@ -284,6 +290,22 @@ fn respects_booking(actor: Office?, before: Shipment?, after: Shipment?) -> Bool
   may_edit = actor == was.booked_by and was.settled is none
   is_edited = now.details != was.details or (now.is_canceled and not was.is_canceled)
   now.booked_by == was.booked_by and (may_edit or not is_edited)
+}
+
+// The deal is a shipment's mode, route and month of departure.
+fn respects_deal(actor: Office?, before: Shipment?, after: Shipment?) -> Bool {
+  was = before else return true
+  now = after else return true
+  if actor == was.booked_by.other() { return true }
+
+  theirs = was.side(was.booked_by.other())
+  is_same_deal = now.details.mode == was.details.mode
+    and now.details.origin == was.details.origin
+    and now.details.destination == was.details.destination
+    and now.details.departs_on.year == was.details.departs_on.year
+    and now.details.departs_on.month == was.details.departs_on.month
+  if not is_same_deal and (theirs.has_quoted or theirs.figures.collected > 0) { return false }
+  was.is_canceled or not now.is_canceled or not (was.forwarder.has_quoted or was.partner.has_quoted)
 }
 
 // Tests both sides of each shipment that changed. `rule` is given a side's office, what the side

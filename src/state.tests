@@ -1,6 +1,7 @@
 // These tests break each rule in rules.stet on purpose. The mutations never do, so nothing else
 // would notice if a rule were weakened or removed.
 import system { FakeDisk }
+import ../share/details { Details }
 import ../share/figures { Figures, Money }
 import ./bookings { sample_details }
 import ./closing { february, january, march }
@@ -124,6 +125,43 @@ test "only the booking office changes a booking, and nobody deletes one" {
   booked = Shipment { details: sample_details("SHA-2"), booked_by: :partner }
   expect broken_rule("wei", :clerk, db => db.shipments.put("2", booked)) is none
   expect broken_rule("ann", :admin, db => db.shipments.put("2", booked)) == rule
+}
+
+test "the booking office doesn't change or cancel a quoted deal alone" {
+  rule = "the booking office doesn't change or cancel a quoted deal alone"
+  booked = sample_details("HAM-1")
+  changed = each(
+    Details { ..booked, mode: :air },
+    Details { ..booked, origin: "Xiamen" },
+    Details { ..booked, destination: "Kiel" },
+    sample_details("HAM-1", "2027-03-10"),
+    sample_details("HAM-1", "2028-02-10"),
+  )
+  (quoted, collected) = (Side { has_quoted: true }, Side { figures: Figures { collected: 0.01 } })
+  expect broken_by_booker(Side {}, each(quoted, collected), saved => { saved.details = changed })
+    == rule
+  expect broken_by_booker(quoted, Side {}, saved => { saved.details = changed }) is none
+
+  later = sample_details("HAM-1", "2027-02-28")
+  expect broken_by_booker(quoted, quoted, saved => { saved.details = later }) is none
+  expect broken_by_booker(quoted, Side {}, saved => { saved.is_canceled = true }) == rule
+  expect broken_by_booker(Side {}, quoted, saved => { saved.is_canceled = true }) == rule
+  expect broken_by_booker(Side {}, Side {}, saved => { saved.is_canceled = true }) is none
+}
+
+// Ann edits shipment 1, which has these sides.
+fn broken_by_booker(forwarder: Side, partner: Side, make_edit: fn(edit Shipment)) -> Text? {
+  var before = sample_state()
+  before.shipments.put("1", Shipment {
+    details: sample_details("HAM-1"),
+    booked_by: :forwarder,
+    forwarder,
+    partner,
+  })
+
+  broken_from(before, "ann", :admin, db => {
+    _ = db.shipments.update("1", saved => make_edit(edit saved))
+  })
 }
 
 test "the history is only added to, in one's own name" {
