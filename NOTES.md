@@ -1,7 +1,7 @@
 # Notes
 
 ## Open questions
-The brief is silent on these. Each says what the app does today. Questions 8 to 10 each let one office harm the other, so answer them before a release.
+The brief is silent on these. Each says what the app does today.
 
 1. **May an office raise its quote?** No. If it could, it could edit its overrun away. So once a quote is saved, its total can only go down, and an office that mistyped it too low asks the other to share the overrun. The app can't tell whether a quote is the one that was really given, so the history shows when it was entered.
 2. **Is an overrun measured by charge, or by shipment?** By an office's total for the shipment, so its saving on one charge offsets its excess on another. A saving on the total is shared, like any profit.
@@ -9,9 +9,7 @@ The brief is silent on these. Each says what the app does today. Questions 8 to 
 4. **What about an invoice that comes after its month is closed?** The office corrects its figures, and the difference goes on the next statement.
 5. **Do the offices use different currencies?** Every figure is entered in one currency, which is chosen at the start. The app converts nothing.
 6. **Has money moved on a shipment whose payments were entered and then taken out again?** No. Only the present figures count, so it can be canceled, and the history keeps what was entered.
-8. **May an office put off paying for a shipment?** Yes, for as long as it likes. It can leave its side open, or reopen it, even after agreeing to share an overrun. The booking office can also move a ready shipment's departure as far as 2099, where it's on neither office's list of work. The alternative is a deadline, after which the other office's manager may settle it as it stands.
-9. **May the booking office change what the other has quoted for?** Yes. It can turn a sea shipment into an air one, and the other office still can't raise its quote, so it bears an overrun that isn't its mistake. The alternative is that such a change needs its consent, or lets it quote again.
-10. **May the booking office cancel a shipment that it has quoted, alone?** Yes. It can't reuse the reference, but it can book the same cargo as HAM-1B, or with a Cyrillic letter that looks like H, and quote higher. Only the other office's clerks can notice that. The alternative is that both offices have to agree to cancel.
+8. **May an office put off paying for a shipment?** Yes, for as long as it likes. It can leave its side open, or reopen it, even after agreeing to share an overrun. The alternative is a deadline, after which the other office's manager may settle it as it stands.
 11. **Do someone's invitations end when they're disabled?** No. So a manager who is leaving can invite another address of their own, and come back as a clerk. It's listed under People, where it can be withdrawn. The alternative is to record who sent each invitation, and withdraw theirs with them.
 12. **Is there a limit on comments and notes?** No, and a shipment's screen loads them all. A script added 20,000 comments in 20 seconds, which made that 22 MB. The alternative is a daily limit, or a history in pages.
 
@@ -37,6 +35,11 @@ The brief is silent on these. Each says what the app does today. Questions 8 to 
 - The two offices halve the profit, or the loss, to within a cent. An odd cent falls in favor of the office that booked the shipment.
 - What one office is due always equals what the other owes, on every shipment and every statement.
 
+### Changing a booking
+- Once I've quoted, the shipment's mode, route and month of departure change, or it's canceled, only with my office's consent to just that change.
+- An answer covers only the proposal that was shown, and accepting changes nobody's figures.
+- A proposal never holds up a close.
+
 ### Months
 - Only a manager closes a month, only once it has ended, and only for the amounts that they were shown.
 - A close takes every ready shipment of its month, and no other.
@@ -50,6 +53,10 @@ The brief is silent on these. Each says what the app does today. Questions 8 to 
 ## Other rules
 - Someone can sign in once they've accepted their invitation, unless they're disabled. An invitation waits until it's accepted, withdrawn or disabled, even if its link has expired.
 - Either office can book a shipment. Only that office edits its details, and only until it's first settled.
+- An edit of the mode, origin, destination or month of departure is a proposal once the other office has quoted or collected anything, and the whole edit waits. Canceling is one once either office has quoted. Anyone in the other office accepts it, or declines with a reason.
+- Accepting is refused if the change is no longer allowed, as when money has moved before a cancellation, or another shipment has taken the proposed reference. The proposal then goes on waiting.
+- One proposal waits on a shipment at a time. It ends when the booking office withdraws it, edits the details, cancels or proposes again, and lapses when the shipment is settled. Entering figures doesn't end it, and nor does saving the details unchanged.
+- The history records each proposal, answer and withdrawal.
 - A reference is refused if it reads the same as another shipment's, whatever its case, the width of its letters and gaps, its kind of dash or its invisible characters. So are two such names for the offices. Letters of different alphabets count as different, even if they look alike.
 - Once the booking office has given its quote, the shipment keeps its hold on each reference that it's renamed from. It can go back to one, but no other shipment can take it.
 - A charge that hasn't been paid yet counts at its quote, and figures can't be final until every charge is paid.
@@ -58,7 +65,7 @@ The brief is silent on these. Each says what the app does today. Questions 8 to 
 - The history shows each charge that an edit added, changed or removed. Entries that the first release saved have only the totals.
 - A request to share, or a refusal, lapses when the overrun changes. An office can agree without being asked, or after refusing.
 - An unanswered request doesn't hold up a month. If it's agreed later, that's a correction.
-- The booking office can cancel a shipment on which no money has moved and that has never been settled. Either office can restore it.
+- A shipment can only be canceled if no money has moved on it and it has never been settled. Either office can restore it alone.
 - A shipment belongs to the month that it departs in. If that's closed, it goes to the month after the last closed one.
 - Months end by UTC, and close in order. One with nothing to settle is passed over.
 - Amounts run from 0 to 99,999,999.99, a side has up to 30 charges, and a departure date is in the years 2000 to 2099.

@@ -22,6 +22,8 @@ Open http://127.0.0.1:8081 and sign in. Name the offices, and invite your own pe
 - A close takes every ready shipment of its month, and no other. Each line is what was left to settle of its shipment.
 - The statement has just the totals that the manager sent, and each is the sum of the lines. The lines have the fingerprint that was sent. That other lines would have another fingerprint, and that the page sends the tally that it showed, are only tested.
 
+**About proposals** (src/proposals.stet): accepting succeeds only for the other office, and only for the waiting proposal that it sent. It makes just that change, and touches nobody's figures. Declining or withdrawing ends that proposal, and changes nothing else in the shipment. That a proposal holds what the booking office typed, and that the page sends the one that it showed, are only tested.
+
 **About people** (src/people.stet): once an office has an admin who can sign in, nobody outside it can invite to it, withdraw its invitations or give its roles. That's proved of the three calls that do those things, and a rule checks it of any other on every save. Only someone's own office disables or enables them, and no other call does that.
 
 **About every change to the saved data** (src/rules.stet), each of which is also checked on every save:
@@ -31,7 +33,9 @@ Open http://127.0.0.1:8081 and sign in. Name the offices, and invite your own pe
 - Only a manager closes a month, once it has ended and while no later one is closed. A closed statement's amounts never change, and what's due on it is the sum of its lines.
 - A shipment is only settled at its final figures, and the amounts due on its lines add up to what it was last settled at.
 - Only a manager of the office that's due confirms a payment, which is then never removed or rewritten. A close or a payment bears the name of whoever made it, and the time.
-- Only the booking office edits or cancels a booking, and not once it's settled. A canceled shipment has nothing paid or collected on it. No shipment is deleted, and its history is only added to, with the true author, office and time. That each change gets an entry is only tested.
+- A booking is only edited or canceled by its office, or just as that office proposed, and not once it's settled. Only that office proposes, and a proposal ends when the booking changes or is settled.
+- Once the other office has quoted or collected anything, the mode, route and month of departure only change by a call of that office's. So does canceling, once either has quoted.
+- A canceled shipment has nothing paid or collected on it. No shipment is deleted, and its history is only added to, with the true author, office and time. That each change gets an entry is only tested.
 - Nobody's account moves to the other office, and only an admin or an office's own manager adds or removes its people. Only an admin names the offices, and the currency is fixed once there's a shipment.
 - Only an office writes its own notes.
 
@@ -50,7 +54,7 @@ Rows that another release saved aren't covered by those proofs. They're checked 
 - **An office's first admin.** The other office's admin chooses them, and the app can't tell whose address that is. Accounts and invitations from earlier releases stay too, whoever added them. So a new admin should read the People screen, and disable or withdraw anyone whom they don't know.
 - **Whoever runs the server.** They can read and change the data, and add an admin to the forwarder.
 - **An office's own admins.** Each can demote or disable any other there.
-- **The figures.** The app can't tell whether one is true.
+- **The figures and the cargo.** The app can't tell whether a figure is true, or when the same cargo is booked under two references.
 
 ## The code
 - share/ has the figures and the split, which both the server and the page use.

@@ -26,3 +26,13 @@ pub data Details {
 }
 
 pub fn Details.route(self) -> Text { "{@origin} → {@destination}" }
+
+// The deal is what an office quotes for, and the month in which it's paid.
+pub fn Details.has_same_deal(self, other: Details) -> Bool {
+  @mode == other.mode
+    and @origin == other.origin
+    and @destination == other.destination
+    and @departs_on.year_month() == other.departs_on.year_month()
+}
+
+pub type BookingChange = new_details(Details) | cancellation

@@ -153,16 +153,25 @@ pub fn Viewer.booking_refusal(self, saved: Shipment) -> Text? {
     return "Only the office that booked a shipment can change the booking."
   }
 
-  if saved.settled is not none {
-    return "This shipment is on a closed statement, so its booking can't change."
-  }
-
-  none
+  if saved.settled is not none { booking_is_settled } else { none }
 }
+
+const booking_is_settled = "This shipment is on a closed statement, so its booking can't change."
 
 pub fn State.own_booking(self, viewer: Viewer, id: Str) -> Shipment {
   saved = @active_shipment(viewer, id)
   if viewer.booking_refusal(saved) is some(reason) { fail calls.forbidden(reason) }
+  saved
+}
+
+// Gives a booking whose proposals the viewer may answer.
+pub fn State.others_booking(self, viewer: Viewer, id: Str) -> Shipment {
+  saved = @active_shipment(viewer, id)
+  if saved.booked_by == viewer.office {
+    fail calls.forbidden("Only the other office can answer your proposal.")
+  }
+
+  if saved.settled is not none { fail calls.forbidden(booking_is_settled) }
   saved
 }
 

@@ -1,8 +1,10 @@
-// Booking a shipment, changing its details, and canceling it.
+// Booking a shipment, changing its details, and canceling it. A change that needs the other
+// office's consent is saved as a proposal, which it answers in proposals.stet.
 import calls { Edit }
 import server/backend { Tx }
-import ../share/details { Details }
-import ./model/shipment { Shipment }
+import ../share/details { BookingChange, Details }
+import ./model/event { Deed }
+import ./model/shipment { Proposal, Shipment }
 import ./state { State, Viewer }
 
 // Returns the new shipment's id.
@@ -14,38 +16,20 @@ export mutation add(edit db: State, edit tx: Tx, booking: Details) -> Text {
   id
 }
 
+// Returns the details as they're saved, which are the old ones if the edit has to wait.
 export mutation update(edit db: State, edit tx: Tx, id: Text, change: Edit<Details>) -> Details {
   actor = db.actor(tx)
   saved = db.own_booking(actor, id)
   changed = change.over(saved.details)
   if changed == saved.details { return changed }
-  if changed.reference != saved.details.reference {
-    check_reference_is_free(db, actor, id, changed.reference)
-
-    // Otherwise the office could book that reference again, with a higher quote.
-    if saved.side(actor.office).has_quoted { db.hold_reference(saved.details.reference, id) }
-  }
-
-  db.save_shipment(
-    edit tx,
-    actor,
-    id,
-    Shipment { ..saved, details: changed },
-    :changed_details(saved.details, changed),
-  )
-  changed
+  deed: Deed = :changed_details(saved.details, changed)
+  make_or_propose(edit db, edit tx, actor, id, saved, :new_details(changed), deed)
+  db.shipment(actor, id).details
 }
 
 export mutation cancel(edit db: State, edit tx: Tx, id: Text) {
   actor = db.actor(tx)
-  saved = db.own_booking(actor, id)
-  if saved.has_moved_money() {
-    fail calls.invalid(
-      "Money has been paid or collected on this shipment, so it has to be settled."
-    )
-  }
-
-  db.save_shipment(edit tx, actor, id, Shipment { ..saved, is_canceled: true }, :canceled)
+  make_or_propose(edit db, edit tx, actor, id, db.own_booking(actor, id), :cancellation, :canceled)
 }
 
 // Either office may, since it can have paid for something that it hasn't entered yet.
@@ -54,6 +38,63 @@ export mutation restore(edit db: State, edit tx: Tx, id: Text) {
   saved = db.shipment(actor, id)
   if not saved.is_canceled { return }
   db.save_shipment(edit tx, actor, id, Shipment { ..saved, is_canceled: false }, :restored)
+}
+
+// `deed` goes in the history if the change is made at once.
+fn make_or_propose(
+  edit db: State,
+  edit tx: Tx,
+  actor: Viewer,
+  id: Str,
+  saved: Shipment,
+  change: BookingChange,
+  deed: Deed,
+) {
+  check_change(db, actor, id, saved, change)
+  if saved.needs_consent(change) {
+    waiting = Shipment { ..saved, proposal: Proposal { id: tx.new_id(), change } }
+    db.save_shipment(edit tx, actor, id, waiting, :proposed(saved.details, change))
+  } else {
+    make_change(edit db, edit tx, actor, id, saved, change, deed)
+  }
+}
+
+// A proposal has to pass this when it's made, and again when it's accepted.
+pub fn check_change(db: State, actor: Viewer, id: Str, saved: Shipment, change: BookingChange) {
+  match change {
+    :new_details(wanted) => if wanted.reference != saved.details.reference {
+      check_reference_is_free(db, actor, id, wanted.reference)
+    }
+    :cancellation => if saved.has_moved_money() {
+      fail calls.invalid(
+        "Money has been paid or collected on this shipment, so it has to be settled."
+      )
+    }
+  }
+}
+
+// This ends any proposal that was waiting.
+pub fn make_change(
+  edit db: State,
+  edit tx: Tx,
+  actor: Viewer,
+  id: Str,
+  saved: Shipment,
+  change: BookingChange,
+  deed: Deed,
+) {
+  changed = match change {
+    :new_details(wanted) => Shipment { ..saved, details: wanted, proposal: none }
+    :cancellation => Shipment { ..saved, is_canceled: true, proposal: none }
+  }
+
+  // Otherwise the office could book that reference again, with a higher quote.
+  if changed.details.reference != saved.details.reference
+      and saved.side(saved.booked_by).has_quoted {
+    db.hold_reference(saved.details.reference, id)
+  }
+
+  db.save_shipment(edit tx, actor, id, changed, deed)
 }
 
 // Both offices know of each shipment, so without this they could both book it.

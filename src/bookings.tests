@@ -4,6 +4,7 @@ import time
 import server/scenarios { TestClient, kill, start }
 import ./main { play }
 import ./partnership { two_offices }
+import ./proposals { cancel_together }
 import ./shipments
 import ./sides { one_charge, save_figures }
 
@@ -82,11 +83,11 @@ fn rename(clerk: TestClient, id: Str, reference: Str) {
 test "an office can't quote again by setting a booking aside and reusing its reference"
     with scenarios {
   play(() => {
-    (ann, _) = two_offices()
+    (ann, wei) = two_offices()
     id = book(ann, "HAM-1")
     save_figures(ann, id, one_charge(400, none))
     rename(ann, id, "VOID")
-    ann.send(Server.bookings.cancel(id))
+    cancel_together(ann, wei, id)
     expect book(ann, "ham-1") fails e
       and e.message == "A quote was given under that reference, for the shipment that's now VOID."
   })

@@ -13,9 +13,11 @@ import server/http
 import server/members
 import server/private_rows
 import server/saved_state
+import ./bookings
 import ./model/side
 import ./overruns
 import ./people
+import ./proposals
 import ./routes
 import ./state { database }
 
@@ -24,6 +26,9 @@ claim never uses private_rows.read_as except [state.Viewer.read_note]
 
 // The rules would let any call by the other office agree for it, even one that declines.
 claim never uses side.Side.agree except [overruns.agree]
+
+// They'd let one accept a proposal, too.
+claim never uses bookings.make_change except [bookings.update, bookings.cancel, proposals.accept]
 
 // The rules can't see who is disabled or enabled, so that's left to one call, which has a claim.
 claim never uses members.disable except [people.set_disabled]

@@ -22,6 +22,6 @@ export query queues(user: User, db: State) -> Queues {
   rows = db.unfinished_shipments(viewer).map(((id, saved)) => ShipmentRow(viewer.office, id, saved))
   Queues {
     ours: Queue(rows.filter(row => row.status is :needs_answer | :needs_figures)),
-    theirs: Queue(rows.filter(row => row.status is :asked | :waiting)),
+    theirs: Queue(rows.filter(row => row.status is :asked | :proposed | :waiting)),
   }
 }

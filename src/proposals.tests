@@ -1,53 +1,180 @@
 import calls { Edit }
+import tasks
 import time { YearMonth }
 import server/scenarios { TestClient }
-import ../share/details { Details }
+import ../share/details { Details, Mode }
 import ../share/figures { Money }
 import ./bookings { book, sample_details }
-import ./closing { book_ready }
+import ./closing { book_ready, close_month, tally_of }
 import ./main { play }
 import ./partnership { two_offices }
+import ./people { admin_of }
 import ./sides { file_of, one_charge, save_figures }
 import ./statements
 
 const november = YearMonth { year: 2026, month: 11 }
+const december = YearMonth { year: 2026, month: 12 }
 const departure = "2026-11-10"
 
-fn edit_details(clerk: TestClient, id: Str, wanted: Details) {
-  _ = clerk.send(Server.bookings.update(id, Edit.of(file_of(clerk, id).details, wanted)))
+pub fn edit_details(clerk: TestClient, id: Str, wanted: Details) {
+  saved = clerk.send(Server.bookings.update(id, Edit.of(file_of(clerk, id).details, wanted)))
+  expect saved == file_of(clerk, id).details
 }
 
-fn by_air() -> Details { Details { ..sample_details("HAM-1", departure), mode: :air } }
+pub fn by_mode(mode: Mode, reference: Str = "HAM-1") -> Details {
+  Details { ..sample_details(reference, departure), mode }
+}
+
+pub fn waiting_on(clerk: TestClient, id: Str) -> Seen<ProposalFile> {
+  Seen.of(file_of(clerk, id).proposal else panic("no proposal is waiting"))
+}
+
+pub fn cancel_together(booker: TestClient, other: TestClient, id: Str) {
+  booker.send(Server.bookings.cancel(id))
+  other.send(Server.proposals.accept(waiting_on(other, id)))
+}
+
+// Books a shipment for which Wei has quoted 2,000.
+fn book_quoted(ann: TestClient, wei: TestClient) -> Text {
+  id = book(ann, "HAM-1", departure)
+  save_figures(wei, id, one_charge(2_000, none))
+  id
+}
 
 fn due_to_partner(clerk: TestClient, month: YearMonth) -> Money {
   clerk.send(Server.statements.get(month)).total.partner.due()
 }
 
-test "moving a departure to 2099 doesn't empty its month's statement" with scenarios {
+test "moving a departure to 2099 doesn't empty its month's statement, or hold up the close"
+    with scenarios {
   play(() => {
     (ann, wei) = two_offices(:manager)
     id = book_ready(ann, wei, "HAM-1", departure)
+    tally = tally_of(wei, november)
     edit_details(ann, id, sample_details("HAM-1", "2099-01-01"))
-    expect due_to_partner(wei, november) == 2_300
+    expect due_to_partner(wei, november) == 2_300 and tally_of(wei, november) == tally
+
+    shown = waiting_on(wei, id)
+    expect close_month(wei, november) == 2_300
+    expect file_of(wei, id).proposal is none and file_of(wei, id).status is :settled
+    expect wei.send(Server.proposals.accept(shown)) fails e
+      and e.message.contains("closed statement")
+  })
+}
+
+test "a move within the month works at once, and one to another waits for the other office"
+    with scenarios {
+  play(() => {
+    (ann, wei) = two_offices()
+    id = book_ready(ann, wei, "HAM-1", departure)
+    (later, next_month) =
+      (sample_details("HAM-1", "2026-11-25"), sample_details("HAM-1", "2026-12-03"))
+    edit_details(ann, id, later)
+    edit_details(ann, id, next_month)
+    before = file_of(wei, id)
+    expect before.details == later and before.status is :needs_answer
+    expect file_of(ann, id).status is :proposed
+
+    shown = waiting_on(wei, id)
+    for call in [Server.proposals.accept(shown), Server.proposals.decline(shown, "No")] {
+      expect admin_of(:forwarder).send(call) fails e and e.kind is :forbidden
+    }
+
+    expect wei.send(Server.proposals.withdraw(shown)) fails e and e.kind is :forbidden
+    wei.send(Server.proposals.accept(shown))
+    after = file_of(wei, id)
+    expect after.details == next_month and after.status is :ready
+    expect after.ours == before.ours and after.theirs == before.theirs
+    expect due_to_partner(wei, november) == 0 and due_to_partner(wei, december) == 2_300
   })
 }
 
 test "sea doesn't become air after the other office has quoted" with scenarios {
   play(() => {
     (ann, wei) = two_offices()
-    id = book(ann, "HAM-1", departure)
-    save_figures(wei, id, one_charge(2_000, none))
-    edit_details(ann, id, by_air())
+    id = book_quoted(ann, wei)
+    edit_details(ann, id, by_mode(:air))
     expect file_of(wei, id).details.mode is :sea
+
+    air = waiting_on(wei, id)
+    edit_details(ann, id, by_mode(:rail))
+    expect wei.send(Server.proposals.accept(air)) fails e and e.code == "changed_elsewhere"
+    wei.send(Server.proposals.decline(waiting_on(wei, id), "We quoted for sea"))
+    expect file_of(ann, id).details.mode is :sea and file_of(ann, id).proposal is none
+
+    // The same change, proposed again, is another proposal.
+    edit_details(ann, id, by_mode(:air))
+    expect wei.send(Server.proposals.accept(air)) fails e and e.code == "changed_elsewhere"
+
+    other = book(ann, "HAM-2", departure)
+    save_figures(ann, other, one_charge(400, none))
+    edit_details(ann, other, by_mode(:air, "HAM-2"))
+    expect file_of(wei, other).details.mode is :air
   })
 }
 
 test "an office can't cancel what it has quoted alone" with scenarios {
   play(() => {
     (ann, wei) = two_offices()
-    id = book(ann, "HAM-1", departure)
-    save_figures(ann, id, one_charge(400, none))
+    (id, second, blank) =
+      (book(ann, "HAM-1", departure), book(ann, "HAM-2", departure), book(ann, "HAM-3", departure))
+    for quoted in [id, second] { save_figures(ann, quoted, one_charge(400, none)) }
     ann.send(Server.bookings.cancel(id))
     expect file_of(wei, id).status is not :canceled
+
+    save_figures(wei, id, one_charge(50, 50))
+    expect wei.send(Server.proposals.accept(waiting_on(wei, id))) fails e
+      and e.message.contains("has to be settled")
+
+    cancel_together(ann, wei, second)
+    expect file_of(wei, second).status is :canceled
+    ann.send(Server.bookings.restore(second))
+    expect file_of(wei, second).status is :needs_figures
+
+    ann.send(Server.bookings.cancel(blank))
+    expect file_of(wei, blank).status is :canceled
+  })
+}
+
+test "a proposed reference has to be free, both when it's proposed and when it's accepted"
+    with scenarios {
+  play(() => {
+    (ann, wei) = two_offices()
+    id = book_quoted(ann, wei)
+    edit_details(ann, id, by_mode(:air, "HAM-2"))
+    _ = book(wei, "ham-2")
+    expect wei.send(Server.proposals.accept(waiting_on(wei, id))) fails e
+      and e.message.contains("already a shipment")
+    expect edit_details(ann, id, by_mode(:rail, "HAM-2")) fails e
+      and e.message.contains("already a shipment")
+
+    // A quote that's given while the renaming waits still holds the old reference.
+    edit_details(ann, id, by_mode(:air, "HAM-3"))
+    save_figures(ann, id, one_charge(400, none))
+    wei.send(Server.proposals.accept(waiting_on(wei, id)))
+    expect book(ann, "HAM-1") fails e and e.message.contains("now HAM-3")
+  })
+}
+
+test "when an acceptance races with a new proposal, only what was shown is accepted"
+    with scenarios {
+  play(() => {
+    (ann, wei) = two_offices()
+    id = book_quoted(ann, wei)
+    edit_details(ann, id, by_mode(:air))
+    attempts = [
+      wei.new_call(Server.proposals.accept(waiting_on(wei, id))),
+      ann.new_call(Server.bookings.update(id, Edit.of(by_mode(:sea), by_mode(:rail)))),
+    ]
+    replies = simulate(only: [], () => tasks.map_index(2, i => attempts[i].send()))
+    expect replies.count(reply => reply.contains("changed_elsewhere")) == 1
+
+    file = file_of(wei, id)
+    if replies[0].status() == 200 {
+      expect file.details == by_mode(:air) and file.proposal is none
+    } else {
+      expect file.details == by_mode(:sea)
+        and file.proposal?.proposal.change == :new_details(by_mode(:rail))
+    }
   })
 }

@@ -5,6 +5,7 @@ import ./bookings { book }
 import ./main { play }
 import ./overruns { book_with_overrun, their_overrun }
 import ./partnership { two_offices }
+import ./proposals { cancel_together }
 import ./sides { one_charge, save_figures }
 
 test "both offices read a comment, but only one reads its note" with scenarios, test_tabs {
@@ -69,7 +70,7 @@ test "the history shows a payment that was entered at its quote, and taken out a
     id = book(ann, "HAM-1")
     save_figures(ann, id, one_charge(400, 400))
     save_figures(ann, id, one_charge(400, none))
-    ann.send(Server.bookings.cancel(id))
+    cancel_together(ann, wei, id)
     expect wei.open_tab("/shipments/{id}").texts(css(".timeline p"))[0]
       == "Freight (quoted $400.00, paid $400.00) → Freight (quoted $400.00, not paid)"
   })

@@ -10,6 +10,7 @@ import ./overview
 import ./partnership
 import ./payments
 import ./people
+import ./proposals
 import ./remarks
 import ./reset
 import ./shipment_list
@@ -34,6 +35,7 @@ pub fn add(edit router: backend.Router) {
   partnership.add_routes(edit router)
   payments.add_routes(edit router)
   people.add_routes(edit router)
+  proposals.add_routes(edit router)
   remarks.add_routes(edit router)
   reset.add_routes(edit router)
   shipment_list.add_routes(edit router)

@@ -9,6 +9,7 @@ import ./bookings { book }
 import ./closing { book_ready, close_month, february, january, tally_of }
 import ./main { play }
 import ./overruns { book_with_overrun, own_overrun, their_overrun }
+import ./proposals { by_mode, edit_details, waiting_on }
 import ./sides { one_charge, save_final }
 import ./people { admin_of, id_of, invited }
 
@@ -93,6 +94,8 @@ fn try_each_decision(outsiders: [TestClient], partner_manager: TestClient, id: S
 
   expect own_overrun(partner_manager, id).value.unshared == 0
 
+  try_each_answer(outsiders, partner_manager, id)
+
   closing = Server.closing.close(Seen.of(tally_of(partner_manager, february)))
   for caller in outsiders + [partner_manager] {
     _ = caller.post_call(Server.closing.readiness(february))
@@ -105,6 +108,29 @@ fn try_each_decision(outsiders: [TestClient], partner_manager: TestClient, id: S
   for outsider in outsiders {
     _ = outsider.post_call(Server.payments.confirm(february))
     _ = outsider.post_call(Server.statements.get(february))
+  }
+}
+
+// The forwarder withdraws a proposal. On one of the partner's shipments, it declines one and
+// accepts the next.
+fn try_each_answer(outsiders: [TestClient], partner: TestClient, id: Str) {
+  forwarder = outsiders[outsiders.size - 1]
+  edit_details(forwarder, id, by_mode(:air))
+  ours = waiting_on(partner, id)
+  for outsider in outsiders { _ = outsider.post_call(Server.proposals.withdraw(ours)) }
+
+  other = book(partner, "SHA-9")
+  save_final(partner, other, one_charge(0, 0))
+  for is_accepted in [false, true] {
+    partner.send(Server.bookings.cancel(other))
+    theirs = waiting_on(partner, other)
+    answer = if is_accepted {
+      Server.proposals.accept(theirs)
+    } else {
+      Server.proposals.decline(theirs, "No")
+    }
+
+    for outsider in outsiders { _ = outsider.post_call(answer) }
   }
 }
 
@@ -148,6 +174,16 @@ fn work_on_a_shipment(forwarder: TestClient, partner: TestClient, reference: Str
   partner.send(Server.overruns.ask(shown, "Port congestion"))
   forwarder.send(Server.overruns.decline(shown, "It was announced"))
   forwarder.send(Server.overruns.agree(shown))
+
+  for answer in 0..3 {
+    edit_details(forwarder, id, by_mode(:air, reference))
+    waiting = waiting_on(partner, id)
+    match answer {
+      0 => forwarder.send(Server.proposals.withdraw(waiting))
+      1 => partner.send(Server.proposals.decline(waiting, "It's too heavy"))
+      else => partner.send(Server.proposals.accept(waiting))
+    }
+  }
 
   var extended = one_charge(2_000, 2_200)
   extended.charges.push(Charge { id: 2, name: "Storage", quoted: 0, paid: 80 })

@@ -63,7 +63,7 @@ pub State is saved_state.Stored {
     )
 
     kept_bookings = tx.keeps_rule(
-      "only the booking office changes a booking, and nobody deletes one",
+      "a booking only changes as its office wants, and nobody deletes one",
       shipments.all_changes(before.shipments, (_, was, now) => respects_booking(office, was, now)),
     )
     proved require kept_bookings
@@ -73,6 +73,15 @@ pub State is saved_state.Stored {
       shipments.all_changes(before.shipments, (_, was, now) => respects_deal(office, was, now)),
     )
     proved require kept_deals
+
+    kept_proposals = tx.keeps_rule(
+      "only the booking office proposes, and a proposal ends when its booking changes or is settled",
+      shipments.all_changes(
+        before.shipments,
+        (_, was, now) => respects_proposing(office, was, now),
+      ),
+    )
+    proved require kept_proposals
 
     kept_own_figures = tx.keeps_rule(
       "only an office changes its own figures",
@@ -287,9 +296,28 @@ fn admins_of(office: Office, db: State, accounts: members.Members) -> List<membe
 fn respects_booking(actor: Office?, before: Shipment?, after: Shipment?) -> Bool {
   now = after else return false
   was = before else return actor == now.booked_by
-  may_edit = actor == was.booked_by and was.settled is none
+  is_wanted = actor == was.booked_by or (actor is not none and is_as_proposed(was, now))
+  may_edit = is_wanted and was.settled is none
   is_edited = now.details != was.details or (now.is_canceled and not was.is_canceled)
   now.booked_by == was.booked_by and (may_edit or not is_edited)
+}
+
+fn is_as_proposed(was: Shipment, now: Shipment) -> Bool {
+  match was.proposal?.change {
+    some(:new_details(wanted)) => now.details == wanted and now.is_canceled == was.is_canceled
+    some(:cancellation) => now.is_canceled and now.details == was.details
+    none => false
+  }
+}
+
+fn respects_proposing(actor: Office?, before: Shipment?, after: Shipment?) -> Bool {
+  now = after else return true
+  if now.proposal is none { return true }
+  was = before else return false
+  (now.proposal == was.proposal or actor == was.booked_by)
+    and now.details == was.details
+    and (was.is_canceled or not now.is_canceled)
+    and now.settled == was.settled
 }
 
 // The deal is a shipment's mode, route and month of departure.

@@ -13,15 +13,25 @@ import ./model/shipment { Shipment }
 import ./state { State, Viewer }
 
 // Where a shipment stands for one office, with the most urgent first.
-pub type Status = needs_answer | needs_figures | asked | waiting | ready | settled | canceled
+pub type Status =
+  | needs_answer
+  | needs_figures
+  | asked
+  | proposed
+  | waiting
+  | ready
+  | settled
+  | canceled
 
 pub fn status_for(office: Office, saved: Shipment) -> Status {
   (ours, theirs) = (saved.side(office), saved.side(office.other()))
+  proposer = saved.proposal.map(_ => saved.booked_by)
   match saved.stage() {
     :canceled => :canceled
-    _ if theirs.request is :asked(_) => :needs_answer
+    _ if theirs.request is :asked(_) or proposer == office.other() => :needs_answer
     _ if not ours.is_final => :needs_figures
     _ if ours.request is :asked(_) => :asked
+    _ if proposer == office => :proposed
     :open => :waiting
     :ready => :ready
     :settled => :settled

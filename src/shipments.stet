@@ -10,6 +10,7 @@ import ./model/shipment { Shipment }
 import ./model/side { Request }
 import ./model/statement { month_for }
 import ./overruns { Overrun }
+import ./proposals { ProposalFile }
 import ./shipment_list { Status, status_for }
 import ./state { State }
 
@@ -48,6 +49,7 @@ pub data ShipmentFile {
   next_statement: YearMonth?,  // none if there's nothing left to settle
   may_edit_details: Bool,
   may_cancel: Bool,
+  proposal: ProposalFile?,
 }
 
 export query get(user: User, db: State, id: Text) -> ShipmentFile {
@@ -67,6 +69,7 @@ export query get(user: User, db: State, id: Text) -> ShipmentFile {
     next_statement: if saved.stage() is :open | :ready { month } else { none },
     may_edit_details,
     may_cancel: may_edit_details and not saved.has_moved_money(),
+    proposal: proposals.file_for(id, saved),
   }
 }
 

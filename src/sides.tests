@@ -4,6 +4,7 @@ import ../share/figures { Amount, Charge }
 import ./bookings { book }
 import ./main { play }
 import ./partnership { two_offices }
+import ./proposals { cancel_together }
 import ./shipments { ShipmentFile }
 import ./statements
 
@@ -88,7 +89,7 @@ test "a booking can be canceled until money has moved, and either office can res
     id = book(ann, "HAM-1")
     save_figures(wei, id, one_charge(2_000, none))
     expect wei.send(Server.bookings.cancel(id)) fails e and e.kind is :forbidden
-    ann.send(Server.bookings.cancel(id))
+    cancel_together(ann, wei, id)
     expect save_figures(wei, id, one_charge(2_000, 80)) fails e
       and e.message.contains("Restore it first")
 
@@ -118,7 +119,7 @@ test "a canceled shipment has no split, and is on no statement" with scenarios {
     id = book(ann, "HAM-1")
     save_figures(ann, id, one_charge(400, none))
     save_figures(wei, id, one_charge(2_000, none))
-    ann.send(Server.bookings.cancel(id))
+    cancel_together(ann, wei, id)
     expect file_of(wei, id).split is none and wei.send(Server.statements.list()).is_empty()
   })
 }

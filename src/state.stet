@@ -172,7 +172,8 @@ fn State.settle(edit self, edit tx: Tx, actor: Viewer, month: YearMonth, line: L
   if saved.stage() is not :ready { panic("a statement only lists shipments that are ready") }
 
   @lines.insert((month, id), line)
-  @save_shipment(edit tx, actor, id, Shipment { ..saved, settled: saved.split() }, :settled(month))
+  settled = Shipment { ..saved, settled: saved.split(), proposal: none }
+  @save_shipment(edit tx, actor, id, settled, :settled(month))
 }
 
 // ## Rows, as other modules' claims read them

@@ -1,10 +1,11 @@
 // These tests break each rule in rules.stet on purpose. The mutations never do, so nothing else
 // would notice if a rule were weakened or removed.
 import system { FakeDisk }
-import ../share/details { Details }
+import ../share/details { BookingChange, Details }
 import ../share/figures { Figures, Money }
 import ./bookings { sample_details }
 import ./closing { february, january, march }
+import ./model/shipment { Proposal }
 import ./sides { one_charge }
 
 // Ann works at the forwarder, which has booked shipment 1, and Wei works at the partner, which has
@@ -114,8 +115,8 @@ test "the currency is fixed once there's a shipment" {
     == "the currency is fixed once there's a shipment"
 }
 
-test "only the booking office changes a booking, and nobody deletes one" {
-  rule = "only the booking office changes a booking, and nobody deletes one"
+test "a booking only changes as its office wants, and nobody deletes one" {
+  rule = "a booking only changes as its office wants, and nobody deletes one"
   expect broken_by_edit("ann", saved => { saved.details.customer = "Other" }) is none
   expect broken_by_edit("wei", saved => { saved.details.customer = "Other" }) == rule
   expect broken_by_edit("wei", saved => { saved.is_canceled = true }) == rule
@@ -162,6 +163,60 @@ fn broken_by_booker(forwarder: Side, partner: Side, make_edit: fn(edit Shipment)
   broken_from(before, "ann", :admin, db => {
     _ = db.shipments.update("1", saved => make_edit(edit saved))
   })
+}
+
+fn with_proposal(take db: State, change: BookingChange) -> State {
+  _ = db.shipments.update("1", saved => { saved.proposal = Proposal { id: "a", change } })
+  db
+}
+
+// Someone edits shipment 1, and ends its proposal.
+fn broken_by_ending(before: State, user_id: Str, make_edit: fn(edit Shipment)) -> Text? {
+  broken_from(before, user_id, :clerk, db => {
+    _ = db.shipments.update("1", saved => {
+      make_edit(edit saved)
+      saved.proposal = none
+    })
+  })
+}
+
+test "the other office can make the change that was proposed, and no other" {
+  rule = "a booking only changes as its office wants, and nobody deletes one"
+  by_air = Details { ..sample_details("HAM-1"), mode: :air }
+  editing = with_proposal(sample_state(), :new_details(by_air))
+  expect broken_by_ending(editing, "wei", saved => { saved.details = by_air }) is none
+  expect broken_by_ending(editing, "", saved => { saved.details = by_air }) == rule
+  expect broken_by_ending(editing, "wei", saved => { saved.details.mode = :rail }) == rule
+  expect broken_by_ending(editing, "ann", saved => { saved.details = by_air })
+    == "the booking office doesn't change or cancel a quoted deal alone"
+
+  either = each(editing, with_proposal(sample_state(), :cancellation))
+  both = broken_by_ending(either, "wei", saved => {
+    saved.details = by_air
+    saved.is_canceled = true
+  })
+
+  expect both == rule
+}
+
+test "only the booking office proposes, and a proposal ends when its booking changes or is settled" {
+  rule =
+    "only the booking office proposes, and a proposal ends when its booking changes or is settled"
+  proposal = Proposal { id: "b", change: :cancellation }
+  expect broken_by_edit("ann", saved => { saved.proposal = proposal }) is none
+  expect broken_by_edit(each("wei", ""), saved => { saved.proposal = proposal }) == rule
+
+  waiting = with_proposal(ready_state(), :cancellation)
+  expect broken_from(waiting, "ann", :manager, db => force_close(edit db, february)) == rule
+  for (user_id, is_canceling) in [("ann", false), ("wei", true)] {
+    broken = broken_from(waiting, user_id, :clerk, db => {
+      _ = db.shipments.update("1", saved => {
+        if is_canceling { saved.is_canceled = true } else { saved.details.customer = "Other" }
+      })
+    })
+
+    expect broken == rule
+  }
 }
 
 test "the history is only added to, in one's own name" {
@@ -268,9 +323,8 @@ fn state_with(office: Office, figures: Figures, is_canceled: Bool) -> State {
 }
 
 fn broken_by_canceling(office: Office, figures: Figures) -> Text? {
-  broken_from(state_with(office, figures, is_canceled: false), "ann", :admin, db => {
-    _ = db.shipments.update("1", saved => { saved.is_canceled = true })
-  })
+  before = with_proposal(state_with(office, figures, is_canceled: false), :cancellation)
+  broken_by_ending(before, "wei", saved => { saved.is_canceled = true })
 }
 
 test "no money has moved on a canceled shipment" {
@@ -373,7 +427,7 @@ test "a settled shipment's booking is fixed" {
     })
   })
 
-  expect broken == "only the booking office changes a booking, and nobody deletes one"
+  expect broken == "a booking only changes as its office wants, and nobody deletes one"
 }
 
 test "nothing is settled twice" {

@@ -1,6 +1,6 @@
 // Puts an entry of a shipment's history into words.
 import locale
-import ../../share/details { Details }
+import ../../share/details { BookingChange, Details }
 import ../../share/figures { Charge, ChargeChange }
 import ../../share/split { Totals }
 import ../../src/account { Me }
@@ -22,7 +22,21 @@ pub fn summary_of(me: Me, deed: Deed) -> Text {
     :declined(amount, _) => "declined to share {money(me, amount)}"
     :settled(month) => "put it on the {month_title(month)} statement"
     :commented(_) => "commented"
+    :proposed(_, change) => "proposed to {aim_of(change)}"
+    :accepted(_, change) => "accepted the proposal to {aim_of(change)}"
+    :turned_down(_, change, _) => "declined the proposal to {aim_of(change)}"
+    :withdrew(_, change) => "withdrew the proposal to {aim_of(change)}"
   }
+}
+
+fn aim_of(change: BookingChange) -> Text {
+  if change is :cancellation { "cancel the shipment" } else { "change the details" }
+}
+
+// Gives the old and new value of each detail that would change.
+fn changed_values(booking: Details, change: BookingChange) -> List<Text> {
+  :new_details(wanted) = change else return []
+  differences(listed_details(booking), listed_details(wanted))
 }
 
 // Returns no lines if the summary says it all.
@@ -35,6 +49,9 @@ pub fn detail_lines(me: Me, deed: Deed) -> List<Text> {
       totals + charges.map(change => change_text(me, change))
     }
     :asked(_, text) | :declined(_, text) | :commented(text) => ["“{text}”"]
+    :proposed(booking, change) | :accepted(booking, change) | :withdrew(booking, change) =>
+      changed_values(booking, change)
+    :turned_down(booking, change, reason) => changed_values(booking, change) + ["“{reason}”"]
     else => []
   }
 }

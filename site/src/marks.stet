@@ -36,6 +36,7 @@ pub fn status_label(me: Me, status: Status) -> Text {
     :needs_answer => "Needs your answer"
     :needs_figures => "Needs your figures"
     :asked => "You asked to share"
+    :proposed => "You proposed a change"
     :waiting => "Waiting for {their_name(me)}"
     :ready => "Ready to settle"
     :settled => "Settled"

@@ -36,7 +36,7 @@ view OverviewScreen() at "/" in Shell {
         me={@me}
         title="Needs {their_name(@me)}"
         queue={@queues.theirs}
-        filter="status:asked,status:waiting"
+        filter="status:asked,status:proposed,status:waiting"
       />
     </div>
     <section class="card stack months">

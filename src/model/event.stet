@@ -1,6 +1,6 @@
 // An entry in a shipment's history.
 import time { YearMonth }
-import /share/details { Details }
+import /share/details { BookingChange, Details }
 import /share/figures { ChargeChange, Money }
 import /share/offices { Office }
 import /share/split { Totals }
@@ -19,5 +19,9 @@ pub type Deed =
   | declined(amount: Money, reason: Text)
   | settled(month: YearMonth)
   | commented(text: Text)
+  | proposed(booking: Details, change: BookingChange)
+  | accepted(booking: Details, change: BookingChange)
+  | turned_down(booking: Details, change: BookingChange, reason: Text)
+  | withdrew(booking: Details, change: BookingChange)
 
 pub data Event { author_id: Text, office: Office, at: Moment, deed: Deed }

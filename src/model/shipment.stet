@@ -1,9 +1,13 @@
 // A shipment, as it's saved.
-import /share/details { Details }
+import /share/details { BookingChange, Details }
 import /share/figures { Figures, cents_quoted, cents_spent }
 import /share/offices { Office }
 import /share/split { BalancedSplit, Share, Split }
 import ./side { Side }
+
+// A change that waits for the other office. Its id tells it from an earlier one that reads the
+// same.
+pub data Proposal { id: Text, change: BookingChange }
 
 pub data Shipment {
   details: Details,
@@ -12,6 +16,7 @@ pub data Shipment {
   partner: Side = Side {},
   is_canceled: Bool = false,
   settled: BalancedSplit? = none,  // what it came to when a statement last took it
+  proposal: Proposal? = none,
 }
 
 pub fn Shipment.side(self, office: Office) -> Side {
@@ -70,6 +75,16 @@ pub fn Shipment.has_request(self) -> Bool {
 
 pub fn Shipment.has_moved_money(self) -> Bool {
   @forwarder.figures.has_moved_money() or @partner.figures.has_moved_money()
+}
+
+// Whether the other office has a stake in the mode, the route and the month.
+pub fn Shipment.is_deal_fixed(self) -> Bool { not @side(@booked_by.other()).is_blank() }
+
+pub fn Shipment.needs_consent(self, change: BookingChange) -> Bool {
+  match change {
+    :new_details(wanted) => @is_deal_fixed() and not wanted.has_same_deal(@details)
+    :cancellation => @forwarder.has_quoted or @partner.has_quoted
+  }
 }
 
 // A settled shipment goes round again if it's corrected.

@@ -7,6 +7,7 @@ import ../closing { close_month }
 import ../main { play }
 import ../overruns { their_overrun }
 import ../partnership { two_offices }
+import ../proposals { waiting_on }
 import ../sides { file_of, save_figures }
 import ../statements
 
@@ -179,7 +180,12 @@ fn Trial.act(edit self, number: Int, office: Int, action: Action) {
         plain.settled_figures.is_empty() and plain.sides.all(side => side.money_moved() == 0)
       is_refused = manager.send(Server.bookings.cancel(id)) fails _
       expect is_refused == (plain.is_canceled or office != plain.booked_by or not is_untouched)
-      if not is_refused { plain.is_canceled = true }
+      if is_refused { return }
+      if plain.sides.any(side => side.has_quoted) {
+        @managers[1 - office].send(Server.proposals.accept(waiting_on(manager, id)))
+      }
+
+      plain.is_canceled = true
     }
     :restore => {
       manager.send(Server.bookings.restore(id))
