@@ -1,13 +1,14 @@
 // Plays generated histories against the server, beside a plain model that shares none of its sums.
 import calls { Seen }
 import server/scenarios { TestClient }
+import /share/details { BookingChange, Details }
 import /share/figures { Charge, Figures, Money }
-import ../bookings { book }
+import ../bookings { book, sample_details }
 import ../closing { close_month }
 import ../main { play }
 import ../overruns { their_overrun }
 import ../partnership { two_offices }
-import ../proposals { waiting_on }
+import ../proposals { ProposalFile, edit_details }
 import ../sides { file_of, save_figures }
 import ../statements
 
@@ -17,7 +18,7 @@ import ../statements
 type OfficeNumber = Int where 0 <= it <= 1
 type ShipmentNumber = Int where 0 <= it <= 2
 
-// Months count from January 2025. Two shipments share one, and the next has none of its own.
+// Months count from January 2020. Two shipments share one, and the next has none of its own.
 const departures = [0, 0, 2]
 
 // Small amounts make ties, losses and odd cents common.
@@ -51,9 +52,26 @@ fn PlainSide.money_moved(self) -> Int {
   @entry.collected + @entry.charges.sum(charge => charge.paid else 0)
 }
 
+// The last two aren't part of the deal.
+type Detail = mode | origin | destination | month | year | day | customer
+
+// `departure` is a month's number. Each detail in `altered` has its second value.
+data PlainBooking { departure: Int, altered: List<Detail> = [] }
+
+fn PlainBooking.toggled(self, details: [Detail]) -> PlainBooking {
+  PlainBooking { ..self, altered: Detail.all.filter(it => @altered.has(it) != details.has(it)) }
+}
+
+fn PlainBooking.month(self) -> Int {
+  @departure + @altered.count(it => it is :month) + 12 * @altered.count(it => it is :year)
+}
+
+type PlainProposal = rebook(PlainBooking) | cancel
+
 data PlainShipment {
   booked_by: Int,
-  departure: Int,
+  booking: PlainBooking,
+  proposal: PlainProposal? = none,
   sides: List<PlainSide> = [PlainSide {}, PlainSide {}],
   is_canceled: Bool = false,
   settled_figures: List<Int> = [],
@@ -89,10 +107,10 @@ data Books { shipments: List<PlainShipment>, closed: List<PlainStatement> = [] }
 fn Books.drafts(self) -> List<PlainStatement> {
   first_open = (@closed.last()?.month else -1) + 1
   var drafts = List<PlainStatement>()
-  for month in first_open..first_open + 3 {
+  for month in first_open..first_open + 16 {
     var lines = List<(Int, Int)>()
     for number, plain in @shipments {
-      if plain.is_ready() and max(plain.departure, first_open) == month {
+      if plain.is_ready() and max(plain.booking.month(), first_open) == month {
         lines.push((number, plain.due() - plain.settled_due))
       }
     }
@@ -105,18 +123,36 @@ fn Books.drafts(self) -> List<PlainStatement> {
 
 // ## Taking a step in both
 
-type Action = enter(Entry) | set_final(Bool) | agree | cancel | restore
+type Answer = accept | decline | withdraw
 
-// `correct` changes one invoice and finishes the side again, which single actions would seldom do.
+// An answer `is_late` if it's to the first proposal that the shipment had, and not to the latest.
+type Action =
+  | enter(Entry)
+  | set_final(Bool)
+  | agree
+  | rebook(Detail, Detail)
+  | cancel
+  | answer(Answer, is_late: Bool)
+  | restore
+
+// `correct` changes one invoice and finishes the side again, and `negotiate` has the booking office
+// ask for a change that the other accepts. Single actions would seldom do those.
 type Step =
   | act(shipment: ShipmentNumber, office: OfficeNumber, action: Action)
   | correct(shipment: ShipmentNumber, office: OfficeNumber, paid: Cents, is_agreed: Bool)
+  | negotiate(shipment: ShipmentNumber, detail: Detail?, meanwhile: (OfficeNumber, Action)?)
   | close(OfficeNumber)
 
-data Trial { managers: List<TestClient>, ids: List<Text>, books: Books }
+// `shown` has each shipment's proposals so far.
+data Trial {
+  managers: List<TestClient>,
+  ids: List<Text>,
+  books: Books,
+  shown: List<List<ProposalFile>> = [[], [], []],
+}
 
 fn month_at(number: Int) -> YearMonth {
-  YearMonth { year: 2025 + number / 12, month: number % 12 + 1 }
+  YearMonth { year: 2020 + number / 12, month: number % 12 + 1 }
 }
 
 fn Trial.new() -> Trial {
@@ -124,11 +160,24 @@ fn Trial.new() -> Trial {
   var trial = Trial { managers: [ann, wei], ids: [], books: Books { shipments: [] } }
   for number, departure in departures {
     booked_by = number % 2
-    trial.ids.push(book(trial.managers[booked_by], "{number}", "{month_at(departure)}-1{number}"))
-    trial.books.shipments.push(PlainShipment { booked_by, departure })
+    booking = PlainBooking { departure }
+    trial.ids.push(
+      book(trial.managers[booked_by], "{number}", "{booking.details(number).departs_on}")
+    )
+    trial.books.shipments.push(PlainShipment { booked_by, booking })
   }
 
   trial
+}
+
+fn PlainBooking.details(self, number: Int) -> Details {
+  day = if @altered.has(:day) { 20 + number } else { 10 + number }
+  var details = sample_details("{number}", "{month_at(@month())}-{day}")
+  if @altered.has(:mode) { details.mode = :air }
+  if @altered.has(:origin) { details.origin = "Xiamen" }
+  if @altered.has(:destination) { details.destination = "Kiel" }
+  if @altered.has(:customer) { details.customer = "Baltic Paper" }
+  details
 }
 
 fn Entry.figures(self) -> Figures {
@@ -147,6 +196,8 @@ fn Trial.act(edit self, number: Int, office: Int, action: Action) {
   (manager, id) = (copy @managers[office], copy @ids[number])
   var plain = @books.shipments[number]
   entry = copy plain.sides[office].entry
+  is_changeable = not plain.is_canceled and plain.settled_figures.is_empty()
+  is_moneyless = plain.sides.all(side => side.money_moved() == 0)
   match action {
     :enter(entered) => {
       edit ours = plain.sides[office]
@@ -175,17 +226,57 @@ fn Trial.act(edit self, number: Int, office: Int, action: Action) {
       expect is_refused == (theirs.agreed == theirs.overrun())
       theirs.agreed = theirs.overrun()
     }
+    :rebook(first, second) => {
+      wanted = plain.booking.toggled([first, second])
+      is_refused = edit_details(manager, id, wanted.details(number)) fails _
+      expect is_refused == (office != plain.booked_by or not is_changeable)
+      if is_refused { return }
+      theirs = plain.sides[1 - office]
+      if (theirs.has_quoted or theirs.entry.collected > 0)
+          and [first, second].any(it => it is not :day | :customer) {
+        plain.proposal = :rebook(wanted)
+        @note_proposal(number)
+      } else {
+        plain.booking = wanted
+        plain.proposal = none
+      }
+    }
     :cancel => {
-      is_untouched =
-        plain.settled_figures.is_empty() and plain.sides.all(side => side.money_moved() == 0)
       is_refused = manager.send(Server.bookings.cancel(id)) fails _
-      expect is_refused == (plain.is_canceled or office != plain.booked_by or not is_untouched)
+      expect is_refused == (office != plain.booked_by or not is_changeable or not is_moneyless)
       if is_refused { return }
       if plain.sides.any(side => side.has_quoted) {
-        @managers[1 - office].send(Server.proposals.accept(waiting_on(manager, id)))
+        plain.proposal = :cancel
+        @note_proposal(number)
+      } else {
+        plain.is_canceled = true
+        plain.proposal = none
       }
+    }
+    :answer(answer, is_late) => {
+      shown = @shown[number]
+      if shown.is_empty() { return }
+      seen = Seen.of(shown[if is_late { 0 } else { shown.size - 1 }])
+      is_refused = manager.send(match answer {
+        :accept => Server.proposals.accept(seen)
+        :decline => Server.proposals.decline(seen, "No")
+        :withdraw => Server.proposals.withdraw(seen)
+      }) fails _
 
-      plain.is_canceled = true
+      is_waiting = plain.proposal is not none and (not is_late or shown.size == 1)
+      is_theirs = (office == plain.booked_by) == (answer is :withdraw)
+      would_strand_money =
+        answer is :accept and plain.proposal is some(:cancel) and not is_moneyless
+      expect is_refused == (not is_waiting or not is_theirs or would_strand_money)
+      if is_refused { return }
+      proposal = plain.proposal.take()
+      if answer is :accept {
+        if proposal is some(:rebook(wanted)) {
+          plain.booking = wanted
+        } else {
+          plain.is_canceled = true
+        }
+      }
     }
     :restore => {
       manager.send(Server.bookings.restore(id))
@@ -194,6 +285,12 @@ fn Trial.act(edit self, number: Int, office: Int, action: Action) {
   }
 
   @books.shipments[number] = plain
+}
+
+fn Trial.note_proposal(edit self, number: Int) {
+  @shown[number].push(
+    file_of(@managers[0], @ids[number]).proposal else panic("it should be waiting")
+  )
 }
 
 // Pays this for the side's last charge and for any that's unpaid, and marks it final.
@@ -219,6 +316,7 @@ fn Trial.close_earliest(edit self, office: Int) {
     edit plain = @books.shipments[number]
     plain.settled_figures = plain.figures()
     plain.settled_due = plain.due()
+    plain.proposal = none
   }
 
   @books.closed.push(earliest)
@@ -235,6 +333,13 @@ fn Trial.compare_shipment(self, number: Int) {
     expect shown.agreed.units == side.agreed
     expect shown.overrun.unshared.units == side.overrun() - side.agreed
   }
+
+  expect file.details == plain.booking.details(number)
+  expect (file.status is :canceled) == plain.is_canceled
+  expect file.proposal?.proposal.change == plain.proposal.map(proposal => match proposal {
+    :rebook(booking) => BookingChange.new_details(booking.details(number))
+    :cancel => :cancellation
+  })
 
   has_split =
     not plain.is_canceled and plain.sides.all(side => side.has_quoted or side.entry.collected > 0)
@@ -271,9 +376,18 @@ fn Trial.take_step(edit self, step: Step) {
       if is_agreed { @act(number, 1 - office, :agree) }
       @compare_shipment(number)
     }
+    :negotiate(number, detail, meanwhile) => {
+      booker = @books.shipments[number].booked_by
+      @act(number, booker, if detail is some(chosen) { :rebook(chosen, chosen) } else { :cancel })
+      if meanwhile is some((office, action)) { @act(number, office, action) }
+      @compare_shipment(number)
+      @act(number, 1 - booker, :answer(:accept, is_late: false))
+      @compare_shipment(number)
+    }
     :close(office) => {
       @close_earliest(office)
       @compare_lines()
+      for number in 0..3 { @compare_shipment(number) }
     }
   }
 
@@ -282,7 +396,7 @@ fn Trial.take_step(edit self, step: Step) {
 
 test "however they're corrected, the statements add up to what the shipments come to" (
   first: [(Entry, Cents); 4],
-  steps: [Step; 16],
+  steps: [Step; 24],
 ) with scenarios {
   set_time_limit(10m)
   play(() => {
@@ -302,7 +416,7 @@ test "however they're corrected, the statements add up to what the shipments com
       for office in 0..2 { trial.finish(number, office, 5) }
     }
 
-    for office in 0..2 { trial.take_step(:close(office)) }
+    for turn in 0..3 { trial.take_step(:close(turn % 2)) }
     rows = trial.managers[0].send(Server.statements.list())
     expect rows.all(row => row.phase is :unpaid | :even)
     expect rows.sum(row => row.due).units == trial.books.shipments.sum(plain => plain.due())
@@ -318,7 +432,7 @@ test "a canceled shipment is left out of its month even if it's final, until it'
       for office in 0..2 { trial.take_step(:act(number, office, :set_final(true))) }
     }
 
-    steps: List<Step> = [:act(0, 0, :cancel), :close(0), :act(0, 1, :restore), :close(1)]
+    steps: List<Step> = [:negotiate(0, none, none), :close(0), :act(0, 1, :restore), :close(1)]
     for step in steps { trial.take_step(step) }
     expect trial.books.closed.map(plain => plain.lines) == [[(1, 0)], [(0, 0)]]
   })
