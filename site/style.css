@@ -79,8 +79,8 @@
 .worksheet .total { font-weight: 700; background: var(--selected) }
 .worksheet :is(th, td) { padding-inline: 0.5rem }
 
-/* An overrun */
-.overrun {
+/* An overrun or a proposal */
+.notice {
   margin-top: 1rem;
   display: flex;
   flex-wrap: wrap;
@@ -91,11 +91,11 @@
   border-radius: calc(var(--radius) * 1.5);
   background: var(--warning-soft);
 }
-.overrun.shared { background: var(--success-soft) }
-.overrun > :first-child { flex: 1 1 20rem; min-width: 0 }
-.overrun > * { margin-block: 0 }
-.overrun p { margin-top: 0.3rem; margin-bottom: 0 }
-.overrun .reason { font-weight: 500; overflow-wrap: anywhere }
+.notice.shared { background: var(--success-soft) }
+.notice > :first-child { flex: 1 1 20rem; min-width: 0 }
+.notice > * { margin-block: 0 }
+.notice p { margin-top: 0.3rem; margin-bottom: 0 }
+.notice .reason { font-weight: 500; overflow-wrap: anywhere }
 
 /* A shipment's history */
 .activity form > div { flex: 1 }

@@ -1,7 +1,8 @@
 import calls { Edit }
 import tasks
+import test_tabs { css, open_tab }
 import time { YearMonth }
-import server/scenarios { TestClient }
+import server/scenarios { TestClient, becomes_true }
 import ../share/details { Details, Mode }
 import ../share/figures { Money }
 import ./bookings { book, sample_details }
@@ -176,5 +177,113 @@ test "when an acceptance races with a new proposal, only what was shown is accep
       expect file.details == by_mode(:sea)
         and file.proposal?.proposal.change == :new_details(by_mode(:rail))
     }
+  })
+}
+
+// ## Through the page
+
+test "one office proposes, and the other finds it, declines, and accepts the next"
+    with scenarios, test_tabs {
+  play(() => {
+    (ann, wei) = two_offices()
+    id = book_ready(ann, wei, "HAM-1", departure)
+    hers = ann.open_tab("/shipments/{id}")
+    hers.click("Edit details")
+    hers.type("Customer", "Baltic Paper")
+    expect hers.is_visible("Save")
+    hers.type("Departure", "2026-12-03")
+    hers.click("Propose")
+    values: List<Text> = [
+      "Customer: Nordic Tools → Baltic Paper",
+      "Departure: Nov 10, 2026 → Dec 3, 2026",
+    ]
+    expect hers.texts(css(".proposal p")) == values + ["Nothing changes until Shanghai accepts."]
+    expect hers.texts(css(".proposal button")) == ["Withdraw the proposal"]
+    expect hers.is_visible("You proposed a change") and hers.is_visible("Nordic Tools")
+
+    his = wei.open_tab("/")
+    expect his.texts(css(".queue :is(h2, a, .badge)"))
+      == ["Needs your office", "HAM-1", "Needs your answer", "Needs Hamburg"]
+    his.click("HAM-1")
+    expect his.is_visible("Hamburg proposes to change the details")
+    expect his.texts(css(".proposal .reason")) == values
+    his.click("Decline the proposal")
+    his.type("Why should it stay as it is?", "It has sailed")
+    his.click("Send")
+    expect becomes_true(15s, () => hers.count(css(".proposal")) == 0)
+    expect hers.texts(css(".timeline p"))[0] == "{values.join(" ")} “It has sailed”"
+
+    hers.click("Edit details")
+    expect hers.value("Customer") == "Nordic Tools"
+    hers.type("To", "Kiel")
+    hers.click("Propose")
+    his.reload()
+    his.click("Accept the proposal")
+    expect his.has_text(css("dialog"), "To: Bremen → Kiel")
+    his.click("Accept it")
+    expect his.is_visible("Ningbo → Kiel") and his.is_visible("Ready to settle")
+    expect his.texts(css(".timeline li > span"))[..4] == [
+      "Wei accepted the proposal to change the details",
+      "Ann proposed to change the details",
+      "Wei declined the proposal to change the details",
+      "Ann proposed to change the details",
+    ]
+  })
+}
+
+test "a proposal that's replaced while it's on the screen isn't accepted"
+    with scenarios, test_tabs {
+  is_confirming = each(true, false)
+  play(() => {
+    (ann, wei) = two_offices()
+    id = book_quoted(ann, wei)
+    edit_details(ann, id, by_mode(:air))
+    tab = wei.open_tab("/shipments/{id}")
+    expect tab.texts(css(".proposal .reason")) == ["Mode: Sea → Air"]
+    if is_confirming { tab.click("Accept the proposal") }
+    edit_details(ann, id, by_mode(:rail))
+    expect becomes_true(15s, () => tab.has_text(css(".proposal"), "Mode: Sea → Rail"))
+    if not is_confirming { tab.click("Accept the proposal") }
+    tab.click("Accept it")
+    expect tab.has_text(css("body"), "changed") and file_of(wei, id).details.mode is :sea
+  })
+}
+
+test "an office asks to cancel, withdraws that, and asks again" with scenarios, test_tabs {
+  play(() => {
+    (ann, wei) = two_offices()
+    id = book_quoted(ann, wei)
+    hers = ann.open_tab("/shipments/{id}")
+    for is_withdrawn in [true, false] {
+      hers.click("Cancel shipment")
+      hers.click("Propose it")
+      expect hers.is_visible("Hamburg proposes to cancel the shipment")
+        and not hers.is_visible("Cancel shipment")
+      if is_withdrawn { hers.click("Withdraw the proposal") }
+    }
+
+    his = wei.open_tab("/shipments/{id}")
+    his.click("Accept the proposal")
+    his.click("Accept it")
+    expect his.is_visible("Canceled") and his.count(css(".proposal")) == 0
+    expect his.texts(css(".timeline li > span"))[..4] == [
+      "Wei accepted the proposal to cancel the shipment",
+      "Ann proposed to cancel the shipment",
+      "Ann withdrew the proposal to cancel the shipment",
+      "Ann proposed to cancel the shipment",
+    ]
+  })
+}
+
+test "the page says why a proposal can no longer be accepted" with scenarios, test_tabs {
+  play(() => {
+    (ann, wei) = two_offices()
+    id = book_quoted(ann, wei)
+    edit_details(ann, id, by_mode(:air, "HAM-2"))
+    _ = book(wei, "HAM-2")
+    tab = wei.open_tab("/shipments/{id}")
+    tab.click("Accept the proposal")
+    tab.click("Accept it")
+    expect tab.has_text(css("body"), "There's already a shipment with that reference.")
   })
 }

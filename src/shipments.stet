@@ -49,6 +49,8 @@ pub data ShipmentFile {
   next_statement: YearMonth?,  // none if there's nothing left to settle
   may_edit_details: Bool,
   may_cancel: Bool,
+  is_deal_fixed: Bool,
+  canceling_needs_consent: Bool,
   proposal: ProposalFile?,
 }
 
@@ -69,6 +71,8 @@ export query get(user: User, db: State, id: Text) -> ShipmentFile {
     next_statement: if saved.stage() is :open | :ready { month } else { none },
     may_edit_details,
     may_cancel: may_edit_details and not saved.has_moved_money(),
+    is_deal_fixed: saved.is_deal_fixed(),
+    canceling_needs_consent: saved.needs_consent(:cancellation),
     proposal: proposals.file_for(id, saved),
   }
 }

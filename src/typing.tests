@@ -1,9 +1,11 @@
 // Types into each form that a click can take off the screen, and then makes that click.
 import test_tabs { css, open_tab }
 import server/scenarios
+import ./bookings { book }
 import ./main { play }
 import ./overruns { book_with_overrun, own_overrun }
 import ./partnership { two_offices }
+import ./proposals { by_mode, edit_details }
 import ./sides { one_charge, save_figures }
 
 test "no click outside a dialog, or on another tab, throws away what was typed"
@@ -14,6 +16,9 @@ test "no click outside a dialog, or on another tab, throws away what was typed"
     id = book_with_overrun(ann, wei)
     wei.send(Server.overruns.ask(own_overrun(wei, id), "Congestion"))
     save_figures(ann, id, one_charge(400, 450))
+    proposed = book(wei, "SHA-2")
+    save_figures(ann, proposed, one_charge(400, none))
+    edit_details(wei, proposed, by_mode(:air, "SHA-2"))
     tab = ann.open_tab("/shipments/{id}")
 
     // Each has its screen, the button that opens it, and a field.
@@ -24,6 +29,7 @@ test "no click outside a dialog, or on another tab, throws away what was typed"
       ("/shipments/{id}", "Edit figures", "Charge 1"),
       ("/shipments/{id}", "Ask Shanghai to share $50.00", "Why did it cost more than you quoted?"),
       ("/shipments/{id}", "Decline", "Why should it stay with Shanghai?"),
+      ("/shipments/{proposed}", "Decline the proposal", "Why should it stay as it is?"),
     ]
     var lost = List<Text>()
     for (address, button, field) in dialogs {

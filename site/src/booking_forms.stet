@@ -4,8 +4,11 @@ import icons { Icon }
 import router
 import widgets/dialog
 import ../../share/details { Details, Mode }
+import ../../src/account { Me }
 import ../../src/bookings
+import ../../src/shipments { ShipmentFile }
 import ./layout { Field }
+import ./wording { their_name }
 
 pub view BookButton() {
   var is_open = false
@@ -38,23 +41,34 @@ view BookingDialog(on.close) {
   </dialog.AlertDialog>
 }
 
-pub view DetailsDialog(id: Text, saved: Details, on.close) {
-  var draft = Draft.of(saved)
+pub view DetailsDialog(me: Me, file: ShipmentFile, on.close) {
+  var draft = Draft.of(file.details)
+  live will_wait = file.is_deal_fixed and @draft.value()?.has_same_deal(file.details) == false
 
   <dialog.AlertDialog aria-label="Shipment details" on.close={on.close()}>
     <h2>"Shipment details"</h2>
     <form
       edits={edit @draft}
-      key={id}
+      key={file.id}
       on.submit={
-        await Server.bookings.update(id, form)
+        await Server.bookings.update(file.id, form)
         on.close()
       }
     >
       <DetailsFields draft={edit @draft}/>
+      if file.is_deal_fixed {
+        <p class="muted">
+          "{their_name(me)} has entered figures, so an edit of the mode, the route or the month waits for it to accept."
+        </p>
+      }
+      if file.proposal is not none {
+        <p class="muted">"Any edit ends the proposal that's waiting."</p>
+      }
       <footer>
         <button type="button" on.click={on.close()}>"Cancel"</button>
-        <button class="primary">"Save"</button>
+        <button class="primary">
+          if @will_wait { "Propose" } else { "Save" }
+        </button>
       </footer>
     </form>
   </dialog.AlertDialog>

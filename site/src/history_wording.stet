@@ -29,12 +29,12 @@ pub fn summary_of(me: Me, deed: Deed) -> Text {
   }
 }
 
-fn aim_of(change: BookingChange) -> Text {
+pub fn aim_of(change: BookingChange) -> Text {
   if change is :cancellation { "cancel the shipment" } else { "change the details" }
 }
 
 // Gives the old and new value of each detail that would change.
-fn changed_values(booking: Details, change: BookingChange) -> List<Text> {
+pub fn changed_values(booking: Details, change: BookingChange) -> List<Text> {
   :new_details(wanted) = change else return []
   differences(listed_details(booking), listed_details(wanted))
 }

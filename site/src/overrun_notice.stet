@@ -2,8 +2,9 @@
 import calls
 import widgets/dialog
 import ../../src/account { Me }
-import ../../src/overruns { Overrun, Reason }
+import ../../src/overruns { Overrun }
 import ../../src/shipments { SideFile }
+import ./reason_dialog { ReasonDialog }
 import ./wording { money, their_name }
 
 pub view OverrunNotice(me: Me, side: SideFile) {
@@ -11,7 +12,7 @@ pub view OverrunNotice(me: Me, side: SideFile) {
   live other = me.terms.name(side.office.other())
   live unshared = side.overrun.unshared
 
-  <section class="overrun" class.shared={@unshared == 0} aria-label="{@author}'s overrun">
+  <section class="notice" class.shared={@unshared == 0} aria-label="{@author}'s overrun">
     <div>
       <h2>"{@author} is {money(me, side.figures.overrun())} over its quote"</h2>
       <p>
@@ -86,22 +87,4 @@ view AnswerButtons(me: Me, overrun: Overrun, is_asked: Bool) {
       on.close={@is_declining = false}
     />
   }
-}
-
-view ReasonDialog(title: Text, question: Text, on.send: Reason, on.close) {
-  fn send(reason: Reason) {
-    await on.send(reason)
-    await on.close()
-  }
-
-  <dialog.AlertDialog aria-label="Give a reason" on.close={on.close()}>
-    <h2>{title}</h2>
-    <form on.submit={await send(form)}>
-      <div><label>{question} <textarea name="reason" rows="3" required></textarea></label></div>
-      <footer>
-        <button type="button" on.click={on.close()}>"Cancel"</button>
-        <button class="primary">"Send"</button>
-      </footer>
-    </form>
-  </dialog.AlertDialog>
 }

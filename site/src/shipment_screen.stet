@@ -11,8 +11,9 @@ import ./booking_forms { DetailsDialog }
 import ./layout { Shell }
 import ./marks { ModeIcon, StatusBadge }
 import ./overrun_notice { OverrunNotice }
+import ./proposal_notice { ProposalNotice }
 import ./side_card { SideCard }
-import ./wording { month_title, profit_or_loss, who_owes }
+import ./wording { month_title, profit_or_loss, their_name, who_owes }
 import ./worksheet { Worksheet }
 
 view ShipmentScreen(id: Text) at "/shipments/{id}" in Shell {
@@ -24,6 +25,9 @@ view ShipmentScreen(id: Text) at "/shipments/{id}" in Shell {
   <title>{@file.details.reference}</title>
   <Heading me={@me} file={@file}/>
   if @file.split is some(split) { <Verdict me={@me} file={@file} split={split}/> }
+  if @file.proposal is some(waiting) {
+    <ProposalNotice me={@me} file={waiting} is_ours={@file.booked_by == @me.office}/>
+  }
   if @file.theirs.figures.overrun() > 0 { <OverrunNotice me={@me} side={@file.theirs}/> }
   if @file.ours.figures.overrun() > 0 { <OverrunNotice me={@me} side={@file.ours}/> }
   <div class="halves">
@@ -73,6 +77,27 @@ view Heading(me: Me, file: ShipmentFile) {
   live details = file.details
   var is_editing = false
 
+  fn cancel() {
+    is_sure = if file.canceling_needs_consent {
+      await dialog.confirm(
+        "Propose to cancel {@details.reference}?",
+        detail: "It has been quoted for, so it stays as it is until {their_name(me)} accepts.",
+        accept: "Propose it",
+        decline: "Keep it",
+      )
+    } else {
+      await dialog.confirm(
+        "Cancel {@details.reference}?",
+        detail: "It won't be on any statement. Either office can restore it.",
+        accept: "Cancel it",
+        decline: "Keep it",
+        is_destructive: true,
+      )
+    }
+
+    if is_sure { await Server.bookings.cancel(file.id) }
+  }
+
   <header>
     <hgroup>
       <div class="row">
@@ -85,22 +110,8 @@ view Heading(me: Me, file: ShipmentFile) {
         <span>"Booked by {me.terms.name(file.booked_by)}"</span>
       </p>
     </hgroup>
-    if file.may_cancel {
-      <button
-        class="ghost"
-        on.click={
-          is_sure = await dialog.confirm(
-            "Cancel {@details.reference}?",
-            detail: "It won't be on any statement. Either office can restore it.",
-            accept: "Cancel it",
-            decline: "Keep it",
-            is_destructive: true,
-          )
-          if is_sure { await Server.bookings.cancel(file.id) }
-        }
-      >
-        "Cancel shipment"
-      </button>
+    if file.may_cancel and file.proposal?.proposal.change is not some(:cancellation) {
+      <button class="ghost" on.click={await cancel()}>"Cancel shipment"</button>
     }
     if file.may_edit_details {
       <button on.click={@is_editing = true}>"Edit details"</button>
@@ -110,6 +121,6 @@ view Heading(me: Me, file: ShipmentFile) {
     }
   </header>
   if @is_editing {
-    <DetailsDialog id={file.id} saved={@details} on.close={@is_editing = false}/>
+    <DetailsDialog me={me} file={file} on.close={@is_editing = false}/>
   }
 }
