@@ -53,3 +53,15 @@ test "a long queue shows the earliest departures, and links to the rest" with sc
     expect tab.count(css(".row-link")) == 7
   })
 }
+
+test "a shipment on which neither side is final needs both offices" with scenarios, test_tabs {
+  play(() => {
+    (ann, wei) = two_offices()
+    _ = book(ann, "HAM-1", "2026-11-10")
+    for (clerk, other) in [(ann, "Shanghai"), (wei, "Hamburg")] {
+      tab = clerk.open_tab("/")
+      expect tab.texts(css(".queue .row > *")) == ["Needs your office", "1", "Needs {other}", "1"]
+      expect tab.texts(css(".queue .badge")) == ["Needs your figures", "Waiting for {other}"]
+    }
+  })
+}
