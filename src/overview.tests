@@ -3,8 +3,11 @@ import server/scenarios
 import ./bookings { book }
 import ./closing { book_ready, close_month, february, january }
 import ./main { play }
+import ./overruns { own_overrun }
 import ./partnership { two_offices }
 import ./payments
+import ./proposals { by_mode, cancel_together, edit_details }
+import ./sides { one_charge, save_figures, save_final }
 import ./statements { two_months }
 
 test "each office sees the same balance, and its own work" with scenarios, test_tabs {
@@ -62,6 +65,53 @@ test "a shipment on which neither side is final needs both offices" with scenari
       tab = clerk.open_tab("/")
       expect tab.texts(css(".queue .row > *")) == ["Needs your office", "1", "Needs {other}", "1"]
       expect tab.texts(css(".queue .badge")) == ["Needs your figures", "Waiting for {other}"]
+    }
+  })
+}
+
+test "whatever is left to do, each list and its link have just the shipments that need that office"
+    with scenarios, test_tabs {
+  set_time_limit(2m)
+  play(() => {
+    (ann, wei) = two_offices()
+    clerks = [ann, wei]
+    canceled = book(ann, "canceled")
+    save_figures(ann, canceled, one_charge(400, none))
+    cancel_together(ann, wei, canceled)
+
+    // A number's bits say which sides are final, which have asked to share, and whether Ann has
+    // proposed a change.
+    var needing: List<List<Text>> = [[], []]
+    for number in 0..32 {
+      reference = number.zero_pad(2)
+      id = book(ann, reference)
+      bits = List.filled_by(5, bit => (number >> bit) & 1 == 1)
+      (is_final, has_asked, is_proposed) = (bits[0..2], bits[2..4], bits[4])
+      for office, clerk in clerks {
+        over = one_charge(400, 450)
+        if is_final[office] { save_final(clerk, id, over) } else { save_figures(clerk, id, over) }
+        if has_asked[office] {
+          clerk.send(Server.overruns.ask(own_overrun(clerk, id), "Storage"))
+        }
+
+        if not is_final[office] or has_asked[1 - office] or (is_proposed and office == 1) {
+          needing[office].push(reference)
+        }
+      }
+
+      if is_proposed { edit_details(ann, id, by_mode(:air, reference)) }
+    }
+
+    for office, clerk in clerks {
+      tab = clerk.open_tab("/")
+      lists = [needing[office], needing[1 - office]]
+      expect tab.texts(css(".queue .row .muted")) == lists.map(list => "{list.size}")
+      for list in lists {
+        tab.visit("/")
+        tab.click("See all {list.size}")
+        tab.type("Rows per page", "50")
+        expect tab.texts(css(".row-link")).sorted() == list
+      }
     }
   })
 }
