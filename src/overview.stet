@@ -1,6 +1,6 @@
-// The shipments that each office is waiting on the other for.
+// The shipments that each office is waiting on the other for. One can be in both lists.
 import server/backend { User }
-import ./shipment_list { ShipmentRow }
+import ./shipment_list { ShipmentRow, task_for, wait_for }
 import ./state { State }
 
 const rows_shown = 6
@@ -19,9 +19,12 @@ pub data Queues { ours: Queue, theirs: Queue }
 
 export query queues(user: User, db: State) -> Queues {
   viewer = db.viewer(user)
-  rows = db.unfinished_shipments(viewer).map(((id, saved)) => ShipmentRow(viewer.office, id, saved))
-  Queues {
-    ours: Queue(rows.filter(row => row.status is :needs_answer | :needs_figures)),
-    theirs: Queue(rows.filter(row => row.status is :asked | :proposed | :waiting)),
+  var ours = List<ShipmentRow>(), theirs = List<ShipmentRow>()
+  for (id, saved) in db.unfinished_shipments(viewer) {
+    row = ShipmentRow(viewer.office, id, saved)
+    if wait_for(viewer.office, saved) is some(status) { theirs.push(ShipmentRow { ..row, status }) }
+    if task_for(viewer.office, saved) is not none { ours.push(row) }
   }
+
+  Queues { ours: Queue(ours), theirs: Queue(theirs) }
 }

@@ -51,8 +51,8 @@ test "a long queue shows the earliest departures, and links to the rest" with sc
     (ann, _) = two_offices()
     for number in reverse 1..=7 { _ = book(ann, "{number}", "2027-02-0{number}") }
     tab = ann.open_tab("/")
-    expect tab.texts(css(".list a")) == ["1", "2", "3", "4", "5", "6"]
-    tab.click("See all 7")
+    expect tab.texts(css(".queue:first-child .list a")) == ["1", "2", "3", "4", "5", "6"]
+    tab.click(css(".queue:first-child a", text: "See all 7"))
     expect tab.count(css(".row-link")) == 7
   })
 }

@@ -24,18 +24,26 @@ pub type Status =
   | canceled
 
 pub fn status_for(office: Office, saved: Shipment) -> Status {
-  (ours, theirs) = (saved.side(office), saved.side(office.other()))
-  proposer = saved.proposal.map(_ => saved.booked_by)
-  match saved.stage() {
+  task_for(office, saved) else wait_for(office, saved) else match saved.stage() {
     :canceled => :canceled
-    _ if theirs.request is :asked(_) or proposer == office.other() => :needs_answer
-    _ if not ours.is_final => :needs_figures
-    _ if ours.request is :asked(_) => :asked
-    _ if proposer == office => :proposed
-    :open => :waiting
     :ready => :ready
     :settled => :settled
+    :open => panic("an open shipment needs one office's figures")
   }
+}
+
+// What this office has to do next, if anything.
+pub fn task_for(office: Office, saved: Shipment) -> Status? {
+  if saved.is_canceled { return none }
+  is_asked = saved.side(office.other()).request is :asked(_)
+  if is_asked or (saved.proposal is not none and saved.booked_by != office) { return :needs_answer }
+  if saved.side(office).is_final { none } else { :needs_figures }
+}
+
+// What it's waiting on the other office for, whether or not it has a task of its own.
+pub fn wait_for(office: Office, saved: Shipment) -> Status? {
+  if (try task_for(office.other(), saved)) is :needs_figures { return :waiting }
+  if saved.side(office).request is :asked(_) { :asked } else { :proposed }
 }
 
 // `status` and `due` are from the reader's side.
@@ -78,7 +86,13 @@ export query search(user: User, db: State, query: Query) -> ServerPage<ShipmentR
 
 fn find_rows(db: State, viewer: Viewer, query: ShortQuery) -> ServerPage<ShipmentRow> {
   (words, statuses) = (query.search_words(), query.filter_values("status"))
-  var found = db.map_shipments(viewer, (id, saved) => ShipmentRow(viewer.office, id, saved))
+  needed = Office.all.filter(office => query.filter_values("needs").has(office.name))
+  var found = db
+    .map_shipments(viewer, (id, saved) => {
+      is_wanted = needed.is_empty() or needed.any(office => task_for(office, saved) is not none)
+      if is_wanted { some(ShipmentRow(viewer.office, id, saved)) } else { none }
+    })
+    .filter_map(row => row)
   found.retain(row => statuses.is_empty() or statuses.has(row.status.name))
   found.retain(
     row => words.all(

@@ -29,6 +29,9 @@ test "each office sees the list from its own side, latest departure first"
       == ["Needs your figures", "Ready to settle", "Waiting for Shanghai"]
     expect hers.texts(css("td .figure")) == ["$600.00", "-$2,300.00", "-$100.00", "$650.00"]
 
+    hers.type("Needs", "partner")
+    expect hers.texts(css(".row-link")) == ["C-3", "B-2"]
+
     his = wei.open_tab("/shipments?filter=status:needs_figures")
     expect his.texts(css(".row-link")) == ["C-3", "B-2"]
     expect his.texts(css("td .figure")) == ["-$100.00", "-$650.00"]

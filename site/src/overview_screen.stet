@@ -1,5 +1,6 @@
 // The first screen: where the two offices stand, and what each has left to do.
 import ../../share/figures { Money }
+import ../../share/offices { Office }
 import ../../src/account { Me }
 import ../../src/overview { Queue }
 import ../../src/statements { MonthRow }
@@ -26,17 +27,12 @@ view OverviewScreen() at "/" in Shell {
   } else {
     <Balance me={@me} months={@months}/>
     <div class="halves">
-      <QueueSection
-        me={@me}
-        title="Needs your office"
-        queue={@queues.ours}
-        filter="status:needs_answer,status:needs_figures"
-      />
+      <QueueSection me={@me} title="Needs your office" queue={@queues.ours} office={@me.office}/>
       <QueueSection
         me={@me}
         title="Needs {their_name(@me)}"
         queue={@queues.theirs}
-        filter="status:asked,status:proposed,status:waiting"
+        office={@me.office.other()}
       />
     </div>
     <section class="card stack months">
@@ -67,7 +63,7 @@ fn direction(me: Me, due_to_us: Money) -> Text {
   if due_to_us > 0 { "{money(me, due_to_us)} to receive" } else { "{money(me, -due_to_us)} to pay" }
 }
 
-view QueueSection(me: Me, title: Text, queue: Queue, filter: Text) {
+view QueueSection(me: Me, title: Text, queue: Queue, office: Office) {
   <section class="card stack queue">
     <div class="row"><h2>{title}</h2><span class="muted">"{queue.count}"</span></div>
     if queue.count == 0 {
@@ -76,7 +72,7 @@ view QueueSection(me: Me, title: Text, queue: Queue, filter: Text) {
       <ShipmentLinks me={me} rows={queue.first}/>
     }
     if queue.count > queue.first.size {
-      <a href="/shipments?filter={filter}">"See all {queue.count}"</a>
+      <a href="/shipments?filter=needs:{office.name}">"See all {queue.count}"</a>
     }
   </section>
 }

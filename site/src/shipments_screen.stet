@@ -1,6 +1,7 @@
 // Every shipment. The search, the filter and the order are kept in the address.
 import locale
 import extra/data_table { DataTable, FilterOption, Query }
+import ../../share/offices { Office }
 import ../../src/account { Me }
 import ../../src/shipment_list { ShipmentRow, Status }
 import ./booking_forms { BookButton }
@@ -40,6 +41,7 @@ view ShipmentsScreen(
     default_sort: "-departs_on",
     server_total: @found.total,
     is_loading: @found.query != @query,
+    own_filters: ["needs"],
     on.query: (@search, @filter, @sort, @page, @page_size) = value.parts(),
   )
 
@@ -52,6 +54,18 @@ view ShipmentsScreen(
     <BookButton/>
   </header>
   <DataTable table={@table} label="All shipments" empty="No shipments have been booked yet.">
+    view filters() {
+      <select
+        aria-label="Needs"
+        value={@query.filter_value("needs")}
+        on.change={@table.show(@query.with_filter_value("needs", value))}
+      >
+        <option value="">"All shipments"</option>
+        for office in Office.all key office {
+          <option value={office.name}>"Needs {@me.terms.name(office)}"</option>
+        }
+      </select>
+    }
     view cell(row, field) { <ShipmentCell me={@me} row={row} field={field}/> }
   </DataTable>
 }
