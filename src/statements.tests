@@ -123,3 +123,17 @@ test "a corrected shipment shows only what's left to settle" with scenarios, tes
     expect becomes_true(15s, () => tab.is_visible("Hamburg owed Shanghai $2,260.00"))
   })
 }
+
+test "both offices see the partner's overrun on the statement's line" with scenarios, test_tabs {
+  play(() => {
+    (ann, wei) = two_offices()
+    _ = book_ready(ann, wei, "HAM-1", "2026-11-10", paid: 2_450)
+    (hers, his) = (ann.open_tab("/statements/2026-11"), wei.open_tab("/statements/2026-11"))
+    expect hers.texts(css(".lines .figure"))[1..3] == ["$0.00", "-$450.00"]
+    expect his.texts(css(".lines .figure"))[1..3] == ["-$450.00", "$0.00"]
+    for (tab, other) in [(hers, "Shanghai"), (his, "Hamburg")] {
+      expect tab.texts(css(".lines th"))[3..5] == ["Your overrun", "{other}'s overrun"]
+      expect tab.is_visible("Hamburg owes Shanghai $2,300.00")
+    }
+  })
+}
