@@ -1,5 +1,6 @@
 import test_tabs { css, open_tab }
 import server/scenarios { TestClient, becomes_true, kill, start }
+import ../share/figures { Money }
 import ./bookings { book }
 import ./closing { book_ready, close_month, february, january }
 import ./main { play }
@@ -136,4 +137,56 @@ test "both offices see the partner's overrun on the statement's line" with scena
       expect tab.is_visible("Hamburg owes Shanghai $2,300.00")
     }
   })
+}
+
+// Both offices quote 4 on each shipment, and each pays less, as much or more, in every mix.
+test "each office's overruns on the worksheet can be traced to the lines, and in the spreadsheet"
+    with scenarios, test_tabs {
+  set_time_limit(2m)
+  paid = [3, 4, 6].flat_map(forwarders => [2, 4, 9].map(partners => [forwarders, partners]))
+  is_closed = each(false, true)
+  play(() => {
+    (ann, wei) = two_offices(:manager)
+    (managers, names) = ([ann, wei], ["Hamburg", "Shanghai"])
+    for number, amounts in paid {
+      id = book(ann, "{number}", "2027-02-1{number}")
+      for office in 0..2 {
+        save_final(managers[office], id, one_charge(4, Money(amounts[office])))
+      }
+    }
+
+    if is_closed { _ = close_month(ann, february) }
+    for reader in 0..2 {
+      tab = managers[reader].open_tab("/statements/2027-02")
+      tab.click("Download CSV")
+      sheet =
+        tab.downloads().last()?.text().replace("\"", "").lines().map(line => Text(line)) else []
+      for author in 0..2 {
+        overruns = paid.map(amounts => max(amounts[author] - 4, 0))
+        (heading, side) = if author == reader {
+          ("Your overrun", "ours")
+        } else {
+          ("{names[author]}'s overrun", "theirs")
+        }
+
+        expect tab.texts(css(".worksheet .{side}"))[4] == as_borne(overruns.sum())
+        expect column(tab.texts(css(".lines th")), tab.texts(css(".lines td")), heading)
+          == overruns.map(as_borne)
+
+        cells = sheet.map(line => line.split(',').list().map(cell => Text(cell)))
+        expect column(cells[0], cells[1..].flat_map(row => row), "Overrun borne by {names[author]}")
+          == overruns.map(dollars => "{dollars}.00")
+      }
+    }
+  })
+}
+
+fn as_borne(dollars: Int) -> Text {
+  if dollars == 0 { "$0.00" } else { "-${dollars}.00" }
+}
+
+// `cells` has a table's rows one after another.
+fn column(headings: [Text], cells: [Text], heading: Str) -> List<Text> {
+  position = headings.find(heading) else return []
+  cells.chunks(headings.size).map(row => copy row[position])
 }
