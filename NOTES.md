@@ -68,6 +68,7 @@ The brief is silent on these. Each says what the app does today.
 - A shipment can only be canceled if no money has moved on it and it has never been settled. Either office can restore it alone.
 - A shipment belongs to the month that it departs in. If that's closed, it goes to the month after the last closed one.
 - A shipment needs an office while that office's side isn't final, or it has a request or a proposal to answer. It can need both, and is then in both of the overview's lists.
+- Each line of a statement has what both offices bear of their overruns. In the spreadsheet, the other office's is the last column.
 - Months end by UTC, and close in order. One with nothing to settle is passed over.
 - Amounts run from 0 to 99,999,999.99, a side has up to 30 charges, and a departure date is in the years 2000 to 2099.
 - The currency can't change once there's a shipment.

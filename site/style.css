@@ -186,6 +186,7 @@
 
 @media print {
   main > header button { display: none }
+  .lines { zoom: 0.8 }
   .verdict { padding-inline: 0; background: none }
   .verdict, .verdict strong { color: inherit }
 }

@@ -61,6 +61,7 @@ pub data LineRow {
   is_correction: Bool,
   profit: Money,
   own_overrun: Money,
+  their_overrun: Money,
   earned: Money,
   in_hand: Money,
   due: Money,
@@ -79,6 +80,7 @@ fn LineRow.new(db: State, viewer: Viewer, line: Line) -> LineRow {
     is_correction: line.is_correction,
     profit: line.change.profit(),
     own_overrun: ours.own_overrun,
+    their_overrun: line.change.share(viewer.office.other()).own_overrun,
     earned: ours.earned(),
     in_hand: ours.in_hand(),
     due: ours.due(),

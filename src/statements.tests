@@ -38,9 +38,9 @@ test "a manager reads the month's lines and closes it" with scenarios, test_tabs
       == ["$3,000.00", "-$1,130.00", "$1,870.00", "$290.00", "-$30.00", "$260.00", "-$1,610.00"]
 
     figures = tab.texts(css(".lines .figure"))
-    expect figures[0..5] == ["$80.00", "$0.00", "$40.00", "$0.00", "$40.00"]
-    expect figures[5..10] == ["$600.00", "$0.00", "$300.00", "$2,600.00", "-$2,300.00"]
-    expect figures[10..] == ["-$100.00", "-$30.00", "-$80.00", "-$730.00", "$650.00"]
+    expect figures[0..6] == ["$80.00", "$0.00", "$0.00", "$40.00", "$0.00", "$40.00"]
+    expect figures[6..12] == ["$600.00", "$0.00", "-$200.00", "$300.00", "$2,600.00", "-$2,300.00"]
+    expect figures[12..] == ["-$100.00", "-$30.00", "$0.00", "-$80.00", "-$730.00", "$650.00"]
 
     tab.click("Close the month")
     expect tab.has_text(css("dialog"), "Hamburg owes Shanghai $1,610.00.")
@@ -104,11 +104,11 @@ test "a statement downloads as a spreadsheet" with scenarios, test_tabs {
 
     // The writer is free to quote any cell, which means the same to a spreadsheet.
     text = sheet.text().replace("\"", "")
-    expect text.lines()[0].ends_with("In hand at Shanghai,Due to Shanghai")
+    expect text.lines()[0].ends_with("In hand at Shanghai,Due to Shanghai,Overrun borne by Hamburg")
     expect text.lines()[1..] == [
-      "HAM-1,Nordic Tools,2027-01-10,Correction,USD,80.00,0.00,40.00,80.00,-40.00",
-      "HAM-2,Nordic Tools,2027-02-05,Shipment,USD,600.00,200.00,100.00,-2200.00,2300.00",
-      "SHA-3,Nordic Tools,2027-02-20,Shipment,USD,-100.00,0.00,-50.00,600.00,-650.00",
+      "HAM-1,Nordic Tools,2027-01-10,Correction,USD,80.00,0.00,40.00,80.00,-40.00,0.00",
+      "HAM-2,Nordic Tools,2027-02-05,Shipment,USD,600.00,200.00,100.00,-2200.00,2300.00,0.00",
+      "SHA-3,Nordic Tools,2027-02-20,Shipment,USD,-100.00,0.00,-50.00,600.00,-650.00,30.00",
     ]
   })
 }
@@ -132,9 +132,17 @@ test "both offices see the partner's overrun on the statement's line" with scena
     (hers, his) = (ann.open_tab("/statements/2026-11"), wei.open_tab("/statements/2026-11"))
     expect hers.texts(css(".lines .figure"))[1..3] == ["$0.00", "-$450.00"]
     expect his.texts(css(".lines .figure"))[1..3] == ["-$450.00", "$0.00"]
-    for (tab, other) in [(hers, "Shanghai"), (his, "Hamburg")] {
-      expect tab.texts(css(".lines th"))[3..5] == ["Your overrun", "{other}'s overrun"]
+    for tab in [hers, his] {
+      expect tab.texts(css(".lines th"))[3..5] == ["Your overrun", "Their overrun"]
       expect tab.is_visible("Hamburg owes Shanghai $2,300.00")
+
+      // The last column, which has what's due, isn't cut off on a laptop or on paper.
+      for (width, is_printing) in [(1_280, false), (718, true)] {
+        tab.resize(width, 800)
+        tab.set_printing(is_printing)
+        (frame, due) = (tab.bounding_box(css(".lines")), tab.bounding_box(css(".lines strong")))
+        expect due.x + due.width <= frame.x + frame.width
+      }
     }
   })
 }
@@ -166,7 +174,7 @@ test "each office's overruns on the worksheet can be traced to the lines, and in
         (heading, side) = if author == reader {
           ("Your overrun", "ours")
         } else {
-          ("{names[author]}'s overrun", "theirs")
+          ("Their overrun", "theirs")
         }
 
         expect tab.texts(css(".worksheet .{side}"))[4] == as_borne(overruns.sum())

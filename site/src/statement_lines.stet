@@ -7,10 +7,11 @@ import ./marks { Figure, Profit }
 
 pub view StatementLines(me: Me, file: StatementFile) {
   live columns = [
-    data_table.column("reference", "Shipment", width: 240, cell_class: "wrap"),
-    data_table.column("departs_on", "Departs"),
+    data_table.column("reference", "Shipment", width: 136, cell_class: "wrap"),
+    data_table.column("departs_on", "Departs", width: 108),
     data_table.column("profit", "Shared profit"),
     data_table.column("own_overrun", "Your overrun"),
+    data_table.column("their_overrun", "Their overrun"),
     data_table.column("earned", "You earn"),
     data_table.column("in_hand", "You hold"),
     data_table.column("due", "Due to you"),
@@ -45,6 +46,7 @@ view LineCell(me: Me, line: LineRow, field: Str) {
     "departs_on" => "{locale.date(line.departs_on)}"
     "profit" => <Profit me={me} amount={line.profit}/>
     "own_overrun" => <Profit me={me} amount={-line.own_overrun}/>
+    "their_overrun" => <Profit me={me} amount={-line.their_overrun}/>
     "earned" => <Profit me={me} amount={line.earned}/>
     "in_hand" => <Figure me={me} amount={line.in_hand}/>
     else => <strong><Figure me={me} amount={line.due}/></strong>

@@ -3,7 +3,7 @@ import browser
 import csv
 import ../../src/account { Me }
 import ../../src/statements { StatementFile }
-import ./wording { our_name }
+import ./wording { our_name, their_name }
 
 pub fn download_statement(me: Me, file: StatementFile) {
   name = if file.closed is none {
@@ -30,6 +30,7 @@ fn sheet_for(me: Me, file: StatementFile) -> Text {
     "Earned by {us}",
     "In hand at {us}",
     "Due to {us}",
+    "Overrun borne by {their_name(me)}",
   ])
   for line in file.lines {
     kind = if line.is_correction { "Correction" } else { "Shipment" }
@@ -40,7 +41,14 @@ fn sheet_for(me: Me, file: StatementFile) -> Text {
       kind,
       me.terms.currency.code,
     ]
-    amounts = [line.profit, line.own_overrun, line.earned, line.in_hand, line.due]
+    amounts = [
+      line.profit,
+      line.own_overrun,
+      line.earned,
+      line.in_hand,
+      line.due,
+      line.their_overrun,
+    ]
     sheet.write_row(facts + amounts.map(amount => "{amount}"))
   }
 
