@@ -1,4 +1,4 @@
-import test_tabs { BrowserTab, css, open_tab }
+import test_tabs { BoundingBox, BrowserTab, css, open_tab }
 import server/scenarios { TestClient, becomes_true, wait }
 import ../share/figures { Amount, Charge }
 import ./bookings { book }
@@ -230,4 +230,24 @@ test "an office is warned before it finishes with no quote" with scenarios, test
     tab.click("We had no costs")
     expect save_figures(ann, id, one_charge(1, 1)) fails e and e.message.contains("can't be raised")
   })
+}
+
+test "on a phone, Quoted and Paid come below the charge's name" with scenarios, test_tabs {
+  play(() => {
+    (ann, _) = two_offices()
+    id = book(ann, "HAM-1")
+    save_figures(ann, id, one_charge(400, 450))
+    tab = ann.open_tab("/shipments/{id}")
+    tab.resize(390, 800)
+    tab.click("Edit figures")
+    for word in ["Quoted", "Paid"] {
+      expect captions(tab, word).map(caption => caption.y > tab.bounding_box("Charge 1").y)
+        == [true]
+    }
+  })
+}
+
+// Gives those that show.
+fn captions(tab: BrowserTab, word: Str) -> List<BoundingBox> {
+  tab.bounding_boxes(css(".charge-rows span", text: word)).filter(box => box.height > 0.0)
 }
