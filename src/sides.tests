@@ -249,5 +249,43 @@ test "on a phone, Quoted and Paid come below the charge's name" with scenarios, 
 
 // Gives those that show.
 fn captions(tab: BrowserTab, word: Str) -> List<BoundingBox> {
-  tab.bounding_boxes(css(".charge-rows span", text: word)).filter(box => box.height > 0.0)
+  tab.bounding_boxes(css(".charge-rows span", text: word))
+}
+
+test "at any width, the nearest thing above an amount is its caption, or an amount of its kind"
+    with scenarios, test_tabs {
+  set_time_limit(2m)
+  play(() => {
+    (ann, _) = two_offices()
+    tab = ann.open_tab("/shipments/{book(ann, "HAM-1")}")
+    tab.click("Enter figures")
+    for number in 1..=3 { add_charge(tab, number, "Freight", "400", "450") }
+
+    var misplaced = List<Text>()
+    for width in [320, 390, 640, 641, 768, 1_280] {
+      tab.resize(width, 1_200)
+      var boxes = List<(Text, BoundingBox)>()
+      for word in ["Charge", "Quoted", "Paid"] {
+        for number in 1..=3 { boxes.push((word, tab.bounding_box("{word} {number}"))) }
+        if word != "Charge" {
+          boxes.append(captions(tab, word).map(box => (Text(word), box)))
+        }
+      }
+
+      for word in ["Quoted", "Paid"] {
+        for number in 1..=3 {
+          field = tab.bounding_box("{word} {number}")
+          above = boxes.filter(((_, box)) => {
+            box.y < field.y and box.x < field.x + field.width and field.x < box.x + box.width
+          })
+
+          if above.max_by(((_, box)) => box.y.to_int() else 0)?.0 != word {
+            misplaced.push("{word} {number} at {width}")
+          }
+        }
+      }
+    }
+
+    expect misplaced == []
+  })
 }
