@@ -147,6 +147,7 @@
 .charge-row input { width: 100% }
 .charge-headings { font-weight: 500 }
 .charge-headings > :not(:first-child) { text-align: end }
+.charge-caption { display: none }
 .preview { padding: 0.75rem 1rem; border-radius: var(--radius); background: var(--muted) }
 
 /* The overview */
@@ -200,9 +201,11 @@
   .month { margin-top: 0.4rem }
   .bars { grid-column: 1 / -1 }
   .month .bars { order: 1 }
-  .charge-row { grid-template-columns: 1fr 1fr 2.25rem; margin-bottom: 0.5rem }
-  .charge-row > :first-child { grid-column: 1 / -1 }
-  .charge-headings > :first-child { display: none }
+  .charge-row { grid-template-columns: 1fr 1fr 2.25rem; margin-bottom: 0.75rem }
+  .charge-row > :first-child { grid-column: 1 / 3 }
+  .charge-row > button { grid-area: 1 / 3 }
+  .charge-headings { display: none }
+  .charge-caption { display: block; margin-bottom: 0.15rem; font-weight: 500; text-align: end }
 }
 
 /* Signing in */

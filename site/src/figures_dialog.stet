@@ -101,6 +101,7 @@ view ChargeFields(number: Int, edit charge: Draft<Charge>, on.remove) {
       />
     </div>
     <div>
+      <span class="charge-caption" aria-hidden="true">"Quoted"</span>
       <input
         aria-label="Quoted {number}"
         placeholder="Quoted"
@@ -110,6 +111,7 @@ view ChargeFields(number: Int, edit charge: Draft<Charge>, on.remove) {
       />
     </div>
     <div>
+      <span class="charge-caption" aria-hidden="true">"Paid"</span>
       <input
         aria-label="Paid {number}"
         placeholder="Not paid yet"
