@@ -76,6 +76,12 @@ def add_shipment(forwarder, partner, number):
         office.call("sides/enter", id=shipment, change={"was": blank, "now": blank | entered})
         office.call("sides/set_final", id=shipment, seen=blank | entered, is_final=True)
 
+    # Each gets the longest proposal. Half are accepted, and the rest lapse at the close.
+    wanted = booking | {name: "𠮷" * 60 for name in ["origin", "destination"]}
+    forwarder.call("bookings/update", id=shipment, change={"was": booking, "now": wanted})
+    if number % 2:
+        partner.call("proposals/accept", seen=partner.call("shipments/get", id=shipment)["proposal"])
+
 
 def timed(client, export, **arguments):
     start = time.monotonic()
@@ -91,9 +97,11 @@ def run_month(log):
         list(clerks.map(lambda number: add_shipment(forwarder, partner, number), range(SHIPMENTS)))
 
     assert timed(partner, "shipment_list/search", query={"search": "nordic"})["total"] == SHIPMENTS
+    assert timed(partner, "overview/queues")["ours"]["count"] == SHIPMENTS // 2
     readiness = timed(forwarder, "closing/readiness", month="2020-01")
     timed(forwarder, "closing/close", seen=readiness["closable"])
     assert len(timed(partner, "statements/get", month="2020-01")["lines"]) == SHIPMENTS
+    assert partner.call("overview/queues")["ours"]["count"] == 0
 
     # The partner is due its costs, less half of the loss and the odd cent.
     due = Decimal("1549999999.84") * SHIPMENTS
