@@ -1,17 +1,9 @@
 # Notes
 
 ## Open questions
-The brief is silent on these. Each says what the app does today.
+Each says what the app does today.
 
-1. **May an office raise its quote?** No. If it could, it could edit its overrun away. So once a quote is saved, its total can only go down, and an office that mistyped it too low asks the other to share the overrun. The app can't tell whether a quote is the one that was really given, so the history shows when it was entered.
-2. **Is an overrun measured by charge, or by shipment?** By an office's total for the shipment, so its saving on one charge offsets its excess on another. A saving on the total is shared, like any profit.
-3. **Whose manager closes a month?** A manager of either office, alone.
-4. **What about an invoice that comes after its month is closed?** The office corrects its figures, and the difference goes on the next statement.
-5. **Do the offices use different currencies?** Every figure is entered in one currency, which is chosen at the start. The app converts nothing.
-6. **Has money moved on a shipment whose payments were entered and then taken out again?** No. Only the present figures count, so it can be canceled, and the history keeps what was entered.
-8. **May an office put off paying for a shipment?** Yes, for as long as it likes. It can leave its side open, or reopen it, even after agreeing to share an overrun. The alternative is a deadline, after which the other office's manager may settle it as it stands.
-11. **Do someone's invitations end when they're disabled?** No. So a manager who is leaving can invite another address of their own, and come back as a clerk. It's listed under People, where it can be withdrawn. The alternative is to record who sent each invitation, and withdraw theirs with them.
-12. **Is there a limit on comments and notes?** No, and a shipment's screen loads them all. A script added 20,000 comments in 20 seconds, which made that 22 MB. The alternative is a daily limit, or a history in pages.
+- **Should a first quote be refused if the booking changed while it was being typed?** It isn't. Until the other office has quoted or collected, the booking office can change sea to air at once, even while that office has its form open. Its quote is then fixed, though the history shows which came first. The alternative is to refuse a first quote unless the mode, route and month are still those that were shown.
 
 ## Rules that always hold
 
@@ -45,14 +37,16 @@ The brief is silent on these. Each says what the app does today.
 - A close takes every ready shipment of its month, and no other.
 - A closed statement is the sum of its lines, and never changes.
 - Nothing is settled twice. A shipment's lines on all the statements add up to what it came to when it was last settled.
-- A shipment is only settled when both offices have marked their figures final.
+- A shipment is only settled when both offices have marked their figures final. An office may leave its side open, or reopen it, with no deadline.
 - Only a manager of the office that's due can say that a statement has been paid, and that's never undone or rewritten.
 - A canceled shipment has nothing paid or collected on it.
 - No shipment is ever deleted, and nor is anything in its history.
+- Data that's already saved opens with the same amounts.
 
 ## Other rules
 - Someone can sign in once they've accepted their invitation, unless they're disabled. An invitation waits until it's accepted, withdrawn or disabled, even if its link has expired.
-- Either office can book a shipment. Only that office edits its details, and only until it's first settled.
+- Someone's invitations still work after they're disabled, until they're withdrawn.
+- Either office can book a shipment. Only that office edits its details or proposes a change, and only until it's first settled.
 - An edit of the mode, origin, destination or month of departure is a proposal once the other office has quoted or collected anything, and the whole edit waits. Canceling is one once either office has quoted. Anyone in the other office accepts it, or declines with a reason.
 - Accepting is refused if the change is no longer allowed, as when money has moved before a cancellation, or another shipment has taken the proposed reference. The proposal then goes on waiting.
 - One proposal waits on a shipment at a time. It ends when the booking office withdraws it, edits the details, cancels or proposes again, and lapses when the shipment is settled. Entering figures doesn't end it, and nor does saving the details unchanged.
@@ -60,16 +54,20 @@ The brief is silent on these. Each says what the app does today.
 - A reference is refused if it reads the same as another shipment's, whatever its case, the width of its letters and gaps, its kind of dash or its invisible characters. So are two such names for the offices. Letters of different alphabets count as different, even if they look alike.
 - Once the booking office has given its quote, the shipment keeps its hold on each reference that it's renamed from. It can go back to one, but no other shipment can take it.
 - A charge that hasn't been paid yet counts at its quote, and figures can't be final until every charge is paid.
-- An office has given its quote once it saves a charge or marks its side final. A charge that's added later was quoted at nothing, unless another is lowered by as much.
+- An office has given its quote once it saves a charge or marks its side final. Its total can then only go down, so an office that typed it too low asks the other to share the overrun. A charge that's added later was quoted at nothing, unless another is lowered by as much.
+- An overrun is measured on an office's total for the shipment, so its saving on one charge offsets its excess on another. A saving on the total is shared, like any profit.
 - Changing figures that were final makes them open again.
 - The history shows each charge that an edit added, changed or removed. Entries that the first release saved have only the totals.
 - A request to share, or a refusal, lapses when the overrun changes. An office can agree without being asked, or after refusing.
 - An unanswered request doesn't hold up a month. If it's agreed later, that's a correction.
-- A shipment can only be canceled if no money has moved on it and it has never been settled. Either office can restore it alone.
+- A shipment can only be canceled if no money has moved on it and it has never been settled. Only the present figures count, so a payment that was entered and taken out again doesn't stop that. Either office can restore it alone.
 - A shipment belongs to the month that it departs in. If that's closed, it goes to the month after the last closed one.
 - A shipment needs an office while that office's side isn't final, or it has a request or a proposal to answer. It can need both, and is then in both of the overview's lists.
 - Each line of a statement has what both offices bear of their overruns. In the spreadsheet, the other office's is the last column.
+- A manager of either office closes a month, alone.
+- If an invoice comes after its month is closed, the office corrects its figures, and the difference goes on the next statement.
 - Months end by UTC, and close in order. One with nothing to settle is passed over.
 - Amounts run from 0 to 99,999,999.99, a side has up to 30 charges, and a departure date is in the years 2000 to 2099.
-- The currency can't change once there's a shipment.
+- Every figure is in one currency, and nothing is converted. It can't change once there's a shipment.
+- There's no limit on how many comments and notes a shipment has, and its screen loads them all.
 - A search is refused if it's over 2,000 bytes, with its filter and order.

@@ -1,6 +1,6 @@
 # Halves
 
-A web app in which a freight forwarder and its partner office overseas split each shipment's profit. Each office enters what it quoted, paid and collected. An overrun stays with the office that quoted too low, unless the other agrees to share it. The shipments are netted into one statement a month, which a manager closes, and a later correction goes on the next one. NOTES.md has the rules, and the questions that the brief left open.
+A web app in which a freight forwarder and its partner office overseas split each shipment's profit. Each office enters what it quoted, paid and collected. An overrun stays with the office that quoted too low, unless the other agrees to share it. The shipments are netted into one statement a month, which a manager closes, and a later correction goes on the next one. Once a shipment has been quoted for, a change to the deal waits for the other office to accept it. NOTES.md has the rules.
 
     ADMIN_EMAIL=you@example.com ADMIN_PASSWORD=… stet run --watch
 
@@ -22,7 +22,7 @@ Open http://127.0.0.1:8081 and sign in. Name the offices, and invite your own pe
 - A close takes every ready shipment of its month, and no other. Each line is what was left to settle of its shipment.
 - The statement has just the totals that the manager sent, and each is the sum of the lines. The lines have the fingerprint that was sent. That other lines would have another fingerprint, and that the page sends the tally that it showed, are only tested.
 
-**About proposals** (src/proposals.stet): accepting succeeds only for the other office, and only for the waiting proposal that it sent. It makes just that change, and touches nobody's figures. Declining or withdrawing ends that proposal, and changes nothing else in the shipment. That a proposal holds what the booking office typed, and that the page sends the one that it showed, are only tested.
+**About proposals** (src/proposals.stet): accepting succeeds only for the other office, and only for the waiting proposal that it sent. It makes just that change, and touches nobody's figures. Declining or withdrawing ends that proposal, and changes nothing else in the shipment. That a proposal holds what the booking office typed, that no other call carries one out directly, and that the page sends the one that it showed, are only tested.
 
 **About people** (src/people.stet): once an office has an admin who can sign in, nobody outside it can invite to it, withdraw its invitations or give its roles. That's proved of the three calls that do those things, and a rule checks it of any other on every save. Only someone's own office disables or enables them, and no other call does that.
 
@@ -44,8 +44,8 @@ Rows that another release saved aren't covered by those proofs. They're checked 
 **About notes:** the one function that can open a note only opens those of the viewer's office.
 
 ## What's only tested
-`stet test --scripts` tests the rest: that valid requests other than agreeing and closing are accepted, asking and declining, everything on the page, who may read what, who may change whom within an office, just how an office with no admin gets one, screens that are out of date, races, lost replies and crashes.
-- Generated histories are compared with a plain model after each step. They have up to four charges a side, some unpaid, with agreements, corrections, cancellations and closes.
+`stet test --scripts` tests the rest: that valid requests other than agreeing and closing are accepted, asking and declining, which edits work at once, everything on the page, who may read what, who may change whom within an office, just how an office with no admin gets one, screens that are out of date, races, lost replies and crashes.
+- Generated histories are compared with a plain model after each step. They have up to four charges a side, some unpaid, with agreements, corrections, edits of the booking, cancellations, proposals and closes.
 - Other generated tests cover changes to the accounts, spellings of a name, renamings, and what the history shows of an edit.
 - Three leak tests show that no reply tells the other office what a note says or which shipment has one, or tells a clerk an email address.
 - A month of 1,000 shipments is run through the built server.
@@ -66,9 +66,9 @@ After changing a saved type, run `stet accept`. If `stet prove --thorough` saves
 ## Putting it online
 Stet's pages are experimental, and `stet doc KNOWN.pages` lists their known bugs.
 
-For a hosting service, run `stet release --verify --target x86_64-linux-gnu` and then `stet deploy docker`, which adds a Dockerfile and out/backup. Ship everything in out/, and give it these settings. `stet doc DEPLOY BACKUPS` has the rest.
+For a hosting service, run `stet release --verify --target x86_64-linux-gnu` and then `stet deploy docker`, which adds a Dockerfile and out/backup. Ship everything in out/, and give it these settings. Back up before a deploy, since an earlier release may refuse what a later one has saved. `stet doc DEPLOY BACKUPS` has the rest.
 - HOST=0.0.0.0 serves other machines, and PORT is 8080 by default. HOSTS lists the names that people call it by, separated by commas, such as notes.example.com or a router's nas.lan or nas.fritz.box. The server refuses any other, apart from an address or a local name such as localhost.
 - STET_BEHIND_PROXY=https says that a proxy in front of it handles TLS. With no proxy, as on a local network, set it to `none`. Passwords and cookies then travel unencrypted.
 - DATA is the folder that it saves in, which has to be on a disk that lasts. After the first start, set DATA_THERE=1, so that it won't start empty if that disk is missing. Back it up with `out/backup --from FOLDER --to NEW_FOLDER`, and never with cp.
-- ADMIN_EMAIL and ADMIN_PASSWORD add an admin. Use an address that's yours, since its mail can reset the password. If no admin can sign in, a new address adds another.
+- ADMIN_EMAIL and ADMIN_PASSWORD add an admin. Use an address that's yours, since its mail can reset the password. A new address adds another, always to the forwarder, which helps if its admins are locked out.
 - SMTP is the mail relay's HOST:PORT, and SMTP_LOGIN is user:password@HOST if it needs a login. MAIL_FROM is the sender's address, and SITE_URL is where a mail's links lead.
