@@ -1,5 +1,5 @@
 // What a shipment is, as the office that books it describes it.
-import time
+import time { YearMonth }
 
 pub type Reference = Text
   where not it.is_blank() and it.char_count() <= 30, "Enter a reference of up to 30 characters."
@@ -28,11 +28,12 @@ pub data Details {
 pub fn Details.route(self) -> Text { "{@origin} → {@destination}" }
 
 // The deal is what an office quotes for, and the month in which it's paid.
-pub fn Details.has_same_deal(self, other: Details) -> Bool {
-  @mode == other.mode
-    and @origin == other.origin
-    and @destination == other.destination
-    and @departs_on.year_month() == other.departs_on.year_month()
+pub data Deal { mode: Mode, origin: Name, destination: Name, month: YearMonth }
+
+pub fn Details.deal(self) -> Deal {
+  Deal { mode: @mode, origin: @origin, destination: @destination, month: @departs_on.year_month() }
 }
+
+pub fn Details.has_same_deal(self, other: Details) -> Bool { @deal() == other.deal() }
 
 pub type BookingChange = new_details(Details) | cancellation

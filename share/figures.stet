@@ -66,6 +66,17 @@ pub fn Figures.changes_since(self, earlier: Figures) -> List<ChargeChange> {
   changes
 }
 
+// ## Quotes
+
+// What the other office is asked to accept of a charge, which leaves out what was paid.
+pub data QuotedCharge { key id: Int, name: ChargeName, quoted: Amount }
+
+pub fn Figures.quoted_charges(self) -> List<QuotedCharge> {
+  @charges.map(charge => QuotedCharge { id: charge.id, name: charge.name, quoted: charge.quoted })
+}
+
+pub fn total_of(charges: [QuotedCharge]) -> Money { charges.sum(charge => charge.quoted) }
+
 // ## What the claims measure against
 // These share no code with the sums above, so that one slip can't change both.
 

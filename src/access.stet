@@ -189,6 +189,14 @@ pub fn Viewer.read_note(self, stored: Private<Note>) -> Note? {
   stored.read(private_rows.read_as(@office.name))
 }
 
+// ## Quotes
+
+pub fn Viewer.check_may_answer_quote(self, author: Office) {
+  if author == @office {
+    fail calls.forbidden("Only the other office can answer your quote.")
+  }
+}
+
 // ## Overruns
 
 pub fn Viewer.check_may_ask_for(self, author: Office) {

@@ -18,6 +18,7 @@ import ./model/side
 import ./overruns
 import ./people
 import ./proposals
+import ./quotes
 import ./routes
 import ./state { database }
 
@@ -27,7 +28,8 @@ claim never uses private_rows.read_as except [state.Viewer.read_note]
 // The rules would let any call by the other office agree for it, even one that declines.
 claim never uses side.Side.agree except [overruns.agree]
 
-// They'd let one accept a proposal, too.
+// They'd let one accept a quote or a proposal, too.
+claim never uses side.Side.accept_quote except [quotes.accept]
 claim never uses bookings.make_change except [bookings.update, bookings.cancel, proposals.accept]
 
 // The rules can't see who is disabled or enabled, so that's left to one call, which has a claim.

@@ -10,12 +10,14 @@ import ./closing { book_ready, close_month, tally_of }
 import ./main { play }
 import ./partnership { two_offices }
 import ./people { admin_of }
+import ./quotes { Quote }
+import ./shipments { SideFile }
 import ./sides { file_of, one_charge, save_figures }
 import ./statements
 
-const november = YearMonth { year: 2026, month: 11 }
-const december = YearMonth { year: 2026, month: 12 }
-const departure = "2026-11-10"
+pub const november = YearMonth { year: 2026, month: 11 }
+pub const december = YearMonth { year: 2026, month: 12 }
+pub const departure = "2026-11-10"
 
 pub fn edit_details(clerk: TestClient, id: Str, wanted: Details) {
   saved = clerk.send(Server.bookings.update(id, Edit.of(file_of(clerk, id).details, wanted)))
@@ -42,7 +44,7 @@ fn book_quoted(ann: TestClient, wei: TestClient) -> Text {
   id
 }
 
-fn due_to_partner(clerk: TestClient, month: YearMonth) -> Money {
+pub fn due_to_partner(clerk: TestClient, month: YearMonth) -> Money {
   clerk.send(Server.statements.get(month)).total.partner.due()
 }
 
@@ -85,7 +87,10 @@ test "a move within the month works at once, and one to another waits for the ot
     wei.send(Server.proposals.accept(shown))
     after = file_of(wei, id)
     expect after.details == next_month and after.status is :ready
-    expect after.ours == before.ours and after.theirs == before.theirs
+    for (was, now) in [(before.ours, after.ours), (before.theirs, after.theirs)] {
+      expect now == SideFile { ..was, quote: Quote { ..was.quote, deal: next_month.deal() } }
+    }
+
     expect due_to_partner(wei, november) == 0 and due_to_partner(wei, december) == 2_300
   })
 }

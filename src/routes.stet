@@ -11,6 +11,7 @@ import ./partnership
 import ./payments
 import ./people
 import ./proposals
+import ./quotes
 import ./remarks
 import ./reset
 import ./shipment_list
@@ -36,6 +37,7 @@ pub fn add(edit router: backend.Router) {
   payments.add_routes(edit router)
   people.add_routes(edit router)
   proposals.add_routes(edit router)
+  quotes.add_routes(edit router)
   remarks.add_routes(edit router)
   reset.add_routes(edit router)
   shipment_list.add_routes(edit router)

@@ -6,11 +6,12 @@ import server/two_worlds
 import ../share/figures { Charge }
 import ./account { signed_in }
 import ./bookings { book }
-import ./closing { book_ready, close_month, february, january, tally_of }
+import ./closing { book_ready, close_month, february, tally_of }
 import ./main { play }
 import ./overruns { book_with_overrun, own_overrun, their_overrun }
-import ./proposals { by_mode, edit_details, waiting_on }
-import ./sides { one_charge, save_final }
+import ./proposals { by_mode, december, edit_details, november, waiting_on }
+import ./quotes { their_quote }
+import ./sides { file_of, one_charge, save_figures, save_final }
 import ./people { admin_of, id_of, invited }
 
 // Both offices work on the same books, so what's tested is who is turned away.
@@ -95,6 +96,7 @@ fn try_each_decision(outsiders: [TestClient], partner_manager: TestClient, id: S
   expect own_overrun(partner_manager, id).value.unshared == 0
 
   try_each_answer(outsiders, partner_manager, id)
+  try_each_quote(outsiders, partner_manager)
 
   closing = Server.closing.close(Seen.of(tally_of(partner_manager, february)))
   for caller in outsiders + [partner_manager] {
@@ -134,6 +136,17 @@ fn try_each_answer(outsiders: [TestClient], partner: TestClient, id: Str) {
   }
 }
 
+// On another of the partner's shipments, the forwarder declines the quote and then accepts it.
+fn try_each_quote(outsiders: [TestClient], partner: TestClient) {
+  id = book(partner, "SHA-8")
+  save_figures(partner, id, one_charge(2_000, none))
+  quote = Seen.of(file_of(partner, id).ours.quote)
+  for outsider in outsiders {
+    _ = outsider.post_call(Server.quotes.decline(quote, "Too high"))
+    _ = outsider.post_call(Server.quotes.accept(quote))
+  }
+}
+
 const only_for_admins = """
   /_calls/partnership/* /_calls/people/* except /_calls/people/list /_calls/people/invite
   /_calls/people/withdraw /_calls/people/set_disabled /_calls/people/other_staffing
@@ -170,6 +183,9 @@ fn set_up_users(name: Str) -> Customer {
 // The access test can't find these requests by itself, since each depends on the one before.
 fn work_on_a_shipment(forwarder: TestClient, partner: TestClient, reference: Str) {
   id = book_with_overrun(forwarder, partner, reference)
+  forwarder.send(Server.quotes.decline(their_quote(forwarder, id), "It's too high"))
+  forwarder.send(Server.quotes.accept(their_quote(forwarder, id)))
+
   shown = own_overrun(partner, id)
   partner.send(Server.overruns.ask(shown, "Port congestion"))
   forwarder.send(Server.overruns.decline(shown, "It was announced"))
@@ -191,8 +207,9 @@ fn work_on_a_shipment(forwarder: TestClient, partner: TestClient, reference: Str
   partner.send(Server.sides.set_final(id, Seen.of(extended), false))
 }
 
+// No other shipment departs in these months, or the test would mix up whose month is whose.
 fn settle_a_month(forwarder: TestClient, partner_manager: TestClient, name: Str) {
-  month = if name == access_test.names[0] { january } else { february }
+  month = if name == access_test.names[0] { november } else { december }
   _ = book_ready(forwarder, partner_manager, "{name}-ready", "{month}-10")
   _ = close_month(partner_manager, month)
   partner_manager.send(Server.payments.confirm(month))

@@ -102,6 +102,16 @@ pub State is saved_state.Stored {
     )
     proved require kept_quotes
 
+    kept_acceptance = tx.keeps_rule(
+      "only the other office accepts a quote, and that's never undone",
+      all_side_changes(
+        before,
+        after,
+        (owner, was, now) => respects_acceptance(office == owner.other(), was, now),
+      ),
+    )
+    proved require kept_acceptance
+
     kept_references = tx.keeps_rule(
       "a reference that was quoted under stays with its shipment",
       former_references.all_old_rows(before.former_references, _ => false)
@@ -332,7 +342,9 @@ fn respects_deal(actor: Office?, before: Shipment?, after: Shipment?) -> Bool {
     and now.details.destination == was.details.destination
     and now.details.departs_on.year == was.details.departs_on.year
     and now.details.departs_on.month == was.details.departs_on.month
-  if not is_same_deal and (theirs.has_quoted or theirs.figures.collected > 0) { return false }
+  has_stake =
+    theirs.has_quoted or theirs.figures.collected > 0 or is_accepted(was.side(was.booked_by))
+  if not is_same_deal and has_stake { return false }
   was.is_canceled or not now.is_canceled or not (was.forwarder.has_quoted or was.partner.has_quoted)
 }
 
@@ -357,6 +369,14 @@ fn respects_quote(was: Side, now: Side) -> Bool {
   }
 
   now.has_quoted or now.figures.charges.is_empty() or now.figures == was.figures
+}
+
+// This doesn't call the mutations' helpers, so that a slip in one of those can't loosen a rule.
+fn is_accepted(side: Side) -> Bool { side.has_quoted and side.open_quote is none }
+
+fn respects_acceptance(is_other_office: Bool, was: Side, now: Side) -> Bool {
+  if is_accepted(was) { return is_accepted(now) }
+  not is_accepted(now) or (is_other_office and was.has_quoted)
 }
 
 // A shipment doesn't take another's former reference, and holds on to one that its booking office

@@ -7,10 +7,11 @@ import ../share/offices { Office }
 import ../share/split { Split }
 import ./model/event
 import ./model/shipment { Shipment }
-import ./model/side { Request }
+import ./model/side { OpenQuote, Request }
 import ./model/statement { month_for }
 import ./overruns { Overrun }
 import ./proposals { ProposalFile }
+import ./quotes { Quote }
 import ./shipment_list { Status, status_for }
 import ./state { State }
 
@@ -22,6 +23,8 @@ pub data SideFile {
   agreed: Money,
   request: Request,
   overrun: Overrun,
+  quote: Quote,
+  open_quote: OpenQuote?,  // none unless the quote still has to be accepted
 }
 
 fn SideFile.new(id: Str, saved: Shipment, office: Office) -> SideFile {
@@ -34,6 +37,8 @@ fn SideFile.new(id: Str, saved: Shipment, office: Office) -> SideFile {
     agreed: entered.agreed,
     request: entered.request,
     overrun: Overrun(id, saved, office),
+    quote: Quote(id, saved, office),
+    open_quote: if entered.needs_acceptance() { entered.open_quote } else { none },
   }
 }
 

@@ -12,7 +12,7 @@ export mutation enter(edit db: State, edit tx: Tx, id: Text, change: Edit<Figure
   if entered == ours.figures { return entered }
 
   (was, charges) = (ours.totals(), entered.changes_since(ours.figures))
-  ours.enter(entered)
+  ours.enter(entered, tx.now)
   db.save_shipment(
     edit tx,
     actor,
@@ -37,7 +37,7 @@ export mutation set_final(
   seen.check_unchanged(ours.figures)
   if ours.is_final == is_final { return }
 
-  if is_final { ours.mark_final() } else { ours.is_final = false }
+  if is_final { ours.mark_final(tx.now) } else { ours.is_final = false }
   changed = saved.with_side(actor.office, ours)
   db.save_shipment(edit tx, actor, id, changed, if is_final { :marked_final } else { :reopened })
 }

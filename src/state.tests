@@ -6,6 +6,7 @@ import ../share/figures { Figures, Money }
 import ./bookings { sample_details }
 import ./closing { february, january, march }
 import ./model/shipment { Proposal }
+import ./model/side { OpenQuote }
 import ./sides { one_charge }
 
 // Ann works at the forwarder, which has booked shipment 1, and Wei works at the partner, which has
@@ -24,6 +25,8 @@ fn sample_state() -> State {
   sample.history.put(("1", "a"), booking_by("ann", :forwarder))
   sample
 }
+
+const unanswered = OpenQuote { given_at: Moment.epoch() }
 
 fn booking_by(author_id: Str, office: Office) -> Event {
   Event { author_id, office, at: signed_by(author_id).at, deed: :booked }
@@ -141,7 +144,11 @@ test "the booking office doesn't change or cancel a quoted deal alone" {
   (quoted, collected) = (Side { has_quoted: true }, Side { figures: Figures { collected: 0.01 } })
   expect broken_by_booker(Side {}, each(quoted, collected), saved => { saved.details = changed })
     == rule
-  expect broken_by_booker(quoted, Side {}, saved => { saved.details = changed }) is none
+  expect broken_by_booker(quoted, Side {}, saved => { saved.details = changed }) == rule
+
+  unaccepted = Side { has_quoted: true, open_quote: unanswered }
+  expect broken_by_booker(unaccepted, Side {}, saved => { saved.details = changed }) is none
+  expect broken_by_booker(Side {}, unaccepted, saved => { saved.details = changed }) == rule
 
   later = sample_details("HAM-1", "2027-02-28")
   expect broken_by_booker(quoted, quoted, saved => { saved.details = later }) is none
@@ -252,6 +259,30 @@ test "a quote is never raised" {
     == rule
   expect broken_by_edit("wei", saved => { saved.partner.has_quoted = false }) == rule
   expect broken_by_edit("ann", saved => { saved.forwarder.figures = one_charge(5, 5) }) == rule
+}
+
+// Someone edits shipment 1, which is as `before` has it.
+fn broken_in(before: State, user_id: Str, make_edit: fn(edit Shipment)) -> Text? {
+  broken_from(before, user_id, :admin, db => {
+    _ = db.shipments.update("1", saved => make_edit(edit saved))
+  })
+}
+
+test "only the other office accepts a quote, and that's never undone" {
+  rule = "only the other office accepts a quote, and that's never undone"
+  var waiting = sample_state()
+  _ = waiting.shipments.update("1", saved => { saved.partner.open_quote = unanswered })
+  expect broken_in(waiting, "ann", saved => { saved.partner.open_quote = none }) is none
+  expect broken_in(waiting, each("wei", ""), saved => { saved.partner.open_quote = none }) == rule
+  expect broken_by_edit(each("ann", "wei"), saved => { saved.partner.open_quote = unanswered })
+    == rule
+
+  // A first quote can't pass for one that an earlier release saved.
+  first = Side { figures: one_charge(400, none), has_quoted: true }
+  expect broken_by_edit("ann", saved => { saved.forwarder = first }) == rule
+  expect broken_by_edit("ann", saved => {
+    saved.forwarder = Side { ..first, open_quote: unanswered }
+  }) is none
 }
 
 test "a reference that was quoted under stays with its shipment" {

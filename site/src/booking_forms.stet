@@ -58,7 +58,7 @@ pub view DetailsDialog(me: Me, file: ShipmentFile, on.close) {
       <DetailsFields draft={edit @draft}/>
       if file.is_deal_fixed {
         <p class="muted">
-          "{their_name(me)} has entered figures, so an edit of the mode, the route or the month waits for it to accept."
+          "{their_name(me)} has entered figures or accepted your quote, so an edit of the mode, the route or the month waits for it to accept."
         </p>
       }
       if file.proposal is not none {

@@ -1,7 +1,7 @@
 // Puts an entry of a shipment's history into words.
 import locale
 import ../../share/details { BookingChange, Details }
-import ../../share/figures { Charge, ChargeChange }
+import ../../share/figures { Charge, ChargeChange, QuotedCharge, total_of }
 import ../../share/split { Totals }
 import ../../src/account { Me }
 import ../../src/shipments { Deed }
@@ -26,6 +26,8 @@ pub fn summary_of(me: Me, deed: Deed) -> Text {
     :accepted(_, change) => "accepted the proposal to {aim_of(change)}"
     :turned_down(_, change, _) => "declined the proposal to {aim_of(change)}"
     :withdrew(_, change) => "withdrew the proposal to {aim_of(change)}"
+    :accepted_quote(charges) => "accepted the quote of {money(me, total_of(charges))}"
+    :declined_quote(charges, _) => "declined the quote of {money(me, total_of(charges))}"
   }
 }
 
@@ -52,8 +54,14 @@ pub fn detail_lines(me: Me, deed: Deed) -> List<Text> {
     :proposed(booking, change) | :accepted(booking, change) | :withdrew(booking, change) =>
       changed_values(booking, change)
     :turned_down(booking, change, reason) => changed_values(booking, change) + ["“{reason}”"]
+    :accepted_quote(charges) => [quote_text(me, charges)]
+    :declined_quote(charges, reason) => [quote_text(me, charges), "“{reason}”"]
     else => []
   }
+}
+
+pub fn quote_text(me: Me, charges: [QuotedCharge]) -> Text {
+  charges.map(charge => "{charge.name}: {money(me, charge.quoted)}").join(" · ")
 }
 
 fn change_text(me: Me, change: ChargeChange) -> Text {

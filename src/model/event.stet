@@ -1,7 +1,7 @@
 // An entry in a shipment's history.
 import time { YearMonth }
 import /share/details { BookingChange, Details }
-import /share/figures { ChargeChange, Money }
+import /share/figures { ChargeChange, Money, QuotedCharge }
 import /share/offices { Office }
 import /share/split { Totals }
 
@@ -23,5 +23,7 @@ pub type Deed =
   | accepted(booking: Details, change: BookingChange)
   | turned_down(booking: Details, change: BookingChange, reason: Text)
   | withdrew(booking: Details, change: BookingChange)
+  | accepted_quote(charges: List<QuotedCharge>)
+  | declined_quote(charges: List<QuotedCharge>, reason: Text)
 
 pub data Event { author_id: Text, office: Office, at: Moment, deed: Deed }

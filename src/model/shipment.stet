@@ -78,7 +78,9 @@ pub fn Shipment.has_moved_money(self) -> Bool {
 }
 
 // Whether the other office has a stake in the mode, the route and the month.
-pub fn Shipment.is_deal_fixed(self) -> Bool { not @side(@booked_by.other()).is_blank() }
+pub fn Shipment.is_deal_fixed(self) -> Bool {
+  not @side(@booked_by.other()).is_blank() or @side(@booked_by).is_quote_accepted()
+}
 
 pub fn Shipment.needs_consent(self, change: BookingChange) -> Bool {
   match change {
@@ -103,12 +105,13 @@ pub fn Shipment.stage(self) -> Stage {
 // ## The harm that must never happen
 
 // Once an office has spent its quote and whatever was agreed, nothing that it does to its charges
-// can cost the other office a cent. It may raise, add, remove or requote any of them. Nothing calls
+// can cost the other office a cent. It may raise, add, remove or lower any of them. Nothing calls
 // this, which is here to be proved.
 pub fn editing_charges_never_costs_the_other(
   saved: Shipment,
   author: Office,
   entered: Figures,
+  at: Moment,
 ) -> ProofOnly<Bool> {
   claim result
 
@@ -119,7 +122,7 @@ pub fn editing_charges_never_costs_the_other(
     return proof_only(true)
   }
 
-  theirs.enter(entered) catch _ { return proof_only(true) }
+  theirs.enter(entered, at) catch _ { return proof_only(true) }
 
   was = saved.split().share(author.other())
   now = saved.with_side(author, theirs).split().share(author.other())

@@ -6,19 +6,39 @@ import /share/split { Totals }
 // Where things stand with the part of an overrun that isn't shared.
 pub type Request = not_asked | asked(reason: Text) | declined(reason: Text)
 
+// A quote that the other office hasn't accepted. `changed_at` is when its charges were last edited.
+pub data OpenQuote { given_at: Moment, changed_at: Moment? = none, refusal: Text? = none }
+
 pub data Side {
   figures: Figures = Figures {},
   has_quoted: Bool = false,
   is_final: Bool = false,
   agreed: Money = 0,  // how much of its overrun the other office has agreed to share
   request: Request = :not_asked,
+
+  // This is none before the quote is given and once it's accepted, so the quotes that earlier
+  // releases saved count as accepted.
+  open_quote: OpenQuote? = none,
 }
 
 pub fn Side.totals(self) -> Totals { Totals(@figures, @agreed) }
 
 pub fn Side.is_blank(self) -> Bool { not @has_quoted and @figures.collected == 0 }
 
-pub fn Side.enter(edit self, entered: Figures) {
+// A total of zero needs no answer.
+pub fn Side.needs_acceptance(self) -> Bool { @open_quote is not none and @figures.quoted() > 0 }
+
+pub fn Side.is_quote_accepted(self) -> Bool { @has_quoted and @open_quote is none }
+
+pub fn Side.is_quote_waiting(self) -> Bool { @needs_acceptance() and @open_quote?.refusal is none }
+
+pub fn Side.is_quote_declined(self) -> Bool {
+  @needs_acceptance() and @open_quote?.refusal is not none
+}
+
+pub fn Side.is_ready(self) -> Bool { @is_final and not @needs_acceptance() }
+
+pub fn Side.enter(edit self, entered: Figures, now: Moment) {
   claim fails == (old @has_quoted and entered.quoted() > (old @figures).quoted())
   claim if succeeds { @figures == entered }
 
@@ -28,24 +48,37 @@ pub fn Side.enter(edit self, entered: Figures) {
     )
   }
 
+  if edit @open_quote is some(open) {
+    if entered.quoted_charges() != @figures.quoted_charges() { open.changed_at = now }
+    if entered.quoted() < @figures.quoted() { open.refusal = none }
+  }
+
+  if not entered.charges.is_empty() { @give_quote(now) }
   if entered.overrun() != @figures.overrun() { @request = :not_asked }
 
   // Otherwise what's left of an old agreement would cover a later, different overrun.
   @agreed = min(@agreed, entered.overrun())
   @figures = entered
-  @has_quoted = @has_quoted or not entered.charges.is_empty()
   @is_final = false
 }
 
-pub fn Side.mark_final(edit self) {
+pub fn Side.mark_final(edit self, now: Moment) {
   if not @figures.is_all_paid() {
     fail calls.invalid("Enter what you paid for every charge first.")
   }
 
   // An office that finishes with no charges has quoted nothing.
-  @has_quoted = true
+  @give_quote(now)
   @is_final = true
 }
+
+fn Side.give_quote(edit self, now: Moment) {
+  if @has_quoted { return }
+  @has_quoted = true
+  @open_quote = OpenQuote { given_at: now }
+}
+
+pub fn Side.accept_quote(edit self) { @open_quote = none }
 
 // `shown` is the amount that was on the other office's screen.
 pub fn Side.agree(edit self, shown: Money) {

@@ -1,0 +1,158 @@
+import calls { Edit }
+import tasks
+import server/scenarios { TestClient }
+import ../share/details { Details }
+import ../share/figures { Charge, Figures }
+import ./bookings { book, sample_details }
+import ./main { play }
+import ./partnership { two_offices }
+import ./people { admin_of }
+import ./proposals { by_mode, cancel_together, departure, edit_details }
+import ./sides { file_of, one_charge, save_figures, save_final }
+
+pub fn their_quote(clerk: TestClient, id: Str) -> Seen<Quote> {
+  Seen.of(file_of(clerk, id).theirs.quote)
+}
+
+// Each office accepts the other's quote, if that needs it.
+pub fn accept_quotes(ann: TestClient, wei: TestClient, id: Str) {
+  for clerk in [ann, wei] {
+    theirs = file_of(clerk, id).theirs
+    if theirs.open_quote is not none { clerk.send(Server.quotes.accept(Seen.of(theirs.quote))) }
+  }
+}
+
+test "only the other office answers a quote, and it can accept after declining" with scenarios {
+  play(() => {
+    (ann, wei) = two_offices()
+    id = book(ann, "HAM-1")
+    save_figures(wei, id, one_charge(2_900, 2_900))
+    shown = their_quote(ann, id)
+    (accepting, declining) = (Server.quotes.accept(shown), Server.quotes.decline(shown, "Too high"))
+    for call in [accepting, declining] {
+      expect admin_of(:partner).send(call) fails e and e.kind is :forbidden
+    }
+
+    ann.send(declining)
+    expect file_of(wei, id).ours.open_quote?.refusal == "Too high"
+    expect ann.send(declining) fails e and e.message == nothing_waits
+    ann.send(accepting)
+    for call in [accepting, declining] {
+      expect ann.send(call) fails e and e.message == nothing_waits
+    }
+
+    save_figures(wei, id, one_charge(2_800, 3_000))
+    expect file_of(wei, id).ours.open_quote is none
+  })
+}
+
+test "only a lower total makes a declined quote wait again, and zero needs no answer"
+    with scenarios {
+  play(() => {
+    (ann, wei) = two_offices()
+    id = book(ann, "HAM-1")
+    save_figures(wei, id, one_charge(2_900, none))
+    ann.send(Server.quotes.decline(their_quote(ann, id), "Too high"))
+    save_figures(wei, id, Figures { charges: [Charge { id: 2, name: "Ocean", quoted: 2_900 }] })
+    expect file_of(wei, id).ours.open_quote?.refusal == "Too high"
+
+    save_figures(wei, id, one_charge(2_899.99, none))
+    expect file_of(wei, id).ours.open_quote is some(open) and open.refusal is none
+    ann.send(Server.quotes.decline(their_quote(ann, id), "Still too high"))
+    save_figures(wei, id, one_charge(0, 2_900))
+    expect file_of(wei, id).ours.open_quote is none
+    expect ann.send(Server.quotes.accept(their_quote(ann, id))) fails e
+      and e.message == nothing_waits
+  })
+}
+
+test "an answer is refused once the charges, mode, route or month are no longer those shown"
+    with scenarios {
+  play(() => {
+    (ann, wei) = two_offices()
+    id = book(ann, "HAM-1", departure)
+    save_figures(ann, id, one_charge(400, none))
+    shown = their_quote(wei, id)
+    answers = [Server.quotes.accept(shown), Server.quotes.decline(shown, "No")]
+    booked = by_mode(:sea)
+    for changed in [
+      by_mode(:air),
+      Details { ..booked, origin: "Xiamen" },
+      Details { ..booked, destination: "Kiel" },
+      sample_details("HAM-1", "2026-12-10"),
+      sample_details("HAM-1", "2027-11-10"),
+    ] {
+      edit_details(ann, id, changed)
+      for call in answers {
+        expect wei.send(call) fails e and e.code == "changed_elsewhere"
+      }
+    }
+
+    edit_details(ann, id, Details { ..sample_details("HAM-2", "2026-11-30"), customer: "Baltic" })
+    save_figures(ann, id, Figures { charges: [Charge { id: 1, name: "Bribe", quoted: 400 }] })
+    for call in answers {
+      expect wei.send(call) fails e and e.code == "changed_elsewhere"
+    }
+
+    // None of what differs now is part of the quote or the deal.
+    save_final(ann, id, one_charge(400, 450, collected: 3_000))
+    wei.send(Server.quotes.accept(shown))
+  })
+}
+
+test "a quote on a canceled shipment can't be answered until that's restored" with scenarios {
+  play(() => {
+    (ann, wei) = two_offices()
+    id = book(ann, "HAM-1")
+    save_figures(wei, id, one_charge(2_000, none))
+    cancel_together(ann, wei, id)
+    shown = their_quote(ann, id)
+    for call in [Server.quotes.accept(shown), Server.quotes.decline(shown, "No")] {
+      expect ann.send(call) fails e and e.message.contains("Restore it first")
+    }
+
+    wei.send(Server.bookings.restore(id))
+    ann.send(Server.quotes.accept(shown))
+  })
+}
+
+test "when an acceptance races with a change of mode, only the deal that was shown is accepted"
+    with scenarios {
+  play(() => {
+    (ann, wei) = two_offices()
+    id = book(ann, "HAM-1", departure)
+    save_figures(ann, id, one_charge(400, none))
+    attempts = [
+      wei.new_call(Server.quotes.accept(their_quote(wei, id))),
+      ann.new_call(Server.bookings.update(id, Edit.of(by_mode(:sea), by_mode(:air)))),
+    ]
+    replies = simulate(only: [], () => tasks.map_index(2, i => attempts[i].send()))
+    is_accepted = replies[0].status() == 200
+    expect is_accepted or replies[0].contains("changed_elsewhere")
+
+    file = file_of(wei, id)
+    expect (file.theirs.open_quote is none) == is_accepted
+    expect file.details == by_mode(if is_accepted { :sea } else { :air })
+  })
+}
+
+test "the other office's acceptance fixes the deal, which a refusal or a total of zero doesn't"
+    with scenarios {
+  play(() => {
+    (ann, wei) = two_offices()
+    (id, free) = (book(ann, "HAM-1", departure), book(ann, "HAM-2", departure))
+    save_final(ann, free, Figures {})
+    edit_details(ann, free, by_mode(:air, "HAM-2"))
+    expect file_of(wei, free).details.mode is :air
+
+    save_figures(ann, id, one_charge(400, none))
+    wei.send(Server.quotes.decline(their_quote(wei, id), "Too high"))
+    edit_details(ann, id, by_mode(:rail))
+    accept_quotes(ann, wei, id)
+
+    // Lowering it to nothing isn't a way out.
+    save_figures(ann, id, Figures {})
+    edit_details(ann, id, by_mode(:air))
+    expect file_of(wei, id).details.mode is :rail and file_of(wei, id).proposal is not none
+  })
+}
