@@ -5,6 +5,7 @@ import ./bookings { book }
 import ./main { play }
 import ./overruns { their_overrun }
 import ./partnership { two_offices }
+import ./quotes { accept_quotes }
 import ./sides { file_of, one_charge, save_figures, save_final }
 import ./shipments
 import ./statements
@@ -24,6 +25,7 @@ pub fn book_ready(
   id = book(ann, reference, departs_on)
   save_final(ann, id, one_charge(400, 400, collected: 3_000))
   save_final(wei, id, one_charge(2_000, paid))
+  accept_quotes(ann, wei, id)
   id
 }
 

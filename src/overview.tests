@@ -7,6 +7,7 @@ import ./overruns { own_overrun }
 import ./partnership { two_offices }
 import ./payments
 import ./proposals { by_mode, cancel_together, edit_details }
+import ./quotes { accept_quotes }
 import ./sides { one_charge, save_figures, save_final }
 import ./statements { two_months }
 
@@ -99,6 +100,7 @@ test "whatever is left to do, each list and its link have just the shipments tha
         }
       }
 
+      accept_quotes(ann, wei, id)
       if is_proposed { edit_details(ann, id, by_mode(:air, reference)) }
     }
 

@@ -10,7 +10,7 @@ import ./closing { book_ready, close_month, tally_of }
 import ./main { play }
 import ./partnership { two_offices }
 import ./people { admin_of }
-import ./quotes { Quote }
+import ./quotes { Quote, accept_quotes }
 import ./shipments { SideFile }
 import ./sides { file_of, one_charge, save_figures }
 import ./statements
@@ -132,6 +132,7 @@ test "an office can't cancel what it has quoted alone" with scenarios {
     expect wei.send(Server.proposals.accept(waiting_on(wei, id))) fails e
       and e.message.contains("has to be settled")
 
+    accept_quotes(ann, wei, second)
     cancel_together(ann, wei, second)
     expect file_of(wei, second).status is :canceled
     ann.send(Server.bookings.restore(second))

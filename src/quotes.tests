@@ -2,13 +2,18 @@ import calls { Edit }
 import tasks
 import server/scenarios { TestClient }
 import ../share/details { Details }
-import ../share/figures { Charge, Figures }
+import ../share/figures { Amount, Charge, Figures }
 import ./bookings { book, sample_details }
 import ./main { play }
+import ./overview
 import ./partnership { two_offices }
 import ./people { admin_of }
-import ./proposals { by_mode, cancel_together, departure, edit_details }
+import ./proposals {
+  by_mode, cancel_together, departure, due_to_partner, edit_details, november, waiting_on,
+}
+import ./shipment_list { Status }
 import ./sides { file_of, one_charge, save_figures, save_final }
+import ./statements
 
 pub fn their_quote(clerk: TestClient, id: Str) -> Seen<Quote> {
   Seen.of(file_of(clerk, id).theirs.quote)
@@ -20,6 +25,64 @@ pub fn accept_quotes(ann: TestClient, wei: TestClient, id: Str) {
     theirs = file_of(clerk, id).theirs
     if theirs.open_quote is not none { clerk.send(Server.quotes.accept(Seen.of(theirs.quote))) }
   }
+}
+
+// Ann books a shipment for November. She has quoted and paid 400 and is final, and Wei has accepted
+// that.
+pub fn book_accepted(
+  ann: TestClient,
+  wei: TestClient,
+  collected: Amount = 3_000,
+  reference: Str = "HAM-1",
+) -> Text {
+  id = book(ann, reference, departure)
+  save_final(ann, id, one_charge(400, 400, collected: collected))
+  accept_quotes(ann, wei, id)
+  id
+}
+
+// Gives what the overview says that the clerk's office has to do, and then what it's waiting for.
+pub fn work_of(clerk: TestClient) -> (List<Status>, List<Status>) {
+  queues = clerk.send(Server.overview.queues())
+  (queues.ours.first.map(row => row.status), queues.theirs.first.map(row => row.status))
+}
+
+test "a quote that's entered with its invoice isn't settled until the other office accepts it"
+    with scenarios {
+  play(() => {
+    (ann, wei) = two_offices()
+    id = book_accepted(ann, wei)
+    save_final(wei, id, one_charge(2_900, 2_900))
+    month = ann.send(Server.statements.get(november))
+    expect month.lines.is_empty() and month.waiting.size == 1
+    expect file_of(ann, id).split?.partner.due() == 2_750
+    expect work_of(ann) == ([:needs_answer], []) and work_of(wei) == ([], [:quoted])
+
+    shown = their_quote(ann, id)
+    expect admin_of(:partner).send(Server.quotes.accept(shown)) fails e and e.kind is :forbidden
+    ann.send(Server.quotes.decline(shown, "You quoted 2,000"))
+    expect work_of(ann) == ([], [:waiting]) and work_of(wei) == ([:quote_declined], [])
+
+    save_final(wei, id, one_charge(2_000, 2_900))
+    expect work_of(ann) == ([:needs_answer], []) and due_to_partner(ann, november) == 0
+    expect ann.send(Server.quotes.accept(shown)) fails e and e.code == "changed_elsewhere"
+    ann.send(Server.quotes.accept(their_quote(ann, id)))
+    expect due_to_partner(ann, november) == 2_300
+      and file_of(ann, id).theirs.overrun.unshared == 900
+  })
+}
+
+test "an office that has only accepted a quote has a say in the deal, and can finish with nothing"
+    with scenarios {
+  play(() => {
+    (ann, wei) = two_offices()
+    id = book_accepted(ann, wei)
+    edit_details(ann, id, by_mode(:air))
+    wei.send(Server.proposals.decline(waiting_on(wei, id), "It goes by sea"))
+    save_final(wei, id, Figures {})
+    expect file_of(ann, id).details.mode is :sea and file_of(ann, id).status is :ready
+    expect due_to_partner(ann, november) == 1_300
+  })
 }
 
 test "only the other office answers a quote, and it can accept after declining" with scenarios {

@@ -10,7 +10,7 @@ import ./closing { book_ready, close_month, february, tally_of }
 import ./main { play }
 import ./overruns { book_with_overrun, own_overrun, their_overrun }
 import ./proposals { by_mode, december, edit_details, november, waiting_on }
-import ./quotes { their_quote }
+import ./quotes { accept_quotes, their_quote }
 import ./sides { file_of, one_charge, save_figures, save_final }
 import ./people { admin_of, id_of, invited }
 
@@ -78,6 +78,7 @@ fn book_with_two_overruns(forwarder: TestClient, partner: TestClient) -> Text {
   id = book(forwarder, "HAM-1")
   save_final(forwarder, id, one_charge(400, 450))
   save_final(partner, id, one_charge(2_000, 2_200, collected: 3_000))
+  accept_quotes(forwarder, partner, id)
   id
 }
 

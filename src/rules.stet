@@ -189,7 +189,7 @@ pub State is saved_state.Stored {
     proved require kept_statements
 
     kept_settling = tx.keeps_rule(
-      "a shipment is only settled at its final figures",
+      "a shipment is only settled at its final figures, with both quotes accepted",
       shipments.all_changes(before.shipments, (_, was, now) => respects_settling(was, now)),
     )
     proved require kept_settling
@@ -424,7 +424,11 @@ fn strands_money(row: Shipment?) -> Bool {
 fn respects_settling(was: Shipment?, after: Shipment?) -> Bool {
   now = after else return true
   if now.settled == was?.settled { return true }
-  now.forwarder.is_final and now.partner.is_final and now.settled == now.split()
+  may_settle(now.forwarder) and may_settle(now.partner) and now.settled == now.split()
+}
+
+fn may_settle(side: Side) -> Bool {
+  side.is_final and (side.open_quote is none or side.figures.quoted() <= 0)
 }
 
 fn State.has_closed_after(self, month: YearMonth) -> Bool {

@@ -15,9 +15,11 @@ import ./state { State, Viewer }
 // Where a shipment stands for one office, with the most urgent first.
 pub type Status =
   | needs_answer
+  | quote_declined
   | needs_figures
   | asked
   | proposed
+  | quoted
   | waiting
   | ready
   | settled
@@ -28,22 +30,31 @@ pub fn status_for(office: Office, saved: Shipment) -> Status {
     :canceled => :canceled
     :ready => :ready
     :settled => :settled
-    :open => panic("an open shipment needs one office's figures")
+    :open => panic("an open shipment needs one office's figures or its answer")
   }
 }
 
 // What this office has to do next, if anything.
 pub fn task_for(office: Office, saved: Shipment) -> Status? {
   if saved.is_canceled { return none }
-  is_asked = saved.side(office.other()).request is :asked(_)
-  if is_asked or (saved.proposal is not none and saved.booked_by != office) { return :needs_answer }
-  if saved.side(office).is_final { none } else { :needs_figures }
+  if question_from(office.other(), saved) is not none { return :needs_answer }
+  ours = saved.side(office)
+  if ours.is_quote_declined() { return :quote_declined }
+  if ours.is_final { none } else { :needs_figures }
 }
 
 // What it's waiting on the other office for, whether or not it has a task of its own.
 pub fn wait_for(office: Office, saved: Shipment) -> Status? {
-  if (try task_for(office.other(), saved)) is :needs_figures { return :waiting }
-  if saved.side(office).request is :asked(_) { :asked } else { :proposed }
+  if task_for(office.other(), saved) is none { return none }
+  question_from(office, saved) else :waiting
+}
+
+// What this office has put to the other, and has had no answer to.
+fn question_from(office: Office, saved: Shipment) -> Status? {
+  ours = saved.side(office)
+  if ours.request is :asked(_) { return :asked }
+  if saved.proposal is not none and saved.booked_by == office { return :proposed }
+  if ours.is_quote_waiting() { :quoted } else { none }
 }
 
 // `status` and `due` are from the reader's side.

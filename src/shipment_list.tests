@@ -4,6 +4,7 @@ import ../share/details { Details }
 import ./bookings { book, sample_details }
 import ./main { play }
 import ./partnership { two_offices }
+import ./quotes { accept_quotes }
 import ./sides { one_charge, save_figures, save_final }
 
 // A makes 600 and is ready, B loses 100 and is waiting for Wei, and C has only Ann's figures.
@@ -16,6 +17,7 @@ fn three_shipments() -> (TestClient, TestClient) {
   save_final(ann, b, one_charge(700, 700))
   save_figures(wei, b, one_charge(300, none, collected: 900))
   save_figures(ann, c, one_charge(50, none))
+  for id in [a, b, c] { accept_quotes(ann, wei, id) }
   (ann, wei)
 }
 

@@ -5,6 +5,7 @@ import ./bookings { book }
 import ./main { play }
 import ./partnership { two_offices }
 import ./proposals { cancel_together }
+import ./quotes { accept_quotes }
 import ./shipments { ShipmentFile }
 import ./statements
 
@@ -62,6 +63,7 @@ test "figures are final only when they're all paid, and until they change" with 
     expect save_final(wei, id, one_charge(2_000, none)) fails e
       and e.message == "Enter what you paid for every charge first."
     save_final(wei, id, one_charge(2_000, 2_000))
+    accept_quotes(ann, wei, id)
     save_figures(wei, id, one_charge(2_000, 2_000))
     expect file_of(ann, id).status is :ready
     save_figures(wei, id, one_charge(2_000, 1_900))

@@ -2,7 +2,7 @@
 // would notice if a rule were weakened or removed.
 import system { FakeDisk }
 import ../share/details { BookingChange, Details }
-import ../share/figures { Figures, Money }
+import ../share/figures { Amount, Figures, Money }
 import ./bookings { sample_details }
 import ./closing { february, january, march }
 import ./model/shipment { Proposal }
@@ -418,8 +418,8 @@ test "months close in order" {
     == "months close in order"
 }
 
-test "a shipment is only settled at its final figures" {
-  rule = "a shipment is only settled at its final figures"
+test "a shipment is only settled at its final figures, with both quotes accepted" {
+  rule = "a shipment is only settled at its final figures, with both quotes accepted"
   expect broken_rule("ann", :manager, db => force_close(edit db, february)) == rule
 
   var half_final = ready_state()
@@ -438,6 +438,18 @@ test "a shipment is only settled at its final figures" {
   })
 
   expect at_nothing == rule
+
+  office = each(Office.forwarder, Office.partner)
+  expect broken_by_settling_unaccepted(office, 0.01) == rule
+  expect broken_by_settling_unaccepted(office, 0) is none
+}
+
+fn broken_by_settling_unaccepted(office: Office, quoted: Amount) -> Text? {
+  var before = ready_state()
+  figures = one_charge(quoted, 50)
+  unaccepted = Side { figures, has_quoted: true, is_final: true, open_quote: unanswered }
+  _ = before.shipments.update("1", saved => { saved = saved.with_side(office, unaccepted) })
+  broken_from(before, "ann", :manager, db => force_close(edit db, february))
 }
 
 test "a closed statement never changes" {

@@ -7,6 +7,7 @@ import ./main { play }
 import ./overruns { own_overrun }
 import ./partnership { two_offices }
 import ./people { invited }
+import ./quotes { accept_quotes }
 import ./sides { one_charge, save_figures, save_final }
 
 // January is closed, with 2,300 due to Shanghai. In February, Hamburg is due 40 from a refund on
@@ -23,7 +24,9 @@ pub fn two_months() -> (TestClient, TestClient) {
   losing = book(wei, "SHA-3", "2027-02-20")
   save_final(ann, losing, one_charge(700, 730))
   save_final(wei, losing, one_charge(300, 300, collected: 900))
-  save_final(wei, book(wei, "SHA-4", "2027-02-25"), one_charge(50, 50))
+  slow = book(wei, "SHA-4", "2027-02-25")
+  save_final(wei, slow, one_charge(50, 50))
+  for id in [losing, slow] { accept_quotes(ann, wei, id) }
   (ann, wei)
 }
 
@@ -161,6 +164,8 @@ test "each office's overruns on the worksheet can be traced to the lines, and in
       for office in 0..2 {
         save_final(managers[office], id, one_charge(4, Money(amounts[office])))
       }
+
+      accept_quotes(ann, wei, id)
     }
 
     if is_closed { _ = close_month(ann, february) }

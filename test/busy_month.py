@@ -75,6 +75,7 @@ def add_shipment(forwarder, partner, number):
     for office, entered in [(forwarder, {"collected": LARGEST}), (partner, {"charges": charges})]:
         office.call("sides/enter", id=shipment, change={"was": blank, "now": blank | entered})
         office.call("sides/set_final", id=shipment, seen=blank | entered, is_final=True)
+    forwarder.call("quotes/accept", seen=forwarder.call("shipments/get", id=shipment)["theirs"]["quote"])
 
     # Each gets the longest proposal. Half are accepted, and the rest lapse at the close.
     wanted = booking | {name: "𠮷" * 60 for name in ["origin", "destination"]}

@@ -34,9 +34,11 @@ pub view ModeIcon(mode: Mode) {
 pub fn status_label(me: Me, status: Status) -> Text {
   match status {
     :needs_answer => "Needs your answer"
+    :quote_declined => "Your quote was declined"
     :needs_figures => "Needs your figures"
     :asked => "You asked to share"
     :proposed => "You proposed a change"
+    :quoted => "You gave a quote"
     :waiting => "Waiting for {their_name(me)}"
     :ready => "Ready to settle"
     :settled => "Settled"
@@ -47,7 +49,7 @@ pub fn status_label(me: Me, status: Status) -> Text {
 pub view StatusBadge(me: Me, status: Status) {
   <span
     class="badge"
-    class.danger={status is :needs_answer}
+    class.danger={status is :needs_answer | :quote_declined}
     class.warning={status is :needs_figures}
     class.primary={status is :ready}
     class.success={status is :settled}

@@ -93,13 +93,21 @@ pub fn Shipment.needs_consent(self, change: BookingChange) -> Bool {
 pub type Stage = open | ready | settled | canceled
 
 pub fn Shipment.stage(self) -> Stage {
-  // It's ready once both sides are final, for as long as some of it is left to settle.
+  // It's ready once both sides are final and both quotes are accepted, for as long as some of it is
+  // left to settle.
   claim (result is :ready)
-    == (@forwarder.is_final and @partner.is_final and not @is_canceled and @settled != @split())
+    == (is_finished(@forwarder)
+      and is_finished(@partner)
+      and not @is_canceled
+      and @settled != @split())
 
   if @is_canceled { return :canceled }
-  if not (@forwarder.is_final and @partner.is_final) { return :open }
+  if not (@forwarder.is_ready() and @partner.is_ready()) { return :open }
   if @settled == @split() { :settled } else { :ready }
+}
+
+spec fn is_finished(entered: Side) -> Bool {
+  entered.is_final and (entered.open_quote is none or cents_quoted(entered.figures) <= 0)
 }
 
 // ## The harm that must never happen

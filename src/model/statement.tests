@@ -7,8 +7,10 @@ import ../bookings { book, sample_details }
 import ../closing { close_month }
 import ../main { play }
 import ../overruns { their_overrun }
+import ../overview
 import ../partnership { two_offices }
 import ../proposals { ProposalFile, edit_details }
+import ../quotes { Quote }
 import ../sides { file_of, save_figures }
 import ../statements
 
@@ -34,12 +36,21 @@ fn Entry.excess(self) -> Int {
   @charges.sum(charge => if charge.paid is some(paid) { paid - charge.quoted } else { 0 })
 }
 
+fn Entry.quotes(self) -> List<Int> { @charges.map(charge => Int(charge.quoted)) }
+
+type Verdict = unanswered | declined | accepted
+
+// `approved` is the total that the other office last accepted, as its screen had it.
 data PlainSide {
   entry: Entry = Entry {},
   has_quoted: Bool = false,
+  verdict: Verdict = :unanswered,
+  approved: Int = 0,
   is_final: Bool = false,
   agreed: Int = 0,
 }
+
+fn PlainSide.is_cleared(self) -> Bool { @verdict is :accepted or @entry.quoted() == 0 }
 
 fn PlainSide.overrun(self) -> Int { max(@entry.excess(), 0) }
 
@@ -65,6 +76,8 @@ fn PlainBooking.toggled(self, details: [Detail]) -> PlainBooking {
 fn PlainBooking.month(self) -> Int {
   @departure + @altered.count(it => it is :month) + 12 * @altered.count(it => it is :year)
 }
+
+fn PlainBooking.deal(self) -> List<Detail> { @altered.filter(it => it is not :day | :customer) }
 
 type PlainProposal = rebook(PlainBooking) | cancel
 
@@ -95,7 +108,17 @@ fn PlainShipment.figures(self) -> List<Int> {
 }
 
 fn PlainShipment.is_ready(self) -> Bool {
-  not @is_canceled and @sides.all(side => side.is_final) and @figures() != @settled_figures
+  not @is_canceled
+    and @sides.all(side => side.is_final and side.is_cleared())
+    and @figures() != @settled_figures
+}
+
+fn PlainShipment.needs(self, office: Int) -> Bool {
+  (ours, theirs) = (@sides[office], @sides[1 - office])
+  has_quote_to_answer = not theirs.is_cleared() and theirs.verdict is :unanswered
+  has_proposal_to_answer = @proposal is not none and office != @booked_by
+  has_own_work = not ours.is_final or (not ours.is_cleared() and ours.verdict is :declined)
+  not @is_canceled and (has_quote_to_answer or has_proposal_to_answer or has_own_work)
 }
 
 // `lines` has each shipment's number, and what's due to the forwarder on it.
@@ -126,6 +149,7 @@ fn Books.drafts(self) -> List<PlainStatement> {
 type Answer = accept | decline | withdraw
 
 // An answer `is_late` if it's to the first proposal that the shipment had, and not to the latest.
+// One to a quote is then from the screen on which that first showed.
 type Action =
   | enter(Entry)
   | set_final(Bool)
@@ -134,21 +158,27 @@ type Action =
   | cancel
   | answer(Answer, is_late: Bool)
   | restore
+  | answer_quote(is_yes: Bool, is_late: Bool)
 
-// `correct` changes one invoice and finishes the side again, and `negotiate` has the booking office
-// ask for a change that the other accepts. Single actions would seldom do those.
+// `correct` changes one invoice and finishes the side again, with its quote accepted, and
+// `negotiate` has the booking office ask for a change that the other accepts. Single actions would
+// seldom do those.
 type Step =
   | act(shipment: ShipmentNumber, office: OfficeNumber, action: Action)
   | correct(shipment: ShipmentNumber, office: OfficeNumber, paid: Cents, is_agreed: Bool)
   | negotiate(shipment: ShipmentNumber, detail: Detail?, meanwhile: (OfficeNumber, Action)?)
   | close(OfficeNumber)
 
-// `shown` has each shipment's proposals so far.
+// A quote on somebody's screen, beside what the model had then.
+data QuoteScreen { quote: Quote, amounts: List<Int>, deal: List<Detail> }
+
+// `shown` has each shipment's proposals so far. `first_quotes` is by shipment and office.
 data Trial {
   managers: List<TestClient>,
   ids: List<Text>,
   books: Books,
   shown: List<List<ProposalFile>> = [[], [], []],
+  first_quotes: Map<(Int, Int), QuoteScreen> = Map(),
 }
 
 fn month_at(number: Int) -> YearMonth {
@@ -205,6 +235,10 @@ fn Trial.act(edit self, number: Int, office: Int, action: Action) {
       expect is_refused
         == (plain.is_canceled or (ours.has_quoted and entered.quoted() > entry.quoted()))
       if is_refused or entered == entry { return }
+      if ours.verdict is :declined and entered.quoted() < entry.quoted() {
+        ours.verdict = :unanswered
+      }
+
       ours.entry = entered
       ours.has_quoted = ours.has_quoted or entered.charges.size > 0
       ours.is_final = false
@@ -232,7 +266,9 @@ fn Trial.act(edit self, number: Int, office: Int, action: Action) {
       expect is_refused == (office != plain.booked_by or not is_changeable)
       if is_refused { return }
       theirs = plain.sides[1 - office]
-      if (theirs.has_quoted or theirs.entry.collected > 0)
+      if (theirs.has_quoted
+            or theirs.entry.collected > 0
+            or plain.sides[office].verdict is :accepted)
           and [first, second].any(it => it is not :day | :customer) {
         plain.proposal = :rebook(wanted)
         @note_proposal(number)
@@ -282,9 +318,39 @@ fn Trial.act(edit self, number: Int, office: Int, action: Action) {
       manager.send(Server.bookings.restore(id))
       plain.is_canceled = false
     }
+    :answer_quote(is_yes, is_late) => {
+      fresh = @quote_screen(number, 1 - office)
+      screen = if is_late { @first_quotes.get((number, 1 - office)) else fresh } else { fresh }
+      seen = Seen.of(screen.quote)
+      is_refused = manager.send(
+        if is_yes { Server.quotes.accept(seen) } else { Server.quotes.decline(seen, "No") }
+      ) fails _
+
+      edit theirs = plain.sides[1 - office]
+      is_as_shown = screen.amounts == fresh.amounts and screen.deal == fresh.deal
+      is_open = not theirs.is_cleared() and (is_yes or theirs.verdict is :unanswered)
+      expect is_refused == (plain.is_canceled or not is_as_shown or not is_open)
+      if is_refused { return }
+      theirs.verdict = if is_yes { :accepted } else { :declined }
+      if is_yes {
+        theirs.approved = screen.quote.charges.sum(charge => charge.quoted.units)
+      }
+    }
   }
 
   @books.shipments[number] = plain
+  if plain.sides[office].has_quoted and not @first_quotes.has((number, office)) {
+    @first_quotes[(number, office)] = @quote_screen(number, office)
+  }
+}
+
+fn Trial.quote_screen(self, number: Int, author: Int) -> QuoteScreen {
+  plain = @books.shipments[number]
+  QuoteScreen {
+    quote: file_of(@managers[1 - author], @ids[number]).theirs.quote,
+    amounts: plain.sides[author].entry.quotes(),
+    deal: plain.booking.deal(),
+  }
 }
 
 fn Trial.note_proposal(edit self, number: Int) {
@@ -293,7 +359,8 @@ fn Trial.note_proposal(edit self, number: Int) {
   )
 }
 
-// Pays this for the side's last charge and for any that's unpaid, and marks it final.
+// Pays this for the side's last charge and for any that's unpaid, and marks it final. The other
+// office accepts its quote.
 fn Trial.finish(edit self, number: Int, office: Int, paid: Cents) {
   var entry = @books.shipments[number].sides[office].entry
   for i in 0..entry.charges.size {
@@ -302,6 +369,7 @@ fn Trial.finish(edit self, number: Int, office: Int, paid: Cents) {
 
   @act(number, office, :enter(entry))
   @act(number, office, :set_final(true))
+  @act(number, 1 - office, :answer_quote(true, is_late: false))
 }
 
 fn Trial.close_earliest(edit self, office: Int) {
@@ -317,6 +385,13 @@ fn Trial.close_earliest(edit self, office: Int) {
     plain.settled_figures = plain.figures()
     plain.settled_due = plain.due()
     plain.proposal = none
+
+    // Whatever the rules, nobody shares more of a cost than they accepted and agreed to.
+    settled = file_of(@managers[0], @ids[number]).settled else panic("it has just been settled")
+    for author, share in [settled.forwarder, settled.partner] {
+      side = plain.sides[author]
+      expect (share.cost - share.own_overrun).units <= side.approved + side.agreed
+    }
   }
 
   @books.closed.push(earliest)
@@ -331,6 +406,9 @@ fn Trial.compare_shipment(self, number: Int) {
     side = plain.sides[office]
     expect shown.figures == side.entry.figures() and shown.is_final == side.is_final
     expect shown.agreed.units == side.agreed
+    expect (shown.open_quote is none) == side.is_cleared()
+    expect (shown.open_quote?.refusal is not none)
+      == (not side.is_cleared() and side.verdict is :declined)
     expect shown.overrun.unshared.units == side.overrun() - side.agreed
   }
 
@@ -353,6 +431,14 @@ fn Trial.compare_statements(self) {
     rows = manager.send(Server.statements.list()).filter(row => row.shipments > 0).reversed()
     expect rows.map(row => (row.month, row.due.units))
       == expected.map(plain => (month_at(plain.month), sign * plain.lines.sum(line => line.1)))
+  }
+}
+
+fn Trial.compare_queues(self) {
+  queues = @managers[0].send(Server.overview.queues())
+  for office, queue in [queues.ours, queues.theirs] {
+    needing = [0, 1, 2].filter(number => @books.shipments[number].needs(office))
+    expect queue.first.map(row => row.id).sorted() == needing.map(number => @ids[number]).sorted()
   }
 }
 
@@ -392,6 +478,7 @@ fn Trial.take_step(edit self, step: Step) {
   }
 
   @compare_statements()
+  @compare_queues()
 }
 
 test "however they're corrected, the statements add up to what the shipments come to" (
