@@ -79,7 +79,7 @@
 .worksheet .total { font-weight: 700; background: var(--selected) }
 .worksheet :is(th, td) { padding-inline: 0.5rem }
 
-/* An overrun or a proposal */
+/* A quote, an overrun or a proposal */
 .notice {
   margin-top: 1rem;
   display: flex;

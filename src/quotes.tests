@@ -1,6 +1,7 @@
 import calls { Edit }
 import tasks
-import server/scenarios { TestClient }
+import test_tabs { css, open_tab }
+import server/scenarios { TestClient, becomes_true, wait }
 import ../share/details { Details }
 import ../share/figures { Amount, Charge, Figures }
 import ./bookings { book, sample_details }
@@ -217,5 +218,93 @@ test "the other office's acceptance fixes the deal, which a refusal or a total o
     save_figures(ann, id, Figures {})
     edit_details(ann, id, by_mode(:air))
     expect file_of(wei, id).details.mode is :rail and file_of(wei, id).proposal is not none
+  })
+}
+
+// ## Through the page
+
+test "one office finds a quote and declines it, and accepts it once it's lowered"
+    with scenarios, test_tabs {
+  set_time_limit(2m)
+  play(() => {
+    (ann, wei) = two_offices()
+    id = book_accepted(ann, wei)
+    save_final(wei, id, one_charge(2_900, 2_900))
+    hers = ann.open_tab("/statements/2026-11")
+    expect hers.count(css(".lines a")) == 0
+    expect hers.texts(css(".list :is(.remark, .badge)"))
+      == ["Shanghai's quote isn't accepted.", "Needs your answer"]
+    hers.click("HAM-1")
+    expect hers.texts(css(".verdict :is(strong, small)")) == [
+      "Hamburg owes Shanghai $2,750.00",
+      "This goes on the November 2026 statement once both sides are final and both quotes are accepted",
+    ]
+    expect hers.texts(css(".quote :is(h2, p)")) == [
+      "Shanghai quotes $2,900.00",
+      "Freight: $2,900.00",
+      "Given on Mar 1, 2027, 9:00 AM. The shipment can't be settled until Hamburg accepts it.",
+    ]
+
+    his = wei.open_tab("/shipments/{id}")
+    expect his.is_visible("You gave a quote") and his.count(css(".quote button")) == 0
+    hers.click("Decline the quote")
+    hers.type("What's wrong with this quote?", "You quoted 2,000")
+    hers.click("Send")
+    expect hers.texts(css(".quote button")) == ["Accept the quote"]
+    expect becomes_true(15s, () => his.is_visible("Hamburg declined: “You quoted 2,000”"))
+    expect his.is_visible("Your quote was declined")
+
+    wait(1h)
+    save_final(wei, id, one_charge(2_000, 2_900))
+    hers.reload()
+    expect hers.has_text(css(".quote"), "9:00 AM, and last changed on Mar 1, 2027, 10:00 AM.")
+    expect hers.count(css(".office-partner .badge")) == 0
+    hers.click("Accept the quote")
+    expect hers.has_text(css("dialog"), "Ningbo → Bremen by sea, in November 2026")
+    hers.click("Accept it")
+    expect hers.is_visible("Hamburg owes Shanghai $2,300.00") and hers.is_visible("Ready to settle")
+    expect hers.texts(css(".office-partner .badge")) == ["Quote accepted"]
+    expect hers.count(css(".quote")) == 0
+
+    history = hers.texts(css(".timeline :is(li > span, p)"))
+    expect history[..2] == ["Ann accepted the quote of $2,000.00", "Freight: $2,000.00"]
+    expect history[5..7]
+      == ["Ann declined the quote of $2,900.00", "Freight: $2,900.00 “You quoted 2,000”"]
+  })
+}
+
+test "a quote that changes on the screen isn't accepted, but one that's only paid is"
+    with scenarios, test_tabs {
+  (is_confirming, is_lowered) = (each(true, false), each(true, false))
+  play(() => {
+    (ann, wei) = two_offices()
+    id = book_accepted(ann, wei)
+    save_figures(wei, id, one_charge(2_900, none))
+    tab = ann.open_tab("/shipments/{id}")
+    if is_confirming { tab.click("Accept the quote") }
+    save_figures(wei, id, one_charge(if is_lowered { 2_000 } else { 2_900 }, 2_950))
+    expect becomes_true(15s, () => tab.has_text(css("body"), "$2,950.00"))
+    if not is_confirming { tab.click("Accept the quote") }
+    tab.click("Accept it")
+    expect (file_of(ann, id).theirs.open_quote is not none) == is_lowered
+  })
+}
+
+test "a statement gives every reason for leaving a shipment out, and a canceled one asks nothing"
+    with scenarios, test_tabs {
+  set_time_limit(2m)
+  play(() => {
+    (ann, wei) = two_offices()
+    id = book(ann, "HAM-1", departure)
+    save_figures(ann, id, one_charge(400, none))
+    save_final(wei, id, one_charge(2_000, 0))
+    tab = wei.open_tab("/statements/2026-11")
+    expect tab.texts(css(".remark")) == [
+      "Hamburg's quote isn't accepted. Shanghai's quote isn't accepted. Hamburg's side isn't final.",
+    ]
+
+    cancel_together(ann, wei, id)
+    tab.visit("/shipments/{id}")
+    expect tab.is_visible("Canceled") and tab.count(css(".quote")) == 0
   })
 }

@@ -7,13 +7,15 @@ import ../share/offices { Office }
 import ../share/split { Split }
 import ./model/event
 import ./model/shipment { Shipment }
-import ./model/side { OpenQuote, Request }
+import ./model/side { Request }
 import ./model/statement { month_for }
 import ./overruns { Overrun }
 import ./proposals { ProposalFile }
 import ./quotes { Quote }
 import ./shipment_list { Status, status_for }
 import ./state { State }
+
+pub type OpenQuote = side.OpenQuote
 
 pub data SideFile {
   office: Office,

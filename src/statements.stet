@@ -4,8 +4,10 @@ import fields
 import time { YearMonth }
 import server/backend { Now, User }
 import ../share/figures { Money }
+import ../share/offices { Office }
 import ../share/split { Split }
 import ./closing { OpenMonth, open_months }
+import ./model/shipment { Shipment }
 import ./model/statement { Line, Signature, has_ended, net, title_of }
 import ./shipment_list { ShipmentRow }
 import ./state { State, Viewer }
@@ -87,6 +89,17 @@ fn LineRow.new(db: State, viewer: Viewer, line: Line) -> LineRow {
   }
 }
 
+// A shipment that an open month leaves out, with the offices whose sides or quotes are the reason.
+pub data WaitingRow { shipment: ShipmentRow, not_final: List<Office>, not_accepted: List<Office> }
+
+fn WaitingRow.new(reader: Office, id: Str, saved: Shipment) -> WaitingRow {
+  WaitingRow {
+    shipment: ShipmentRow(reader, id, saved),
+    not_final: Office.all.filter(office => not saved.side(office).is_final),
+    not_accepted: Office.all.filter(office => saved.side(office).needs_acceptance()),
+  }
+}
+
 pub data Signed { name: Text, at: Moment }
 
 fn Signed.new(db: State, viewer: Viewer, signature: Signature) -> Signed {
@@ -101,7 +114,7 @@ pub data StatementFile {
   closed: Signed? = none,
   paid: Signed? = none,
   may_confirm_payment: Bool = false,
-  waiting: List<ShipmentRow> = [],
+  waiting: List<WaitingRow> = [],
   unanswered: List<Text> = [],  // the references of the lines that have a request to share
 }
 
@@ -133,7 +146,7 @@ fn open_statement(db: State, viewer: Viewer, month: YearMonth, phase: Phase) -> 
     phase,
     total: net(open.lines),
     lines,
-    waiting: open.waiting.map(id => ShipmentRow(viewer.office, id, db.shipment(viewer, id))),
+    waiting: open.waiting.map(id => WaitingRow(viewer.office, id, db.shipment(viewer, id))),
     unanswered: unanswered.map(line => line.reference),
   }
 }

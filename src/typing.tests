@@ -29,6 +29,7 @@ test "no click outside a dialog, or on another tab, throws away what was typed"
       ("/shipments/{id}", "Edit figures", "Charge 1"),
       ("/shipments/{id}", "Ask Shanghai to share $50.00", "Why did it cost more than you quoted?"),
       ("/shipments/{id}", "Decline", "Why should it stay with Shanghai?"),
+      ("/shipments/{id}", "Decline the quote", "What's wrong with this quote?"),
       ("/shipments/{proposed}", "Decline the proposal", "Why should it stay as it is?"),
     ]
     var lost = List<Text>()

@@ -70,14 +70,17 @@ pub view PhaseBadge(phase: Phase) {
 
 pub view ShipmentLinks(me: Me, rows: [ShipmentRow]) {
   <ul class="list">
-    for row in rows {
-      <li>
-        <div>
-          <a href="/shipments/{row.id}">{row.reference}</a>
-          <small>"{row.customer} · {row.route}"</small>
-        </div>
-        <StatusBadge me={me} status={row.status}/>
-      </li>
-    }
+    for row in rows { <ShipmentLink me={me} row={row}/> }
   </ul>
+}
+
+pub view ShipmentLink(me: Me, row: ShipmentRow, remark: Text? = none) {
+  <li>
+    <div>
+      <a href="/shipments/{row.id}">{row.reference}</a>
+      <small>"{row.customer} · {row.route}"</small>
+      if remark is some(text) { <small class="remark">{text}</small> }
+    </div>
+    <StatusBadge me={me} status={row.status}/>
+  </li>
 }

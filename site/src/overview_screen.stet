@@ -91,7 +91,7 @@ view Welcome(me: Me) {
     <section class="card stack">
       <h2>"1. Enter your side"</h2>
       <p>
-        "Either office books a shipment. Each then enters what it quoted, what it really paid and what it collected."
+        "Either office books a shipment. Each then enters what it quoted, what it really paid and what it collected, and answers the other's quote."
       </p>
     </section>
     <section class="card stack">

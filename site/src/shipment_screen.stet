@@ -12,6 +12,7 @@ import ./layout { Shell }
 import ./marks { ModeIcon, StatusBadge }
 import ./overrun_notice { OverrunNotice }
 import ./proposal_notice { ProposalNotice }
+import ./quote_notice { QuoteNotice }
 import ./side_card { SideCard }
 import ./wording { month_title, profit_or_loss, their_name, who_owes }
 import ./worksheet { Worksheet }
@@ -27,6 +28,11 @@ view ShipmentScreen(id: Text) at "/shipments/{id}" in Shell {
   if @file.split is some(split) { <Verdict me={@me} file={@file} split={split}/> }
   if @file.proposal is some(waiting) {
     <ProposalNotice me={@me} file={waiting} is_ours={@file.booked_by == @me.office}/>
+  }
+  for side in [@file.theirs, @file.ours] key side.office {
+    if side.open_quote is some(open) and @file.status is not :canceled {
+      <QuoteNotice me={@me} quote={side.quote} open={open}/>
+    }
   }
   if @file.theirs.figures.overrun() > 0 { <OverrunNotice me={@me} side={@file.theirs}/> }
   if @file.ours.figures.overrun() > 0 { <OverrunNotice me={@me} side={@file.ours}/> }
@@ -49,7 +55,8 @@ view ShipmentScreen(id: Text) at "/shipments/{id}" in Shell {
 
 view Verdict(me: Me, file: ShipmentFile, split: Split) {
   live due = split.share(me.office).due()
-  live is_provisional = not (file.ours.is_final and file.theirs.is_final)
+  live is_unaccepted = file.ours.open_quote is not none or file.theirs.open_quote is not none
+  live is_provisional = @is_unaccepted or not (file.ours.is_final and file.theirs.is_final)
 
   <div class="verdict">
     <div>
@@ -60,6 +67,7 @@ view Verdict(me: Me, file: ShipmentFile, split: Split) {
           if settled is none { "This goes on the " } else { "This correction goes on the " }
           <a href="/statements/{month}">"{month_title(month)} statement"</a>
           if @is_provisional { " once both sides are final" }
+          if @is_unaccepted { " and both quotes are accepted" }
         </small>
       } else {
         <strong>{who_owes(me, @due, verb: "owed")}</strong>

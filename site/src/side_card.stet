@@ -16,6 +16,9 @@ pub view SideCard(me: Me, id: Text, side: SideFile, may_edit: Bool) {
     <div class="row">
       <h2>{@name}</h2>
       if side.office == me.office { <span class="muted">"Your office"</span> }
+      if side.figures.quoted() > 0 and side.open_quote is none {
+        <span class="badge success">"Quote accepted"</span>
+      }
       <span class="status end" class.success={side.is_final}>
         if side.is_final { "Final" } else { "Not final" }
       </span>

@@ -7,9 +7,9 @@ import widgets/dialog
 import ../../src/account { Me }
 import ../../src/closing { Tally }
 import ../../src/payments
-import ../../src/statements { Signed, StatementFile }
+import ../../src/statements { Signed, StatementFile, WaitingRow }
 import ./layout { Shell }
-import ./marks { PhaseBadge, ShipmentLinks }
+import ./marks { PhaseBadge, ShipmentLink }
 import ./statement_lines { StatementLines }
 import ./statement_sheet { download_statement }
 import ./wording { money, month_title, profit_or_loss, who_owes }
@@ -66,12 +66,22 @@ view StatementScreen(month: YearMonth) at "/statements/{month}" in Shell {
       <section class="stack">
         <hgroup>
           <h2>"Not included yet"</h2>
-          <p>"These move to the next month unless both sides are final by the close."</p>
+          <p>"These move to the next month unless both sides are final and both quotes are accepted by the close."</p>
         </hgroup>
-        <ShipmentLinks me={@me} rows={@file.waiting}/>
+        <ul class="list">
+          for row in @file.waiting key row.shipment.id {
+            <ShipmentLink me={@me} row={row.shipment} remark={why_left_out(@me, row)}/>
+          }
+        </ul>
       </section>
     }
   </div>
+}
+
+fn why_left_out(me: Me, row: WaitingRow) -> Text {
+  quotes = row.not_accepted.map(office => "{me.terms.name(office)}'s quote isn't accepted.")
+  sides = row.not_final.map(office => "{me.terms.name(office)}'s side isn't final.")
+  (quotes + sides).join(" ")
 }
 
 fn by_whom(signed: Signed) -> Text { "by {signed.name} on {locale.moment_date(signed.at)}" }

@@ -1,6 +1,7 @@
 // How amounts and offices are put into words, from the reader's side.
 import locale
 import time { YearMonth }
+import ../../share/details { Deal }
 import ../../share/figures { Money }
 import ../../src/account { Me }
 
@@ -28,3 +29,7 @@ pub fn profit_or_loss(me: Me, profit: Money) -> Text {
 }
 
 pub fn month_title(month: YearMonth) -> Text { locale.date(month.first_day(), :month_and_year) }
+
+pub fn deal_text(deal: Deal) -> Text {
+  "{deal.origin} → {deal.destination} by {deal.mode.name}, in {month_title(deal.month)}"
+}

@@ -1,0 +1,67 @@
+// A quote that hasn't been accepted. The other office answers it here.
+import calls
+import locale
+import widgets/dialog
+import ../../share/figures { total_of }
+import ../../src/account { Me }
+import ../../src/quotes { Quote }
+import ../../src/shipments { OpenQuote }
+import ./history_wording { quote_text }
+import ./reason_dialog { ReasonDialog }
+import ./wording { deal_text, money, their_name }
+
+pub view QuoteNotice(me: Me, quote: Quote, open: OpenQuote) {
+  live author = me.terms.name(quote.office)
+  live other = me.terms.name(quote.office.other())
+
+  <section class="notice quote" aria-label="{@author}'s quote">
+    <div>
+      <h2>"{@author} quotes {money(me, total_of(quote.charges))}"</h2>
+      <p class="reason">{quote_text(me, quote.charges)}</p>
+      <p>
+        "Given on {locale.date_time(open.given_at)}"
+        if open.changed_at is some(at) { ", and last changed on {locale.date_time(at)}" }
+        ". The shipment can't be settled until {@other} accepts it."
+      </p>
+      if open.refusal is some(reason) {
+        <p class="reason">"{@other} declined: “{reason}”"</p>
+        if quote.office == me.office { <p>"Lowering your quote asks for an answer again."</p> }
+      }
+    </div>
+    if quote.office != me.office {
+      <AnswerButtons me={me} quote={quote} is_waiting={open.refusal is none}/>
+    } else if open.refusal is none {
+      <span class="status warning">"Waiting for an answer"</span>
+    }
+  </section>
+}
+
+view AnswerButtons(me: Me, quote: Quote, is_waiting: Bool) {
+  live decision = calls.deciding_on(quote)
+  live amount = money(me, total_of(quote.charges))
+  var is_declining = false
+
+  fn accept() {
+    // The question's words don't follow the screen behind it, so what's sent mustn't either.
+    asked_about = @decision.seen
+    is_sure = await dialog.confirm(
+      "Accept {their_name(me)}'s quote of {@amount}?",
+      detail: "It's for {deal_text(quote.deal)}. Your office will share the cost up to that amount, and you can't take this back.",
+      accept: "Accept it",
+    )
+    if is_sure { await Server.quotes.accept(asked_about) }
+  }
+
+  <div class="row">
+    if is_waiting { <button on.click={@is_declining = true}>"Decline the quote"</button> }
+    <button class.primary={is_waiting} on.click={await accept()}>"Accept the quote"</button>
+  </div>
+  if @is_declining {
+    <ReasonDialog
+      title="Decline the quote of {@amount}"
+      question="What's wrong with this quote?"
+      on.send={await Server.quotes.decline(@decision.seen, value)}
+      on.close={@is_declining = false}
+    />
+  }
+}
