@@ -37,3 +37,6 @@ pub fn Details.deal(self) -> Deal {
 pub fn Details.has_same_deal(self, other: Details) -> Bool { @deal() == other.deal() }
 
 pub type BookingChange = new_details(Details) | cancellation
+
+// The code of the error that refuses a first quote, if its deal is no longer the one that was shown.
+pub const deal_changed = "deal_changed"

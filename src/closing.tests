@@ -6,7 +6,7 @@ import ./main { play }
 import ./overruns { their_overrun }
 import ./partnership { two_offices }
 import ./quotes { accept_quotes }
-import ./sides { file_of, one_charge, save_figures, save_final }
+import ./sides { deal_of, file_of, one_charge, save_figures, save_final }
 import ./shipments
 import ./statements
 
@@ -110,7 +110,9 @@ test "a close is refused if the lines have changed, even to the same total" with
     (ann, wei) = two_offices(:manager)
     first = book_ready(ann, wei, "HAM-1", "2027-02-10")
     shown = tally_of(ann, february)
-    wei.send(Server.sides.set_final(first, Seen.of(one_charge(2_000, 2_000)), false))
+    wei.send(
+      Server.sides.set_final(first, deal_of(wei, first), Seen.of(one_charge(2_000, 2_000)), false)
+    )
     _ = book_ready(ann, wei, "HAM-2", "2027-02-10")
     expect tally_of(ann, february).total == shown.total
     expect ann.send(Server.closing.close(Seen.of(shown))) fails e and e.code == "changed_elsewhere"

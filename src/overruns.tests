@@ -5,7 +5,7 @@ import server/scenarios { TestClient, becomes_true, wait }
 import ./bookings { book }
 import ./main { play }
 import ./partnership { two_offices }
-import ./sides { file_of, one_charge, save_figures }
+import ./sides { deal_of, file_of, one_charge, save_figures }
 
 // Books a shipment that makes 600 as quoted, on which Wei has paid 200 over his quote of 2,000.
 pub fn book_with_overrun(ann: TestClient, wei: TestClient, reference: Str = "HAM-1") -> Text {
@@ -74,7 +74,11 @@ test "when two agreements race with a bigger invoice, no more than was shown is 
     id = book_with_overrun(ann, wei)
     agreeing = ann.new_call(Server.overruns.agree(their_overrun(ann, id)))
     raising = wei.new_call(
-      Server.sides.enter(id, Edit.of(one_charge(2_000, 2_200), one_charge(2_000, 9_000)))
+      Server.sides.enter(
+        id,
+        deal_of(wei, id),
+        Edit.of(one_charge(2_000, 2_200), one_charge(2_000, 9_000)),
+      )
     )
     replies = simulate(only: [], () => tasks.map_index(3, i => if i == 1 {
       raising.send()

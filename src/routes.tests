@@ -11,7 +11,7 @@ import ./main { play }
 import ./overruns { book_with_overrun, own_overrun, their_overrun }
 import ./proposals { by_mode, december, edit_details, november, waiting_on }
 import ./quotes { accept_quotes, their_quote }
-import ./sides { file_of, one_charge, save_figures, save_final }
+import ./sides { deal_of, file_of, one_charge, save_figures, save_final }
 import ./people { admin_of, id_of, invited }
 
 // Both offices work on the same books, so what's tested is who is turned away.
@@ -205,7 +205,7 @@ fn work_on_a_shipment(forwarder: TestClient, partner: TestClient, reference: Str
   var extended = one_charge(2_000, 2_200)
   extended.charges.push(Charge { id: 2, name: "Storage", quoted: 0, paid: 80 })
   save_final(partner, id, extended)
-  partner.send(Server.sides.set_final(id, Seen.of(extended), false))
+  partner.send(Server.sides.set_final(id, deal_of(partner, id), Seen.of(extended), false))
 }
 
 // No other shipment departs in these months, or the test would mix up whose month is whose.

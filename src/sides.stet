@@ -1,15 +1,25 @@
 // An office enters its own figures. No call here names an office, so none can reach the other's.
+// Each takes the `deal` that its form was opened on, since a first quote is for just that.
 import calls { Edit, Seen }
 import server/backend { Tx }
+import ../share/details { Deal, deal_changed }
 import ../share/figures { Figures }
+import ./model/shipment { Shipment }
 import ./state { State }
 
-export mutation enter(edit db: State, edit tx: Tx, id: Text, change: Edit<Figures>) -> Figures {
+export mutation enter(
+  edit db: State,
+  edit tx: Tx,
+  id: Text,
+  deal: Deal,
+  change: Edit<Figures>,
+) -> Figures {
   actor = db.actor(tx)
   saved = db.active_shipment(actor, id)
   var ours = saved.side(actor.office)
   entered = change.over(ours.figures)
   if entered == ours.figures { return entered }
+  if not ours.has_quoted and not entered.charges.is_empty() { check_deal(saved, deal) }
 
   (was, charges) = (ours.totals(), entered.changes_since(ours.figures))
   ours.enter(entered, tx.now)
@@ -28,6 +38,7 @@ export mutation set_final(
   edit db: State,
   edit tx: Tx,
   id: Text,
+  deal: Deal,
   seen: Seen<Figures>,
   is_final: Bool,
 ) {
@@ -36,8 +47,17 @@ export mutation set_final(
   var ours = saved.side(actor.office)
   seen.check_unchanged(ours.figures)
   if ours.is_final == is_final { return }
+  if is_final and not ours.has_quoted { check_deal(saved, deal) }
 
   if is_final { ours.mark_final(tx.now) } else { ours.is_final = false }
   changed = saved.with_side(actor.office, ours)
   db.save_shipment(edit tx, actor, id, changed, if is_final { :marked_final } else { :reopened })
+}
+
+fn check_deal(saved: Shipment, shown: Deal) {
+  if saved.details.deal() != shown {
+    fail calls.invalid(
+      "The mode, route or month has just changed, so nothing was saved. Check that your quote still holds."
+    ).with_code(deal_changed)
+  }
 }

@@ -1,10 +1,12 @@
+import tasks
 import test_tabs { BoundingBox, BrowserTab, css, open_tab }
 import server/scenarios { TestClient, becomes_true, wait }
+import ../share/details { Details }
 import ../share/figures { Amount, Charge }
-import ./bookings { book }
+import ./bookings { book, sample_details }
 import ./main { play }
 import ./partnership { two_offices }
-import ./proposals { cancel_together }
+import ./proposals { by_mode, cancel_together, departure, edit_details }
 import ./quotes { accept_quotes }
 import ./shipments { ShipmentFile }
 import ./statements
@@ -15,13 +17,16 @@ pub fn one_charge(quoted: Amount, paid: Amount?, collected: Amount = 0) -> Figur
 
 pub fn file_of(clerk: TestClient, id: Str) -> ShipmentFile { clerk.send(Server.shipments.get(id)) }
 
+pub fn deal_of(clerk: TestClient, id: Str) -> Deal { file_of(clerk, id).details.deal() }
+
 pub fn save_figures(clerk: TestClient, id: Str, entered: Figures) {
-  _ = clerk.send(Server.sides.enter(id, Edit.of(file_of(clerk, id).ours.figures, entered)))
+  file = file_of(clerk, id)
+  _ = clerk.send(Server.sides.enter(id, file.details.deal(), Edit.of(file.ours.figures, entered)))
 }
 
 pub fn save_final(clerk: TestClient, id: Str, entered: Figures) {
   save_figures(clerk, id, entered)
-  clerk.send(Server.sides.set_final(id, Seen.of(entered), true))
+  clerk.send(Server.sides.set_final(id, deal_of(clerk, id), Seen.of(entered), true))
 }
 
 test "each office's figures go on its own side, and both see the same split" with scenarios {
@@ -77,10 +82,62 @@ test "a screen that's behind can't overwrite a colleague's figures, or make them
     (ann, _) = two_offices()
     id = book(ann, "HAM-1")
     save_figures(ann, id, one_charge(400, 450))
-    expect ann.send(Server.sides.enter(id, Edit.of(Figures {}, one_charge(400, 400)))) fails e
+    deal = deal_of(ann, id)
+    expect ann.send(Server.sides.enter(id, deal, Edit.of(Figures {}, one_charge(400, 400)))) fails e
       and e.code == "changed_elsewhere"
-    expect ann.send(Server.sides.set_final(id, Seen.of(Figures {}), true)) fails e
+    expect ann.send(Server.sides.set_final(id, deal, Seen.of(Figures {}), true)) fails e
       and e.code == "changed_elsewhere"
+  })
+}
+
+test "a first quote is refused if the mode, route or month isn't the one that its form showed"
+    with scenarios {
+  play(() => {
+    (ann, wei) = two_offices()
+    id = book(ann, "HAM-1", departure)
+    (booked, shown) = (by_mode(:sea), deal_of(wei, id))
+    quoting = Server.sides.enter(id, shown, Edit.of(Figures {}, one_charge(2_000, none)))
+    finishing = Server.sides.set_final(id, shown, Seen.of(Figures {}), true)
+    for changed in [
+      by_mode(:air),
+      Details { ..booked, origin: "Xiamen" },
+      Details { ..booked, destination: "Kiel" },
+      sample_details("HAM-1", "2027-11-10"),
+      sample_details("HAM-1", "2026-12-10"),
+    ] {
+      edit_details(ann, id, changed)
+      for clerk in [ann, wei] {
+        expect clerk.send(quoting) fails e and e.code == deal_changed
+        expect clerk.send(finishing) fails e and e.code == deal_changed
+      }
+    }
+
+    // What was collected isn't a quote, and a later edit isn't a first one.
+    _ = ann.send(Server.sides.enter(id, shown, Edit.of(Figures {}, Figures { collected: 5 })))
+    save_figures(ann, id, one_charge(400, none))
+    _ = ann.send(
+      Server.sides.enter(id, shown, Edit.of(one_charge(400, none), one_charge(400, 400)))
+    )
+    ann.send(Server.sides.set_final(id, shown, Seen.of(one_charge(400, 400)), true))
+
+    edit_details(ann, id, Details { ..sample_details("HAM-2", "2026-11-30"), customer: "Baltic" })
+    _ = wei.send(quoting)
+  })
+}
+
+test "when a first quote races with a change of mode, it's never saved for the new one"
+    with scenarios {
+  play(() => {
+    (ann, wei) = two_offices()
+    id = book(ann, "HAM-1", departure)
+    quoting = Server.sides.enter(id, deal_of(wei, id), Edit.of(Figures {}, one_charge(2_000, none)))
+    attempts = [
+      wei.new_call(quoting),
+      ann.new_call(Server.bookings.update(id, Edit.of(by_mode(:sea), by_mode(:air)))),
+    ]
+    _ = simulate(only: [], () => tasks.map_index(2, i => attempts[i].send()))
+    file = file_of(wei, id)
+    expect file.ours.has_quoted == (file.details.mode is :sea)
   })
 }
 
@@ -144,8 +201,11 @@ test "figures that no form would send are refused" with scenarios {
 
 // Returns the reply's status.
 fn post_figures(clerk: TestClient, id: Str, fields: Str) -> Int {
-  body =
-    `{"id":"ID","change":{"was":{},"now":{FIELDS}}}`.replace("ID", id).replace("FIELDS", fields)
+  deal = `{"mode":"sea","origin":"Ningbo","destination":"Bremen","month":"2027-02"}`
+  body = `{"id":"ID","deal":DEAL,"change":{"was":{},"now":{FIELDS}}}`
+    .replace("DEAL", deal)
+    .replace("FIELDS", fields)
+    .replace("ID", id)
   clerk.post("/_calls/sides/enter", body).status()
 }
 
@@ -219,6 +279,52 @@ test "mistakes are explained, and figures whose reply is lost are saved once"
     tab.click("Mark as final")
     expect file_of(ann, id).ours.is_final and file_of(ann, id).ours.figures == one_charge(400, 450)
     expect ann.send(Server.shipments.history(id)).size == 4
+  })
+}
+
+test "a first quote that's typed while sea becomes air is refused once, and the form says why"
+    with scenarios, test_tabs {
+  has_followed = each(true, false)
+  play(() => {
+    (ann, wei) = two_offices()
+    id = book(ann, "HAM-1", departure)
+    tab = wei.open_tab("/shipments/{id}")
+    tab.click("Enter figures")
+    add_charge(tab, 1, "Freight", "2000", "")
+    edit_details(ann, id, by_mode(:air))
+    if has_followed {
+      expect becomes_true(15s, () => tab.has_text(css("body"), "Mode: Sea → Air"))
+    }
+
+    tab.click("Save figures")
+    tab.click("Save this quote")
+    expect not file_of(wei, id).ours.has_quoted and tab.value("Quoted 1") == "2000"
+    expect tab.has_text(css("dialog"), "so nothing was saved")
+    expect tab.texts(css("dialog .alert")) == [
+      "This shipment is now Ningbo → Bremen by air, in November 2026. It was Ningbo → Bremen by sea, in November 2026.",
+    ]
+
+    tab.click("Save figures")
+    tab.click("Save this quote")
+    expect file_of(wei, id).ours.figures.quoted() == 2_000 and tab.count(css("dialog")) == 0
+  })
+}
+
+test "nor can an office finish with no charges if sea becomes air while it's being asked"
+    with scenarios, test_tabs {
+  play(() => {
+    (ann, wei) = two_offices()
+    id = book(ann, "HAM-1", departure)
+    tab = wei.open_tab("/shipments/{id}")
+    tab.click("Mark as final")
+    edit_details(ann, id, by_mode(:air))
+    expect becomes_true(15s, () => tab.has_text(css("body"), "Mode: Sea → Air"))
+    tab.click("We had no costs")
+    expect tab.has_text(css("body"), "so nothing was saved")
+      and not file_of(wei, id).ours.has_quoted
+    tab.click("Mark as final")
+    tab.click("We had no costs")
+    expect file_of(wei, id).ours.is_final
   })
 }
 

@@ -70,11 +70,12 @@ def add_shipment(forwarder, partner, number):
         "departs_on": "2020-01-15",
     }
     shipment = forwarder.call("bookings/add", booking=booking)
+    deal = {"mode": "sea", "origin": "Ningbo", "destination": "Bremen", "month": "2020-01"}
     blank = {"charges": [], "collected": "0"}
     charges = [{"id": i, "name": "Freight", "quoted": LARGEST, "paid": LARGEST} for i in range(30)]
     for office, entered in [(forwarder, {"collected": LARGEST}), (partner, {"charges": charges})]:
-        office.call("sides/enter", id=shipment, change={"was": blank, "now": blank | entered})
-        office.call("sides/set_final", id=shipment, seen=blank | entered, is_final=True)
+        office.call("sides/enter", id=shipment, deal=deal, change={"was": blank, "now": blank | entered})
+        office.call("sides/set_final", id=shipment, deal=deal, seen=blank | entered, is_final=True)
     forwarder.call("quotes/accept", seen=forwarder.call("shipments/get", id=shipment)["theirs"]["quote"])
 
     # Each gets the longest proposal. Half are accepted, and the rest lapse at the close.

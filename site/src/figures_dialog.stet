@@ -2,15 +2,27 @@
 import editing { Draft }
 import icons { Icon }
 import widgets/dialog
+import ../../share/details { Deal, deal_changed }
 import ../../share/figures { Charge, Figures, max_charges }
 import ../../src/account { Me }
 import ../../src/shipments { SideFile }
 import ../../src/sides
 import ./layout { Field }
-import ./wording { money, our_name, their_name }
+import ./wording { deal_text, money, our_name, their_name }
 
 pub view FiguresDialog(me: Me, id: Text, side: SideFile, on.close) {
   var draft = Draft.of(side.figures)
+
+  // This doesn't follow the screen behind the form, where a change would go unnoticed. It only
+  // moves on once a save has been refused for it.
+  var deal = side.quote.deal
+  var former_deal: Deal? = none
+
+  fn show_new_deal() {
+    file = await Server.shipments.get(id)
+    @former_deal = @deal
+    @deal = file.details.deal()
+  }
 
   fn add_charge() {
     @draft.charges.add().id.set(Random.below(1 << 50))
@@ -43,7 +55,11 @@ pub view FiguresDialog(me: Me, id: Text, side: SideFile, on.close) {
       key={id}
       on.submit={
         if await is_sure_of_quote() {
-          await Server.sides.enter(id, form)
+          _ = await Server.sides.enter(id, @deal, form) catch error {
+            if error.code == deal_changed { await show_new_deal() }
+            fail error
+          }
+
           on.close()
         }
       }
@@ -81,6 +97,11 @@ pub view FiguresDialog(me: Me, id: Text, side: SideFile, on.close) {
         />
       </div>
       if @draft.value() is some(typed) { <Preview me={me} typed={typed}/> }
+      if @former_deal is some(was) {
+        <p class="alert warning" role="alert">
+          "This shipment is now {deal_text(@deal)}. It was {deal_text(was)}."
+        </p>
+      }
       <footer>
         <button type="button" on.click={on.close()}>"Cancel"</button>
         <button class="primary">"Save figures"</button>

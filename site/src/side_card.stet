@@ -75,6 +75,8 @@ view SideButtons(me: Me, id: Text, side: SideFile) {
   var is_editing = false
 
   fn mark_final() {
+    // The booking may change while the question is open.
+    deal = copy side.quote.deal
     if not side.has_quoted {
       is_sure = await dialog.confirm(
         "Finish with no charges?",
@@ -84,7 +86,7 @@ view SideButtons(me: Me, id: Text, side: SideFile) {
       if not is_sure { return }
     }
 
-    await Server.sides.set_final(id, @decision.seen, true)
+    await Server.sides.set_final(id, deal, @decision.seen, true)
   }
 
   <div class="row side-buttons">
@@ -92,7 +94,7 @@ view SideButtons(me: Me, id: Text, side: SideFile) {
       if side.has_quoted { "Edit figures" } else { "Enter figures" }
     </button>
     if side.is_final {
-      <button class="ghost" on.click={await Server.sides.set_final(id, @decision.seen, false)}>
+      <button class="ghost" on.click={await Server.sides.set_final(id, side.quote.deal, @decision.seen, false)}>
         "Reopen"
       </button>
     } else if side.figures.is_all_paid() {

@@ -247,8 +247,9 @@ fn Trial.act(edit self, number: Int, office: Int, action: Action) {
     :set_final(is_final) => {
       edit ours = plain.sides[office]
       is_unpaid = entry.charges.any(charge => charge.paid is none)
+      deal = plain.booking.details(number).deal()
       is_refused =
-        manager.send(Server.sides.set_final(id, Seen.of(entry.figures()), is_final)) fails _
+        manager.send(Server.sides.set_final(id, deal, Seen.of(entry.figures()), is_final)) fails _
       expect is_refused == (plain.is_canceled or (is_final and is_unpaid))
       if is_refused { return }
       ours.is_final = is_final
