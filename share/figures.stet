@@ -77,6 +77,26 @@ pub fn Figures.quoted_charges(self) -> List<QuotedCharge> {
 
 pub fn total_of(charges: [QuotedCharge]) -> Money { charges.sum(charge => charge.quoted) }
 
+// What an office asks to have in place of its quote.
+pub data NewQuote { charges: List<QuotedCharge> }
+  where @charges.size <= max_charges and has_distinct_ids(@charges.map(charge => charge.unpaid()))
+
+fn QuotedCharge.unpaid(self) -> Charge { Charge { id: @id, name: @name, quoted: @quoted } }
+
+// A requote may add charges, but has to keep these, or what was paid for one would be lost.
+pub fn Figures.is_kept_by(self, wanted: [QuotedCharge]) -> Bool {
+  @charges.all(charge => wanted.any(kept => kept.id == charge.id and kept.name == charge.name))
+}
+
+pub fn Figures.requoted(self, wanted: [QuotedCharge]) -> Figures {
+  charges = wanted.map(charge => Charge {
+    ..charge.unpaid(),
+    paid: @charges.first_where(was => was.id == charge.id)?.paid,
+  })
+
+  Figures { charges, collected: @collected }
+}
+
 // ## What the claims measure against
 // These share no code with the sums above, so that one slip can't change both.
 

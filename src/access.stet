@@ -120,7 +120,8 @@ pub fn State.map_shipments<T: Owned>(
   @shipments.all().map(row => describe(row.key(), row.value()))
 }
 
-// Gives those that aren't settled or have a request to answer, in the order that they depart.
+// Gives those that aren't settled or have a request or a requote to answer, in the order that they
+// depart.
 pub fn State.unfinished_shipments(self, _viewer: Viewer) -> List<(Text, Shipment)> {
   claim every (id, saved) in result { @shipment_row(id) == saved }
   claim every id: Text {
@@ -190,6 +191,10 @@ pub fn Viewer.read_note(self, stored: Private<Note>) -> Note? {
 }
 
 // ## Quotes
+
+pub fn Viewer.check_may_requote_for(self, author: Office) {
+  if author != @office { fail calls.forbidden("That isn't your office's quote.") }
+}
 
 pub fn Viewer.check_may_answer_quote(self, author: Office) {
   if author == @office {

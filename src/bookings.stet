@@ -85,7 +85,7 @@ pub fn make_change(
 ) {
   changed = match change {
     :new_details(wanted) => Shipment { ..saved, details: wanted, proposal: none }
-    :cancellation => Shipment { ..saved, is_canceled: true, proposal: none }
+    :cancellation => saved.canceled()
   }
 
   // Otherwise the office could book that reference again, with a higher quote.

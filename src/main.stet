@@ -19,6 +19,7 @@ import ./overruns
 import ./people
 import ./proposals
 import ./quotes
+import ./requotes
 import ./routes
 import ./state { database }
 
@@ -28,8 +29,9 @@ claim never uses private_rows.read_as except [state.Viewer.read_note]
 // The rules would let any call by the other office agree for it, even one that declines.
 claim never uses side.Side.agree except [overruns.agree]
 
-// They'd let one accept a quote or a proposal, too.
+// They'd let one accept a quote, a requote or a proposal, too.
 claim never uses side.Side.accept_quote except [quotes.accept]
+claim never uses side.Side.accept_requote except [requotes.accept]
 claim never uses bookings.make_change except [bookings.update, bookings.cancel, proposals.accept]
 
 // The rules can't see who is disabled or enabled, so that's left to one call, which has a claim.

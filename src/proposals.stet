@@ -5,6 +5,7 @@ import server/backend { Tx }
 import ../share/details { Details }
 import ./bookings { check_change, make_change }
 import ./model/shipment { Proposal, Shipment }
+import ./model/side { Side }
 import ./overruns { Reason }
 import ./state { State }
 
@@ -25,7 +26,13 @@ export mutation accept(edit db: State, edit tx: Tx, seen: Seen<ProposalFile>) {
       and was.details == shown.booking
       and db.shipment_row(shown.shipment_id) == match shown.proposal.change {
         :new_details(wanted) => Shipment { ..was, details: wanted, proposal: none }
-        :cancellation => Shipment { ..was, is_canceled: true, proposal: none }
+        :cancellation => Shipment {
+          ..was,
+          forwarder: Side { ..was.forwarder, requote: none },
+          partner: Side { ..was.partner, requote: none },
+          is_canceled: true,
+          proposal: none,
+        }
       }
   }
 

@@ -47,7 +47,7 @@ export mutation decline(edit db: State, edit tx: Tx, seen: Seen<Quote>, reason: 
 const nothing_waits = "That quote isn't waiting for an answer."
 
 // Returns the side that has this quote, if it hasn't changed.
-fn side_as_quoted(saved: Shipment, seen: Seen<Quote>) -> Side {
+pub fn side_as_quoted(saved: Shipment, seen: Seen<Quote>) -> Side {
   seen.check_unchanged(
     Quote(seen.value.shipment_id, saved, seen.value.office),
     message: "This quote or its booking has changed since you saw it. Check it again.",

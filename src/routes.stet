@@ -13,6 +13,7 @@ import ./people
 import ./proposals
 import ./quotes
 import ./remarks
+import ./requotes
 import ./reset
 import ./shipment_list
 import ./shipments
@@ -39,6 +40,7 @@ pub fn add(edit router: backend.Router) {
   proposals.add_routes(edit router)
   quotes.add_routes(edit router)
   remarks.add_routes(edit router)
+  requotes.add_routes(edit router)
   reset.add_routes(edit router)
   shipment_list.add_routes(edit router)
   shipments.add_routes(edit router)

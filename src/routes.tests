@@ -11,6 +11,7 @@ import ./main { play }
 import ./overruns { book_with_overrun, own_overrun, their_overrun }
 import ./proposals { by_mode, december, edit_details, november, waiting_on }
 import ./quotes { accept_quotes, their_quote }
+import ./requotes { requote, requote_of, single }
 import ./sides { deal_of, file_of, one_charge, save_figures, save_final }
 import ./people { admin_of, id_of, invited }
 
@@ -29,7 +30,7 @@ fn play_with_both_admins(scene: fn()) {
 }
 
 test "a clerk can't tell what someone's email address is" with scenarios {
-  set_time_limit(5m)
+  set_time_limit(20m)
   two_worlds.run(play, worlds => {
     (admin, bo, wei) = (signed_in("admin"), invited("bo"), invited("wei", :partner, :manager))
     id = book_with_two_overruns(bo, wei)
@@ -44,7 +45,7 @@ test "a clerk can't tell what someone's email address is" with scenarios {
 }
 
 test "the other office can't tell what's in a note, and nor can its admin" with scenarios {
-  set_time_limit(5m)
+  set_time_limit(20m)
   two_worlds.run(play, worlds => {
     (admin, wei) = (signed_in("admin"), invited("wei", :partner, :manager))
     id = book_with_two_overruns(admin, wei)
@@ -59,7 +60,7 @@ test "the other office can't tell what's in a note, and nor can its admin" with 
 }
 
 test "nor can it tell whether a shipment has a note" with scenarios {
-  set_time_limit(5m)
+  set_time_limit(20m)
   two_worlds.run(play, worlds => {
     (admin, wei) = (signed_in("admin"), invited("wei", :partner, :manager))
     (id, other) = (book_with_two_overruns(admin, wei), book(wei, "SHA-2"))
@@ -137,7 +138,8 @@ fn try_each_answer(outsiders: [TestClient], partner: TestClient, id: Str) {
   }
 }
 
-// On another of the partner's shipments, the forwarder declines the quote and then accepts it.
+// On another of the partner's shipments, the forwarder declines the quote and then accepts it. It
+// does the same with two requotes, and withdraws one of its own.
 fn try_each_quote(outsiders: [TestClient], partner: TestClient) {
   id = book(partner, "SHA-8")
   save_figures(partner, id, one_charge(2_000, none))
@@ -146,6 +148,24 @@ fn try_each_quote(outsiders: [TestClient], partner: TestClient) {
     _ = outsider.post_call(Server.quotes.decline(quote, "Too high"))
     _ = outsider.post_call(Server.quotes.accept(quote))
   }
+
+  for is_accepted in [false, true] {
+    requote(partner, id, single(2_100))
+    theirs = requote_of(partner, id)
+    answer = if is_accepted {
+      Server.requotes.accept(theirs)
+    } else {
+      Server.requotes.decline(theirs, "No")
+    }
+
+    for outsider in outsiders { _ = outsider.post_call(answer) }
+  }
+
+  save_figures(outsiders[outsiders.size - 1], id, one_charge(400, none))
+  asking = Server.requotes.ask(their_quote(partner, id), single(450), "Fuel")
+  for outsider in outsiders { _ = outsider.post_call(asking) }
+  ours = requote_of(partner, id)
+  for outsider in outsiders { _ = outsider.post_call(Server.requotes.withdraw(ours)) }
 }
 
 const only_for_admins = """
@@ -199,6 +219,16 @@ fn work_on_a_shipment(forwarder: TestClient, partner: TestClient, reference: Str
       0 => forwarder.send(Server.proposals.withdraw(waiting))
       1 => partner.send(Server.proposals.decline(waiting, "It's too heavy"))
       else => partner.send(Server.proposals.accept(waiting))
+    }
+  }
+
+  for answer in 0..3 {
+    requote(partner, id, single(2_100))
+    waiting = requote_of(forwarder, id)
+    match answer {
+      0 => partner.send(Server.requotes.withdraw(waiting))
+      1 => forwarder.send(Server.requotes.decline(waiting, "It was announced"))
+      else => forwarder.send(Server.requotes.accept(waiting))
     }
   }
 

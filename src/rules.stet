@@ -84,11 +84,12 @@ pub State is saved_state.Stored {
     proved require kept_proposals
 
     kept_own_figures = tx.keeps_rule(
-      "only an office changes its own figures",
+      "only an office changes its own figures, or else the other accepts its requote",
       all_side_changes(
         before,
         after,
         (owner, was, now) => office == owner
+          or (office == owner.other() and is_as_requoted(was, now))
           or (now.figures == was.figures
             and now.is_final == was.is_final
             and now.has_quoted == was.has_quoted),
@@ -97,10 +98,27 @@ pub State is saved_state.Stored {
     proved require kept_own_figures
 
     kept_quotes = tx.keeps_rule(
-      "a quote is never raised",
-      all_side_changes(before, after, (_, was, now) => respects_quote(was, now)),
+      "a quote only rises to a requote that the other office accepts",
+      all_side_changes(
+        before,
+        after,
+        (owner, was, now) => respects_quote(was, now)
+          or (office == owner.other() and is_as_requoted(was, now)),
+      ),
     )
     proved require kept_quotes
+
+    kept_requotes = tx.keeps_rule(
+      "an office only requotes for itself, and a requote ends when its quote is edited",
+      all_side_changes(
+        before,
+        after,
+        (owner, was, now) => now.requote is none
+          or ((office == owner or now.requote == was.requote)
+            and now.figures.quoted_charges() == was.figures.quoted_charges()),
+      ),
+    )
+    proved require kept_requotes
 
     kept_acceptance = tx.keeps_rule(
       "only the other office accepts a quote, and that's never undone",
@@ -241,6 +259,15 @@ pub State is saved_state.Stored {
     )
     proved require kept_canceling
 
+    kept_quiet = checks.keeps_rule(
+      "no requote waits on a canceled shipment",
+      after.shipments.all_changes(
+        before.shipments,
+        (_, was, now) => not strands_requote(now) or strands_requote(was),
+      ),
+    )
+    proved require kept_quiet
+
     kept_settled_once = checks.keeps_rule("nothing is settled twice", settles_once(before, after))
     proved require kept_settled_once
 
@@ -371,6 +398,23 @@ fn respects_quote(was: Side, now: Side) -> Bool {
   now.has_quoted or now.figures.charges.is_empty() or now.figures == was.figures
 }
 
+// The side has just the quote that it asked for, as accepted, and is open again. What was paid and
+// collected stays.
+fn is_as_requoted(was: Side, now: Side) -> Bool {
+  asked = was.requote else return false
+  (earlier, later) = (was.figures, now.figures)
+  later.quoted_charges() == asked.charges
+    and later.collected == earlier.collected
+    and earlier.charges.all(charge => later.charges.any(kept => kept.id == charge.id))
+    and later.charges.all(
+      charge => charge.paid == earlier.charges.first_where(same => same.id == charge.id)?.paid
+    )
+    and now.has_quoted == was.has_quoted
+    and now.open_quote is none
+    and now.requote is none
+    and not now.is_final
+}
+
 // This doesn't call the mutations' helpers, so that a slip in one of those can't loosen a rule.
 fn is_accepted(side: Side) -> Bool { side.has_quoted and side.open_quote is none }
 
@@ -419,6 +463,11 @@ fn strands_money(row: Shipment?) -> Bool {
     and not (is_moneyless(saved.forwarder)
       and is_moneyless(saved.partner)
       and saved.settled is none)
+}
+
+fn strands_requote(row: Shipment?) -> Bool {
+  saved = row else return false
+  saved.is_canceled and (saved.forwarder.requote is not none or saved.partner.requote is not none)
 }
 
 fn respects_settling(was: Shipment?, after: Shipment?) -> Bool {

@@ -19,6 +19,7 @@ pub type Status =
   | needs_figures
   | asked
   | proposed
+  | requoted
   | quoted
   | waiting
   | ready
@@ -54,6 +55,7 @@ fn question_from(office: Office, saved: Shipment) -> Status? {
   ours = saved.side(office)
   if ours.request is :asked(_) { return :asked }
   if saved.proposal is not none and saved.booked_by == office { return :proposed }
+  if ours.requote is not none { return :requoted }
   if ours.is_quote_waiting() { :quoted } else { none }
 }
 

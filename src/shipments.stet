@@ -12,6 +12,7 @@ import ./model/statement { month_for }
 import ./overruns { Overrun }
 import ./proposals { ProposalFile }
 import ./quotes { Quote }
+import ./requotes { RequoteFile }
 import ./shipment_list { Status, status_for }
 import ./state { State }
 
@@ -27,6 +28,7 @@ pub data SideFile {
   overrun: Overrun,
   quote: Quote,
   open_quote: OpenQuote?,  // none unless the quote still has to be accepted
+  requote: RequoteFile?,
 }
 
 fn SideFile.new(id: Str, saved: Shipment, office: Office) -> SideFile {
@@ -41,6 +43,7 @@ fn SideFile.new(id: Str, saved: Shipment, office: Office) -> SideFile {
     overrun: Overrun(id, saved, office),
     quote: Quote(id, saved, office),
     open_quote: if entered.needs_acceptance() { entered.open_quote } else { none },
+    requote: requotes.file_for(id, saved, office),
   }
 }
 
@@ -85,6 +88,7 @@ export query get(user: User, db: State, id: Text) -> ShipmentFile {
 }
 
 pub type Deed = event.Deed
+pub type Requoting = event.Requoting
 
 pub data HistoryEntry { author: Text, office: Office, at: Moment, deed: Deed }
 

@@ -41,7 +41,7 @@ pub ShipmentIndexes is store.Indexes<Text, Shipment> {
   fn add_keys(edit self, _id: Text, saved: Shipment) {
     @reference.add_unique(unicode.name_key(saved.details.reference))
     @reading.add(reading_key(saved.details.reference))
-    if saved.stage() is :open | :ready or saved.has_request() {
+    if saved.stage() is :open | :ready or saved.has_request() or saved.has_requote() {
       @unfinished.add(saved.details.departs_on)
     }
   }

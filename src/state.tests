@@ -2,11 +2,11 @@
 // would notice if a rule were weakened or removed.
 import system { FakeDisk }
 import ../share/details { BookingChange, Details }
-import ../share/figures { Amount, Figures, Money }
+import ../share/figures { Amount, Charge, Figures, Money }
 import ./bookings { sample_details }
 import ./closing { february, january, march }
 import ./model/shipment { Proposal }
-import ./model/side { OpenQuote }
+import ./model/side { OpenQuote, Requote }
 import ./sides { one_charge }
 
 // Ann works at the forwarder, which has booked shipment 1, and Wei works at the partner, which has
@@ -240,8 +240,13 @@ test "the history is only added to, in one's own name" {
   expect broken_rule("ann", :admin, db => db.history.remove(("1", "a"))) == rule
 }
 
+const own_figures_rule =
+  "only an office changes its own figures, or else the other accepts its requote"
+
+const rising_rule = "a quote only rises to a requote that the other office accepts"
+
 test "only an office changes its own figures" {
-  rule = "only an office changes its own figures"
+  rule = own_figures_rule
   expect broken_by_edit("wei", saved => { saved.partner.figures.collected = 5 }) is none
   expect broken_by_edit(each("ann", ""), saved => { saved.partner.figures.collected = 5 }) == rule
   expect broken_by_edit("wei", saved => { saved.forwarder.figures.collected = 5 }) == rule
@@ -251,8 +256,8 @@ test "only an office changes its own figures" {
   expect broken_by_edit("wei", saved => { saved.forwarder.has_quoted = true }) == rule
 }
 
-test "a quote is never raised" {
-  rule = "a quote is never raised"
+test "an office never raises its quote alone" {
+  rule = rising_rule
   expect broken_by_edit("wei", saved => { saved.partner.figures = one_charge(999.99, 1_200) })
     is none
   expect broken_by_edit("wei", saved => { saved.partner.figures = one_charge(1_000.01, 1_200) })
@@ -283,6 +288,64 @@ test "only the other office accepts a quote, and that's never undone" {
   expect broken_by_edit("ann", saved => {
     saved.forwarder = Side { ..first, open_quote: unanswered }
   }) is none
+}
+
+fn requote_to(quoted: Amount) -> Requote {
+  Requote { id: "a", charges: one_charge(quoted, none).quoted_charges(), reason: "Fuel" }
+}
+
+// The partner asks to raise its quote on shipment 1 to 1,100.
+fn requoted_state() -> State {
+  var db = sample_state()
+  _ = db.shipments.update("1", saved => { saved.partner.requote = requote_to(1_100) })
+  db
+}
+
+test "the other office can put in place just the requote that was asked for" {
+  raised = Side { figures: one_charge(1_100, 1_200), has_quoted: true }
+  expect broken_in(requoted_state(), "ann", saved => { saved.partner = raised }) is none
+  expect broken_in(requoted_state(), "wei", saved => { saved.partner = raised }) == rising_rule
+  expect broken_in(requoted_state(), "", saved => { saved.partner = raised }) == own_figures_rule
+  expect broken_by_edit("ann", saved => { saved.partner = raised }) == own_figures_rule
+
+  other = each(
+    Side { ..raised, figures: one_charge(1_100.01, 1_200) },
+    Side { ..raised, figures: one_charge(1_099.99, 1_200) },
+    Side { ..raised, figures: one_charge(1_100, 1_100) },
+    Side { ..raised, figures: one_charge(1_100, none) },
+    Side { ..raised, figures: one_charge(1_100, 1_200, collected: 5) },
+    Side { ..raised, is_final: true },
+    Side { ..raised, open_quote: unanswered },
+    Side { ..raised, requote: requote_to(1_100) },
+  )
+  expect broken_in(requoted_state(), "ann", saved => { saved.partner = other }) == own_figures_rule
+}
+
+test "nor can it drop a charge that was paid, even if the requote lacks it" {
+  var before = requoted_state()
+  _ = before.shipments.update("1", saved => {
+    saved.partner.figures.charges.push(Charge { id: 2, name: "Storage", quoted: 0, paid: 80 })
+  })
+
+  raised = Side { figures: one_charge(1_100, 1_200), has_quoted: true }
+  expect broken_in(before, "ann", saved => { saved.partner = raised }) == own_figures_rule
+}
+
+test "an office only requotes for itself, and a requote ends when its quote is edited" {
+  rule = "an office only requotes for itself, and a requote ends when its quote is edited"
+  before = each(sample_state(), requoted_state())
+  expect broken_in(before, "wei", saved => { saved.partner.requote = requote_to(1_150) }) is none
+  expect broken_in(before, "ann", saved => { saved.partner.requote = requote_to(1_150) }) == rule
+
+  (paid, lowered) = (one_charge(1_000, 1_300), one_charge(900, 1_200))
+  expect broken_in(requoted_state(), "wei", saved => { saved.partner.figures = paid }) is none
+  expect broken_in(requoted_state(), "wei", saved => { saved.partner.figures = lowered }) == rule
+}
+
+test "no requote waits on a canceled shipment" {
+  canceled = state_with(:partner, one_charge(1_000, none), is_canceled: true)
+  expect broken_in(canceled, "wei", saved => { saved.partner.requote = requote_to(1_100) })
+    == "no requote waits on a canceled shipment"
 }
 
 test "a reference that was quoted under stays with its shipment" {

@@ -4,7 +4,7 @@ import ../../share/details { BookingChange, Details }
 import ../../share/figures { Charge, ChargeChange, QuotedCharge, total_of }
 import ../../share/split { Totals }
 import ../../src/account { Me }
-import ../../src/shipments { Deed }
+import ../../src/shipments { Deed, Requoting }
 import ./wording { money, month_title }
 
 // This follows the author's name.
@@ -28,7 +28,15 @@ pub fn summary_of(me: Me, deed: Deed) -> Text {
     :withdrew(_, change) => "withdrew the proposal to {aim_of(change)}"
     :accepted_quote(charges) => "accepted the quote of {money(me, total_of(charges))}"
     :declined_quote(charges, _) => "declined the quote of {money(me, total_of(charges))}"
+    :requoted(requoting) => "requoted {rise_of(me, requoting)}"
+    :accepted_requote(requoting, _, _) => "accepted the requote {rise_of(me, requoting)}"
+    :declined_requote(requoting, _) => "declined the requote {rise_of(me, requoting)}"
+    :withdrew_requote(requoting) => "withdrew the requote {rise_of(me, requoting)}"
   }
+}
+
+fn rise_of(me: Me, requoting: Requoting) -> Text {
+  "from {money(me, total_of(requoting.was))} to {money(me, total_of(requoting.requote.charges))}"
 }
 
 pub fn aim_of(change: BookingChange) -> Text {
@@ -56,8 +64,22 @@ pub fn detail_lines(me: Me, deed: Deed) -> List<Text> {
     :turned_down(booking, change, reason) => changed_values(booking, change) + ["“{reason}”"]
     :accepted_quote(charges) => [quote_text(me, charges)]
     :declined_quote(charges, reason) => [quote_text(me, charges), "“{reason}”"]
+    :requoted(requoting) => requote_lines(me, requoting) + ["“{requoting.requote.reason}”"]
+    :accepted_requote(requoting, was, now) =>
+      differences(listed_totals(me, was), listed_totals(me, now)) + requote_lines(me, requoting)
+    :declined_requote(requoting, reason) => requote_lines(me, requoting) + ["“{reason}”"]
+    :withdrew_requote(requoting) => requote_lines(me, requoting)
     else => []
   }
+}
+
+// Gives each charge that's added or has a new amount.
+fn requote_lines(me: Me, requoting: Requoting) -> List<Text> {
+  changed = requoting.requote.charges.filter(now => not requoting.was.has(now))
+  changed.map(now => match requoting.was.first_where(was => was.id == now.id) {
+    some(was) => "{now.name}: {money(me, was.quoted)} → {money(me, now.quoted)}"
+    none => "{now.name}: {money(me, now.quoted)}, added"
+  })
 }
 
 pub fn quote_text(me: Me, charges: [QuotedCharge]) -> Text {

@@ -38,6 +38,7 @@ pub fn status_label(me: Me, status: Status) -> Text {
     :needs_figures => "Needs your figures"
     :asked => "You asked to share"
     :proposed => "You proposed a change"
+    :requoted => "You requoted"
     :quoted => "You gave a quote"
     :waiting => "Waiting for {their_name(me)}"
     :ready => "Ready to settle"

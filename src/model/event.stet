@@ -4,6 +4,10 @@ import /share/details { BookingChange, Details }
 import /share/figures { ChargeChange, Money, QuotedCharge }
 import /share/offices { Office }
 import /share/split { Totals }
+import ./side { Requote }
+
+// A requote, beside the quote that it would replace.
+pub data Requoting { was: List<QuotedCharge>, requote: Requote }
 
 pub type Deed =
   | booked
@@ -25,5 +29,9 @@ pub type Deed =
   | withdrew(booking: Details, change: BookingChange)
   | accepted_quote(charges: List<QuotedCharge>)
   | declined_quote(charges: List<QuotedCharge>, reason: Text)
+  | requoted(Requoting)
+  | accepted_requote(requoting: Requoting, was: Totals, now: Totals)
+  | declined_requote(requoting: Requoting, reason: Text)
+  | withdrew_requote(Requoting)
 
 pub data Event { author_id: Text, office: Office, at: Moment, deed: Deed }

@@ -73,6 +73,21 @@ pub fn Shipment.has_request(self) -> Bool {
   @forwarder.request is :asked(_) or @partner.request is :asked(_)
 }
 
+pub fn Shipment.has_requote(self) -> Bool {
+  @forwarder.requote is not none or @partner.requote is not none
+}
+
+// Gives it as it would be once canceled, when nothing waits on it.
+pub fn Shipment.canceled(self) -> Shipment {
+  Shipment {
+    ..self,
+    forwarder: Side { ..@forwarder, requote: none },
+    partner: Side { ..@partner, requote: none },
+    is_canceled: true,
+    proposal: none,
+  }
+}
+
 pub fn Shipment.has_moved_money(self) -> Bool {
   @forwarder.figures.has_moved_money() or @partner.figures.has_moved_money()
 }

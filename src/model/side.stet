@@ -1,6 +1,6 @@
 // One office's side of a shipment, and the ways in which it can change.
 import calls
-import /share/figures { Figures, Money }
+import /share/figures { Figures, Money, QuotedCharge }
 import /share/split { Totals }
 
 // Where things stand with the part of an overrun that isn't shared.
@@ -8,6 +8,10 @@ pub type Request = not_asked | asked(reason: Text) | declined(reason: Text)
 
 // A quote that the other office hasn't accepted. `changed_at` is when its charges were last edited.
 pub data OpenQuote { given_at: Moment, changed_at: Moment? = none, refusal: Text? = none }
+
+// A higher quote that waits for the other office. Its id tells it from an earlier one that reads
+// the same.
+pub data Requote { id: Text, charges: List<QuotedCharge>, reason: Text }
 
 pub data Side {
   figures: Figures = Figures {},
@@ -19,6 +23,7 @@ pub data Side {
   // This is none before the quote is given and once it's accepted, so the quotes that earlier
   // releases saved count as accepted.
   open_quote: OpenQuote? = none,
+  requote: Requote? = none,
 }
 
 pub fn Side.totals(self) -> Totals { Totals(@figures, @agreed) }
@@ -44,16 +49,22 @@ pub fn Side.enter(edit self, entered: Figures, now: Moment) {
 
   if @has_quoted and entered.quoted() > @figures.quoted() {
     fail calls.invalid(
-      "Your quote came to {@figures.quoted()}, and can't be raised. Enter the extra as paid, and ask the other office to share it."
+      "Your quote came to {@figures.quoted()}, and can't be raised. Requote, or else enter the extra as paid, and ask the other office to share it."
     )
   }
 
+  is_quote_edited = entered.quoted_charges() != @figures.quoted_charges()
+  if is_quote_edited { @requote = none }
   if edit @open_quote is some(open) {
-    if entered.quoted_charges() != @figures.quoted_charges() { open.changed_at = now }
+    if is_quote_edited { open.changed_at = now }
     if entered.quoted() < @figures.quoted() { open.refusal = none }
   }
 
   if not entered.charges.is_empty() { @give_quote(now) }
+  @set_figures(entered)
+}
+
+fn Side.set_figures(edit self, entered: Figures) {
   if entered.overrun() != @figures.overrun() { @request = :not_asked }
 
   // Otherwise what's left of an old agreement would cover a later, different overrun.
@@ -79,6 +90,13 @@ fn Side.give_quote(edit self, now: Moment) {
 }
 
 pub fn Side.accept_quote(edit self) { @open_quote = none }
+
+pub fn Side.accept_requote(edit self) {
+  waiting = @requote.take() else panic("it was shown as waiting")
+  if not @figures.is_kept_by(waiting.charges) { panic("an edit of the charges ends a requote") }
+  @set_figures(@figures.requoted(waiting.charges))
+  @open_quote = none
+}
 
 // `shown` is the amount that was on the other office's screen.
 pub fn Side.agree(edit self, shown: Money) {

@@ -1,0 +1,108 @@
+// Asking for a higher quote, and answering or withdrawing that. Each call takes the quote or the
+// requote as it was shown, and is refused if that has changed.
+import calls { Seen }
+import server/backend { Tx }
+import ../share/figures { NewQuote, total_of }
+import ../share/offices { Office }
+import ./model/event { Requoting }
+import ./model/shipment { Shipment }
+import ./model/side { Requote, Side }
+import ./overruns { Reason }
+import ./quotes { Quote, side_as_quoted }
+import ./state { State }
+
+// `quote` is what the requote would replace.
+pub data RequoteFile { quote: Quote, requote: Requote }
+
+pub fn file_for(shipment_id: Str, saved: Shipment, office: Office) -> RequoteFile? {
+  requote = try saved.side(office).requote
+  RequoteFile { quote: Quote(shipment_id, saved, office), requote }
+}
+
+// This takes the place of any requote that the office had waiting.
+export mutation ask(
+  edit db: State,
+  edit tx: Tx,
+  seen: Seen<Quote>,
+  wanted: NewQuote,
+  reason: Reason,
+) {
+  Quote { shipment_id, office, charges, .. } = seen.value
+  actor = db.actor(tx)
+  actor.check_may_requote_for(office)
+  saved = db.active_shipment(actor, shipment_id)
+  var ours = side_as_quoted(saved, seen)
+  check_requote(ours, wanted)
+
+  requote = Requote { id: tx.new_id(), charges: wanted.charges, reason }
+  ours.requote = requote
+  changed = saved.with_side(office, ours)
+  db.save_shipment(edit tx, actor, shipment_id, changed, :requoted(Requoting {
+    was: charges,
+    requote,
+  }))
+}
+
+fn check_requote(ours: Side, wanted: NewQuote) {
+  if not ours.has_quoted { fail calls.invalid("Your office hasn't quoted yet.") }
+  if not ours.figures.is_kept_by(wanted.charges) {
+    fail calls.invalid("A requote can add charges, but can't remove or rename one.")
+  }
+
+  if total_of(wanted.charges) <= ours.figures.quoted() {
+    fail calls.invalid(
+      "A requote has to come to more than your quote of {ours.figures.quoted()}. To lower that, edit your figures."
+    )
+  }
+}
+
+export mutation accept(edit db: State, edit tx: Tx, seen: Seen<RequoteFile>) {
+  Quote { shipment_id, office, .. } = seen.value.quote
+  actor = db.actor(tx)
+  actor.check_may_answer_quote(office)
+  saved = db.active_shipment(actor, shipment_id)
+  requoting = as_seen(saved, seen)
+
+  var theirs = saved.side(office)
+  was = theirs.totals()
+  theirs.accept_requote()
+  changed = saved.with_side(office, theirs)
+  db.save_shipment(
+    edit tx,
+    actor,
+    shipment_id,
+    changed,
+    :accepted_requote(requoting, was, theirs.totals()),
+  )
+}
+
+export mutation decline(edit db: State, edit tx: Tx, seen: Seen<RequoteFile>, reason: Reason) {
+  Quote { shipment_id, office, .. } = seen.value.quote
+  actor = db.actor(tx)
+  actor.check_may_answer_quote(office)
+  saved = db.active_shipment(actor, shipment_id)
+  requoting = as_seen(saved, seen)
+  ended = saved.with_side(office, Side { ..saved.side(office), requote: none })
+  db.save_shipment(edit tx, actor, shipment_id, ended, :declined_requote(requoting, reason))
+}
+
+export mutation withdraw(edit db: State, edit tx: Tx, seen: Seen<RequoteFile>) {
+  Quote { shipment_id, office, .. } = seen.value.quote
+  actor = db.actor(tx)
+  actor.check_may_requote_for(office)
+  saved = db.active_shipment(actor, shipment_id)
+  requoting = as_seen(saved, seen)
+  ended = saved.with_side(office, Side { ..saved.side(office), requote: none })
+  db.save_shipment(edit tx, actor, shipment_id, ended, :withdrew_requote(requoting))
+}
+
+// Returns the requote as the history has it, if it's still waiting just as it was shown.
+fn as_seen(saved: Shipment, seen: Seen<RequoteFile>) -> Requoting {
+  current = file_for(seen.value.quote.shipment_id, saved, seen.value.quote.office)
+    else fail calls.invalid("That requote is no longer waiting.")
+  seen.check_unchanged(
+    current,
+    message: "This requote or its booking has changed since you saw it. Check it again.",
+  )
+  Requoting { was: current.quote.charges, requote: current.requote }
+}

@@ -1,0 +1,253 @@
+import calls { Edit }
+import tasks
+import server/scenarios { TestClient }
+import ../share/figures { Amount, Charge, Figures, Money, QuotedCharge }
+import ./bookings { book }
+import ./closing { close_month }
+import ./main { play }
+import ./overruns { own_overrun, their_overrun }
+import ./partnership { two_offices }
+import ./people { admin_of }
+import ./proposals { by_mode, cancel_together, december, departure, edit_details, november }
+import ./quotes { accept_quotes, book_accepted, their_quote, work_of }
+import ./sides { deal_of, file_of, one_charge, save_figures, save_final }
+import ./statements
+
+pub fn single(quoted: Amount) -> NewQuote {
+  NewQuote { charges: one_charge(quoted, none).quoted_charges() }
+}
+
+pub fn requote(clerk: TestClient, id: Str, wanted: NewQuote) {
+  clerk.send(Server.requotes.ask(Seen.of(file_of(clerk, id).ours.quote), wanted, "Fuel"))
+}
+
+// Gives either office's.
+pub fn requote_of(clerk: TestClient, id: Str) -> Seen<RequoteFile> {
+  file = file_of(clerk, id)
+  Seen.of(file.theirs.requote else file.ours.requote else panic("no requote is waiting"))
+}
+
+// The same as `book_accepted`, and Ann has accepted Wei's Freight at 2,000.
+fn book_freight(
+  ann: TestClient,
+  wei: TestClient,
+  paid: Amount? = none,
+  collected: Amount = 3_000,
+) -> Text {
+  id = book_accepted(ann, wei, collected: collected)
+  save_figures(wei, id, one_charge(2_000, paid))
+  accept_quotes(ann, wei, id)
+  id
+}
+
+// Gives what Ann's office owes, and what Wei's bears alone.
+fn outcome(clerk: TestClient, id: Str) -> (Money, Money) {
+  partner = file_of(clerk, id).split?.partner else panic("both have entered figures")
+  (partner.due(), partner.own_overrun)
+}
+
+const container = QuotedCharge { id: 2, name: "Second container", quoted: 1_800 }
+
+test "a requote adds a charge once it's accepted, and what was paid meanwhile stays"
+    with scenarios {
+  play(() => {
+    (ann, wei) = two_offices()
+    id = book_freight(ann, wei, collected: 5_500)
+    expect save_figures(wei, id, one_charge(2_100, none)) fails e
+      and e.message.contains("can't be raised")
+    requote(wei, id, NewQuote { charges: single(2_000).charges + [container] })
+    expect file_of(wei, id).ours.figures == one_charge(2_000, none)
+
+    shown = requote_of(ann, id)
+    save_figures(wei, id, one_charge(2_000, 2_000))
+    ann.send(Server.requotes.accept(shown))
+    var figures = file_of(wei, id).ours.figures
+    expect figures.quoted() == 3_800 and figures.charges.map(it => it.paid) == [some(2_000), none]
+
+    figures.charges[1].paid = 1_900
+    save_final(wei, id, figures)
+    expect outcome(ann, id) == (4_450, 100) and file_of(ann, id).status is :ready
+  })
+}
+
+test "a requote has to be higher, and ends with another or with a lower quote" with scenarios {
+  play(() => {
+    (ann, wei) = two_offices()
+    id = book_freight(ann, wei)
+    expect requote(wei, id, single(2_000)) fails e and e.message.contains("has to come to more")
+    requote(wei, id, single(2_500))
+    first = requote_of(ann, id)
+    for quoted in [2_800, 2_500, 2_800] {
+      requote(wei, id, single(Money(quoted)))
+      expect ann.send(Server.requotes.accept(first)) fails e and e.code == "changed_elsewhere"
+    }
+
+    last = requote_of(ann, id)
+    save_figures(wei, id, one_charge(1_900, none))
+    expect ann.send(Server.requotes.accept(last)) fails e
+      and e.message == "That requote is no longer waiting."
+    side = file_of(ann, id).theirs
+    expect side.requote is none and side.open_quote is none and side.figures.quoted() == 1_900
+  })
+}
+
+test "a requote that no form would send is refused" with scenarios {
+  play(() => {
+    (ann, wei) = two_offices()
+    id = book(ann, "HAM-1", departure)
+    expect requote(wei, id, single(5)) fails e and e.message == "Your office hasn't quoted yet."
+    save_figures(wei, id, one_charge(2, 2))
+    for charge in [container, QuotedCharge { ..container, id: 1 }] {
+      expect requote(wei, id, NewQuote { charges: [charge] }) fails e
+        and e.message.contains("can't remove or rename")
+    }
+
+    thirty = List.filled_by(30, i => i + 1)
+    expect post_requote(wei, id, thirty, "5", " ") == 400
+    expect post_requote(wei, id, thirty, "100000000", "Fuel") == 400
+    expect post_requote(wei, id, thirty + [31], "5", "Fuel") == 400
+    expect post_requote(wei, id, [1, 1], "5", "Fuel") == 400
+    expect post_requote(wei, id, thirty, "99999999.99", "Fuel") == 200
+    ann.send(Server.requotes.accept(requote_of(ann, id)))
+  })
+}
+
+// Requotes the partner's Freight of 2, with a charge for each id. Returns the reply's status.
+fn post_requote(clerk: TestClient, id: Str, ids: [Int], quoted: Str, reason: Str) -> Int {
+  charges = ids.map(charge_id => "\{\"id\":{charge_id},\"name\":\"Freight\",\"quoted\":{quoted}}")
+  body = """
+    \{"seen":\{"shipment_id":"{id}","office":"partner",
+    "deal":\{"mode":"sea","origin":"Ningbo","destination":"Bremen","month":"2026-11"},
+    "charges":[\{"id":1,"name":"Freight","quoted":2}]},
+    "wanted":\{"charges":[{charges.join(",")}]},"reason":"{reason}"}
+    """
+  clerk.post("/_calls/requotes/ask", body).status()
+}
+
+test "an agreement outlasts a requote, and shrinks if the overrun falls below it" with scenarios {
+  play(() => {
+    (ann, wei) = two_offices()
+    id = book_freight(ann, wei, paid: 2_200)
+    ann.send(Server.overruns.agree(their_overrun(ann, id)))
+    save_figures(wei, id, one_charge(2_000, 2_450))
+    wei.send(Server.overruns.ask(own_overrun(wei, id), "Congestion"))
+    requote(wei, id, single(2_100))
+    ann.send(Server.requotes.accept(requote_of(ann, id)))
+    side = file_of(ann, id).theirs
+    expect side.figures.overrun() == 350 and side.agreed == 200 and side.request is :not_asked
+    expect outcome(ann, id) == (2_450, 150)
+
+    requote(wei, id, single(2_400))
+    ann.send(Server.requotes.accept(requote_of(ann, id)))
+    expect file_of(ann, id).theirs.agreed == 50 and outcome(ann, id) == (2_525, 0)
+  })
+}
+
+test "a requote doesn't hold up a close, and is a correction if it's accepted later"
+    with scenarios {
+  play(() => {
+    (ann, wei) = two_offices(:manager)
+    id = book_freight(ann, wei)
+    save_final(wei, id, one_charge(2_000, 2_450))
+    requote(wei, id, single(2_300))
+    shown = requote_of(ann, id)
+    expect close_month(ann, november) == 2_300
+    closed = ann.send(Server.statements.get(november))
+    expect work_of(ann) == ([:needs_answer], []) and work_of(wei) == ([], [:requoted])
+
+    ann.send(Server.requotes.accept(shown))
+    expect work_of(wei) == ([:needs_figures], [])
+    expect ann.send(Server.statements.get(december)).lines.is_empty()
+    save_final(wei, id, one_charge(2_300, 2_450))
+    expect wei.send(Server.statements.get(december)).lines.map(it => (it.is_correction, it.due))
+      == [(true, 150)]
+    expect ann.send(Server.statements.get(november)) == closed
+  })
+}
+
+test "only the other office answers a requote, and only its own makes or withdraws one"
+    with scenarios {
+  play(() => {
+    (ann, wei) = two_offices()
+    id = book_freight(ann, wei)
+    expect ann.send(Server.requotes.ask(their_quote(ann, id), single(2_500), "Fuel")) fails e
+      and e.kind is :forbidden
+    requote(wei, id, single(2_500))
+    shown = requote_of(ann, id)
+    for call in [Server.requotes.accept(shown), Server.requotes.decline(shown, "No")] {
+      expect admin_of(:partner).send(call) fails e and e.kind is :forbidden
+    }
+
+    expect ann.send(Server.requotes.withdraw(shown)) fails e and e.kind is :forbidden
+  })
+}
+
+test "an accepted requote is an accepted quote, even if the first was declined" with scenarios {
+  play(() => {
+    (ann, wei) = two_offices()
+    id = book(ann, "HAM-1", departure)
+    save_figures(ann, id, one_charge(400, none))
+    wei.send(Server.quotes.decline(their_quote(wei, id), "It leaves out customs"))
+    requote(ann, id, single(500))
+    by_sea = requote_of(wei, id)
+    edit_details(ann, id, by_mode(:rail))
+    for call in [Server.requotes.accept(by_sea), Server.requotes.decline(by_sea, "No")] {
+      expect wei.send(call) fails e and e.code == "changed_elsewhere"
+    }
+
+    wei.send(Server.requotes.accept(requote_of(wei, id)))
+    file = file_of(wei, id)
+    expect file.theirs.open_quote is none and file.theirs.figures == one_charge(500, none)
+    expect file.is_deal_fixed
+  })
+}
+
+test "renaming or adding a charge ends a requote, and canceling ends both offices'" with scenarios {
+  play(() => {
+    (ann, wei) = two_offices()
+    id = book(ann, "HAM-1", departure)
+    save_figures(wei, id, Figures { charges: [Charge { id: 1, name: "Fright", quoted: 400 }] })
+    var extended = one_charge(400, none)
+    extended.charges.push(Charge { id: 3, name: "Storage", quoted: 0 })
+    for figures in [one_charge(400, none), extended] {
+      requote(wei, id, NewQuote { charges: file_of(wei, id).ours.quote.charges + [container] })
+      save_figures(wei, id, figures)
+      expect file_of(wei, id).ours.requote is none
+    }
+
+    for clerk in [ann, wei] {
+      save_figures(clerk, id, one_charge(400, none))
+      requote(clerk, id, single(500))
+    }
+
+    shown = requote_of(ann, id)
+    cancel_together(ann, wei, id)
+    expect requote(wei, id, single(500)) fails e and e.message.contains("Restore it first")
+    expect ann.send(Server.requotes.accept(shown)) fails e
+      and e.message.contains("Restore it first")
+    ann.send(Server.bookings.restore(id))
+    expect file_of(ann, id).ours.requote is none and file_of(ann, id).theirs.requote is none
+  })
+}
+
+test "when an acceptance races with a higher requote and a payment, only what was shown is accepted"
+    with scenarios {
+  play(() => {
+    (ann, wei) = two_offices()
+    id = book_freight(ann, wei)
+    requote(wei, id, single(2_500))
+    paying = Edit.of(one_charge(2_000, none), one_charge(2_000, 2_600))
+    attempts = [
+      ann.new_call(Server.requotes.accept(requote_of(ann, id))),
+      wei.new_call(Server.requotes.ask(their_quote(ann, id), single(9_000), "Fuel")),
+      wei.new_call(Server.sides.enter(id, deal_of(wei, id), paying)),
+    ]
+    replies = simulate(only: [], () => tasks.map_index(3, i => attempts[i].send()))
+    worked = replies.map(reply => reply.status() == 200)
+    expect worked[0] != worked[1]
+    expect file_of(ann, id).theirs.figures == one_charge(
+      if worked[0] { 2_500 } else { 2_000 },
+      if worked[2] { some(2_600) } else { none },
+    )
+  })
+}
