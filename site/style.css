@@ -79,7 +79,7 @@
 .worksheet .total { font-weight: 700; background: var(--selected) }
 .worksheet :is(th, td) { padding-inline: 0.5rem }
 
-/* A quote, an overrun or a proposal */
+/* A quote, a requote, an overrun or a proposal */
 .notice {
   margin-top: 1rem;
   display: flex;
@@ -96,6 +96,8 @@
 .notice > * { margin-block: 0 }
 .notice p { margin-top: 0.3rem; margin-bottom: 0 }
 .notice .reason { font-weight: 500; overflow-wrap: anywhere }
+.comparison { max-width: 34rem; margin-block: 0.6rem; background: var(--background) }
+.comparison .changed { font-weight: 600 }
 
 /* A shipment's history */
 .activity form > div { flex: 1 }
@@ -148,6 +150,7 @@
 .charge-headings { font-weight: 500 }
 .charge-headings > :not(:first-child) { text-align: end }
 .charge-caption { display: none }
+.old-quote { display: block; padding-block: 0.45rem; text-align: end }
 .preview { padding: 0.75rem 1rem; border-radius: var(--radius); background: var(--muted) }
 
 /* The overview */

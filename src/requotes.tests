@@ -1,6 +1,7 @@
 import calls { Edit }
 import tasks
-import server/scenarios { TestClient }
+import test_tabs { css, open_tab }
+import server/scenarios { TestClient, becomes_true }
 import ../share/figures { Amount, Charge, Figures, Money, QuotedCharge }
 import ./bookings { book }
 import ./closing { close_month }
@@ -249,5 +250,121 @@ test "when an acceptance races with a higher requote and a payment, only what wa
       if worked[0] { 2_500 } else { 2_000 },
       if worked[2] { some(2_600) } else { none },
     )
+  })
+}
+
+// ## Through the page
+
+test "one office requotes, and the other sees old beside new, and accepts after a payment"
+    with scenarios, test_tabs {
+  set_time_limit(2m)
+  play(() => {
+    (ann, wei) = two_offices()
+    id = book_freight(ann, wei, collected: 5_500)
+    his = wei.open_tab("/shipments/{id}")
+    his.click("Requote")
+    his.click("Send the requote")
+    expect file_of(wei, id).ours.requote is none
+    his.type("Why has the price gone up?", "It needs two")
+    his.click("Send the requote")
+    expect his.has_text(css("dialog"), "has to come to more than your quote of 2000.00")
+
+    his.click("Add a charge")
+    his.type("Charge 2", "Second container")
+    his.type("New quote 2", "1800")
+    expect his.texts(css(".preview dd")) == ["$2,000.00", "$3,800.00"]
+    expect his.texts(css(".old-quote")) == ["$2,000.00", "—"]
+    his.click("Send the requote")
+    expect his.texts(css(".requote button")) == ["Withdraw the requote"]
+    expect his.texts(css(".office-partner dd"))[0] == "$2,000.00"
+
+    hers = ann.open_tab("/shipments/{id}")
+    expect hers.texts(css(".requote :is(h2, .reason)"))
+      == ["Shanghai requotes from $2,000.00 to $3,800.00", "“It needs two”"]
+    expect hers.texts(css(".requote td"))
+      == ["Freight", "$2,000.00", "$2,000.00", "Second container", "—", "$1,800.00"]
+    save_figures(wei, id, one_charge(2_000, 1_999))
+    expect becomes_true(15s, () => hers.has_text(css("body"), "$1,999.00"))
+    hers.click("Accept the requote")
+    hers.click("Accept it")
+    expect hers.texts(css(".office-partner td"))
+      == ["Freight", "$2,000.00", "$1,999.00", "Second container", "$1,800.00", "—"]
+
+    history = hers.texts(css(".timeline :is(li > span, p)"))
+    expect history[..2] == [
+      "Ann accepted the requote from $2,000.00 to $3,800.00",
+      "Quoted: $2,000.00 → $3,800.00 Cost: $1,999.00 → $3,799.00 Second container: $1,800.00, added",
+    ]
+    expect history[4..6] == [
+      "Wei requoted from $2,000.00 to $3,800.00",
+      "Second container: $1,800.00, added “It needs two”",
+    ]
+  })
+}
+
+test "the history has a requote that was withdrawn, and one that was declined"
+    with scenarios, test_tabs {
+  set_time_limit(2m)
+  play(() => {
+    (ann, wei) = two_offices()
+    id = book_freight(ann, wei)
+    save_final(wei, id, one_charge(2_000, 2_500))
+    requote(wei, id, single(2_500))
+    his = wei.open_tab("/shipments/{id}")
+    expect his.is_visible("You requoted")
+    his.click("Withdraw the requote")
+    requote(wei, id, single(2_400))
+    tab = ann.open_tab("/shipments/{id}")
+    tab.click("Decline the requote")
+    tab.type("Why should the quote stay as it is?", "Fuel was included")
+    tab.click("Send")
+    expect tab.count(css(".requote")) == 0 and file_of(ann, id).theirs.figures.quoted() == 2_000
+    expect tab.texts(css(".timeline :is(li > span, p)"))[..6] == [
+      "Ann declined the requote from $2,000.00 to $2,400.00",
+      "Freight: $2,000.00 → $2,400.00 “Fuel was included”",
+      "Wei requoted from $2,000.00 to $2,400.00",
+      "Freight: $2,000.00 → $2,400.00 “Fuel”",
+      "Wei withdrew the requote from $2,000.00 to $2,500.00",
+      "Freight: $2,000.00 → $2,500.00",
+    ]
+  })
+}
+
+test "a requote that's replaced while it's on the screen isn't accepted" with scenarios, test_tabs {
+  set_time_limit(2m)
+  is_confirming = each(true, false)
+  play(() => {
+    (ann, wei) = two_offices()
+    id = book_freight(ann, wei)
+    requote(wei, id, single(2_500))
+    tab = ann.open_tab("/shipments/{id}")
+    if is_confirming { tab.click("Accept the requote") }
+    requote(wei, id, single(2_800))
+    expect becomes_true(15s, () => tab.has_text(css(".requote"), "to $2,800.00"))
+    if not is_confirming { tab.click("Accept the requote") }
+    tab.click("Accept it")
+    expect tab.has_text(css("body"), "changed")
+      and file_of(ann, id).theirs.figures.quoted() == 2_000
+  })
+}
+
+test "a requote's form takes in a colleague's new charge, and keeps what was typed"
+    with scenarios, test_tabs {
+  set_time_limit(2m)
+  play(() => {
+    (ann, wei) = two_offices()
+    id = book_freight(ann, wei)
+    tab = wei.open_tab("/shipments/{id}")
+    tab.click("Requote")
+    tab.type("New quote 1", "2500")
+    tab.type("Why has the price gone up?", "Fuel")
+    var extended = one_charge(2_000, none)
+    extended.charges.push(Charge { id: 2, name: "Storage", quoted: 0, paid: 80 })
+    save_figures(wei, id, extended)
+    expect becomes_true(15s, () => tab.count(css(".old-quote")) == 2)
+    tab.click("Send the requote")
+    expect file_of(wei, id).ours.requote is none
+    tab.click("Send the requote")
+    expect requote_of(wei, id).value.requote.charges.map(it => it.quoted) == [2_500, 0]
   })
 }

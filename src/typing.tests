@@ -6,6 +6,7 @@ import ./main { play }
 import ./overruns { book_with_overrun, own_overrun }
 import ./partnership { two_offices }
 import ./proposals { by_mode, edit_details }
+import ./requotes { requote, single }
 import ./sides { one_charge, save_figures }
 
 test "no click outside a dialog, or on another tab, throws away what was typed"
@@ -16,6 +17,7 @@ test "no click outside a dialog, or on another tab, throws away what was typed"
     id = book_with_overrun(ann, wei)
     wei.send(Server.overruns.ask(own_overrun(wei, id), "Congestion"))
     save_figures(ann, id, one_charge(400, 450))
+    requote(wei, id, single(2_100))
     proposed = book(wei, "SHA-2")
     save_figures(ann, proposed, one_charge(400, none))
     edit_details(wei, proposed, by_mode(:air, "SHA-2"))
@@ -30,6 +32,8 @@ test "no click outside a dialog, or on another tab, throws away what was typed"
       ("/shipments/{id}", "Ask Shanghai to share $50.00", "Why did it cost more than you quoted?"),
       ("/shipments/{id}", "Decline", "Why should it stay with Shanghai?"),
       ("/shipments/{id}", "Decline the quote", "What's wrong with this quote?"),
+      ("/shipments/{id}", "Requote", "Why has the price gone up?"),
+      ("/shipments/{id}", "Decline the requote", "Why should the quote stay as it is?"),
       ("/shipments/{proposed}", "Decline the proposal", "Why should it stay as it is?"),
     ]
     var lost = List<Text>()

@@ -42,7 +42,7 @@ pub view FiguresDialog(me: Me, id: Text, side: SideFile, on.close) {
 
     await dialog.confirm(
       "Is {money(me, typed.quoted())} your whole quote?",
-      detail: "You can't raise it later. Any cost above it stays with {our_name(me)}, unless {their_name(me)} agrees to share it.",
+      detail: "You can only raise it by a requote that {their_name(me)} accepts. Any cost above it stays with {our_name(me)}, unless {their_name(me)} agrees to share it.",
       accept: "Save this quote",
       decline: "Keep editing",
     )
@@ -66,11 +66,14 @@ pub view FiguresDialog(me: Me, id: Text, side: SideFile, on.close) {
     >
       <p class="muted">
         if side.has_quoted {
-          "Your quote of {money(me, side.figures.quoted())} can go down, but not up. For a charge that you didn't expect, enter 0 as quoted."
+          "Your quote of {money(me, side.figures.quoted())} can go down here, but only up by a requote. For a charge that you didn't expect, enter 0 as quoted."
         } else {
-          "Enter every charge that you quoted, since the total can't be raised once it's saved. Leave Paid blank until the invoice comes."
+          "Enter every charge that you quoted, since you can't raise the total alone once it's saved. Leave Paid blank until the invoice comes."
         }
       </p>
+      if side.requote is not none {
+        <p class="muted">"Any edit of the charges, but for what was paid, ends your requote."</p>
+      }
       <div class="charge-rows">
         if @draft.charges.size > 0 {
           <div class="charge-row charge-headings" aria-hidden="true">

@@ -22,7 +22,7 @@ pub view ProposalNotice(me: Me, file: ProposalFile, is_ours: Bool) {
       detail: if file.proposal.change is :cancellation {
         "It won't be on any statement. Either office can restore it."
       } else {
-        "{@values.join("; ")}. Your figures stay as they are, and your quote still can't be raised."
+        "{@values.join("; ")}. Your figures stay as they are, and so does your quote."
       },
       accept: "Accept it",
     )

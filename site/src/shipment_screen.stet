@@ -13,6 +13,7 @@ import ./marks { ModeIcon, StatusBadge }
 import ./overrun_notice { OverrunNotice }
 import ./proposal_notice { ProposalNotice }
 import ./quote_notice { QuoteNotice }
+import ./requote_notice { RequoteNotice }
 import ./side_card { SideCard }
 import ./wording { month_title, profit_or_loss, their_name, who_owes }
 import ./worksheet { Worksheet }
@@ -33,6 +34,7 @@ view ShipmentScreen(id: Text) at "/shipments/{id}" in Shell {
     if side.open_quote is some(open) and @file.status is not :canceled {
       <QuoteNotice me={@me} quote={side.quote} open={open}/>
     }
+    if side.requote is some(waiting) { <RequoteNotice me={@me} file={waiting}/> }
   }
   if @file.theirs.figures.overrun() > 0 { <OverrunNotice me={@me} side={@file.theirs}/> }
   if @file.ours.figures.overrun() > 0 { <OverrunNotice me={@me} side={@file.ours}/> }

@@ -3,10 +3,13 @@ import calls
 import extra/data_table
 import widgets/dialog
 import ../../src/account { Me }
+import ../../src/quotes { Quote }
+import ../../src/requotes
 import ../../src/shipments { SideFile }
 import ../../src/sides
 import ./figures_dialog { FiguresDialog }
 import ./marks { Figure }
+import ./requote_dialog { RequoteDialog }
 import ./wording { money }
 
 pub view SideCard(me: Me, id: Text, side: SideFile, may_edit: Bool) {
@@ -93,6 +96,7 @@ view SideButtons(me: Me, id: Text, side: SideFile) {
     <button class.primary={not side.has_quoted} on.click={@is_editing = true}>
       if side.has_quoted { "Edit figures" } else { "Enter figures" }
     </button>
+    if side.has_quoted { <RequoteButton me={me} quote={side.quote}/> }
     if side.is_final {
       <button class="ghost" on.click={await Server.sides.set_final(id, side.quote.deal, @decision.seen, false)}>
         "Reopen"
@@ -106,4 +110,24 @@ view SideButtons(me: Me, id: Text, side: SideFile) {
   if @is_editing {
     <FiguresDialog me={me} id={id} side={side} on.close={@is_editing = false}/>
   }
+}
+
+view RequoteButton(me: Me, quote: Quote) {
+  var is_open = false
+
+  <button on.click={@is_open = true}>"Requote"</button>
+  if @is_open { <Requoting me={me} quote={quote} on.close={@is_open = false}/> }
+}
+
+// The decision is made here, since the form shows the quote afresh when it opens.
+view Requoting(me: Me, quote: Quote, on.close) {
+  live decision = calls.deciding_on(quote)
+
+  <RequoteDialog
+    me={me}
+    title="Requote"
+    charges={quote.charges}
+    on.send={await Server.requotes.ask(@decision.seen, value.0, value.1)}
+    on.close={on.close()}
+  />
 }
