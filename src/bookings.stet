@@ -52,7 +52,7 @@ fn make_or_propose(
 ) {
   check_change(db, actor, id, saved, change)
   if saved.needs_consent(change) {
-    waiting = Shipment { ..saved, proposal: Proposal { id: tx.new_id(), change } }
+    waiting = saved.with_proposal(Proposal { id: tx.new_id(), change })
     db.save_shipment(edit tx, actor, id, waiting, :proposed(saved.details, change))
   } else {
     make_change(edit db, edit tx, actor, id, saved, change, deed)
@@ -84,7 +84,7 @@ pub fn make_change(
   deed: Deed,
 ) {
   changed = match change {
-    :new_details(wanted) => Shipment { ..saved, details: wanted, proposal: none }
+    :new_details(wanted) => Shipment { ..saved.with_proposal(none), details: wanted }
     :cancellation => saved.canceled()
   }
 

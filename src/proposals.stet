@@ -3,17 +3,21 @@
 import calls { Seen }
 import server/backend { Tx }
 import ../share/details { Details }
+import ../share/figures { Money, total_of }
 import ./bookings { check_change, make_change }
 import ./model/shipment { Proposal, Shipment }
 import ./model/side { Side }
 import ./overruns { Reason }
 import ./state { State }
 
-// `booking` is what the proposal would change.
-pub data ProposalFile { shipment_id: Text, booking: Details, proposal: Proposal }
+// `booking` is what the proposal would change. `price` is the total that the other office has asked
+// for it, which would end along with it.
+pub data ProposalFile { shipment_id: Text, booking: Details, proposal: Proposal, price: Money? }
 
 pub fn file_for(shipment_id: Str, saved: Shipment) -> ProposalFile? {
-  ProposalFile { shipment_id, booking: saved.details, proposal: try saved.proposal }
+  theirs = saved.side(saved.booked_by.other())
+  price = if theirs.has_price() { theirs.requote.map(it => total_of(it.charges)) } else { none }
+  ProposalFile { shipment_id, booking: saved.details, proposal: try saved.proposal, price }
 }
 
 export mutation accept(edit db: State, edit tx: Tx, seen: Seen<ProposalFile>) {
@@ -25,7 +29,7 @@ export mutation accept(edit db: State, edit tx: Tx, seen: Seen<ProposalFile>) {
       and was.proposal == shown.proposal
       and was.details == shown.booking
       and db.shipment_row(shown.shipment_id) == match shown.proposal.change {
-        :new_details(wanted) => Shipment { ..was, details: wanted, proposal: none }
+        :new_details(wanted) => Shipment { ..unproposed(was), details: wanted }
         :cancellation => Shipment {
           ..was,
           forwarder: Side { ..was.forwarder, requote: none },
@@ -51,7 +55,7 @@ export mutation decline(edit db: State, edit tx: Tx, seen: Seen<ProposalFile>, r
   actor = db.actor(tx)
   saved = db.others_booking(actor, id)
   check_is_waiting(saved, seen)
-  ended = Shipment { ..saved, proposal: none }
+  ended = saved.with_proposal(none)
   db.save_shipment(edit tx, actor, id, ended, :turned_down(saved.details, change, reason))
 }
 
@@ -62,11 +66,11 @@ export mutation withdraw(edit db: State, edit tx: Tx, seen: Seen<ProposalFile>) 
   actor = db.actor(tx)
   saved = db.own_booking(actor, id)
   check_is_waiting(saved, seen)
-  ended = Shipment { ..saved, proposal: none }
+  ended = saved.with_proposal(none)
   db.save_shipment(edit tx, actor, id, ended, :withdrew(saved.details, change))
 }
 
-fn check_is_waiting(saved: Shipment, seen: Seen<ProposalFile>) {
+pub fn check_is_waiting(saved: Shipment, seen: Seen<ProposalFile>) {
   current = file_for(seen.value.shipment_id, saved)
     else fail calls.invalid("That proposal is no longer waiting.")
   seen.check_unchanged(
@@ -75,9 +79,23 @@ fn check_is_waiting(saved: Shipment, seen: Seen<ProposalFile>) {
   )
 }
 
-// The proposal that was shown has gone, and its shipment is otherwise as it was.
+// The proposal that was shown has gone, with any price for it, and its shipment is otherwise as it
+// was.
 spec fn only_ends(before: State, after: State, shown: ProposalFile) -> Bool {
   before.shipment_row(shown.shipment_id) is some(was)
     and was.proposal == shown.proposal
-    and after.shipment_row(shown.shipment_id) == Shipment { ..was, proposal: none }
+    and after.shipment_row(shown.shipment_id) == unproposed(was)
+}
+
+spec fn unproposed(was: Shipment) -> Shipment {
+  Shipment {
+    ..was,
+    forwarder: unpriced(was.forwarder),
+    partner: unpriced(was.partner),
+    proposal: none,
+  }
+}
+
+spec fn unpriced(was: Side) -> Side {
+  Side { ..was, requote: if was.requote?.for_details is none { was.requote } else { none } }
 }

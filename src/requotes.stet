@@ -4,10 +4,12 @@ import calls { Seen }
 import server/backend { Tx }
 import ../share/figures { NewQuote, total_of }
 import ../share/offices { Office }
-import ./model/event { Requoting }
+import ./bookings { check_change, make_change }
+import ./model/event { Deed, Requoting }
 import ./model/shipment { Shipment }
 import ./model/side { Requote, Side }
 import ./overruns { Reason }
+import ./proposals { ProposalFile, check_is_waiting }
 import ./quotes { Quote, side_as_quoted }
 import ./state { State }
 
@@ -19,7 +21,6 @@ pub fn file_for(shipment_id: Str, saved: Shipment, office: Office) -> RequoteFil
   RequoteFile { quote: Quote(shipment_id, saved, office), requote }
 }
 
-// This takes the place of any requote that the office had waiting.
 export mutation ask(
   edit db: State,
   edit tx: Tx,
@@ -27,23 +28,41 @@ export mutation ask(
   wanted: NewQuote,
   reason: Reason,
 ) {
+  requote = Requote { id: tx.new_id(), charges: wanted.charges, reason, for_details: none }
+  save_requote(edit db, edit tx, seen, requote)
+}
+
+// Answers a proposal to change the details with "yes, at this price".
+export mutation name_price(
+  edit db: State,
+  edit tx: Tx,
+  seen: Seen<Quote>,
+  proposed: Seen<ProposalFile>,
+  wanted: NewQuote,
+  reason: Reason,
+) {
+  check_is_waiting(db.others_booking(db.actor(tx), seen.value.shipment_id), proposed)
+  :new_details(details) = proposed.value.proposal.change
+    else fail calls.invalid("A cancellation can't be answered with a price.")
+  requote = Requote { id: tx.new_id(), charges: wanted.charges, reason, for_details: details }
+  save_requote(edit db, edit tx, seen, requote)
+}
+
+// This takes the place of any requote that the office had waiting.
+fn save_requote(edit db: State, edit tx: Tx, seen: Seen<Quote>, requote: Requote) {
   Quote { shipment_id, office, charges, .. } = seen.value
   actor = db.actor(tx)
   actor.check_may_requote_for(office)
   saved = db.active_shipment(actor, shipment_id)
-  var ours = side_as_quoted(saved, seen)
-  check_requote(ours, wanted)
+  ours = side_as_quoted(saved, seen)
+  check_requote(ours, requote)
 
-  requote = Requote { id: tx.new_id(), charges: wanted.charges, reason }
-  ours.requote = requote
-  changed = saved.with_side(office, ours)
-  db.save_shipment(edit tx, actor, shipment_id, changed, :requoted(Requoting {
-    was: charges,
-    requote,
-  }))
+  changed = saved.with_side(office, Side { ..ours, requote })
+  requoting = Requoting { booking: saved.details, was: charges, requote }
+  db.save_shipment(edit tx, actor, shipment_id, changed, :requoted(requoting))
 }
 
-fn check_requote(ours: Side, wanted: NewQuote) {
+fn check_requote(ours: Side, wanted: Requote) {
   if not ours.has_quoted { fail calls.invalid("Your office hasn't quoted yet.") }
   if not ours.figures.is_kept_by(wanted.charges) {
     fail calls.invalid("A requote can add charges, but can't remove or rename one.")
@@ -56,6 +75,7 @@ fn check_requote(ours: Side, wanted: NewQuote) {
   }
 }
 
+// A price is accepted together with the details that it's for.
 export mutation accept(edit db: State, edit tx: Tx, seen: Seen<RequoteFile>) {
   Quote { shipment_id, office, .. } = seen.value.quote
   actor = db.actor(tx)
@@ -67,13 +87,13 @@ export mutation accept(edit db: State, edit tx: Tx, seen: Seen<RequoteFile>) {
   was = theirs.totals()
   theirs.accept_requote()
   changed = saved.with_side(office, theirs)
-  db.save_shipment(
-    edit tx,
-    actor,
-    shipment_id,
-    changed,
-    :accepted_requote(requoting, was, theirs.totals()),
-  )
+  deed: Deed = :accepted_requote(requoting, was, theirs.totals())
+  if requoting.requote.for_details is some(wanted) {
+    check_change(db, actor, shipment_id, db.own_booking(actor, shipment_id), :new_details(wanted))
+    make_change(edit db, edit tx, actor, shipment_id, changed, :new_details(wanted), deed)
+  } else {
+    db.save_shipment(edit tx, actor, shipment_id, changed, deed)
+  }
 }
 
 export mutation decline(edit db: State, edit tx: Tx, seen: Seen<RequoteFile>, reason: Reason) {
@@ -104,5 +124,5 @@ fn as_seen(saved: Shipment, seen: Seen<RequoteFile>) -> Requoting {
     current,
     message: "This requote or its booking has changed since you saw it. Check it again.",
   )
-  Requoting { was: current.quote.charges, requote: current.requote }
+  Requoting { booking: saved.details, was: current.quote.charges, requote: current.requote }
 }

@@ -2,6 +2,7 @@ import calls { Edit }
 import tasks
 import test_tabs { css, open_tab }
 import server/scenarios { TestClient, becomes_true }
+import ../share/details { Details }
 import ../share/figures { Amount, Charge, Figures, Money, QuotedCharge }
 import ./bookings { book }
 import ./closing { close_month }
@@ -9,7 +10,9 @@ import ./main { play }
 import ./overruns { own_overrun, their_overrun }
 import ./partnership { two_offices }
 import ./people { admin_of }
-import ./proposals { by_mode, cancel_together, december, departure, edit_details, november }
+import ./proposals {
+  by_mode, cancel_together, december, departure, edit_details, november, waiting_on,
+}
 import ./quotes { accept_quotes, book_accepted, their_quote, work_of }
 import ./sides { deal_of, file_of, one_charge, save_figures, save_final }
 import ./statements
@@ -20,6 +23,11 @@ pub fn single(quoted: Amount) -> NewQuote {
 
 pub fn requote(clerk: TestClient, id: Str, wanted: NewQuote) {
   clerk.send(Server.requotes.ask(Seen.of(file_of(clerk, id).ours.quote), wanted, "Fuel"))
+}
+
+pub fn answer_with(clerk: TestClient, id: Str, wanted: NewQuote) {
+  quote = Seen.of(file_of(clerk, id).ours.quote)
+  clerk.send(Server.requotes.name_price(quote, waiting_on(clerk, id), wanted, "Air costs more"))
 }
 
 // Gives either office's.
@@ -250,6 +258,157 @@ test "when an acceptance races with a higher requote and a payment, only what wa
       if worked[0] { 2_500 } else { 2_000 },
       if worked[2] { some(2_600) } else { none },
     )
+  })
+}
+
+// ## A new price for a changed booking
+
+// Ann has proposed air, and Wei has answered with 6,500.
+fn book_priced(ann: TestClient, wei: TestClient) -> Text {
+  id = book_freight(ann, wei, collected: 9_000)
+  edit_details(ann, id, by_mode(:air))
+  answer_with(wei, id, single(6_500))
+  id
+}
+
+fn mode_and_quote(clerk: TestClient, id: Str) -> Text {
+  file = file_of(clerk, id)
+  partner = if file.ours.office is :partner { file.ours } else { file.theirs }
+  "{file.details.mode.name} {partner.figures.quoted()}"
+}
+
+test "the booking office accepts the price and its own change together" with scenarios {
+  play(() => {
+    (ann, wei) = two_offices()
+    id = book_priced(ann, wei)
+    expect mode_and_quote(ann, id) == "sea 2000.00"
+    expect work_of(ann) == ([:needs_answer], [:waiting])
+    expect work_of(wei) == ([:needs_figures], [:requoted])
+
+    ann.send(Server.requotes.accept(requote_of(ann, id)))
+    expect mode_and_quote(ann, id) == "air 6500.00" and file_of(ann, id).proposal is none
+    save_final(wei, id, one_charge(6_500, 6_500))
+    expect outcome(ann, id) == (7_550, 0) and file_of(ann, id).status is :ready
+  })
+}
+
+test "a proposal goes on waiting if its price is declined, withdrawn or replaced" with scenarios {
+  ending = each(0..4)
+  play(() => {
+    (ann, wei) = two_offices()
+    id = book_priced(ann, wei)
+    (price, proposal) = (requote_of(ann, id), waiting_on(ann, id).value.proposal)
+    match ending {
+      0 => ann.send(Server.requotes.decline(price, "Too much"))
+      1 => wei.send(Server.requotes.withdraw(price))
+      2 => save_figures(wei, id, one_charge(1_900, none))
+      else => requote(wei, id, single(6_500))
+    }
+
+    expect ann.send(Server.requotes.accept(price)) fails e and e.message.contains("requote")
+    expect waiting_on(wei, id).value.proposal == proposal and file_of(wei, id).details.mode is :sea
+    expect file_of(wei, id).status is :needs_answer
+  })
+}
+
+test "a price ends with its proposal, however that ends, and a plain requote doesn't"
+    with scenarios {
+  (ending, is_price) = (each(0..8), each(true, false))
+  play(() => {
+    (ann, wei) = two_offices(:manager)
+    id = book_priced(ann, wei)
+    if not is_price { requote(wei, id, single(6_500)) }
+    if ending == 0 { save_final(wei, id, one_charge(2_000, 2_000)) }
+    (shown, proposed) = (requote_of(ann, id), waiting_on(wei, id))
+    match ending {
+      0 => { expect close_month(ann, november) == 5_300 }
+      1 => edit_details(ann, id, by_mode(:rail))
+      2 => edit_details(ann, id, by_mode(:air))
+      3 => edit_details(ann, id, Details { ..by_mode(:sea), customer: "Baltic Paper" })
+      4 => {
+        save_figures(ann, id, one_charge(400, none))
+        ann.send(Server.bookings.cancel(id))
+      }
+      5 => ann.send(Server.proposals.withdraw(proposed))
+      6 => wei.send(Server.proposals.decline(proposed, "It's too heavy"))
+      else => wei.send(Server.proposals.accept(proposed))
+    }
+
+    expect (file_of(ann, id).theirs.requote is none) == is_price
+    if is_price {
+      expect ann.send(Server.requotes.accept(shown)) fails e
+        and e.message == "That requote is no longer waiting."
+    }
+
+    expect mode_and_quote(ann, id) == if ending == 7 { "air 2000.00" } else { "sea 2000.00" }
+  })
+}
+
+test "a colleague who hasn't seen the price can't accept the change without it" with scenarios {
+  play(() => {
+    (ann, wei) = two_offices()
+    id = book_freight(ann, wei)
+    edit_details(ann, id, by_mode(:air))
+    unpriced = waiting_on(wei, id)
+    answer_with(wei, id, single(6_500))
+    expect admin_of(:partner).send(Server.proposals.accept(unpriced)) fails e
+      and e.code == "changed_elsewhere"
+  })
+}
+
+test "a price needs a quote, and the other office's proposal of new details, as it was shown"
+    with scenarios {
+  play(() => {
+    (ann, wei) = two_offices()
+    id = book(ann, "HAM-1", departure)
+    save_figures(ann, id, one_charge(400, none))
+    accept_quotes(ann, wei, id)
+    edit_details(ann, id, by_mode(:air))
+    expect answer_with(wei, id, single(6_500)) fails e and e.message.contains("hasn't quoted")
+    expect answer_with(ann, id, single(6_500)) fails e and e.kind is :forbidden
+
+    save_figures(wei, id, one_charge(2_000, none))
+    expect answer_with(wei, id, single(2_000)) fails e and e.message.contains("come to more")
+    for_air =
+      Server.requotes.name_price(their_quote(ann, id), waiting_on(wei, id), single(6_500), "Air")
+    edit_details(ann, id, by_mode(:rail))
+    expect wei.send(for_air) fails e and e.code == "changed_elsewhere"
+    ann.send(Server.bookings.cancel(id))
+    expect answer_with(wei, id, single(6_500)) fails e and e.message.contains("A cancellation")
+  })
+}
+
+test "if the change is no longer allowed, nor is its price accepted" with scenarios {
+  play(() => {
+    (ann, wei) = two_offices()
+    id = book_freight(ann, wei)
+    edit_details(ann, id, by_mode(:air, "HAM-2"))
+    answer_with(wei, id, single(6_500))
+    other = book(wei, "HAM-2", departure)
+    shown = requote_of(ann, id)
+    expect ann.send(Server.requotes.accept(shown)) fails e
+      and e.message.contains("already a shipment")
+    expect mode_and_quote(ann, id) == "sea 2000.00"
+
+    edit_details(wei, other, by_mode(:sea, "SHA-2"))
+    ann.send(Server.requotes.accept(shown))
+    expect book(ann, "HAM-1") fails e and e.message.contains("now HAM-2")
+  })
+}
+
+test "when accepting a price races with declining its proposal, both changes are made or neither"
+    with scenarios {
+  play(() => {
+    (ann, wei) = two_offices()
+    id = book_priced(ann, wei)
+    attempts = [
+      ann.new_call(Server.requotes.accept(requote_of(ann, id))),
+      wei.new_call(Server.proposals.decline(waiting_on(wei, id), "It's too heavy")),
+    ]
+    replies = simulate(only: [], () => tasks.map_index(2, i => attempts[i].send()))
+    expect replies.count(reply => reply.status() == 200) == 1
+    expect mode_and_quote(ann, id)
+      == if replies[0].status() == 200 { "air 6500.00" } else { "sea 2000.00" }
   })
 }
 

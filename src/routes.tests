@@ -11,7 +11,7 @@ import ./main { play }
 import ./overruns { book_with_overrun, own_overrun, their_overrun }
 import ./proposals { by_mode, december, edit_details, november, waiting_on }
 import ./quotes { accept_quotes, their_quote }
-import ./requotes { requote, requote_of, single }
+import ./requotes { answer_with, requote, requote_of, single }
 import ./sides { deal_of, file_of, one_charge, save_figures, save_final }
 import ./people { admin_of, id_of, invited }
 
@@ -139,7 +139,7 @@ fn try_each_answer(outsiders: [TestClient], partner: TestClient, id: Str) {
 }
 
 // On another of the partner's shipments, the forwarder declines the quote and then accepts it. It
-// does the same with two requotes, and withdraws one of its own.
+// does the same with two requotes, and withdraws a price of its own.
 fn try_each_quote(outsiders: [TestClient], partner: TestClient) {
   id = book(partner, "SHA-8")
   save_figures(partner, id, one_charge(2_000, none))
@@ -162,8 +162,13 @@ fn try_each_quote(outsiders: [TestClient], partner: TestClient) {
   }
 
   save_figures(outsiders[outsiders.size - 1], id, one_charge(400, none))
-  asking = Server.requotes.ask(their_quote(partner, id), single(450), "Fuel")
-  for outsider in outsiders { _ = outsider.post_call(asking) }
+  edit_details(partner, id, by_mode(:air, "SHA-8"))
+  (quoted, proposed) = (their_quote(partner, id), waiting_on(partner, id))
+  for outsider in outsiders {
+    _ = outsider.post_call(Server.requotes.ask(quoted, single(450), "Fuel"))
+    _ = outsider.post_call(Server.requotes.name_price(quoted, proposed, single(900), "Air"))
+  }
+
   ours = requote_of(partner, id)
   for outsider in outsiders { _ = outsider.post_call(Server.requotes.withdraw(ours)) }
 }
@@ -231,6 +236,9 @@ fn work_on_a_shipment(forwarder: TestClient, partner: TestClient, reference: Str
       else => forwarder.send(Server.requotes.accept(waiting))
     }
   }
+
+  edit_details(forwarder, id, by_mode(:rail, reference))
+  answer_with(partner, id, single(2_150))
 
   var extended = one_charge(2_000, 2_200)
   extended.charges.push(Charge { id: 2, name: "Storage", quoted: 0, paid: 80 })

@@ -83,6 +83,16 @@ pub State is saved_state.Stored {
     )
     proved require kept_proposals
 
+    kept_prices = tx.keeps_rule(
+      "a price is accepted with the change that it answers, or ends with that proposal",
+      shipments.all_changes(
+        before.shipments,
+        (_, was, now) => respects_price(:forwarder, office, was, now)
+          and respects_price(:partner, office, was, now),
+      ),
+    )
+    proved require kept_prices
+
     kept_own_figures = tx.keeps_rule(
       "only an office changes its own figures, or else the other accepts its requote",
       all_side_changes(
@@ -357,6 +367,20 @@ fn respects_proposing(actor: Office?, before: Shipment?, after: Shipment?) -> Bo
     and now.settled == was.settled
 }
 
+// `owner` is the office whose price this tests.
+fn respects_price(owner: Office, actor: Office?, before: Shipment?, after: Shipment?) -> Bool {
+  now = after else return true
+  (earlier, later) = (before?.side(owner) else Side {}, now.side(owner))
+  is_accepted_here = actor != owner and later.figures != earlier.figures
+  if is_accepted_here and earlier.requote?.for_details is some(priced) and now.details != priced {
+    return false
+  }
+
+  wanted = later.requote?.for_details else return true
+  if later.requote == earlier.requote { return now.proposal == before?.proposal }
+  owner != now.booked_by and now.proposal?.change == :new_details(wanted)
+}
+
 // The deal is a shipment's mode, route and month of departure.
 fn respects_deal(actor: Office?, before: Shipment?, after: Shipment?) -> Bool {
   was = before else return true
@@ -371,7 +395,9 @@ fn respects_deal(actor: Office?, before: Shipment?, after: Shipment?) -> Bool {
     and now.details.departs_on.month == was.details.departs_on.month
   has_stake =
     theirs.has_quoted or theirs.figures.collected > 0 or is_accepted(was.side(was.booked_by))
-  if not is_same_deal and has_stake { return false }
+  is_at_their_price = theirs.requote?.for_details == now.details
+    and is_as_requoted(theirs, now.side(was.booked_by.other()))
+  if not is_same_deal and has_stake and not is_at_their_price { return false }
   was.is_canceled or not now.is_canceled or not (was.forwarder.has_quoted or was.partner.has_quoted)
 }
 

@@ -54,7 +54,8 @@ pub fn wait_for(office: Office, saved: Shipment) -> Status? {
 fn question_from(office: Office, saved: Shipment) -> Status? {
   ours = saved.side(office)
   if ours.request is :asked(_) { return :asked }
-  if saved.proposal is not none and saved.booked_by == office { return :proposed }
+  is_priced = saved.side(office.other()).has_price()
+  if saved.proposal is not none and saved.booked_by == office and not is_priced { return :proposed }
   if ours.requote is not none { return :requoted }
   if ours.is_quote_waiting() { :quoted } else { none }
 }

@@ -172,7 +172,7 @@ fn State.settle(edit self, edit tx: Tx, actor: Viewer, month: YearMonth, line: L
   if saved.stage() is not :ready { panic("a statement only lists shipments that are ready") }
 
   @lines.insert((month, id), line)
-  settled = Shipment { ..saved, settled: saved.split(), proposal: none }
+  settled = Shipment { ..saved.with_proposal(none), settled: saved.split() }
   @save_shipment(edit tx, actor, id, settled, :settled(month))
 }
 

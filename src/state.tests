@@ -291,7 +291,8 @@ test "only the other office accepts a quote, and that's never undone" {
 }
 
 fn requote_to(quoted: Amount) -> Requote {
-  Requote { id: "a", charges: one_charge(quoted, none).quoted_charges(), reason: "Fuel" }
+  charges = one_charge(quoted, none).quoted_charges()
+  Requote { id: "a", charges, reason: "Fuel", for_details: none }
 }
 
 // The partner asks to raise its quote on shipment 1 to 1,100.
@@ -340,6 +341,37 @@ test "an office only requotes for itself, and a requote ends when its quote is e
   (paid, lowered) = (one_charge(1_000, 1_300), one_charge(900, 1_200))
   expect broken_in(requoted_state(), "wei", saved => { saved.partner.figures = paid }) is none
   expect broken_in(requoted_state(), "wei", saved => { saved.partner.figures = lowered }) == rule
+}
+
+test "a price is accepted with the change that it answers, or ends with that proposal" {
+  rule = "a price is accepted with the change that it answers, or ends with that proposal"
+  by_air = Details { ..sample_details("HAM-1"), mode: :air }
+  price = Requote { ..requote_to(1_100), for_details: by_air }
+  var priced = with_proposal(sample_state(), :new_details(by_air))
+  expect broken_in(priced, "wei", saved => { saved.partner.requote = price }) is none
+  expect broken_in(priced, "ann", saved => { saved.forwarder.requote = price }) == rule
+  unasked = each(sample_state(), with_proposal(sample_state(), :cancellation))
+  expect broken_in(unasked, "wei", saved => { saved.partner.requote = price }) == rule
+
+  _ = priced.shipments.update("1", saved => { saved.partner.requote = price })
+  expect broken_by_ending(priced, "ann", _ => {}) == rule
+  again = Proposal { id: "b", change: :new_details(by_air) }
+  expect broken_in(priced, "ann", saved => { saved.proposal = again }) == rule
+
+  raised = Side { figures: one_charge(1_100, 1_200), has_quoted: true }
+  expect broken_by_accepting(priced, raised, by_air) is none
+  expect broken_by_accepting(priced, raised, sample_details("HAM-1")) == rule
+
+  deal_rule = "the booking office doesn't change or cancel a quoted deal alone"
+  unraised = Side { ..raised, figures: one_charge(1_000, 1_200) }
+  expect broken_by_accepting(priced, unraised, by_air) == deal_rule
+  expect broken_by_accepting(priced, raised, Details { ..by_air, mode: :rail }) == deal_rule
+  expect broken_by_accepting(requoted_state(), raised, by_air) == deal_rule
+}
+
+// Ann leaves shipment 1 with this side and these details, and no proposal.
+fn broken_by_accepting(before: State, partner: Side, details: Details) -> Text? {
+  broken_by_ending(before, "ann", saved => { saved = Shipment { ..saved, partner, details } })
 }
 
 test "no requote waits on a canceled shipment" {

@@ -36,7 +36,9 @@ pub fn summary_of(me: Me, deed: Deed) -> Text {
 }
 
 fn rise_of(me: Me, requoting: Requoting) -> Text {
-  "from {money(me, total_of(requoting.was))} to {money(me, total_of(requoting.requote.charges))}"
+  (was, now) = (total_of(requoting.was), total_of(requoting.requote.charges))
+  purpose = if requoting.requote.for_details is none { "" } else { ", for the proposed change" }
+  "from {money(me, was)} to {money(me, now)}{purpose}"
 }
 
 pub fn aim_of(change: BookingChange) -> Text {
@@ -73,13 +75,16 @@ pub fn detail_lines(me: Me, deed: Deed) -> List<Text> {
   }
 }
 
-// Gives each charge that's added or has a new amount.
+// Gives each charge that's added or has a new amount, and then the details that a price is for.
 fn requote_lines(me: Me, requoting: Requoting) -> List<Text> {
   changed = requoting.requote.charges.filter(now => not requoting.was.has(now))
-  changed.map(now => match requoting.was.first_where(was => was.id == now.id) {
+  charges = changed.map(now => match requoting.was.first_where(was => was.id == now.id) {
     some(was) => "{now.name}: {money(me, was.quoted)} → {money(me, now.quoted)}"
     none => "{now.name}: {money(me, now.quoted)}, added"
   })
+
+  wanted = requoting.requote.for_details else return charges
+  charges + changed_values(requoting.booking, :new_details(wanted))
 }
 
 pub fn quote_text(me: Me, charges: [QuotedCharge]) -> Text {

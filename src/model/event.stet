@@ -6,8 +6,8 @@ import /share/offices { Office }
 import /share/split { Totals }
 import ./side { Requote }
 
-// A requote, beside the quote that it would replace.
-pub data Requoting { was: List<QuotedCharge>, requote: Requote }
+// A requote, beside the booking and the quote as they were.
+pub data Requoting { booking: Details, was: List<QuotedCharge>, requote: Requote }
 
 pub type Deed =
   | booked

@@ -77,6 +77,16 @@ pub fn Shipment.has_requote(self) -> Bool {
   @forwarder.requote is not none or @partner.requote is not none
 }
 
+// A price ends with the proposal that it answers.
+pub fn Shipment.with_proposal(self, take proposal: Proposal?) -> Shipment {
+  Shipment {
+    ..self,
+    forwarder: @forwarder.without_price(),
+    partner: @partner.without_price(),
+    proposal,
+  }
+}
+
 // Gives it as it would be once canceled, when nothing waits on it.
 pub fn Shipment.canceled(self) -> Shipment {
   Shipment {

@@ -1,5 +1,6 @@
 // One office's side of a shipment, and the ways in which it can change.
 import calls
+import /share/details { Details }
 import /share/figures { Figures, Money, QuotedCharge }
 import /share/split { Totals }
 
@@ -10,8 +11,8 @@ pub type Request = not_asked | asked(reason: Text) | declined(reason: Text)
 pub data OpenQuote { given_at: Moment, changed_at: Moment? = none, refusal: Text? = none }
 
 // A higher quote that waits for the other office. Its id tells it from an earlier one that reads
-// the same.
-pub data Requote { id: Text, charges: List<QuotedCharge>, reason: Text }
+// the same. One that has `for_details` is a *price*, which answers a proposal to have those.
+pub data Requote { id: Text, charges: List<QuotedCharge>, reason: Text, for_details: Details? }
 
 pub data Side {
   figures: Figures = Figures {},
@@ -42,6 +43,12 @@ pub fn Side.is_quote_declined(self) -> Bool {
 }
 
 pub fn Side.is_ready(self) -> Bool { @is_final and not @needs_acceptance() }
+
+pub fn Side.has_price(self) -> Bool { @requote?.for_details is not none }
+
+pub fn Side.without_price(self) -> Side {
+  if @has_price() { Side { ..self, requote: none } } else { self }
+}
 
 pub fn Side.enter(edit self, entered: Figures, now: Moment) {
   claim fails == (old @has_quoted and entered.quoted() > (old @figures).quoted())
