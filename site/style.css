@@ -96,7 +96,7 @@
 .notice > * { margin-block: 0 }
 .notice p { margin-top: 0.3rem; margin-bottom: 0 }
 .notice .reason { font-weight: 500; overflow-wrap: anywhere }
-.comparison { max-width: 34rem; margin-block: 0.6rem; background: var(--background) }
+.comparison { max-width: 34rem; margin-block: 0.6rem; border-radius: var(--radius); background: var(--background) }
 .comparison .changed { font-weight: 600 }
 
 /* A shipment's history */
@@ -183,6 +183,7 @@
 
 /* A statement */
 .lines { margin-bottom: 2rem }
+.list .remark { color: inherit; white-space: normal }
 
 @media screen {
   .lines { max-height: 70vh }
@@ -206,6 +207,7 @@
   .month .bars { order: 1 }
   .charge-row { grid-template-columns: 1fr 1fr 2.25rem; margin-bottom: 0.75rem }
   .charge-row > :first-child { grid-column: 1 / 3 }
+  .charge-row > :nth-child(2) { grid-column: 1 }
   .charge-row > button { grid-area: 1 / 3 }
   .charge-headings { display: none }
   .charge-caption { display: block; margin-bottom: 0.15rem; font-weight: 500; text-align: end }

@@ -527,3 +527,81 @@ test "a requote's form takes in a colleague's new charge, and keeps what was typ
     expect requote_of(wei, id).value.requote.charges.map(it => it.quoted) == [2_500, 0]
   })
 }
+
+test "one office names a price for air, and the other declines it and accepts the next"
+    with scenarios, test_tabs {
+  set_time_limit(2m)
+  play(() => {
+    (ann, wei) = two_offices()
+    id = book_freight(ann, wei, collected: 9_000)
+    edit_details(ann, id, by_mode(:air))
+    for (price, is_accepted) in [("7,000", false), ("6,500", true)] {
+      his = wei.open_tab("/shipments/{id}")
+      expect his.is_visible("Needs your answer")
+      his.click("Name a new price")
+      expect his.texts(css("dialog .alert")) == ["Mode: Sea → Air"]
+      his.type("New quote 1", price.replace(",", ""))
+      his.type("Why has the price gone up?", "Air costs more")
+      his.click("Send the requote")
+      expect his.is_visible("Your office has answered yes, at a new price of ${price}.00.")
+
+      hers = ann.open_tab("/shipments/{id}")
+      expect hers.texts(css(".requote td")) == ["Freight", "$2,000.00", "${price}.00"]
+      expect hers.has_text(css(".requote"), "Mode: Sea → Air")
+      if is_accepted {
+        hers.click("Accept the requote")
+        expect hers.has_text(css("dialog"), "the change that you proposed. Mode: Sea → Air.")
+        hers.click("Accept it")
+      } else {
+        hers.click("Decline the requote")
+        hers.type("Why should the quote stay as it is?", "Too much")
+        hers.click("Send")
+        expect hers.is_visible("Nothing changes until Shanghai accepts.")
+      }
+    }
+
+    tab = ann.open_tab("/shipments/{id}")
+    expect tab.count(css(".notice")) == 0 and tab.is_visible("Hamburg owes Shanghai $7,550.00")
+    expect tab.texts(css(".timeline :is(li > span, p)"))[..2] == [
+      "Ann accepted the requote from $2,000.00 to $6,500.00, for the proposed change",
+      "Quoted: $2,000.00 → $6,500.00 Cost: $2,000.00 → $6,500.00 Freight: $2,000.00 → $6,500.00 Mode: Sea → Air",
+    ]
+  })
+}
+
+test "a price that's typed for air isn't sent for rail, until the form has shown that"
+    with scenarios, test_tabs {
+  set_time_limit(2m)
+  play(() => {
+    (ann, wei) = two_offices()
+    id = book_freight(ann, wei)
+    edit_details(ann, id, by_mode(:air))
+    tab = wei.open_tab("/shipments/{id}")
+    tab.click("Name a new price")
+    tab.type("New quote 1", "6500")
+    tab.type("Why has the price gone up?", "It's faster")
+    edit_details(ann, id, by_mode(:rail))
+    expect becomes_true(15s, () => tab.has_text(css("dialog"), "Mode: Sea → Rail"))
+    tab.click("Send the requote")
+    expect tab.has_text(css("dialog"), "changed") and file_of(wei, id).ours.requote is none
+    tab.click("Send the requote")
+    expect requote_of(wei, id).value.requote.for_details == by_mode(:rail)
+
+    tab.click("Accept the proposal")
+    expect tab.has_text(css("dialog"), "This gives up your new price of $6,500.00")
+  })
+}
+
+test "on a phone, a charge's old and new quotes are side by side, below its name"
+    with scenarios, test_tabs {
+  set_time_limit(2m)
+  play(() => {
+    (ann, wei) = two_offices()
+    tab = wei.open_tab("/shipments/{book_freight(ann, wei)}")
+    tab.resize(390, 800)
+    tab.click("Requote")
+    (name, was) = (tab.bounding_box("Charge 1"), tab.bounding_box(css(".old-quote")))
+    now = tab.bounding_box("New quote 1")
+    expect was.y == now.y and was.y > name.y and was.x + was.width <= now.x
+  })
+}

@@ -35,6 +35,7 @@ test "no click outside a dialog, or on another tab, throws away what was typed"
       ("/shipments/{id}", "Requote", "Why has the price gone up?"),
       ("/shipments/{id}", "Decline the requote", "Why should the quote stay as it is?"),
       ("/shipments/{proposed}", "Decline the proposal", "Why should it stay as it is?"),
+      ("/shipments/{proposed}", "Name a new price", "Why has the price gone up?"),
     ]
     var lost = List<Text>()
     for (address, button, field) in dialogs {

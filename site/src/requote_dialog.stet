@@ -8,11 +8,13 @@ import ../../src/overruns { Reason }
 import ./marks { Figure }
 import ./wording { money, their_name }
 
-// `charges` are those of the office's present quote.
+// `charges` are those of the office's present quote, and `changes` are the details that a price is
+// for.
 pub view RequoteDialog(
   me: Me,
   title: Text,
   charges: List<QuotedCharge>,
+  changes: List<Text> = [],
   on.send: (NewQuote, Reason),
   on.close,
 ) {
@@ -31,8 +33,9 @@ pub view RequoteDialog(
   <dialog.AlertDialog class="figures-dialog" aria-label="Requote" on.close={on.close()}>
     <h2>"{title}, in {me.terms.currency.code}"</h2>
     <form edits={edit @draft} key={1} on.submit={await send(form)}>
+      if not changes.is_empty() { <p class="alert primary">{changes.join("; ")}</p> }
       <p class="muted">
-        "The new total has to be higher. Nothing changes until {their_name(me)} accepts it."
+        "The new total has to be higher. Nothing changes until {their_name(me)} accepts it. This replaces any requote of yours that's waiting."
       </p>
       <div class="charge-rows">
         <div class="charge-row charge-headings" aria-hidden="true">

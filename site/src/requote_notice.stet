@@ -4,18 +4,28 @@ import calls
 import fields
 import extra/data_table
 import widgets/dialog
+import ../../share/details { Details }
 import ../../share/figures { Money, total_of }
 import ../../src/account { Me }
 import ../../src/requotes { RequoteFile }
+import ./history_wording { changed_values }
 import ./marks { Figure }
 import ./reason_dialog { ReasonDialog }
 import ./wording { deal_text, money, their_name }
 
-pub view RequoteNotice(me: Me, file: RequoteFile) {
+pub view RequoteNotice(me: Me, file: RequoteFile, booking: Details) {
   live decision = calls.deciding_on(file)
   live is_ours = file.quote.office == me.office
   live author = me.terms.name(file.quote.office)
   live amount = money(me, total_of(file.requote.charges))
+  live changes = file.requote.for_details.map(
+    wanted => changed_values(booking, :new_details(wanted)).join("; ")
+  )
+  live subject = if @changes is some(changes) {
+    "This also makes the change that you proposed. {changes}."
+  } else {
+    "It's for {deal_text(file.quote.deal)}."
+  }
   var is_declining = false
 
   fn accept() {
@@ -23,7 +33,7 @@ pub view RequoteNotice(me: Me, file: RequoteFile) {
     asked_about = @decision.seen
     is_sure = await dialog.confirm(
       "Accept {@author}'s requote of {@amount}?",
-      detail: "It's for {deal_text(file.quote.deal)}. Your office will share the cost up to that amount, and you can't take this back.",
+      detail: "{@subject} Your office will share the cost up to that amount, and you can't take this back.",
       accept: "Accept it",
     )
     if is_sure { await Server.requotes.accept(asked_about) }
@@ -33,6 +43,9 @@ pub view RequoteNotice(me: Me, file: RequoteFile) {
     <div>
       <h2>"{@author} requotes from {money(me, total_of(file.quote.charges))} to {@amount}"</h2>
       <p class="reason">"“{file.requote.reason}”"</p>
+      if @changes is some(changes) {
+        <p class="purpose">"This is the price for the proposed change, and the two are accepted together. {changes}"</p>
+      }
       <Comparison me={me} file={file}/>
       <p>"Nothing changes until {if @is_ours { their_name(me) } else { "your office" }} accepts."</p>
     </div>
