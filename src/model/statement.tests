@@ -2,7 +2,7 @@
 import calls { Seen }
 import server/scenarios { TestClient }
 import /share/details { BookingChange, Details }
-import /share/figures { Charge, Figures, Money }
+import /share/figures { Charge, Figures, Money, NewQuote }
 import ../bookings { book, sample_details }
 import ../closing { close_month }
 import ../main { play }
@@ -11,6 +11,7 @@ import ../overview
 import ../partnership { two_offices }
 import ../proposals { ProposalFile, edit_details }
 import ../quotes { Quote }
+import ../requotes { RequoteFile, answer_with, requote }
 import ../sides { file_of, save_figures }
 import ../statements
 
@@ -36,9 +37,21 @@ fn Entry.excess(self) -> Int {
   @charges.sum(charge => if charge.paid is some(paid) { paid - charge.quoted } else { 0 })
 }
 
-fn Entry.quotes(self) -> List<Int> { @charges.map(charge => Int(charge.quoted)) }
+fn Entry.quotes(self) -> List<Cents> { @charges.map(charge => charge.quoted) }
+
+fn Entry.requoted(self, amounts: [Cents]) -> Entry {
+  charges = List.filled_by(amounts.size, i => PlainCharge {
+    quoted: amounts[i],
+    paid: @charges.get(i)?.paid,
+  })
+
+  Entry { ..self, charges }
+}
 
 type Verdict = unanswered | declined | accepted
+
+// `serial` counts the side's requotes from 1.
+data PlainRequote { serial: Int, amounts: List<Cents>, is_price: Bool }
 
 // `approved` is the total that the other office last accepted, as its screen had it.
 data PlainSide {
@@ -46,6 +59,8 @@ data PlainSide {
   has_quoted: Bool = false,
   verdict: Verdict = :unanswered,
   approved: Int = 0,
+  requote: PlainRequote? = none,
+  requote_count: Int = 0,
   is_final: Bool = false,
   agreed: Int = 0,
 }
@@ -113,10 +128,18 @@ fn PlainShipment.is_ready(self) -> Bool {
     and @figures() != @settled_figures
 }
 
+fn PlainShipment.is_priced(self) -> Bool { @sides[1 - @booked_by].requote?.is_price == true }
+
+fn PlainShipment.end_proposal(edit self) {
+  @proposal = none
+  if @is_priced() { @sides[1 - @booked_by].requote = none }
+}
+
 fn PlainShipment.needs(self, office: Int) -> Bool {
   (ours, theirs) = (@sides[office], @sides[1 - office])
-  has_quote_to_answer = not theirs.is_cleared() and theirs.verdict is :unanswered
-  has_proposal_to_answer = @proposal is not none and office != @booked_by
+  has_quote_to_answer =
+    theirs.requote is not none or (not theirs.is_cleared() and theirs.verdict is :unanswered)
+  has_proposal_to_answer = @proposal is not none and office != @booked_by and not @is_priced()
   has_own_work = not ours.is_final or (not ours.is_cleared() and ours.verdict is :declined)
   not @is_canceled and (has_quote_to_answer or has_proposal_to_answer or has_own_work)
 }
@@ -148,8 +171,11 @@ fn Books.drafts(self) -> List<PlainStatement> {
 
 type Answer = accept | decline | withdraw
 
+// A requote has a new amount for the last charge, and may add one.
+data Raise { last: Cents, added: Cents? }
+
 // An answer `is_late` if it's to the first proposal that the shipment had, and not to the latest.
-// One to a quote is then from the screen on which that first showed.
+// One to a quote or a requote is then from the screen on which the side's first showed.
 type Action =
   | enter(Entry)
   | set_final(Bool)
@@ -159,26 +185,38 @@ type Action =
   | answer(Answer, is_late: Bool)
   | restore
   | answer_quote(is_yes: Bool, is_late: Bool)
+  | requote(Raise, is_price: Bool)
+  | answer_requote(Answer, is_late: Bool)
 
 // `correct` changes one invoice and finishes the side again, with its quote accepted, and
-// `negotiate` has the booking office ask for a change that the other accepts. Single actions would
-// seldom do those.
+// `negotiate` has the booking office ask for a change that the other accepts. In `bargain` an
+// office requotes, as its price if there's a `detail` to change, and the other accepts. Single
+// actions would seldom do those.
 type Step =
   | act(shipment: ShipmentNumber, office: OfficeNumber, action: Action)
   | correct(shipment: ShipmentNumber, office: OfficeNumber, paid: Cents, is_agreed: Bool)
   | negotiate(shipment: ShipmentNumber, detail: Detail?, meanwhile: (OfficeNumber, Action)?)
+  | bargain(
+    shipment: ShipmentNumber,
+    office: OfficeNumber,
+    raise: Raise,
+    detail: Detail?,
+    meanwhile: (OfficeNumber, Action)?,
+  )
   | close(OfficeNumber)
 
 // A quote on somebody's screen, beside what the model had then.
-data QuoteScreen { quote: Quote, amounts: List<Int>, deal: List<Detail> }
+data QuoteScreen { quote: Quote, amounts: List<Cents>, deal: List<Detail> }
+data RequoteScreen { file: RequoteFile, serial: Int, deal: List<Detail> }
 
-// `shown` has each shipment's proposals so far. `first_quotes` is by shipment and office.
+// `shown` has each shipment's proposals so far. The maps are by shipment and office.
 data Trial {
   managers: List<TestClient>,
   ids: List<Text>,
   books: Books,
   shown: List<List<ProposalFile>> = [[], [], []],
   first_quotes: Map<(Int, Int), QuoteScreen> = Map(),
+  first_requotes: Map<(Int, Int), RequoteScreen> = Map(),
 }
 
 fn month_at(number: Int) -> YearMonth {
@@ -239,6 +277,7 @@ fn Trial.act(edit self, number: Int, office: Int, action: Action) {
         ours.verdict = :unanswered
       }
 
+      if entered.quotes() != entry.quotes() { ours.requote = none }
       ours.entry = entered
       ours.has_quoted = ours.has_quoted or entered.charges.size > 0
       ours.is_final = false
@@ -266,6 +305,7 @@ fn Trial.act(edit self, number: Int, office: Int, action: Action) {
       is_refused = edit_details(manager, id, wanted.details(number)) fails _
       expect is_refused == (office != plain.booked_by or not is_changeable)
       if is_refused { return }
+      plain.end_proposal()
       theirs = plain.sides[1 - office]
       if (theirs.has_quoted
             or theirs.entry.collected > 0
@@ -275,43 +315,46 @@ fn Trial.act(edit self, number: Int, office: Int, action: Action) {
         @note_proposal(number)
       } else {
         plain.booking = wanted
-        plain.proposal = none
       }
     }
     :cancel => {
       is_refused = manager.send(Server.bookings.cancel(id)) fails _
       expect is_refused == (office != plain.booked_by or not is_changeable or not is_moneyless)
       if is_refused { return }
+      plain.end_proposal()
       if plain.sides.any(side => side.has_quoted) {
         plain.proposal = :cancel
         @note_proposal(number)
       } else {
         plain.is_canceled = true
-        plain.proposal = none
       }
     }
     :answer(answer, is_late) => {
       shown = @shown[number]
       if shown.is_empty() { return }
-      seen = Seen.of(shown[if is_late { 0 } else { shown.size - 1 }])
+      latest = file_of(manager, id).proposal else shown[shown.size - 1]
+      seen = Seen.of(if is_late { shown[0] } else { latest })
       is_refused = manager.send(match answer {
         :accept => Server.proposals.accept(seen)
         :decline => Server.proposals.decline(seen, "No")
         :withdraw => Server.proposals.withdraw(seen)
       }) fails _
 
-      is_waiting = plain.proposal is not none and (not is_late or shown.size == 1)
+      is_waiting =
+        plain.proposal is not none and (not is_late or (shown.size == 1 and not plain.is_priced()))
       is_theirs = (office == plain.booked_by) == (answer is :withdraw)
       would_strand_money =
         answer is :accept and plain.proposal is some(:cancel) and not is_moneyless
       expect is_refused == (not is_waiting or not is_theirs or would_strand_money)
       if is_refused { return }
-      proposal = plain.proposal.take()
+      proposal = copy plain.proposal
+      plain.end_proposal()
       if answer is :accept {
         if proposal is some(:rebook(wanted)) {
           plain.booking = wanted
         } else {
           plain.is_canceled = true
+          for edit side in plain.sides { side.requote = none }
         }
       }
     }
@@ -337,11 +380,84 @@ fn Trial.act(edit self, number: Int, office: Int, action: Action) {
         theirs.approved = screen.quote.charges.sum(charge => charge.quoted.units)
       }
     }
+    :requote(raise, is_price) => {
+      @requote(number, office, raise, is_price)
+      return
+    }
+    :answer_requote(answer, is_late) => {
+      @answer_requote(number, office, answer, is_late)
+      return
+    }
   }
 
   @books.shipments[number] = plain
   if plain.sides[office].has_quoted and not @first_quotes.has((number, office)) {
     @first_quotes[(number, office)] = @quote_screen(number, office)
+  }
+}
+
+fn Trial.requote(edit self, number: Int, office: Int, raise: Raise, is_price: Bool) {
+  (manager, id) = (copy @managers[office], copy @ids[number])
+  plain = copy @books.shipments[number]
+  if is_price and plain.proposal is none { return }
+  entry = plain.sides[office].entry
+  var amounts = entry.quotes()
+  if amounts.pop() is not none { amounts.push(raise.last) }
+  if raise.added is some(added) and amounts.size < 4 { amounts.push(added) }
+
+  wanted = NewQuote { charges: entry.requoted(amounts).figures().quoted_charges() }
+  is_refused = if is_price {
+    answer_with(manager, id, wanted) fails _
+  } else {
+    requote(manager, id, wanted) fails _
+  }
+
+  may_price = office != plain.booked_by and plain.proposal is some(:rebook(_))
+  is_higher = plain.sides[office].has_quoted and entry.requoted(amounts).quoted() > entry.quoted()
+  expect is_refused == (plain.is_canceled or not is_higher or (is_price and not may_price))
+  if is_refused { return }
+
+  edit ours = @books.shipments[number].sides[office]
+  ours.requote_count += 1
+  ours.requote = PlainRequote { serial: ours.requote_count, amounts, is_price }
+  if not @first_requotes.has((number, office)) and @requote_screen(number, office) is some(screen) {
+    @first_requotes[(number, office)] = screen
+  }
+}
+
+fn Trial.answer_requote(edit self, number: Int, office: Int, answer: Answer, is_late: Bool) {
+  author = if answer is :withdraw { office } else { 1 - office }
+  first = @first_requotes.get((number, author)) else return
+  screen = if is_late { first } else { @requote_screen(number, author) else first }
+  seen = Seen.of(screen.file)
+  is_refused = @managers[office].send(match answer {
+    :accept => Server.requotes.accept(seen)
+    :decline => Server.requotes.decline(seen, "No")
+    :withdraw => Server.requotes.withdraw(seen)
+  }) fails _
+
+  edit plain = @books.shipments[number]
+  edit side = plain.sides[author]
+  expect is_refused
+    == (side.requote?.serial != screen.serial or plain.booking.deal() != screen.deal)
+  if is_refused { return }
+  waiting = side.requote.take() else panic("it has that serial")
+  if answer is not :accept { return }
+
+  side.entry = side.entry.requoted(waiting.amounts)
+  side.verdict = :accepted
+  side.approved = screen.file.requote.charges.sum(charge => charge.quoted.units)
+  side.is_final = false
+  side.agreed = min(side.agreed, side.overrun())
+  if waiting.is_price and plain.proposal.take() is some(:rebook(wanted)) { plain.booking = wanted }
+}
+
+fn Trial.requote_screen(self, number: Int, author: Int) -> RequoteScreen? {
+  plain = @books.shipments[number]
+  RequoteScreen {
+    file: try file_of(@managers[author], @ids[number]).ours.requote,
+    serial: plain.sides[author].requote_count,
+    deal: plain.booking.deal(),
   }
 }
 
@@ -385,7 +501,7 @@ fn Trial.close_earliest(edit self, office: Int) {
     edit plain = @books.shipments[number]
     plain.settled_figures = plain.figures()
     plain.settled_due = plain.due()
-    plain.proposal = none
+    plain.end_proposal()
 
     // Whatever the rules, nobody shares more of a cost than they accepted and agreed to.
     settled = file_of(@managers[0], @ids[number]).settled else panic("it has just been settled")
@@ -410,6 +526,8 @@ fn Trial.compare_shipment(self, number: Int) {
     expect (shown.open_quote is none) == side.is_cleared()
     expect (shown.open_quote?.refusal is not none)
       == (not side.is_cleared() and side.verdict is :declined)
+    expect shown.requote?.requote.charges.map(charge => charge.quoted.units)
+      == side.requote?.amounts.map(cents => Int(cents))
     expect shown.overrun.unshared.units == side.overrun() - side.agreed
   }
 
@@ -469,6 +587,15 @@ fn Trial.take_step(edit self, step: Step) {
       if meanwhile is some((office, action)) { @act(number, office, action) }
       @compare_shipment(number)
       @act(number, 1 - booker, :answer(:accept, is_late: false))
+      @compare_shipment(number)
+    }
+    :bargain(number, office, raise, detail, meanwhile) => {
+      if detail is some(chosen) { @act(number, 1 - office, :rebook(chosen, chosen)) }
+      @act(number, office, :requote(raise, is_price: detail is not none))
+      if meanwhile is some((actor, action)) { @act(number, actor, action) }
+      @compare_shipment(number)
+      @compare_queues()
+      @act(number, 1 - office, :answer_requote(:accept, is_late: false))
       @compare_shipment(number)
     }
     :close(office) => {
