@@ -1,56 +1,16 @@
 #!/usr/bin/env python3
 """Runs a busy month through the built server, with the largest figures that it accepts."""
-import http.client
-import json
-import os
 import re
-import subprocess
 import tempfile
 import time
 from concurrent.futures import ThreadPoolExecutor
 from decimal import Decimal
-from pathlib import Path
+
+from support.server import PASSWORD, Client, eventually, running_in, signed_in
 
 SHIPMENTS = 1000
 LARGEST = "99999999.99"
-PASSWORD = "a-long-enough-password"
-PORT = int(os.environ["PORT"])
-
-
-class Client:
-    cookie = ""
-
-    def call(self, export, **arguments):
-        connection = http.client.HTTPConnection("127.0.0.1", PORT, timeout=60)
-        headers = {
-            "content-type": "application/json",
-            "origin": f"http://127.0.0.1:{PORT}",
-            "cookie": self.cookie,
-        }
-        connection.request("POST", f"/_calls/{export}", json.dumps(arguments), headers)
-        reply = connection.getresponse()
-        body = reply.read()
-        connection.close()
-        assert reply.status < 300, (export, reply.status, body)
-        self.cookie = reply.getheader("set-cookie", self.cookie).split(";")[0]
-        return json.loads(body or "null", parse_float=str)
-
-
-def eventually(attempt):
-    for _ in range(300):
-        try:
-            if result := attempt():
-                return result
-        except ConnectionError:
-            pass
-        time.sleep(0.1)
-    raise TimeoutError("the server didn't get there in 30 seconds")
-
-
-def signed_in(email):
-    client = Client()
-    client.call("account/sign_in", email=email, password=PASSWORD)
-    return client
+LONGEST_REASON = "𠮷" * 300
 
 
 def invite_partner(admin, log):
@@ -72,17 +32,36 @@ def add_shipment(forwarder, partner, number):
     shipment = forwarder.call("bookings/add", booking=booking)
     deal = {"mode": "sea", "origin": "Ningbo", "destination": "Bremen", "month": "2020-01"}
     blank = {"charges": [], "collected": "0"}
-    charges = [{"id": i, "name": "Freight", "quoted": LARGEST, "paid": LARGEST} for i in range(30)]
+    in_full = [{"id": i, "name": "𠮷" * 60, "quoted": LARGEST} for i in range(30)]
+    charges = [charge | {"paid": LARGEST} for charge in in_full]
+    is_requoted = number % 4 == 3
+    if is_requoted:
+        charges[0]["quoted"] = "0"
     for office, entered in [(forwarder, {"collected": LARGEST}), (partner, {"charges": charges})]:
         office.call("sides/enter", id=shipment, deal=deal, change={"was": blank, "now": blank | entered})
         office.call("sides/set_final", id=shipment, deal=deal, seen=blank | entered, is_final=True)
-    forwarder.call("quotes/accept", seen=forwarder.call("shipments/get", id=shipment)["theirs"]["quote"])
+    quote = forwarder.call("shipments/get", id=shipment)["theirs"]["quote"]
+    forwarder.call("quotes/decline", seen=quote, reason=LONGEST_REASON)
+    forwarder.call("quotes/accept", seen=quote)
 
-    # Each gets the longest proposal. Half are accepted, and the rest lapse at the close.
+    # Each gets the longest proposal. Half are accepted, some at a price, and the rest lapse at the close.
     wanted = booking | {name: "𠮷" * 60 for name in ["origin", "destination"]}
     forwarder.call("bookings/update", id=shipment, change={"was": booking, "now": wanted})
-    if number % 2:
+    if is_requoted:
+        requote = {"seen": quote, "wanted": {"charges": in_full}, "reason": LONGEST_REASON}
+        partner.call("requotes/ask", **requote)
+        partner.call("requotes/withdraw", seen=partners_side(partner, shipment)["requote"])
+        proposed = partner.call("shipments/get", id=shipment)["proposal"]
+        partner.call("requotes/name_price", proposed=proposed, **requote)
+        forwarder.call("requotes/accept", seen=partners_side(partner, shipment)["requote"])
+        figures = partners_side(partner, shipment)["figures"]
+        partner.call("sides/set_final", id=shipment, deal=deal, seen=figures, is_final=True)
+    elif number % 2:
         partner.call("proposals/accept", seen=partner.call("shipments/get", id=shipment)["proposal"])
+
+
+def partners_side(partner, shipment):
+    return partner.call("shipments/get", id=shipment)["ours"]
 
 
 def timed(client, export, **arguments):
@@ -111,15 +90,5 @@ def run_month(log):
     assert Decimal(forwarder.call("statements/list")[0]["due"]) == -due
 
 
-with tempfile.TemporaryDirectory() as folder:
-    log = Path(folder, "server.log")
-    settings = {"ADMIN_EMAIL": "admin@example.com", "ADMIN_PASSWORD": PASSWORD, "SMTP": "log"}
-    with log.open("w") as output:
-        server = subprocess.Popen(
-            os.environ["PROGRAM"], cwd=folder, env=os.environ | settings, stdout=output, stderr=output
-        )
-    try:
-        run_month(log)
-    finally:
-        server.terminate()
-        server.wait()
+with tempfile.TemporaryDirectory() as folder, running_in(folder) as log:
+    run_month(log)
