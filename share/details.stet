@@ -34,9 +34,19 @@ pub fn Details.deal(self) -> Deal {
   Deal { mode: @mode, origin: @origin, destination: @destination, month: @departs_on.year_month() }
 }
 
+// Claims compare by this, so that a slip in `deal` can't loosen them.
+pub spec fn is_deal_of(booking: Details, shown: Deal) -> Bool {
+  shown.mode == booking.mode
+    and shown.origin == booking.origin
+    and shown.destination == booking.destination
+    and shown.month.year == booking.departs_on.year
+    and shown.month.month == booking.departs_on.month
+}
+
 pub fn Details.has_same_deal(self, other: Details) -> Bool { @deal() == other.deal() }
 
 pub type BookingChange = new_details(Details) | cancellation
 
-// The code of the error that refuses a first quote, if its deal is no longer the one that was shown.
+// The code of the error that refuses a first quote, if its deal is no longer the one that was
+// shown.
 pub const deal_changed = "deal_changed"

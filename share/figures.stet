@@ -72,6 +72,8 @@ pub fn Figures.changes_since(self, earlier: Figures) -> List<ChargeChange> {
 pub data QuotedCharge { key id: Int, name: ChargeName, quoted: Amount }
 
 pub fn Figures.quoted_charges(self) -> List<QuotedCharge> {
+  claim is_quoted_as(self, result)
+
   @charges.map(charge => QuotedCharge { id: charge.id, name: charge.name, quoted: charge.quoted })
 }
 
@@ -102,6 +104,12 @@ pub fn Figures.requoted(self, wanted: [QuotedCharge]) -> Figures {
 
 pub spec fn cents_quoted(entered: Figures) -> Int {
   entered.charges.sum(charge => charge.quoted.units)
+}
+
+pub spec fn is_quoted_as(entered: Figures, quote: [QuotedCharge]) -> Bool {
+  entered.charges.size == quote.size and every i, charge in entered.charges {
+    charge.id == quote[i].id and charge.name == quote[i].name and charge.quoted == quote[i].quoted
+  }
 }
 
 pub spec fn cents_spent(entered: Figures) -> Int {

@@ -32,7 +32,13 @@ claim never uses side.Side.agree except [overruns.agree]
 // They'd let one accept a quote, a requote or a proposal, too.
 claim never uses side.Side.accept_quote except [quotes.accept]
 claim never uses side.Side.accept_requote except [requotes.accept]
-claim never uses bookings.make_change except [bookings.update, bookings.cancel, proposals.accept, requotes.accept]
+
+claim never uses bookings.make_change except [
+  bookings.update,
+  bookings.cancel,
+  proposals.accept,
+  requotes.accept,
+]
 
 // The rules can't see who is disabled or enabled, so that's left to one call, which has a claim.
 claim never uses members.disable except [people.set_disabled]

@@ -2,11 +2,11 @@
 // that has changed.
 import calls { Seen }
 import server/backend { Tx }
-import ../share/details { Deal }
-import ../share/figures { QuotedCharge }
+import ../share/details { Deal, is_deal_of }
+import ../share/figures { QuotedCharge, cents_quoted, is_quoted_as }
 import ../share/offices { Office }
 import ./model/shipment { Shipment }
-import ./model/side { Side }
+import ./model/side { OpenQuote, Side }
 import ./overruns { Reason }
 import ./state { State }
 
@@ -19,6 +19,23 @@ pub fn Quote.new(shipment_id: Str, saved: Shipment, office: Office) -> Quote {
 }
 
 export mutation accept(edit db: State, edit tx: Tx, seen: Seen<Quote>) {
+  // The other office accepts just the quote that it was shown, and nothing else changes.
+  spec shown = seen.value
+  spec row = (old db).shipment_row(shown.shipment_id)
+  claim if succeeds {
+    row is some(was)
+      and db.shipment_row(shown.shipment_id)
+        == was.with_side(shown.office, Side { ..was.side(shown.office), open_quote: none })
+  }
+
+  // It can do that just when the quote needs it, even if it was declined.
+  claim succeeds
+    == (row is some(was)
+      and (old db).office_of(tx.user_id) == shown.office.other()
+      and is_as_shown(was, shown)
+      and was.side(shown.office).open_quote is not none
+      and cents_quoted(was.side(shown.office).figures) > 0)
+
   Quote { shipment_id, office, charges, .. } = seen.value
   actor = db.actor(tx)
   actor.check_may_answer_quote(office)
@@ -32,6 +49,19 @@ export mutation accept(edit db: State, edit tx: Tx, seen: Seen<Quote>) {
 }
 
 export mutation decline(edit db: State, edit tx: Tx, seen: Seen<Quote>, reason: Reason) {
+  // The other office declines just the quote that it was shown, and only its reason is saved.
+  spec shown = seen.value
+  claim if succeeds {
+    (old db).shipment_row(shown.shipment_id) is some(was)
+      and (old db).office_of(tx.user_id) == shown.office.other()
+      and is_as_shown(was, shown)
+      and was.side(shown.office).open_quote is some(open)
+      and db.shipment_row(shown.shipment_id) == was.with_side(shown.office, Side {
+        ..was.side(shown.office),
+        open_quote: OpenQuote { ..open, refusal: reason },
+      })
+  }
+
   Quote { shipment_id, office, charges, .. } = seen.value
   actor = db.actor(tx)
   actor.check_may_answer_quote(office)
@@ -53,4 +83,11 @@ pub fn side_as_quoted(saved: Shipment, seen: Seen<Quote>) -> Side {
     message: "This quote or its booking has changed since you saw it. Check it again.",
   )
   saved.side(seen.value.office)
+}
+
+// The shipment isn't canceled, and has the quoted charges, mode, route and month that were shown.
+pub spec fn is_as_shown(saved: Shipment, shown: Quote) -> Bool {
+  not saved.is_canceled
+    and is_deal_of(saved.details, shown.deal)
+    and is_quoted_as(saved.side(shown.office).figures, shown.charges)
 }

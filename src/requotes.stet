@@ -2,7 +2,8 @@
 // requote as it was shown, and is refused if that has changed.
 import calls { Seen }
 import server/backend { Tx }
-import ../share/figures { NewQuote, total_of }
+import ../share/details { Details }
+import ../share/figures { NewQuote, cents_quoted, is_quoted_as, total_of }
 import ../share/offices { Office }
 import ./bookings { check_change, make_change }
 import ./model/event { Deed, Requoting }
@@ -10,7 +11,7 @@ import ./model/shipment { Shipment }
 import ./model/side { Requote, Side }
 import ./overruns { Reason }
 import ./proposals { ProposalFile, check_is_waiting }
-import ./quotes { Quote, side_as_quoted }
+import ./quotes { Quote, is_as_shown, side_as_quoted }
 import ./state { State }
 
 // `quote` is what the requote would replace.
@@ -28,6 +29,8 @@ export mutation ask(
   wanted: NewQuote,
   reason: Reason,
 ) {
+  claim if succeeds { only_asks(old db, db, seen.value, wanted, none) }
+
   requote = Requote { id: tx.new_id(), charges: wanted.charges, reason, for_details: none }
   save_requote(edit db, edit tx, seen, requote)
 }
@@ -41,6 +44,12 @@ export mutation name_price(
   wanted: NewQuote,
   reason: Reason,
 ) {
+  claim if succeeds {
+    (old db).shipment_row(seen.value.shipment_id)?.proposal == proposed.value.proposal
+      and proposed.value.proposal.change is :new_details(shown)
+      and only_asks(old db, db, seen.value, wanted, shown)
+  }
+
   check_is_waiting(db.others_booking(db.actor(tx), seen.value.shipment_id), proposed)
   :new_details(details) = proposed.value.proposal.change
     else fail calls.invalid("A cancellation can't be answered with a price.")
@@ -77,6 +86,19 @@ fn check_requote(ours: Side, wanted: Requote) {
 
 // A price is accepted together with the details that it's for.
 export mutation accept(edit db: State, edit tx: Tx, seen: Seen<RequoteFile>) {
+  // The quote becomes just what the other office was shown, and so do the details.
+  spec shown = seen.value
+  spec author = shown.quote.office
+  claim if succeeds {
+    (old db).shipment_row(shown.quote.shipment_id) is some(was)
+      and db.shipment_row(shown.quote.shipment_id) is some(now)
+      and (old db).office_of(tx.user_id) == author.other()
+      and is_waiting_as_shown(was, shown)
+      and is_quoted_as(now.side(author).figures, shown.requote.charges)
+      and now.details == (shown.requote.for_details else was.details)
+      and now.side(author.other()).figures == was.side(author.other()).figures
+  }
+
   Quote { shipment_id, office, .. } = seen.value.quote
   actor = db.actor(tx)
   actor.check_may_answer_quote(office)
@@ -97,6 +119,8 @@ export mutation accept(edit db: State, edit tx: Tx, seen: Seen<RequoteFile>) {
 }
 
 export mutation decline(edit db: State, edit tx: Tx, seen: Seen<RequoteFile>, reason: Reason) {
+  claim if succeeds { only_ends(old db, db, seen.value) }
+
   Quote { shipment_id, office, .. } = seen.value.quote
   actor = db.actor(tx)
   actor.check_may_answer_quote(office)
@@ -107,6 +131,8 @@ export mutation decline(edit db: State, edit tx: Tx, seen: Seen<RequoteFile>, re
 }
 
 export mutation withdraw(edit db: State, edit tx: Tx, seen: Seen<RequoteFile>) {
+  claim if succeeds { only_ends(old db, db, seen.value) }
+
   Quote { shipment_id, office, .. } = seen.value.quote
   actor = db.actor(tx)
   actor.check_may_requote_for(office)
@@ -125,4 +151,38 @@ fn as_seen(saved: Shipment, seen: Seen<RequoteFile>) -> Requoting {
     message: "This requote or its booking has changed since you saw it. Check it again.",
   )
   Requoting { booking: saved.details, was: current.quote.charges, requote: current.requote }
+}
+
+// ## What the claims say of a shipment
+
+// Just these charges now wait, for a higher total, and the shipment is otherwise as it was.
+spec fn only_asks(
+  before: State,
+  after: State,
+  shown: Quote,
+  wanted: NewQuote,
+  for_details: Details?,
+) -> Bool {
+  before.shipment_row(shown.shipment_id) is some(was)
+    and after.shipment_row(shown.shipment_id) is some(now)
+    and is_as_shown(was, shown)
+    and now.side(shown.office).requote is some(requote)
+    and requote.charges == wanted.charges
+    and requote.for_details == for_details
+    and wanted.charges.sum(charge => charge.quoted.units)
+      > cents_quoted(was.side(shown.office).figures)
+    and now == was.with_side(shown.office, Side { ..was.side(shown.office), requote })
+}
+
+spec fn is_waiting_as_shown(saved: Shipment, shown: RequoteFile) -> Bool {
+  is_as_shown(saved, shown.quote) and saved.side(shown.quote.office).requote == shown.requote
+}
+
+// The requote that was shown has gone, and its shipment is otherwise as it was.
+spec fn only_ends(before: State, after: State, shown: RequoteFile) -> Bool {
+  Quote { shipment_id, office, .. } = shown.quote
+  before.shipment_row(shipment_id) is some(was)
+    and is_waiting_as_shown(was, shown)
+    and after.shipment_row(shipment_id)
+      == was.with_side(office, Side { ..was.side(office), requote: none })
 }

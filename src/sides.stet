@@ -2,8 +2,9 @@
 // Each takes the `deal` that its form was opened on, since a first quote is for just that.
 import calls { Edit, Seen }
 import server/backend { Tx }
-import ../share/details { Deal, deal_changed }
+import ../share/details { Deal, deal_changed, is_deal_of }
 import ../share/figures { Figures }
+import ../share/offices { Office }
 import ./model/shipment { Shipment }
 import ./state { State }
 
@@ -14,6 +15,8 @@ export mutation enter(
   deal: Deal,
   change: Edit<Figures>,
 ) -> Figures {
+  claim if succeeds { quotes_only_for(deal, old db, db, id) }
+
   actor = db.actor(tx)
   saved = db.active_shipment(actor, id)
   var ours = saved.side(actor.office)
@@ -42,6 +45,8 @@ export mutation set_final(
   seen: Seen<Figures>,
   is_final: Bool,
 ) {
+  claim if succeeds { quotes_only_for(deal, old db, db, id) }
+
   actor = db.actor(tx)
   saved = db.active_shipment(actor, id)
   var ours = saved.side(actor.office)
@@ -60,4 +65,15 @@ fn check_deal(saved: Shipment, shown: Deal) {
       "The mode, route or month has just changed, so nothing was saved. Check that your quote still holds."
     ).with_code(deal_changed)
   }
+}
+
+// If an office has just given its first quote, the shipment's deal is the one that was shown.
+spec fn quotes_only_for(shown: Deal, before: State, after: State, id: Text) -> Bool {
+  before.shipment_row(id) is some(was)
+    and after.shipment_row(id) is some(now)
+    and every office: Office {
+      if now.side(office).has_quoted and not was.side(office).has_quoted {
+        is_deal_of(now.details, shown)
+      }
+    }
 }

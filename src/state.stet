@@ -148,6 +148,7 @@ pub fn State.close_month(edit self, edit tx: Tx, actor: Viewer, month: YearMonth
     }
 
     invariant settles_just(old self, self, month, lines[..done])
+    invariant keeps_figures(old self, self)
     invariant lines_follow_shipments(old self, self)
     invariant adds_only_to(
       old self,

@@ -47,7 +47,9 @@ pub view ProposalNotice(me: Me, file: ProposalFile, is_ours: Bool, side: SideFil
           "{if is_ours { their_name(me) } else { "Your office" }} has answered yes, at a new price of {money(me, price)}."
         </p>
       } else {
-        <p>"Nothing changes until {if is_ours { their_name(me) } else { "your office" }} accepts."</p>
+        <p>
+          "Nothing changes until {if is_ours { their_name(me) } else { "your office" }} accepts."
+        </p>
       }
     </div>
     if is_ours {
@@ -57,8 +59,12 @@ pub view ProposalNotice(me: Me, file: ProposalFile, is_ours: Bool, side: SideFil
     } else {
       <div class="row">
         <button on.click={@is_declining = true}>"Decline the proposal"</button>
-        if @may_price { <button on.click={@is_pricing = true}>"Name a new price"</button> }
-        <button class.primary={file.price is none} on.click={await accept()}>"Accept the proposal"</button>
+        if @may_price {
+          <button on.click={@is_pricing = true}>"Name a new price"</button>
+        }
+        <button class.primary={file.price is none} on.click={await accept()}>
+          "Accept the proposal"
+        </button>
       </div>
     }
   </section>
@@ -70,7 +76,9 @@ pub view ProposalNotice(me: Me, file: ProposalFile, is_ours: Bool, side: SideFil
       on.close={@is_declining = false}
     />
   }
-  if @is_pricing { <Pricing me={me} file={file} quote={side.quote} on.close={@is_pricing = false}/> }
+  if @is_pricing {
+    <Pricing me={me} file={file} quote={side.quote} on.close={@is_pricing = false}/>
+  }
 }
 
 // The decisions are made here, since the form shows the change and the quote afresh when it opens.

@@ -53,7 +53,9 @@ view AnswerButtons(me: Me, quote: Quote, is_waiting: Bool) {
   }
 
   <div class="row">
-    if is_waiting { <button on.click={@is_declining = true}>"Decline the quote"</button> }
+    if is_waiting {
+      <button on.click={@is_declining = true}>"Decline the quote"</button>
+    }
     <button class.primary={is_waiting} on.click={await accept()}>"Accept the quote"</button>
   </div>
   if @is_declining {

@@ -18,6 +18,7 @@ pub view RequoteDialog(
   on.send: (NewQuote, Reason),
   on.close,
 ) {
+  // allow(unchecked-edit): A requote saves over nothing, and is refused if the quote has changed.
   var draft = Draft.of(NewQuote { charges })
 
   fn add_charge() {
@@ -55,7 +56,9 @@ pub view RequoteDialog(
         </button>
       </div>
       <div>
-        <label>"Why has the price gone up?" <textarea name="reason" rows="2" required></textarea></label>
+        <label>
+          "Why has the price gone up?" <textarea name="reason" rows="2" required></textarea>
+        </label>
       </div>
       if @draft.value() is some(typed) {
         <dl class="sums preview">

@@ -18,14 +18,14 @@ pub view RequoteNotice(me: Me, file: RequoteFile, booking: Details) {
   live is_ours = file.quote.office == me.office
   live author = me.terms.name(file.quote.office)
   live amount = money(me, total_of(file.requote.charges))
-  live changes = file.requote.for_details.map(
-    wanted => changed_values(booking, :new_details(wanted)).join("; ")
-  )
+  live changes =
+    file.requote.for_details.map(wanted => changed_values(booking, :new_details(wanted)).join("; "))
   live subject = if @changes is some(changes) {
     "This also makes the change that you proposed. {changes}."
   } else {
     "It's for {deal_text(file.quote.deal)}."
   }
+
   var is_declining = false
 
   fn accept() {
@@ -44,10 +44,14 @@ pub view RequoteNotice(me: Me, file: RequoteFile, booking: Details) {
       <h2>"{@author} requotes from {money(me, total_of(file.quote.charges))} to {@amount}"</h2>
       <p class="reason">"“{file.requote.reason}”"</p>
       if @changes is some(changes) {
-        <p class="purpose">"This is the price for the proposed change, and the two are accepted together. {changes}"</p>
+        <p class="purpose">
+          "This is the price for the proposed change, and the two are accepted together. {changes}"
+        </p>
       }
       <Comparison me={me} file={file}/>
-      <p>"Nothing changes until {if @is_ours { their_name(me) } else { "your office" }} accepts."</p>
+      <p>
+        "Nothing changes until {if @is_ours { their_name(me) } else { "your office" }} accepts."
+      </p>
     </div>
     if @is_ours {
       <button on.click={await Server.requotes.withdraw(@decision.seen)}>

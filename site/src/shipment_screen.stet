@@ -28,13 +28,20 @@ view ShipmentScreen(id: Text) at "/shipments/{id}" in Shell {
   <Heading me={@me} file={@file}/>
   if @file.split is some(split) { <Verdict me={@me} file={@file} split={split}/> }
   if @file.proposal is some(waiting) {
-    <ProposalNotice me={@me} file={waiting} is_ours={@file.booked_by == @me.office} side={@file.ours}/>
+    <ProposalNotice
+      me={@me}
+      file={waiting}
+      is_ours={@file.booked_by == @me.office}
+      side={@file.ours}
+    />
   }
   for side in [@file.theirs, @file.ours] key side.office {
     if side.open_quote is some(open) and @file.status is not :canceled {
       <QuoteNotice me={@me} quote={side.quote} open={open}/>
     }
-    if side.requote is some(waiting) { <RequoteNotice me={@me} file={waiting} booking={@file.details}/> }
+    if side.requote is some(waiting) {
+      <RequoteNotice me={@me} file={waiting} booking={@file.details}/>
+    }
   }
   if @file.theirs.figures.overrun() > 0 { <OverrunNotice me={@me} side={@file.theirs}/> }
   if @file.ours.figures.overrun() > 0 { <OverrunNotice me={@me} side={@file.ours}/> }

@@ -98,7 +98,10 @@ view SideButtons(me: Me, id: Text, side: SideFile) {
     </button>
     if side.has_quoted { <RequoteButton me={me} quote={side.quote}/> }
     if side.is_final {
-      <button class="ghost" on.click={await Server.sides.set_final(id, side.quote.deal, @decision.seen, false)}>
+      <button
+        class="ghost"
+        on.click={await Server.sides.set_final(id, side.quote.deal, @decision.seen, false)}
+      >
         "Reopen"
       </button>
     } else if side.figures.is_all_paid() {
@@ -116,7 +119,9 @@ view RequoteButton(me: Me, quote: Quote) {
   var is_open = false
 
   <button on.click={@is_open = true}>"Requote"</button>
-  if @is_open { <Requoting me={me} quote={quote} on.close={@is_open = false}/> }
+  if @is_open {
+    <Requoting me={me} quote={quote} on.close={@is_open = false}/>
+  }
 }
 
 // The decision is made here, since the form shows the quote afresh when it opens.

@@ -66,7 +66,9 @@ view StatementScreen(month: YearMonth) at "/statements/{month}" in Shell {
       <section class="stack">
         <hgroup>
           <h2>"Not included yet"</h2>
-          <p>"These move to the next month unless both sides are final and both quotes are accepted by the close."</p>
+          <p>
+            "These move to the next month unless both sides are final and both quotes are accepted by the close."
+          </p>
         </hgroup>
         <ul class="list">
           for row in @file.waiting key row.shipment.id {

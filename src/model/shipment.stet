@@ -162,3 +162,14 @@ pub fn editing_charges_never_costs_the_other(
   is_unharmed = now.earned() >= was.earned() and now.due() >= was.due()
   proof_only(is_unharmed or not has_spent_it_all)
 }
+
+// Nothing that a statement can take has an office share more of the other's cost than a quote
+// that's accepted, and the overrun that it agreed to. Nothing calls this either.
+pub fn only_accepted_costs_are_shared(saved: Shipment, author: Office) -> ProofOnly<Bool> {
+  claim result
+
+  if saved.stage() is not :ready { return proof_only(true) }
+  (theirs, share) = (saved.side(author), saved.split().share(author))
+  spec accepted = if theirs.open_quote is none { cents_quoted(theirs.figures) } else { 0 }
+  proof_only(share.cost.units - share.own_overrun.units <= accepted + theirs.agreed.units)
+}

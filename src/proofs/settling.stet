@@ -37,3 +37,19 @@ proof fn following_settles_once(before: State, after: State) {
 
   claim if settles_once(before, after) returns is_kept { is_kept }
 }
+
+// Settling may end a side's price, but leaves what its office entered.
+spec fn keeps_figures(before: State, after: State) -> Bool {
+  every id: Text {
+    match (before.shipments.row(id), after.shipments.row(id)) {
+      (some(was), some(now)) =>
+        is_as_entered(was.forwarder, now.forwarder) and is_as_entered(was.partner, now.partner)
+      (none, none) => true
+      else => false
+    }
+  }
+}
+
+spec fn is_as_entered(was: Side, now: Side) -> Bool {
+  identical(now, Side { ..was, requote: now.requote })
+}
