@@ -57,7 +57,7 @@ None.
 - Either office can book a shipment. Only that office edits its details or proposes a change, and only until it's first settled.
 - An edit of the mode, origin, destination or month of departure is a proposal once the other office has quoted, collected anything or accepted the booking office's quote, and the whole edit waits. Canceling is one once either office has quoted. Anyone in the other office accepts it, or declines with a reason.
 - Accepting is refused if the change is no longer allowed, as when money has moved before a cancellation, or another shipment has taken the proposed reference. The proposal then goes on waiting.
-- One proposal waits on a shipment at a time. It ends when the booking office withdraws it, edits the details, cancels or proposes again, and lapses when the shipment is settled. Entering figures doesn't end it, and nor does saving the details unchanged.
+- One proposal waits on a shipment at a time. It ends when the booking office withdraws it, edits the details, cancels, proposes again or accepts a price for it, and lapses when the shipment is settled. Entering figures doesn't end it, and nor does saving the details unchanged.
 - An office that has quoted can answer a proposal to change the details with a requote, which is its price. The proposal then needs the booking office, and needs the other again if the price is declined or withdrawn. The price ends with the proposal, even if its own office ends that by accepting it at the old quote. An answer or a withdrawal from a screen that didn't show the price is refused.
 - The history records each proposal, requote, answer and withdrawal, with its amounts and reason.
 - A reference is refused if it reads the same as another shipment's, whatever its case, the width of its letters and gaps, its kind of dash or its invisible characters. So are two such names for the offices. Letters of different alphabets count as different, even if they look alike.

@@ -1,6 +1,8 @@
 # Halves
 
-A web app in which a freight forwarder and its partner office overseas split each shipment's profit. Each office enters what it quoted, paid and collected. An overrun stays with the office that quoted too low, unless the other agrees to share it. The shipments are netted into one statement a month, which a manager closes, and a later correction goes on the next one. Once a shipment has been quoted for, a change to the deal waits for the other office to accept it. NOTES.md has the rules.
+A web app in which a freight forwarder and its partner office overseas split each shipment's profit. Each office enters what it quoted, paid and collected, and the other accepts or declines its quote. A quote only rises by a requote that the other office accepts. An overrun stays with the office that quoted too low, unless the other agrees to share it. The shipments are netted into one statement a month, which a manager closes, and a later correction goes on the next one. Once a shipment has been quoted for, a change to the deal waits for the other office to accept it, or to name a new price. NOTES.md has the rules.
+
+A disputed quote waits, with no deadline. Its shipment stays off every statement until the other office accepts that quote, a lower one or a requote, or its author lowers it to zero.
 
     ADMIN_EMAIL=you@example.com ADMIN_PASSWORD=… stet run --watch
 
@@ -15,6 +17,18 @@ Open http://127.0.0.1:8081 and sign in. Name the offices, and invite your own pe
 - A saved shipment's split follows from each side's charges, with an unpaid one counted at its quote. An office's cost is shared up to its quote and what was agreed, and it bears the rest alone.
 - Once an office has given its quote and spent all of that, no edit of its charges costs the other office anything. Agreeing to share an amount costs at most half of it, rounded up.
 
+**About quotes** (src/quotes.stet, src/sides.stet and src/model/shipment.stet):
+- A shipment is ready just when it isn't canceled, has something left to settle, and both sides are final, with quotes that are accepted or come to zero. An office's cost is then shared only up to an accepted quote and what was agreed.
+- The other office can accept a quote just when that needs it, the shipment isn't canceled, and the quoted charges, mode, route and month are those that it sent. A decline is refused unless those match too. Neither changes anything else in the shipment.
+- A first quote is only saved for the mode, route and month that were sent with it.
+
+**About requotes** (src/requotes.stet):
+- Requoting saves just the charges that were sent, for a higher total, and changes nothing else in the shipment. A price is saved for just the details of the waiting proposal that was sent.
+- Accepting succeeds only for the other office, and only if the requote, the old quote, and the mode, route and month are those that it sent. The quote becomes just that requote. The details become those that a price is for, and otherwise stay.
+- Declining or withdrawing ends the requote that was sent, and changes nothing else in the shipment.
+
+No other call uses the functions that accept a quote or a requote. That none does so directly, that the page sends what it showed, and that lowering a declined quote asks again, are only tested.
+
 **About agreeing** (src/overruns.stet): the other office can agree just when what it sends is still the unshared overrun, and the saved agreement then grows by that amount. No other call uses the function that agrees. That none sets the amount directly, and that the page sends the amount that it showed, are only tested.
 
 **About closing** (src/closing.stet):
@@ -22,19 +36,21 @@ Open http://127.0.0.1:8081 and sign in. Name the offices, and invite your own pe
 - A close takes every ready shipment of its month, and no other. Each line is what was left to settle of its shipment.
 - The statement has just the totals that the manager sent, and each is the sum of the lines. The lines have the fingerprint that was sent. That other lines would have another fingerprint, and that the page sends the tally that it showed, are only tested.
 
-**About proposals** (src/proposals.stet): accepting succeeds only for the other office, and only for the waiting proposal that it sent. It makes just that change, and touches nobody's figures. Declining or withdrawing ends that proposal, and changes nothing else in the shipment. That a proposal holds what the booking office typed, that no other call carries one out directly, and that the page sends the one that it showed, are only tested.
+**About proposals** (src/proposals.stet): accepting succeeds only for the other office, and only for the waiting proposal that it sent. It makes just that change, and touches nobody's figures. Declining or withdrawing ends that proposal and any price for it, and changes nothing else in the shipment. That a proposal holds what the booking office typed, that no other call carries one out directly, and that the page sends the one that it showed, are only tested.
 
 **About people** (src/people.stet): once an office has an admin who can sign in, nobody outside it can invite to it, withdraw its invitations or give its roles. That's proved of the three calls that do those things, and a rule checks it of any other on every save. Only someone's own office disables or enables them, and no other call does that.
 
 **About every change to the saved data** (src/rules.stet), each of which is also checked on every save:
-- Only an office changes its own figures, and their quoted total never rises once it's given. Final figures are all paid.
+- Only an office changes its own figures, and it can't raise their quoted total once that's given. The other office can only put in place the waiting requote, which keeps what was paid and collected, and opens the side. Final figures are all paid.
+- Only the other office accepts a quote, and an accepted quote stays so.
+- An office only requotes for itself. A requote ends when its quoted charges change or the shipment is canceled. A price ends with its proposal, and is never accepted without that change.
 - Once the booking office has quoted, no other shipment takes a reference that its shipment is renamed from. Which references read the same, and that two shipments don't have one at once, are only tested.
 - Only the other office raises what's shared of an overrun. Nobody takes an agreement back, and it only falls as far as its overrun does. It always lies between zero and the present overrun.
 - Only a manager closes a month, once it has ended and while no later one is closed. A closed statement's amounts never change, and what's due on it is the sum of its lines.
-- A shipment is only settled at its final figures, and the amounts due on its lines add up to what it was last settled at.
+- A shipment is only settled at its final figures, with both quotes accepted or zero, and the amounts due on its lines add up to what it was last settled at.
 - Only a manager of the office that's due confirms a payment, which is then never removed or rewritten. A close or a payment bears the name of whoever made it, and the time.
 - A booking is only edited or canceled by its office, or just as that office proposed, and not once it's settled. Only that office proposes, and a proposal ends when the booking changes or is settled.
-- Once the other office has quoted or collected anything, the mode, route and month of departure only change by a call of that office's. So does canceling, once either has quoted.
+- Once the other office has quoted, collected anything or accepted the booking office's quote, the mode, route and month of departure only change by a call of that office's, or along with the price that it named for just that change. Canceling takes its call too, once either has quoted.
 - A canceled shipment has nothing paid or collected on it. No shipment is deleted, and its history is only added to, with the true author, office and time. That each change gets an entry is only tested.
 - Nobody's account moves to the other office, and only an admin or an office's own manager adds or removes its people. Only an admin names the offices, and the currency is fixed once there's a shipment.
 - Only an office writes its own notes.
@@ -44,22 +60,22 @@ Rows that another release saved aren't covered by those proofs. They're checked 
 **About notes:** the one function that can open a note only opens those of the viewer's office.
 
 ## What's only tested
-`stet test --scripts` tests the rest: that valid requests other than agreeing and closing are accepted, asking and declining, which edits work at once, everything on the page, who may read what, who may change whom within an office, just how an office with no admin gets one, screens that are out of date, races, lost replies and crashes.
-- Generated histories are compared with a plain model after each step. They have up to four charges a side, some unpaid, with agreements, corrections, edits of the booking, cancellations, proposals and closes.
+`stet test --scripts` tests the rest: that valid requests other than accepting a quote, agreeing and closing are accepted, asking to share and declining that, which office a shipment needs, which edits work at once, everything on the page, who may read what, who may change whom within an office, just how an office with no admin gets one, screens that are out of date, races, lost replies and crashes.
+- Generated histories are compared with a plain model after each step. They have up to four charges a side, some unpaid, with answers to quotes, requotes, prices, agreements, corrections, edits of the booking, cancellations, proposals and closes.
 - Other generated tests cover changes to the accounts, spellings of a name, renamings, and what the history shows of an edit.
 - Three leak tests show that no reply tells the other office what a note says or which shipment has one, or tells a clerk an email address.
-- A month of 1,000 shipments is run through the built server.
+- A month of 1,000 shipments is run through the built server. So is data that was saved before quotes needed an answer.
 
 ## What's taken on trust
 - **An office's first admin.** The other office's admin chooses them, and the app can't tell whose address that is. Accounts and invitations from earlier releases stay too, whoever added them. So a new admin should read the People screen, and disable or withdraw anyone whom they don't know.
 - **Whoever runs the server.** They can read and change the data, and add an admin to the forwarder.
 - **An office's own admins.** Each can demote or disable any other there.
-- **The figures and the cargo.** The app can't tell whether a figure is true, or when the same cargo is booked under two references.
+- **The figures and the cargo.** The app can't tell whether a figure is true, or when the same cargo is booked under two references. What was paid and collected needs no answer, and quotes that earlier releases saved count as accepted.
 
 ## The code
 - share/ has the figures and the split, which both the server and the page use.
-- src/state.stet has the data, src/rules.stet the rules, and src/access.stet who may do what. src/model/ has the saved rows, src/proofs/ two lemmas, and most other files in src/ export what the screens call.
-- site/src/ is the page. It uses Stet's look, data tables, dialogs, menus, tabs, toasts and icons. The worksheet is a plain table and not a data_table, since its rows are the steps of one sum. The charges are edited in a form and not in the table's grid, since a quote has to be saved all at once. There's no combobox, because the choices are few, and no tooltips or shortcuts, because each screen has only a few buttons.
+- src/state.stet has the data, src/rules.stet the rules, and src/access.stet who may do what. src/model/ has the saved rows, src/proofs/ what the proofs about closing need, and most other files in src/ export what the screens call.
+- site/src/ is the page. It uses Stet's look, data tables, dialogs, menus, tabs, toasts and icons. The worksheet is a plain table and not a data_table, since its rows are the steps of one sum. The charges are edited in a form and not in the table's grid, since a quote has to be saved all at once. A requote's old and new amounts are in a data table, since diff_view compares text. There's no combobox, because the choices are few, and no tooltips or shortcuts, because each screen has only a few buttons.
 
 After changing a saved type, run `stet accept`. If `stet prove --thorough` saves a proof in proofs/, commit it.
 
