@@ -1,13 +1,13 @@
 # Notes
 
 ## Open questions
-None.
+- **Should a closed statement show a customer's new name?** A rename covers settled shipments, but a closed statement never changes. So its screen and its spreadsheet keep the name that each line had at the close, while the shipment, the list and later statements have the new one.
 
 ## Rules that always hold
 
 ### Who may see and do what
 - **A visitor** sees only the sign-in form. Nobody joins without an invitation.
-- **A clerk** belongs to one office, and sees both sides of every shipment, and every statement. They book shipments, enter their office's figures, requote, ask the other office to share an overrun, answer its quotes and requests, and write comments.
+- **A clerk** belongs to one office, and sees both sides of every shipment, and every statement. They book shipments, rename their office's customers, enter their office's figures, requote, ask the other office to share an overrun, answer its quotes and requests, and write comments.
 - **A manager** also closes months, confirms that their office has been paid, and invites or disables their own office's clerks. Only managers and admins see email addresses.
 - **An admin** is a manager who also names the offices. In their own office, they invite, withdraw, disable and enable anyone else, and give roles. The first admin belongs to the forwarder.
 - Once an office has an admin who can sign in, nobody outside it changes its people or their roles. Until then, the other office's admin can do just two things:
@@ -40,10 +40,14 @@ None.
 - An answer covers only the proposal that was shown, and accepting a proposal changes nobody's figures.
 - A proposal never holds up a close.
 
+### Renaming a customer
+- A rename changes only the customer's name, and only on shipments that the renamer's office booked. Figures, answers, requotes and final marks stay as they were.
+- A rename is saved on all the shipments that it covers, or on none.
+
 ### Months
 - Only a manager closes a month, only once it has ended, and only for the amounts that they were shown.
 - A close takes every ready shipment of its month, and no other.
-- A closed statement is the sum of its lines, and never changes.
+- A closed statement is the sum of its lines, and never changes, even when a customer is renamed.
 - Nothing is settled twice. A shipment's lines on all the statements add up to what it came to when it was last settled.
 - A shipment is only settled when both offices have marked their figures final, and both quotes are accepted or come to zero. An office may leave its side open, reopen it or dispute a quote, with no deadline.
 - Only a manager of the office that's due can say that a statement has been paid, and that's never undone or rewritten.
@@ -54,7 +58,7 @@ None.
 ## Other rules
 - Someone can sign in once they've accepted their invitation, unless they're disabled. An invitation waits until it's accepted, withdrawn or disabled, even if its link has expired.
 - Someone's invitations still work after they're disabled, until they're withdrawn.
-- Either office can book a shipment. Only that office edits its details or proposes a change, and only until it's first settled.
+- Either office can book a shipment. Only that office edits its details or proposes a change, and only until it's first settled. It can still rename the customer after that.
 - An edit of the mode, origin, destination or month of departure is a proposal once the other office has quoted, collected anything or accepted the booking office's quote, and the whole edit waits. Canceling is one once either office has quoted. Anyone in the other office accepts it, or declines with a reason.
 - Accepting is refused if the change is no longer allowed, as when money has moved before a cancellation, or another shipment has taken the proposed reference. The proposal then goes on waiting.
 - One proposal waits on a shipment at a time. It ends when the booking office withdraws it, edits the details, cancels, proposes again or accepts a price for it, and lapses when the shipment is settled. Entering figures doesn't end it, and nor does saving the details unchanged.
@@ -62,6 +66,9 @@ None.
 - The history records each proposal, requote, answer and withdrawal, with its amounts and reason.
 - A reference is refused if it reads the same as another shipment's, whatever its case, the width of its letters and gaps, its kind of dash or its invisible characters. So are two such names for the offices. Letters of different alphabets count as different, even if they look alike.
 - Once the booking office has given its quote, the shipment keeps its hold on each reference that it's renamed from. It can go back to one, but no other shipment can take it.
+- From any shipment that their office booked, anyone can rename its customer, without asking the other office. That covers each of their office's bookings, whether open, settled or canceled, whose customer reads the same in the way that references do. The new name is saved as typed, and may be one that other shipments have.
+- A rename leaves a shipment that has exactly the new name already, or has a proposal waiting. The screen then says how many were renamed, and lists those that only a proposal held back. Each renamed shipment's history has the renamer and both names.
+- A rename is refused if the shipment that it's made from no longer has the customer's name that was shown.
 - A charge that hasn't been paid yet counts at its quote, and figures can't be final until every charge is paid.
 - An office has given its quote once it saves a charge or marks its side final. An edit can then only lower its total, so an office that typed it too low requotes, or asks the other to share the overrun. A charge that an edit adds was quoted at nothing, unless another is lowered by as much.
 - A first quote is refused if the mode, route or month is no longer what it was when its form was opened. The form then shows the change, and keeps what was typed. Finishing with no charges is a first quote too, and saving only what was collected isn't.
@@ -77,9 +84,10 @@ None.
 - The history shows each charge that an edit added, changed or removed. Entries that the first release saved have only the totals.
 - A request to share, or a refusal, lapses when the overrun changes. An office can agree without being asked, or after refusing.
 - An unanswered request doesn't hold up a month. If it's agreed later, that's a correction.
+- An open month's statement warns of each line that has an unanswered request to share or a waiting requote. If the requote is a price, it says that this lapses at the close.
 - A shipment can only be canceled if no money has moved on it and it has never been settled. Only the present figures count, so a payment that was entered and taken out again doesn't stop that. Either office can restore it alone.
 - A shipment belongs to the month that it departs in. If that's closed, it goes to the month after the last closed one.
-- A shipment needs an office while that office's side isn't final, its quote is declined, or it has a quote, a requote, a request or a proposal to answer. It can need both, and is then in both of the overview's lists.
+- A shipment needs an office while that office's side isn't final, its quote is declined, or it has a quote, a requote, a request or a proposal to answer. It can need both, and is then in both of the overview's lists. Under "Needs your office", the overview names each of those four that it has to answer, and a price counts as a requote.
 - Until a shipment is ready, it shows the split so far, and its month's statement says why it isn't included.
 - Each line of a statement has what both offices bear of their overruns. In the spreadsheet, the other office's is the last column.
 - A manager of either office closes a month, alone.
