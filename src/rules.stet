@@ -216,6 +216,15 @@ pub State is saved_state.Stored {
     )
     proved require kept_statements
 
+    kept_customers = tx.keeps_rule(
+      "a closed statement keeps its customers' names",
+      shipments.all_changes(
+        before.shipments,
+        (_, was, now) => respects_closed_names(before, was, now),
+      ),
+    )
+    proved require kept_customers
+
     kept_settling = tx.keeps_rule(
       "a shipment is only settled at its final figures, with both quotes accepted",
       shipments.all_changes(before.shipments, (_, was, now) => respects_settling(was, now)),
@@ -344,9 +353,28 @@ fn respects_booking(actor: Office?, before: Shipment?, after: Shipment?) -> Bool
   now = after else return false
   was = before else return actor == now.booked_by
   is_wanted = actor == was.booked_by or (actor is not none and is_as_proposed(was, now))
-  may_edit = is_wanted and was.settled is none
+  may_edit =
+    is_wanted and (was.settled is none or (actor == was.booked_by and is_renamed(was, now)))
   is_edited = now.details != was.details or (now.is_canceled and not was.is_canceled)
   now.booked_by == was.booked_by and (may_edit or not is_edited)
+}
+
+// Nothing but the customer's name has changed.
+fn is_renamed(was: Shipment, now: Shipment) -> Bool {
+  now == Shipment {
+    ..was,
+    details: Details { ..was.details, customer: now.details.customer },
+    former_customers: now.former_customers,
+  }
+}
+
+fn respects_closed_names(db: State, before: Shipment?, after: Shipment?) -> Bool {
+  was = before else return true
+  now = after else return true
+  is_untouched =
+    now.details.customer == was.details.customer and now.former_customers == was.former_customers
+  if is_untouched or was.settled is none { return true }
+  db.statements.all().keys().all(month => now.customer_in(month) == was.customer_in(month))
 }
 
 fn is_as_proposed(was: Shipment, now: Shipment) -> Bool {

@@ -12,6 +12,7 @@ import server/members
 import server/private_rows { Private }
 import server/saved_state { Tx }
 import server/store
+import ../share/details { Details }
 import ../share/offices { Office, Partnership }
 import ../share/split { Split }
 import ./model/event { Deed, Event }

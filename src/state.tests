@@ -557,15 +557,35 @@ test "a closed statement never changes" {
     == rule
 }
 
-test "a settled shipment's booking is fixed" {
-  is_canceling = each(true, false)
-  broken = broken_from(closed_state(), "ann", :admin, db => {
-    _ = db.shipments.update("1", saved => {
-      if is_canceling { saved.is_canceled = true } else { saved.details.customer = "Other" }
-    })
-  })
+test "a settled shipment's booking is fixed, but for its office renaming the customer" {
+  rule = "a booking only changes as its office wants, and nobody deletes one"
+  settled = closed_state().shipments.get("1") else panic("it's in the sample")
+  renamed = settled.with_customer("Other", january)
+  expect broken_in(closed_state(), "ann", saved => { saved = copy renamed }) is none
+  expect broken_in(closed_state(), each("wei", ""), saved => { saved = copy renamed }) == rule
 
-  expect broken == "a booking only changes as its office wants, and nobody deletes one"
+  start = each(settled, renamed)
+  changed = each(
+    Shipment { ..start, is_canceled: true },
+    Shipment { ..start, details: Details { ..start.details, reference: "HAM-2" } },
+    Shipment { ..start, details: Details { ..start.details, mode: :air } },
+    Shipment { ..renamed, forwarder: Side { ..renamed.forwarder, is_final: false } },
+  )
+  expect broken_in(closed_state(), "ann", saved => { saved = copy changed }) == rule
+}
+
+test "a closed statement keeps its customers' names" {
+  rule = "a closed statement keeps its customers' names"
+  var db = closed_state()
+  expect broken_in(db, "ann", saved => { saved.details.customer = "Other" }) == rule
+
+  _ = db.shipments.update("1", saved => { saved = saved.with_customer("Other", january) })
+  expect broken_in(db, "ann", saved => { saved.details.customer = "Third" }) is none
+  expect broken_in(db, each("ann", "wei"), saved => saved.former_customers.clear()) == rule
+
+  db.statements.put(february, Statement { closed: signed_by("ann"), total: Split {} })
+  expect broken_in(db, "ann", saved => { saved = saved.with_customer("Third", january) }) == rule
+  expect broken_in(db, "ann", saved => { saved = saved.with_customer("Third", february) }) is none
 }
 
 test "nothing is settled twice" {

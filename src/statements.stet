@@ -72,13 +72,13 @@ pub data LineRow {
 pub LineRow is fields.Fields
 
 fn LineRow.new(db: State, viewer: Viewer, line: Line) -> LineRow {
-  details = db.shipment(viewer, line.shipment_id).details
+  saved = db.shipment(viewer, line.shipment_id)
   ours = line.change.share(viewer.office)
   LineRow {
     shipment_id: line.shipment_id,
-    reference: details.reference,
-    customer: details.customer,
-    departs_on: details.departs_on,
+    reference: saved.details.reference,
+    customer: saved.customer_in(line.month),
+    departs_on: saved.details.departs_on,
     is_correction: line.is_correction,
     profit: line.change.profit(),
     own_overrun: ours.own_overrun,

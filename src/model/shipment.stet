@@ -1,5 +1,6 @@
 // A shipment, as it's saved.
-import /share/details { BookingChange, Details }
+import time { YearMonth }
+import /share/details { BookingChange, Details, Name }
 import /share/figures { Figures, cents_quoted, cents_spent }
 import /share/offices { Office }
 import /share/split { BalancedSplit, Share, Split }
@@ -9,6 +10,9 @@ import ./side { Side }
 // same.
 pub data Proposal { id: Text, change: BookingChange }
 
+// A name that a settled shipment was renamed from. `through` is the last month that was closed then.
+pub data FormerCustomer { name: Name, through: YearMonth }
+
 pub data Shipment {
   details: Details,
   booked_by: Office,
@@ -17,6 +21,7 @@ pub data Shipment {
   is_canceled: Bool = false,
   settled: BalancedSplit? = none,  // what it came to when a statement last took it
   proposal: Proposal? = none,
+  former_customers: List<FormerCustomer> = [],  // with the earliest first
 }
 
 pub fn Shipment.side(self, office: Office) -> Side {
@@ -85,6 +90,24 @@ pub fn Shipment.with_proposal(self, take proposal: Proposal?) -> Shipment {
     partner: @partner.without_price(),
     proposal,
   }
+}
+
+// The statements that are closed by now keep the name that they have.
+pub fn Shipment.with_customer(self, name: Name, last_closed: YearMonth?) -> Shipment {
+  var renamed = Shipment { ..self, details: Details { ..@details, customer: name } }
+  if @settled is not none
+      and last_closed is some(through)
+      and not @former_customers.any(former => former.through == through) {
+    renamed.former_customers.push(FormerCustomer { name: @details.customer, through })
+  }
+
+  renamed
+}
+
+// Gives the customer's name for this month's statement. Once that's closed, it's the name that the
+// shipment had at the close.
+pub fn Shipment.customer_in(self, month: YearMonth) -> Text {
+  @former_customers.first_where(former => month <= former.through)?.name else @details.customer
 }
 
 // Gives it as it would be once canceled, when nothing waits on it.
