@@ -176,6 +176,26 @@ pub fn State.others_booking(self, viewer: Viewer, id: Str) -> Shipment {
   saved
 }
 
+// ## Customers
+
+// It doesn't matter whether the shipment is open, settled or canceled.
+pub fn Viewer.may_rename_customer(self, saved: Shipment) -> Bool { saved.booked_by == @office }
+
+pub fn Viewer.check_may_rename_customer(self, saved: Shipment) {
+  if not @may_rename_customer(saved) {
+    fail calls.forbidden("Only the office that booked a shipment can rename its customer.")
+  }
+}
+
+// Gives the shipments that the viewer may rename, if their customer reads the same as this.
+pub fn State.own_ids_for_customer(self, viewer: Viewer, customer: Str) -> List<Text> {
+  wanted = reading_key(customer)
+  @shipments.all().keys().filter(id => {
+    saved = @shipments.get(id) else panic("that's one of its keys")
+    viewer.may_rename_customer(saved) and reading_key(saved.details.customer) == wanted
+  })
+}
+
 // ## Notes
 
 // Gives the newest first.

@@ -5,6 +5,7 @@ import ./account
 import ./account_mail
 import ./bookings
 import ./closing
+import ./customers
 import ./overruns
 import ./overview
 import ./partnership
@@ -32,6 +33,7 @@ pub fn add(edit router: backend.Router) {
   account.add_routes(edit router)
   bookings.add_routes(edit router)
   closing.add_routes(edit router)
+  customers.add_routes(edit router)
   overruns.add_routes(edit router)
   overview.add_routes(edit router)
   partnership.add_routes(edit router)

@@ -7,6 +7,7 @@ import ../share/figures { Charge }
 import ./account { signed_in }
 import ./bookings { book }
 import ./closing { book_ready, close_month, february, tally_of }
+import ./customers { customer_of, rename_from }
 import ./main { play }
 import ./overruns { book_with_overrun, own_overrun, their_overrun }
 import ./proposals { by_mode, december, edit_details, november, waiting_on }
@@ -109,7 +110,9 @@ fn try_each_decision(outsiders: [TestClient], partner_manager: TestClient, id: S
 
   expect partner_manager.send(Server.statements.get(february)).phase is :unpaid
 
+  renaming = Server.customers.rename(customer_of(partner_manager, id), "Baltic Paper")
   for outsider in outsiders {
+    _ = outsider.post_call(renaming)
     _ = outsider.post_call(Server.payments.confirm(february))
     _ = outsider.post_call(Server.statements.get(february))
   }
@@ -244,6 +247,8 @@ fn work_on_a_shipment(forwarder: TestClient, partner: TestClient, reference: Str
   extended.charges.push(Charge { id: 2, name: "Storage", quoted: 0, paid: 80 })
   save_final(partner, id, extended)
   partner.send(Server.sides.set_final(id, deal_of(partner, id), Seen.of(extended), false))
+
+  _ = rename_from(forwarder, id, "Customer of {reference}")
 }
 
 // No other shipment departs in these months, or the test would mix up whose month is whose.

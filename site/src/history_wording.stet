@@ -32,6 +32,7 @@ pub fn summary_of(me: Me, deed: Deed) -> Text {
     :accepted_requote(requoting, _, _) => "accepted the requote {rise_of(me, requoting)}"
     :declined_requote(requoting, _) => "declined the requote {rise_of(me, requoting)}"
     :withdrew_requote(requoting) => "withdrew the requote {rise_of(me, requoting)}"
+    :renamed_customer(_, _) => "renamed the customer"
   }
 }
 
@@ -71,6 +72,7 @@ pub fn detail_lines(me: Me, deed: Deed) -> List<Text> {
       differences(listed_totals(me, was), listed_totals(me, now)) + requote_lines(me, requoting)
     :declined_requote(requoting, reason) => requote_lines(me, requoting) + ["“{reason}”"]
     :withdrew_requote(requoting) => requote_lines(me, requoting)
+    :renamed_customer(was, now) => ["Customer: {was} → {now}"]
     else => []
   }
 }

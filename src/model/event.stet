@@ -33,5 +33,6 @@ pub type Deed =
   | accepted_requote(requoting: Requoting, was: Totals, now: Totals)
   | declined_requote(requoting: Requoting, reason: Text)
   | withdrew_requote(Requoting)
+  | renamed_customer(was: Text, now: Text)
 
 pub data Event { author_id: Text, office: Office, at: Moment, deed: Deed }

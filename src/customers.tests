@@ -1,0 +1,196 @@
+import calls { Edit }
+import tasks
+import extra/data_table { Query }
+import server/scenarios { TestClient, kill, start }
+import ../share/details { Details }
+import ./bookings { sample_details }
+import ./closing { book_ready, close_month }
+import ./main { play }
+import ./partnership { two_offices }
+import ./people { admin_of }
+import ./proposals { december, departure, edit_details, november, waiting_on }
+import ./requotes { book_requoted }
+import ./shipment_list
+import ./shipments
+import ./sides { file_of, one_charge, save_figures, save_final }
+import ./statements
+
+fn book_for(clerk: TestClient, reference: Str, customer: Name) -> Text {
+  clerk.send(Server.bookings.add(Details { ..sample_details(reference, departure), customer }))
+}
+
+pub fn customer_of(clerk: TestClient, id: Str) -> Seen<Customer> {
+  Seen.of(Customer { shipment_id: id, name: file_of(clerk, id).details.customer })
+}
+
+// Returns how many were renamed, and the references of those that were left for a proposal.
+pub fn rename_from(clerk: TestClient, id: Str, name: Name) -> (Int, List<Text>) {
+  outcome = clerk.send(Server.customers.rename(customer_of(clerk, id), name))
+  (outcome.renamed, outcome.left.map(left => left.reference))
+}
+
+fn names_on(clerk: TestClient, ids: [Text]) -> List<Text> {
+  ids.map(id => file_of(clerk, id).details.customer)
+}
+
+// Gives each rename in the history, with the latest first.
+fn renames_of(clerk: TestClient, id: Str) -> List<Text> {
+  clerk.send(Server.shipments.history(id)).filter_map(entry => match entry.deed {
+    :renamed_customer(was, now) => some("{entry.author}: {was} → {now}")
+    else => none
+  })
+}
+
+fn propose_air(ann: TestClient, wei: TestClient, id: Str) {
+  save_figures(wei, id, one_charge(2_000, none))
+  edit_details(ann, id, Details { ..file_of(ann, id).details, mode: :air })
+}
+
+test "a rename covers the names that read the same, and the search finds them at once"
+    with scenarios {
+  play(() => {
+    (ann, wei) = two_offices()
+    ids = [
+      book_for(ann, "HAM-1", "Nordik Tools"),
+      book_for(ann, "HAM-2", "NORDIK TOOLS"),
+      book_for(ann, "HAM-3", "Nordik Tools Asia"),
+    ]
+    before = file_of(ann, ids[2])
+    expect rename_from(ann, ids[0], "Nordic Tools") == (2, [])
+    expect file_of(ann, ids[2]) == before and renames_of(ann, ids[2]) == []
+    for clerk in [ann, wei] {
+      found = clerk.send(Server.shipment_list.search(Query { search: "Nordic", sort: "reference" }))
+      expect found.rows.map(row => "{row.reference} {row.customer}")
+        == ["HAM-1 Nordic Tools", "HAM-2 Nordic Tools"]
+      expect renames_of(clerk, ids[1]) == ["Ann: NORDIK TOOLS → Nordic Tools"]
+    }
+  })
+}
+
+test "each office renames only its own bookings, even if it's an admin who asks" with scenarios {
+  play(() => {
+    (ann, wei) = two_offices()
+    admin = admin_of(:forwarder)
+    ids = [book_for(ann, "HAM-1", "Nordik Tools"), book_for(wei, "SHA-1", "Nordik Tools")]
+    expect rename_from(admin, ids[1], "Nordic Tools") fails e and e.kind is :forbidden
+    expect names_on(ann, ids) == ["Nordik Tools", "Nordik Tools"]
+    expect rename_from(admin, ids[0], "Nordic Tools") == (1, [])
+    expect names_on(ann, ids) == ["Nordic Tools", "Nordik Tools"]
+    expect rename_from(wei, ids[1], "Nordic Tools") == (1, [])
+    expect names_on(ann, ids) == ["Nordic Tools", "Nordic Tools"]
+  })
+}
+
+test "a rename leaves a shipment ready, at the same amount, with its requote waiting"
+    with scenarios {
+  play(() => {
+    (ann, wei) = two_offices()
+    id = book_requoted(ann, wei)
+    var expected = file_of(ann, id)
+    expect rename_from(ann, id, "Baltic Paper") == (1, [])
+    expected.details.customer = "Baltic Paper"
+    expect file_of(ann, id) == expected
+
+    lines = ann.send(Server.statements.get(november)).lines
+    expect lines.map(line => "{line.customer} {line.due}") == ["Baltic Paper -2300.00"]
+    waiting = expected.theirs.requote else panic("it was asked for")
+    ann.send(Server.requotes.accept(Seen.of(waiting)))
+  })
+}
+
+test "a canceled shipment is renamed, and one with a proposal is left until that's answered"
+    with scenarios {
+  play(() => {
+    (ann, wei) = two_offices()
+    ids = [1, 2, 3].map(number => book_for(ann, "HAM-{number}", "Nordik Tools"))
+    ann.send(Server.bookings.cancel(ids[1]))
+    propose_air(ann, wei, ids[2])
+    (before, shown) = (file_of(ann, ids[2]), waiting_on(wei, ids[2]))
+    expect rename_from(ann, ids[0], "Nordic Tools") == (2, ["HAM-3"])
+    expect names_on(ann, ids) == ["Nordic Tools", "Nordic Tools", "Nordik Tools"]
+    expect file_of(ann, ids[1]).status is :canceled and file_of(ann, ids[2]) == before
+    expect rename_from(ann, ids[2], "Nordic Tools") == (0, ["HAM-3"])
+    expect rename_from(ann, ids[2], "Nordik Tools") == (0, [])
+
+    wei.send(Server.proposals.accept(shown))
+    expect rename_from(ann, ids[2], "Nordic Tools") == (1, [])
+    expect rename_from(ann, ids[1], " Nordic  AB") == (3, [])
+    expect names_on(ann, ids).all(name => name == " Nordic  AB")
+  })
+}
+
+test "a shipment that has exactly the new name is left alone" with scenarios {
+  play(() => {
+    (ann, _) = two_offices()
+    ids = [book_for(ann, "HAM-1", "nordic tools"), book_for(ann, "HAM-2", "Nordic Tools")]
+    expect rename_from(ann, ids[0], "Nordic Tools") == (1, [])
+    expect rename_from(ann, ids[0], "Nordic Tools") == (0, [])
+    expect ids.map(id => ann.send(Server.shipments.history(id)).size) == [2, 1]
+  })
+}
+
+test "a rename is refused if its shipment has since been given to another customer" with scenarios {
+  play(() => {
+    (ann, _) = two_offices()
+    ids = [book_for(ann, "HAM-1", "Nordik Tools"), book_for(ann, "HAM-2", "Baltic Paper")]
+    shown = customer_of(ann, ids[0])
+    edit_details(ann, ids[0], Details { ..file_of(ann, ids[0]).details, customer: "Baltic Paper" })
+    expect ann.send(Server.customers.rename(shown, "Nordic Tools")) fails e
+      and e.message.contains("has changed since")
+    expect names_on(ann, ids) == ["Baltic Paper", "Baltic Paper"]
+  })
+}
+
+test "a settled shipment is renamed, and each closed statement keeps the name that it had"
+    with scenarios {
+  play(() => {
+    (ann, wei) = two_offices(:manager)
+    id = book_ready(ann, wei, "HAM-1", departure)
+    _ = close_month(ann, november)
+    closed = wei.send(Server.statements.get(november))
+    for name in ["Second", "Third"] { expect rename_from(ann, id, name) == (1, []) }
+    file = file_of(ann, id)
+    expect file.details.customer == "Third" and file.status is :settled
+    expect edit_details(ann, id, Details { ..file.details, customer: "Edited" }) fails e
+      and e.kind is :forbidden
+
+    save_final(wei, id, one_charge(2_000, 1_900))
+    expect wei.send(Server.statements.get(december)).lines[0].customer == "Third"
+    _ = close_month(ann, december)
+    expect rename_from(ann, id, "Fourth") == (1, [])
+    kill()
+    start([])
+    expect wei.send(Server.statements.get(november)) == closed
+    expect wei.send(Server.statements.get(december)).lines[0].customer == "Third"
+  })
+}
+
+test "whatever fails during a rename, it's saved on every shipment or on none, and only once"
+    with scenarios {
+  play(() => {
+    (ann, _) = two_offices()
+    ids = [1, 2, 3].map(number => book_for(ann, "HAM-{number}", "Old"))
+    call = Server.customers.rename(customer_of(ann, ids[0]), "New")
+    same_call = ann.with_header("idempotency-key", "rename")
+    _ = simulate(() => same_call.post_call(call))
+    expect Set.of(names_on(ann, ids)).size == 1
+    expect same_call.send(call).renamed == 3
+    for id in ids { expect renames_of(ann, id) == ["Ann: Old → New"] }
+  })
+}
+
+test "if two people rename a customer at once, all of its shipments get one of the names"
+    with scenarios {
+  play(() => {
+    clerks = [two_offices().0, admin_of(:forwarder)]
+    ids = [1, 2, 3].map(number => book_for(clerks[0], "HAM-{number}", "Old"))
+    attempts = [0, 1].map(i => {
+      clerks[i].new_call(Server.customers.rename(customer_of(clerks[i], ids[i]), "New {i}"))
+    })
+
+    replies = simulate(only: [], () => tasks.map_index(2, i => attempts[i].send()))
+    winner = if replies[0].status() == 200 { 0 } else { 1 }
+    expect replies[winner].status() == 200 and replies[1 - winner].contains("changed_elsewhere")
+    expect names_on(clerks[0], ids).all(name => name == "New {winner}")
+  })
+}
