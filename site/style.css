@@ -79,7 +79,7 @@
 .worksheet .total { font-weight: 700; background: var(--selected) }
 .worksheet :is(th, td) { padding-inline: 0.5rem }
 
-/* A quote, a requote, an overrun or a proposal */
+/* A quote, a requote, an overrun, a proposal or a rename */
 .notice {
   margin-top: 1rem;
   display: flex;
@@ -91,7 +91,7 @@
   border-radius: calc(var(--radius) * 1.5);
   background: var(--warning-soft);
 }
-.notice.shared { background: var(--success-soft) }
+.notice.shared, .notice.complete { background: var(--success-soft) }
 .notice > :first-child { flex: 1 1 20rem; min-width: 0 }
 .notice > * { margin-block: 0 }
 .notice p { margin-top: 0.3rem; margin-bottom: 0 }
@@ -158,6 +158,7 @@
 .balance .sums { grid-template-columns: auto auto; gap: 2rem }
 .balance dt { color: inherit }
 .balance dd { color: #fff }
+.questions { display: grid; flex: none; gap: 0.25rem; justify-items: end }
 .months { margin-top: 1rem }
 .month-bars { display: grid; grid-template-columns: auto 1fr auto auto; column-gap: 1.25rem }
 .month { display: grid; grid-column: 1 / -1; grid-template-columns: subgrid; align-items: center }

@@ -1,7 +1,8 @@
 import calls { Edit }
 import tasks
+import test_tabs { css, open_tab }
 import extra/data_table { Query }
-import server/scenarios { TestClient, kill, start }
+import server/scenarios { TestClient, becomes_true, kill, start }
 import ../share/details { Details }
 import ./bookings { sample_details }
 import ./closing { book_ready, close_month }
@@ -20,7 +21,7 @@ fn book_for(clerk: TestClient, reference: Str, customer: Name) -> Text {
 }
 
 pub fn customer_of(clerk: TestClient, id: Str) -> Seen<Customer> {
-  Seen.of(Customer { shipment_id: id, name: file_of(clerk, id).details.customer })
+  Seen.of(file_of(clerk, id).customer)
 }
 
 // Returns how many were renamed, and the references of those that were left for a proposal.
@@ -89,6 +90,7 @@ test "a rename leaves a shipment ready, at the same amount, with its requote wai
     var expected = file_of(ann, id)
     expect rename_from(ann, id, "Baltic Paper") == (1, [])
     expected.details.customer = "Baltic Paper"
+    expected.customer.name = "Baltic Paper"
     expect file_of(ann, id) == expected
 
     lines = ann.send(Server.statements.get(november)).lines
@@ -192,5 +194,103 @@ test "if two people rename a customer at once, all of its shipments get one of t
     winner = if replies[0].status() == 200 { 0 } else { 1 }
     expect replies[winner].status() == 200 and replies[1 - winner].contains("changed_elsewhere")
     expect names_on(clerks[0], ids).all(name => name == "New {winner}")
+  })
+}
+
+// ## The page
+
+test "a clerk renames a customer, and reads how many were renamed and which were left"
+    with scenarios, test_tabs {
+  play(() => {
+    (ann, wei) = two_offices()
+    ids = [
+      book_for(ann, "HAM-1", "Nordik Tools"),
+      book_for(ann, "HAM-2", "NORDIK TOOLS"),
+      book_for(ann, "HAM-3", "Nordik Tools"),
+    ]
+    propose_air(ann, wei, ids[2])
+    tab = ann.open_tab("/shipments/{ids[0]}")
+    reports: List<List<Text>> = [
+      ["Renamed the customer on 2 shipments", "HAM-3"],
+      ["Renamed the customer on 0 shipments"],
+    ]
+    for report in reports {
+      tab.click("Rename this customer")
+      tab.type("New name", "Nordic Tools")
+      tab.click("Rename")
+      expect tab.count(css("dialog")) == 0 and tab.texts(css(".facts > span"))[1] == "Nordic Tools"
+      expect tab.texts(css(".renaming :is(h2, a)")) == report
+      if report.has("HAM-3") {
+        expect tab.attribute("HAM-3", "href") == "/shipments/{ids[2]}"
+      }
+    }
+
+    tab.visit("/shipments/{ids[2]}")
+    expect tab.is_visible("Nordik Tools") and tab.count(css(".renaming")) == 0
+    tab.visit("/shipments")
+    expect tab.texts(css(".under")).sorted() == ["Nordic Tools", "Nordic Tools", "Nordik Tools"]
+
+    for clerk in [ann, wei] {
+      expect clerk.open_tab("/shipments/{ids[1]}").texts(css(".timeline li > :is(span, p)"))[..2]
+        == ["Ann renamed the customer", "Customer: NORDIK TOOLS → Nordic Tools"]
+    }
+  })
+}
+
+test "a rename is offered on each of an office's own bookings, and on no other"
+    with scenarios, test_tabs {
+  play(() => {
+    (ann, wei) = two_offices(:manager)
+    (settled, canceled) = (book_ready(ann, wei, "HAM-1", departure), book_for(ann, "HAM-2", "Old"))
+    _ = close_month(ann, november)
+    ann.send(Server.bookings.cancel(canceled))
+    ids = [settled, canceled, book_for(wei, "SHA-1", "Old")]
+    for (clerk, is_offered) in [
+      (admin_of(:forwarder), [true, true, false]),
+      (wei, [false, false, true]),
+    ] {
+      tab = clerk.open_tab("/")
+      for i, id in ids {
+        tab.visit("/shipments/{id}")
+        expect tab.is_visible("Rename this customer") == is_offered[i]
+      }
+    }
+  })
+}
+
+test "the new name can't be blank, or longer than 60 characters" with scenarios, test_tabs {
+  play(() => {
+    (ann, _) = two_offices()
+    id = book_for(ann, "HAM-1", "nordic tools")
+    tab = ann.open_tab("/shipments/{id}")
+    tab.click("Rename this customer")
+    for name in [" ", "𠮷".repeat(61)] {
+      tab.type("New name", name)
+      tab.click("Rename")
+      expect tab.is_visible("Enter a name of up to 60 characters.")
+      expect names_on(ann, [id]) == ["nordic tools"]
+    }
+
+    tab.type("New name", "𠮷".repeat(60))
+    tab.click("Rename")
+    expect tab.texts(css(".renaming")) == ["Renamed the customer on 1 shipment"]
+    expect names_on(ann, [id]) == ["𠮷".repeat(60)]
+  })
+}
+
+test "if the customer changes while the dialog is open, the rename stops and keeps what was typed"
+    with scenarios, test_tabs {
+  play(() => {
+    (ann, _) = two_offices()
+    id = book_for(ann, "HAM-1", "Nordik Tools")
+    tab = ann.open_tab("/shipments/{id}")
+    tab.click("Rename this customer")
+    tab.type("New name", "Nordic Tools")
+    changed = Details { ..file_of(ann, id).details, customer: "Baltic Paper" }
+    edit_details(admin_of(:forwarder), id, changed)
+    expect becomes_true(15s, () => tab.is_visible("Rename Baltic Paper"))
+    tab.click("Rename")
+    expect tab.has_text(css("dialog"), "changed") and tab.value("New name") == "Nordic Tools"
+    expect names_on(ann, [id]) == ["Baltic Paper"]
   })
 }

@@ -1,6 +1,6 @@
 // The shipments that each office is waiting on the other for. One can be in both lists.
 import server/backend { User }
-import ./shipment_list { ShipmentRow, task_for, wait_for }
+import ./shipment_list { ShipmentRow, questions_from, task_for, wait_for }
 import ./state { State }
 
 const rows_shown = 6
@@ -23,7 +23,9 @@ export query queues(user: User, db: State) -> Queues {
   for (id, saved) in db.unfinished_shipments(viewer) {
     row = ShipmentRow(viewer.office, id, saved)
     if wait_for(viewer.office, saved) is some(status) { theirs.push(ShipmentRow { ..row, status }) }
-    if task_for(viewer.office, saved) is not none { ours.push(row) }
+    if task_for(viewer.office, saved) is not none {
+      ours.push(ShipmentRow { ..row, to_answer: questions_from(viewer.office.other(), saved) })
+    }
   }
 
   Queues { ours: Queue(ours), theirs: Queue(theirs) }

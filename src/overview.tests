@@ -8,6 +8,7 @@ import ./partnership { two_offices }
 import ./payments
 import ./proposals { by_mode, cancel_together, edit_details }
 import ./quotes { accept_quotes }
+import ./requotes { answer_with, book_requoted, requote, single }
 import ./sides { one_charge, save_figures, save_final }
 import ./statements { two_months }
 
@@ -37,7 +38,8 @@ test "a paid month leaves the balance, but a request outlasts its month" with sc
     _ = close_month(ann, february)
     tab = ann.open_tab("/")
     expect tab.texts(css(".balance dd")) == ["$1,610.00 to pay", "Nothing"]
-    expect tab.texts(css(".queue .badge")) == ["Needs your answer", "Needs your figures"]
+    expect tab.texts(css(".queue .badge"))
+      == ["Answer their request to share", "Needs your figures"]
     expect tab.texts(css(".month .badge")) == ["Open", "Awaiting payment", "Paid"]
     _ = book_ready(wei, ann, "SHA-5", "2027-03-01")
     tab.reload()
@@ -115,5 +117,49 @@ test "whatever is left to do, each list and its link have just the shipments tha
         expect tab.texts(css(".row-link")).sorted() == list
       }
     }
+  })
+}
+
+test "the overview says what there is to answer on each shipment" with scenarios, test_tabs {
+  play(() => {
+    (ann, wei) = two_offices()
+    _ = book_requoted(ann, wei)
+    id = book(ann, "HAM-2", "2026-11-10")
+    save_figures(wei, id, one_charge(2_000, 2_200))
+    wei.send(Server.overruns.ask(own_overrun(wei, id), "Storage"))
+    tab = ann.open_tab("/")
+    expect tab.texts(css(".queue:first-child .list :is(a, .badge)")) == [
+      "HAM-1",
+      "Answer their requote",
+      "HAM-2",
+      "Answer their request to share",
+      "Answer their quote",
+    ]
+    expect tab.texts(css(".queue:last-child .list :is(a, .badge)"))
+      == ["HAM-2", "Waiting for Shanghai"]
+  })
+}
+
+test "all four can wait at once, and a price turns a proposal into a requote for its author"
+    with scenarios, test_tabs {
+  play(() => {
+    (ann, wei) = two_offices()
+    id = book(ann, "HAM-1", "2026-11-10")
+    save_figures(wei, id, one_charge(2_000, none))
+    accept_quotes(ann, wei, id)
+    save_figures(ann, id, one_charge(400, 450))
+    ann.send(Server.overruns.ask(own_overrun(ann, id), "Storage"))
+    requote(ann, id, single(420))
+    edit_details(ann, id, by_mode(:air))
+    (hers, his, badges) = (ann.open_tab("/"), wei.open_tab("/"), css(".queue:first-child .badge"))
+    expect hers.texts(badges) == ["Needs your figures"]
+    expect his.texts(badges)
+      == ["request to share", "proposal", "requote", "quote"].map(it => "Answer their {it}")
+
+    answer_with(wei, id, single(7_000))
+    for tab in [hers, his] { tab.reload() }
+    expect hers.texts(badges) == ["Answer their requote"]
+    expect his.texts(badges)
+      == ["request to share", "requote", "quote"].map(it => "Answer their {it}")
   })
 }

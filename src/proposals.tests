@@ -209,7 +209,7 @@ test "one office proposes, and the other finds it, declines, and accepts the nex
 
     his = wei.open_tab("/")
     expect his.texts(css(".queue :is(h2, a, .badge)"))
-      == ["Needs your office", "HAM-1", "Needs your answer", "Needs Hamburg"]
+      == ["Needs your office", "HAM-1", "Answer their proposal", "Needs Hamburg"]
     his.click("HAM-1")
     expect his.is_visible("Hamburg proposes to change the details")
     expect his.texts(css(".proposal .reason")) == values

@@ -36,7 +36,7 @@ pub fn requote_of(clerk: TestClient, id: Str) -> Seen<RequoteFile> {
   Seen.of(file.theirs.requote else file.ours.requote else panic("no requote is waiting"))
 }
 
-// The shipment is ready, with 2,300 due to Wei, who paid 2,450 and has requoted from 2,000 to 2,300.
+// The shipment is ready, with 2,300 due to Wei, who paid 2,450 and has requoted 2,000 as 2,300.
 pub fn book_requoted(ann: TestClient, wei: TestClient) -> Text {
   id = book_freight(ann, wei)
   save_final(wei, id, one_charge(2_000, 2_450))

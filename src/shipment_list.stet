@@ -38,7 +38,7 @@ pub fn status_for(office: Office, saved: Shipment) -> Status {
 // What this office has to do next, if anything.
 pub fn task_for(office: Office, saved: Shipment) -> Status? {
   if saved.is_canceled { return none }
-  if question_from(office.other(), saved) is not none { return :needs_answer }
+  if not questions_from(office.other(), saved).is_empty() { return :needs_answer }
   ours = saved.side(office)
   if ours.is_quote_declined() { return :quote_declined }
   if ours.is_final { none } else { :needs_figures }
@@ -47,17 +47,26 @@ pub fn task_for(office: Office, saved: Shipment) -> Status? {
 // What it's waiting on the other office for, whether or not it has a task of its own.
 pub fn wait_for(office: Office, saved: Shipment) -> Status? {
   if task_for(office.other(), saved) is none { return none }
-  question_from(office, saved) else :waiting
+  questions_from(office, saved).first()?.askers_status else :waiting
+}
+
+pub table Question | askers_status: Status {
+  request          | :asked
+  proposal         | :proposed
+  requote          | :requoted
+  quote            | :quoted
 }
 
 // What this office has put to the other, and has had no answer to.
-fn question_from(office: Office, saved: Shipment) -> Status? {
+pub fn questions_from(office: Office, saved: Shipment) -> List<Question> {
   ours = saved.side(office)
-  if ours.request is :asked(_) { return :asked }
   is_priced = saved.side(office.other()).has_price()
-  if saved.proposal is not none and saved.booked_by == office and not is_priced { return :proposed }
-  if ours.requote is not none { return :requoted }
-  if ours.is_quote_waiting() { :quoted } else { none }
+  Question.all.filter(question => match question {
+    :request => ours.request is :asked(_)
+    :proposal => saved.proposal is not none and saved.booked_by == office and not is_priced
+    :requote => ours.requote is not none
+    :quote => ours.is_quote_waiting()
+  })
 }
 
 // `status` and `due` are from the reader's side.
@@ -71,6 +80,7 @@ pub data ShipmentRow {
   status: Status,
   profit: Money?,
   due: Money?,
+  to_answer: List<Question> = [],  // only in the overview's list of what needs the reader
 }
 
 pub ShipmentRow is fields.Fields

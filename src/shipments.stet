@@ -5,6 +5,7 @@ import ../share/details { Details }
 import ../share/figures { Figures, Money }
 import ../share/offices { Office }
 import ../share/split { Split }
+import ./customers { Customer }
 import ./model/event
 import ./model/shipment { Shipment }
 import ./model/side { Request }
@@ -50,6 +51,7 @@ fn SideFile.new(id: Str, saved: Shipment, office: Office) -> SideFile {
 pub data ShipmentFile {
   id: Text,
   details: Details,
+  customer: Customer,
   booked_by: Office,
   status: Status,
   ours: SideFile,
@@ -59,6 +61,7 @@ pub data ShipmentFile {
   next_statement: YearMonth?,  // none if there's nothing left to settle
   may_edit_details: Bool,
   may_cancel: Bool,
+  may_rename_customer: Bool,
   is_deal_fixed: Bool,
   canceling_needs_consent: Bool,
   proposal: ProposalFile?,
@@ -72,6 +75,7 @@ export query get(user: User, db: State, id: Text) -> ShipmentFile {
   ShipmentFile {
     id,
     details: saved.details,
+    customer: Customer(id, saved),
     booked_by: saved.booked_by,
     status: status_for(viewer.office, saved),
     ours: SideFile(id, saved, viewer.office),
@@ -81,6 +85,7 @@ export query get(user: User, db: State, id: Text) -> ShipmentFile {
     next_statement: if saved.stage() is :open | :ready { month } else { none },
     may_edit_details,
     may_cancel: may_edit_details and not saved.has_moved_money(),
+    may_rename_customer: viewer.may_rename_customer(saved),
     is_deal_fixed: saved.is_deal_fixed(),
     canceling_needs_consent: saved.needs_consent(:cancellation),
     proposal: proposals.file_for(id, saved),

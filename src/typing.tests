@@ -28,6 +28,7 @@ test "no click outside a dialog, or on another tab, throws away what was typed"
       ("/", "Book a shipment", "Customer"),
       ("/people", "Invite someone", "Their name"),
       ("/shipments/{id}", "Edit details", "Customer"),
+      ("/shipments/{id}", "Rename this customer", "New name"),
       ("/shipments/{id}", "Edit figures", "Charge 1"),
       ("/shipments/{id}", "Ask Shanghai to share $50.00", "Why did it cost more than you quoted?"),
       ("/shipments/{id}", "Decline", "Why should it stay with Shanghai?"),

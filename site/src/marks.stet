@@ -3,7 +3,7 @@ import icons { Icon }
 import ../../share/details { Mode }
 import ../../share/figures { Money }
 import ../../src/account { Me }
-import ../../src/shipment_list { ShipmentRow, Status }
+import ../../src/shipment_list { Question, ShipmentRow, Status }
 import ../../src/statements { Phase }
 import ./wording { money, their_name }
 
@@ -59,6 +59,13 @@ pub view StatusBadge(me: Me, status: Status) {
   </span>
 }
 
+table question_label(question: Question) -> Str {
+  :request  => "Answer their request to share"
+  :proposal => "Answer their proposal"
+  :requote  => "Answer their requote"
+  :quote    => "Answer their quote"
+}
+
 pub view PhaseBadge(phase: Phase) {
   match phase {
     :running => <span class="badge">"Open"</span>
@@ -82,6 +89,14 @@ pub view ShipmentLink(me: Me, row: ShipmentRow, remark: Text? = none) {
       <small>"{row.customer} · {row.route}"</small>
       if remark is some(text) { <small class="remark">{text}</small> }
     </div>
-    <StatusBadge me={me} status={row.status}/>
+    if row.to_answer.is_empty() {
+      <StatusBadge me={me} status={row.status}/>
+    } else {
+      <span class="questions">
+        for question in row.to_answer key question {
+          <span class="badge danger">{question_label(question)}</span>
+        }
+      </span>
+    }
   </li>
 }

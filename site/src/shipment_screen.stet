@@ -1,13 +1,16 @@
 // One shipment: both offices' figures, and how they're split.
+import calls
 import locale
 import widgets/dialog
 import ../../share/split { Split }
 import ../../src/account { Me }
 import ../../src/bookings
+import ../../src/customers { Renaming }
 import ../../src/remarks
 import ../../src/shipments { ShipmentFile }
 import ./activity { Activity }
 import ./booking_forms { DetailsDialog }
+import ./customer_renaming { RenameDialog, RenamingNotice }
 import ./layout { Shell }
 import ./marks { ModeIcon, StatusBadge }
 import ./overrun_notice { OverrunNotice }
@@ -92,7 +95,10 @@ view Verdict(me: Me, file: ShipmentFile, split: Split) {
 
 view Heading(me: Me, file: ShipmentFile) {
   live details = file.details
+  live customer = calls.deciding_on(file.customer)
   var is_editing = false
+  var is_renaming = false
+  var renaming: Renaming? = none
 
   fn cancel() {
     is_sure = if file.canceling_needs_consent {
@@ -130,6 +136,9 @@ view Heading(me: Me, file: ShipmentFile) {
     if file.may_cancel and file.proposal?.proposal.change is not some(:cancellation) {
       <button class="ghost" on.click={await cancel()}>"Cancel shipment"</button>
     }
+    if file.may_rename_customer {
+      <button class="ghost" on.click={@is_renaming = true}>"Rename this customer"</button>
+    }
     if file.may_edit_details {
       <button on.click={@is_editing = true}>"Edit details"</button>
     }
@@ -140,4 +149,13 @@ view Heading(me: Me, file: ShipmentFile) {
   if @is_editing {
     <DetailsDialog me={me} file={file} on.close={@is_editing = false}/>
   }
+  if @is_renaming {
+    <RenameDialog
+      me={me}
+      customer={file.customer.name}
+      on.send={@renaming = await Server.customers.rename(@customer.seen, value)}
+      on.close={@is_renaming = false}
+    />
+  }
+  if @renaming is some(outcome) { <RenamingNotice outcome={outcome}/> }
 }

@@ -10,7 +10,7 @@ import ./side { Side }
 // same.
 pub data Proposal { id: Text, change: BookingChange }
 
-// A name that a settled shipment was renamed from. `through` is the last month that was closed then.
+// A name that a settled shipment was renamed from. `through` was then the last closed month.
 pub data FormerCustomer { name: Name, through: YearMonth }
 
 pub data Shipment {
