@@ -116,6 +116,8 @@ pub data StatementFile {
   may_confirm_payment: Bool = false,
   waiting: List<WaitingRow> = [],
   unanswered: List<Text> = [],  // the references of the lines that have a request to share
+  requoted: List<Text> = [],    // of those that have a requote which would outlast the close
+  priced: List<Text> = [],      // and of those that have a price, which wouldn't
 }
 
 export query get(user: User, now: Now, db: State, month: YearMonth) -> StatementFile {
@@ -139,14 +141,24 @@ fn open_statement(db: State, viewer: Viewer, month: YearMonth, phase: Phase) -> 
   }
 
   open = open_months(db, viewer).get(month) else OpenMonth {}
-  lines = open.lines.map(line => LineRow(db, viewer, line))
-  unanswered = lines.filter(line => db.shipment(viewer, line.shipment_id).has_request())
-  StatementFile {
+  var file = StatementFile {
     month,
     phase,
     total: net(open.lines),
-    lines,
+    lines: open.lines.map(line => LineRow(db, viewer, line)),
     waiting: open.waiting.map(id => WaitingRow(viewer.office, id, db.shipment(viewer, id))),
-    unanswered: unanswered.map(line => line.reference),
   }
+
+  for line in open.lines {
+    saved = db.shipment(viewer, line.shipment_id)
+    reference = saved.details.reference
+    if saved.has_request() { file.unanswered.push(reference) }
+    if saved.forwarder.has_plain_requote() or saved.partner.has_plain_requote() {
+      file.requoted.push(reference)
+    }
+
+    if saved.forwarder.has_price() or saved.partner.has_price() { file.priced.push(reference) }
+  }
+
+  file
 }

@@ -7,7 +7,9 @@ import ./main { play }
 import ./overruns { own_overrun }
 import ./partnership { two_offices }
 import ./people { invited }
+import ./proposals { by_mode, departure, edit_details }
 import ./quotes { accept_quotes }
+import ./requotes { answer_with, book_requoted, requote, single }
 import ./sides { one_charge, save_figures, save_final }
 
 // January is closed, with 2,300 due to Shanghai. In February, Hamburg is due 40 from a refund on
@@ -52,6 +54,51 @@ test "a manager reads the month's lines and closes it" with scenarios, test_tabs
     expect tab.texts(css(".lines .figure")) == figures
       and tab.is_visible("Hamburg owes Shanghai $1,610.00")
     expect tab.texts(css(".lines :is(a, .badge)")) == ["HAM-1", "Correction", "HAM-2", "SHA-3"]
+  })
+}
+
+test "a waiting requote on one of the lines gets a warning, and doesn't hold up the close"
+    with scenarios, test_tabs {
+  play(() => {
+    (ann, wei) = two_offices(:manager)
+    _ = book_requoted(ann, wei)
+    _ = book_ready(ann, wei, "HAM-2", departure)
+    left_out = book(ann, "HAM-3", departure)
+    save_figures(wei, left_out, one_charge(2_000, none))
+    requote(wei, left_out, single(2_300))
+
+    tabs = [ann, wei].map(manager => manager.open_tab("/statements/2026-11"))
+    for tab in tabs {
+      expect tab.texts(css(".alert")) == [
+        "There's a requote waiting on HAM-1. Whatever is accepted after the close goes on a later statement.",
+      ]
+    }
+
+    tabs[0].click("Close the month")
+    tabs[0].click("Close it")
+    expect tabs[0].is_visible("Closed by Ann on Mar 1, 2027") and tabs[0].count(css(".alert")) == 0
+  })
+}
+
+test "a request, a requote and a price each get their own warning, whichever office's they are"
+    with scenarios, test_tabs {
+  is_forwarders = each(true, false)
+  play(() => {
+    (ann, wei) = two_offices(:manager)
+    (booker, other) = if is_forwarders { (ann, wei) } else { (wei, ann) }
+    ids = ["A", "B", "C"].map(it => book_ready(booker, other, it, departure, paid: 2_200))
+    other.send(Server.overruns.ask(own_overrun(other, ids[0]), "Storage"))
+    for id in ids[..2] { requote(booker, id, single(450)) }
+    for i, reference in ["B", "C"] {
+      edit_details(booker, ids[i + 1], by_mode(:air, reference))
+      answer_with(other, ids[i + 1], single(7_000))
+    }
+
+    expect ann.open_tab("/statements/2026-11").texts(css(".alert")) == [
+      "There's an unanswered request to share an overrun on A. Whatever is agreed after the close goes on the next statement.",
+      "There's a requote waiting on A and B. Whatever is accepted after the close goes on a later statement.",
+      "There's a requote waiting on B and C, as the price of a proposed change. The proposal and its price lapse at the close.",
+    ]
   })
 }
 

@@ -56,6 +56,16 @@ view StatementScreen(month: YearMonth) at "/statements/{month}" in Shell {
       "There's an unanswered request to share an overrun on {locale.list(@file.unanswered)}. Whatever is agreed after the close goes on the next statement."
     </p>
   }
+  if not @file.requoted.is_empty() {
+    <p class="alert warning">
+      "There's a requote waiting on {locale.list(@file.requoted)}. Whatever is accepted after the close goes on a later statement."
+    </p>
+  }
+  if not @file.priced.is_empty() {
+    <p class="alert warning">
+      "There's a requote waiting on {locale.list(@file.priced)}, as the price of a proposed change. The proposal and its price lapse at the close."
+    </p>
+  }
   <StatementLines me={@me} file={@file}/>
   <div class="halves">
     <section class="stack">

@@ -46,6 +46,8 @@ pub fn Side.is_ready(self) -> Bool { @is_final and not @needs_acceptance() }
 
 pub fn Side.has_price(self) -> Bool { @requote?.for_details is not none }
 
+pub fn Side.has_plain_requote(self) -> Bool { @requote is not none and not @has_price() }
+
 pub fn Side.without_price(self) -> Side {
   if @has_price() { Side { ..self, requote: none } } else { self }
 }
