@@ -16,7 +16,7 @@ import ./shipments
 import ./sides { file_of, one_charge, save_figures, save_final }
 import ./statements
 
-fn book_for(clerk: TestClient, reference: Str, customer: Name) -> Text {
+pub fn book_for(clerk: TestClient, reference: Str, customer: Name) -> Text {
   clerk.send(Server.bookings.add(Details { ..sample_details(reference, departure), customer }))
 }
 

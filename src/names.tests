@@ -1,10 +1,10 @@
-// Writes one name in two of the ways that keyboards and pasting give, wherever a name has to be
-// unique.
+// Writes one name in two of the ways that keyboards and pasting give, wherever names are compared.
 import calls { Edit }
 import server/scenarios
 import ../share/offices { Partnership }
 import ./account { signed_in }
 import ./bookings { book, sample_details }
+import ./customers { book_for, rename_from }
 import ./main { play }
 import ./partnership
 
@@ -54,6 +54,21 @@ test "two references, or the offices' names, clash just when they read the same"
       naming = Edit.of(terms, Partnership { ..terms, forwarder: taken, partner: wanted })
       is_naming_refused = admin.send(Server.partnership.update(naming)) fails _
       expect is_naming_refused == (left_out is none)
+    }
+  })
+}
+
+test "two customers are renamed together just when they read the same" (
+  trials: [(Spelling, Spelling); 12],
+) with scenarios {
+  set_time_limit(2m)
+  play(() => {
+    admin = signed_in("admin")
+    for number, (first, second) in trials {
+      left_out = if number < ways.size { some(number) } else { none }
+      id = book_for(admin, "A-{number}", first.text(number))
+      _ = book_for(admin, "B-{number}", second.text(number, left_out))
+      expect rename_from(admin, id, "Renamed").0 == if left_out is none { 2 } else { 1 }
     }
   })
 }

@@ -5,6 +5,7 @@ import /share/details { BookingChange, Details }
 import /share/figures { Charge, Figures, Money, NewQuote }
 import ../bookings { book, sample_details }
 import ../closing { close_month }
+import ../customers { rename_from }
 import ../main { play }
 import ../overruns { their_overrun }
 import ../overview
@@ -81,8 +82,14 @@ fn PlainSide.money_moved(self) -> Int {
 // The last two aren't part of the deal.
 type Detail = mode | origin | destination | month | year | day | customer
 
-// `departure` is a month's number. Each detail in `altered` has its second value.
-data PlainBooking { departure: Int, altered: List<Detail> = [] }
+// `departure` is a month's number. Each detail in `altered` has its second value. Only a rename
+// puts the customer's name in capitals.
+data PlainBooking { departure: Int, altered: List<Detail> = [], is_in_capitals: Bool = false }
+
+fn PlainBooking.customer(self) -> Text {
+  name: Text = if @altered.has(:customer) { "Baltic Paper" } else { "Nordic Tools" }
+  if @is_in_capitals { name.upper_ascii() } else { name }
+}
 
 fn PlainBooking.toggled(self, details: [Detail]) -> PlainBooking {
   PlainBooking { ..self, altered: Detail.all.filter(it => @altered.has(it) != details.has(it)) }
@@ -135,17 +142,28 @@ fn PlainShipment.end_proposal(edit self) {
   if @is_priced() { @sides[1 - @booked_by].requote = none }
 }
 
-fn PlainShipment.needs(self, office: Int) -> Bool {
-  (ours, theirs) = (@sides[office], @sides[1 - office])
-  has_quote_to_answer =
-    theirs.requote is not none or (not theirs.is_cleared() and theirs.verdict is :unanswered)
-  has_proposal_to_answer = @proposal is not none and office != @booked_by and not @is_priced()
-  has_own_work = not ours.is_final or (not ours.is_cleared() and ours.verdict is :declined)
-  not @is_canceled and (has_quote_to_answer or has_proposal_to_answer or has_own_work)
+fn PlainShipment.to_answer(self, office: Int) -> List<Text> {
+  theirs = @sides[1 - office]
+  var questions = List<Text>()
+  if @is_canceled { return questions }
+  if @proposal is not none and office != @booked_by and not @is_priced() {
+    questions.push("proposal")
+  }
+
+  if theirs.requote is not none { questions.push("requote") }
+  if not theirs.is_cleared() and theirs.verdict is :unanswered { questions.push("quote") }
+  questions
 }
 
-// `lines` has each shipment's number, and what's due to the forwarder on it.
-data PlainStatement { month: Int, lines: List<(Int, Int)> }
+fn PlainShipment.needs(self, office: Int) -> Bool {
+  ours = @sides[office]
+  has_own_work = not ours.is_final or (not ours.is_cleared() and ours.verdict is :declined)
+  not @is_canceled and (has_own_work or not @to_answer(office).is_empty())
+}
+
+// `lines` has each shipment's number, and what's due to the forwarder on it. `customers` has their
+// names.
+data PlainStatement { month: Int, lines: List<(Int, Int)>, customers: List<Text> }
 
 data Books { shipments: List<PlainShipment>, closed: List<PlainStatement> = [] }
 
@@ -161,7 +179,8 @@ fn Books.drafts(self) -> List<PlainStatement> {
       }
     }
 
-    if not lines.is_empty() { drafts.push(PlainStatement { month, lines }) }
+    customers = lines.map(line => @shipments[line.0].booking.customer())
+    if not lines.is_empty() { drafts.push(PlainStatement { month, lines, customers }) }
   }
 
   drafts
@@ -203,6 +222,7 @@ type Step =
     detail: Detail?,
     meanwhile: (OfficeNumber, Action)?,
   )
+  | rename(shipment: ShipmentNumber, is_booker: Bool, is_other_name: Bool, is_in_capitals: Bool)
   | close(OfficeNumber)
 
 // A quote on somebody's screen, beside what the model had then.
@@ -244,7 +264,7 @@ fn PlainBooking.details(self, number: Int) -> Details {
   if @altered.has(:mode) { details.mode = :air }
   if @altered.has(:origin) { details.origin = "Xiamen" }
   if @altered.has(:destination) { details.destination = "Kiel" }
-  if @altered.has(:customer) { details.customer = "Baltic Paper" }
+  details.customer = @customer()
   details
 }
 
@@ -452,6 +472,32 @@ fn Trial.answer_requote(edit self, number: Int, office: Int, answer: Answer, is_
   if waiting.is_price and plain.proposal.take() is some(:rebook(wanted)) { plain.booking = wanted }
 }
 
+fn Trial.rename(edit self, from: Int, is_booker: Bool, is_other_name: Bool, is_in_capitals: Bool) {
+  start = copy @books.shipments[from]
+  change: List<Detail> = if is_other_name { [:customer] } else { [] }
+  name = PlainBooking { ..start.booking.toggled(change), is_in_capitals }.customer()
+  if not is_booker {
+    expect rename_from(@managers[1 - start.booked_by], @ids[from], name) fails _
+    return
+  }
+
+  var renamed = 0, left = List<Text>()
+  for number in 0..3 {
+    edit plain = @books.shipments[number]
+    is_same_customer = plain.booking.altered.has(:customer) == start.booking.altered.has(:customer)
+    if plain.booked_by != start.booked_by or not is_same_customer { continue }
+    if plain.booking.customer() == name { continue }
+    if plain.proposal is none {
+      plain.booking = PlainBooking { ..plain.booking.toggled(change), is_in_capitals }
+      renamed += 1
+    } else {
+      left.push("{number}")
+    }
+  }
+
+  expect rename_from(@managers[start.booked_by], @ids[from], name) == (renamed, left)
+}
+
 fn Trial.requote_screen(self, number: Int, author: Int) -> RequoteScreen? {
   plain = @books.shipments[number]
   RequoteScreen {
@@ -559,14 +605,28 @@ fn Trial.compare_queues(self) {
     needing = [0, 1, 2].filter(number => @books.shipments[number].needs(office))
     expect queue.first.map(row => row.id).sorted() == needing.map(number => @ids[number]).sorted()
   }
+
+  for row in queues.ours.first {
+    plain = @books.shipments[@ids.find(row.id) else panic("it's one of the three")]
+    expect row.to_answer.map(question => Text(question.name)) == plain.to_answer(0)
+  }
 }
 
 fn Trial.compare_lines(self) {
   for plain in @books.closed + @books.drafts() {
     file = @managers[0].send(Server.statements.get(month_at(plain.month)))
     expect (file.closed is not none) == @books.closed.has(plain)
-    expect file.lines.map(line => (line.shipment_id, line.due.units))
-      == plain.lines.map(((number, due)) => (@ids[number], due))
+
+    // A closed statement is in the order of booking, and an open one in the order of departure.
+    var lines = List.filled_by(plain.lines.size, i => (plain.lines[i], copy plain.customers[i]))
+    if file.closed is none {
+      lines.sort_by(
+        (((number, _), _)) => @books.shipments[number].booking.details(number).departs_on
+      )
+    }
+
+    expect file.lines.map(line => (line.shipment_id, line.due.units, line.customer))
+      == lines.map((((number, due), customer)) => (@ids[number], due, customer))
   }
 }
 
@@ -597,6 +657,11 @@ fn Trial.take_step(edit self, step: Step) {
       @compare_queues()
       @act(number, 1 - office, :answer_requote(:accept, is_late: false))
       @compare_shipment(number)
+    }
+    :rename(from, is_booker, is_other_name, is_in_capitals) => {
+      @rename(from, is_booker, is_other_name, is_in_capitals)
+      @compare_lines()
+      for number in 0..3 { @compare_shipment(number) }
     }
     :close(office) => {
       @close_earliest(office)
@@ -650,5 +715,34 @@ test "a canceled shipment is left out of its month even if it's final, until it'
     steps: List<Step> = [:negotiate(0, none, none), :close(0), :act(0, 1, :restore), :close(1)]
     for step in steps { trial.take_step(step) }
     expect trial.books.closed.map(plain => plain.lines) == [[(1, 0)], [(0, 0)]]
+  })
+}
+
+// Nor does one often move a departure past another's, and then put both on one statement.
+test "corrections that depart out of their booking order keep their own customers" with scenarios {
+  play(() => {
+    var trial = Trial()
+    for number in 1..3 {
+      for office in 0..2 {
+        trial.take_step(:act(number, office, :enter(Entry {
+          charges: [PlainCharge { quoted: 1, paid: 1 }],
+        })))
+
+        trial.take_step(:correct(number, office, 1, is_agreed: false))
+      }
+    }
+
+    steps: List<Step> = [
+      :negotiate(1, :year, none),
+      :close(0),
+      :close(0),
+      :correct(1, 0, 2, is_agreed: false),
+      :correct(2, 1, 0, is_agreed: false),
+      :rename(0, is_booker: true, is_other_name: true, is_in_capitals: false),
+      :close(1),
+    ]
+    for step in steps { trial.take_step(step) }
+    expect trial.books.closed.map(plain => plain.customers.join(", "))
+      == ["Nordic Tools", "Nordic Tools", "Nordic Tools, Baltic Paper"]
   })
 }
