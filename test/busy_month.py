@@ -79,9 +79,21 @@ def run_month(log):
 
     assert timed(partner, "shipment_list/search", query={"search": "nordic"})["total"] == SHIPMENTS
     assert timed(partner, "overview/queues")["ours"]["count"] == SHIPMENTS // 2
+
+    # The shipments whose proposals still wait are only renamed once the close has ended those.
+    rows = forwarder.call("shipment_list/search", query={"filter": "status:proposed"})["rows"]
+    renaming = {"seen": {"shipment_id": rows[0]["id"], "name": "Nordic Tools"}, "name": "𠮷" * 60}
+    outcome = timed(forwarder, "customers/rename", **renaming)
+    assert outcome["renamed"] == len(outcome["left"]) == SHIPMENTS // 2
+
     readiness = timed(forwarder, "closing/readiness", month="2020-01")
     timed(forwarder, "closing/close", seen=readiness["closable"])
-    assert len(timed(partner, "statements/get", month="2020-01")["lines"]) == SHIPMENTS
+    closed = timed(partner, "statements/get", month="2020-01")
+    assert len(closed["lines"]) == SHIPMENTS
+    assert timed(forwarder, "customers/rename", **renaming)["renamed"] == SHIPMENTS // 2
+    renaming = {"seen": renaming["seen"] | {"name": "𠮷" * 60}, "name": "ﷺ" * 60}
+    assert timed(forwarder, "customers/rename", **renaming)["renamed"] == SHIPMENTS
+    assert partner.call("statements/get", month="2020-01") == closed
     assert partner.call("overview/queues")["ours"]["count"] == 0
 
     # The partner is due its costs, less half of the loss and the odd cent.

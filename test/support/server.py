@@ -14,7 +14,7 @@ PORT = int(os.environ["PORT"])
 class Client:
     cookie = ""
 
-    def call(self, export, **arguments):
+    def call(self, export, refused_with=None, **arguments):
         connection = http.client.HTTPConnection("127.0.0.1", PORT, timeout=60)
         headers = {
             "content-type": "application/json",
@@ -25,7 +25,8 @@ class Client:
         reply = connection.getresponse()
         body = reply.read()
         connection.close()
-        assert reply.status < 300, (export, reply.status, body)
+        is_as_expected = reply.status == refused_with if refused_with else reply.status < 300
+        assert is_as_expected, (export, reply.status, body)
         self.cookie = reply.getheader("set-cookie", self.cookie).split(";")[0]
         return json.loads(body or "null", parse_float=str)
 
