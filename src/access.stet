@@ -189,6 +189,13 @@ pub fn Viewer.check_may_rename_customer(self, saved: Shipment) {
 
 // Gives the shipments that the viewer may rename, if their customer reads the same as this.
 pub fn State.own_ids_for_customer(self, viewer: Viewer, customer: Str) -> List<Text> {
+  claim every id: Text {
+    result.has(id)
+      == (@shipment_row(id) is some(saved)
+        and saved.booked_by == viewer.office
+        and reading_key(saved.details.customer) == reading_key(customer))
+  }
+
   wanted = reading_key(customer)
   @shipments.all().keys().filter(id => {
     saved = @shipments.get(id) else panic("that's one of its keys")

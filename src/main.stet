@@ -14,6 +14,8 @@ import server/members
 import server/private_rows
 import server/saved_state
 import ./bookings
+import ./customers
+import ./model/shipment
 import ./model/side
 import ./overruns
 import ./people
@@ -39,6 +41,9 @@ claim never uses bookings.make_change except [
   proposals.accept,
   requotes.accept,
 ]
+
+// And they'd let any call by the booking office rename a settled shipment's customer.
+claim never uses shipment.Shipment.with_customer except [customers.rename]
 
 // The rules can't see who is disabled or enabled, so that's left to one call, which has a claim.
 claim never uses members.disable except [people.set_disabled]

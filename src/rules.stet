@@ -374,7 +374,15 @@ fn respects_closed_names(db: State, before: Shipment?, after: Shipment?) -> Bool
   is_untouched =
     now.details.customer == was.details.customer and now.former_customers == was.former_customers
   if is_untouched or was.settled is none { return true }
-  db.statements.all().keys().all(month => now.customer_in(month) == was.customer_in(month))
+  db.has_same_names(was, now)
+}
+
+fn State.has_same_names(self, was: Shipment, now: Shipment) -> Bool {
+  claim result == every month: YearMonth {
+    if @statements.row(month) is not none { now.customer_in(month) == was.customer_in(month) }
+  }
+
+  @statements.all().keys().all(month => now.customer_in(month) == was.customer_in(month))
 }
 
 fn is_as_proposed(was: Shipment, now: Shipment) -> Bool {

@@ -12,7 +12,7 @@ import server/members
 import server/private_rows { Private }
 import server/saved_state { Tx }
 import server/store
-import ../share/details { Details }
+import ../share/details { Details, Name }
 import ../share/offices { Office, Partnership }
 import ../share/split { Split }
 import ./model/event { Deed, Event }
@@ -108,6 +108,19 @@ pub fn State.save_shipment(
 ) {
   @shipments.put(id, changed)
   @record(edit tx, actor, id, deed)
+}
+
+pub fn State.rename_customer(edit self, edit tx: Tx, actor: Viewer, ids: [Text], name: Name) {
+  claim renames_just(old self, self, ids, name)
+
+  last_closed = @last_closed_month(actor)
+  for done, id in ids {
+    invariant renames_just(old self, self, ids[..done], name)
+
+    saved = @shipments.get(id) else panic("shipments are never deleted")
+    deed: Deed = :renamed_customer(saved.details.customer, name)
+    @save_shipment(edit tx, actor, id, saved.with_customer(name, last_closed), deed)
+  }
 }
 
 pub fn State.hold_reference(edit self, reference: Str, id: Str) {
@@ -224,4 +237,30 @@ pub spec fn settles_just(before: State, after: State, month: YearMonth, lines: [
   }
 
   are_saved and spares_others
+}
+
+// Each of these shipments has the name and is otherwise as it was, and no other is touched.
+spec fn renames_just(before: State, after: State, ids: [Text], name: Name) -> Bool {
+  every id: Text {
+    if ids.has(id) {
+      before.shipment_row(id) is some(was)
+        and after.shipment_row(id) is some(now)
+        and identical(now, Shipment {
+          ..was,
+          details: Details { ..was.details, customer: name },
+          former_customers: now.former_customers,
+        })
+        and keeps_closed_names(before, was, now)
+    } else {
+      identical(after.shipment_row(id), before.shipment_row(id))
+    }
+  }
+}
+
+spec fn keeps_closed_names(db: State, was: Shipment, now: Shipment) -> Bool {
+  every month: YearMonth {
+    if was.settled is not none and db.statement_row(month) is not none {
+      now.customer_in(month) == was.customer_in(month)
+    }
+  }
 }

@@ -94,6 +94,12 @@ pub fn Shipment.with_proposal(self, take proposal: Proposal?) -> Shipment {
 
 // The statements that are closed by now keep the name that they have.
 pub fn Shipment.with_customer(self, name: Name, last_closed: YearMonth?) -> Shipment {
+  claim every month: YearMonth {
+    if @settled is not none and last_closed is some(last) and month <= last {
+      result.customer_in(month) == @customer_in(month)
+    }
+  }
+
   var renamed = Shipment { ..self, details: Details { ..@details, customer: name } }
   if @settled is not none
       and last_closed is some(through)
