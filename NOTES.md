@@ -68,7 +68,7 @@
 - Once the booking office has given its quote, the shipment keeps its hold on each reference that it's renamed from. It can go back to one, but no other shipment can take it.
 - From any shipment that their office booked, anyone can rename its customer, without asking the other office. That covers each of their office's bookings, whether open, settled or canceled, whose customer reads the same in the way that references do. The new name is saved as typed, and may be one that other shipments have.
 - A rename leaves a shipment that has exactly the new name already, or has a proposal waiting. The screen then says how many were renamed, and lists those that only a proposal held back. Each renamed shipment's history has the renamer and both names.
-- A rename is refused if the shipment that it's made from no longer has the customer's name that was shown.
+- A rename is refused if the shipment that it's made from no longer has the customer's name that was shown. It's also refused, whole, if it would write more than the store's 64 MiB for one change, as 5,000 shipments with the longest figures do.
 - A charge that hasn't been paid yet counts at its quote, and figures can't be final until every charge is paid.
 - An office has given its quote once it saves a charge or marks its side final. An edit can then only lower its total, so an office that typed it too low requotes, or asks the other to share the overrun. A charge that an edit adds was quoted at nothing, unless another is lowered by as much.
 - A first quote is refused if the mode, route or month is no longer what it was when its form was opened. The form then shows the change, and keeps what was typed. Finishing with no charges is a first quote too, and saving only what was collected isn't.

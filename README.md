@@ -1,6 +1,6 @@
 # Halves
 
-A web app in which a freight forwarder and its partner office overseas split each shipment's profit. Each office enters what it quoted, paid and collected, and the other accepts or declines its quote. A quote only rises by a requote that the other office accepts. An overrun stays with the office that quoted too low, unless the other agrees to share it. The shipments are netted into one statement a month, which a manager closes, and a later correction goes on the next one. Once a shipment has been quoted for, a change to the deal waits for the other office to accept it, or to name a new price. NOTES.md has the rules.
+A web app in which a freight forwarder and its partner office overseas split each shipment's profit. Each office enters what it quoted, paid and collected, and the other accepts or declines its quote. A quote only rises by a requote that the other office accepts. An overrun stays with the office that quoted too low, unless the other agrees to share it. The shipments are netted into one statement a month, which a manager closes, and a later correction goes on the next one. Once a shipment has been quoted for, a change to the deal waits for the other office to accept it, or to name a new price. An office can rename a customer on all of its bookings at once, which leaves closed statements as they were. NOTES.md has the rules.
 
 A disputed quote waits, with no deadline. Its shipment stays off every statement until the other office accepts that quote, a lower one or a requote, or its author lowers it to zero.
 
@@ -38,6 +38,13 @@ No other call uses the functions that accept a quote or a requote. That none doe
 
 **About proposals** (src/proposals.stet): accepting succeeds only for the other office, and only for the waiting proposal that it sent. It makes just that change, and touches nobody's figures. Declining or withdrawing ends that proposal and any price for it, and changes nothing else in the shipment. That a proposal holds what the booking office typed, that no other call carries one out directly, and that the page sends the one that it showed, are only tested.
 
+**About renaming a customer** (src/customers.stet):
+- A rename succeeds just when it comes from the office that booked the shipment, and that still has the customer's name that was sent.
+- It gives the new name to every booking of that office's whose customer reads the same and that has no proposal waiting, and touches no other shipment.
+- It changes nothing else in them, apart from remembering the old name for their closed statements.
+
+Which names read the same, the count and the list that it reports, its entries in the history, and that a crash saves all of it or none, are only tested.
+
 **About people** (src/people.stet): once an office has an admin who can sign in, nobody outside it can invite to it, withdraw its invitations or give its roles. That's proved of the three calls that do those things, and a rule checks it of any other on every save. Only someone's own office disables or enables them, and no other call does that.
 
 **About every change to the saved data** (src/rules.stet), each of which is also checked on every save:
@@ -47,9 +54,10 @@ No other call uses the functions that accept a quote or a requote. That none doe
 - Once the booking office has quoted, no other shipment takes a reference that its shipment is renamed from. Which references read the same, and that two shipments don't have one at once, are only tested.
 - Only the other office raises what's shared of an overrun. Nobody takes an agreement back, and it only falls as far as its overrun does. It always lies between zero and the present overrun.
 - Only a manager closes a month, once it has ended and while no later one is closed. A closed statement's amounts never change, and what's due on it is the sum of its lines.
+- A settled shipment keeps the customer's name that it has for each closed month. That a statement shows that name, and that it's the one that the shipment had at the close, are only tested.
 - A shipment is only settled at its final figures, with both quotes accepted or zero, and the amounts due on its lines add up to what it was last settled at.
 - Only a manager of the office that's due confirms a payment, which is then never removed or rewritten. A close or a payment bears the name of whoever made it, and the time.
-- A booking is only edited or canceled by its office, or just as that office proposed, and not once it's settled. Only that office proposes, and a proposal ends when the booking changes or is settled.
+- A booking is only edited or canceled by its office, or just as that office proposed, and not once it's settled, except that its office may then change the customer's name alone. Only that office proposes, and a proposal ends when the booking changes or is settled.
 - Once the other office has quoted, collected anything or accepted the booking office's quote, the mode, route and month of departure only change by a call of that office's, or along with the price that it named for just that change. Canceling takes its call too, once either has quoted.
 - A canceled shipment has nothing paid or collected on it. No shipment is deleted, and its history is only added to, with the true author, office and time. That each change gets an entry is only tested.
 - Nobody's account moves to the other office, and only an admin or an office's own manager adds or removes its people. Only an admin names the offices, and the currency is fixed once there's a shipment.
@@ -60,11 +68,11 @@ Rows that another release saved aren't covered by those proofs. They're checked 
 **About notes:** the one function that can open a note only opens those of the viewer's office.
 
 ## What's only tested
-`stet test --scripts` tests the rest: that valid requests other than accepting a quote, agreeing and closing are accepted, asking to share and declining that, which office a shipment needs, which edits work at once, everything on the page, who may read what, who may change whom within an office, just how an office with no admin gets one, screens that are out of date, races, lost replies and crashes.
-- Generated histories are compared with a plain model after each step. They have up to four charges a side, some unpaid, with answers to quotes, requotes, prices, agreements, corrections, edits of the booking, cancellations, proposals and closes.
-- Other generated tests cover changes to the accounts, spellings of a name, renamings, and what the history shows of an edit.
+`stet test --scripts` tests the rest: that valid requests other than accepting a quote, agreeing, renaming a customer and closing are accepted, asking to share and declining that, which office a shipment needs and for what, a statement's warnings, which edits work at once, everything on the page, who may read what, who may change whom within an office, just how an office with no admin gets one, screens that are out of date, races, lost replies and crashes.
+- Generated histories are compared with a plain model after each step. They have up to four charges a side, some unpaid, with answers to quotes, requotes, prices, agreements, corrections, edits of the booking, cancellations, proposals, renamed customers and closes.
+- Other generated tests cover changes to the accounts, spellings of a name, changes of reference, and what the history shows of an edit.
 - Three leak tests show that no reply tells the other office what a note says or which shipment has one, or tells a clerk an email address.
-- A month of 1,000 shipments is run through the built server. So is data that was saved before quotes needed an answer.
+- A month of 1,000 shipments is run through the built server. So is data that was saved before quotes needed an answer, and before customers could be renamed.
 
 ## What's taken on trust
 - **An office's first admin.** The other office's admin chooses them, and the app can't tell whose address that is. Accounts and invitations from earlier releases stay too, whoever added them. So a new admin should read the People screen, and disable or withdraw anyone whom they don't know.
