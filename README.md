@@ -9,7 +9,11 @@ A disputed quote waits, with no deadline. Its shipment stays off every statement
 Open http://127.0.0.1:8081 and sign in. Name the offices, and invite your own people and the partner's admin, who invites theirs. `stet run` prints each invitation in place of mailing it, and needs Node 22.15 or later. To try a close, book a shipment that departed last month.
 
 ## What's proved
-`stet prove` shows these, for calls that return, so not where a sum would overflow. It takes the store's library on trust. Nothing on the page is proved, and nor is copying the amounts into what a screen shows.
+`stet prove` shows the rules below, about the server. They share these limits:
+- **Nothing on the page is proved.** Where a rule says "shown", the proof is about what the page sent. That the page sends what it showed, and that screens and spreadsheets have the saved amounts and names, are only tested.
+- **A call that the rules allow can still fail,** and then saves nothing. The store refuses a change of over 64 MiB, such as closing or renaming 5,000 shipments with the longest figures. A sum could also overflow.
+- **Stet's libraries for the store and for accounts are taken on trust.**
+- **Consent by accident isn't wholly ruled out by proof.** It's proved that only Accept runs the code that accepts a quote or a requote, and only Agree the code that shares an overrun. That nothing else an office does has the same effect, or carries out a proposal, is only tested.
 
 **About the split** (share/split.stet and src/model/shipment.stet):
 - What one office is due is what the other owes, in a profit or a loss. That holds for a correction and a month's sum too.
@@ -19,53 +23,55 @@ Open http://127.0.0.1:8081 and sign in. Name the offices, and invite your own pe
 
 **About quotes** (src/quotes.stet, src/sides.stet and src/model/shipment.stet):
 - A shipment is ready just when it isn't canceled, has something left to settle, and both sides are final, with quotes that are accepted or come to zero. An office's cost is then shared only up to an accepted quote and what was agreed.
-- The other office can accept a quote just when that needs it, the shipment isn't canceled, and the quoted charges, mode, route and month are those that it sent. A decline is refused unless those match too. Neither changes anything else in the shipment.
-- A first quote is only saved for the mode, route and month that were sent with it.
+- Only the other office accepts or declines a quote, and only while the shipment isn't canceled and the quoted charges, mode, route and month are as shown. It can then accept any quote above zero that isn't accepted yet. Neither answer changes anything else in the shipment.
+- A first quote is only saved for the mode, route and month that were shown.
+
+That lowering a declined quote asks for an answer again is only tested.
 
 **About requotes** (src/requotes.stet):
-- Requoting saves just the charges that were sent, for a higher total, and changes nothing else in the shipment. A price is saved for just the details of the waiting proposal that was sent.
-- Accepting succeeds only for the other office, and only if the requote, the old quote, and the mode, route and month are those that it sent. The quote becomes just that requote. The details become those that a price is for, and otherwise stay.
-- Declining or withdrawing ends the requote that was sent, and changes nothing else in the shipment.
+- A requote saves just the charges that were asked for, which have a higher total, and changes nothing else in the shipment. A *price* is a requote that answers a proposed change, and is saved for just the change that was shown.
+- Only the other office accepts a requote, and only if that, the old quote, and the mode, route and month are as shown. The quote becomes just that requote. The shipment's details only change with a price, to those that it's for.
+- Declining or withdrawing ends the requote that was shown, and changes nothing else in the shipment. Which office may do each is only tested.
 
-No other call uses the functions that accept a quote or a requote. That none does so directly, that the page sends what it showed, and that lowering a declined quote asks again, are only tested.
+An earlier agreement to share still counts on top of the new quote, up to the overrun that's left. So more than the requote may be shared.
 
-**About agreeing** (src/overruns.stet): the other office can agree just when what it sends is still the unshared overrun, and the saved agreement then grows by that amount. No other call uses the function that agrees. That none sets the amount directly, and that the page sends the amount that it showed, are only tested.
+**About agreeing to share an overrun** (src/overruns.stet): the other office can agree just when the amount that it was shown is still the part that isn't shared. The agreement then grows by just that amount.
 
 **About closing** (src/closing.stet):
-- A month can be closed just when it has ended, and is the earliest that has a ready shipment. A manager who sends its present tally is never refused. When a month ends is only tested.
+- A month can be closed just when it has ended, and is the earliest that has a ready shipment. Any manager whose screen is up to date may then close it. When a month ends is only tested.
 - A close takes every ready shipment of its month, and no other. Each line is what was left to settle of its shipment.
-- The statement has just the totals that the manager sent, and each is the sum of the lines. The lines have the fingerprint that was sent. That other lines would have another fingerprint, and that the page sends the tally that it showed, are only tested.
+- The statement has just the totals that the manager was shown, and each is the sum of its lines. That a close is refused when the lines have changed but the totals haven't is only tested.
 
-**About proposals** (src/proposals.stet): accepting succeeds only for the other office, and only for the waiting proposal that it sent. It makes just that change, and touches nobody's figures. Declining or withdrawing ends that proposal and any price for it, and changes nothing else in the shipment. That a proposal holds what the booking office typed, that no other call carries one out directly, and that the page sends the one that it showed, are only tested.
+**About proposals** (src/proposals.stet): only the other office accepts one, and only the waiting one that it was shown. That makes just the proposed change, and touches nobody's figures. Declining or withdrawing ends the proposal and any price for it, and changes nothing else in the shipment. Which office may decline or withdraw, and that a proposal holds what the booking office typed, are only tested.
 
 **About renaming a customer** (src/customers.stet):
-- A rename succeeds just when it comes from the office that booked the shipment, and that still has the customer's name that was sent.
-- It gives the new name to every booking of that office's whose customer reads the same and that has no proposal waiting, and touches no other shipment.
+- A rename is allowed just when the renamer's office booked the shipment, and its customer's name is still as shown.
+- Each of that office's bookings gets the new name, if its customer reads the same and it has no proposal waiting. No other shipment is touched.
 - It changes nothing else in them, apart from remembering the old name for their closed statements.
 
 Which names read the same, the count and the list that it reports, its entries in the history, and that a crash saves all of it or none, are only tested.
 
-**About people** (src/people.stet): once an office has an admin who can sign in, nobody outside it can invite to it, withdraw its invitations or give its roles. That's proved of the three calls that do those things, and a rule checks it of any other on every save. Only someone's own office disables or enables them, and no other call does that.
+**About people** (src/people.stet): once an office has an admin who can sign in, nobody outside it can invite to it, withdraw its invitations or give its roles. That's proved of the three calls that do those things. For any other call, it's checked on every save. Only someone's own office disables or enables them, and no other call does that.
 
-**About every change to the saved data** (src/rules.stet), each of which is also checked on every save:
+**About every change to the saved data** (src/rules.stet). These are also checked on every save:
 - Only an office changes its own figures, and it can't raise their quoted total once that's given. The other office can only put in place the waiting requote, which keeps what was paid and collected, and opens the side. Final figures are all paid.
 - Only the other office accepts a quote, and an accepted quote stays so.
 - An office only requotes for itself. A requote ends when its quoted charges change or the shipment is canceled. A price ends with its proposal, and is never accepted without that change.
-- Once the booking office has quoted, no other shipment takes a reference that its shipment is renamed from. Which references read the same, and that two shipments don't have one at once, are only tested.
+- If a shipment's reference changes after the booking office has quoted, no other shipment can take the old one. Which references read the same, and that two shipments don't have one at once, are only tested.
 - Only the other office raises what's shared of an overrun. Nobody takes an agreement back, and it only falls as far as its overrun does. It always lies between zero and the present overrun.
-- Only a manager closes a month, once it has ended and while no later one is closed. A closed statement's amounts never change, and what's due on it is the sum of its lines.
-- A settled shipment keeps the customer's name that it has for each closed month. That a statement shows that name, and that it's the one that the shipment had at the close, are only tested.
+- Only a manager closes a month, once it has ended and while no later one is closed. A closed statement's amounts never change, and what's due on it is the sum of its lines. It shows the offices under their present names, which either office's admin can change.
+- Renaming a settled shipment's customer never changes the name that's kept for a closed month. That this is the name from the day of the close is only tested.
 - A shipment is only settled at its final figures, with both quotes accepted or zero, and the amounts due on its lines add up to what it was last settled at.
 - Only a manager of the office that's due confirms a payment, which is then never removed or rewritten. A close or a payment bears the name of whoever made it, and the time.
-- A booking is only edited or canceled by its office, or just as that office proposed, and not once it's settled, except that its office may then change the customer's name alone. Only that office proposes, and a proposal ends when the booking changes or is settled.
-- Once the other office has quoted, collected anything or accepted the booking office's quote, the mode, route and month of departure only change by a call of that office's, or along with the price that it named for just that change. Canceling takes its call too, once either has quoted.
+- A booking is only edited or canceled by its office, or just as that office proposed. Once it's settled, only its customer's name can change. Only that office proposes, and a proposal ends when the booking changes or is settled.
+- Once the other office has quoted, collected anything or accepted the booking office's quote, the booking office can't change the mode, route or month of departure alone. The other office has to make the change, or have named a price for just that one. Once either has quoted, the booking office can't cancel alone.
 - A canceled shipment has nothing paid or collected on it. No shipment is deleted, and its history is only added to, with the true author, office and time. That each change gets an entry is only tested.
 - Nobody's account moves to the other office, and only an admin or an office's own manager adds or removes its people. Only an admin names the offices, and the currency is fixed once there's a shipment.
 - Only an office writes its own notes.
 
 Rows that another release saved aren't covered by those proofs. They're checked against `State.invariants` when the server starts on them.
 
-**About notes:** the one function that can open a note only opens those of the viewer's office.
+**About notes:** only one function can open a note, and it only opens those of the reader's own office.
 
 ## What's only tested
 `stet test --scripts` tests the rest: that valid requests other than accepting a quote, agreeing, renaming a customer and closing are accepted, asking to share and declining that, which office a shipment needs and for what, a statement's warnings, which edits work at once, everything on the page, who may read what, who may change whom within an office, just how an office with no admin gets one, screens that are out of date, races, lost replies and crashes.
