@@ -6,6 +6,7 @@ import ../share/details { Details }
 import ../share/figures { Amount, Charge, Figures }
 import ./bookings { book, sample_details }
 import ./main { play }
+import ./overruns { their_overrun }
 import ./overview
 import ./partnership { two_offices }
 import ./people { admin_of }
@@ -287,6 +288,27 @@ test "a quote that changes on the screen isn't accepted, but one that's only pai
     if not is_confirming { tab.click("Accept the quote") }
     tab.click("Accept it")
     expect (file_of(ann, id).theirs.open_quote is not none) == is_lowered
+  })
+}
+
+test "the question for a first quote counts an agreement, and is out of date once that grows"
+    with scenarios, test_tabs {
+  set_time_limit(2m)
+  play(() => {
+    (ann, wei) = two_offices()
+    id = book_accepted(ann, wei)
+    save_figures(wei, id, one_charge(2_000, 2_450))
+    tab = ann.open_tab("/shipments/{id}")
+    tab.click("Accept the quote")
+    admin_of(:forwarder).send(Server.overruns.agree(their_overrun(ann, id)))
+    expect becomes_true(15s, () => tab.has_text(css("body"), "has agreed to share all of it"))
+    tab.click("Accept it")
+    expect file_of(ann, id).theirs.open_quote is not none
+
+    tab.click("Accept the quote")
+    expect tab.has_text(css("dialog"), "up to $2,450.00, of which $450.00 was agreed earlier.")
+    tab.click("Accept it")
+    expect file_of(ann, id).theirs.open_quote is none
   })
 }
 

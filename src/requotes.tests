@@ -613,3 +613,63 @@ test "on a phone, a charge's old and new quotes are side by side, below its name
     expect was.y == now.y and was.y > name.y and was.x + was.width <= now.x
   })
 }
+
+// ## The limit that an acceptance is for
+
+// Wei has paid 2,450 on an accepted quote of 2,000, and Ann has agreed to share the 450.
+fn book_agreed(ann: TestClient, wei: TestClient) -> Text {
+  id = book_freight(ann, wei, paid: 2_450)
+  ann.send(Server.overruns.agree(their_overrun(ann, id)))
+  id
+}
+
+test "the question for a requote or a price counts what will be left of an agreement"
+    with scenarios, test_tabs {
+  set_time_limit(2m)
+  (wanted, earlier) = each((2_450, "$450.00"), (2_700, "$200.00"))
+  is_price = each(false, true)
+  play(() => {
+    (ann, wei) = two_offices()
+    id = book_agreed(ann, wei)
+    save_figures(wei, id, one_charge(2_000, 2_900))
+    if is_price {
+      edit_details(ann, id, by_mode(:air))
+      answer_with(wei, id, single(Money(wanted)))
+    } else {
+      requote(wei, id, single(Money(wanted)))
+    }
+
+    tab = ann.open_tab("/shipments/{id}")
+    expect tab.is_visible("Hamburg owes Shanghai $2,525.00")
+    tab.click("Accept the requote")
+    expect tab.has_text(css("dialog"), "up to $2,900.00, of which {earlier} was agreed earlier.")
+    tab.click("Accept it")
+    expect tab.is_visible("Hamburg owes Shanghai $2,750.00")
+  })
+}
+
+test "a payment while the question is open stops the acceptance only if it raises the limit"
+    with scenarios, test_tabs {
+  set_time_limit(2m)
+  is_agreed = each(true, false)
+  play(() => {
+    (ann, wei) = two_offices()
+    id = if is_agreed { book_agreed(ann, wei) } else { book_freight(ann, wei, paid: 2_450) }
+    requote(wei, id, single(2_450))
+    tab = ann.open_tab("/shipments/{id}")
+    tab.click("Accept the requote")
+    save_figures(wei, id, one_charge(2_000, 2_900))
+    expect becomes_true(15s, () => tab.has_text(css("body"), "$2,900.00"))
+    expect tab.has_text(css("dialog"), "will share the cost up to $2,450.00.")
+    tab.click("Accept it")
+    expect tab.is_visible("Hamburg owes Shanghai $2,525.00")
+    expect (file_of(ann, id).theirs.requote is not none) == is_agreed
+    if not is_agreed { return }
+
+    expect tab.has_text(css("body"), "would now share more than you were shown")
+    tab.click("Accept the requote")
+    expect tab.has_text(css("dialog"), "up to $2,900.00, of which $450.00 was agreed earlier.")
+    tab.click("Accept it")
+    expect tab.is_visible("Hamburg owes Shanghai $2,750.00")
+  })
+}
