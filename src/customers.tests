@@ -96,7 +96,7 @@ test "a rename leaves a shipment ready, at the same amount, with its requote wai
     lines = ann.send(Server.statements.get(november)).lines
     expect lines.map(line => "{line.customer} {line.due}") == ["Baltic Paper -2300.00"]
     waiting = expected.theirs.requote else panic("it was asked for")
-    ann.send(Server.requotes.accept(Seen.of(waiting)))
+    ann.send(Server.requotes.accept(Seen.of(waiting), 2_300))
   })
 }
 

@@ -3,7 +3,7 @@
 import calls { Seen }
 import server/backend { Tx }
 import ../share/details { Deal, is_deal_of }
-import ../share/figures { QuotedCharge, cents_quoted, is_quoted_as }
+import ../share/figures { Money, QuotedCharge, cents_quoted, is_quoted_as }
 import ../share/offices { Office }
 import ./model/shipment { Shipment }
 import ./model/side { OpenQuote, Side }
@@ -18,7 +18,8 @@ pub fn Quote.new(shipment_id: Str, saved: Shipment, office: Office) -> Quote {
   Quote { shipment_id, office, deal: saved.details.deal(), charges }
 }
 
-export mutation accept(edit db: State, edit tx: Tx, seen: Seen<Quote>) {
+// `limit` is the most that the office was told that it would share of the other's cost.
+export mutation accept(edit db: State, edit tx: Tx, seen: Seen<Quote>, limit: Money) {
   // The other office accepts just the quote that it was shown, and nothing else changes.
   spec shown = seen.value
   spec row = (old db).shipment_row(shown.shipment_id)
@@ -26,6 +27,10 @@ export mutation accept(edit db: State, edit tx: Tx, seen: Seen<Quote>) {
     row is some(was)
       and db.shipment_row(shown.shipment_id)
         == was.with_side(shown.office, Side { ..was.side(shown.office), open_quote: none })
+  }
+
+  claim if succeeds {
+    shares_at_most(db.shipment_row(shown.shipment_id), shown.office, limit)
   }
 
   // It can do that just when the quote needs it, even if it was declined.
@@ -83,6 +88,14 @@ pub fn side_as_quoted(saved: Shipment, seen: Seen<Quote>) -> Side {
     message: "This quote or its booking has changed since you saw it. Check it again.",
   )
   saved.side(seen.value.office)
+}
+
+// The split has no more of the author's cost than this, and has no room for more if the cost rises.
+pub spec fn shares_at_most(row: Shipment?, author: Office, limit: Money) -> Bool {
+  saved = row else return false
+  (theirs, share) = (saved.side(author), saved.split().share(author))
+  share.cost.units - share.own_overrun.units <= limit.units
+    and cents_quoted(theirs.figures) + theirs.agreed.units <= limit.units
 }
 
 // The shipment isn't canceled, and has the quoted charges, mode, route and month that were shown.

@@ -25,7 +25,11 @@ pub fn their_quote(clerk: TestClient, id: Str) -> Seen<Quote> {
 pub fn accept_quotes(ann: TestClient, wei: TestClient, id: Str) {
   for clerk in [ann, wei] {
     theirs = file_of(clerk, id).theirs
-    if theirs.open_quote is not none { clerk.send(Server.quotes.accept(Seen.of(theirs.quote))) }
+    if theirs.open_quote is not none {
+      clerk.send(
+        Server.quotes.accept(Seen.of(theirs.quote), theirs.figures.quoted() + theirs.agreed)
+      )
+    }
   }
 }
 
@@ -61,14 +65,15 @@ test "a quote that's entered with its invoice isn't settled until the other offi
     expect work_of(ann) == ([:needs_answer], []) and work_of(wei) == ([], [:quoted])
 
     shown = their_quote(ann, id)
-    expect admin_of(:partner).send(Server.quotes.accept(shown)) fails e and e.kind is :forbidden
+    expect admin_of(:partner).send(Server.quotes.accept(shown, 2_900)) fails e
+      and e.kind is :forbidden
     ann.send(Server.quotes.decline(shown, "You quoted 2,000"))
     expect work_of(ann) == ([], [:waiting]) and work_of(wei) == ([:quote_declined], [])
 
     save_final(wei, id, one_charge(2_000, 2_900))
     expect work_of(ann) == ([:needs_answer], []) and due_to_partner(ann, november) == 0
-    expect ann.send(Server.quotes.accept(shown)) fails e and e.code == "changed_elsewhere"
-    ann.send(Server.quotes.accept(their_quote(ann, id)))
+    expect ann.send(Server.quotes.accept(shown, 2_900)) fails e and e.code == "changed_elsewhere"
+    ann.send(Server.quotes.accept(their_quote(ann, id), 2_000))
     expect due_to_partner(ann, november) == 2_300
       and file_of(ann, id).theirs.overrun.unshared == 900
   })
@@ -93,7 +98,8 @@ test "only the other office answers a quote, and it can accept after declining" 
     id = book(ann, "HAM-1")
     save_figures(wei, id, one_charge(2_900, 2_900))
     shown = their_quote(ann, id)
-    (accepting, declining) = (Server.quotes.accept(shown), Server.quotes.decline(shown, "Too high"))
+    (accepting, declining) =
+      (Server.quotes.accept(shown, 2_900), Server.quotes.decline(shown, "Too high"))
     for call in [accepting, declining] {
       expect admin_of(:partner).send(call) fails e and e.kind is :forbidden
     }
@@ -126,7 +132,7 @@ test "only a lower total makes a declined quote wait again, and zero needs no an
     ann.send(Server.quotes.decline(their_quote(ann, id), "Still too high"))
     save_figures(wei, id, one_charge(0, 2_900))
     expect file_of(wei, id).ours.open_quote is none
-    expect ann.send(Server.quotes.accept(their_quote(ann, id))) fails e
+    expect ann.send(Server.quotes.accept(their_quote(ann, id), 0)) fails e
       and e.message == nothing_waits
   })
 }
@@ -138,7 +144,7 @@ test "an answer is refused once the charges, mode, route or month are no longer 
     id = book(ann, "HAM-1", departure)
     save_figures(ann, id, one_charge(400, none))
     shown = their_quote(wei, id)
-    answers = [Server.quotes.accept(shown), Server.quotes.decline(shown, "No")]
+    answers = [Server.quotes.accept(shown, 400), Server.quotes.decline(shown, "No")]
     booked = by_mode(:sea)
     for changed in [
       by_mode(:air),
@@ -161,7 +167,7 @@ test "an answer is refused once the charges, mode, route or month are no longer 
 
     // None of what differs now is part of the quote or the deal.
     save_final(ann, id, one_charge(400, 450, collected: 3_000))
-    wei.send(Server.quotes.accept(shown))
+    wei.send(Server.quotes.accept(shown, 400))
   })
 }
 
@@ -172,12 +178,12 @@ test "a quote on a canceled shipment can't be answered until that's restored" wi
     save_figures(wei, id, one_charge(2_000, none))
     cancel_together(ann, wei, id)
     shown = their_quote(ann, id)
-    for call in [Server.quotes.accept(shown), Server.quotes.decline(shown, "No")] {
+    for call in [Server.quotes.accept(shown, 2_000), Server.quotes.decline(shown, "No")] {
       expect ann.send(call) fails e and e.message.contains("Restore it first")
     }
 
     wei.send(Server.bookings.restore(id))
-    ann.send(Server.quotes.accept(shown))
+    ann.send(Server.quotes.accept(shown, 2_000))
   })
 }
 
@@ -188,7 +194,7 @@ test "when an acceptance races with a change of mode, only the deal that was sho
     id = book(ann, "HAM-1", departure)
     save_figures(ann, id, one_charge(400, none))
     attempts = [
-      wei.new_call(Server.quotes.accept(their_quote(wei, id))),
+      wei.new_call(Server.quotes.accept(their_quote(wei, id), 400)),
       ann.new_call(Server.bookings.update(id, Edit.of(by_mode(:sea), by_mode(:air)))),
     ]
     replies = simulate(only: [], () => tasks.map_index(2, i => attempts[i].send()))

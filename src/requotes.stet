@@ -3,7 +3,7 @@
 import calls { Seen }
 import server/backend { Tx }
 import ../share/details { Details }
-import ../share/figures { NewQuote, cents_quoted, is_quoted_as, total_of }
+import ../share/figures { Money, NewQuote, cents_quoted, is_quoted_as, total_of }
 import ../share/offices { Office }
 import ./bookings { check_change, make_change }
 import ./model/event { Deed, Requoting }
@@ -11,7 +11,7 @@ import ./model/shipment { Shipment }
 import ./model/side { Requote, Side }
 import ./overruns { Reason }
 import ./proposals { ProposalFile, check_is_waiting }
-import ./quotes { Quote, is_as_shown, side_as_quoted }
+import ./quotes { Quote, is_as_shown, shares_at_most, side_as_quoted }
 import ./state { State }
 
 // `quote` is what the requote would replace.
@@ -84,8 +84,9 @@ fn check_requote(ours: Side, wanted: Requote) {
   }
 }
 
-// A price is accepted together with the details that it's for.
-export mutation accept(edit db: State, edit tx: Tx, seen: Seen<RequoteFile>) {
+// A price is accepted together with the details that it's for. `limit` is the most that the office
+// was told that it would share of the other's cost.
+export mutation accept(edit db: State, edit tx: Tx, seen: Seen<RequoteFile>, limit: Money) {
   // The quote becomes just what the other office was shown, and so do the details.
   spec shown = seen.value
   spec author = shown.quote.office
@@ -97,6 +98,10 @@ export mutation accept(edit db: State, edit tx: Tx, seen: Seen<RequoteFile>) {
       and is_quoted_as(now.side(author).figures, shown.requote.charges)
       and now.details == (shown.requote.for_details else was.details)
       and now.side(author.other()).figures == was.side(author.other()).figures
+  }
+
+  claim if succeeds {
+    shares_at_most(db.shipment_row(shown.quote.shipment_id), author, limit)
   }
 
   Quote { shipment_id, office, .. } = seen.value.quote

@@ -77,7 +77,7 @@ test "a requote adds a charge once it's accepted, and what was paid meanwhile st
 
     shown = requote_of(ann, id)
     save_figures(wei, id, one_charge(2_000, 2_000))
-    ann.send(Server.requotes.accept(shown))
+    ann.send(Server.requotes.accept(shown, 3_800))
     var figures = file_of(wei, id).ours.figures
     expect figures.quoted() == 3_800 and figures.charges.map(it => it.paid) == [some(2_000), none]
 
@@ -96,12 +96,13 @@ test "a requote has to be higher, and ends with another or with a lower quote" w
     first = requote_of(ann, id)
     for quoted in [2_800, 2_500, 2_800] {
       requote(wei, id, single(Money(quoted)))
-      expect ann.send(Server.requotes.accept(first)) fails e and e.code == "changed_elsewhere"
+      expect ann.send(Server.requotes.accept(first, 2_500)) fails e
+        and e.code == "changed_elsewhere"
     }
 
     last = requote_of(ann, id)
     save_figures(wei, id, one_charge(1_900, none))
-    expect ann.send(Server.requotes.accept(last)) fails e
+    expect ann.send(Server.requotes.accept(last, 2_800)) fails e
       and e.message == "That requote is no longer waiting."
     side = file_of(ann, id).theirs
     expect side.requote is none and side.open_quote is none and side.figures.quoted() == 1_900
@@ -125,7 +126,7 @@ test "a requote that no form would send is refused" with scenarios {
     expect post_requote(wei, id, thirty + [31], "5", "Fuel") == 400
     expect post_requote(wei, id, [1, 1], "5", "Fuel") == 400
     expect post_requote(wei, id, thirty, "99999999.99", "Fuel") == 200
-    ann.send(Server.requotes.accept(requote_of(ann, id)))
+    ann.send(Server.requotes.accept(requote_of(ann, id), 2_999_999_999.70))
   })
 }
 
@@ -149,13 +150,13 @@ test "an agreement outlasts a requote, and shrinks if the overrun falls below it
     save_figures(wei, id, one_charge(2_000, 2_450))
     wei.send(Server.overruns.ask(own_overrun(wei, id), "Congestion"))
     requote(wei, id, single(2_100))
-    ann.send(Server.requotes.accept(requote_of(ann, id)))
+    ann.send(Server.requotes.accept(requote_of(ann, id), 2_300))
     side = file_of(ann, id).theirs
     expect side.figures.overrun() == 350 and side.agreed == 200 and side.request is :not_asked
     expect outcome(ann, id) == (2_450, 150)
 
     requote(wei, id, single(2_400))
-    ann.send(Server.requotes.accept(requote_of(ann, id)))
+    ann.send(Server.requotes.accept(requote_of(ann, id), 2_450))
     expect file_of(ann, id).theirs.agreed == 50 and outcome(ann, id) == (2_525, 0)
   })
 }
@@ -172,7 +173,7 @@ test "a requote doesn't hold up a close, and is a correction if it's accepted la
     closed = ann.send(Server.statements.get(november))
     expect work_of(ann) == ([:needs_answer], []) and work_of(wei) == ([], [:requoted])
 
-    ann.send(Server.requotes.accept(shown))
+    ann.send(Server.requotes.accept(shown, 2_300))
     expect work_of(wei) == ([:needs_figures], [])
     expect ann.send(Server.statements.get(december)).lines.is_empty()
     save_final(wei, id, one_charge(2_300, 2_450))
@@ -191,7 +192,7 @@ test "only the other office answers a requote, and only its own makes or withdra
       and e.kind is :forbidden
     requote(wei, id, single(2_500))
     shown = requote_of(ann, id)
-    for call in [Server.requotes.accept(shown), Server.requotes.decline(shown, "No")] {
+    for call in [Server.requotes.accept(shown, 2_500), Server.requotes.decline(shown, "No")] {
       expect admin_of(:partner).send(call) fails e and e.kind is :forbidden
     }
 
@@ -208,11 +209,11 @@ test "an accepted requote is an accepted quote, even if the first was declined" 
     requote(ann, id, single(500))
     by_sea = requote_of(wei, id)
     edit_details(ann, id, by_mode(:rail))
-    for call in [Server.requotes.accept(by_sea), Server.requotes.decline(by_sea, "No")] {
+    for call in [Server.requotes.accept(by_sea, 500), Server.requotes.decline(by_sea, "No")] {
       expect wei.send(call) fails e and e.code == "changed_elsewhere"
     }
 
-    wei.send(Server.requotes.accept(requote_of(wei, id)))
+    wei.send(Server.requotes.accept(requote_of(wei, id), 500))
     file = file_of(wei, id)
     expect file.theirs.open_quote is none and file.theirs.figures == one_charge(500, none)
     expect file.is_deal_fixed
@@ -240,7 +241,7 @@ test "renaming or adding a charge ends a requote, and canceling ends both office
     shown = requote_of(ann, id)
     cancel_together(ann, wei, id)
     expect requote(wei, id, single(500)) fails e and e.message.contains("Restore it first")
-    expect ann.send(Server.requotes.accept(shown)) fails e
+    expect ann.send(Server.requotes.accept(shown, 500)) fails e
       and e.message.contains("Restore it first")
     ann.send(Server.bookings.restore(id))
     expect file_of(ann, id).ours.requote is none and file_of(ann, id).theirs.requote is none
@@ -255,7 +256,7 @@ test "when an acceptance races with a higher requote and a payment, only what wa
     requote(wei, id, single(2_500))
     paying = Edit.of(one_charge(2_000, none), one_charge(2_000, 2_600))
     attempts = [
-      ann.new_call(Server.requotes.accept(requote_of(ann, id))),
+      ann.new_call(Server.requotes.accept(requote_of(ann, id), 2_500)),
       wei.new_call(Server.requotes.ask(their_quote(ann, id), single(9_000), "Fuel")),
       wei.new_call(Server.sides.enter(id, deal_of(wei, id), paying)),
     ]
@@ -293,7 +294,7 @@ test "the booking office accepts the price and its own change together" with sce
     expect work_of(ann) == ([:needs_answer], [:waiting])
     expect work_of(wei) == ([:needs_figures], [:requoted])
 
-    ann.send(Server.requotes.accept(requote_of(ann, id)))
+    ann.send(Server.requotes.accept(requote_of(ann, id), 6_500))
     expect mode_and_quote(ann, id) == "air 6500.00" and file_of(ann, id).proposal is none
     save_final(wei, id, one_charge(6_500, 6_500))
     expect outcome(ann, id) == (7_550, 0) and file_of(ann, id).status is :ready
@@ -313,7 +314,7 @@ test "a proposal goes on waiting if its price is declined, withdrawn or replaced
       else => requote(wei, id, single(6_500))
     }
 
-    expect ann.send(Server.requotes.accept(price)) fails e and e.message.contains("requote")
+    expect ann.send(Server.requotes.accept(price, 6_500)) fails e and e.message.contains("requote")
     expect waiting_on(wei, id).value.proposal == proposal and file_of(wei, id).details.mode is :sea
     expect file_of(wei, id).status is :needs_answer
   })
@@ -344,7 +345,7 @@ test "a price ends with its proposal, however that ends, and a plain requote doe
 
     expect (file_of(ann, id).theirs.requote is none) == is_price
     if is_price {
-      expect ann.send(Server.requotes.accept(shown)) fails e
+      expect ann.send(Server.requotes.accept(shown, 6_500)) fails e
         and e.message == "That requote is no longer waiting."
     }
 
@@ -394,12 +395,12 @@ test "if the change is no longer allowed, nor is its price accepted" with scenar
     answer_with(wei, id, single(6_500))
     other = book(wei, "HAM-2", departure)
     shown = requote_of(ann, id)
-    expect ann.send(Server.requotes.accept(shown)) fails e
+    expect ann.send(Server.requotes.accept(shown, 6_500)) fails e
       and e.message.contains("already a shipment")
     expect mode_and_quote(ann, id) == "sea 2000.00"
 
     edit_details(wei, other, by_mode(:sea, "SHA-2"))
-    ann.send(Server.requotes.accept(shown))
+    ann.send(Server.requotes.accept(shown, 6_500))
     expect book(ann, "HAM-1") fails e and e.message.contains("now HAM-2")
   })
 }
@@ -410,7 +411,7 @@ test "when accepting a price races with declining its proposal, both changes are
     (ann, wei) = two_offices()
     id = book_priced(ann, wei)
     attempts = [
-      ann.new_call(Server.requotes.accept(requote_of(ann, id))),
+      ann.new_call(Server.requotes.accept(requote_of(ann, id), 6_500)),
       wei.new_call(Server.proposals.decline(waiting_on(wei, id), "It's too heavy")),
     ]
     replies = simulate(only: [], () => tasks.map_index(2, i => attempts[i].send()))

@@ -149,14 +149,14 @@ fn try_each_quote(outsiders: [TestClient], partner: TestClient) {
   quote = Seen.of(file_of(partner, id).ours.quote)
   for outsider in outsiders {
     _ = outsider.post_call(Server.quotes.decline(quote, "Too high"))
-    _ = outsider.post_call(Server.quotes.accept(quote))
+    _ = outsider.post_call(Server.quotes.accept(quote, 2_000))
   }
 
   for is_accepted in [false, true] {
     requote(partner, id, single(2_100))
     theirs = requote_of(partner, id)
     answer = if is_accepted {
-      Server.requotes.accept(theirs)
+      Server.requotes.accept(theirs, 2_100)
     } else {
       Server.requotes.decline(theirs, "No")
     }
@@ -213,7 +213,7 @@ fn set_up_users(name: Str) -> Customer {
 fn work_on_a_shipment(forwarder: TestClient, partner: TestClient, reference: Str) {
   id = book_with_overrun(forwarder, partner, reference)
   forwarder.send(Server.quotes.decline(their_quote(forwarder, id), "It's too high"))
-  forwarder.send(Server.quotes.accept(their_quote(forwarder, id)))
+  forwarder.send(Server.quotes.accept(their_quote(forwarder, id), 2_000))
 
   shown = own_overrun(partner, id)
   partner.send(Server.overruns.ask(shown, "Port congestion"))
@@ -236,7 +236,7 @@ fn work_on_a_shipment(forwarder: TestClient, partner: TestClient, reference: Str
     match answer {
       0 => partner.send(Server.requotes.withdraw(waiting))
       1 => forwarder.send(Server.requotes.decline(waiting, "It was announced"))
-      else => forwarder.send(Server.requotes.accept(waiting))
+      else => forwarder.send(Server.requotes.accept(waiting, 2_200))
     }
   }
 

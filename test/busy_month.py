@@ -10,6 +10,7 @@ from support.server import PASSWORD, Client, eventually, running_in, signed_in
 
 SHIPMENTS = 1000
 LARGEST = "99999999.99"
+HIGHEST_LIMIT = "2999999999.70"
 LONGEST_REASON = "𠮷" * 300
 
 
@@ -42,7 +43,7 @@ def add_shipment(forwarder, partner, number):
         office.call("sides/set_final", id=shipment, deal=deal, seen=blank | entered, is_final=True)
     quote = forwarder.call("shipments/get", id=shipment)["theirs"]["quote"]
     forwarder.call("quotes/decline", seen=quote, reason=LONGEST_REASON)
-    forwarder.call("quotes/accept", seen=quote)
+    forwarder.call("quotes/accept", seen=quote, limit=HIGHEST_LIMIT)
 
     # Each gets the longest proposal. Half are accepted, some at a price, and the rest lapse at the close.
     wanted = booking | {name: "𠮷" * 60 for name in ["origin", "destination"]}
@@ -53,7 +54,7 @@ def add_shipment(forwarder, partner, number):
         partner.call("requotes/withdraw", seen=partners_side(partner, shipment)["requote"])
         proposed = partner.call("shipments/get", id=shipment)["proposal"]
         partner.call("requotes/name_price", proposed=proposed, **requote)
-        forwarder.call("requotes/accept", seen=partners_side(partner, shipment)["requote"])
+        forwarder.call("requotes/accept", seen=partners_side(partner, shipment)["requote"], limit=HIGHEST_LIMIT)
         figures = partners_side(partner, shipment)["figures"]
         partner.call("sides/set_final", id=shipment, deal=deal, seen=figures, is_final=True)
     elif number % 2:

@@ -43,13 +43,13 @@ view AnswerButtons(me: Me, quote: Quote, is_waiting: Bool) {
 
   fn accept() {
     // The question's words don't follow the screen behind it, so what's sent mustn't either.
-    asked_about = @decision.seen
+    (asked_about, named) = (@decision.seen, total_of(quote.charges))
     is_sure = await dialog.confirm(
       "Accept {their_name(me)}'s quote of {@amount}?",
       detail: "It's for {deal_text(quote.deal)}. Your office will share the cost up to that amount, and you can't take this back.",
       accept: "Accept it",
     )
-    if is_sure { await Server.quotes.accept(asked_about) }
+    if is_sure { await Server.quotes.accept(asked_about, named) }
   }
 
   <div class="row">

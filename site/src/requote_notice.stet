@@ -30,13 +30,13 @@ pub view RequoteNotice(me: Me, file: RequoteFile, booking: Details) {
 
   fn accept() {
     // The question's words don't follow the screen behind it, so what's sent mustn't either.
-    asked_about = @decision.seen
+    (asked_about, named) = (@decision.seen, total_of(file.requote.charges))
     is_sure = await dialog.confirm(
       "Accept {@author}'s requote of {@amount}?",
       detail: "{@subject} Your office will share the cost up to that amount, and you can't take this back.",
       accept: "Accept it",
     )
-    if is_sure { await Server.requotes.accept(asked_about) }
+    if is_sure { await Server.requotes.accept(asked_about, named) }
   }
 
   <section class="notice requote" aria-label="{@author}'s requote">

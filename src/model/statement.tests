@@ -70,6 +70,15 @@ fn PlainSide.is_cleared(self) -> Bool { @verdict is :accepted or @entry.quoted()
 
 fn PlainSide.overrun(self) -> Int { max(@entry.excess(), 0) }
 
+// How much would be left of the agreement, if these were the quoted amounts.
+fn PlainSide.agreed_under(self, amounts: [Cents]) -> Int {
+  min(@agreed, max(@entry.requoted(amounts).excess(), 0))
+}
+
+fn PlainSide.limit_under(self, amounts: [Cents]) -> Int {
+  @entry.requoted(amounts).quoted() + @agreed_under(amounts)
+}
+
 // An office gets its cost back, up to its quote and what was agreed.
 fn PlainSide.surplus(self) -> Int {
   @entry.collected - @entry.quoted() - min(@entry.excess(), @agreed)
@@ -226,8 +235,8 @@ type Step =
   | close(OfficeNumber)
 
 // A quote on somebody's screen, beside what the model had then.
-data QuoteScreen { quote: Quote, amounts: List<Cents>, deal: List<Detail> }
-data RequoteScreen { file: RequoteFile, serial: Int, deal: List<Detail> }
+data QuoteScreen { quote: Quote, amounts: List<Cents>, deal: List<Detail>, limit: Int }
+data RequoteScreen { file: RequoteFile, serial: Int, deal: List<Detail>, limit: Int }
 
 // `shown` has each shipment's proposals so far. The maps are by shipment and office.
 data Trial {
@@ -387,13 +396,18 @@ fn Trial.act(edit self, number: Int, office: Int, action: Action) {
       screen = if is_late { @first_quotes.get((number, 1 - office)) else fresh } else { fresh }
       seen = Seen.of(screen.quote)
       is_refused = manager.send(
-        if is_yes { Server.quotes.accept(seen) } else { Server.quotes.decline(seen, "No") }
+        if is_yes {
+          Server.quotes.accept(seen, Money.units(screen.limit))
+        } else {
+          Server.quotes.decline(seen, "No")
+        }
       ) fails _
 
       edit theirs = plain.sides[1 - office]
       is_as_shown = screen.amounts == fresh.amounts and screen.deal == fresh.deal
       is_open = not theirs.is_cleared() and (is_yes or theirs.verdict is :unanswered)
-      expect is_refused == (plain.is_canceled or not is_as_shown or not is_open)
+      is_over_limit = is_yes and fresh.limit > screen.limit
+      expect is_refused == (plain.is_canceled or not is_as_shown or not is_open or is_over_limit)
       if is_refused { return }
       theirs.verdict = if is_yes { :accepted } else { :declined }
       if is_yes {
@@ -451,15 +465,18 @@ fn Trial.answer_requote(edit self, number: Int, office: Int, answer: Answer, is_
   screen = if is_late { first } else { @requote_screen(number, author) else first }
   seen = Seen.of(screen.file)
   is_refused = @managers[office].send(match answer {
-    :accept => Server.requotes.accept(seen)
+    :accept => Server.requotes.accept(seen, Money.units(screen.limit))
     :decline => Server.requotes.decline(seen, "No")
     :withdraw => Server.requotes.withdraw(seen)
   }) fails _
 
   edit plain = @books.shipments[number]
   edit side = plain.sides[author]
-  expect is_refused
-    == (side.requote?.serial != screen.serial or plain.booking.deal() != screen.deal)
+  is_as_shown = side.requote?.serial == screen.serial and plain.booking.deal() == screen.deal
+  is_over_limit = answer is :accept
+    and side.requote is some(asked)
+    and side.limit_under(asked.amounts) > screen.limit
+  expect is_refused == (not is_as_shown or is_over_limit)
   if is_refused { return }
   waiting = side.requote.take() else panic("it has that serial")
   if answer is not :accept { return }
@@ -504,6 +521,7 @@ fn Trial.requote_screen(self, number: Int, author: Int) -> RequoteScreen? {
     file: try file_of(@managers[author], @ids[number]).ours.requote,
     serial: plain.sides[author].requote_count,
     deal: plain.booking.deal(),
+    limit: plain.sides[author].limit_under(try plain.sides[author].requote?.amounts),
   }
 }
 
@@ -513,6 +531,7 @@ fn Trial.quote_screen(self, number: Int, author: Int) -> QuoteScreen {
     quote: file_of(@managers[1 - author], @ids[number]).theirs.quote,
     amounts: plain.sides[author].entry.quotes(),
     deal: plain.booking.deal(),
+    limit: plain.sides[author].entry.quoted() + plain.sides[author].agreed,
   }
 }
 
@@ -700,6 +719,40 @@ test "however they're corrected, the statements add up to what the shipments com
     rows = trial.managers[0].send(Server.statements.list())
     expect rows.all(row => row.phase is :unpaid | :even)
     expect rows.sum(row => row.due).units == trial.books.shipments.sum(plain => plain.due())
+  })
+}
+
+// The charge is quoted at 2. Its payment changes after the agreement, and again once the requote is
+// on the other office's screen.
+data Haggle { paid: [Cents; 3], raise: Raise, is_price: Bool, is_quote_answered: Bool }
+
+// A generated history seldom has an agreement, a payment and a late answer on one side.
+test "however the payment moves, an acceptance is refused just if its limit has risen" (
+  haggles: [Haggle; 6],
+) with scenarios {
+  set_time_limit(5m)
+  play(() => {
+    var trial = Trial()
+    for i, haggle in haggles {
+      (number, author, other) = (i / 2, i % 2, 1 - i % 2)
+      payments =
+        haggle.paid.map(paid => Action.enter(Entry { charges: [PlainCharge { quoted: 2, paid }] }))
+
+      var actions: List<(Int, Action)> = [
+        (author, payments[0]),
+        (other, :agree),
+        (author, payments[1]),
+      ]
+      if haggle.is_quote_answered { actions.push((other, :answer_quote(true, is_late: true))) }
+      if haggle.is_price { actions.push((other, :rebook(:mode, :mode))) }
+      actions.push((author, :requote(haggle.raise, haggle.is_price)))
+      actions.push((author, payments[2]))
+      for is_late in [true, false] { actions.push((other, :answer_requote(:accept, is_late))) }
+      for (office, action) in actions {
+        trial.act(number, office, action)
+        trial.compare_shipment(number)
+      }
+    }
   })
 }
 
