@@ -19,6 +19,7 @@
 ### Quotes
 - On any statement, the other office's cost is shared only up to a quote that my office accepted, plus the overruns that it agreed to share.
 - A quote rises only to just what its own office asked for, and the other was shown and accepted.
+- Accepting a quote, a requote or a price never has my office share more of the other's cost than the limit that I was shown.
 - An accepted quote stays accepted through any edit.
 - An answer is refused unless the quoted charges or the requote, and the mode, route and month, are still those that were shown.
 - A new price and the change of details that it answers are accepted together, or not at all.
@@ -74,7 +75,8 @@
 - A first quote is refused if the mode, route or month is no longer what it was when its form was opened. The form then shows the change, and keeps what was typed. Finishing with no charges is a first quote too, and saving only what was collected isn't.
 - Anyone in the other office accepts a quote, or declines it with a reason, and may accept after declining. They see when it was given, and when its charges last changed. Only a lower total makes a declined quote wait for an answer again.
 - A total of zero needs no answer, and doesn't count as the other office's acceptance of the mode, route and month.
-- A quote's charges are their names and quoted amounts. So adding, removing or renaming one, even one that's quoted at nothing, makes an answer out of date and ends a requote. Entering what was paid or collected does neither.
+- A quote's charges are their names and quoted amounts. So adding, removing or renaming one, even one that's quoted at nothing, makes an answer out of date and ends a requote. Entering what was paid or collected does neither, unless it raises an acceptance's limit.
+- The question for accepting a quote, a requote or a price gives its *limit*, which is that quote plus what will then be left of any agreement to share. If some is left, it says how much. Accepting is refused if the limit is by then higher, through a payment or a colleague's agreement, and the quote or requote goes on waiting. A lower limit doesn't stop it, and no limit stops declining or withdrawing.
 - Quotes that were saved before they needed an answer count as accepted. So if the booking office had quoted, changing the mode, route or month is a proposal.
 - An office that has quoted can requote, with a reason, even once the shipment is settled. It gives an amount for each of its charges, and may add unpaid ones, but can't remove or rename any. The total must be higher than its present quote.
 - Accepting a requote makes it the office's quote, accepted, even if its first never was. It's a change of figures, so the side opens again, and after a close it's a correction.

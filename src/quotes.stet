@@ -33,13 +33,16 @@ export mutation accept(edit db: State, edit tx: Tx, seen: Seen<Quote>, limit: Mo
     shares_at_most(db.shipment_row(shown.shipment_id), shown.office, limit)
   }
 
-  // It can do that just when the quote needs it, even if it was declined.
+  // It can do that just when the quote needs it, even if it was declined, and its limit is no
+  // higher than was shown.
   claim succeeds
     == (row is some(was)
       and (old db).office_of(tx.user_id) == shown.office.other()
       and is_as_shown(was, shown)
       and was.side(shown.office).open_quote is not none
-      and cents_quoted(was.side(shown.office).figures) > 0)
+      and cents_quoted(was.side(shown.office).figures) > 0
+      and cents_quoted(was.side(shown.office).figures) + was.side(shown.office).agreed.units
+        <= limit.units)
 
   Quote { shipment_id, office, charges, .. } = seen.value
   actor = db.actor(tx)
@@ -49,6 +52,7 @@ export mutation accept(edit db: State, edit tx: Tx, seen: Seen<Quote>, limit: Mo
   if not theirs.needs_acceptance() { fail calls.invalid(nothing_waits) }
 
   theirs.accept_quote()
+  check_limit(theirs, limit)
   changed = saved.with_side(office, theirs)
   db.save_shipment(edit tx, actor, shipment_id, changed, :accepted_quote(charges))
 }
@@ -88,6 +92,14 @@ pub fn side_as_quoted(saved: Shipment, seen: Seen<Quote>) -> Side {
     message: "This quote or its booking has changed since you saw it. Check it again.",
   )
   saved.side(seen.value.office)
+}
+
+// The limit isn't part of the quote that was seen, since a payment moves it, and only a rise
+// matters.
+pub fn check_limit(accepted: Side, shown: Money) {
+  if accepted.limit().total > shown {
+    fail calls.invalid("Your office would now share more than you were shown. Check it again.")
+  }
 }
 
 // The split has no more of the author's cost than this, and has no room for more if the cost rises.

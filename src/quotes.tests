@@ -26,9 +26,7 @@ pub fn accept_quotes(ann: TestClient, wei: TestClient, id: Str) {
   for clerk in [ann, wei] {
     theirs = file_of(clerk, id).theirs
     if theirs.open_quote is not none {
-      clerk.send(
-        Server.quotes.accept(Seen.of(theirs.quote), theirs.figures.quoted() + theirs.agreed)
-      )
+      clerk.send(Server.quotes.accept(Seen.of(theirs.quote), theirs.limit.total))
     }
   }
 }

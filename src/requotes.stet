@@ -11,7 +11,7 @@ import ./model/shipment { Shipment }
 import ./model/side { Requote, Side }
 import ./overruns { Reason }
 import ./proposals { ProposalFile, check_is_waiting }
-import ./quotes { Quote, is_as_shown, shares_at_most, side_as_quoted }
+import ./quotes { Quote, check_limit, is_as_shown, shares_at_most, side_as_quoted }
 import ./state { State }
 
 // `quote` is what the requote would replace.
@@ -113,6 +113,7 @@ export mutation accept(edit db: State, edit tx: Tx, seen: Seen<RequoteFile>, lim
   var theirs = saved.side(office)
   was = theirs.totals()
   theirs.accept_requote()
+  check_limit(theirs, limit)
   changed = saved.with_side(office, theirs)
   deed: Deed = :accepted_requote(requoting, was, theirs.totals())
   if requoting.requote.for_details is some(wanted) {

@@ -624,6 +624,22 @@ fn book_agreed(ann: TestClient, wei: TestClient) -> Text {
   id
 }
 
+test "when an acceptance races with a payment, no more is shared than its limit" with scenarios {
+  play(() => {
+    (ann, wei) = two_offices()
+    id = book_agreed(ann, wei)
+    requote(wei, id, single(2_450))
+    paying = Edit.of(one_charge(2_000, 2_450), one_charge(2_000, 2_900))
+    attempts = [
+      ann.new_call(Server.requotes.accept(requote_of(ann, id), 2_450)),
+      wei.new_call(Server.sides.enter(id, deal_of(wei, id), paying)),
+    ]
+    replies = simulate(only: [], () => tasks.map_index(2, i => attempts[i].send()))
+    expect replies.count(reply => reply.status() == 200) == 1
+    expect outcome(ann, id).0 == 2_525
+  })
+}
+
 test "the question for a requote or a price counts what will be left of an agreement"
     with scenarios, test_tabs {
   set_time_limit(2m)

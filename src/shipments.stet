@@ -18,6 +18,7 @@ import ./shipment_list { Status, status_for }
 import ./state { State }
 
 pub type OpenQuote = side.OpenQuote
+pub type SharingLimit = side.SharingLimit
 
 pub data SideFile {
   office: Office,
@@ -29,7 +30,9 @@ pub data SideFile {
   overrun: Overrun,
   quote: Quote,
   open_quote: OpenQuote?,  // none unless the quote still has to be accepted
+  limit: SharingLimit,
   requote: RequoteFile?,
+  requote_limit: SharingLimit?,
 }
 
 fn SideFile.new(id: Str, saved: Shipment, office: Office) -> SideFile {
@@ -44,7 +47,9 @@ fn SideFile.new(id: Str, saved: Shipment, office: Office) -> SideFile {
     overrun: Overrun(id, saved, office),
     quote: Quote(id, saved, office),
     open_quote: if entered.needs_acceptance() { entered.open_quote } else { none },
+    limit: entered.limit(),
     requote: requotes.file_for(id, saved, office),
+    requote_limit: entered.requote_limit(),
   }
 }
 

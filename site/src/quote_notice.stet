@@ -5,12 +5,12 @@ import widgets/dialog
 import ../../share/figures { total_of }
 import ../../src/account { Me }
 import ../../src/quotes { Quote }
-import ../../src/shipments { OpenQuote }
+import ../../src/shipments { OpenQuote, SharingLimit }
 import ./history_wording { quote_text }
 import ./reason_dialog { ReasonDialog }
-import ./wording { deal_text, money, their_name }
+import ./wording { deal_text, limit_text, money, their_name }
 
-pub view QuoteNotice(me: Me, quote: Quote, open: OpenQuote) {
+pub view QuoteNotice(me: Me, quote: Quote, open: OpenQuote, limit: SharingLimit) {
   live author = me.terms.name(quote.office)
   live other = me.terms.name(quote.office.other())
 
@@ -29,24 +29,24 @@ pub view QuoteNotice(me: Me, quote: Quote, open: OpenQuote) {
       }
     </div>
     if quote.office != me.office {
-      <AnswerButtons me={me} quote={quote} is_waiting={open.refusal is none}/>
+      <AnswerButtons me={me} quote={quote} limit={limit} is_waiting={open.refusal is none}/>
     } else if open.refusal is none {
       <span class="status warning">"Waiting for an answer"</span>
     }
   </section>
 }
 
-view AnswerButtons(me: Me, quote: Quote, is_waiting: Bool) {
+view AnswerButtons(me: Me, quote: Quote, limit: SharingLimit, is_waiting: Bool) {
   live decision = calls.deciding_on(quote)
   live amount = money(me, total_of(quote.charges))
   var is_declining = false
 
   fn accept() {
     // The question's words don't follow the screen behind it, so what's sent mustn't either.
-    (asked_about, named) = (@decision.seen, total_of(quote.charges))
+    (asked_about, named) = (@decision.seen, limit.total)
     is_sure = await dialog.confirm(
       "Accept {their_name(me)}'s quote of {@amount}?",
-      detail: "It's for {deal_text(quote.deal)}. Your office will share the cost up to that amount, and you can't take this back.",
+      detail: "It's for {deal_text(quote.deal)}. {limit_text(me, limit)}",
       accept: "Accept it",
     )
     if is_sure { await Server.quotes.accept(asked_about, named) }

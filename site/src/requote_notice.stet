@@ -8,12 +8,13 @@ import ../../share/details { Details }
 import ../../share/figures { Money, total_of }
 import ../../src/account { Me }
 import ../../src/requotes { RequoteFile }
+import ../../src/shipments { SharingLimit }
 import ./history_wording { changed_values }
 import ./marks { Figure }
 import ./reason_dialog { ReasonDialog }
-import ./wording { deal_text, money, their_name }
+import ./wording { deal_text, limit_text, money, their_name }
 
-pub view RequoteNotice(me: Me, file: RequoteFile, booking: Details) {
+pub view RequoteNotice(me: Me, file: RequoteFile, limit: SharingLimit, booking: Details) {
   live decision = calls.deciding_on(file)
   live is_ours = file.quote.office == me.office
   live author = me.terms.name(file.quote.office)
@@ -30,10 +31,10 @@ pub view RequoteNotice(me: Me, file: RequoteFile, booking: Details) {
 
   fn accept() {
     // The question's words don't follow the screen behind it, so what's sent mustn't either.
-    (asked_about, named) = (@decision.seen, total_of(file.requote.charges))
+    (asked_about, named) = (@decision.seen, limit.total)
     is_sure = await dialog.confirm(
       "Accept {@author}'s requote of {@amount}?",
-      detail: "{@subject} Your office will share the cost up to that amount, and you can't take this back.",
+      detail: "{@subject} {limit_text(me, limit)}",
       accept: "Accept it",
     )
     if is_sure { await Server.requotes.accept(asked_about, named) }

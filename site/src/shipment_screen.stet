@@ -40,10 +40,10 @@ view ShipmentScreen(id: Text) at "/shipments/{id}" in Shell {
   }
   for side in [@file.theirs, @file.ours] key side.office {
     if side.open_quote is some(open) and @file.status is not :canceled {
-      <QuoteNotice me={@me} quote={side.quote} open={open}/>
+      <QuoteNotice me={@me} quote={side.quote} open={open} limit={side.limit}/>
     }
-    if side.requote is some(waiting) {
-      <RequoteNotice me={@me} file={waiting} booking={@file.details}/>
+    if side.requote is some(waiting) and side.requote_limit is some(limit) {
+      <RequoteNotice me={@me} file={waiting} limit={limit} booking={@file.details}/>
     }
   }
   if @file.theirs.figures.overrun() > 0 { <OverrunNotice me={@me} side={@file.theirs}/> }

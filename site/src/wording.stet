@@ -4,6 +4,7 @@ import time { YearMonth }
 import ../../share/details { Deal }
 import ../../share/figures { Money }
 import ../../src/account { Me }
+import ../../src/shipments { SharingLimit }
 
 pub fn money(me: Me, amount: Money) -> Text { locale.money(amount, me.terms.currency.code) }
 
@@ -26,6 +27,12 @@ pub fn profit_or_loss(me: Me, profit: Money) -> Text {
   } else {
     "Shared profit of {money(me, profit)}"
   }
+}
+
+// This ends the question for accepting a quote or a requote.
+pub fn limit_text(me: Me, limit: SharingLimit) -> Text {
+  earlier = if limit.agreed > 0 { ", of which {money(me, limit.agreed)} was agreed earlier" } else { "" }
+  "Your office will share the cost up to {money(me, limit.total)}{earlier}. You can't take this back."
 }
 
 pub fn month_title(month: YearMonth) -> Text { locale.date(month.first_day(), :month_and_year) }

@@ -1,7 +1,7 @@
 // One office's side of a shipment, and the ways in which it can change.
 import calls
 import /share/details { Details }
-import /share/figures { Figures, Money, QuotedCharge }
+import /share/figures { Figures, Money, QuotedCharge, cents_quoted }
 import /share/split { Totals }
 
 // Where things stand with the part of an overrun that isn't shared.
@@ -13,6 +13,10 @@ pub data OpenQuote { given_at: Moment, changed_at: Moment? = none, refusal: Text
 // A higher quote that waits for the other office. Its id tells it from an earlier one that reads
 // the same. One that has `for_details` is a *price*, which answers a proposal to have those.
 pub data Requote { id: Text, charges: List<QuotedCharge>, reason: Text, for_details: Details? }
+
+// The most of an office's cost that the other shares, once it has accepted the quote. `agreed` is
+// how much of that total it agreed to earlier, as an overrun.
+pub data SharingLimit { total: Money, agreed: Money }
 
 pub data Side {
   figures: Figures = Figures {},
@@ -28,6 +32,20 @@ pub data Side {
 }
 
 pub fn Side.totals(self) -> Totals { Totals(@figures, @agreed) }
+
+pub fn Side.limit(self) -> SharingLimit {
+  claim result.total.units == cents_quoted(@figures) + @agreed.units and result.agreed == @agreed
+
+  SharingLimit { total: @figures.quoted() + @agreed, agreed: @agreed }
+}
+
+// Gives the limit as it would be if the waiting requote were accepted.
+pub fn Side.requote_limit(self) -> SharingLimit? {
+  waiting = try @requote
+  var requoted = copy self
+  requoted.set_figures(@figures.requoted(waiting.charges))
+  requoted.limit()
+}
 
 pub fn Side.is_blank(self) -> Bool { not @has_quoted and @figures.collected == 0 }
 
@@ -101,6 +119,8 @@ fn Side.give_quote(edit self, now: Moment) {
 pub fn Side.accept_quote(edit self) { @open_quote = none }
 
 pub fn Side.accept_requote(edit self) {
+  claim (old self).requote_limit() == @limit()
+
   waiting = @requote.take() else panic("it was shown as waiting")
   if not @figures.is_kept_by(waiting.charges) { panic("an edit of the charges ends a requote") }
   @set_figures(@figures.requoted(waiting.charges))

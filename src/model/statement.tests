@@ -593,6 +593,12 @@ fn Trial.compare_shipment(self, number: Int) {
       == (not side.is_cleared() and side.verdict is :declined)
     expect shown.requote?.requote.charges.map(charge => charge.quoted.units)
       == side.requote?.amounts.map(cents => Int(cents))
+    expect (shown.limit.total.units, shown.limit.agreed.units)
+      == (side.entry.quoted() + side.agreed, side.agreed)
+    expect shown.requote_limit.map(limit => (limit.total.units, limit.agreed.units))
+      == side.requote.map(
+        asked => (side.limit_under(asked.amounts), side.agreed_under(asked.amounts))
+      )
     expect shown.overrun.unshared.units == side.overrun() - side.agreed
   }
 
