@@ -1,16 +1,17 @@
-import test_tabs { css, open_tab }
+import test_tabs { BrowserTab, css, open_tab }
 import server/scenarios { TestClient, becomes_true, kill, start }
 import ../share/figures { Money }
 import ./bookings { book }
 import ./closing { book_ready, close_month, february, january }
 import ./main { play }
 import ./overruns { own_overrun }
-import ./partnership { two_offices }
-import ./people { invited }
-import ./proposals { by_mode, departure, edit_details }
+import ./partnership { name_offices, two_offices }
+import ./people { admin_of, invited }
+import ./proposals { by_mode, departure, edit_details, november }
 import ./quotes { accept_quotes }
 import ./requotes { answer_with, book_requoted, requote, single }
 import ./sides { one_charge, save_figures, save_final }
+import ./payments
 
 // January is closed, with 2,300 due to Shanghai. In February, Hamburg is due 40 from a refund on
 // that shipment, owes 2,300 on one with an overrun, and is due 650 on one that lost 100 and went 30
@@ -142,6 +143,50 @@ test "a closed statement reads the same after a correction and a restart" with s
     kill()
     start([])
     expect ann.send(Server.statements.get(january)) == closed
+  })
+}
+
+// Gives all that the statement says on the screen, on paper and in its spreadsheet. A printout has
+// the frame too.
+fn readings_of(tab: BrowserTab) -> List<Text> {
+  tab.set_printing(true)
+  on_paper = tab.texts(css("body"))
+  tab.set_printing(false)
+  tab.click("Download CSV")
+  tab.texts(css("main"))
+    + on_paper
+    + [tab.downloads().last()?.text() else panic("it was just downloaded")]
+}
+
+test "a closed statement keeps the offices' names, and the other screens follow the new ones"
+    with scenarios, test_tabs {
+  set_time_limit(2m)
+  play(() => {
+    (ann, wei) = two_offices(:manager)
+    for day in [departure, "2026-12-10"] { _ = book_ready(ann, wei, day, day) }
+    _ = close_month(ann, november)
+    tabs = [ann, wei].map(manager => manager.open_tab("/statements/2026-11"))
+    at_the_close = tabs.map(readings_of)
+
+    name_offices(admin_of(:partner), "Shanghai", "Hamburg")
+    kill()
+    start([])
+    for i, tab in tabs {
+      tab.reload()
+      expect tab.is_visible("Hamburg owes Shanghai $2,300.00")
+      expect readings_of(tab) == at_the_close[i]
+    }
+
+    wei.send(Server.payments.confirm(november))
+    for i, tab in tabs {
+      tab.reload()
+      expect tab.is_visible("Hamburg paid Shanghai $2,300.00")
+      expect readings_of(tab).last() == at_the_close[i].last()
+      tab.visit("/statements/2026-12")
+      expect tab.is_visible("Shanghai owes Hamburg $2,300.00")
+      tab.visit("/")
+      expect tab.texts(css("h1")) == [["Shanghai and Hamburg", "Hamburg and Shanghai"][i]]
+    }
   })
 }
 
