@@ -248,6 +248,9 @@ pub fn State.statement(self, _viewer: Viewer, month: YearMonth) -> Statement? {
   @statements.get(month)
 }
 
+// Gives the offices' names and their currency, as this month's statement has them.
+pub fn State.terms_in(self, _viewer: Viewer, month: YearMonth) -> Partnership { @terms_for(month) }
+
 pub fn State.receipt(self, _viewer: Viewer, month: YearMonth) -> Signature? { @receipts.get(month) }
 
 pub fn State.lines_of(self, _viewer: Viewer, month: YearMonth) -> List<Line> {

@@ -16,7 +16,11 @@ pub fn two_offices(role: Role = :clerk) -> (TestClient, TestClient) {
 
 pub fn name_offices(admin: TestClient, forwarder: Str, partner: Str) {
   terms = admin.send(Server.account.me()).terms
-  _ = admin.send(Server.partnership.update(Edit.of(terms, Partnership { ..terms, forwarder, partner })))
+  _ = admin.send(Server.partnership.update(Edit.of(terms, Partnership {
+    ..terms,
+    forwarder,
+    partner,
+  })))
 }
 
 test "the admin names the offices, and each sees its own name first" with scenarios, test_tabs {

@@ -225,6 +225,12 @@ pub State is saved_state.Stored {
     )
     proved require kept_customers
 
+    kept_office_names = tx.keeps_rule(
+      "a closed statement keeps the offices' names",
+      partnership == before.partnership or has_same_terms(before, after),
+    )
+    proved require kept_office_names
+
     kept_settling = tx.keeps_rule(
       "a shipment is only settled at its final figures, with both quotes accepted",
       shipments.all_changes(before.shipments, (_, was, now) => respects_settling(was, now)),
@@ -383,6 +389,16 @@ fn State.has_same_names(self, was: Shipment, now: Shipment) -> Bool {
   }
 
   @statements.all().keys().all(month => now.customer_in(month) == was.customer_in(month))
+}
+
+fn has_same_terms(before: State, after: State) -> Bool {
+  claim result == every month: YearMonth {
+    if before.statements.row(month) is not none {
+      after.terms_for(month) == before.terms_for(month)
+    }
+  }
+
+  before.statements.all().keys().all(month => after.terms_for(month) == before.terms_for(month))
 }
 
 fn is_as_proposed(was: Shipment, now: Shipment) -> Bool {

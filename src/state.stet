@@ -83,6 +83,8 @@ pub const store_options: saved_state.Options = saved_state.Options {
   },
 }
 
+fn State.terms_for(self, _month: YearMonth) -> Partnership { @partnership }
+
 // ## Changing rows
 
 pub fn State.set_partnership(edit self, take partnership: Partnership) {

@@ -588,6 +588,12 @@ test "a closed statement keeps its customers' names" {
   expect broken_in(db, "ann", saved => { saved = saved.with_customer("Third", february) }) is none
 }
 
+test "a closed statement keeps the offices' names" {
+  rule = "a closed statement keeps the offices' names"
+  expect broken_from(closed_state(), "ann", :admin, db => { db.partnership.partner = "Ningbo" })
+    == rule
+}
+
 test "nothing is settled twice" {
   expect broken_from(closed_state(), "ann", :manager, db => force_close(edit db, february))
     == "nothing is settled twice"

@@ -4,7 +4,7 @@ import fields
 import time { YearMonth }
 import server/backend { Now, User }
 import ../share/figures { Money }
-import ../share/offices { Office }
+import ../share/offices { Office, Partnership }
 import ../share/split { Split }
 import ./closing { OpenMonth, open_months }
 import ./model/shipment { Shipment }
@@ -109,6 +109,7 @@ fn Signed.new(db: State, viewer: Viewer, signature: Signature) -> Signed {
 pub data StatementFile {
   month: YearMonth,
   phase: Phase,
+  terms: Partnership,
   total: Split,
   lines: List<LineRow>,
   closed: Signed? = none,
@@ -127,6 +128,7 @@ export query get(user: User, now: Now, db: State, month: YearMonth) -> Statement
   StatementFile {
     month,
     phase,
+    terms: db.terms_in(viewer, month),
     total: closed.total,
     lines: db.lines_of(viewer, month).map(line => LineRow(db, viewer, line)),
     closed: Signed(db, viewer, closed.closed),
@@ -144,6 +146,7 @@ fn open_statement(db: State, viewer: Viewer, month: YearMonth, phase: Phase) -> 
   var file = StatementFile {
     month,
     phase,
+    terms: db.terms_in(viewer, month),
     total: net(open.lines),
     lines: open.lines.map(line => LineRow(db, viewer, line)),
     waiting: open.waiting.map(id => WaitingRow(viewer.office, id, db.shipment(viewer, id))),

@@ -16,9 +16,12 @@ import ./wording { money, month_title, profit_or_loss, who_owes }
 import ./worksheet { Worksheet }
 
 view StatementScreen(month: YearMonth) at "/statements/{month}" in Shell {
-  live me = await Server.account.me()
+  live reader = await Server.account.me()
   live file = await Server.statements.get(month)
   live readiness = await Server.closing.readiness(month)
+
+  // Everything here names the offices as the statement does.
+  live me = Me { ..@reader, terms: @file.terms }
   live verb = if @file.phase is :paid { "paid" } else { "owes" }
 
   <title>{month_title(month)}</title>

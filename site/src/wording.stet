@@ -31,7 +31,12 @@ pub fn profit_or_loss(me: Me, profit: Money) -> Text {
 
 // This ends the question for accepting a quote or a requote.
 pub fn limit_text(me: Me, limit: SharingLimit) -> Text {
-  earlier = if limit.agreed > 0 { ", of which {money(me, limit.agreed)} was agreed earlier" } else { "" }
+  earlier = if limit.agreed > 0 {
+    ", of which {money(me, limit.agreed)} was agreed earlier"
+  } else {
+    ""
+  }
+
   "Your office will share the cost up to {money(me, limit.total)}{earlier}. You can't take this back."
 }
 

@@ -9,7 +9,8 @@ import ../customers { rename_from }
 import ../main { play }
 import ../overruns { their_overrun }
 import ../overview
-import ../partnership { two_offices }
+import ../partnership { name_offices, two_offices }
+import ../people { admin_of }
 import ../proposals { ProposalFile, edit_details }
 import ../quotes { Quote }
 import ../requotes { RequoteFile, answer_with, requote }
@@ -171,10 +172,19 @@ fn PlainShipment.needs(self, office: Int) -> Bool {
 }
 
 // `lines` has each shipment's number, and what's due to the forwarder on it. `customers` has their
-// names.
-data PlainStatement { month: Int, lines: List<(Int, Int)>, customers: List<Text> }
+// names, and `offices` has the forwarder's and the partner's.
+data PlainStatement {
+  month: Int,
+  lines: List<(Int, Int)>,
+  customers: List<Text>,
+  offices: List<Text>,
+}
 
-data Books { shipments: List<PlainShipment>, closed: List<PlainStatement> = [] }
+data Books {
+  shipments: List<PlainShipment>,
+  offices: List<Text> = ["Hamburg", "Shanghai"],
+  closed: List<PlainStatement> = [],
+}
 
 // Gives what each open month would settle, with the earliest first.
 fn Books.drafts(self) -> List<PlainStatement> {
@@ -189,7 +199,9 @@ fn Books.drafts(self) -> List<PlainStatement> {
     }
 
     customers = lines.map(line => @shipments[line.0].booking.customer())
-    if not lines.is_empty() { drafts.push(PlainStatement { month, lines, customers }) }
+    if not lines.is_empty() {
+      drafts.push(PlainStatement { month, lines, customers, offices: @offices })
+    }
   }
 
   drafts
@@ -232,6 +244,7 @@ type Step =
     meanwhile: (OfficeNumber, Action)?,
   )
   | rename(shipment: ShipmentNumber, is_booker: Bool, is_other_name: Bool, is_in_capitals: Bool)
+  | name_offices(is_swapped: Bool)
   | close(OfficeNumber)
 
 // A quote on somebody's screen, beside what the model had then.
@@ -641,6 +654,7 @@ fn Trial.compare_lines(self) {
   for plain in @books.closed + @books.drafts() {
     file = @managers[0].send(Server.statements.get(month_at(plain.month)))
     expect (file.closed is not none) == @books.closed.has(plain)
+    expect Office.all.map(office => file.terms.name(office)) == plain.offices
 
     // A closed statement is in the order of booking, and an open one in the order of departure.
     var lines = List.filled_by(plain.lines.size, i => (plain.lines[i], copy plain.customers[i]))
@@ -687,6 +701,16 @@ fn Trial.take_step(edit self, step: Step) {
       @rename(from, is_booker, is_other_name, is_in_capitals)
       @compare_lines()
       for number in 0..3 { @compare_shipment(number) }
+    }
+    :name_offices(is_swapped) => {
+      if is_swapped {
+        @books.offices.reverse()
+      } else {
+        @books.offices[1] = if @books.offices[0] == "Ningbo" { "Xiamen" } else { "Ningbo" }
+      }
+
+      name_offices(admin_of(:partner), @books.offices[0], @books.offices[1])
+      @compare_lines()
     }
     :close(office) => {
       @close_earliest(office)
@@ -777,7 +801,28 @@ test "a canceled shipment is left out of its month even if it's final, until it'
   })
 }
 
-// Nor does one often move a departure past another's, and then put both on one statement.
+test "each closed month has the offices' names from its own close" with scenarios {
+  play(() => {
+    var trial = Trial()
+    for number in 0..3 {
+      for office in 0..2 { trial.take_step(:act(number, office, :set_final(true))) }
+    }
+
+    steps: List<Step> = [
+      :name_offices(is_swapped: true),
+      :close(0),
+      :name_offices(is_swapped: true),
+      :name_offices(is_swapped: false),
+      :close(1),
+      :name_offices(is_swapped: true),
+    ]
+    for step in steps { trial.take_step(step) }
+    expect trial.books.closed.map(plain => plain.offices.join(", "))
+      == ["Shanghai, Hamburg", "Hamburg, Ningbo"]
+  })
+}
+
+// A generated history seldom moves a departure past another's, and then puts both on one statement.
 test "corrections that depart out of their booking order keep their own customers" with scenarios {
   play(() => {
     var trial = Trial()
