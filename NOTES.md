@@ -1,7 +1,7 @@
 # Notes
 
 ## Open questions
-- **Should a closed statement show a customer's new name?** A rename covers settled shipments, but a closed statement never changes. So its screen and its spreadsheet keep the name that each line had at the close, while the shipment, the list and later statements have the new one.
+None.
 
 ## Rules that always hold
 
@@ -48,7 +48,7 @@
 ### Months
 - Only a manager closes a month, only once it has ended, and only for the amounts that they were shown.
 - A close takes every ready shipment of its month, and no other.
-- A closed statement is the sum of its lines, and never changes, even when a customer is renamed.
+- A closed statement is the sum of its lines, and never changes. That includes the names of the offices and customers on it.
 - Nothing is settled twice. A shipment's lines on all the statements add up to what it came to when it was last settled.
 - A shipment is only settled when both offices have marked their figures final, and both quotes are accepted or come to zero. An office may leave its side open, reopen it or dispute a quote, with no deadline.
 - Only a manager of the office that's due can say that a statement has been paid, and that's never undone or rewritten.
@@ -93,6 +93,8 @@
 - Until a shipment is ready, it shows the split so far, and its month's statement says why it isn't included.
 - Each line of a statement has what both offices bear of their overruns. In the spreadsheet, the other office's is the last column.
 - A manager of either office closes a month, alone.
+- A closed statement has the names that the offices and each line's customer had at the close, on its screen, in print and in its spreadsheet, also once it's paid. One that an earlier release closed has the offices' names from the day of the upgrade. Open months and the other screens have the present names.
+- The frame around every screen has the present name of the reader's office. A closed statement's printout leaves that out, and says "Printed for" that office, by its name at the close.
 - If an invoice comes after its month is closed, the office corrects its figures, and the difference goes on the next statement.
 - Months end by UTC, and close in order. One with nothing to settle is passed over.
 - Amounts run from 0 to 99,999,999.99, a side has up to 30 charges, and a departure date is in the years 2000 to 2099.

@@ -188,10 +188,13 @@
 
 @media screen {
   .lines { max-height: 70vh }
+  .printed-for { display: none }
 }
 
 @media print {
   main > header button { display: none }
+  /* The frame has the office's present name, so a closed statement says for itself who "you" is. */
+  .shell:has(.printed-for) .me small { display: none }
   .lines { zoom: 0.8 }
   .verdict { padding-inline: 0; background: none }
   .verdict, .verdict strong { color: inherit }

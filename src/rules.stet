@@ -17,6 +17,7 @@ pub State is saved_state.Stored {
       statements,
       lines,
       receipts,
+      closed_terms,
       former_references,
       notes,
     } = after
@@ -227,7 +228,10 @@ pub State is saved_state.Stored {
 
     kept_office_names = tx.keeps_rule(
       "a closed statement keeps the offices' names",
-      partnership == before.partnership or has_same_terms(before, after),
+      closed_terms.all_changes(
+        before.closed_terms,
+        (month, _, now) => before.statements.has(month) and now == before.terms_for(month),
+      ) and (partnership == before.partnership or has_same_terms(before, after)),
     )
     proved require kept_office_names
 

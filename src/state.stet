@@ -62,6 +62,9 @@ pub type State {
   lines: store.Table<(YearMonth, Text), Line> = store.Table(),  // by month and shipment
   receipts: store.Table<YearMonth, Signature> = store.Table(),  // for the statements that are paid
 
+  // What a closed month had, if the offices have been named again since its close.
+  closed_terms: store.Table<YearMonth, Partnership> = store.Table(),
+
   // The id of each shipment that was renamed after its booking office had quoted, by the
   // `reading_key` of the reference that it had.
   former_references: store.Table<Text, Text> = store.Table(),
@@ -83,11 +86,19 @@ pub const store_options: saved_state.Options = saved_state.Options {
   },
 }
 
-fn State.terms_for(self, _month: YearMonth) -> Partnership { @partnership }
+fn State.terms_for(self, month: YearMonth) -> Partnership {
+  @closed_terms.get(month) else @partnership
+}
 
 // ## Changing rows
 
+// The closed months keep the terms that they have. Those are saved here and not at the close, so
+// that it covers the months that earlier releases closed.
 pub fn State.set_partnership(edit self, take partnership: Partnership) {
+  for month in @statements.all().keys() {
+    if not @closed_terms.has(month) { @closed_terms.insert(month, @partnership) }
+  }
+
   @partnership = partnership
 }
 

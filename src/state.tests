@@ -590,8 +590,19 @@ test "a closed statement keeps its customers' names" {
 
 test "a closed statement keeps the offices' names" {
   rule = "a closed statement keeps the offices' names"
-  expect broken_from(closed_state(), "ann", :admin, db => { db.partnership.partner = "Ningbo" })
-    == rule
+  (first, second) =
+    (State {}.partnership, Partnership { ..State {}.partnership, partner: "Ningbo" })
+  expect broken_from(closed_state(), "ann", :admin, db => { db.partnership = second }) == rule
+  expect broken_from(closed_state(), "ann", :admin, db => db.set_partnership(second)) is none
+
+  var renamed = closed_state()
+  renamed.set_partnership(second)
+  expect broken_from(renamed, "ann", :admin, db => db.closed_terms.remove(january)) == rule
+  expect broken_from(renamed, "ann", :admin, db => db.closed_terms.put(january, second)) == rule
+
+  // This month would close under names that the offices may no longer have.
+  terms = each(first, second)
+  expect broken_from(renamed, "ann", :admin, db => db.closed_terms.put(february, terms)) == rule
 }
 
 test "nothing is settled twice" {

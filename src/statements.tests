@@ -167,6 +167,7 @@ test "a closed statement keeps the offices' names, and the other screens follow 
     _ = close_month(ann, november)
     tabs = [ann, wei].map(manager => manager.open_tab("/statements/2026-11"))
     at_the_close = tabs.map(readings_of)
+    expect at_the_close[1][1].contains("Printed for Shanghai")
 
     name_offices(admin_of(:partner), "Shanghai", "Hamburg")
     kill()

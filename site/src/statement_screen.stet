@@ -12,7 +12,7 @@ import ./layout { Shell }
 import ./marks { PhaseBadge, ShipmentLink }
 import ./statement_lines { StatementLines }
 import ./statement_sheet { download_statement }
-import ./wording { money, month_title, profit_or_loss, who_owes }
+import ./wording { money, month_title, our_name, profit_or_loss, who_owes }
 import ./worksheet { Worksheet }
 
 view StatementScreen(month: YearMonth) at "/statements/{month}" in Shell {
@@ -32,6 +32,7 @@ view StatementScreen(month: YearMonth) at "/statements/{month}" in Shell {
         if @file.closed is some(closed) {
           <span>"Closed {by_whom(closed)}"</span>
           if @file.paid is some(paid) { <span>"Payment confirmed {by_whom(paid)}"</span> }
+          <span class="printed-for">"Printed for {our_name(@me)}"</span>
         } else if @readiness is :blocked(reason) {
           <span>{reason}</span>
         } else {
