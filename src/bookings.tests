@@ -2,11 +2,13 @@ import tasks
 import test_tabs { css, open_tab }
 import time
 import server/scenarios { TestClient, kill, start }
+import ../share/figures { Figures }
 import ./main { play }
 import ./partnership { two_offices }
-import ./proposals { cancel_together }
+import ./proposals { cancel_together, departure }
+import ./quotes { accept_quotes }
 import ./shipments
-import ./sides { one_charge, save_figures }
+import ./sides { file_of, one_charge, save_figures, save_final }
 
 // A scene starts on March 1, 2027, so by default the shipment's month has just ended.
 pub fn sample_details(reference: Str, departs_on: Str = "2027-02-10") -> Details {
@@ -169,5 +171,30 @@ test "a clerk books a shipment, mends its details, cancels it and restores it"
     expect tab.is_visible("Canceled") and not tab.is_visible("Edit details")
     tab.click("Restore")
     expect tab.is_visible("Needs your figures")
+  })
+}
+
+test "a restored shipment waits for the office that was final when it was canceled"
+    with scenarios, test_tabs {
+  set_time_limit(2m)
+  play(() => {
+    (ann, wei) = two_offices()
+    id = book(ann, "HAM-1", departure)
+    save_final(ann, id, Figures {})
+    save_figures(wei, id, one_charge(2_000, none))
+    accept_quotes(ann, wei, id)
+    cancel_together(ann, wei, id)
+    wei.send(Server.bookings.restore(id))
+    save_final(wei, id, one_charge(2_000, 2_000))
+    expect file_of(wei, id).ours.open_quote is none
+
+    tab = ann.open_tab("/statements/2026-11")
+    expect tab.texts(css(".lines a")).is_empty()
+    expect tab.texts(css(".remark")) == ["Hamburg's side isn't final."]
+    tab.visit("/")
+    expect tab.texts(css(".queue :is(h2, a)")) == ["Needs your office", "HAM-1", "Needs Shanghai"]
+    tab.click("HAM-1")
+    tab.click("Mark as final")
+    expect tab.is_visible("Ready to settle") and tab.is_visible("Hamburg owes Shanghai $1,000.00")
   })
 }
