@@ -241,6 +241,13 @@ pub State is saved_state.Stored {
     )
     proved require kept_settling
 
+    // Only its own office makes a side final, so both have to do that before it's settled.
+    kept_restoring = tx.keeps_rule(
+      "a restored shipment is open on both sides",
+      shipments.all_changes(before.shipments, (_, was, now) => respects_restoring(was, now)),
+    )
+    proved require kept_restoring
+
     kept_receipts = tx.keeps_rule(
       "only a manager of the office that's due confirms a payment",
       receipts.all_changes(
@@ -556,6 +563,15 @@ fn respects_settling(was: Shipment?, after: Shipment?) -> Bool {
   now = after else return true
   if now.settled == was?.settled { return true }
   may_settle(now.forwarder) and may_settle(now.partner) and now.settled == now.split()
+}
+
+fn respects_restoring(was: Shipment?, after: Shipment?) -> Bool {
+  now = after else return true
+  not is_restored(was, now) or not (now.forwarder.is_final or now.partner.is_final)
+}
+
+fn is_restored(was: Shipment?, now: Shipment?) -> Bool {
+  was?.is_canceled == true and now?.is_canceled == false
 }
 
 fn may_settle(side: Side) -> Bool {

@@ -468,6 +468,28 @@ test "no money has moved on a canceled shipment" {
   expect broken == rule
 }
 
+// Shipment 1 is canceled, and both sides are final with no charges.
+fn canceled_state() -> State {
+  var db = sample_state()
+  finished = Side { has_quoted: true, is_final: true }
+  _ = db.shipments.update("1", saved => {
+    saved = Shipment { ..saved, forwarder: finished, partner: finished, is_canceled: true }
+  })
+
+  db
+}
+
+test "a restored shipment is open on both sides" {
+  rule = "a restored shipment is open on both sides"
+  is_own_side_opened = each(false, true)
+  broken = broken_in(canceled_state(), "wei", saved => {
+    saved.is_canceled = false
+    saved.partner.is_final = not is_own_side_opened
+  })
+
+  expect broken == rule
+}
+
 // ## Closing
 
 // Both sides of shipment 1 are final.

@@ -402,6 +402,10 @@ fn Trial.act(edit self, number: Int, office: Int, action: Action) {
     }
     :restore => {
       manager.send(Server.bookings.restore(id))
+      if plain.is_canceled {
+        for edit side in plain.sides { side.is_final = false }
+      }
+
       plain.is_canceled = false
     }
     :answer_quote(is_yes, is_late) => {
@@ -787,16 +791,29 @@ test "however the payment moves, an acceptance is refused just if its limit has 
 }
 
 // A generated history seldom cancels a shipment that's final.
-test "a canceled shipment is left out of its month even if it's final, until it's restored"
+test "a shipment that was canceled is only settled once it's restored, and both are final again"
     with scenarios {
+  (restorer, first) = (each(0, 1), each(0, 1))
   play(() => {
     var trial = Trial()
     for number in 0..2 {
       for office in 0..2 { trial.take_step(:act(number, office, :set_final(true))) }
     }
 
-    steps: List<Step> = [:negotiate(0, none, none), :close(0), :act(0, 1, :restore), :close(1)]
+    steps: List<Step> = [
+      :negotiate(0, none, none),
+      :close(0),
+      :act(0, restorer, :restore),
+      :act(0, first, :set_final(true)),
+      :close(first),
+    ]
     for step in steps { trial.take_step(step) }
+    expect trial.books.closed.map(plain => plain.lines) == [[(1, 0)]]
+
+    // Restoring it again does nothing, since it's no longer canceled.
+    trial.take_step(:act(0, restorer, :restore))
+    trial.take_step(:act(0, 1 - first, :set_final(true)))
+    trial.take_step(:close(1))
     expect trial.books.closed.map(plain => plain.lines) == [[(1, 0)], [(0, 0)]]
   })
 }
