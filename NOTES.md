@@ -27,7 +27,7 @@ None.
 - Nothing is asked or answered on a canceled shipment.
 
 ### Figures and overruns
-- Only my office can change my office's figures. The other office can only put in place a requote that mine asked for, which leaves what was paid and collected.
+- Only my office can change my office's figures. The other office can only put in place a requote that mine asked for, which leaves what was paid and collected, or open my side by restoring the shipment.
 - Nobody gets rid of an overrun by raising their quote alone, or by booking its reference again.
 - An overrun stays with the office that quoted too low, unless the other office agrees to share it.
 - When I agree to share an overrun, I agree only to the amount that I was shown. If it grows, the rest stays with its author.
@@ -53,6 +53,7 @@ None.
 - A shipment is only settled when both offices have marked their figures final, and both quotes are accepted or come to zero. An office may leave its side open, reopen it or dispute a quote, with no deadline.
 - Only a manager of the office that's due can say that a statement has been paid, and that's never undone or rewritten.
 - A canceled shipment has nothing paid or collected on it.
+- A restored shipment is only settled once both offices have marked their figures final since it was restored.
 - No shipment is ever deleted, and nor is anything in its history.
 - Data that's already saved opens with the same amounts, and what was ready to settle still is.
 
@@ -87,7 +88,8 @@ None.
 - A request to share, or a refusal, lapses when the overrun changes. An office can agree without being asked, or after refusing.
 - An unanswered request doesn't hold up a month. If it's agreed later, that's a correction.
 - An open month's statement warns of each line that has an unanswered request to share or a waiting requote. If the requote is a price, it says that this lapses at the close.
-- A shipment can only be canceled if no money has moved on it and it has never been settled. Only the present figures count, so a payment that was entered and taken out again doesn't stop that. Either office can restore it alone.
+- A shipment can only be canceled if no money has moved on it and it has never been settled. Only the present figures count, so a payment that was entered and taken out again doesn't stop that.
+- Either office can restore a shipment alone. That opens both sides, and leaves the figures, accepted quotes and agreements. One that an earlier release restored keeps its final marks.
 - A shipment belongs to the month that it departs in. If that's closed, it goes to the month after the last closed one.
 - A shipment needs an office while that office's side isn't final, its quote is declined, or it has a quote, a requote, a request or a proposal to answer. It can need both, and is then in both of the overview's lists. Under "Needs your office", the overview names each of those four that it has to answer, and a price counts as a requote.
 - Until a shipment is ready, it shows the split so far, and its month's statement says why it isn't included.

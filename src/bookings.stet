@@ -37,7 +37,7 @@ export mutation restore(edit db: State, edit tx: Tx, id: Text) {
   actor = db.actor(tx)
   saved = db.shipment(actor, id)
   if not saved.is_canceled { return }
-  db.save_shipment(edit tx, actor, id, Shipment { ..saved, is_canceled: false }, :restored)
+  db.save_shipment(edit tx, actor, id, saved.restored(), :restored)
 }
 
 // `deed` goes in the history if the change is made at once.

@@ -96,14 +96,10 @@ pub State is saved_state.Stored {
 
     kept_own_figures = tx.keeps_rule(
       "only an office changes its own figures, or else the other accepts its requote",
-      all_side_changes(
-        before,
-        after,
-        (owner, was, now) => office == owner
-          or (office == owner.other() and is_as_requoted(was, now))
-          or (now.figures == was.figures
-            and now.is_final == was.is_final
-            and now.has_quoted == was.has_quoted),
+      shipments.all_changes(
+        before.shipments,
+        (_, was, now) => respects_figures(:forwarder, office, was, now)
+          and respects_figures(:partner, office, was, now),
       ),
     )
     proved require kept_own_figures
@@ -442,6 +438,16 @@ fn respects_price(owner: Office, actor: Office?, before: Shipment?, after: Shipm
   wanted = later.requote?.for_details else return true
   if later.requote == earlier.requote { return now.proposal == before?.proposal }
   owner != now.booked_by and now.proposal?.change == :new_details(wanted)
+}
+
+// `owner` is the office whose side this tests. The other may also open it, by restoring.
+fn respects_figures(owner: Office, actor: Office?, before: Shipment?, after: Shipment?) -> Bool {
+  (was, now) = (before?.side(owner) else Side {}, after?.side(owner) else Side {})
+  if actor == owner or (actor == owner.other() and is_as_requoted(was, now)) { return true }
+  is_opened = actor == owner.other() and is_restored(before, after) and not now.is_final
+  now.figures == was.figures
+    and (now.is_final == was.is_final or is_opened)
+    and now.has_quoted == was.has_quoted
 }
 
 // The deal is a shipment's mode, route and month of departure.

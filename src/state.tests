@@ -490,6 +490,19 @@ test "a restored shipment is open on both sides" {
   expect broken == rule
 }
 
+test "only restoring lets an office open the other's side, and that leaves its figures" {
+  restored = (canceled_state().shipments.get("1") else panic("it's in the sample")).restored()
+  expect broken_in(canceled_state(), each("ann", "wei"), saved => { saved = copy restored }) is none
+  expect broken_in(canceled_state(), "", saved => { saved = copy restored }) == own_figures_rule
+
+  var edited = copy restored
+  edited.forwarder.figures.collected = 5
+  expect broken_in(canceled_state(), "wei", saved => { saved = copy edited }) == own_figures_rule
+
+  before = each(canceled_state(), ready_state())
+  expect broken_in(before, "wei", saved => { saved.forwarder.is_final = false }) == own_figures_rule
+}
+
 // ## Closing
 
 // Both sides of shipment 1 are final.

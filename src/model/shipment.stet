@@ -127,6 +127,16 @@ pub fn Shipment.canceled(self) -> Shipment {
   }
 }
 
+// A side that was final before the cancellation says nothing about the job as it goes ahead.
+pub fn Shipment.restored(self) -> Shipment {
+  Shipment {
+    ..self,
+    forwarder: Side { ..@forwarder, is_final: false },
+    partner: Side { ..@partner, is_final: false },
+    is_canceled: false,
+  }
+}
+
 pub fn Shipment.has_moved_money(self) -> Bool {
   @forwarder.figures.has_moved_money() or @partner.figures.has_moved_money()
 }
