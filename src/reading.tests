@@ -1,0 +1,120 @@
+// Long amounts can be read at any width. test/readable.py tries every screen and currency.
+import calls { Edit }
+import test_tabs { BrowserTab, css, open_tab }
+import server/scenarios { TestClient }
+import ../share/figures { Figures }
+import ../share/offices { Partnership }
+import ./bookings { book }
+import ./main { play }
+import ./partnership { two_offices }
+import ./people { admin_of }
+import ./proposals { departure }
+import ./quotes { accept_quotes }
+import ./sides { one_charge, save_final }
+import ./account
+
+const widths = [360, 1_280, 1_920]
+
+fn offices_in_dirhams() -> (TestClient, TestClient) {
+  (offices, admin) = (two_offices(), admin_of(:forwarder))
+  terms = admin.send(Server.account.me()).terms
+  _ = admin.send(Server.partnership.update(Edit.of(terms, Partnership { ..terms, currency: :aed })))
+  offices
+}
+
+fn book_with(
+  ann: TestClient,
+  wei: TestClient,
+  reference: Str,
+  hers: Figures,
+  his: Figures,
+) -> Text {
+  id = book(ann, reference, departure)
+  save_final(ann, id, hers)
+  save_final(wei, id, his)
+  accept_quotes(ann, wei, id)
+  id
+}
+
+// Returns Ann, and the ids of two shipments whose references differ only in the last digit.
+fn two_bills_of_lading() -> (TestClient, List<Text>) {
+  (ann, wei) = offices_in_dirhams()
+  (
+    ann,
+    [
+      book_with(
+        ann,
+        wei,
+        "HLCUHAM261101234",
+        one_charge(40_000, 40_000, collected: 300_000),
+        one_charge(200_000, 245_000),
+      ),
+      book_with(
+        ann,
+        wei,
+        "HLCUHAM261101235",
+        one_charge(4_000, 4_000, collected: 30_000),
+        one_charge(20_000, 24_500),
+      ),
+    ],
+  )
+}
+
+fn longest_shipment() -> (TestClient, Text) {
+  (ann, wei) = offices_in_dirhams()
+  (ann, book_with(ann, wei, "W".repeat(30), one_charge(99_999_999.99, 99_999_999.99), Figures {}))
+}
+
+fn amounts(tab: BrowserTab, selector: Str) -> List<Text> {
+  tab.texts(css(selector)).map(amount => amount.replace("\u{a0}", " "))
+}
+
+// `holders` are the elements that each have one amount.
+fn expect_readable(tab: BrowserTab, holders: Str) {
+  expect not tab.overflows_horizontally(css(holders))
+  expect not tab.overflows_horizontally(css("html"))
+
+  // A row of one line is about 40 pixels high.
+  expect tab.bounding_box(css(".worksheet .total")).height < 50.0
+}
+
+test "six-figure amounts in dirhams are whole, and on one line with their signs"
+    with scenarios, test_tabs {
+  set_time_limit(2m)
+  play(() => {
+    (ann, ids) = two_bills_of_lading()
+    tab = ann.open_tab("/")
+    for width in widths {
+      tab.resize(width, 1_200)
+      tab.visit("/statements/2026-11")
+      expect amounts(tab, ".lines .figure")[2..5]
+        == ["-AED 45,000.00", "AED 30,000.00", "AED 260,000.00"]
+      expect amounts(tab, ".total .ours") == ["-AED 253,000.00"]
+      expect_readable(tab, ".lines td:has(.figure)")
+      for id in ids {
+        tab.visit("/shipments/{id}")
+        expect_readable(tab, ".sums dd")
+      }
+    }
+  })
+}
+
+test "so is the largest amount that can be entered" with scenarios, test_tabs {
+  set_time_limit(2m)
+  play(() => {
+    (ann, id) = longest_shipment()
+    tab = ann.open_tab("/")
+    for width in widths {
+      tab.resize(width, 1_200)
+      for (address, holders) in [
+        ("/statements/2026-11", ".lines td:has(.figure)"),
+        ("/shipments/{id}", ".sums dd"),
+      ] {
+        tab.visit(address)
+        expect amounts(tab, ".total :is(.ours, .theirs)")
+          == ["AED 50,000,000.00", "-AED 50,000,000.00"]
+        expect_readable(tab, holders)
+      }
+    }
+  })
+}
