@@ -58,16 +58,12 @@
 .verdict :is(small, a) { color: inherit }
 .side-card { display: flex; flex-direction: column; border-top: 3px solid var(--office) }
 .side-buttons { margin-top: auto }
-.sums {
-  display: grid;
-  grid-template-columns: repeat(auto-fit, minmax(5rem, auto));
-  gap: 0.75rem;
-  margin: 0;
-}
-.sums > div { display: block }
+.sums { display: flex; flex-wrap: wrap; gap: 0.75rem; margin: 0 }
+.sums > div { display: block; flex: auto }
 .sums dt { color: var(--muted-foreground); font-size: 0.85em }
 .sums dd { margin: 0; font-size: 1.15em; font-weight: 600; font-variant-numeric: tabular-nums }
 .worksheet { width: 100% }
+.worksheet td { white-space: nowrap }
 .worksheet tbody th {
   font-size: inherit;
   font-weight: inherit;
@@ -94,6 +90,7 @@
 .notice.shared, .notice.complete { background: var(--success-soft) }
 .notice > :first-child { flex: 1 1 20rem; min-width: 0 }
 .notice > * { margin-block: 0 }
+.notice button { max-width: 100%; padding-block: 0.25rem; white-space: normal }
 .notice p { margin-top: 0.3rem; margin-bottom: 0 }
 .notice .reason { font-weight: 500; overflow-wrap: anywhere }
 .comparison { max-width: 34rem; margin-block: 0.6rem; border-radius: var(--radius); background: var(--background) }
@@ -155,12 +152,12 @@
 
 /* The overview */
 .balance { gap: 1rem 2rem; padding-block: 1.5rem }
-.balance .sums { grid-template-columns: auto auto; gap: 2rem }
+.balance .sums { column-gap: 2rem }
 .balance dt { color: inherit }
 .balance dd { color: #fff }
 .questions { display: grid; flex: none; gap: 0.25rem; justify-items: end }
 .months { margin-top: 1rem }
-.month-bars { display: grid; grid-template-columns: auto 1fr auto auto; column-gap: 1.25rem }
+.month-bars { display: grid; grid-template-columns: auto minmax(0, 1fr) auto auto; column-gap: 1.25rem }
 .month { display: grid; grid-column: 1 / -1; grid-template-columns: subgrid; align-items: center }
 .month > :is(.figure, .badge) { justify-self: end }
 .bars {
@@ -175,6 +172,7 @@
 .bar.we-pay { grid-column: 1; justify-self: end; border-radius: 4px 0 0 4px }
 .legend {
   grid-column: 2;
+  justify-content: center;
   column-gap: 1.5rem;
   min-height: 1.5rem;
   color: var(--muted-foreground);
@@ -184,18 +182,25 @@
 
 /* A statement */
 .lines { margin-bottom: 2rem }
+
+/* A long list's columns otherwise have fixed widths, and cut off what doesn't fit. */
+.lines table { table-layout: auto }
 .list .remark { color: inherit; white-space: normal }
 
 @media screen {
   .lines { max-height: 70vh }
+  .worksheet-frame { overflow-x: auto }
   .printed-for { display: none }
 }
 
 @media print {
   main > header button { display: none }
+
   /* The frame has the office's present name, so a closed statement says for itself who "you" is. */
   .shell:has(.printed-for) .me small { display: none }
-  .lines { zoom: 0.8 }
+
+  /* Paper can't scroll, so the lines shrink until six of their longest amount fit across it. */
+  .lines { zoom: min(0.8, 17 / (var(--amount-length) + 8)) }
   .verdict { padding-inline: 0; background: none }
   .verdict, .verdict strong { color: inherit }
 }
@@ -205,14 +210,13 @@
 }
 
 @media (max-width: 40rem) {
-  .month-bars { grid-template-columns: 1fr auto auto; column-gap: 0.75rem }
-  .month { margin-top: 0.4rem }
-  .bars { grid-column: 1 / -1 }
-  .month .bars { order: 1 }
-  .charge-row { grid-template-columns: 1fr 1fr 2.25rem; margin-bottom: 0.75rem }
-  .charge-row > :first-child { grid-column: 1 / 3 }
-  .charge-row > :nth-child(2) { grid-column: 1 }
-  .charge-row > button { grid-area: 1 / 3 }
+  .month-bars { display: block }
+  .month { display: flex; flex-wrap: wrap; gap: 0 0.75rem; margin-top: 0.4rem }
+  .month > a { flex: auto }
+  .month .bars { order: 1; width: 100% }
+  .charge-row { grid-template-columns: 1fr 1fr; margin-bottom: 0.75rem }
+  .charge-row > :first-child { grid-area: 1 / 1 / 2 / 3; margin-inline-end: 2.75rem }
+  .charge-row > button { grid-area: 1 / 2; justify-self: end }
   .charge-headings { display: none }
   .charge-caption { display: block; margin-bottom: 0.15rem; font-weight: 500; text-align: end }
 }

@@ -4,6 +4,7 @@ import extra/data_table
 import ../../src/account { Me }
 import ../../src/statements { LineRow, StatementFile }
 import ./marks { Figure, Profit }
+import ./wording { money }
 
 pub view StatementLines(me: Me, file: StatementFile) {
   live columns = [
@@ -28,12 +29,26 @@ pub view StatementLines(me: Me, file: StatementFile) {
 
   <data_table.Table
     class="lines"
+    style.--amount-length="{longest_amount(me, file.lines)}"
     table={@table}
     label="Lines"
     empty="No shipments are ready to settle in this month."
   >
     view cell(line, field) { <LineCell me={me} line={line} field={field}/> }
   </data_table.Table>
+}
+
+// Gives its length in characters, with room for a sign.
+fn longest_amount(me: Me, lines: [LineRow]) -> Int {
+  amounts = lines.flat_map(it => [
+    it.profit,
+    it.own_overrun,
+    it.their_overrun,
+    it.earned,
+    it.in_hand,
+    it.due,
+  ])
+  money(me, -(amounts.map(amount => amount.abs()).max() else 0)).char_count()
 }
 
 view LineCell(me: Me, line: LineRow, field: Str) {

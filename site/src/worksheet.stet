@@ -13,42 +13,44 @@ pub view Worksheet(me: Me, split: Split) {
     "Half of the shared profit"
   }
 
-  <table class="worksheet">
-    <thead>
-      <tr>
-        <th scope="col"><span class="sr-only">"Step"</span></th>
-        <th scope="col" class="number">{our_name(me)}</th>
-        <th scope="col" class="number">{their_name(me)}</th>
-        <th scope="col" class="number wide-only">"Together"</th>
-      </tr>
-    </thead>
-    <tbody>
-      <Row
-        me={me}
-        label="Collected from customers"
-        ours={@ours.collected}
-        theirs={@theirs.collected}
-      />
-      <Row me={me} label="Costs" ours={-@ours.cost} theirs={-@theirs.cost}/>
-      <Row
-        me={me}
-        label="Has in hand"
-        ours={@ours.in_hand()}
-        theirs={@theirs.in_hand()}
-        class="subtotal"
-      />
-      <Row me={me} label={@half} ours={@ours.half} theirs={@theirs.half}/>
-      <Row me={me} label="Own overruns" ours={-@ours.own_overrun} theirs={-@theirs.own_overrun}/>
-      <Row
-        me={me}
-        label="Should end up with"
-        ours={@ours.earned()}
-        theirs={@theirs.earned()}
-        class="subtotal"
-      />
-      <Row me={me} label="Is due" ours={@ours.due()} theirs={@theirs.due()} class="total"/>
-    </tbody>
-  </table>
+  <div class="worksheet-frame" role="region" aria-label="Worksheet" tabindex="0">
+    <table class="worksheet">
+      <thead>
+        <tr>
+          <th scope="col"><span class="sr-only">"Step"</span></th>
+          <th scope="col" class="number">{our_name(me)}</th>
+          <th scope="col" class="number">{their_name(me)}</th>
+          <th scope="col" class="number wide-only">"Together"</th>
+        </tr>
+      </thead>
+      <tbody>
+        <Row
+          me={me}
+          label="Collected from customers"
+          ours={@ours.collected}
+          theirs={@theirs.collected}
+        />
+        <Row me={me} label="Costs" ours={-@ours.cost} theirs={-@theirs.cost}/>
+        <Row
+          me={me}
+          label="Has in hand"
+          ours={@ours.in_hand()}
+          theirs={@theirs.in_hand()}
+          class="subtotal"
+        />
+        <Row me={me} label={@half} ours={@ours.half} theirs={@theirs.half}/>
+        <Row me={me} label="Own overruns" ours={-@ours.own_overrun} theirs={-@theirs.own_overrun}/>
+        <Row
+          me={me}
+          label="Should end up with"
+          ours={@ours.earned()}
+          theirs={@theirs.earned()}
+          class="subtotal"
+        />
+        <Row me={me} label="Is due" ours={@ours.due()} theirs={@theirs.due()} class="total"/>
+      </tbody>
+    </table>
+  </div>
 }
 
 view Row(me: Me, label: Str, ours: Money, theirs: Money, ...tr) {
