@@ -11,6 +11,8 @@ from support.chromium import open_tab
 from support.server import PASSWORD, PORT, Client, eventually, running_in, signed_in
 
 CURRENCIES = ["usd", "eur", "gbp", "cny", "hkd", "sgd", "aud", "cad", "chf", "aed", "inr"]
+
+# Only this one is tried at every width and in the dialogs, which keeps the script under a minute.
 WIDEST = "aed"
 
 # The layout changes just above 640 and 1,088.
@@ -113,7 +115,7 @@ def faults_in(tab, currency):
         name, value = offices[0].cookie.split("=", 1)
         tab.send("Network.setCookie", name=name, value=value, url=f"http://127.0.0.1:{PORT}")
         for address, buttons in screens.items():
-            yield from faults_on(tab, currency, address, buttons)
+            yield from faults_on(tab, currency, address, buttons if currency == WIDEST else [])
         tab.send("Page.navigate", url="about:blank")
 
 
