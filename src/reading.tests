@@ -1,4 +1,5 @@
-// Long amounts can be read at any width. test/readable.py tries every screen and currency.
+// Long amounts and references can be read at any width. test/readable.py tries every screen and
+// currency.
 import calls { Edit }
 import test_tabs { BrowserTab, css, open_tab }
 import server/scenarios { TestClient }
@@ -69,7 +70,7 @@ fn amounts(tab: BrowserTab, selector: Str) -> List<Text> {
   tab.texts(css(selector)).map(amount => amount.replace("\u{a0}", " "))
 }
 
-// `holders` are the elements that each have one amount.
+// `holders` are the elements that each have one amount or reference.
 fn expect_readable(tab: BrowserTab, holders: Str) {
   expect not tab.overflows_horizontally(css(holders))
   expect not tab.overflows_horizontally(css("html"))
@@ -115,6 +116,35 @@ test "so is the largest amount that can be entered" with scenarios, test_tabs {
           == ["AED 50,000,000.00", "-AED 50,000,000.00"]
         expect_readable(tab, holders)
       }
+    }
+  })
+}
+
+test "a statement shows each reference whole" with scenarios, test_tabs {
+  set_time_limit(2m)
+  is_longest = each(false, true)
+  play(() => {
+    ann = if is_longest { longest_shipment().0 } else { two_bills_of_lading().0 }
+    references: List<Text> = if is_longest {
+      ["W".repeat(30)]
+    } else {
+      ["HLCUHAM261101234", "HLCUHAM261101235"]
+    }
+
+    tab = ann.open_tab("/")
+    for width in widths {
+      tab.resize(width, 1_200)
+      tab.visit("/statements/2026-11")
+      expect tab.texts(css(".lines a")) == references
+      expect_readable(tab, ".lines td:has(a)")
+
+      // A cell cuts off text that only reaches its padding, too. The customer's line ends at that.
+      room = tab.bounding_boxes(css(".lines .under"))[0].width
+      expect tab.bounding_boxes(css(".lines a")).all(link => link.width <= room)
+
+      tab.click(references[0])
+      expect tab.texts(css("h1")) == references[..1]
+      expect_readable(tab, "h1")
     }
   })
 }
