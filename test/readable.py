@@ -1,5 +1,5 @@
 #!/usr/bin/env python3
-"""Reads the largest amounts on every screen in Chromium, in each currency and at many widths.
+"""Reads the largest amounts and the longest references on every screen, in Chromium.
 
 A scene can only measure elements, and an amount is often part of a sentence.
 """
@@ -41,8 +41,9 @@ def charges(quoted_count):
     ]
 
 
-def book(offices, reference, departs_on, is_accepted):
+def book(offices, code, departs_on, is_accepted):
     """Each office is final, a billion or two over its quote."""
+    reference = code.rjust(30, "W")
     booking = {"reference": reference, "customer": "Nordic Tools", "origin": "Ningbo", "destination": "Bremen"}
     id = offices[0].call("bookings/add", booking=booking | {"departs_on": departs_on})
     for office, quoted_count in zip(offices, [19, 1]):
@@ -60,11 +61,16 @@ def fill_books(offices):
     """Gives each address, with the buttons there that open a form or a question with amounts."""
     forwarder, partner = offices
     for number in range(12):
-        book(offices, f"HAM-{number}", "2020-01-15", is_accepted=True)
-        book(offices, f"SHA-{number}", "2020-02-15", is_accepted=True)
+        book(offices, f"A{number}", "2020-01-15", is_accepted=True)
+        book(offices, f"B{number}", "2020-02-15", is_accepted=True)
     forwarder.call("closing/close", seen=forwarder.call("closing/readiness", month="2020-01")["closable"])
 
-    disputed = book(offices, "HAM-X", "2020-02-15", is_accepted=False)
+    # The open month warns of this one by its reference.
+    asked_about = book(offices, "C", "2020-02-15", is_accepted=True)
+    overrun = partner.call("shipments/get", id=asked_about)["ours"]["overrun"]
+    partner.call("overruns/ask", seen=overrun, reason="Storage")
+
+    disputed = book(offices, "X", "2020-02-15", is_accepted=False)
     side = partner.call("shipments/get", id=disputed)["ours"]
     partner.call("overruns/ask", seen=side["overrun"], reason="Storage")
     wanted = [{name: charge[name] for name in ["id", "name", "quoted"]} for charge in charges(30)]
@@ -85,7 +91,10 @@ def fill_books(offices):
 def faults_at(widths, tab, currency, place):
     for width in widths:
         tab.resize(width)
-        for fault in sorted(set(tab.run(f"unreadableAmounts('{currency}')"))):
+        faults = tab.run(f"unreadableAmounts('{currency}')")
+        if place.startswith("/") and place != "/statements":
+            faults += tab.run("unreadableReferences('W{27}...')")
+        for fault in sorted(set(faults)):
             yield f"{place}, at {width}: {fault}"
 
 

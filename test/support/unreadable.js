@@ -13,6 +13,11 @@ function unreadableAmounts(currency) {
   ];
 }
 
+// A reference may wrap.
+function unreadableReferences(pattern) {
+  return faultsOf(pattern, placementFault);
+}
+
 function screen() {
   return [...document.querySelectorAll("dialog[open]")].at(-1) ?? document.querySelector("main");
 }
@@ -50,7 +55,8 @@ function placementFault(range) {
     const [style, edges] = [getComputedStyle(box), box.getBoundingClientRect()];
     if (["inline", "contents"].includes(style.display)) continue;
     const name = [box.localName, ...box.classList].join(".");
-    if (style.textOverflow === "ellipsis" && box.scrollWidth > box.clientWidth) return `is cut off by ${name}`;
+    const hasEllipsis = style.textOverflow === "ellipsis" && style.overflowX !== "visible";
+    if (hasEllipsis && right > edges.right - parseFloat(style.paddingRight) + 0.5) return `is cut off by ${name}`;
     if (style.overflowX === "auto" && box.querySelector(":scope > table") && !matchMedia("print").matches) {
       return edges.right > innerWidth ? "is in a table that's outside the window" : null;
     }
