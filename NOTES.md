@@ -101,6 +101,7 @@ None.
 - Months end by UTC, and close in order. One with nothing to settle is passed over.
 - Amounts run from 0 to 99,999,999.99, a side has up to 30 charges, and a departure date is in the years 2000 to 2099.
 - Every amount is shown in full, on one line with its sign, in each currency and at any width from 360 pixels. A wide table scrolls sideways, and a statement's lines print smaller if their amounts are long.
+- A statement shows each reference whole, and wraps a long one.
 - Every figure is in one currency, and nothing is converted. It can't change once there's a shipment.
 - There's no limit on how many comments and notes a shipment has, and its screen loads them all.
 - A search is refused if it's over 2,000 bytes, with its filter and order.

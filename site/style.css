@@ -13,7 +13,7 @@
   line-height: 1.25;
 }
 .me small { display: block }
-.alert { max-width: none }
+.alert { max-width: none; overflow-wrap: anywhere }
 .vacancy { flex-wrap: wrap; align-items: center; justify-content: space-between }
 .settings { max-width: 32rem }
 
@@ -41,6 +41,7 @@
 .office-forwarder { --office: var(--primary-text) }
 .office-partner { --office: light-dark(#c2601a, #f0a060) }
 .halves { display: grid; grid-template-columns: repeat(2, minmax(0, 1fr)); gap: 2rem 1.5rem }
+.halves:where(:has(> :only-child)) { grid-template-columns: minmax(50%, max-content) }
 .halves > section { align-content: start }
 .verdict {
   display: flex;
@@ -184,11 +185,13 @@
 .lines { margin-bottom: 2rem }
 
 /* A long list's columns otherwise have fixed widths, and cut off what doesn't fit. */
-.lines table { table-layout: auto }
+.lines table { table-layout: auto; min-width: 0 }
+.lines .wrap { overflow-wrap: anywhere }
 .list .remark { color: inherit; white-space: normal }
 
 @media screen {
   .lines { max-height: 70vh }
+  .lines .numeric { padding-inline-start: 0 }
   .worksheet-frame { overflow-x: auto }
   .printed-for { display: none }
 }
@@ -201,6 +204,7 @@
 
   /* Paper can't scroll, so the lines shrink until six of their longest amount fit across it. */
   .lines { zoom: min(0.8, 17 / (var(--amount-length) + 8)) }
+  .worksheet thead { overflow-wrap: anywhere }
   .verdict { padding-inline: 0; background: none }
   .verdict, .verdict strong { color: inherit }
 }

@@ -8,7 +8,7 @@ import ./wording { money }
 
 pub view StatementLines(me: Me, file: StatementFile) {
   live columns = [
-    data_table.column("reference", "Shipment", width: 136, cell_class: "wrap"),
+    data_table.column("reference", "Shipment", width: 168, cell_class: "wrap"),
     data_table.column("departs_on", "Departs", width: 108),
     data_table.column("profit", "Shared profit"),
     data_table.column("own_overrun", "Your overrun"),
