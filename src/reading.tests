@@ -1,5 +1,4 @@
-// Long amounts and references can be read at any width. test/readable.py tries every screen and
-// currency.
+// Long amounts and references can be read at any width. test/readable.py tries every screen.
 import calls { Edit }
 import test_tabs { BrowserTab, css, open_tab }
 import server/scenarios { TestClient }

@@ -4,16 +4,15 @@
 A scene can only measure elements, and an amount is often part of a sentence.
 """
 import re
+import sys
 import tempfile
 from pathlib import Path
 
 from support.chromium import open_tab
 from support.server import PASSWORD, PORT, Client, eventually, running_in, signed_in
 
-CURRENCIES = ["usd", "eur", "gbp", "cny", "hkd", "sgd", "aud", "cad", "chf", "aed", "inr"]
-
-# Only this one is tried at every width and in the dialogs, which keeps the script under a minute.
-WIDEST = "aed"
+# Amounts are at their widest in dirhams. slow/each_currency.sh passes all the currencies.
+CURRENCIES = sys.argv[1:] or ["aed"]
 
 # The layout changes just above 640 and 1,088.
 WIDTHS = [360, 641, 800, 1089, 1280, 1920]
@@ -102,8 +101,7 @@ def faults_on(tab, currency, address, buttons):
     tab.send("Page.navigate", url=f"http://127.0.0.1:{PORT}{address}")
     eventually(lambda: tab.run(f"location.pathname == '{address}' && !!document.querySelector('.figure')"))
     tab.run(MEASURING)
-    widths = WIDTHS if currency == WIDEST else [360, 1280]
-    yield from faults_at(widths, tab, currency, address)
+    yield from faults_at(WIDTHS, tab, currency, address)
     if address.startswith("/statements/"):
         tab.send("Emulation.setEmulatedMedia", media="print")
         yield from faults_at([A4_WIDTH], tab, currency, f"{address} on paper")
@@ -112,7 +110,7 @@ def faults_on(tab, currency, address, buttons):
         tab.run(f"[...document.querySelectorAll('button')].find(it => it.innerText.startsWith('{label}')).click()")
         eventually(lambda: tab.run("!!document.querySelector('dialog[open]')"))
         tab.run("screen().getAnimations().forEach(opening => opening.finish())")
-        yield from faults_at(widths, tab, currency, label)
+        yield from faults_at(WIDTHS, tab, currency, label)
         tab.run("[...screen().querySelectorAll('button')].find(it => it.innerText == 'Cancel').click()")
         eventually(lambda: tab.run("!document.querySelector('dialog[open]')"))
 
@@ -124,7 +122,7 @@ def faults_in(tab, currency):
         name, value = offices[0].cookie.split("=", 1)
         tab.send("Network.setCookie", name=name, value=value, url=f"http://127.0.0.1:{PORT}")
         for address, buttons in screens.items():
-            yield from faults_on(tab, currency, address, buttons if currency == WIDEST else [])
+            yield from faults_on(tab, currency, address, buttons)
         tab.send("Page.navigate", url="about:blank")
 
 

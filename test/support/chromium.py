@@ -45,10 +45,10 @@ def open_tab():
     assert program, "Put Chromium on the PATH, or set CHROME_PATH."
     with tempfile.TemporaryDirectory(ignore_cleanup_errors=True) as profile:
         # Its sandbox doesn't start in a container, and it only opens this app's own page.
-        flags = ["--headless", "--no-sandbox", "--remote-debugging-pipe", f"--user-data-dir={profile}"]
+        flags = ["--headless", "--no-sandbox", "--accept-lang=en-US", f"--user-data-dir={profile}"]
 
         # It reads requests from descriptor 3, and replies on 4.
-        command = ["sh", "-c", 'exec "$@" 3<&0 4>&1 >/dev/null 2>&1', "sh", program, *flags]
+        command = ["sh", "-c", 'exec "$@" 3<&0 4>&1 >/dev/null 2>&1', "sh", program, "--remote-debugging-pipe", *flags]
         process = subprocess.Popen(command, stdin=subprocess.PIPE, stdout=subprocess.PIPE)
         try:
             yield Tab(process)

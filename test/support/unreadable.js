@@ -2,7 +2,7 @@
 
 // Gives a line for each amount on the screen that can't be read in full, on one line with its sign.
 function unreadableAmounts(currency) {
-  const format = new Intl.NumberFormat(navigator.language, { style: "currency", currency });
+  const format = new Intl.NumberFormat("en-US", { style: "currency", currency });
   const shapes = [-1, 1].map(amount => literal(format.format(amount)).replace(/1\D+00/, "\\d[\\d\\s.,'’]*\\d"));
   const page = document.documentElement;
   const fields = [...screen().querySelectorAll("[inputmode=decimal]")];
