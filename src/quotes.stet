@@ -105,9 +105,11 @@ pub fn check_limit(accepted: Side, shown: Money) {
 // The split has no more of the author's cost than this, and has no room for more if the cost rises.
 pub spec fn shares_at_most(row: Shipment?, author: Office, limit: Money) -> Bool {
   saved = row else return false
-  (theirs, share) = (saved.side(author), saved.split().share(author))
-  share.cost.units - share.own_overrun.units <= limit.units
-    and cents_quoted(theirs.figures) + theirs.agreed.units <= limit.units
+  theirs = saved.side(author)
+  cents_quoted(theirs.figures) + theirs.agreed.units <= limit.units
+    and if saved.split() returns split {
+      split.share(author).cost.units - split.share(author).own_overrun.units <= limit.units
+    }
 }
 
 // The shipment isn't canceled, and has the quoted charges, mode, route and month that were shown.

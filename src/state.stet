@@ -95,7 +95,17 @@ fn State.terms_for(self, month: YearMonth) -> Partnership {
 // The closed months keep the terms that they have. Those are saved here and not at the close, so
 // that it covers the months that earlier releases closed.
 pub fn State.set_partnership(edit self, take partnership: Partnership) {
-  for month in @statements.all().keys() {
+  closed = @statements.all().keys()
+  for done, month in closed {
+    invariant every other: YearMonth {
+      @closed_terms.row(other)
+        == if closed[..done].has(other) {
+          (old self).terms_for(other)
+        } else {
+          (old @closed_terms).row(other)
+        }
+    }
+
     if not @closed_terms.has(month) { @closed_terms.insert(month, @partnership) }
   }
 
