@@ -1,7 +1,7 @@
 # Notes
 
 ## Open questions
-None.
+- **Should a close be refused if the offices were named again while its question was open?** A close only checks the amounts that were shown. So if an admin swaps the names in that moment, the statement keeps the swapped ones for good, though the same office owes the same amount.
 
 ## Rules that always hold
 

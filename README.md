@@ -1,6 +1,6 @@
 # Halves
 
-A web app in which a freight forwarder and its partner office overseas split each shipment's profit. Each office enters what it quoted, paid and collected, and the other accepts or declines its quote. A quote only rises by a requote that the other office accepts. An overrun stays with the office that quoted too low, unless the other agrees to share it. The shipments are netted into one statement a month, which a manager closes, and a later correction goes on the next one. Once a shipment has been quoted for, a change to the deal waits for the other office to accept it, or to name a new price. An office can rename a customer on all of its bookings at once, which leaves closed statements as they were. NOTES.md has the rules.
+A web app in which a freight forwarder and its partner office overseas split each shipment's profit. Each office enters what it quoted, paid and collected, and the other accepts or declines its quote. A quote only rises by a requote that the other office accepts. An overrun stays with the office that quoted too low, unless the other agrees to share it. The shipments are netted into one statement a month, which a manager closes, and a later correction goes on the next one. Once a shipment has been quoted for, a change to the deal waits for the other office to accept it, or to name a new price. An office can rename a customer on all of its bookings at once, and an admin can rename the offices, but closed statements stay as they were. NOTES.md has the rules.
 
 A disputed quote waits, with no deadline. Its shipment stays off every statement until the other office accepts that quote, a lower one or a requote, or its author lowers it to zero.
 
@@ -23,7 +23,7 @@ Open http://127.0.0.1:8081 and sign in. Name the offices, and invite your own pe
 
 **About quotes** (src/quotes.stet, src/sides.stet and src/model/shipment.stet):
 - A shipment is ready just when it isn't canceled, has something left to settle, and both sides are final, with quotes that are accepted or come to zero. An office's cost is then shared only up to an accepted quote and what was agreed.
-- Only the other office accepts or declines a quote, and only while the shipment isn't canceled and the quoted charges, mode, route and month are as shown. It can then accept any quote above zero that isn't accepted yet. Neither answer changes anything else in the shipment.
+- Only the other office accepts or declines a quote, and only while the shipment isn't canceled and the quoted charges, mode, route and month are as shown. It can then accept any quote above zero that isn't accepted yet, unless its limit is higher than was shown. Neither answer changes anything else in the shipment.
 - A first quote is only saved for the mode, route and month that were shown.
 
 That lowering a declined quote asks for an answer again is only tested.
@@ -33,7 +33,11 @@ That lowering a declined quote asks for an answer again is only tested.
 - Only the other office accepts a requote, and only if that, the old quote, and the mode, route and month are as shown. The quote becomes just that requote. The shipment's details only change with a price, to those that it's for.
 - Declining or withdrawing ends the requote that was shown, and changes nothing else in the shipment. Which office may do each is only tested.
 
-An earlier agreement to share still counts on top of the new quote, up to the overrun that's left. So more than the requote may be shared.
+**About the limit of an acceptance** (src/quotes.stet, src/requotes.stet and src/model/side.stet). An earlier agreement to share still counts on top of a quote, up to the overrun that's left, and the two make its *limit*:
+- Once a quote, a requote or a price is accepted, the quote and the agreement come to no more than the limit that was shown. Nor does the part of its author's cost that's shared.
+- The limit that's worked out for a waiting requote is just the one that accepting it gives.
+
+That the question has that limit, and that a requote is accepted when its limit hasn't risen, are only tested.
 
 **About agreeing to share an overrun** (src/overruns.stet): the other office can agree just when the amount that it was shown is still the part that isn't shared. The agreement then grows by just that amount.
 
@@ -54,17 +58,19 @@ Which names read the same, the count and the list that it reports, its entries i
 **About people** (src/people.stet): once an office has an admin who can sign in, nobody outside it can invite to it, withdraw its invitations or give its roles. That's proved of the three calls that do those things. For any other call, it's checked on every save. Only someone's own office disables or enables them, and no other call does that.
 
 **About every change to the saved data** (src/rules.stet). These are also checked on every save:
-- Only an office changes its own figures, and it can't raise their quoted total once that's given. The other office can only put in place the waiting requote, which keeps what was paid and collected, and opens the side. Final figures are all paid.
+- Only an office changes its own figures, and it can't raise their quoted total once that's given. The other office can only put in place the waiting requote, which keeps what was paid and collected, and opens the side. Apart from that, it can only open the side by restoring the shipment. Final figures are all paid.
 - Only the other office accepts a quote, and an accepted quote stays so.
 - An office only requotes for itself. A requote ends when its quoted charges change or the shipment is canceled. A price ends with its proposal, and is never accepted without that change.
 - If a shipment's reference changes after the booking office has quoted, no other shipment can take the old one. Which references read the same, and that two shipments don't have one at once, are only tested.
 - Only the other office raises what's shared of an overrun. Nobody takes an agreement back, and it only falls as far as its overrun does. It always lies between zero and the present overrun.
-- Only a manager closes a month, once it has ended and while no later one is closed. A closed statement's amounts never change, and what's due on it is the sum of its lines. It shows the offices under their present names, which either office's admin can change.
+- Only a manager closes a month, once it has ended and while no later one is closed. A closed statement's amounts never change, and what's due on it is the sum of its lines.
+- The offices' names that are kept for a closed month never change. No call saves names for a month before it's closed, so those are the ones from its close.
 - Renaming a settled shipment's customer never changes the name that's kept for a closed month. That this is the name from the day of the close is only tested.
 - A shipment is only settled at its final figures, with both quotes accepted or zero, and the amounts due on its lines add up to what it was last settled at.
 - Only a manager of the office that's due confirms a payment, which is then never removed or rewritten. A close or a payment bears the name of whoever made it, and the time.
 - A booking is only edited or canceled by its office, or just as that office proposed. Once it's settled, only its customer's name can change. Only that office proposes, and a proposal ends when the booking changes or is settled.
 - Once the other office has quoted, collected anything or accepted the booking office's quote, the booking office can't change the mode, route or month of departure alone. The other office has to make the change, or have named a price for just that one. Once either has quoted, the booking office can't cancel alone.
+- Restoring a shipment opens both sides, and only its own office marks a side final. So it's only settled once both have done that since. That it changes nothing else is only tested.
 - A canceled shipment has nothing paid or collected on it. No shipment is deleted, and its history is only added to, with the true author, office and time. That each change gets an entry is only tested.
 - Nobody's account moves to the other office, and only an admin or an office's own manager adds or removes its people. Only an admin names the offices, and the currency is fixed once there's a shipment.
 - Only an office writes its own notes.
@@ -75,10 +81,11 @@ Rows that another release saved aren't covered by those proofs. They're checked 
 
 ## What's only tested
 `stet test --scripts` tests the rest: that valid requests other than accepting a quote, agreeing, renaming a customer and closing are accepted, asking to share and declining that, which office a shipment needs and for what, a statement's warnings, which edits work at once, everything on the page, who may read what, who may change whom within an office, just how an office with no admin gets one, screens that are out of date, races, lost replies and crashes.
-- Generated histories are compared with a plain model after each step. They have up to four charges a side, some unpaid, with answers to quotes, requotes, prices, agreements, corrections, edits of the booking, cancellations, proposals, renamed customers and closes.
+- Generated histories are compared with a plain model after each step. They have up to four charges a side, some unpaid, with answers to quotes and their limits, requotes, prices, agreements, corrections, edits of the booking, cancellations and restores, proposals, renamed customers and offices, and closes.
 - Other generated tests cover changes to the accounts, spellings of a name, changes of reference, and what the history shows of an edit.
 - Three leak tests show that no reply tells the other office what a note says or which shipment has one, or tells a clerk an email address.
-- A month of 1,000 shipments is run through the built server. So is data that was saved before quotes needed an answer, and before customers could be renamed.
+- A month of 1,000 shipments is run through the built server. So is data that was saved before quotes needed an answer, before customers could be renamed, and before closed statements kept the offices' names.
+- test/readable.py has Chromium measure each amount and reference on the screens, with the largest figures in dirhams, at six widths from 360 pixels and on paper. slow/each_currency.sh does that in every currency, and isn't part of `stet test`.
 
 ## What's taken on trust
 - **An office's first admin.** The other office's admin chooses them, and the app can't tell whose address that is. Accounts and invitations from earlier releases stay too, whoever added them. So a new admin should read the People screen, and disable or withdraw anyone whom they don't know.

@@ -94,6 +94,8 @@ def run_month(log):
     assert timed(forwarder, "customers/rename", **renaming)["renamed"] == SHIPMENTS // 2
     renaming = {"seen": renaming["seen"] | {"name": "𠮷" * 60}, "name": "ﷺ" * 60}
     assert timed(forwarder, "customers/rename", **renaming)["renamed"] == SHIPMENTS
+    named = {"forwarder": "𠮷" * 24, "partner": "ﷺ" * 24, "currency": "usd"}
+    timed(partner, "partnership/update", change={"was": closed["terms"], "now": named})
     assert partner.call("statements/get", month="2020-01") == closed
     assert partner.call("overview/queues")["ours"]["count"] == 0
 
