@@ -1,7 +1,7 @@
 # Notes
 
 ## Open questions
-- **Should a close be refused if the offices were named again while its question was open?** A close only checks the amounts that were shown. So if an admin swaps the names in that moment, the statement keeps the swapped ones for good, though the same office owes the same amount.
+None.
 
 ## Rules that always hold
 
@@ -95,6 +95,7 @@
 - Until a shipment is ready, it shows the split so far, and its month's statement says why it isn't included.
 - Each line of a statement has what both offices bear of their overruns. In the spreadsheet, the other office's is the last column.
 - A manager of either office closes a month, alone.
+- A close isn't refused if the offices were renamed while its question was open. The statement keeps the names that they had at the close.
 - A closed statement has the names that the offices and each line's customer had at the close, on its screen, in print and in its spreadsheet, also once it's paid. One that an earlier release closed has the offices' names from the day of the upgrade. Open months and the other screens have the present names.
 - The frame around every screen has the present name of the reader's office. A closed statement's printout leaves that out, and says "Printed for" that office, by its name at the close.
 - If an invoice comes after its month is closed, the office corrects its figures, and the difference goes on the next statement.

@@ -191,6 +191,25 @@ test "a closed statement keeps the offices' names, and the other screens follow 
   })
 }
 
+test "a close goes through if an office is renamed while it's being confirmed, with the new name"
+    with scenarios, test_tabs {
+  play(() => {
+    (ann, wei) = two_offices(:manager)
+    _ = book_ready(ann, wei, "HAM-1", departure, paid: 2_450)
+    (admin, tab) = (admin_of(:partner), ann.open_tab("/statements/2026-11"))
+    tab.click("Close the month")
+    expect tab.has_text(css("dialog"), "Hamburg owes Shanghai $2,300.00.")
+    name_offices(admin, "Hamburg", "Ningbo")
+    tab.click("Close it")
+    expect tab.is_visible("Closed by Ann on Mar 1, 2027")
+    expect tab.is_visible("Hamburg owes Ningbo $2,300.00")
+
+    name_offices(admin, "Hamburg", "Shanghai")
+    tab.reload()
+    expect tab.is_visible("Hamburg owes Ningbo $2,300.00")
+  })
+}
+
 test "a statement downloads as a spreadsheet" with scenarios, test_tabs {
   play(() => {
     tab = two_months().1.open_tab("/statements/2027-02")
