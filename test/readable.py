@@ -3,33 +3,19 @@
 
 A scene can only measure elements, and an amount is often part of a sentence.
 """
-import re
 import sys
 import tempfile
-from pathlib import Path
 
 from support.chromium import open_tab
-from support.server import PASSWORD, PORT, Client, eventually, running_in, signed_in
+from support.screens import A4_WIDTH, book_final, close, on_paper, two_offices, visit
+from support.server import eventually, running_in
 
 # Amounts are at their widest in dirhams. slow/each_currency.sh passes all the currencies.
 CURRENCIES = sys.argv[1:] or ["aed"]
 
 # The layout changes just above 640 and 1,088.
 WIDTHS = [360, 641, 800, 1089, 1280, 1920]
-A4_WIDTH = 718
 LARGEST = "99999999.99"
-MEASURING = (Path(__file__).resolve().parent / "support/unreadable.js").read_text()
-
-
-def two_offices(log, currency):
-    forwarder = eventually(lambda: signed_in("admin@example.com"))
-    terms = forwarder.call("account/me")["terms"]
-    named = {"forwarder": "Hamburger Spedition GmbH", "partner": "Shanghai Freight Trading", "currency": currency}
-    forwarder.call("partnership/update", change={"was": terms, "now": named})
-    forwarder.call("people/invite", name="Wei", email="wei@example.com", office="partner", role="admin")
-    link = eventually(lambda: re.search(r"/reset#(\w+)", log.read_text()))
-    Client().call("reset/set_password", code=link[1], password=PASSWORD)
-    return forwarder, signed_in("wei@example.com")
 
 
 def charges(quoted_count):
@@ -42,18 +28,8 @@ def charges(quoted_count):
 
 def book(offices, code, departs_on, is_accepted):
     """Each office is final, a billion or two over its quote."""
-    reference = code.rjust(30, "W")
-    booking = {"reference": reference, "customer": "Nordic Tools", "origin": "Ningbo", "destination": "Bremen"}
-    id = offices[0].call("bookings/add", booking=booking | {"departs_on": departs_on})
-    for office, quoted_count in zip(offices, [19, 1]):
-        ours = office.call("shipments/get", id=id)["ours"]
-        figures, deal = {"charges": charges(quoted_count), "collected": LARGEST}, ours["quote"]["deal"]
-        office.call("sides/enter", id=id, deal=deal, change={"was": ours["figures"], "now": figures})
-        office.call("sides/set_final", id=id, deal=deal, seen=figures, is_final=True)
-    for office in offices if is_accepted else []:
-        theirs = office.call("shipments/get", id=id)["theirs"]
-        office.call("quotes/accept", seen=theirs["quote"], limit=theirs["limit"]["total"])
-    return id
+    sides = [{"charges": charges(quoted_count), "collected": LARGEST} for quoted_count in [19, 1]]
+    return book_final(offices, code.rjust(30, "W"), departs_on, sides, is_accepted)
 
 
 def fill_books(offices):
@@ -62,7 +38,7 @@ def fill_books(offices):
     for number in range(12):
         book(offices, f"A{number}", "2020-01-15", is_accepted=True)
         book(offices, f"B{number}", "2020-02-15", is_accepted=True)
-    forwarder.call("closing/close", seen=forwarder.call("closing/readiness", month="2020-01")["closable"])
+    close(forwarder, "2020-01")
 
     # The open month warns of this one by its reference.
     asked_about = book(offices, "C", "2020-02-15", is_accepted=True)
@@ -97,15 +73,12 @@ def faults_at(widths, tab, currency, place):
             yield f"{place}, at {width}: {fault}"
 
 
-def faults_on(tab, currency, address, buttons):
-    tab.send("Page.navigate", url=f"http://127.0.0.1:{PORT}{address}")
-    eventually(lambda: tab.run(f"location.pathname == '{address}' && !!document.querySelector('.figure')"))
-    tab.run(MEASURING)
+def faults_on(tab, reader, currency, address, buttons):
+    visit(tab, reader, address)
     yield from faults_at(WIDTHS, tab, currency, address)
     if address.startswith("/statements/"):
-        tab.send("Emulation.setEmulatedMedia", media="print")
-        yield from faults_at([A4_WIDTH], tab, currency, f"{address} on paper")
-        tab.send("Emulation.setEmulatedMedia", media="")
+        with on_paper(tab):
+            yield from faults_at([A4_WIDTH], tab, currency, f"{address} on paper")
     for label in buttons:
         tab.run(f"[...document.querySelectorAll('button')].find(it => it.innerText.startsWith('{label}')).click()")
         eventually(lambda: tab.run("!!document.querySelector('dialog[open]')"))
@@ -117,12 +90,9 @@ def faults_on(tab, currency, address, buttons):
 
 def faults_in(tab, currency):
     with tempfile.TemporaryDirectory() as folder, running_in(folder) as log:
-        offices = two_offices(log, currency)
-        screens = fill_books(offices)
-        name, value = offices[0].cookie.split("=", 1)
-        tab.send("Network.setCookie", name=name, value=value, url=f"http://127.0.0.1:{PORT}")
-        for address, buttons in screens.items():
-            yield from faults_on(tab, currency, address, buttons)
+        offices = two_offices(log, "Hamburger Spedition GmbH", "Shanghai Freight Trading", currency)
+        for address, buttons in fill_books(offices).items():
+            yield from faults_on(tab, offices[0], currency, address, buttons)
         tab.send("Page.navigate", url="about:blank")
 
 

@@ -38,6 +38,25 @@ class Tab:
     def resize(self, width):
         self.send("Emulation.setDeviceMetricsOverride", width=width, height=900, deviceScaleFactor=1, mobile=False)
 
+    def drawn_before(self, tag):
+        """Gives, for each such element, the lines of text that its ::before has drawn, and where.
+
+        A script in the page can't measure those.
+        """
+        snapshot = self.send("DOMSnapshot.captureSnapshot", computedStyles=[])
+        strings, page = snapshot["strings"], snapshot["documents"][0]
+        nodes, layout, boxes = page["nodes"], page["layout"], page["textBoxes"]
+        lines = {node: [] for node, name in enumerate(nodes["nodeName"]) if strings[name] == tag.upper()}
+        for i, drawn in enumerate(boxes["layoutIndex"]):
+            node = layout["nodeIndex"][drawn]
+            parent = nodes["parentIndex"][node]
+            if strings[nodes["nodeName"][node]] == "::before" and parent in lines:
+                text = strings[layout["text"][drawn]][boxes["start"][i] :][: boxes["length"][i]]
+                x, y, width, height = boxes["bounds"][i]
+                box = [x - page["scrollOffsetX"], y - page["scrollOffsetY"], width, height]
+                lines[parent].append({"text": text, "box": box})
+        return list(lines.values())
+
 
 @contextmanager
 def open_tab():

@@ -2,12 +2,10 @@
 
 // Gives a line for each amount on the screen that can't be read in full, on one line with its sign.
 function unreadableAmounts(currency) {
-  const format = new Intl.NumberFormat("en-US", { style: "currency", currency });
-  const shapes = [-1, 1].map(amount => literal(format.format(amount)).replace(/1\D+00/, "\\d[\\d\\s.,'’]*\\d"));
   const page = document.documentElement;
   const fields = [...screen().querySelectorAll("[inputmode=decimal]")];
   return [
-    ...faultsOf(shapes.join("|"), range => (lineCount(range) > 1 ? "is on two lines" : placementFault(range))),
+    ...faultsOf(amountPattern(currency), range => (lineCount(range) > 1 ? "is on two lines" : rangeFault(range))),
     ...fields.filter(field => field.scrollWidth > field.clientWidth).map(field => `${field.value} is cut off in its field`),
     ...(page.scrollWidth > page.clientWidth ? ["the whole page scrolls sideways"] : []),
   ];
@@ -15,7 +13,7 @@ function unreadableAmounts(currency) {
 
 // A reference may wrap.
 function unreadableReferences(pattern) {
-  return faultsOf(pattern, placementFault);
+  return faultsOf(pattern, rangeFault);
 }
 
 function screen() {
@@ -26,32 +24,46 @@ function literal(text) {
   return text.replace(/[$.*+?()[\]{}|^\\]/g, "\\$&");
 }
 
-function faultsOf(pattern, faultOf) {
-  const [faults, walker] = [[], document.createTreeWalker(screen(), NodeFilter.SHOW_TEXT)];
-  let count = 0;
+function amountPattern(currency) {
+  const format = new Intl.NumberFormat("en-US", { style: "currency", currency });
+  return [-1, 1].map(amount => literal(format.format(amount)).replace(/1\D+00/, "\\d[\\d\\s.,'’]*\\d")).join("|");
+}
+
+// Gives the range of each match that's drawn.
+function rangesIn(root, pattern) {
+  const [ranges, walker] = [[], document.createTreeWalker(root, NodeFilter.SHOW_TEXT)];
   for (let node; (node = walker.nextNode()); ) {
     for (const match of node.data.matchAll(new RegExp(pattern, "g"))) {
       const range = new Range();
       range.setStart(node, match.index);
       range.setEnd(node, match.index + match[0].length);
-      if (range.getClientRects().length === 0) continue;
-      count += 1;
-      const fault = faultOf(range);
-      if (fault) faults.push(`${match[0]} ${fault}`);
+      if (range.getClientRects().length > 0) ranges.push(range);
     }
   }
-  return count > 0 ? faults : [`nothing matches ${pattern}`];
+  return ranges;
+}
+
+function faultsOf(pattern, faultOf) {
+  const ranges = rangesIn(screen(), pattern);
+  if (ranges.length === 0) return [`nothing matches ${pattern}`];
+  return ranges.flatMap(range => {
+    const fault = faultOf(range);
+    return fault ? [`${range} ${fault}`] : [];
+  });
 }
 
 function lineCount(range) {
   return new Set([...range.getClientRects()].map(line => Math.round(line.bottom))).size;
 }
 
+function rangeFault(range) {
+  return placementFault(range.getBoundingClientRect(), range.startContainer.parentElement);
+}
+
 // Text that leaves a box around it is cut off, or drawn over its neighbor. Only a table may scroll
 // sideways, and not on paper.
-function placementFault(range) {
-  const { left, right } = range.getBoundingClientRect();
-  for (let box = range.startContainer.parentElement; box; box = box.parentElement) {
+function placementFault({ left, right }, holder) {
+  for (let box = holder; box; box = box.parentElement) {
     const [style, edges] = [getComputedStyle(box), box.getBoundingClientRect()];
     if (["inline", "contents"].includes(style.display)) continue;
     const name = [box.localName, ...box.classList].join(".");
