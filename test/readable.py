@@ -1,5 +1,5 @@
 #!/usr/bin/env python3
-"""Reads the largest amounts and the longest references on every screen, in Chromium.
+"""Reads the largest amounts, their labels and the longest references on every screen, in Chromium.
 
 A scene can only measure elements, and an amount is often part of a sentence.
 """
@@ -7,14 +7,19 @@ import sys
 import tempfile
 
 from support.chromium import open_tab
-from support.screens import A4_WIDTH, book_final, close, on_paper, two_offices, visit
+from support.screens import (
+    A4_WIDTH, accept_quote, book_final, close, labeled_amounts, on_paper, save_final, two_offices, visit,
+)
 from support.server import eventually, running_in
 
 # Amounts are at their widest in dirhams. slow/each_currency.sh passes all the currencies.
 CURRENCIES = sys.argv[1:] or ["aed"]
 
-# The layout changes just above 640 and 1,088.
-WIDTHS = [360, 641, 800, 1089, 1280, 1920]
+# The layout changes just above 640, 768 and 1,088.
+WIDTHS = [360, 641, 768, 769, 800, 1089, 1280, 1920]
+
+# Chromium shrinks a page that's up to this wide onto A4, and cuts off the rest.
+SHRUNK_WIDTH = A4_WIDTH * 3 // 2
 LARGEST = "99999999.99"
 
 
@@ -36,9 +41,12 @@ def fill_books(offices):
     """Gives each address, with the buttons there that open a form or a question with amounts."""
     forwarder, partner = offices
     for number in range(12):
-        book(offices, f"A{number}", "2020-01-15", is_accepted=True)
+        settled = book(offices, f"A{number}", "2020-01-15", is_accepted=True)
         book(offices, f"B{number}", "2020-02-15", is_accepted=True)
     close(forwarder, "2020-01")
+
+    # The open month has a correction of this one.
+    save_final(partner, settled, {"charges": [charge | {"paid": "0"} for charge in charges(1)], "collected": "0"})
 
     # The open month warns of this one by its reference.
     asked_about = book(offices, "C", "2020-02-15", is_accepted=True)
@@ -63,22 +71,40 @@ def fill_books(offices):
     }
 
 
+def book_longest_names(offices):
+    """Its status has the partner's name, since it's waiting for their figures."""
+    forwarder, partner = offices
+    longest = "M" * 60
+    names = {"reference": "Y".rjust(30, "W"), "customer": longest, "origin": longest, "destination": longest}
+    id = forwarder.call("bookings/add", booking=names | {"departs_on": "2020-03-15"})
+    save_final(forwarder, id, {"charges": [charge | {"name": "W" * 60} for charge in charges(30)], "collected": "0"})
+    accept_quote(partner, id)
+    return id
+
+
 def faults_at(widths, tab, currency, place):
     for width in widths:
         tab.resize(width)
         faults = tab.run(f"unreadableAmounts('{currency}')")
-        if place.startswith("/") and place != "/statements":
+        labeled = labeled_amounts(tab, currency, "table")
+        faults += [f"the label '{it['label']}' {it['fault']}" for it in labeled if it["fault"]]
+        if place.startswith("/") and place.split()[0] != "/statements":
             faults += tab.run("unreadableReferences('W{27}...')")
         for fault in sorted(set(faults)):
             yield f"{place}, at {width}: {fault}"
 
 
+def faults_on_paper(tab, currency, address):
+    # A statement is made to be printed, so it has to fit as it is.
+    width = A4_WIDTH if address.startswith("/statements/") else SHRUNK_WIDTH
+    with on_paper(tab):
+        yield from faults_at([width], tab, currency, f"{address} on paper")
+
+
 def faults_on(tab, reader, currency, address, buttons):
     visit(tab, reader, address)
     yield from faults_at(WIDTHS, tab, currency, address)
-    if address.startswith("/statements/"):
-        with on_paper(tab):
-            yield from faults_at([A4_WIDTH], tab, currency, f"{address} on paper")
+    yield from faults_on_paper(tab, currency, address)
     for label in buttons:
         tab.run(f"[...document.querySelectorAll('button')].find(it => it.innerText.startsWith('{label}')).click()")
         eventually(lambda: tab.run("!!document.querySelector('dialog[open]')"))
@@ -93,6 +119,10 @@ def faults_in(tab, currency):
         offices = two_offices(log, "Hamburger Spedition GmbH", "Shanghai Freight Trading", currency)
         for address, buttons in fill_books(offices).items():
             yield from faults_on(tab, offices[0], currency, address, buttons)
+            yield from faults_on(tab, offices[1], currency, address, buttons=[])
+        for address in ["/shipments", f"/shipments/{book_longest_names(offices)}"]:
+            visit(tab, offices[0], address)
+            yield from faults_on_paper(tab, currency, address)
         tab.send("Page.navigate", url="about:blank")
 
 

@@ -28,15 +28,20 @@ def save_final(office, id, figures):
     office.call("sides/set_final", id=id, deal=deal, seen=figures, is_final=True)
 
 
+def accept_quote(office, id):
+    """Accepts the other office's, if it has any charges."""
+    theirs = office.call("shipments/get", id=id)["theirs"]
+    if theirs["quote"]["charges"]:
+        office.call("quotes/accept", seen=theirs["quote"], limit=theirs["limit"]["total"])
+
+
 def book_final(offices, reference, departs_on, sides, is_accepted=True):
     booking = {"reference": reference, "customer": "Nordic Tools", "origin": "Ningbo", "destination": "Bremen"}
     id = offices[0].call("bookings/add", booking=booking | {"departs_on": departs_on})
     for office, figures in zip(offices, sides):
         save_final(office, id, figures)
     for office in offices if is_accepted else []:
-        theirs = office.call("shipments/get", id=id)["theirs"]
-        if theirs["quote"]["charges"]:
-            office.call("quotes/accept", seen=theirs["quote"], limit=theirs["limit"]["total"])
+        accept_quote(office, id)
     return id
 
 
