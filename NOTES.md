@@ -57,6 +57,10 @@ None.
 - No shipment is ever deleted, and nor is anything in its history.
 - Data that's already saved opens with the same amounts, and what was ready to settle still is.
 
+### Reading amounts
+- At any width from 360 pixels, and on paper, I can see what each amount in a table is. Its label is whole, beside it or at the head of its column, and neither is drawn over the other.
+- Every amount is shown in full, on one line with its sign, in each currency and at any width from 360 pixels.
+
 ## Other rules
 - Someone can sign in once they've accepted their invitation, unless they're disabled. An invitation waits until it's accepted, withdrawn or disabled, even if its link has expired.
 - Someone's invitations still work after they're disabled, until they're withdrawn.
@@ -101,7 +105,7 @@ None.
 - If an invoice comes after its month is closed, the office corrects its figures, and the difference goes on the next statement.
 - Months end by UTC, and close in order. One with nothing to settle is passed over.
 - Amounts run from 0 to 99,999,999.99, a side has up to 30 charges, and a departure date is in the years 2000 to 2099.
-- Every amount is shown in full, on one line with its sign, in each currency and at any width from 360 pixels. A wide table scrolls sideways, and a statement's lines print smaller if their amounts are long.
+- A wide table scrolls sideways, and a statement's lines print smaller if their amounts are long.
 - A statement shows each reference whole, and wraps a long one.
 - Every figure is in one currency, and nothing is converted. It can't change once there's a shipment.
 - There's no limit on how many comments and notes a shipment has, and its screen loads them all.

@@ -191,9 +191,13 @@
 
 @media screen {
   .lines { max-height: 70vh }
-  .lines .numeric { padding-inline-start: 0 }
   .worksheet-frame { overflow-x: auto }
   .printed-for { display: none }
+}
+
+/* Up to this width each row is a card, whose labels are drawn in that padding. */
+@media screen and (width > 48rem) {
+  .lines .numeric { padding-inline-start: 0 }
 }
 
 @media print {
