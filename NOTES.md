@@ -105,7 +105,7 @@ None.
 - If an invoice comes after its month is closed, the office corrects its figures, and the difference goes on the next statement.
 - Months end by UTC, and close in order. One with nothing to settle is passed over.
 - Amounts run from 0 to 99,999,999.99, a side has up to 30 charges, and a departure date is in the years 2000 to 2099.
-- A wide table scrolls sideways, and a statement's lines print smaller if their amounts are long.
+- A wide table scrolls sideways, and a statement's lines print smaller if their amounts are long. In the other tables, a long name or reference wraps on paper.
 - A statement shows each reference whole, and wraps a long one.
 - Every figure is in one currency, and nothing is converted. It can't change once there's a shipment.
 - There's no limit on how many comments and notes a shipment has, and its screen loads them all.

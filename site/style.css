@@ -211,6 +211,15 @@
   .worksheet thead { overflow-wrap: anywhere }
   .verdict { padding-inline: 0; background: none }
   .verdict, .verdict strong { color: inherit }
+
+  /* In the other tables, a long name breaks before it can push the amounts off the sheet. */
+  .data-table:not(.lines) td:not(.numeric) { max-width: 12rem; overflow-wrap: break-word }
+  .data-table:not(.lines) .badge {
+    display: inline-block;
+    width: max-content;
+    max-width: 11rem;
+    white-space: normal;
+  }
 }
 
 @media (max-width: 68rem) {
