@@ -37,7 +37,9 @@ function labelFault(pieces, amount, allAmounts) {
   if (pieces.length === 0) return "isn't drawn";
   for (const { box, holder, style } of pieces) {
     const isShown = holder.checkVisibility({ opacityProperty: true }) && style.visibility === "visible";
-    if (!isShown || style.opacity === "0" || box.width === 0) return "is invisible";
+    const isClear = style.opacity === "0" || style.color === "rgba(0, 0, 0, 0)";
+    if (!isShown || isClear || box.width === 0) return "is invisible";
+    if (style.overflowX !== "visible" && box.width > parseFloat(style.width) + 0.5) return "is cut off";
     if (allAmounts.some(other => sharesColumn(box, other) && sharesLine(box, other))) return "overlaps an amount";
     const fault = placementFault(box, holder);
     if (fault) return fault;
