@@ -85,7 +85,8 @@ Rows that another release saved aren't covered by those proofs. They're checked 
 - Other generated tests cover changes to the accounts, spellings of a name, changes of reference, and what the history shows of an edit.
 - Three leak tests show that no reply tells the other office what a note says or which shipment has one, or tells a clerk an email address.
 - A month of 1,000 shipments is run through the built server. So is data that was saved before quotes needed an answer, before customers could be renamed, and before closed statements kept the offices' names.
-- test/readable.py has Chromium measure each amount and reference on the screens, with the largest figures in dirhams, at six widths from 360 pixels and on paper. slow/each_currency.sh does that in every currency, and isn't part of `stet test`.
+- test/readable.py has Chromium measure each amount and reference on the screens, and the label or heading of each amount in a table. It reads as both offices, with the largest figures in dirhams, at eight widths from 360 pixels and on A4. A statement has to fit the sheet as it is, and the other screens once Chromium has shrunk them. slow/each_currency.sh does that in every currency, and isn't part of `stet test`. No other browser is tested.
+- test/statement_labels.py checks that each amount on a statement's line has the right label, in an open month, a closed one and a correction.
 
 ## What's taken on trust
 - **An office's first admin.** The other office's admin chooses them, and the app can't tell whose address that is. Accounts and invitations from earlier releases stay too, whoever added them. So a new admin should read the People screen, and disable or withdraw anyone whom they don't know.

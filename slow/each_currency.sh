@@ -1,5 +1,5 @@
 #!/bin/sh
-# Runs test/readable.py in each currency, which takes about two minutes.
+# Runs test/readable.py in each currency, which takes about four minutes.
 set -e
 cd "$(dirname "$0")/.."
 stet build
