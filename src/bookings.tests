@@ -1,30 +1,12 @@
 import tasks
-import test_tabs { css, open_tab }
-import time
+import test_tabs { css }
 import server/scenarios { TestClient, kill, start }
 import ../share/figures { Figures }
 import ./main { play }
-import ./partnership { two_offices }
-import ./proposals { cancel_together, departure }
-import ./quotes { accept_quotes }
 import ./shipments
-import ./sides { file_of, one_charge, save_figures, save_final }
-
-// A scene starts on March 1, 2027, so by default the shipment's month has just ended.
-pub fn sample_details(reference: Str, departs_on: Str = "2027-02-10") -> Details {
-  Details {
-    reference,
-    customer: "Nordic Tools",
-    origin: "Ningbo",
-    destination: "Bremen",
-    departs_on: time.Date.parse(departs_on) else panic("that's a date"),
-  }
-}
-
-// Returns the shipment's id.
-pub fn book(clerk: TestClient, reference: Str, departs_on: Str = "2027-02-10") -> Text {
-  clerk.send(Server.bookings.add(sample_details(reference, departs_on)))
-}
+import ./support/samples { in_november, one_charge, sample_details }
+import ./support/steps { accept_quotes, book, cancel_together, file_of, save_figures, save_final }
+import ./support/users { two_offices }
 
 test "if both offices book a shipment at once, only one booking is saved" with scenarios {
   play(() => {
@@ -179,7 +161,7 @@ test "a restored shipment waits for the office that was final when it was cancel
   set_time_limit(2m)
   play(() => {
     (ann, wei) = two_offices()
-    id = book(ann, "HAM-1", departure)
+    id = book(ann, "HAM-1", in_november)
     save_final(ann, id, Figures {})
     save_figures(wei, id, one_charge(2_000, none))
     accept_quotes(ann, wei, id)

@@ -1,18 +1,18 @@
 import tasks
 import server/scenarios { TestClient }
-import ../share/figures { Amount, Figures, Money }
-import ./bookings { book }
+import ../share/figures { Amount, Figures }
+import ./bookings
 import ./main { play }
-import ./overruns { their_overrun }
-import ./partnership { two_offices }
-import ./quotes { accept_quotes }
-import ./sides { deal_of, file_of, one_charge, save_figures, save_final }
+import ./overruns
 import ./shipments
+import ./sides
 import ./statements
-
-pub const january = YearMonth { year: 2027, month: 1 }
-pub const february = YearMonth { year: 2027, month: 2 }
-pub const march = YearMonth { year: 2027, month: 3 }
+import ./support/samples { february, january, march, one_charge }
+import ./support/steps {
+  accept_quotes, book, close_month, deal_of, file_of, save_figures, save_final, tally_of,
+  their_overrun,
+}
+import ./support/users { two_offices }
 
 // Books a shipment that makes 600 as quoted, on which Ann's office then owes Wei's 2,300.
 pub fn book_ready(
@@ -27,20 +27,6 @@ pub fn book_ready(
   save_final(wei, id, one_charge(2_000, paid))
   accept_quotes(ann, wei, id)
   id
-}
-
-pub fn tally_of(manager: TestClient, month: YearMonth) -> Tally {
-  match manager.send(Server.closing.readiness(month)) {
-    :closable(tally) => tally
-    :blocked(reason) => fail calls.invalid(reason)
-  }
-}
-
-// Returns what the partner is due.
-pub fn close_month(manager: TestClient, month: YearMonth) -> Money {
-  tally = tally_of(manager, month)
-  manager.send(Server.closing.close(Seen.of(tally)))
-  tally.total.partner.due()
 }
 
 fn refusal_to_close(caller: TestClient, month: YearMonth) -> Text {

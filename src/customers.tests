@@ -1,33 +1,24 @@
-import calls { Edit }
 import tasks
-import test_tabs { css, open_tab }
+import test_tabs { css }
 import extra/data_table { Query }
 import server/scenarios { TestClient, becomes_true, kill, start }
-import ../share/details { Details }
-import ./bookings { sample_details }
-import ./closing { book_ready, close_month }
+import ./bookings
+import ./closing { book_ready }
 import ./main { play }
-import ./partnership { two_offices }
-import ./people { admin_of }
-import ./proposals { december, departure, edit_details, november, waiting_on }
+import ./proposals
 import ./requotes { book_requoted }
 import ./shipment_list
 import ./shipments
-import ./sides { file_of, one_charge, save_figures, save_final }
 import ./statements
+import ./support/samples { december, in_november, november, one_charge, sample_details }
+import ./support/steps {
+  close_month, customer_of, edit_details, file_of, rename_from, save_figures, save_final,
+  waiting_on,
+}
+import ./support/users { admin_of, two_offices }
 
 pub fn book_for(clerk: TestClient, reference: Str, customer: Name) -> Text {
-  clerk.send(Server.bookings.add(Details { ..sample_details(reference, departure), customer }))
-}
-
-pub fn customer_of(clerk: TestClient, id: Str) -> Seen<Customer> {
-  Seen.of(file_of(clerk, id).customer)
-}
-
-// Returns how many were renamed, and the references of those that were left for a proposal.
-pub fn rename_from(clerk: TestClient, id: Str, name: Name) -> (Int, List<Text>) {
-  outcome = clerk.send(Server.customers.rename(customer_of(clerk, id), name))
-  (outcome.renamed, outcome.left.map(left => left.reference))
+  clerk.send(Server.bookings.add(Details { ..sample_details(reference, in_november), customer }))
 }
 
 fn names_on(clerk: TestClient, ids: [Text]) -> List<Text> {
@@ -147,7 +138,7 @@ test "a settled shipment is renamed, and each closed statement keeps the name th
     with scenarios {
   play(() => {
     (ann, wei) = two_offices(:manager)
-    id = book_ready(ann, wei, "HAM-1", departure)
+    id = book_ready(ann, wei, "HAM-1", in_november)
     _ = close_month(ann, november)
     closed = wei.send(Server.statements.get(november))
     for name in ["Second", "Third"] { expect rename_from(ann, id, name) == (1, []) }
@@ -241,7 +232,8 @@ test "a rename is offered on each of an office's own bookings, and on no other"
     with scenarios, test_tabs {
   play(() => {
     (ann, wei) = two_offices(:manager)
-    (settled, canceled) = (book_ready(ann, wei, "HAM-1", departure), book_for(ann, "HAM-2", "Old"))
+    (settled, canceled) =
+      (book_ready(ann, wei, "HAM-1", in_november), book_for(ann, "HAM-2", "Old"))
     _ = close_month(ann, november)
     ann.send(Server.bookings.cancel(canceled))
     ids = [settled, canceled, book_for(wei, "SHA-1", "Old")]

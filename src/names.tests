@@ -2,11 +2,14 @@
 import calls { Edit }
 import server/scenarios
 import ../share/offices { Partnership }
-import ./account { signed_in }
-import ./bookings { book, sample_details }
-import ./customers { book_for, rename_from }
+import ./account
+import ./bookings
+import ./customers { book_for }
 import ./main { play }
 import ./partnership
+import ./support/samples { sample_details }
+import ./support/steps { book, rename_from }
+import ./support/users { signed_in }
 
 type Way = Int where 0 <= it <= 3
 

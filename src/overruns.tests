@@ -1,11 +1,14 @@
 import calls { Edit }
 import tasks
-import test_tabs { css, open_tab }
+import test_tabs { css }
 import server/scenarios { TestClient, becomes_true, wait }
-import ./bookings { book }
 import ./main { play }
-import ./partnership { two_offices }
-import ./sides { deal_of, file_of, one_charge, save_figures }
+import ./sides
+import ./support/samples { one_charge }
+import ./support/steps {
+  book, deal_of, file_of, own_overrun, save_figures, shipment_due_to_partner, their_overrun,
+}
+import ./support/users { two_offices }
 
 // Books a shipment that makes 600 as quoted, on which Wei has paid 200 over his quote of 2,000.
 pub fn book_with_overrun(ann: TestClient, wei: TestClient, reference: Str = "HAM-1") -> Text {
@@ -15,29 +18,20 @@ pub fn book_with_overrun(ann: TestClient, wei: TestClient, reference: Str = "HAM
   id
 }
 
-pub fn own_overrun(clerk: TestClient, id: Str) -> Seen<Overrun> {
-  Seen.of(file_of(clerk, id).ours.overrun)
-}
-
-pub fn their_overrun(clerk: TestClient, id: Str) -> Seen<Overrun> {
-  Seen.of(file_of(clerk, id).theirs.overrun)
-}
-
-fn due_to_partner(clerk: TestClient, id: Str) -> Money? { file_of(clerk, id).split?.partner.due() }
-
 test "an agreement doesn't cover what the overrun grows by" with scenarios {
   play(() => {
     (ann, wei) = two_offices()
     id = book_with_overrun(ann, wei)
     wei.send(Server.overruns.ask(own_overrun(wei, id), "Port congestion"))
-    expect due_to_partner(ann, id) == 2_300
+    expect shipment_due_to_partner(ann, id) == 2_300
     ann.send(Server.overruns.agree(their_overrun(ann, id)))
-    expect due_to_partner(ann, id) == 2_400
+    expect shipment_due_to_partner(ann, id) == 2_400
 
     save_figures(wei, id, one_charge(2_000, 2_900))
-    expect due_to_partner(ann, id) == 2_400 and their_overrun(ann, id).value.unshared == 700
+    expect shipment_due_to_partner(ann, id) == 2_400
+      and their_overrun(ann, id).value.unshared == 700
     ann.send(Server.overruns.agree(their_overrun(ann, id)))
-    expect due_to_partner(ann, id) == 2_750
+    expect shipment_due_to_partner(ann, id) == 2_750
   })
 }
 
@@ -63,7 +57,7 @@ test "an answer is refused if the overrun has changed since it was shown" with s
       and e.message.contains("has changed since")
     expect ann.send(Server.overruns.decline(shown, "No")) fails e
       and e.message.contains("has changed since")
-    expect due_to_partner(ann, id) == 2_300 and file_of(wei, id).ours.request is :not_asked
+    expect shipment_due_to_partner(ann, id) == 2_300 and file_of(wei, id).ours.request is :not_asked
   })
 }
 
@@ -116,7 +110,8 @@ test "a declined overrun stays with its author, who may ask again" with scenario
     wei.send(asking)
     expect wei.send(asking) fails e and e.message == "Your office has already asked."
     ann.send(declining)
-    expect due_to_partner(ann, id) == 2_300 and file_of(wei, id).ours.request is :declined(_)
+    expect shipment_due_to_partner(ann, id) == 2_300
+      and file_of(wei, id).ours.request is :declined(_)
     wei.send(asking)
   })
 }

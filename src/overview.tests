@@ -1,16 +1,17 @@
-import test_tabs { css, open_tab }
+import test_tabs { css }
 import server/scenarios
-import ./bookings { book }
-import ./closing { book_ready, close_month, february, january }
+import ./closing { book_ready }
 import ./main { play }
-import ./overruns { own_overrun }
-import ./partnership { two_offices }
+import ./overruns
 import ./payments
-import ./proposals { by_mode, cancel_together, edit_details }
-import ./quotes { accept_quotes }
-import ./requotes { answer_with, book_requoted, requote, single }
-import ./sides { one_charge, save_figures, save_final }
+import ./requotes { book_requoted }
 import ./statements { two_months }
+import ./support/samples { by_mode, february, january, one_charge, single }
+import ./support/steps {
+  accept_quotes, answer_with, book, cancel_together, close_month, edit_details, own_overrun,
+  requote, save_figures, save_final,
+}
+import ./support/users { two_offices }
 
 test "each office sees the same balance, and its own work" with scenarios, test_tabs {
   play(() => {

@@ -1,27 +1,9 @@
-import test_tabs { css, open_tab }
-import server/scenarios { TestClient }
-import ./account { signed_in }
-import ./bookings { book }
-import ./roles { Role }
+import test_tabs { css }
+import server/scenarios
+import ./account
 import ./main { play }
-import ./people { invited }
-
-// Names the forwarder Hamburg and the partner Shanghai, and returns Ann and Wei, who work at those.
-pub fn two_offices(role: Role = :clerk) -> (TestClient, TestClient) {
-  admin = signed_in("admin")
-  named = Partnership { forwarder: "Hamburg", partner: "Shanghai", currency: :usd }
-  _ = admin.send(Server.partnership.update(Edit.of(admin.send(Server.account.me()).terms, named)))
-  (invited("Ann", :forwarder, role), invited("Wei", :partner, role))
-}
-
-pub fn name_offices(admin: TestClient, forwarder: Str, partner: Str) {
-  terms = admin.send(Server.account.me()).terms
-  _ = admin.send(Server.partnership.update(Edit.of(terms, Partnership {
-    ..terms,
-    forwarder,
-    partner,
-  })))
-}
+import ./support/steps { book }
+import ./support/users { invited, signed_in }
 
 test "the admin names the offices, and each sees its own name first" with scenarios, test_tabs {
   play(() => {

@@ -1,14 +1,12 @@
 import tasks
-import test_tabs { open_tab }
+import test_tabs
 import server/scenarios { wait }
 import ../share/figures { Figures }
-import ./bookings { book }
-import ./closing { close_month, february, january }
 import ./main { play }
-import ./partnership { two_offices }
-import ./people { invited }
-import ./sides { save_final }
 import ./statements { two_months }
+import ./support/samples { february, january }
+import ./support/steps { book, close_month, save_final }
+import ./support/users { invited, two_offices }
 
 test "the office that's due confirms the payment, and nobody else can" with scenarios, test_tabs {
   play(() => {

@@ -1,35 +1,10 @@
 import tasks
-import test_tabs { css, open_tab }
+import test_tabs { css }
 import server/scenarios { TestClient, anonymous, checkpoint, wait }
-import ./account { mailed_code, signed_in }
+import ./account
 import ./main { SavedAccount, play, play_with_saved }
-import ./people
 import ./reset
-
-// Returns someone whom their office's admin has invited, once they've signed in.
-pub fn invited(name: Str, office: Office = :forwarder, role: Role = :clerk) -> TestClient {
-  invited_by(admin_of(office), name, office, role)
-}
-
-fn invited_by(inviter: TestClient, name: Str, office: Office, role: Role) -> TestClient {
-  since = checkpoint()
-  inviter.send(Server.people.invite(name, "{name.lower_ascii()}@example.com", office, role))
-  anonymous().send(Server.reset.set_password(mailed_code(name, since), "a-password"))
-  signed_in(name)
-}
-
-// The partner's is Li, who is invited when they're first needed.
-pub fn admin_of(office: Office) -> TestClient {
-  first = signed_in("admin")
-  if office is :forwarder { return first }
-  if first.send(Server.people.list()).any(it => it.name == "li") { return signed_in("li") }
-  invited_by(first, "li", :partner, :admin)
-}
-
-pub fn id_of(manager: TestClient, name: Str) -> Text {
-  everyone = manager.send(Server.people.list())
-  copy (everyone.first_where(it => it.email == "{name}@example.com") else panic("not listed")).id
-}
+import ./support/users { id_of, invited, mailed_code, signed_in }
 
 // What the list says that its reader may do to this account.
 fn offers(person: Account) -> List<Text> {

@@ -1,61 +1,33 @@
 import calls { Edit }
 import tasks
-import test_tabs { css, open_tab }
-import time { YearMonth }
+import test_tabs { css }
 import server/scenarios { TestClient, becomes_true }
-import ../share/details { Details, Mode }
-import ../share/figures { Money }
-import ./bookings { book, sample_details }
-import ./closing { book_ready, close_month, tally_of }
+import ./closing { book_ready }
 import ./main { play }
-import ./partnership { two_offices }
-import ./people { admin_of }
-import ./quotes { Quote, accept_quotes }
+import ./quotes { Quote }
 import ./shipments { SideFile }
-import ./sides { file_of, one_charge, save_figures }
-import ./statements
-
-pub const november = YearMonth { year: 2026, month: 11 }
-pub const december = YearMonth { year: 2026, month: 12 }
-pub const departure = "2026-11-10"
-
-pub fn edit_details(clerk: TestClient, id: Str, wanted: Details) {
-  saved = clerk.send(Server.bookings.update(id, Edit.of(file_of(clerk, id).details, wanted)))
-  expect saved == file_of(clerk, id).details
+import ./support/samples { by_mode, december, in_november, november, one_charge, sample_details }
+import ./support/steps {
+  accept_quotes, book, cancel_together, close_month, edit_details, file_of, month_due_to_partner,
+  save_figures, tally_of, waiting_on,
 }
-
-pub fn by_mode(mode: Mode, reference: Str = "HAM-1") -> Details {
-  Details { ..sample_details(reference, departure), mode }
-}
-
-pub fn waiting_on(clerk: TestClient, id: Str) -> Seen<ProposalFile> {
-  Seen.of(file_of(clerk, id).proposal else panic("no proposal is waiting"))
-}
-
-pub fn cancel_together(booker: TestClient, other: TestClient, id: Str) {
-  booker.send(Server.bookings.cancel(id))
-  other.send(Server.proposals.accept(waiting_on(other, id)))
-}
+import ./support/users { admin_of, two_offices }
 
 // Books a shipment for which Wei has quoted 2,000.
 fn book_quoted(ann: TestClient, wei: TestClient) -> Text {
-  id = book(ann, "HAM-1", departure)
+  id = book(ann, "HAM-1", in_november)
   save_figures(wei, id, one_charge(2_000, none))
   id
-}
-
-pub fn due_to_partner(clerk: TestClient, month: YearMonth) -> Money {
-  clerk.send(Server.statements.get(month)).total.partner.due()
 }
 
 test "moving a departure to 2099 doesn't empty its month's statement, or hold up the close"
     with scenarios {
   play(() => {
     (ann, wei) = two_offices(:manager)
-    id = book_ready(ann, wei, "HAM-1", departure)
+    id = book_ready(ann, wei, "HAM-1", in_november)
     tally = tally_of(wei, november)
     edit_details(ann, id, sample_details("HAM-1", "2099-01-01"))
-    expect due_to_partner(wei, november) == 2_300 and tally_of(wei, november) == tally
+    expect month_due_to_partner(wei, november) == 2_300 and tally_of(wei, november) == tally
 
     shown = waiting_on(wei, id)
     expect close_month(wei, november) == 2_300
@@ -69,7 +41,7 @@ test "a move within the month works at once, and one to another waits for the ot
     with scenarios {
   play(() => {
     (ann, wei) = two_offices()
-    id = book_ready(ann, wei, "HAM-1", departure)
+    id = book_ready(ann, wei, "HAM-1", in_november)
     (later, next_month) =
       (sample_details("HAM-1", "2026-11-25"), sample_details("HAM-1", "2026-12-03"))
     edit_details(ann, id, later)
@@ -91,7 +63,7 @@ test "a move within the month works at once, and one to another waits for the ot
       expect now == SideFile { ..was, quote: Quote { ..was.quote, deal: next_month.deal() } }
     }
 
-    expect due_to_partner(wei, november) == 0 and due_to_partner(wei, december) == 2_300
+    expect month_due_to_partner(wei, november) == 0 and month_due_to_partner(wei, december) == 2_300
   })
 }
 
@@ -112,7 +84,7 @@ test "sea doesn't become air after the other office has quoted" with scenarios {
     edit_details(ann, id, by_mode(:air))
     expect wei.send(Server.proposals.accept(air)) fails e and e.code == "changed_elsewhere"
 
-    other = book(ann, "HAM-2", departure)
+    other = book(ann, "HAM-2", in_november)
     save_figures(ann, other, one_charge(400, none))
     edit_details(ann, other, by_mode(:air, "HAM-2"))
     expect file_of(wei, other).details.mode is :air
@@ -122,8 +94,11 @@ test "sea doesn't become air after the other office has quoted" with scenarios {
 test "an office can't cancel what it has quoted alone" with scenarios {
   play(() => {
     (ann, wei) = two_offices()
-    (id, second, blank) =
-      (book(ann, "HAM-1", departure), book(ann, "HAM-2", departure), book(ann, "HAM-3", departure))
+    (id, second, blank) = (
+      book(ann, "HAM-1", in_november),
+      book(ann, "HAM-2", in_november),
+      book(ann, "HAM-3", in_november),
+    )
     for quoted in [id, second] { save_figures(ann, quoted, one_charge(400, none)) }
     ann.send(Server.bookings.cancel(id))
     expect file_of(wei, id).status is not :canceled
@@ -192,7 +167,7 @@ test "one office proposes, and the other finds it, declines, and accepts the nex
     with scenarios, test_tabs {
   play(() => {
     (ann, wei) = two_offices()
-    id = book_ready(ann, wei, "HAM-1", departure)
+    id = book_ready(ann, wei, "HAM-1", in_november)
     hers = ann.open_tab("/shipments/{id}")
     hers.click("Edit details")
     hers.type("Customer", "Baltic Paper")

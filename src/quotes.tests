@@ -1,35 +1,19 @@
 import calls { Edit }
 import tasks
-import test_tabs { css, open_tab }
+import test_tabs { css }
 import server/scenarios { TestClient, becomes_true, wait }
 import ../share/details { Details }
 import ../share/figures { Amount, Charge, Figures }
-import ./bookings { book, sample_details }
+import ./bookings
 import ./main { play }
-import ./overruns { their_overrun }
-import ./overview
-import ./partnership { two_offices }
-import ./people { admin_of }
-import ./proposals {
-  by_mode, cancel_together, departure, due_to_partner, edit_details, november, waiting_on,
-}
-import ./shipment_list { Status }
-import ./sides { file_of, one_charge, save_figures, save_final }
+import ./proposals
 import ./statements
-
-pub fn their_quote(clerk: TestClient, id: Str) -> Seen<Quote> {
-  Seen.of(file_of(clerk, id).theirs.quote)
+import ./support/samples { by_mode, in_november, november, one_charge, sample_details }
+import ./support/steps {
+  accept_quotes, book, cancel_together, edit_details, file_of, month_due_to_partner, save_figures,
+  save_final, their_overrun, their_quote, waiting_on, work_of,
 }
-
-// Each office accepts the other's quote, if that needs it.
-pub fn accept_quotes(ann: TestClient, wei: TestClient, id: Str) {
-  for clerk in [ann, wei] {
-    theirs = file_of(clerk, id).theirs
-    if theirs.open_quote is not none {
-      clerk.send(Server.quotes.accept(Seen.of(theirs.quote), theirs.limit.total))
-    }
-  }
-}
+import ./support/users { admin_of, two_offices }
 
 // Ann books a shipment for November. She has quoted and paid 400 and is final, and Wei has accepted
 // that.
@@ -39,16 +23,10 @@ pub fn book_accepted(
   collected: Amount = 3_000,
   reference: Str = "HAM-1",
 ) -> Text {
-  id = book(ann, reference, departure)
+  id = book(ann, reference, in_november)
   save_final(ann, id, one_charge(400, 400, collected: collected))
   accept_quotes(ann, wei, id)
   id
-}
-
-// Gives what the overview says that the clerk's office has to do, and then what it's waiting for.
-pub fn work_of(clerk: TestClient) -> (List<Status>, List<Status>) {
-  queues = clerk.send(Server.overview.queues())
-  (queues.ours.first.map(row => row.status), queues.theirs.first.map(row => row.status))
 }
 
 test "a quote that's entered with its invoice isn't settled until the other office accepts it"
@@ -69,10 +47,10 @@ test "a quote that's entered with its invoice isn't settled until the other offi
     expect work_of(ann) == ([], [:waiting]) and work_of(wei) == ([:quote_declined], [])
 
     save_final(wei, id, one_charge(2_000, 2_900))
-    expect work_of(ann) == ([:needs_answer], []) and due_to_partner(ann, november) == 0
+    expect work_of(ann) == ([:needs_answer], []) and month_due_to_partner(ann, november) == 0
     expect ann.send(Server.quotes.accept(shown, 2_900)) fails e and e.code == "changed_elsewhere"
     ann.send(Server.quotes.accept(their_quote(ann, id), 2_000))
-    expect due_to_partner(ann, november) == 2_300
+    expect month_due_to_partner(ann, november) == 2_300
       and file_of(ann, id).theirs.overrun.unshared == 900
   })
 }
@@ -86,7 +64,7 @@ test "an office that has only accepted a quote has a say in the deal, and can fi
     wei.send(Server.proposals.decline(waiting_on(wei, id), "It goes by sea"))
     save_final(wei, id, Figures {})
     expect file_of(ann, id).details.mode is :sea and file_of(ann, id).status is :ready
-    expect due_to_partner(ann, november) == 1_300
+    expect month_due_to_partner(ann, november) == 1_300
   })
 }
 
@@ -139,7 +117,7 @@ test "an answer is refused once the charges, mode, route or month are no longer 
     with scenarios {
   play(() => {
     (ann, wei) = two_offices()
-    id = book(ann, "HAM-1", departure)
+    id = book(ann, "HAM-1", in_november)
     save_figures(ann, id, one_charge(400, none))
     shown = their_quote(wei, id)
     answers = [Server.quotes.accept(shown, 400), Server.quotes.decline(shown, "No")]
@@ -189,7 +167,7 @@ test "when an acceptance races with a change of mode, only the deal that was sho
     with scenarios {
   play(() => {
     (ann, wei) = two_offices()
-    id = book(ann, "HAM-1", departure)
+    id = book(ann, "HAM-1", in_november)
     save_figures(ann, id, one_charge(400, none))
     attempts = [
       wei.new_call(Server.quotes.accept(their_quote(wei, id), 400)),
@@ -209,7 +187,7 @@ test "the other office's acceptance fixes the deal, which a refusal or a total o
     with scenarios {
   play(() => {
     (ann, wei) = two_offices()
-    (id, free) = (book(ann, "HAM-1", departure), book(ann, "HAM-2", departure))
+    (id, free) = (book(ann, "HAM-1", in_november), book(ann, "HAM-2", in_november))
     save_final(ann, free, Figures {})
     edit_details(ann, free, by_mode(:air, "HAM-2"))
     expect file_of(wei, free).details.mode is :air
@@ -321,7 +299,7 @@ test "a statement gives every reason for leaving a shipment out, and a canceled 
   set_time_limit(2m)
   play(() => {
     (ann, wei) = two_offices()
-    id = book(ann, "HAM-1", departure)
+    id = book(ann, "HAM-1", in_november)
     save_figures(ann, id, one_charge(400, none))
     save_final(wei, id, one_charge(2_000, 0))
     tab = wei.open_tab("/statements/2026-11")

@@ -1,17 +1,15 @@
 // Long amounts and references can be read at any width. test/readable.py tries every screen.
 import calls { Edit }
-import test_tabs { BrowserTab, css, open_tab }
+import test_tabs { BrowserTab, css }
 import server/scenarios { TestClient }
 import ../share/figures { Figures }
 import ../share/offices { Partnership }
-import ./bookings { book }
-import ./main { play }
-import ./partnership { two_offices }
-import ./people { admin_of }
-import ./proposals { departure }
-import ./quotes { accept_quotes }
-import ./sides { one_charge, save_final }
 import ./account
+import ./main { play }
+import ./partnership
+import ./support/samples { in_november, one_charge }
+import ./support/steps { accept_quotes, book, save_final }
+import ./support/users { admin_of, two_offices }
 
 const widths = [360, 1_280, 1_920]
 
@@ -29,7 +27,7 @@ fn book_with(
   hers: Figures,
   his: Figures,
 ) -> Text {
-  id = book(ann, reference, departure)
+  id = book(ann, reference, in_november)
   save_final(ann, id, hers)
   save_final(wei, id, his)
   accept_quotes(ann, wei, id)

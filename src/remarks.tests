@@ -1,12 +1,11 @@
-import test_tabs { css, open_tab }
+import test_tabs { css }
 import server/scenarios
 import ../share/figures { Charge, Figures, Money }
-import ./bookings { book }
 import ./main { play }
-import ./overruns { book_with_overrun, their_overrun }
-import ./partnership { two_offices }
-import ./proposals { cancel_together }
-import ./sides { one_charge, save_figures }
+import ./overruns { book_with_overrun }
+import ./support/samples { one_charge }
+import ./support/steps { book, cancel_together, save_figures, their_overrun }
+import ./support/users { two_offices }
 
 test "both offices read a comment, but only one reads its note" with scenarios, test_tabs {
   play(() => {

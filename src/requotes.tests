@@ -1,40 +1,19 @@
 import calls { Edit }
 import tasks
-import test_tabs { css, open_tab }
+import test_tabs { css }
 import server/scenarios { TestClient, becomes_true }
-import ../share/details { Details }
-import ../share/figures { Amount, Charge, Figures, Money, QuotedCharge }
-import ./bookings { book }
-import ./closing { close_month }
+import ../share/figures { Amount, Charge, Figures, QuotedCharge }
 import ./main { play }
-import ./overruns { own_overrun, their_overrun }
-import ./partnership { two_offices }
-import ./people { admin_of }
-import ./proposals {
-  by_mode, cancel_together, december, departure, edit_details, november, waiting_on,
-}
-import ./quotes { accept_quotes, book_accepted, their_quote, work_of }
-import ./sides { deal_of, file_of, one_charge, save_figures, save_final }
+import ./quotes { book_accepted }
+import ./sides
 import ./statements
-
-pub fn single(quoted: Amount) -> NewQuote {
-  NewQuote { charges: one_charge(quoted, none).quoted_charges() }
+import ./support/samples { by_mode, december, in_november, november, one_charge, single }
+import ./support/steps {
+  accept_quotes, answer_with, book, cancel_together, close_month, deal_of, edit_details, file_of,
+  own_overrun, requote, requote_of, save_figures, save_final, their_overrun, their_quote,
+  waiting_on, work_of,
 }
-
-pub fn requote(clerk: TestClient, id: Str, wanted: NewQuote) {
-  clerk.send(Server.requotes.ask(Seen.of(file_of(clerk, id).ours.quote), wanted, "Fuel"))
-}
-
-pub fn answer_with(clerk: TestClient, id: Str, wanted: NewQuote) {
-  quote = Seen.of(file_of(clerk, id).ours.quote)
-  clerk.send(Server.requotes.name_price(quote, waiting_on(clerk, id), wanted, "Air costs more"))
-}
-
-// Gives either office's.
-pub fn requote_of(clerk: TestClient, id: Str) -> Seen<RequoteFile> {
-  file = file_of(clerk, id)
-  Seen.of(file.theirs.requote else file.ours.requote else panic("no requote is waiting"))
-}
+import ./support/users { admin_of, two_offices }
 
 // The shipment is ready, with 2,300 due to Wei, who paid 2,450 and has requoted 2,000 as 2,300.
 pub fn book_requoted(ann: TestClient, wei: TestClient) -> Text {
@@ -112,7 +91,7 @@ test "a requote has to be higher, and ends with another or with a lower quote" w
 test "a requote that no form would send is refused" with scenarios {
   play(() => {
     (ann, wei) = two_offices()
-    id = book(ann, "HAM-1", departure)
+    id = book(ann, "HAM-1", in_november)
     expect requote(wei, id, single(5)) fails e and e.message == "Your office hasn't quoted yet."
     save_figures(wei, id, one_charge(2, 2))
     for charge in [container, QuotedCharge { ..container, id: 1 }] {
@@ -203,7 +182,7 @@ test "only the other office answers a requote, and only its own makes or withdra
 test "an accepted requote is an accepted quote, even if the first was declined" with scenarios {
   play(() => {
     (ann, wei) = two_offices()
-    id = book(ann, "HAM-1", departure)
+    id = book(ann, "HAM-1", in_november)
     save_figures(ann, id, one_charge(400, none))
     wei.send(Server.quotes.decline(their_quote(wei, id), "It leaves out customs"))
     requote(ann, id, single(500))
@@ -223,7 +202,7 @@ test "an accepted requote is an accepted quote, even if the first was declined" 
 test "renaming or adding a charge ends a requote, and canceling ends both offices'" with scenarios {
   play(() => {
     (ann, wei) = two_offices()
-    id = book(ann, "HAM-1", departure)
+    id = book(ann, "HAM-1", in_november)
     save_figures(wei, id, Figures { charges: [Charge { id: 1, name: "Fright", quoted: 400 }] })
     var extended = one_charge(400, none)
     extended.charges.push(Charge { id: 3, name: "Storage", quoted: 0 })
@@ -369,7 +348,7 @@ test "a price needs a quote, and the other office's proposal of new details, as 
     with scenarios {
   play(() => {
     (ann, wei) = two_offices()
-    id = book(ann, "HAM-1", departure)
+    id = book(ann, "HAM-1", in_november)
     save_figures(ann, id, one_charge(400, none))
     accept_quotes(ann, wei, id)
     edit_details(ann, id, by_mode(:air))
@@ -393,7 +372,7 @@ test "if the change is no longer allowed, nor is its price accepted" with scenar
     id = book_freight(ann, wei)
     edit_details(ann, id, by_mode(:air, "HAM-2"))
     answer_with(wei, id, single(6_500))
-    other = book(wei, "HAM-2", departure)
+    other = book(wei, "HAM-2", in_november)
     shown = requote_of(ann, id)
     expect ann.send(Server.requotes.accept(shown, 6_500)) fails e
       and e.message.contains("already a shipment")

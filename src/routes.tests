@@ -4,17 +4,16 @@ import server/access_test { Customer }
 import server/scenarios { TestClient, anonymous }
 import server/two_worlds
 import ../share/figures { Charge }
-import ./account { signed_in }
-import ./bookings { book }
-import ./closing { book_ready, close_month, february, tally_of }
-import ./customers { customer_of, rename_from }
+import ./closing { book_ready }
 import ./main { play }
-import ./overruns { book_with_overrun, own_overrun, their_overrun }
-import ./proposals { by_mode, december, edit_details, november, waiting_on }
-import ./quotes { accept_quotes, their_quote }
-import ./requotes { answer_with, requote, requote_of, single }
-import ./sides { deal_of, file_of, one_charge, save_figures, save_final }
-import ./people { admin_of, id_of, invited }
+import ./overruns { book_with_overrun }
+import ./support/samples { by_mode, december, february, november, one_charge, single }
+import ./support/steps {
+  accept_quotes, answer_with, book, close_month, customer_of, deal_of, edit_details, file_of,
+  own_overrun, rename_from, requote, requote_of, save_figures, save_final, tally_of, their_overrun,
+  their_quote, waiting_on,
+}
+import ./support/users { admin_of, id_of, invited, signed_in }
 
 // Both offices work on the same books, so what's tested is who is turned away.
 test "each route refuses those whom it isn't for" with scenarios {

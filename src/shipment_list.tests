@@ -1,11 +1,11 @@
-import test_tabs { css, open_tab }
+import test_tabs { css }
 import server/scenarios { TestClient }
 import ../share/details { Details }
-import ./bookings { book, sample_details }
+import ./bookings
 import ./main { play }
-import ./partnership { two_offices }
-import ./quotes { accept_quotes }
-import ./sides { one_charge, save_figures, save_final }
+import ./support/samples { one_charge, sample_details }
+import ./support/steps { accept_quotes, book, save_figures, save_final }
+import ./support/users { two_offices }
 
 // A makes 600 and is ready, B loses 100 and is waiting for Wei, and C has only Ann's figures.
 fn three_shipments() -> (TestClient, TestClient) {

@@ -1,33 +1,17 @@
 import tasks
-import test_tabs { BoundingBox, BrowserTab, css, open_tab }
+import test_tabs { BoundingBox, BrowserTab, css }
 import server/scenarios { TestClient, becomes_true, wait }
 import ../share/details { Details }
-import ../share/figures { Amount, Charge }
-import ./bookings { book, sample_details }
+import ../share/figures { Charge }
+import ./bookings
 import ./main { play }
-import ./partnership { two_offices }
-import ./proposals { by_mode, cancel_together, departure, edit_details }
-import ./quotes { accept_quotes }
-import ./shipments { ShipmentFile }
+import ./shipments
 import ./statements
-
-pub fn one_charge(quoted: Amount, paid: Amount?, collected: Amount = 0) -> Figures {
-  Figures { charges: [Charge { id: 1, name: "Freight", quoted, paid }], collected }
+import ./support/samples { by_mode, in_november, one_charge, sample_details }
+import ./support/steps {
+  accept_quotes, book, cancel_together, deal_of, edit_details, file_of, save_figures, save_final,
 }
-
-pub fn file_of(clerk: TestClient, id: Str) -> ShipmentFile { clerk.send(Server.shipments.get(id)) }
-
-pub fn deal_of(clerk: TestClient, id: Str) -> Deal { file_of(clerk, id).details.deal() }
-
-pub fn save_figures(clerk: TestClient, id: Str, entered: Figures) {
-  file = file_of(clerk, id)
-  _ = clerk.send(Server.sides.enter(id, file.details.deal(), Edit.of(file.ours.figures, entered)))
-}
-
-pub fn save_final(clerk: TestClient, id: Str, entered: Figures) {
-  save_figures(clerk, id, entered)
-  clerk.send(Server.sides.set_final(id, deal_of(clerk, id), Seen.of(entered), true))
-}
+import ./support/users { two_offices }
 
 test "each office's figures go on its own side, and both see the same split" with scenarios {
   play(() => {
@@ -94,7 +78,7 @@ test "a first quote is refused if the mode, route or month isn't the one that it
     with scenarios {
   play(() => {
     (ann, wei) = two_offices()
-    id = book(ann, "HAM-1", departure)
+    id = book(ann, "HAM-1", in_november)
     (booked, shown) = (by_mode(:sea), deal_of(wei, id))
     quoting = Server.sides.enter(id, shown, Edit.of(Figures {}, one_charge(2_000, none)))
     finishing = Server.sides.set_final(id, shown, Seen.of(Figures {}), true)
@@ -129,7 +113,7 @@ test "when a first quote races with a change of mode, it's never saved for the n
     with scenarios {
   play(() => {
     (ann, wei) = two_offices()
-    id = book(ann, "HAM-1", departure)
+    id = book(ann, "HAM-1", in_november)
     quoting = Server.sides.enter(id, deal_of(wei, id), Edit.of(Figures {}, one_charge(2_000, none)))
     attempts = [
       wei.new_call(quoting),
@@ -287,7 +271,7 @@ test "a first quote that's typed while sea becomes air is refused once, and the 
   has_followed = each(true, false)
   play(() => {
     (ann, wei) = two_offices()
-    id = book(ann, "HAM-1", departure)
+    id = book(ann, "HAM-1", in_november)
     tab = wei.open_tab("/shipments/{id}")
     tab.click("Enter figures")
     add_charge(tab, 1, "Freight", "2000", "")
@@ -314,7 +298,7 @@ test "nor can an office finish with no charges if sea becomes air while it's bei
     with scenarios, test_tabs {
   play(() => {
     (ann, wei) = two_offices()
-    id = book(ann, "HAM-1", departure)
+    id = book(ann, "HAM-1", in_november)
     tab = wei.open_tab("/shipments/{id}")
     tab.click("Mark as final")
     edit_details(ann, id, by_mode(:air))

@@ -2,11 +2,11 @@
 // them. The partner starts with any accounts that an earlier release could have saved.
 import server/scenarios { Checkpoint, anonymous, wait }
 import ../share/offices { Office }
-import ./account { mailed_code, signed_in }
 import ./main { SavedAccount, play_with_saved }
-import ./people { id_of }
+import ./people
 import ./reset
 import ./roles { Role }
+import ./support/users { id_of, invited, mailed_code, signed_in }
 
 type Choice = Int where 0 <= it <= 3
 

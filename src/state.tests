@@ -1,13 +1,11 @@
 // These tests break each rule in rules.stet on purpose. The mutations never do, so nothing else
 // would notice if a rule were weakened or removed.
 import system { FakeDisk }
-import ../share/details { BookingChange, Details }
+import ../share/details { BookingChange }
 import ../share/figures { Amount, Charge, Figures, Money }
-import ./bookings { sample_details }
-import ./closing { february, january, march }
 import ./model/shipment { Proposal }
 import ./model/side { OpenQuote, Requote }
-import ./sides { one_charge }
+import ./support/samples { december, february, january, march, one_charge, sample_details }
 
 // Ann works at the forwarder, which has booked shipment 1, and Wei works at the partner, which has
 // paid 200 over its quote.
@@ -542,7 +540,6 @@ test "only a manager closes a month, once it has ended" {
 test "months close in order" {
   var before = ready_state()
   before.statements.put(january, Statement { closed: signed_by("ann"), total: Split {} })
-  december = YearMonth { year: 2026, month: 12 }
   expect broken_from(before, "ann", :manager, db => force_close(edit db, february)) is none
   expect broken_from(before, "ann", :manager, db => force_close(edit db, december))
     == "months close in order"

@@ -1,17 +1,16 @@
-import test_tabs { BrowserTab, css, open_tab }
+import test_tabs { BrowserTab, css }
 import server/scenarios { TestClient, becomes_true, kill, start }
-import ../share/figures { Money }
-import ./bookings { book }
-import ./closing { book_ready, close_month, february, january }
+import ./closing { book_ready }
 import ./main { play }
-import ./overruns { own_overrun }
-import ./partnership { name_offices, two_offices }
-import ./people { admin_of, invited }
-import ./proposals { by_mode, departure, edit_details, november }
-import ./quotes { accept_quotes }
-import ./requotes { answer_with, book_requoted, requote, single }
-import ./sides { one_charge, save_figures, save_final }
+import ./overruns
 import ./payments
+import ./requotes { book_requoted }
+import ./support/samples { by_mode, february, in_november, january, november, one_charge, single }
+import ./support/steps {
+  accept_quotes, answer_with, book, close_month, edit_details, own_overrun, requote, save_figures,
+  save_final,
+}
+import ./support/users { admin_of, invited, name_offices, two_offices }
 
 // January is closed, with 2,300 due to Shanghai. In February, Hamburg is due 40 from a refund on
 // that shipment, owes 2,300 on one with an overrun, and is due 650 on one that lost 100 and went 30
@@ -63,8 +62,8 @@ test "a waiting requote on one of the lines gets a warning, and doesn't hold up 
   play(() => {
     (ann, wei) = two_offices(:manager)
     _ = book_requoted(ann, wei)
-    _ = book_ready(ann, wei, "HAM-2", departure)
-    left_out = book(ann, "HAM-3", departure)
+    _ = book_ready(ann, wei, "HAM-2", in_november)
+    left_out = book(ann, "HAM-3", in_november)
     save_figures(wei, left_out, one_charge(2_000, none))
     requote(wei, left_out, single(2_300))
 
@@ -87,7 +86,7 @@ test "a request, a requote and a price each get their own warning, whichever off
   play(() => {
     (ann, wei) = two_offices(:manager)
     (booker, other) = if is_forwarders { (ann, wei) } else { (wei, ann) }
-    ids = ["A", "B", "C"].map(it => book_ready(booker, other, it, departure, paid: 2_200))
+    ids = ["A", "B", "C"].map(it => book_ready(booker, other, it, in_november, paid: 2_200))
     other.send(Server.overruns.ask(own_overrun(other, ids[0]), "Storage"))
     for id in ids[..2] { requote(booker, id, single(450)) }
     for i, reference in ["B", "C"] {
@@ -163,7 +162,7 @@ test "a closed statement keeps the offices' names, and the other screens follow 
   set_time_limit(2m)
   play(() => {
     (ann, wei) = two_offices(:manager)
-    for day in [departure, "2026-12-10"] { _ = book_ready(ann, wei, day, day) }
+    for day in [in_november, "2026-12-10"] { _ = book_ready(ann, wei, day, day) }
     _ = close_month(ann, november)
     tabs = [ann, wei].map(manager => manager.open_tab("/statements/2026-11"))
     at_the_close = tabs.map(readings_of)
@@ -195,7 +194,7 @@ test "a close goes through if an office is renamed while it's being confirmed, w
     with scenarios, test_tabs {
   play(() => {
     (ann, wei) = two_offices(:manager)
-    _ = book_ready(ann, wei, "HAM-1", departure, paid: 2_450)
+    _ = book_ready(ann, wei, "HAM-1", in_november, paid: 2_450)
     (admin, tab) = (admin_of(:partner), ann.open_tab("/statements/2026-11"))
     tab.click("Close the month")
     expect tab.has_text(css("dialog"), "Hamburg owes Shanghai $2,300.00.")

@@ -1,13 +1,11 @@
 // Types into each form that a click can take off the screen, and then makes that click.
-import test_tabs { css, open_tab }
+import test_tabs { css }
 import server/scenarios
-import ./bookings { book }
 import ./main { play }
-import ./overruns { book_with_overrun, own_overrun }
-import ./partnership { two_offices }
-import ./proposals { by_mode, edit_details }
-import ./requotes { requote, single }
-import ./sides { one_charge, save_figures }
+import ./overruns { book_with_overrun }
+import ./support/samples { by_mode, one_charge, single }
+import ./support/steps { book, edit_details, own_overrun, requote, save_figures }
+import ./support/users { two_offices }
 
 test "no click outside a dialog, or on another tab, throws away what was typed"
     with scenarios, test_tabs {

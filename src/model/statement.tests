@@ -3,19 +3,21 @@ import calls { Seen }
 import server/scenarios { TestClient }
 import /share/details { BookingChange, Details }
 import /share/figures { Charge, Figures, Money, NewQuote }
-import ../bookings { book, sample_details }
-import ../closing { close_month }
-import ../customers { rename_from }
+import ../bookings
 import ../main { play }
-import ../overruns { their_overrun }
+import ../overruns
 import ../overview
-import ../partnership { name_offices, two_offices }
-import ../people { admin_of }
-import ../proposals { ProposalFile, edit_details }
+import ../proposals { ProposalFile }
 import ../quotes { Quote }
-import ../requotes { RequoteFile, answer_with, requote }
-import ../sides { file_of, save_figures }
+import ../requotes { RequoteFile }
+import ../sides
 import ../statements
+import ../support/samples { sample_details }
+import ../support/steps {
+  answer_with, book, close_month, edit_details, file_of, rename_from, requote, save_figures,
+  their_overrun,
+}
+import ../support/users { admin_of, name_offices, two_offices }
 
 // ## The model
 
