@@ -1,33 +1,19 @@
 import tasks
 import server/scenarios { TestClient }
-import ../share/figures { Amount, Figures }
+import ../share/figures { Figures }
 import ./bookings
 import ./main { play }
 import ./overruns
 import ./shipments
 import ./sides
 import ./statements
+import ./support/example { book_ready }
 import ./support/samples { february, january, march, one_charge }
 import ./support/steps {
-  accept_quotes, book, close_month, deal_of, file_of, save_figures, save_final, tally_of,
+  agree_to_share, book, close_month, deal_of, file_of, save_figures, save_final, tally_of,
   their_overrun,
 }
 import ./support/users { two_offices }
-
-// Books a shipment that makes 600 as quoted, on which Ann's office then owes Wei's 2,300.
-pub fn book_ready(
-  ann: TestClient,
-  wei: TestClient,
-  reference: Str,
-  departs_on: Str,
-  paid: Amount = 2_000,
-) -> Text {
-  id = book(ann, reference, departs_on)
-  save_final(ann, id, one_charge(400, 400, collected: 3_000))
-  save_final(wei, id, one_charge(2_000, paid))
-  accept_quotes(ann, wei, id)
-  id
-}
 
 fn refusal_to_close(caller: TestClient, month: YearMonth) -> Text {
   made_up = Tally { month, total: Split {}, fingerprint: "" }
@@ -85,7 +71,7 @@ test "what changes after a close is settled next month, as a difference" with sc
     save_figures(wei, refunded, one_charge(2_000, 1_920))
     expect refusal_to_close(ann, february).contains("nothing that's ready")
     save_final(wei, refunded, one_charge(2_000, 1_920))
-    ann.send(Server.overruns.agree(their_overrun(ann, overspent)))
+    agree_to_share(ann, overspent)
     expect close_month(ann, february) == 110  // half of the 300, less half of the 80
     expect file_of(ann, refunded).status is :settled
   })

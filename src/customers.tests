@@ -3,23 +3,19 @@ import test_tabs { css }
 import extra/data_table { Query }
 import server/scenarios { TestClient, becomes_true, kill, start }
 import ./bookings
-import ./closing { book_ready }
 import ./main { play }
 import ./proposals
-import ./requotes { book_requoted }
+import ./requotes
 import ./shipment_list
 import ./shipments
 import ./statements
-import ./support/samples { december, in_november, november, one_charge, sample_details }
+import ./support/example { book_ready }
+import ./support/samples { december, in_november, november, one_charge, single }
 import ./support/steps {
-  close_month, customer_of, edit_details, file_of, rename_from, save_figures, save_final,
-  waiting_on,
+  book, close_month, customer_of, edit_details, file_of, rename_from, requote, save_figures,
+  save_final, waiting_on,
 }
 import ./support/users { admin_of, two_offices }
-
-pub fn book_for(clerk: TestClient, reference: Str, customer: Name) -> Text {
-  clerk.send(Server.bookings.add(Details { ..sample_details(reference, in_november), customer }))
-}
 
 fn names_on(clerk: TestClient, ids: [Text]) -> List<Text> {
   ids.map(id => file_of(clerk, id).details.customer)
@@ -43,9 +39,9 @@ test "a rename covers the names that read the same, and the search finds them at
   play(() => {
     (ann, wei) = two_offices()
     ids = [
-      book_for(ann, "HAM-1", "Nordik Tools"),
-      book_for(ann, "HAM-2", "NORDIK TOOLS"),
-      book_for(ann, "HAM-3", "Nordik Tools Asia"),
+      book(ann, "HAM-1", customer: "Nordik Tools"),
+      book(ann, "HAM-2", customer: "NORDIK TOOLS"),
+      book(ann, "HAM-3", customer: "Nordik Tools Asia"),
     ]
     before = file_of(ann, ids[2])
     expect rename_from(ann, ids[0], "Nordic Tools") == (2, [])
@@ -63,7 +59,10 @@ test "each office renames only its own bookings, even if it's an admin who asks"
   play(() => {
     (ann, wei) = two_offices()
     admin = admin_of(:forwarder)
-    ids = [book_for(ann, "HAM-1", "Nordik Tools"), book_for(wei, "SHA-1", "Nordik Tools")]
+    ids = [
+      book(ann, "HAM-1", customer: "Nordik Tools"),
+      book(wei, "SHA-1", customer: "Nordik Tools"),
+    ]
     expect rename_from(admin, ids[1], "Nordic Tools") fails e and e.kind is :forbidden
     expect names_on(ann, ids) == ["Nordik Tools", "Nordik Tools"]
     expect rename_from(admin, ids[0], "Nordic Tools") == (1, [])
@@ -77,7 +76,8 @@ test "a rename leaves a shipment ready, at the same amount, with its requote wai
     with scenarios {
   play(() => {
     (ann, wei) = two_offices()
-    id = book_requoted(ann, wei)
+    id = book_ready(ann, wei, paid: 2_450)
+    requote(wei, id, single(2_300))
     var expected = file_of(ann, id)
     expect rename_from(ann, id, "Baltic Paper") == (1, [])
     expected.details.customer = "Baltic Paper"
@@ -95,7 +95,7 @@ test "a canceled shipment is renamed, and one with a proposal is left until that
     with scenarios {
   play(() => {
     (ann, wei) = two_offices()
-    ids = [1, 2, 3].map(number => book_for(ann, "HAM-{number}", "Nordik Tools"))
+    ids = [1, 2, 3].map(number => book(ann, "HAM-{number}", customer: "Nordik Tools"))
     ann.send(Server.bookings.cancel(ids[1]))
     propose_air(ann, wei, ids[2])
     (before, shown) = (file_of(ann, ids[2]), waiting_on(wei, ids[2]))
@@ -115,7 +115,10 @@ test "a canceled shipment is renamed, and one with a proposal is left until that
 test "a shipment that has exactly the new name is left alone" with scenarios {
   play(() => {
     (ann, _) = two_offices()
-    ids = [book_for(ann, "HAM-1", "nordic tools"), book_for(ann, "HAM-2", "Nordic Tools")]
+    ids = [
+      book(ann, "HAM-1", customer: "nordic tools"),
+      book(ann, "HAM-2", customer: "Nordic Tools"),
+    ]
     expect rename_from(ann, ids[0], "Nordic Tools") == (1, [])
     expect rename_from(ann, ids[0], "Nordic Tools") == (0, [])
     expect ids.map(id => ann.send(Server.shipments.history(id)).size) == [2, 1]
@@ -125,7 +128,10 @@ test "a shipment that has exactly the new name is left alone" with scenarios {
 test "a rename is refused if its shipment has since been given to another customer" with scenarios {
   play(() => {
     (ann, _) = two_offices()
-    ids = [book_for(ann, "HAM-1", "Nordik Tools"), book_for(ann, "HAM-2", "Baltic Paper")]
+    ids = [
+      book(ann, "HAM-1", customer: "Nordik Tools"),
+      book(ann, "HAM-2", customer: "Baltic Paper"),
+    ]
     shown = customer_of(ann, ids[0])
     edit_details(ann, ids[0], Details { ..file_of(ann, ids[0]).details, customer: "Baltic Paper" })
     expect ann.send(Server.customers.rename(shown, "Nordic Tools")) fails e
@@ -138,7 +144,7 @@ test "a settled shipment is renamed, and each closed statement keeps the name th
     with scenarios {
   play(() => {
     (ann, wei) = two_offices(:manager)
-    id = book_ready(ann, wei, "HAM-1", in_november)
+    id = book_ready(ann, wei)
     _ = close_month(ann, november)
     closed = wei.send(Server.statements.get(november))
     for name in ["Second", "Third"] { expect rename_from(ann, id, name) == (1, []) }
@@ -162,7 +168,7 @@ test "whatever fails during a rename, it's saved on every shipment or on none, a
     with scenarios {
   play(() => {
     (ann, _) = two_offices()
-    ids = [1, 2, 3].map(number => book_for(ann, "HAM-{number}", "Old"))
+    ids = [1, 2, 3].map(number => book(ann, "HAM-{number}", customer: "Old"))
     call = Server.customers.rename(customer_of(ann, ids[0]), "New")
     same_call = ann.with_header("idempotency-key", "rename")
     _ = simulate(() => same_call.post_call(call))
@@ -176,7 +182,7 @@ test "if two people rename a customer at once, all of its shipments get one of t
     with scenarios {
   play(() => {
     clerks = [two_offices().0, admin_of(:forwarder)]
-    ids = [1, 2, 3].map(number => book_for(clerks[0], "HAM-{number}", "Old"))
+    ids = [1, 2, 3].map(number => book(clerks[0], "HAM-{number}", customer: "Old"))
     attempts = [0, 1].map(i => {
       clerks[i].new_call(Server.customers.rename(customer_of(clerks[i], ids[i]), "New {i}"))
     })
@@ -195,9 +201,9 @@ test "a clerk renames a customer, and reads how many were renamed and which were
   play(() => {
     (ann, wei) = two_offices()
     ids = [
-      book_for(ann, "HAM-1", "Nordik Tools"),
-      book_for(ann, "HAM-2", "NORDIK TOOLS"),
-      book_for(ann, "HAM-3", "Nordik Tools"),
+      book(ann, "HAM-1", customer: "Nordik Tools"),
+      book(ann, "HAM-2", customer: "NORDIK TOOLS"),
+      book(ann, "HAM-3", customer: "Nordik Tools"),
     ]
     propose_air(ann, wei, ids[2])
     tab = ann.open_tab("/shipments/{ids[0]}")
@@ -232,11 +238,10 @@ test "a rename is offered on each of an office's own bookings, and on no other"
     with scenarios, test_tabs {
   play(() => {
     (ann, wei) = two_offices(:manager)
-    (settled, canceled) =
-      (book_ready(ann, wei, "HAM-1", in_november), book_for(ann, "HAM-2", "Old"))
+    (settled, canceled) = (book_ready(ann, wei), book(ann, "HAM-2", in_november, customer: "Old"))
     _ = close_month(ann, november)
     ann.send(Server.bookings.cancel(canceled))
-    ids = [settled, canceled, book_for(wei, "SHA-1", "Old")]
+    ids = [settled, canceled, book(wei, "SHA-1", in_november, customer: "Old")]
     for (clerk, is_offered) in [
       (admin_of(:forwarder), [true, true, false]),
       (wei, [false, false, true]),
@@ -253,7 +258,7 @@ test "a rename is offered on each of an office's own bookings, and on no other"
 test "the new name can't be blank, or longer than 60 characters" with scenarios, test_tabs {
   play(() => {
     (ann, _) = two_offices()
-    id = book_for(ann, "HAM-1", "nordic tools")
+    id = book(ann, "HAM-1", customer: "nordic tools")
     tab = ann.open_tab("/shipments/{id}")
     tab.click("Rename this customer")
     for name in [" ", "𠮷".repeat(61)] {
@@ -274,7 +279,7 @@ test "if the customer changes while the dialog is open, the rename stops and kee
     with scenarios, test_tabs {
   play(() => {
     (ann, _) = two_offices()
-    id = book_for(ann, "HAM-1", "Nordik Tools")
+    id = book(ann, "HAM-1", customer: "Nordik Tools")
     tab = ann.open_tab("/shipments/{id}")
     tab.click("Rename this customer")
     tab.type("New name", "Nordic Tools")

@@ -4,7 +4,6 @@ import server/scenarios
 import ../share/offices { Partnership }
 import ./account
 import ./bookings
-import ./customers { book_for }
 import ./main { play }
 import ./partnership
 import ./support/samples { sample_details }
@@ -69,8 +68,8 @@ test "two customers are renamed together just when they read the same" (
     admin = signed_in("admin")
     for number, (first, second) in trials {
       left_out = if number < ways.size { some(number) } else { none }
-      id = book_for(admin, "A-{number}", first.text(number))
-      _ = book_for(admin, "B-{number}", second.text(number, left_out))
+      id = book(admin, "A-{number}", customer: first.text(number))
+      _ = book(admin, "B-{number}", customer: second.text(number, left_out))
       expect rename_from(admin, id, "Renamed").0 == if left_out is none { 2 } else { 1 }
     }
   })

@@ -1,36 +1,30 @@
 import calls { Edit }
 import tasks
 import test_tabs { css }
-import server/scenarios { TestClient, becomes_true, wait }
+import server/scenarios { becomes_true, wait }
 import ./main { play }
 import ./sides
+import ./support/example { book_both_quoted }
 import ./support/samples { one_charge }
 import ./support/steps {
-  book, deal_of, file_of, own_overrun, save_figures, shipment_due_to_partner, their_overrun,
+  agree_to_share, deal_of, file_of, own_overrun, save_figures, shipment_due_to_partner,
+  their_overrun,
 }
 import ./support/users { two_offices }
-
-// Books a shipment that makes 600 as quoted, on which Wei has paid 200 over his quote of 2,000.
-pub fn book_with_overrun(ann: TestClient, wei: TestClient, reference: Str = "HAM-1") -> Text {
-  id = book(ann, reference)
-  save_figures(ann, id, one_charge(400, 400, collected: 3_000))
-  save_figures(wei, id, one_charge(2_000, 2_200))
-  id
-}
 
 test "an agreement doesn't cover what the overrun grows by" with scenarios {
   play(() => {
     (ann, wei) = two_offices()
-    id = book_with_overrun(ann, wei)
+    id = book_both_quoted(ann, wei, paid: 2_200)
     wei.send(Server.overruns.ask(own_overrun(wei, id), "Port congestion"))
     expect shipment_due_to_partner(ann, id) == 2_300
-    ann.send(Server.overruns.agree(their_overrun(ann, id)))
+    agree_to_share(ann, id)
     expect shipment_due_to_partner(ann, id) == 2_400
 
     save_figures(wei, id, one_charge(2_000, 2_900))
     expect shipment_due_to_partner(ann, id) == 2_400
       and their_overrun(ann, id).value.unshared == 700
-    ann.send(Server.overruns.agree(their_overrun(ann, id)))
+    agree_to_share(ann, id)
     expect shipment_due_to_partner(ann, id) == 2_750
   })
 }
@@ -38,8 +32,8 @@ test "an agreement doesn't cover what the overrun grows by" with scenarios {
 test "an agreement shrinks with its overrun, and doesn't grow back" with scenarios {
   play(() => {
     (ann, wei) = two_offices()
-    id = book_with_overrun(ann, wei)
-    ann.send(Server.overruns.agree(their_overrun(ann, id)))
+    id = book_both_quoted(ann, wei, paid: 2_200)
+    agree_to_share(ann, id)
     save_figures(wei, id, one_charge(2_000, 2_050))
     save_figures(wei, id, one_charge(2_000, 2_200))
     expect file_of(wei, id).ours.agreed == 50
@@ -49,7 +43,7 @@ test "an agreement shrinks with its overrun, and doesn't grow back" with scenari
 test "an answer is refused if the overrun has changed since it was shown" with scenarios {
   play(() => {
     (ann, wei) = two_offices()
-    id = book_with_overrun(ann, wei)
+    id = book_both_quoted(ann, wei, paid: 2_200)
     wei.send(Server.overruns.ask(own_overrun(wei, id), "Port congestion"))
     shown = their_overrun(ann, id)
     save_figures(wei, id, one_charge(2_000, 9_000))
@@ -65,7 +59,7 @@ test "when two agreements race with a bigger invoice, no more than was shown is 
     with scenarios {
   play(() => {
     (ann, wei) = two_offices()
-    id = book_with_overrun(ann, wei)
+    id = book_both_quoted(ann, wei, paid: 2_200)
     agreeing = ann.new_call(Server.overruns.agree(their_overrun(ann, id)))
     raising = wei.new_call(
       Server.sides.enter(
@@ -89,7 +83,7 @@ test "when two agreements race with a bigger invoice, no more than was shown is 
 test "an office can't answer for its own overrun, or ask about the other's" with scenarios {
   play(() => {
     (ann, wei) = two_offices(:admin)
-    id = book_with_overrun(ann, wei)
+    id = book_both_quoted(ann, wei, paid: 2_200)
     shown = own_overrun(wei, id)
     expect ann.send(Server.overruns.ask(shown, "Please")) fails e and e.kind is :forbidden
     wei.send(Server.overruns.ask(shown, "Please"))
@@ -103,7 +97,7 @@ test "an office can't answer for its own overrun, or ask about the other's" with
 test "a declined overrun stays with its author, who may ask again" with scenarios {
   play(() => {
     (ann, wei) = two_offices()
-    id = book_with_overrun(ann, wei)
+    id = book_both_quoted(ann, wei, paid: 2_200)
     asking = Server.overruns.ask(own_overrun(wei, id), "Please")
     declining = Server.overruns.decline(their_overrun(ann, id), "It was on the rate sheet")
     expect ann.send(declining) fails e and e.message == "There's no request waiting for an answer."
@@ -121,7 +115,7 @@ test "a declined overrun stays with its author, who may ask again" with scenario
 test "one office asks, and the other declines and then thinks again" with scenarios, test_tabs {
   play(() => {
     (ann, wei) = two_offices()
-    id = book_with_overrun(ann, wei)
+    id = book_both_quoted(ann, wei, paid: 2_200)
     his = wei.open_tab("/shipments/{id}")
     expect his.is_visible("Shanghai is $200.00 over its quote")
       and not his.is_visible("Agree to share $200.00")
@@ -148,7 +142,7 @@ test "one office asks, and the other declines and then thinks again" with scenar
 test "an overrun that grows while the question is open isn't agreed to" with scenarios, test_tabs {
   play(() => {
     (ann, wei) = two_offices()
-    id = book_with_overrun(ann, wei)
+    id = book_both_quoted(ann, wei, paid: 2_200)
     tab = ann.open_tab("/shipments/{id}")
     tab.click("Agree to share $200.00")
     save_figures(wei, id, one_charge(2_000, 9_000))
@@ -173,7 +167,7 @@ test "nor is one whose growth arrives with the reply to the clerk's own comment"
     with scenarios, test_tabs {
   play(() => {
     (ann, wei) = two_offices()
-    id = book_with_overrun(ann, wei)
+    id = book_both_quoted(ann, wei, paid: 2_200)
     tab = ann.open_tab("/shipments/{id}")
     tab.set_network(:late_request(2s))
     tab.type("Your comment", "We'll share it this once")

@@ -1,11 +1,9 @@
 import test_tabs { css }
 import server/scenarios
-import ./closing { book_ready }
 import ./main { play }
 import ./overruns
 import ./payments
-import ./requotes { book_requoted }
-import ./statements { two_months }
+import ./support/example { book_ready, two_months }
 import ./support/samples { by_mode, february, january, one_charge, single }
 import ./support/steps {
   accept_quotes, answer_with, book, cancel_together, close_month, edit_details, own_overrun,
@@ -124,7 +122,7 @@ test "whatever is left to do, each list and its link have just the shipments tha
 test "the overview says what there is to answer on each shipment" with scenarios, test_tabs {
   play(() => {
     (ann, wei) = two_offices()
-    _ = book_requoted(ann, wei)
+    requote(wei, book_ready(ann, wei, paid: 2_450), single(2_300))
     id = book(ann, "HAM-2", "2026-11-10")
     save_figures(wei, id, one_charge(2_000, 2_200))
     wei.send(Server.overruns.ask(own_overrun(wei, id), "Storage"))

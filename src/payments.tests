@@ -3,7 +3,8 @@ import test_tabs
 import server/scenarios { wait }
 import ../share/figures { Figures }
 import ./main { play }
-import ./statements { two_months }
+import ./statements
+import ./support/example { two_months }
 import ./support/samples { february, january }
 import ./support/steps { book, close_month, save_final }
 import ./support/users { invited, two_offices }

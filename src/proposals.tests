@@ -1,11 +1,11 @@
 import calls { Edit }
 import tasks
 import test_tabs { css }
-import server/scenarios { TestClient, becomes_true }
-import ./closing { book_ready }
+import server/scenarios { becomes_true }
 import ./main { play }
 import ./quotes { Quote }
 import ./shipments { SideFile }
+import ./support/example { book_partner_quoted, book_ready }
 import ./support/samples { by_mode, december, in_november, november, one_charge, sample_details }
 import ./support/steps {
   accept_quotes, book, cancel_together, close_month, edit_details, file_of, month_due_to_partner,
@@ -13,18 +13,11 @@ import ./support/steps {
 }
 import ./support/users { admin_of, two_offices }
 
-// Books a shipment for which Wei has quoted 2,000.
-fn book_quoted(ann: TestClient, wei: TestClient) -> Text {
-  id = book(ann, "HAM-1", in_november)
-  save_figures(wei, id, one_charge(2_000, none))
-  id
-}
-
 test "moving a departure to 2099 doesn't empty its month's statement, or hold up the close"
     with scenarios {
   play(() => {
     (ann, wei) = two_offices(:manager)
-    id = book_ready(ann, wei, "HAM-1", in_november)
+    id = book_ready(ann, wei)
     tally = tally_of(wei, november)
     edit_details(ann, id, sample_details("HAM-1", "2099-01-01"))
     expect month_due_to_partner(wei, november) == 2_300 and tally_of(wei, november) == tally
@@ -41,7 +34,7 @@ test "a move within the month works at once, and one to another waits for the ot
     with scenarios {
   play(() => {
     (ann, wei) = two_offices()
-    id = book_ready(ann, wei, "HAM-1", in_november)
+    id = book_ready(ann, wei)
     (later, next_month) =
       (sample_details("HAM-1", "2026-11-25"), sample_details("HAM-1", "2026-12-03"))
     edit_details(ann, id, later)
@@ -70,7 +63,7 @@ test "a move within the month works at once, and one to another waits for the ot
 test "sea doesn't become air after the other office has quoted" with scenarios {
   play(() => {
     (ann, wei) = two_offices()
-    id = book_quoted(ann, wei)
+    id = book_partner_quoted(ann, wei)
     edit_details(ann, id, by_mode(:air))
     expect file_of(wei, id).details.mode is :sea
 
@@ -122,7 +115,7 @@ test "a proposed reference has to be free, both when it's proposed and when it's
     with scenarios {
   play(() => {
     (ann, wei) = two_offices()
-    id = book_quoted(ann, wei)
+    id = book_partner_quoted(ann, wei)
     edit_details(ann, id, by_mode(:air, "HAM-2"))
     _ = book(wei, "ham-2")
     expect wei.send(Server.proposals.accept(waiting_on(wei, id))) fails e
@@ -142,7 +135,7 @@ test "when an acceptance races with a new proposal, only what was shown is accep
     with scenarios {
   play(() => {
     (ann, wei) = two_offices()
-    id = book_quoted(ann, wei)
+    id = book_partner_quoted(ann, wei)
     edit_details(ann, id, by_mode(:air))
     attempts = [
       wei.new_call(Server.proposals.accept(waiting_on(wei, id))),
@@ -167,7 +160,7 @@ test "one office proposes, and the other finds it, declines, and accepts the nex
     with scenarios, test_tabs {
   play(() => {
     (ann, wei) = two_offices()
-    id = book_ready(ann, wei, "HAM-1", in_november)
+    id = book_ready(ann, wei)
     hers = ann.open_tab("/shipments/{id}")
     hers.click("Edit details")
     hers.type("Customer", "Baltic Paper")
@@ -217,7 +210,7 @@ test "a proposal that's replaced while it's on the screen isn't accepted"
   is_confirming = each(true, false)
   play(() => {
     (ann, wei) = two_offices()
-    id = book_quoted(ann, wei)
+    id = book_partner_quoted(ann, wei)
     edit_details(ann, id, by_mode(:air))
     tab = wei.open_tab("/shipments/{id}")
     expect tab.texts(css(".proposal .reason")) == ["Mode: Sea → Air"]
@@ -233,7 +226,7 @@ test "a proposal that's replaced while it's on the screen isn't accepted"
 test "an office asks to cancel, withdraws that, and asks again" with scenarios, test_tabs {
   play(() => {
     (ann, wei) = two_offices()
-    id = book_quoted(ann, wei)
+    id = book_partner_quoted(ann, wei)
     hers = ann.open_tab("/shipments/{id}")
     for is_withdrawn in [true, false] {
       hers.click("Cancel shipment")
@@ -259,7 +252,7 @@ test "an office asks to cancel, withdraws that, and asks again" with scenarios, 
 test "the page says why a proposal can no longer be accepted" with scenarios, test_tabs {
   play(() => {
     (ann, wei) = two_offices()
-    id = book_quoted(ann, wei)
+    id = book_partner_quoted(ann, wei)
     edit_details(ann, id, by_mode(:air, "HAM-2"))
     _ = book(wei, "HAM-2")
     tab = wei.open_tab("/shipments/{id}")

@@ -1,13 +1,14 @@
 import calls { Edit }
 import tasks
 import test_tabs { css }
-import server/scenarios { TestClient, becomes_true, wait }
+import server/scenarios { becomes_true, wait }
 import ../share/details { Details }
-import ../share/figures { Amount, Charge, Figures }
+import ../share/figures { Charge, Figures }
 import ./bookings
 import ./main { play }
 import ./proposals
 import ./statements
+import ./support/example { book_forwarder_ready }
 import ./support/samples { by_mode, in_november, november, one_charge, sample_details }
 import ./support/steps {
   accept_quotes, book, cancel_together, edit_details, file_of, month_due_to_partner, save_figures,
@@ -15,25 +16,11 @@ import ./support/steps {
 }
 import ./support/users { admin_of, two_offices }
 
-// Ann books a shipment for November. She has quoted and paid 400 and is final, and Wei has accepted
-// that.
-pub fn book_accepted(
-  ann: TestClient,
-  wei: TestClient,
-  collected: Amount = 3_000,
-  reference: Str = "HAM-1",
-) -> Text {
-  id = book(ann, reference, in_november)
-  save_final(ann, id, one_charge(400, 400, collected: collected))
-  accept_quotes(ann, wei, id)
-  id
-}
-
 test "a quote that's entered with its invoice isn't settled until the other office accepts it"
     with scenarios {
   play(() => {
     (ann, wei) = two_offices()
-    id = book_accepted(ann, wei)
+    id = book_forwarder_ready(ann, wei)
     save_final(wei, id, one_charge(2_900, 2_900))
     month = ann.send(Server.statements.get(november))
     expect month.lines.is_empty() and month.waiting.size == 1
@@ -59,7 +46,7 @@ test "an office that has only accepted a quote has a say in the deal, and can fi
     with scenarios {
   play(() => {
     (ann, wei) = two_offices()
-    id = book_accepted(ann, wei)
+    id = book_forwarder_ready(ann, wei)
     edit_details(ann, id, by_mode(:air))
     wei.send(Server.proposals.decline(waiting_on(wei, id), "It goes by sea"))
     save_final(wei, id, Figures {})
@@ -211,7 +198,7 @@ test "one office finds a quote and declines it, and accepts it once it's lowered
   set_time_limit(2m)
   play(() => {
     (ann, wei) = two_offices()
-    id = book_accepted(ann, wei)
+    id = book_forwarder_ready(ann, wei)
     save_final(wei, id, one_charge(2_900, 2_900))
     hers = ann.open_tab("/statements/2026-11")
     expect hers.count(css(".lines a")) == 0
@@ -261,7 +248,7 @@ test "a quote that changes on the screen isn't accepted, but one that's only pai
   (is_confirming, is_lowered) = (each(true, false), each(true, false))
   play(() => {
     (ann, wei) = two_offices()
-    id = book_accepted(ann, wei)
+    id = book_forwarder_ready(ann, wei)
     save_figures(wei, id, one_charge(2_900, none))
     tab = ann.open_tab("/shipments/{id}")
     if is_confirming { tab.click("Accept the quote") }
@@ -278,7 +265,7 @@ test "the question for a first quote counts an agreement, and is out of date onc
   set_time_limit(2m)
   play(() => {
     (ann, wei) = two_offices()
-    id = book_accepted(ann, wei)
+    id = book_forwarder_ready(ann, wei)
     save_figures(wei, id, one_charge(2_000, 2_450))
     tab = ann.open_tab("/shipments/{id}")
     tab.click("Accept the quote")

@@ -8,7 +8,7 @@ import ./account
 import ./main { play }
 import ./partnership
 import ./support/samples { in_november, one_charge }
-import ./support/steps { accept_quotes, book, save_final }
+import ./support/steps { book, make_ready }
 import ./support/users { admin_of, two_offices }
 
 const widths = [360, 1_280, 1_920]
@@ -20,47 +20,33 @@ fn offices_in_dirhams() -> (TestClient, TestClient) {
   offices
 }
 
-fn book_with(
-  ann: TestClient,
-  wei: TestClient,
-  reference: Str,
-  hers: Figures,
-  his: Figures,
-) -> Text {
-  id = book(ann, reference, in_november)
-  save_final(ann, id, hers)
-  save_final(wei, id, his)
-  accept_quotes(ann, wei, id)
-  id
-}
-
 // Returns Ann, and the ids of two shipments whose references differ only in the last digit.
 fn two_bills_of_lading() -> (TestClient, List<Text>) {
   (ann, wei) = offices_in_dirhams()
-  (
+  large = book(ann, "HLCUHAM261101234", in_november)
+  make_ready(
     ann,
-    [
-      book_with(
-        ann,
-        wei,
-        "HLCUHAM261101234",
-        one_charge(40_000, 40_000, collected: 300_000),
-        one_charge(200_000, 245_000),
-      ),
-      book_with(
-        ann,
-        wei,
-        "HLCUHAM261101235",
-        one_charge(4_000, 4_000, collected: 30_000),
-        one_charge(20_000, 24_500),
-      ),
-    ],
+    wei,
+    large,
+    one_charge(40_000, 40_000, collected: 300_000),
+    one_charge(200_000, 245_000),
   )
+  small = book(ann, "HLCUHAM261101235", in_november)
+  make_ready(
+    ann,
+    wei,
+    small,
+    one_charge(4_000, 4_000, collected: 30_000),
+    one_charge(20_000, 24_500),
+  )
+  (ann, [large, small])
 }
 
 fn longest_shipment() -> (TestClient, Text) {
   (ann, wei) = offices_in_dirhams()
-  (ann, book_with(ann, wei, "W".repeat(30), one_charge(99_999_999.99, 99_999_999.99), Figures {}))
+  id = book(ann, "W".repeat(30), in_november)
+  make_ready(ann, wei, id, one_charge(99_999_999.99, 99_999_999.99), Figures {})
+  (ann, id)
 }
 
 fn amounts(tab: BrowserTab, selector: Str) -> List<Text> {

@@ -2,9 +2,9 @@ import test_tabs { css }
 import server/scenarios
 import ../share/figures { Charge, Figures, Money }
 import ./main { play }
-import ./overruns { book_with_overrun }
+import ./support/example { book_both_quoted }
 import ./support/samples { one_charge }
-import ./support/steps { book, cancel_together, save_figures, their_overrun }
+import ./support/steps { agree_to_share, book, cancel_together, save_figures }
 import ./support/users { two_offices }
 
 test "both offices read a comment, but only one reads its note" with scenarios, test_tabs {
@@ -45,8 +45,8 @@ test "a comment that's half written is still there after a look at the notes"
 test "the history says who changed what, with the newest first" with scenarios, test_tabs {
   play(() => {
     (ann, wei) = two_offices()
-    id = book_with_overrun(ann, wei)
-    ann.send(Server.overruns.agree(their_overrun(ann, id)))
+    id = book_both_quoted(ann, wei, paid: 2_200)
+    agree_to_share(ann, id)
     save_figures(wei, id, one_charge(2_000, 2_050))
     tab = ann.open_tab("/shipments/{id}")
     expect tab.texts(css(".timeline li > span")) == [

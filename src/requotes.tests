@@ -2,39 +2,18 @@ import calls { Edit }
 import tasks
 import test_tabs { css }
 import server/scenarios { TestClient, becomes_true }
-import ../share/figures { Amount, Charge, Figures, QuotedCharge }
+import ../share/figures { Charge, Figures, QuotedCharge }
 import ./main { play }
-import ./quotes { book_accepted }
 import ./sides
 import ./statements
+import ./support/example { book_quotes_accepted }
 import ./support/samples { by_mode, december, in_november, november, one_charge, single }
 import ./support/steps {
-  accept_quotes, answer_with, book, cancel_together, close_month, deal_of, edit_details, file_of,
-  own_overrun, requote, requote_of, save_figures, save_final, their_overrun, their_quote,
+  accept_quotes, agree_to_share, answer_with, book, cancel_together, close_month, deal_of,
+  edit_details, file_of, own_overrun, requote, requote_of, save_figures, save_final, their_quote,
   waiting_on, work_of,
 }
 import ./support/users { admin_of, two_offices }
-
-// The shipment is ready, with 2,300 due to Wei, who paid 2,450 and has requoted 2,000 as 2,300.
-pub fn book_requoted(ann: TestClient, wei: TestClient) -> Text {
-  id = book_freight(ann, wei)
-  save_final(wei, id, one_charge(2_000, 2_450))
-  requote(wei, id, single(2_300))
-  id
-}
-
-// The same as `book_accepted`, and Ann has accepted Wei's Freight at 2,000.
-fn book_freight(
-  ann: TestClient,
-  wei: TestClient,
-  paid: Amount? = none,
-  collected: Amount = 3_000,
-) -> Text {
-  id = book_accepted(ann, wei, collected: collected)
-  save_figures(wei, id, one_charge(2_000, paid))
-  accept_quotes(ann, wei, id)
-  id
-}
 
 // Gives what Ann's office owes, and what Wei's bears alone.
 fn outcome(clerk: TestClient, id: Str) -> (Money, Money) {
@@ -48,7 +27,7 @@ test "a requote adds a charge once it's accepted, and what was paid meanwhile st
     with scenarios {
   play(() => {
     (ann, wei) = two_offices()
-    id = book_freight(ann, wei, collected: 5_500)
+    id = book_quotes_accepted(ann, wei, collected: 5_500)
     expect save_figures(wei, id, one_charge(2_100, none)) fails e
       and e.message.contains("can't be raised")
     requote(wei, id, NewQuote { charges: single(2_000).charges + [container] })
@@ -69,7 +48,7 @@ test "a requote adds a charge once it's accepted, and what was paid meanwhile st
 test "a requote has to be higher, and ends with another or with a lower quote" with scenarios {
   play(() => {
     (ann, wei) = two_offices()
-    id = book_freight(ann, wei)
+    id = book_quotes_accepted(ann, wei)
     expect requote(wei, id, single(2_000)) fails e and e.message.contains("has to come to more")
     requote(wei, id, single(2_500))
     first = requote_of(ann, id)
@@ -124,8 +103,8 @@ fn post_requote(clerk: TestClient, id: Str, ids: [Int], quoted: Str, reason: Str
 test "an agreement outlasts a requote, and shrinks if the overrun falls below it" with scenarios {
   play(() => {
     (ann, wei) = two_offices()
-    id = book_freight(ann, wei, paid: 2_200)
-    ann.send(Server.overruns.agree(their_overrun(ann, id)))
+    id = book_quotes_accepted(ann, wei, paid: 2_200)
+    agree_to_share(ann, id)
     save_figures(wei, id, one_charge(2_000, 2_450))
     wei.send(Server.overruns.ask(own_overrun(wei, id), "Congestion"))
     requote(wei, id, single(2_100))
@@ -144,7 +123,7 @@ test "a requote doesn't hold up a close, and is a correction if it's accepted la
     with scenarios {
   play(() => {
     (ann, wei) = two_offices(:manager)
-    id = book_freight(ann, wei)
+    id = book_quotes_accepted(ann, wei)
     save_final(wei, id, one_charge(2_000, 2_450))
     requote(wei, id, single(2_300))
     shown = requote_of(ann, id)
@@ -166,7 +145,7 @@ test "only the other office answers a requote, and only its own makes or withdra
     with scenarios {
   play(() => {
     (ann, wei) = two_offices()
-    id = book_freight(ann, wei)
+    id = book_quotes_accepted(ann, wei)
     expect ann.send(Server.requotes.ask(their_quote(ann, id), single(2_500), "Fuel")) fails e
       and e.kind is :forbidden
     requote(wei, id, single(2_500))
@@ -231,7 +210,7 @@ test "when an acceptance races with a higher requote and a payment, only what wa
     with scenarios {
   play(() => {
     (ann, wei) = two_offices()
-    id = book_freight(ann, wei)
+    id = book_quotes_accepted(ann, wei)
     requote(wei, id, single(2_500))
     paying = Edit.of(one_charge(2_000, none), one_charge(2_000, 2_600))
     attempts = [
@@ -251,12 +230,10 @@ test "when an acceptance races with a higher requote and a payment, only what wa
 
 // ## A new price for a changed booking
 
-// Ann has proposed air, and Wei has answered with 6,500.
-fn book_priced(ann: TestClient, wei: TestClient) -> Text {
-  id = book_freight(ann, wei, collected: 9_000)
+// Ann proposes air, and Wei answers with 6,500.
+fn price_air(ann: TestClient, wei: TestClient, id: Str) {
   edit_details(ann, id, by_mode(:air))
   answer_with(wei, id, single(6_500))
-  id
 }
 
 fn mode_and_quote(clerk: TestClient, id: Str) -> Text {
@@ -268,7 +245,8 @@ fn mode_and_quote(clerk: TestClient, id: Str) -> Text {
 test "the booking office accepts the price and its own change together" with scenarios {
   play(() => {
     (ann, wei) = two_offices()
-    id = book_priced(ann, wei)
+    id = book_quotes_accepted(ann, wei, collected: 9_000)
+    price_air(ann, wei, id)
     expect mode_and_quote(ann, id) == "sea 2000.00"
     expect work_of(ann) == ([:needs_answer], [:waiting])
     expect work_of(wei) == ([:needs_figures], [:requoted])
@@ -284,7 +262,8 @@ test "a proposal goes on waiting if its price is declined, withdrawn or replaced
   ending = each(0..4)
   play(() => {
     (ann, wei) = two_offices()
-    id = book_priced(ann, wei)
+    id = book_quotes_accepted(ann, wei, collected: 9_000)
+    price_air(ann, wei, id)
     (price, proposal) = (requote_of(ann, id), waiting_on(ann, id).value.proposal)
     match ending {
       0 => ann.send(Server.requotes.decline(price, "Too much"))
@@ -304,7 +283,8 @@ test "a price ends with its proposal, however that ends, and a plain requote doe
   (ending, is_price) = (each(0..8), each(true, false))
   play(() => {
     (ann, wei) = two_offices(:manager)
-    id = book_priced(ann, wei)
+    id = book_quotes_accepted(ann, wei, collected: 9_000)
+    price_air(ann, wei, id)
     if not is_price { requote(wei, id, single(6_500)) }
     if ending == 0 { save_final(wei, id, one_charge(2_000, 2_000)) }
     (shown, proposed) = (requote_of(ann, id), waiting_on(wei, id))
@@ -335,7 +315,7 @@ test "a price ends with its proposal, however that ends, and a plain requote doe
 test "a colleague who hasn't seen the price can't accept the change without it" with scenarios {
   play(() => {
     (ann, wei) = two_offices()
-    id = book_freight(ann, wei)
+    id = book_quotes_accepted(ann, wei)
     edit_details(ann, id, by_mode(:air))
     unpriced = waiting_on(wei, id)
     answer_with(wei, id, single(6_500))
@@ -369,7 +349,7 @@ test "a price needs a quote, and the other office's proposal of new details, as 
 test "if the change is no longer allowed, nor is its price accepted" with scenarios {
   play(() => {
     (ann, wei) = two_offices()
-    id = book_freight(ann, wei)
+    id = book_quotes_accepted(ann, wei)
     edit_details(ann, id, by_mode(:air, "HAM-2"))
     answer_with(wei, id, single(6_500))
     other = book(wei, "HAM-2", in_november)
@@ -388,7 +368,8 @@ test "when accepting a price races with declining its proposal, both changes are
     with scenarios {
   play(() => {
     (ann, wei) = two_offices()
-    id = book_priced(ann, wei)
+    id = book_quotes_accepted(ann, wei, collected: 9_000)
+    price_air(ann, wei, id)
     attempts = [
       ann.new_call(Server.requotes.accept(requote_of(ann, id), 6_500)),
       wei.new_call(Server.proposals.decline(waiting_on(wei, id), "It's too heavy")),
@@ -407,7 +388,7 @@ test "one office requotes, and the other sees old beside new, and accepts after 
   set_time_limit(2m)
   play(() => {
     (ann, wei) = two_offices()
-    id = book_freight(ann, wei, collected: 5_500)
+    id = book_quotes_accepted(ann, wei, collected: 5_500)
     his = wei.open_tab("/shipments/{id}")
     his.click("Requote")
     his.click("Send the requote")
@@ -454,7 +435,7 @@ test "the history has a requote that was withdrawn, and one that was declined"
   set_time_limit(2m)
   play(() => {
     (ann, wei) = two_offices()
-    id = book_freight(ann, wei)
+    id = book_quotes_accepted(ann, wei)
     save_final(wei, id, one_charge(2_000, 2_500))
     requote(wei, id, single(2_500))
     his = wei.open_tab("/shipments/{id}")
@@ -482,7 +463,7 @@ test "a requote that's replaced while it's on the screen isn't accepted" with sc
   is_confirming = each(true, false)
   play(() => {
     (ann, wei) = two_offices()
-    id = book_freight(ann, wei)
+    id = book_quotes_accepted(ann, wei)
     requote(wei, id, single(2_500))
     tab = ann.open_tab("/shipments/{id}")
     if is_confirming { tab.click("Accept the requote") }
@@ -500,7 +481,7 @@ test "a requote's form takes in a colleague's new charge, and keeps what was typ
   set_time_limit(2m)
   play(() => {
     (ann, wei) = two_offices()
-    id = book_freight(ann, wei)
+    id = book_quotes_accepted(ann, wei)
     tab = wei.open_tab("/shipments/{id}")
     tab.click("Requote")
     tab.type("New quote 1", "2500")
@@ -521,7 +502,7 @@ test "one office names a price for air, and the other declines it and accepts th
   set_time_limit(2m)
   play(() => {
     (ann, wei) = two_offices()
-    id = book_freight(ann, wei, collected: 9_000)
+    id = book_quotes_accepted(ann, wei, collected: 9_000)
     edit_details(ann, id, by_mode(:air))
     for (price, is_accepted) in [("7,000", false), ("6,500", true)] {
       his = wei.open_tab("/shipments/{id}")
@@ -562,7 +543,7 @@ test "a price that's typed for air isn't sent for rail, until the form has shown
   set_time_limit(2m)
   play(() => {
     (ann, wei) = two_offices()
-    id = book_freight(ann, wei)
+    id = book_quotes_accepted(ann, wei)
     edit_details(ann, id, by_mode(:air))
     tab = wei.open_tab("/shipments/{id}")
     tab.click("Name a new price")
@@ -585,7 +566,7 @@ test "on a phone, a charge's old and new quotes are side by side, below its name
   set_time_limit(2m)
   play(() => {
     (ann, wei) = two_offices()
-    tab = wei.open_tab("/shipments/{book_freight(ann, wei)}")
+    tab = wei.open_tab("/shipments/{book_quotes_accepted(ann, wei)}")
     tab.resize(390, 800)
     tab.click("Requote")
     (name, was) = (tab.bounding_box("Charge 1"), tab.bounding_box(css(".old-quote")))
@@ -596,17 +577,11 @@ test "on a phone, a charge's old and new quotes are side by side, below its name
 
 // ## The limit that an acceptance is for
 
-// Wei has paid 2,450 on an accepted quote of 2,000, and Ann has agreed to share the 450.
-fn book_agreed(ann: TestClient, wei: TestClient) -> Text {
-  id = book_freight(ann, wei, paid: 2_450)
-  ann.send(Server.overruns.agree(their_overrun(ann, id)))
-  id
-}
-
 test "when an acceptance races with a payment, no more is shared than its limit" with scenarios {
   play(() => {
     (ann, wei) = two_offices()
-    id = book_agreed(ann, wei)
+    id = book_quotes_accepted(ann, wei, paid: 2_450)
+    agree_to_share(ann, id)
     requote(wei, id, single(2_450))
     paying = Edit.of(one_charge(2_000, 2_450), one_charge(2_000, 2_900))
     attempts = [
@@ -626,7 +601,8 @@ test "the question for a requote or a price counts what will be left of an agree
   is_price = each(false, true)
   play(() => {
     (ann, wei) = two_offices()
-    id = book_agreed(ann, wei)
+    id = book_quotes_accepted(ann, wei, paid: 2_450)
+    agree_to_share(ann, id)
     save_figures(wei, id, one_charge(2_000, 2_900))
     if is_price {
       edit_details(ann, id, by_mode(:air))
@@ -650,7 +626,8 @@ test "a payment while the question is open stops the acceptance only if it raise
   is_agreed = each(true, false)
   play(() => {
     (ann, wei) = two_offices()
-    id = if is_agreed { book_agreed(ann, wei) } else { book_freight(ann, wei, paid: 2_450) }
+    id = book_quotes_accepted(ann, wei, paid: 2_450)
+    if is_agreed { agree_to_share(ann, id) }
     requote(wei, id, single(2_450))
     tab = ann.open_tab("/shipments/{id}")
     tab.click("Accept the requote")

@@ -4,12 +4,11 @@ import server/access_test { Customer }
 import server/scenarios { TestClient, anonymous }
 import server/two_worlds
 import ../share/figures { Charge }
-import ./closing { book_ready }
 import ./main { play }
-import ./overruns { book_with_overrun }
-import ./support/samples { by_mode, december, february, november, one_charge, single }
+import ./support/example { book_both_quoted, book_ready }
+import ./support/samples { by_mode, december, february, in_february, november, one_charge, single }
 import ./support/steps {
-  accept_quotes, answer_with, book, close_month, customer_of, deal_of, edit_details, file_of,
+  answer_with, book, close_month, customer_of, deal_of, edit_details, file_of, make_ready,
   own_overrun, rename_from, requote, requote_of, save_figures, save_final, tally_of, their_overrun,
   their_quote, waiting_on,
 }
@@ -33,7 +32,8 @@ test "a clerk can't tell what someone's email address is" with scenarios {
   set_time_limit(20m)
   two_worlds.run(play, worlds => {
     (admin, bo, wei) = (signed_in("admin"), invited("bo"), invited("wei", :partner, :manager))
-    id = book_with_two_overruns(bo, wei)
+    id = book(bo, "HAM-1")
+    overspend_both(bo, wei, id)
     _ = worlds.secretly_either(
       owner: admin,
       outsiders: [bo, anonymous()],
@@ -48,7 +48,8 @@ test "the other office can't tell what's in a note, and nor can its admin" with 
   set_time_limit(20m)
   two_worlds.run(play, worlds => {
     (admin, wei) = (signed_in("admin"), invited("wei", :partner, :manager))
-    id = book_with_two_overruns(admin, wei)
+    id = book(admin, "HAM-1")
+    overspend_both(admin, wei, id)
     _ = worlds.secretly_either(
       owner: wei,
       outsiders: [admin],
@@ -63,7 +64,8 @@ test "nor can it tell whether a shipment has a note" with scenarios {
   set_time_limit(20m)
   two_worlds.run(play, worlds => {
     (admin, wei) = (signed_in("admin"), invited("wei", :partner, :manager))
-    (id, other) = (book_with_two_overruns(admin, wei), book(wei, "SHA-2"))
+    (id, other) = (book(admin, "HAM-1"), book(wei, "SHA-2"))
+    overspend_both(admin, wei, id)
     _ = worlds.secretly_either(
       owner: wei,
       outsiders: [admin],
@@ -74,13 +76,15 @@ test "nor can it tell whether a shipment has a note" with scenarios {
   })
 }
 
-// Books a shipment that's ready for February, on which the forwarder is due.
-fn book_with_two_overruns(forwarder: TestClient, partner: TestClient) -> Text {
-  id = book(forwarder, "HAM-1")
-  save_final(forwarder, id, one_charge(400, 450))
-  save_final(partner, id, one_charge(2_000, 2_200, collected: 3_000))
-  accept_quotes(forwarder, partner, id)
-  id
+// Makes the shipment ready, with an overrun on each side. The forwarder is then due.
+fn overspend_both(forwarder: TestClient, partner: TestClient, id: Str) {
+  make_ready(
+    forwarder,
+    partner,
+    id,
+    one_charge(400, 450),
+    one_charge(2_000, 2_200, collected: 3_000),
+  )
 }
 
 // The leak tests can't make these requests up, since each has to match what's on the screen. So
@@ -210,7 +214,7 @@ fn set_up_users(name: Str) -> Customer {
 
 // The access test can't find these requests by itself, since each depends on the one before.
 fn work_on_a_shipment(forwarder: TestClient, partner: TestClient, reference: Str) {
-  id = book_with_overrun(forwarder, partner, reference)
+  id = book_both_quoted(forwarder, partner, reference, in_february, paid: 2_200)
   forwarder.send(Server.quotes.decline(their_quote(forwarder, id), "It's too high"))
   forwarder.send(Server.quotes.accept(their_quote(forwarder, id), 2_000))
 

@@ -1,36 +1,15 @@
 import test_tabs { BrowserTab, css }
-import server/scenarios { TestClient, becomes_true, kill, start }
-import ./closing { book_ready }
+import server/scenarios { becomes_true, kill, start }
 import ./main { play }
 import ./overruns
 import ./payments
-import ./requotes { book_requoted }
+import ./support/example { book_ready, two_months }
 import ./support/samples { by_mode, february, in_november, january, november, one_charge, single }
 import ./support/steps {
   accept_quotes, answer_with, book, close_month, edit_details, own_overrun, requote, save_figures,
   save_final,
 }
 import ./support/users { admin_of, invited, name_offices, two_offices }
-
-// January is closed, with 2,300 due to Shanghai. In February, Hamburg is due 40 from a refund on
-// that shipment, owes 2,300 on one with an overrun, and is due 650 on one that lost 100 and went 30
-// over Hamburg's own quote. A fourth is waiting for Hamburg's figures. Ann and Wei are managers.
-pub fn two_months() -> (TestClient, TestClient) {
-  (ann, wei) = two_offices(:manager)
-  refunded = book_ready(ann, wei, "HAM-1", "2027-01-10")
-  _ = close_month(ann, january)
-  save_final(wei, refunded, one_charge(2_000, 1_920))
-
-  overspent = book_ready(ann, wei, "HAM-2", "2027-02-05", paid: 2_200)
-  wei.send(Server.overruns.ask(own_overrun(wei, overspent), "Port congestion"))
-  losing = book(wei, "SHA-3", "2027-02-20")
-  save_final(ann, losing, one_charge(700, 730))
-  save_final(wei, losing, one_charge(300, 300, collected: 900))
-  slow = book(wei, "SHA-4", "2027-02-25")
-  save_final(wei, slow, one_charge(50, 50))
-  for id in [losing, slow] { accept_quotes(ann, wei, id) }
-  (ann, wei)
-}
 
 test "a manager reads the month's lines and closes it" with scenarios, test_tabs {
   play(() => {
@@ -61,8 +40,8 @@ test "a waiting requote on one of the lines gets a warning, and doesn't hold up 
     with scenarios, test_tabs {
   play(() => {
     (ann, wei) = two_offices(:manager)
-    _ = book_requoted(ann, wei)
-    _ = book_ready(ann, wei, "HAM-2", in_november)
+    requote(wei, book_ready(ann, wei, paid: 2_450), single(2_300))
+    _ = book_ready(ann, wei, "HAM-2")
     left_out = book(ann, "HAM-3", in_november)
     save_figures(wei, left_out, one_charge(2_000, none))
     requote(wei, left_out, single(2_300))
@@ -194,7 +173,7 @@ test "a close goes through if an office is renamed while it's being confirmed, w
     with scenarios, test_tabs {
   play(() => {
     (ann, wei) = two_offices(:manager)
-    _ = book_ready(ann, wei, "HAM-1", in_november, paid: 2_450)
+    _ = book_ready(ann, wei, paid: 2_450)
     (admin, tab) = (admin_of(:partner), ann.open_tab("/statements/2026-11"))
     tab.click("Close the month")
     expect tab.has_text(css("dialog"), "Hamburg owes Shanghai $2,300.00.")
@@ -242,7 +221,7 @@ test "a corrected shipment shows only what's left to settle" with scenarios, tes
 test "both offices see the partner's overrun on the statement's line" with scenarios, test_tabs {
   play(() => {
     (ann, wei) = two_offices()
-    _ = book_ready(ann, wei, "HAM-1", "2026-11-10", paid: 2_450)
+    _ = book_ready(ann, wei, paid: 2_450)
     (hers, his) = (ann.open_tab("/statements/2026-11"), wei.open_tab("/statements/2026-11"))
     expect hers.texts(css(".lines .figure"))[1..3] == ["$0.00", "-$450.00"]
     expect his.texts(css(".lines .figure"))[1..3] == ["-$450.00", "$0.00"]

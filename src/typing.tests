@@ -2,7 +2,8 @@
 import test_tabs { css }
 import server/scenarios
 import ./main { play }
-import ./overruns { book_with_overrun }
+import ./overruns
+import ./support/example { book_both_quoted }
 import ./support/samples { by_mode, one_charge, single }
 import ./support/steps { book, edit_details, own_overrun, requote, save_figures }
 import ./support/users { two_offices }
@@ -12,7 +13,7 @@ test "no click outside a dialog, or on another tab, throws away what was typed"
   set_time_limit(2m)
   play(() => {
     (ann, wei) = two_offices(:manager)
-    id = book_with_overrun(ann, wei)
+    id = book_both_quoted(ann, wei, paid: 2_200)
     wei.send(Server.overruns.ask(own_overrun(wei, id), "Congestion"))
     save_figures(ann, id, one_charge(400, 450))
     requote(wei, id, single(2_100))

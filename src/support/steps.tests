@@ -37,8 +37,13 @@ pub fn work_of(clerk: TestClient) -> (List<Status>, List<Status>) {
 // ## Bookings and proposals
 
 // Returns the shipment's id.
-pub fn book(clerk: TestClient, reference: Str, departs_on: Str = in_february) -> Text {
-  clerk.send(Server.bookings.add(sample_details(reference, departs_on)))
+pub fn book(
+  clerk: TestClient,
+  reference: Str,
+  departs_on: Str = in_february,
+  customer: Name = "Nordic Tools",
+) -> Text {
+  clerk.send(Server.bookings.add(Details { ..sample_details(reference, departs_on), customer }))
 }
 
 pub fn edit_details(clerk: TestClient, id: Str, wanted: Details) {
@@ -93,6 +98,13 @@ pub fn accept_quotes(ann: TestClient, wei: TestClient, id: Str) {
   }
 }
 
+// Both offices make these their final figures, and accept each other's quotes.
+pub fn make_ready(ann: TestClient, wei: TestClient, id: Str, hers: Figures, his: Figures) {
+  save_final(ann, id, hers)
+  save_final(wei, id, his)
+  accept_quotes(ann, wei, id)
+}
+
 // ## Requotes
 
 pub fn requote(clerk: TestClient, id: Str, wanted: NewQuote) {
@@ -118,6 +130,10 @@ pub fn own_overrun(clerk: TestClient, id: Str) -> Seen<Overrun> {
 
 pub fn their_overrun(clerk: TestClient, id: Str) -> Seen<Overrun> {
   Seen.of(file_of(clerk, id).theirs.overrun)
+}
+
+pub fn agree_to_share(clerk: TestClient, id: Str) {
+  clerk.send(Server.overruns.agree(their_overrun(clerk, id)))
 }
 
 // ## Months
