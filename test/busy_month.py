@@ -1,24 +1,16 @@
 #!/usr/bin/env python3
 """Runs a busy month through the built server, with the largest figures that it accepts."""
-import re
 import tempfile
 import time
 from concurrent.futures import ThreadPoolExecutor
 from decimal import Decimal
 
-from support.server import PASSWORD, Client, eventually, running_in, signed_in
+from support.server import eventually, invite_partner, running_in, signed_in
 
 SHIPMENTS = 1000
 LARGEST = "99999999.99"
 HIGHEST_LIMIT = "2999999999.70"
 LONGEST_REASON = "𠮷" * 300
-
-
-def invite_partner(admin, log):
-    admin.call("people/invite", name="Wei", email="wei@example.com", office="partner", role="admin")
-    link = eventually(lambda: re.search(r"/reset#(\w+)", log.read_text()))
-    Client().call("reset/set_password", code=link[1], password=PASSWORD)
-    return signed_in("wei@example.com")
 
 
 def add_shipment(forwarder, partner, number):

@@ -5,11 +5,7 @@ That release wrote support/before_renames.tar.gz. The forwarder booked HAM-1 for
 HAM-2 for "NORDIK TOOLS", which are on the closed statement for November 2026. HAM-3 is for "Nordik
 Tools" too, and is ready for December. The partner is due 2,300 on each.
 """
-import subprocess
-import tempfile
-from pathlib import Path
-
-from support.server import eventually, running_in, signed_in
+from support.server import eventually, running_in, signed_in, unpacked
 
 
 def lines_of(client, month):
@@ -36,9 +32,7 @@ def check_renamed():
     assert lines_of(partner, "2026-12") == [("Nordic Tools", "2300.00")]
 
 
-with tempfile.TemporaryDirectory() as folder:
-    saved = Path(__file__).resolve().parent / "support/before_renames.tar.gz"
-    subprocess.run(["tar", "-xzf", saved, "--no-same-owner", "-C", folder], check=True)
+with unpacked("before_renames.tar.gz") as folder:
     with running_in(folder):
         rename_saved_customer()
         check_renamed()

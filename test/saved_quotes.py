@@ -5,11 +5,7 @@ That release wrote support/before_answers.tar.gz. The forwarder booked three shi
 2026, and on each it quoted and paid 400, collected 3,000 and is final. On HAM-1 the partner quoted
 and paid 2,000 and is final, on HAM-2 it quoted 2,000, unpaid, and on HAM-3 it has entered nothing.
 """
-import subprocess
-import tempfile
-from pathlib import Path
-
-from support.server import eventually, running_in, signed_in
+from support.server import eventually, running_in, signed_in, unpacked
 
 
 def check_saved_quotes():
@@ -41,8 +37,6 @@ def check_saved_quotes():
         assert forwarder.call("shipments/get", id=row["id"])["status"] == status
 
 
-with tempfile.TemporaryDirectory() as folder:
-    saved = Path(__file__).resolve().parent / "support/before_answers.tar.gz"
-    subprocess.run(["tar", "-xzf", saved, "--no-same-owner", "-C", folder], check=True)
+with unpacked("before_answers.tar.gz") as folder:
     with running_in(folder):
         check_saved_quotes()

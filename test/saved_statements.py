@@ -6,11 +6,7 @@ partner. HAM-1 is on the closed statement for November 2026. On HAM-2 and HAM-3,
 with no charges and had accepted Shanghai's quote of 2,000, and both were canceled. Shanghai then
 restored HAM-3, paid the 2,000 and is final.
 """
-import subprocess
-import tempfile
-from pathlib import Path
-
-from support.server import eventually, running_in, signed_in
+from support.server import eventually, running_in, signed_in, unpacked
 
 SAVED = {"forwarder": "Hamburg", "partner": "Shanghai", "currency": "usd"}
 SWAPPED = SAVED | {"forwarder": "Shanghai", "partner": "Hamburg"}
@@ -29,9 +25,7 @@ def check_restoring(forwarder, partner):
     assert [line["reference"] for line in partner.call("statements/get", month="2026-12")["lines"]] == ["HAM-3"]
 
 
-with tempfile.TemporaryDirectory() as folder:
-    saved = Path(__file__).resolve().parent / "support/before_closed_names.tar.gz"
-    subprocess.run(["tar", "-xzf", saved, "--no-same-owner", "-C", folder], check=True)
+with unpacked("before_closed_names.tar.gz") as folder:
     with running_in(folder):
         partner = eventually(lambda: signed_in("wei@example.com"))
         check_names(partner, SAVED)

@@ -1,10 +1,9 @@
 """Fills the books through the built server, and opens its screens in Chromium to measure them."""
 import json
-import re
 from contextlib import contextmanager
 from pathlib import Path
 
-from .server import PASSWORD, PORT, Client, eventually, signed_in
+from .server import PORT, eventually, invite_partner, signed_in
 
 A4_WIDTH = 718
 MEASURING = [Path(__file__).with_name(name).read_text() for name in ["unreadable.js", "labels.js"]]
@@ -15,10 +14,7 @@ def two_offices(log, forwarder_name, partner_name, currency):
     terms = forwarder.call("account/me")["terms"]
     named = {"forwarder": forwarder_name, "partner": partner_name, "currency": currency}
     forwarder.call("partnership/update", change={"was": terms, "now": named})
-    forwarder.call("people/invite", name="Wei", email="wei@example.com", office="partner", role="admin")
-    link = eventually(lambda: re.search(r"/reset#(\w+)", log.read_text()))
-    Client().call("reset/set_password", code=link[1], password=PASSWORD)
-    return forwarder, signed_in("wei@example.com")
+    return forwarder, invite_partner(forwarder, log)
 
 
 def save_final(office, id, figures):

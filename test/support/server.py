@@ -2,7 +2,9 @@
 import http.client
 import json
 import os
+import re
 import subprocess
+import tempfile
 import time
 from contextlib import contextmanager
 from pathlib import Path
@@ -46,6 +48,23 @@ def signed_in(email):
     client = Client()
     client.call("account/sign_in", email=email, password=PASSWORD)
     return client
+
+
+def invite_partner(admin, log):
+    """Makes Wei the partner's admin, by the link in the server's log, and signs him in."""
+    admin.call("people/invite", name="Wei", email="wei@example.com", office="partner", role="admin")
+    link = eventually(lambda: re.search(r"/reset#(\w+)", log.read_text()))
+    Client().call("reset/set_password", code=link[1], password=PASSWORD)
+    return signed_in("wei@example.com")
+
+
+@contextmanager
+def unpacked(archive):
+    """Gives a temporary folder with the data that an earlier release left in this archive."""
+    with tempfile.TemporaryDirectory() as folder:
+        saved = Path(__file__).with_name(archive)
+        subprocess.run(["tar", "-xzf", saved, "--no-same-owner", "-C", folder], check=True)
+        yield folder
 
 
 @contextmanager
