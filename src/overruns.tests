@@ -4,10 +4,10 @@ import test_tabs { css }
 import server/scenarios { becomes_true, wait }
 import ./main { play }
 import ./sides
-import ./support/example { book_both_quoted }
-import ./support/samples { one_charge }
+import ./support/example { book_both_quoted, book_ready }
+import ./support/samples { november, one_charge }
 import ./support/steps {
-  agree_to_share, deal_of, file_of, own_overrun, save_figures, shipment_due_to_partner,
+  agree_to_share, close_month, deal_of, file_of, own_overrun, save_figures, shipment_due_to_partner,
   their_overrun,
 }
 import ./support/users { two_offices }
@@ -178,5 +178,25 @@ test "nor is one whose growth arrives with the reply to the clerk's own comment"
     wait(20s)
     tab.click("Share it")
     expect file_of(wei, id).ours.agreed == 0 and tab.has_text(css("body"), "has changed since")
+  })
+}
+
+test "a settled shipment's history has the request that was declined, with both reasons"
+    with scenarios, test_tabs {
+  play(() => {
+    (ann, wei) = two_offices(:manager)
+    id = book_ready(ann, wei, paid: 2_450)
+    wei.send(Server.overruns.ask(own_overrun(wei, id), "Storage"))
+    ann.send(Server.overruns.decline(their_overrun(ann, id), "It was announced"))
+    _ = close_month(ann, november)
+    tab = ann.open_tab("/shipments/{id}")
+    expect tab.is_visible("Hamburg owed Shanghai $2,300.00")
+    expect tab.texts(css(".timeline :is(li > span, p)"))[..5] == [
+      "Ann put it on the November 2026 statement",
+      "Ann declined to share $450.00",
+      "“It was announced”",
+      "Wei asked to share $450.00",
+      "“Storage”",
+    ]
   })
 }

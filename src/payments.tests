@@ -5,8 +5,8 @@ import ../share/figures { Figures }
 import ./main { play }
 import ./statements
 import ./support/example { two_months }
-import ./support/samples { february, january }
-import ./support/steps { book, close_month, save_final }
+import ./support/samples { february, in_november, january, november }
+import ./support/steps { book, close_month, make_ready, save_final }
 import ./support/users { invited, two_offices }
 
 test "the office that's due confirms the payment, and nobody else can" with scenarios, test_tabs {
@@ -58,6 +58,20 @@ test "a month that comes to nothing doesn't wait for a payment" with scenarios {
     expect ann.send(Server.statements.get(february)).phase is :even
     for manager in [ann, wei] {
       expect manager.send(Server.payments.confirm(february)) fails e and e.kind is :forbidden
+    }
+  })
+}
+
+test "nor does its statement offer either manager one to confirm" with scenarios, test_tabs {
+  play(() => {
+    (ann, wei) = two_offices(:manager)
+    id = book(ann, "HAM-1", in_november)
+    make_ready(ann, wei, id, Figures { collected: 100 }, Figures { collected: 100 })
+    _ = close_month(ann, november)
+    for manager in [ann, wei] {
+      tab = manager.open_tab("/statements/2026-11")
+      expect tab.is_visible("Neither office owes anything") and tab.is_visible("Nothing to pay")
+      expect not tab.is_visible("Confirm payment")
     }
   })
 }

@@ -1,10 +1,14 @@
 import test_tabs { css }
 import server/scenarios
+import ../share/details { Details }
 import ../share/figures { Charge, Figures, Money }
+import ./bookings
 import ./main { play }
 import ./support/example { book_both_quoted }
-import ./support/samples { one_charge }
-import ./support/steps { agree_to_share, book, cancel_together, save_figures }
+import ./support/samples { by_mode, in_november, one_charge }
+import ./support/steps {
+  agree_to_share, book, cancel_together, edit_details, save_figures, save_final,
+}
 import ./support/users { two_offices }
 
 test "both offices read a comment, but only one reads its note" with scenarios, test_tabs {
@@ -59,6 +63,29 @@ test "the history says who changed what, with the newest first" with scenarios, 
     expect tab.texts(css(".timeline p"))[0]
       == "Cost: $2,200.00 → $2,050.00 Shared overrun: $200.00 → $50.00 "
         + "Freight (quoted $2,000.00, paid $2,200.00) → Freight (quoted $2,000.00, paid $2,050.00)"
+  })
+}
+
+test "the history has an edit, a cancellation, a restore, and a side that's finished and reopened"
+    with scenarios, test_tabs {
+  play(() => {
+    (ann, _) = two_offices(:manager)
+    id = book(ann, "HAM-1", in_november)
+    edit_details(ann, id, Details { ..by_mode(:sea), destination: "Kiel" })
+    ann.send(Server.bookings.cancel(id))
+    ann.send(Server.bookings.restore(id))
+    save_final(ann, id, Figures {})
+    tab = ann.open_tab("/shipments/{id}")
+    tab.click("Reopen")
+    expect tab.texts(css(".timeline :is(li > span, p)")) == [
+      "Ann reopened their figures",
+      "Ann marked their figures final",
+      "Ann restored the shipment",
+      "Ann canceled the shipment",
+      "Ann changed the details",
+      "To: Bremen → Kiel",
+      "Ann booked the shipment",
+    ]
   })
 }
 

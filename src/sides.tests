@@ -324,6 +324,52 @@ test "an office is warned before it finishes with no quote" with scenarios, test
   })
 }
 
+test "removing a charge lowers the quote once that's confirmed, and goes in the history"
+    with scenarios, test_tabs {
+  play(() => {
+    (ann, wei) = two_offices(:manager)
+    id = book(ann, "HAM-1", in_november)
+    freight = Charge { id: 1, name: "Freight", quoted: 1_800 }
+    trucking = Charge { id: 2, name: "Trucking", quoted: 200 }
+    save_figures(wei, id, Figures { charges: [freight, trucking] })
+    tab = wei.open_tab("/shipments/{id}")
+    tab.click("Edit figures")
+    tab.click("Remove charge 1")
+    tab.click("Save figures")
+    expect tab.is_visible("Is $200.00 your whole quote?")
+    tab.click("Save this quote")
+    expect file_of(wei, id).ours.figures.charges == [trucking]
+    expect tab.texts(css(".office-partner td")) == ["Trucking", "$200.00", "—"]
+    expect tab.texts(css(".timeline p"))[0]
+      .ends_with("Removed Freight (quoted $1,800.00, not paid)")
+  })
+}
+
+test "both forms stop at 30 charges, and a requote can only name or remove one that it adds"
+    with scenarios, test_tabs {
+  set_time_limit(2m)
+  is_requote = each(false, true)
+  play(() => {
+    (ann, wei) = two_offices(:manager)
+    id = book(ann, "HAM-1", in_november)
+    charges = List.filled_by(29, i => Charge { id: i, name: "Fee {i}", quoted: 10 })
+    save_figures(wei, id, Figures { charges })
+    tab = wei.open_tab("/shipments/{id}")
+    tab.click(if is_requote { "Requote" } else { "Edit figures" })
+    expect not tab.is_disabled("Add a charge")
+    tab.click("Add a charge")
+    expect tab.is_disabled("Add a charge") and tab.is_focused("Charge 30")
+    for number in 1..=30 {
+      is_fixed = is_requote and number < 30
+      expect tab.is_visible("Remove charge {number}") != is_fixed
+      expect (tab.attribute("Charge {number}", "readonly") is not none) == is_fixed
+    }
+
+    tab.click("Remove charge 30")
+    expect not tab.is_disabled("Add a charge") and not tab.is_visible("Charge 30")
+  })
+}
+
 test "on a phone, Quoted and Paid come below the charge's name" with scenarios, test_tabs {
   play(() => {
     (ann, _) = two_offices()

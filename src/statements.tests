@@ -1,13 +1,14 @@
 import test_tabs { BrowserTab, css }
 import server/scenarios { becomes_true, kill, start }
+import ../share/figures { Figures }
 import ./main { play }
 import ./overruns
 import ./payments
 import ./support/example { book_ready, two_months }
 import ./support/samples { by_mode, february, in_november, january, november, one_charge, single }
 import ./support/steps {
-  accept_quotes, answer_with, book, close_month, edit_details, own_overrun, requote, save_figures,
-  save_final,
+  accept_quotes, answer_with, book, close_month, edit_details, make_ready, own_overrun, requote,
+  save_figures, save_final,
 }
 import ./support/users { admin_of, invited, name_offices, two_offices }
 
@@ -215,6 +216,21 @@ test "a corrected shipment shows only what's left to settle" with scenarios, tes
     expect tab.is_visible("This correction goes on the February 2027 statement")
     _ = close_month(ann, february)
     expect becomes_true(15s, () => tab.is_visible("Hamburg owed Shanghai $2,260.00"))
+  })
+}
+
+test "a statement halves a loss, and its odd cent falls in the booking office's favor"
+    with scenarios, test_tabs {
+  play(() => {
+    (ann, wei) = two_offices(:manager)
+    id = book(ann, "HAM-1", in_november)
+    make_ready(ann, wei, id, one_charge(400.01, 400.01), Figures { collected: 300 })
+    tab = ann.open_tab("/statements/2026-11")
+    expect tab.is_visible("Shanghai owes Hamburg $350.01")
+    expect tab.is_visible("Shared loss of $100.01 on 1 shipment")
+    expect tab.texts(css(".worksheet thead th"))[1..3] == ["Hamburg", "Shanghai"]
+    expect tab.texts(css(".worksheet tbody tr:nth-child(4) > *"))[..3]
+      == ["Half of the shared loss", "-$50.00", "-$50.01"]
   })
 }
 
