@@ -231,11 +231,11 @@ pub fn Viewer.check_may_answer_quote(self, author: Office) {
 
 // ## Overruns
 
-pub fn Viewer.check_may_ask_for(self, author: Office) {
+pub fn Viewer.check_may_ask_to_share(self, author: Office) {
   if author != @office { fail calls.forbidden("That isn't your office's overrun.") }
 }
 
-pub fn Viewer.check_may_answer(self, author: Office) {
+pub fn Viewer.check_may_answer_overrun(self, author: Office) {
   if author == @office {
     fail calls.forbidden("Only the other office can decide whether to share your overrun.")
   }

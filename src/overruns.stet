@@ -4,12 +4,10 @@ import calls { Seen }
 import server/backend { Tx }
 import ../share/figures { Money, cents_quoted, cents_spent }
 import ../share/offices { Office }
+import ../share/reason { Reason }
 import ./model/shipment { Shipment }
 import ./model/side { Side }
 import ./state { State }
-
-pub type Reason = Text
-  where not it.is_blank() and it.char_count() <= 300, "Give a reason, in up to 300 characters."
 
 // `office` is its author, and `unshared` is how much of it they bear alone.
 pub data Overrun { shipment_id: Text, office: Office, quoted: Money, cost: Money, unshared: Money }
@@ -33,9 +31,10 @@ pub fn Overrun.new(shipment_id: Str, saved: Shipment, office: Office) -> Overrun
 export mutation ask(edit db: State, edit tx: Tx, seen: Seen<Overrun>, reason: Reason) {
   Overrun { shipment_id, office, unshared, .. } = seen.value
   actor = db.actor(tx)
-  actor.check_may_ask_for(office)
+  actor.check_may_ask_to_share(office)
   saved = db.active_shipment(actor, shipment_id)
-  var ours = side_as_seen(saved, seen)
+  check_overrun_as_shown(saved, seen)
+  var ours = saved.side(office)
   if ours.request is :asked(_) { fail calls.invalid("Your office has already asked.") }
 
   ours.request = :asked(reason)
@@ -73,9 +72,10 @@ export mutation agree(edit db: State, edit tx: Tx, seen: Seen<Overrun>) {
 
   Overrun { shipment_id, office, unshared, .. } = seen.value
   actor = db.actor(tx)
-  actor.check_may_answer(office)
+  actor.check_may_answer_overrun(office)
   saved = db.active_shipment(actor, shipment_id)
-  var theirs = side_as_seen(saved, seen)
+  check_overrun_as_shown(saved, seen)
+  var theirs = saved.side(office)
   theirs.agree(unshared)
   db.save_shipment(edit tx, actor, shipment_id, saved.with_side(office, theirs), :agreed(unshared))
 }
@@ -83,9 +83,10 @@ export mutation agree(edit db: State, edit tx: Tx, seen: Seen<Overrun>) {
 export mutation decline(edit db: State, edit tx: Tx, seen: Seen<Overrun>, reason: Reason) {
   Overrun { shipment_id, office, unshared, .. } = seen.value
   actor = db.actor(tx)
-  actor.check_may_answer(office)
+  actor.check_may_answer_overrun(office)
   saved = db.active_shipment(actor, shipment_id)
-  var theirs = side_as_seen(saved, seen)
+  check_overrun_as_shown(saved, seen)
+  var theirs = saved.side(office)
   if theirs.request is not :asked(_) {
     fail calls.invalid("There's no request waiting for an answer.")
   }
@@ -100,13 +101,11 @@ export mutation decline(edit db: State, edit tx: Tx, seen: Seen<Overrun>, reason
   )
 }
 
-// Returns the side that has this overrun, if there still is one and it hasn't changed.
-fn side_as_seen(saved: Shipment, seen: Seen<Overrun>) -> Side {
+fn check_overrun_as_shown(saved: Shipment, seen: Seen<Overrun>) {
   current = Overrun(seen.value.shipment_id, saved, seen.value.office)
   seen.check_unchanged(
     current,
     message: "This overrun has changed since you saw it. Check the new amount.",
   )
   if current.unshared == 0 { fail calls.invalid("There's no overrun left to share.") }
-  saved.side(current.office)
 }

@@ -4,10 +4,10 @@ import calls { Seen }
 import server/backend { Tx }
 import ../share/details { Details }
 import ../share/figures { Money, total_of }
+import ../share/reason { Reason }
 import ./bookings { check_change, make_change }
 import ./model/shipment { Proposal, Shipment }
 import ./model/side { Side }
-import ./overruns { Reason }
 import ./state { State }
 
 // `booking` is what the proposal would change. `price` is the total that the other office has asked
@@ -43,7 +43,7 @@ export mutation accept(edit db: State, edit tx: Tx, seen: Seen<ProposalFile>) {
   (id, change) = (seen.value.shipment_id, seen.value.proposal.change)
   actor = db.actor(tx)
   saved = db.others_booking(actor, id)
-  check_is_waiting(saved, seen)
+  check_proposal_as_shown(saved, seen)
   check_change(db, actor, id, saved, change)
   make_change(edit db, edit tx, actor, id, saved, change, :accepted(saved.details, change))
 }
@@ -54,7 +54,7 @@ export mutation decline(edit db: State, edit tx: Tx, seen: Seen<ProposalFile>, r
   (id, change) = (seen.value.shipment_id, seen.value.proposal.change)
   actor = db.actor(tx)
   saved = db.others_booking(actor, id)
-  check_is_waiting(saved, seen)
+  check_proposal_as_shown(saved, seen)
   ended = saved.with_proposal(none)
   db.save_shipment(edit tx, actor, id, ended, :turned_down(saved.details, change, reason))
 }
@@ -65,12 +65,12 @@ export mutation withdraw(edit db: State, edit tx: Tx, seen: Seen<ProposalFile>) 
   (id, change) = (seen.value.shipment_id, seen.value.proposal.change)
   actor = db.actor(tx)
   saved = db.own_booking(actor, id)
-  check_is_waiting(saved, seen)
+  check_proposal_as_shown(saved, seen)
   ended = saved.with_proposal(none)
   db.save_shipment(edit tx, actor, id, ended, :withdrew(saved.details, change))
 }
 
-pub fn check_is_waiting(saved: Shipment, seen: Seen<ProposalFile>) {
+pub fn check_proposal_as_shown(saved: Shipment, seen: Seen<ProposalFile>) {
   current = file_for(seen.value.shipment_id, saved)
     else fail calls.invalid("That proposal is no longer waiting.")
   seen.check_unchanged(

@@ -5,9 +5,9 @@ import server/backend { Tx }
 import ../share/details { Deal, is_deal_of }
 import ../share/figures { Money, QuotedCharge, cents_quoted, is_quoted_as }
 import ../share/offices { Office }
+import ../share/reason { Reason }
 import ./model/shipment { Shipment }
 import ./model/side { OpenQuote, Side }
-import ./overruns { Reason }
 import ./state { State }
 
 // `office` is its author. What was paid or collected is left out, since it may change meanwhile.
@@ -38,7 +38,7 @@ export mutation accept(edit db: State, edit tx: Tx, seen: Seen<Quote>, limit: Mo
   claim succeeds
     == (row is some(was)
       and (old db).office_of(tx.user_id) == shown.office.other()
-      and is_as_shown(was, shown)
+      and is_quote_as_shown(was, shown)
       and was.side(shown.office).open_quote is not none
       and cents_quoted(was.side(shown.office).figures) > 0
       and cents_quoted(was.side(shown.office).figures) + was.side(shown.office).agreed.units
@@ -48,7 +48,8 @@ export mutation accept(edit db: State, edit tx: Tx, seen: Seen<Quote>, limit: Mo
   actor = db.actor(tx)
   actor.check_may_answer_quote(office)
   saved = db.active_shipment(actor, shipment_id)
-  var theirs = side_as_quoted(saved, seen)
+  check_quote_as_shown(saved, seen)
+  var theirs = saved.side(office)
   if not theirs.needs_acceptance() { fail calls.invalid(nothing_waits) }
 
   theirs.accept_quote()
@@ -63,7 +64,7 @@ export mutation decline(edit db: State, edit tx: Tx, seen: Seen<Quote>, reason: 
   claim if succeeds {
     (old db).shipment_row(shown.shipment_id) is some(was)
       and (old db).office_of(tx.user_id) == shown.office.other()
-      and is_as_shown(was, shown)
+      and is_quote_as_shown(was, shown)
       and was.side(shown.office).open_quote is some(open)
       and db.shipment_row(shown.shipment_id) == was.with_side(shown.office, Side {
         ..was.side(shown.office),
@@ -75,7 +76,8 @@ export mutation decline(edit db: State, edit tx: Tx, seen: Seen<Quote>, reason: 
   actor = db.actor(tx)
   actor.check_may_answer_quote(office)
   saved = db.active_shipment(actor, shipment_id)
-  var theirs = side_as_quoted(saved, seen)
+  check_quote_as_shown(saved, seen)
+  var theirs = saved.side(office)
   if not theirs.is_quote_waiting() { fail calls.invalid(nothing_waits) }
 
   if edit theirs.open_quote is some(open) { open.refusal = reason }
@@ -85,13 +87,11 @@ export mutation decline(edit db: State, edit tx: Tx, seen: Seen<Quote>, reason: 
 
 const nothing_waits = "That quote isn't waiting for an answer."
 
-// Returns the side that has this quote, if it hasn't changed.
-pub fn side_as_quoted(saved: Shipment, seen: Seen<Quote>) -> Side {
+pub fn check_quote_as_shown(saved: Shipment, seen: Seen<Quote>) {
   seen.check_unchanged(
     Quote(seen.value.shipment_id, saved, seen.value.office),
     message: "This quote or its booking has changed since you saw it. Check it again.",
   )
-  saved.side(seen.value.office)
 }
 
 // The limit isn't part of the quote that was seen, since a payment moves it, and only a rise
@@ -113,7 +113,7 @@ pub spec fn shares_at_most(row: Shipment?, author: Office, limit: Money) -> Bool
 }
 
 // The shipment isn't canceled, and has the quoted charges, mode, route and month that were shown.
-pub spec fn is_as_shown(saved: Shipment, shown: Quote) -> Bool {
+pub spec fn is_quote_as_shown(saved: Shipment, shown: Quote) -> Bool {
   not saved.is_canceled
     and is_deal_of(saved.details, shown.deal)
     and is_quoted_as(saved.side(shown.office).figures, shown.charges)

@@ -15,6 +15,7 @@ import ./support/steps {
   save_final, their_overrun, their_quote, waiting_on, work_of,
 }
 import ./support/users { admin_of, two_offices }
+import ./overruns
 
 test "a quote that's entered with its invoice isn't settled until the other office accepts it"
     with scenarios {

@@ -5,13 +5,13 @@ import server/backend { Tx }
 import ../share/details { Details }
 import ../share/figures { Money, NewQuote, cents_quoted, is_quoted_as, total_of }
 import ../share/offices { Office }
+import ../share/reason { Reason }
 import ./bookings { check_change, make_change }
 import ./model/event { Deed, Requoting }
 import ./model/shipment { Shipment }
 import ./model/side { Requote, Side }
-import ./overruns { Reason }
-import ./proposals { ProposalFile, check_is_waiting }
-import ./quotes { Quote, check_limit, is_as_shown, shares_at_most, side_as_quoted }
+import ./proposals { ProposalFile, check_proposal_as_shown }
+import ./quotes { Quote, check_limit, check_quote_as_shown, is_quote_as_shown, shares_at_most }
 import ./state { State }
 
 // `quote` is what the requote would replace.
@@ -20,6 +20,10 @@ pub data RequoteFile { quote: Quote, requote: Requote }
 pub fn file_for(shipment_id: Str, saved: Shipment, office: Office) -> RequoteFile? {
   requote = try saved.side(office).requote
   RequoteFile { quote: Quote(shipment_id, saved, office), requote }
+}
+
+fn RequoteFile.for_history(self, booking: Details) -> Requoting {
+  Requoting { booking, was: @quote.charges, requote: @requote }
 }
 
 export mutation ask(
@@ -50,7 +54,7 @@ export mutation name_price(
       and only_asks(old db, db, seen.value, wanted, shown)
   }
 
-  check_is_waiting(db.others_booking(db.actor(tx), seen.value.shipment_id), proposed)
+  check_proposal_as_shown(db.others_booking(db.actor(tx), seen.value.shipment_id), proposed)
   :new_details(details) = proposed.value.proposal.change
     else fail calls.invalid("A cancellation can't be answered with a price.")
   requote = Requote { id: tx.new_id(), charges: wanted.charges, reason, for_details: details }
@@ -63,7 +67,8 @@ fn save_requote(edit db: State, edit tx: Tx, seen: Seen<Quote>, requote: Requote
   actor = db.actor(tx)
   actor.check_may_requote_for(office)
   saved = db.active_shipment(actor, shipment_id)
-  ours = side_as_quoted(saved, seen)
+  check_quote_as_shown(saved, seen)
+  ours = saved.side(office)
   check_requote(ours, requote)
 
   changed = saved.with_side(office, Side { ..ours, requote })
@@ -94,7 +99,7 @@ export mutation accept(edit db: State, edit tx: Tx, seen: Seen<RequoteFile>, lim
     (old db).shipment_row(shown.quote.shipment_id) is some(was)
       and db.shipment_row(shown.quote.shipment_id) is some(now)
       and (old db).office_of(tx.user_id) == author.other()
-      and is_waiting_as_shown(was, shown)
+      and is_requote_as_shown(was, shown)
       and is_quoted_as(now.side(author).figures, shown.requote.charges)
       and now.details == (shown.requote.for_details else was.details)
       and now.side(author.other()).figures == was.side(author.other()).figures
@@ -108,7 +113,8 @@ export mutation accept(edit db: State, edit tx: Tx, seen: Seen<RequoteFile>, lim
   actor = db.actor(tx)
   actor.check_may_answer_quote(office)
   saved = db.active_shipment(actor, shipment_id)
-  requoting = as_seen(saved, seen)
+  check_requote_as_shown(saved, seen)
+  requoting = seen.value.for_history(saved.details)
 
   var theirs = saved.side(office)
   was = theirs.totals()
@@ -131,7 +137,8 @@ export mutation decline(edit db: State, edit tx: Tx, seen: Seen<RequoteFile>, re
   actor = db.actor(tx)
   actor.check_may_answer_quote(office)
   saved = db.active_shipment(actor, shipment_id)
-  requoting = as_seen(saved, seen)
+  check_requote_as_shown(saved, seen)
+  requoting = seen.value.for_history(saved.details)
   ended = saved.with_side(office, Side { ..saved.side(office), requote: none })
   db.save_shipment(edit tx, actor, shipment_id, ended, :declined_requote(requoting, reason))
 }
@@ -143,20 +150,19 @@ export mutation withdraw(edit db: State, edit tx: Tx, seen: Seen<RequoteFile>) {
   actor = db.actor(tx)
   actor.check_may_requote_for(office)
   saved = db.active_shipment(actor, shipment_id)
-  requoting = as_seen(saved, seen)
+  check_requote_as_shown(saved, seen)
+  requoting = seen.value.for_history(saved.details)
   ended = saved.with_side(office, Side { ..saved.side(office), requote: none })
   db.save_shipment(edit tx, actor, shipment_id, ended, :withdrew_requote(requoting))
 }
 
-// Returns the requote as the history has it, if it's still waiting just as it was shown.
-fn as_seen(saved: Shipment, seen: Seen<RequoteFile>) -> Requoting {
+fn check_requote_as_shown(saved: Shipment, seen: Seen<RequoteFile>) {
   current = file_for(seen.value.quote.shipment_id, saved, seen.value.quote.office)
     else fail calls.invalid("That requote is no longer waiting.")
   seen.check_unchanged(
     current,
     message: "This requote or its booking has changed since you saw it. Check it again.",
   )
-  Requoting { booking: saved.details, was: current.quote.charges, requote: current.requote }
 }
 
 // ## What the claims say of a shipment
@@ -171,7 +177,7 @@ spec fn only_asks(
 ) -> Bool {
   before.shipment_row(shown.shipment_id) is some(was)
     and after.shipment_row(shown.shipment_id) is some(now)
-    and is_as_shown(was, shown)
+    and is_quote_as_shown(was, shown)
     and now.side(shown.office).requote is some(requote)
     and requote.charges == wanted.charges
     and requote.for_details == for_details
@@ -180,15 +186,15 @@ spec fn only_asks(
     and now == was.with_side(shown.office, Side { ..was.side(shown.office), requote })
 }
 
-spec fn is_waiting_as_shown(saved: Shipment, shown: RequoteFile) -> Bool {
-  is_as_shown(saved, shown.quote) and saved.side(shown.quote.office).requote == shown.requote
+spec fn is_requote_as_shown(saved: Shipment, shown: RequoteFile) -> Bool {
+  is_quote_as_shown(saved, shown.quote) and saved.side(shown.quote.office).requote == shown.requote
 }
 
 // The requote that was shown has gone, and its shipment is otherwise as it was.
 spec fn only_ends(before: State, after: State, shown: RequoteFile) -> Bool {
   Quote { shipment_id, office, .. } = shown.quote
   before.shipment_row(shipment_id) is some(was)
-    and is_waiting_as_shown(was, shown)
+    and is_requote_as_shown(was, shown)
     and after.shipment_row(shipment_id)
       == was.with_side(office, Side { ..was.side(office), requote: none })
 }

@@ -14,6 +14,7 @@ import ./support/steps {
   waiting_on, work_of,
 }
 import ./support/users { admin_of, two_offices }
+import ./overruns
 
 // Gives what Ann's office owes, and what Wei's bears alone.
 fn outcome(clerk: TestClient, id: Str) -> (Money, Money) {

@@ -22,7 +22,7 @@ export mutation enter(
   var ours = saved.side(actor.office)
   entered = change.over(ours.figures)
   if entered == ours.figures { return entered }
-  if not ours.has_quoted and not entered.charges.is_empty() { check_deal(saved, deal) }
+  if not ours.has_quoted and not entered.charges.is_empty() { check_deal_as_shown(saved, deal) }
 
   (was, charges) = (ours.totals(), entered.changes_since(ours.figures))
   ours.enter(entered, tx.now)
@@ -52,14 +52,14 @@ export mutation set_final(
   var ours = saved.side(actor.office)
   seen.check_unchanged(ours.figures)
   if ours.is_final == is_final { return }
-  if is_final and not ours.has_quoted { check_deal(saved, deal) }
+  if is_final and not ours.has_quoted { check_deal_as_shown(saved, deal) }
 
   if is_final { ours.mark_final(tx.now) } else { ours.is_final = false }
   changed = saved.with_side(actor.office, ours)
   db.save_shipment(edit tx, actor, id, changed, if is_final { :marked_final } else { :reopened })
 }
 
-fn check_deal(saved: Shipment, shown: Deal) {
+fn check_deal_as_shown(saved: Shipment, shown: Deal) {
   if saved.details.deal() != shown {
     fail calls.invalid(
       "The mode, route or month has just changed, so nothing was saved. Check that your quote still holds."

@@ -1,6 +1,6 @@
 // Asks for the reason that goes with a request or a refusal.
 import widgets/dialog
-import ../../src/overruns { Reason }
+import ../../share/reason { Reason }
 
 pub view ReasonDialog(title: Text, question: Text, on.send: Reason, on.close) {
   fn send(reason: Reason) {

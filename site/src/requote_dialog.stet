@@ -3,8 +3,8 @@ import editing { Draft }
 import icons { Icon }
 import widgets/dialog
 import ../../share/figures { NewQuote, QuotedCharge, max_charges, total_of }
+import ../../share/reason { Reason }
 import ../../src/account { Me }
-import ../../src/overruns { Reason }
 import ./marks { Figure }
 import ./wording { money, their_name }
 
