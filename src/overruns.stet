@@ -43,7 +43,7 @@ export mutation ask(edit db: State, edit tx: Tx, seen: Seen<Overrun>, reason: Re
     actor,
     shipment_id,
     saved.with_side(office, ours),
-    :asked(unshared, reason),
+    :asked_to_share(unshared, reason),
   )
 }
 
@@ -77,7 +77,13 @@ export mutation agree(edit db: State, edit tx: Tx, seen: Seen<Overrun>) {
   check_overrun_as_shown(saved, seen)
   var theirs = saved.side(office)
   theirs.agree(unshared)
-  db.save_shipment(edit tx, actor, shipment_id, saved.with_side(office, theirs), :agreed(unshared))
+  db.save_shipment(
+    edit tx,
+    actor,
+    shipment_id,
+    saved.with_side(office, theirs),
+    :agreed_to_share(unshared),
+  )
 }
 
 export mutation decline(edit db: State, edit tx: Tx, seen: Seen<Overrun>, reason: Reason) {
@@ -97,7 +103,7 @@ export mutation decline(edit db: State, edit tx: Tx, seen: Seen<Overrun>, reason
     actor,
     shipment_id,
     saved.with_side(office, theirs),
-    :declined(unshared, reason),
+    :declined_to_share(unshared, reason),
   )
 }
 

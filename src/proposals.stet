@@ -45,7 +45,7 @@ export mutation accept(edit db: State, edit tx: Tx, seen: Seen<ProposalFile>) {
   saved = db.others_booking(actor, id)
   check_proposal_as_shown(saved, seen)
   check_change(db, actor, id, saved, change)
-  make_change(edit db, edit tx, actor, id, saved, change, :accepted(saved.details, change))
+  make_change(edit db, edit tx, actor, id, saved, change, :accepted_proposal(saved.details, change))
 }
 
 export mutation decline(edit db: State, edit tx: Tx, seen: Seen<ProposalFile>, reason: Reason) {
@@ -56,7 +56,7 @@ export mutation decline(edit db: State, edit tx: Tx, seen: Seen<ProposalFile>, r
   saved = db.others_booking(actor, id)
   check_proposal_as_shown(saved, seen)
   ended = saved.with_proposal(none)
-  db.save_shipment(edit tx, actor, id, ended, :turned_down(saved.details, change, reason))
+  db.save_shipment(edit tx, actor, id, ended, :declined_proposal(saved.details, change, reason))
 }
 
 export mutation withdraw(edit db: State, edit tx: Tx, seen: Seen<ProposalFile>) {
@@ -67,7 +67,7 @@ export mutation withdraw(edit db: State, edit tx: Tx, seen: Seen<ProposalFile>) 
   saved = db.own_booking(actor, id)
   check_proposal_as_shown(saved, seen)
   ended = saved.with_proposal(none)
-  db.save_shipment(edit tx, actor, id, ended, :withdrew(saved.details, change))
+  db.save_shipment(edit tx, actor, id, ended, :withdrew_proposal(saved.details, change))
 }
 
 pub fn check_proposal_as_shown(saved: Shipment, seen: Seen<ProposalFile>) {

@@ -17,15 +17,15 @@ pub fn summary_of(me: Me, deed: Deed) -> Text {
     :entered_figures(_, _) | :changed_figures(_, _, _) => "entered figures"
     :marked_final => "marked their figures final"
     :reopened => "reopened their figures"
-    :asked(amount, _) => "asked to share {money(me, amount)}"
-    :agreed(amount) => "agreed to share {money(me, amount)}"
-    :declined(amount, _) => "declined to share {money(me, amount)}"
+    :asked_to_share(amount, _) => "asked to share {money(me, amount)}"
+    :agreed_to_share(amount) => "agreed to share {money(me, amount)}"
+    :declined_to_share(amount, _) => "declined to share {money(me, amount)}"
     :settled(month) => "put it on the {month_title(month)} statement"
     :commented(_) => "commented"
     :proposed(_, change) => "proposed to {aim_of(change)}"
-    :accepted(_, change) => "accepted the proposal to {aim_of(change)}"
-    :turned_down(_, change, _) => "declined the proposal to {aim_of(change)}"
-    :withdrew(_, change) => "withdrew the proposal to {aim_of(change)}"
+    :accepted_proposal(_, change) => "accepted the proposal to {aim_of(change)}"
+    :declined_proposal(_, change, _) => "declined the proposal to {aim_of(change)}"
+    :withdrew_proposal(_, change) => "withdrew the proposal to {aim_of(change)}"
     :accepted_quote(charges) => "accepted the quote of {money(me, total_of(charges))}"
     :declined_quote(charges, _) => "declined the quote of {money(me, total_of(charges))}"
     :requoted(requoting) => "requoted {rise_of(me, requoting)}"
@@ -61,10 +61,11 @@ pub fn detail_lines(me: Me, deed: Deed) -> List<Text> {
       totals = differences(listed_totals(me, was), listed_totals(me, now))
       totals + charges.map(change => change_text(me, change))
     }
-    :asked(_, text) | :declined(_, text) | :commented(text) => ["“{text}”"]
-    :proposed(booking, change) | :accepted(booking, change) | :withdrew(booking, change) =>
-      changed_values(booking, change)
-    :turned_down(booking, change, reason) => changed_values(booking, change) + ["“{reason}”"]
+    :asked_to_share(_, text) | :declined_to_share(_, text) | :commented(text) => ["“{text}”"]
+    :proposed(booking, change)
+      | :accepted_proposal(booking, change)
+      | :withdrew_proposal(booking, change) => changed_values(booking, change)
+    :declined_proposal(booking, change, reason) => changed_values(booking, change) + ["“{reason}”"]
     :accepted_quote(charges) => [quote_text(me, charges)]
     :declined_quote(charges, reason) => [quote_text(me, charges), "“{reason}”"]
     :requoted(requoting) => requote_lines(me, requoting) + ["“{requoting.requote.reason}”"]

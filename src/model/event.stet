@@ -1,5 +1,7 @@
 // An entry in a shipment's history.
+import json { Json }
 import time { YearMonth }
+import server/store
 import /share/details { BookingChange, Details }
 import /share/figures { ChargeChange, Money, QuotedCharge }
 import /share/offices { Office }
@@ -18,15 +20,15 @@ pub type Deed =
   | changed_figures(was: Totals, now: Totals, charges: List<ChargeChange>)
   | marked_final
   | reopened
-  | asked(amount: Money, reason: Text)
-  | agreed(amount: Money)
-  | declined(amount: Money, reason: Text)
+  | asked_to_share(amount: Money, reason: Text)
+  | agreed_to_share(amount: Money)
+  | declined_to_share(amount: Money, reason: Text)
   | settled(month: YearMonth)
   | commented(text: Text)
   | proposed(booking: Details, change: BookingChange)
-  | accepted(booking: Details, change: BookingChange)
-  | turned_down(booking: Details, change: BookingChange, reason: Text)
-  | withdrew(booking: Details, change: BookingChange)
+  | accepted_proposal(booking: Details, change: BookingChange)
+  | declined_proposal(booking: Details, change: BookingChange, reason: Text)
+  | withdrew_proposal(booking: Details, change: BookingChange)
   | accepted_quote(charges: List<QuotedCharge>)
   | declined_quote(charges: List<QuotedCharge>, reason: Text)
   | requoted(Requoting)
@@ -34,5 +36,24 @@ pub type Deed =
   | declined_requote(requoting: Requoting, reason: Text)
   | withdrew_requote(Requoting)
   | renamed_customer(was: Text, now: Text)
+
+// Saved histories have these six under their first names, and so do replies.
+pub Deed is store.Row {
+  asked_to_share as "asked"
+  agreed_to_share as "agreed"
+  declined_to_share as "declined"
+  accepted_proposal as "accepted"
+  declined_proposal as "turned_down"
+  withdrew_proposal as "withdrew"
+}
+
+pub Deed is Json {
+  asked_to_share as "asked"
+  agreed_to_share as "agreed"
+  declined_to_share as "declined"
+  accepted_proposal as "accepted"
+  declined_proposal as "turned_down"
+  withdrew_proposal as "withdrew"
+}
 
 pub data Event { author_id: Text, office: Office, at: Moment, deed: Deed }
