@@ -28,7 +28,7 @@ pub fn Viewer.check_admin(self) {
   if not @is_admin() { fail calls.forbidden("Only an admin can do that.") }
 }
 
-pub fn State.terms(self, _viewer: Viewer) -> Partnership { @partnership }
+pub fn State.present_partnership(self, _viewer: Viewer) -> Partnership { @partnership }
 
 // ## People
 
@@ -249,7 +249,9 @@ pub fn State.statement(self, _viewer: Viewer, month: YearMonth) -> Statement? {
 }
 
 // Gives the offices' names and their currency, as this month's statement has them.
-pub fn State.terms_in(self, _viewer: Viewer, month: YearMonth) -> Partnership { @terms_for(month) }
+pub fn State.statement_partnership(self, _viewer: Viewer, month: YearMonth) -> Partnership {
+  @partnership_in(month)
+}
 
 pub fn State.receipt(self, _viewer: Viewer, month: YearMonth) -> Signature? { @receipts.get(month) }
 

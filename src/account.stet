@@ -1,10 +1,20 @@
 // Signing in, and a user's own account.
+import json { Json }
 import server/backend { Password, Session, User }
 import ../share/offices { Office, Partnership }
 import ./state { database, State }
 
 // What every screen needs, to word things from its reader's side.
-pub data Me { name: Text, office: Office, is_manager: Bool, is_admin: Bool, terms: Partnership }
+pub data Me {
+  name: Text,
+  office: Office,
+  is_manager: Bool,
+  is_admin: Bool,
+  partnership: Partnership,
+}
+
+// The reply has the field under its first name.
+pub Me is Json { partnership as "terms" }
 
 export query me(user: User, db: State) -> Me {
   viewer = db.viewer(user)
@@ -13,7 +23,7 @@ export query me(user: User, db: State) -> Me {
     office: viewer.office,
     is_manager: viewer.is_manager(),
     is_admin: viewer.is_admin(),
-    terms: db.terms(viewer),
+    partnership: db.present_partnership(viewer),
   }
 }
 

@@ -52,8 +52,8 @@ test "two references, or the offices' names, clash just when they read the same"
       expect is_renaming_refused == (left_out is none)
       expect book(admin, wanted) fails e and e.message.contains("already a shipment")
 
-      terms = admin.send(Server.account.me()).terms
-      naming = Edit.of(terms, Partnership { ..terms, forwarder: taken, partner: wanted })
+      present = admin.send(Server.account.me()).partnership
+      naming = Edit.of(present, Partnership { ..present, forwarder: taken, partner: wanted })
       is_naming_refused = admin.send(Server.partnership.update(naming)) fails _
       expect is_naming_refused == (left_out is none)
     }

@@ -9,15 +9,15 @@ import ./state { State }
 export mutation update(edit db: State, edit tx: Tx, change: Edit<Partnership>) -> Partnership {
   actor = db.actor(tx)
   actor.check_admin()
-  terms = change.over(db.terms(actor))
-  if reading_key(terms.forwarder) == reading_key(terms.partner) {
+  wanted = change.over(db.present_partnership(actor))
+  if reading_key(wanted.forwarder) == reading_key(wanted.partner) {
     fail calls.invalid("Give the two offices different names.")
   }
 
-  if terms.currency != db.terms(actor).currency and db.has_shipments(actor) {
+  if wanted.currency != db.present_partnership(actor).currency and db.has_shipments(actor) {
     fail calls.invalid("The currency can't change now that there are shipments.")
   }
 
-  db.set_partnership(terms)
-  terms
+  db.set_partnership(wanted)
+  wanted
 }

@@ -21,8 +21,9 @@ test "the admin names the offices, and each sees its own name first" with scenar
 test "a manager can't name the offices" with scenarios {
   play(() => {
     mei = invited("mei", :partner, :manager)
-    terms = mei.send(Server.account.me()).terms
-    renaming = Server.partnership.update(Edit.of(terms, Partnership { ..terms, partner: "Ningbo" }))
+    present = mei.send(Server.account.me()).partnership
+    renaming =
+      Server.partnership.update(Edit.of(present, Partnership { ..present, partner: "Ningbo" }))
     expect mei.send(renaming) fails e and e.message == "Only an admin can do that."
   })
 }
@@ -30,7 +31,7 @@ test "a manager can't name the offices" with scenarios {
 test "the currency can change until there's a shipment" with scenarios {
   play(() => {
     admin = signed_in("admin")
-    dollars = admin.send(Server.account.me()).terms
+    dollars = admin.send(Server.account.me()).partnership
     euros = admin.send(Server.partnership.update(Edit.of(dollars, Partnership {
       ..dollars,
       currency: :eur,

@@ -15,8 +15,12 @@ const widths = [360, 1_280, 1_920]
 
 fn offices_in_dirhams() -> (TestClient, TestClient) {
   (offices, admin) = (two_offices(), admin_of(:forwarder))
-  terms = admin.send(Server.account.me()).terms
-  _ = admin.send(Server.partnership.update(Edit.of(terms, Partnership { ..terms, currency: :aed })))
+  present = admin.send(Server.account.me()).partnership
+  _ = admin.send(Server.partnership.update(Edit.of(present, Partnership {
+    ..present,
+    currency: :aed,
+  })))
+
   offices
 }
 

@@ -17,7 +17,7 @@ pub State is saved_state.Stored {
       statements,
       lines,
       receipts,
-      closed_terms,
+      former_partnerships,
       former_references,
       notes,
     } = after
@@ -224,10 +224,10 @@ pub State is saved_state.Stored {
 
     kept_office_names = tx.keeps_rule(
       "a closed statement keeps the offices' names",
-      closed_terms.all_changes(
-        before.closed_terms,
-        (month, _, now) => before.statements.has(month) and now == before.terms_for(month),
-      ) and (partnership == before.partnership or has_same_terms(before, after)),
+      former_partnerships.all_changes(
+        before.former_partnerships,
+        (month, _, now) => before.statements.has(month) and now == before.partnership_in(month),
+      ) and (partnership == before.partnership or has_same_partnerships(before, after)),
     )
     proved require kept_office_names
 
@@ -398,14 +398,16 @@ fn State.has_same_names(self, was: Shipment, now: Shipment) -> Bool {
   @statements.all().keys().all(month => now.customer_in(month) == was.customer_in(month))
 }
 
-fn has_same_terms(before: State, after: State) -> Bool {
+fn has_same_partnerships(before: State, after: State) -> Bool {
   claim result == every month: YearMonth {
     if before.statements.row(month) is not none {
-      after.terms_for(month) == before.terms_for(month)
+      after.partnership_in(month) == before.partnership_in(month)
     }
   }
 
-  before.statements.all().keys().all(month => after.terms_for(month) == before.terms_for(month))
+  before.statements.all()
+    .keys()
+    .all(month => after.partnership_in(month) == before.partnership_in(month))
 }
 
 fn is_as_proposed(was: Shipment, now: Shipment) -> Bool {

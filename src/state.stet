@@ -63,7 +63,7 @@ pub type State {
   receipts: store.Table<YearMonth, Signature> = store.Table(),  // for the statements that are paid
 
   // What a closed month had, if the offices have been named again since its close.
-  closed_terms: store.Table<YearMonth, Partnership> = store.Table(),
+  former_partnerships: store.Table<YearMonth, Partnership> = store.Table(),
 
   // The id of each shipment that was renamed after its booking office had quoted, by the
   // `reading_key` of the reference that it had.
@@ -73,7 +73,7 @@ pub type State {
   notes: store.Table<(Text, Text), Private<Note>> = store.Table(),
 }
 
-pub State is store.Tables
+pub State is store.Tables { former_partnerships as "closed_terms" }
 
 pub const database = saved_state.Database<State>.new()
 
@@ -86,27 +86,27 @@ pub const store_options: saved_state.Options = saved_state.Options {
   },
 }
 
-fn State.terms_for(self, month: YearMonth) -> Partnership {
-  @closed_terms.get(month) else @partnership
+fn State.partnership_in(self, month: YearMonth) -> Partnership {
+  @former_partnerships.get(month) else @partnership
 }
 
 // ## Changing rows
 
-// The closed months keep the terms that they have. Those are saved here and not at the close, so
+// The closed months keep the partnership that they have. That's saved here and not at the close, so
 // that it covers the months that earlier releases closed.
 pub fn State.set_partnership(edit self, take partnership: Partnership) {
   closed = @statements.all().keys()
   for done, month in closed {
     invariant every other: YearMonth {
-      @closed_terms.row(other)
+      @former_partnerships.row(other)
         == if closed[..done].has(other) {
-          (old self).terms_for(other)
+          (old self).partnership_in(other)
         } else {
-          (old @closed_terms).row(other)
+          (old @former_partnerships).row(other)
         }
     }
 
-    if not @closed_terms.has(month) { @closed_terms.insert(month, @partnership) }
+    if not @former_partnerships.has(month) { @former_partnerships.insert(month, @partnership) }
   }
 
   @partnership = partnership

@@ -629,12 +629,14 @@ test "a closed statement keeps the offices' names" {
 
   var renamed = closed_state()
   renamed.set_partnership(second)
-  expect broken_by(renamed, "ann", :admin, db => db.closed_terms.remove(january)) == rule
-  expect broken_by(renamed, "ann", :admin, db => db.closed_terms.put(january, second)) == rule
+  expect broken_by(renamed, "ann", :admin, db => db.former_partnerships.remove(january)) == rule
+  expect broken_by(renamed, "ann", :admin, db => db.former_partnerships.put(january, second))
+    == rule
 
   // This month would close under names that the offices may no longer have.
-  terms = each(first, second)
-  expect broken_by(renamed, "ann", :admin, db => db.closed_terms.put(february, terms)) == rule
+  early = each(first, second)
+  expect broken_by(renamed, "ann", :admin, db => db.former_partnerships.put(february, early))
+    == rule
 }
 
 test "nothing is settled twice" {

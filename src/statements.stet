@@ -1,6 +1,7 @@
 // Reading the months' statements. One that's still open shows what closing it now would settle.
 import calls
 import fields
+import json { Json }
 import time { YearMonth }
 import server/backend { Now, User }
 import ../share/figures { Money }
@@ -109,7 +110,7 @@ fn Signed.new(db: State, viewer: Viewer, signature: Signature) -> Signed {
 pub data StatementFile {
   month: YearMonth,
   phase: Phase,
-  terms: Partnership,
+  partnership: Partnership,
   total: Split,
   lines: List<LineRow>,
   closed: Signed? = none,
@@ -121,6 +122,9 @@ pub data StatementFile {
   priced: List<Text> = [],      // and of those that have a price, which wouldn't
 }
 
+// The reply has the field under its first name.
+pub StatementFile is Json { partnership as "terms" }
+
 export query get(user: User, now: Now, db: State, month: YearMonth) -> StatementFile {
   viewer = db.viewer(user)
   phase = phase_of(db, viewer, month, now)
@@ -128,7 +132,7 @@ export query get(user: User, now: Now, db: State, month: YearMonth) -> Statement
   StatementFile {
     month,
     phase,
-    terms: db.terms_in(viewer, month),
+    partnership: db.statement_partnership(viewer, month),
     total: closed.total,
     lines: db.lines_of(viewer, month).map(line => LineRow(db, viewer, line)),
     closed: Signed(db, viewer, closed.closed),
@@ -146,7 +150,7 @@ fn open_statement(db: State, viewer: Viewer, month: YearMonth, phase: Phase) -> 
   var file = StatementFile {
     month,
     phase,
-    terms: db.terms_in(viewer, month),
+    partnership: db.statement_partnership(viewer, month),
     total: net(open.lines),
     lines: open.lines.map(line => LineRow(db, viewer, line)),
     waiting: open.waiting.map(id => WaitingRow(viewer.office, id, db.shipment(viewer, id))),

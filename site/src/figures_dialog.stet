@@ -49,7 +49,7 @@ pub view FiguresDialog(me: Me, id: Text, side: SideFile, on.close) {
   }
 
   <dialog.AlertDialog class="figures-dialog" aria-label="Your figures" on.close={on.close()}>
-    <h2>"{our_name(me)}'s figures, in {me.terms.currency.code}"</h2>
+    <h2>"{our_name(me)}'s figures, in {me.partnership.currency.code}"</h2>
     <form
       edits={edit @draft}
       key={id}

@@ -57,7 +57,7 @@ pub view Shell(children: view()) in Layout {
       <div class="row">
         <a class="me" href="/account" aria-label="Your account">
           <Avatar name={@me.name}/>
-          <span>{@me.name}<small class="muted">{@me.terms.name(@me.office)}</small></span>
+          <span>{@me.name}<small class="muted">{@me.partnership.name(@me.office)}</small></span>
         </a>
       </div>
     </header>

@@ -22,7 +22,7 @@ pub view MonthBars(me: Me, months: [MonthRow]) {
               class="bar office-{payer.name}"
               class.we-pay={payer == me.office}
               role="img"
-              aria-label="{me.terms.name(payer)} pays"
+              aria-label="{me.partnership.name(payer)} pays"
               style.width="{percent_of(month.due.abs(), @largest)}%"
             ></div>
           }

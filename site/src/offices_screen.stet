@@ -8,7 +8,7 @@ import ./layout { Field, Shell }
 
 view OfficesScreen() at "/offices" in Shell {
   live me = await Server.account.me()
-  var draft = Draft.of(@me.terms)
+  var draft = Draft.of(@me.partnership)
 
   <title>"Offices"</title>
   <hgroup>

@@ -8,8 +8,8 @@ import ./reason_dialog { ReasonDialog }
 import ./wording { money, their_name }
 
 pub view OverrunNotice(me: Me, side: SideFile) {
-  live author = me.terms.name(side.office)
-  live other = me.terms.name(side.office.other())
+  live author = me.partnership.name(side.office)
+  live other = me.partnership.name(side.office.other())
   live unshared = side.overrun.unshared
 
   <section class="notice" class.shared={@unshared == 0} aria-label="{@author}'s overrun">

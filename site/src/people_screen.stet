@@ -47,7 +47,7 @@ view PeopleScreen() at "/people" in Shell {
   <data_table.Table table={@table} label="People">
     view cell(person, field) {
       match field {
-        "office" => "{@me.terms.name(person.office)}"
+        "office" => "{@me.partnership.name(person.office)}"
         "role" => "{person.role.name}"
         "standing" => <span
           class="status"
@@ -125,7 +125,7 @@ view InviteDialog(me: Me, office: Office, on.close) {
   }
 
   <dialog.AlertDialog aria-label="Invitation" on.close={on.close()}>
-    <h2>"Invite someone to {me.terms.name(office)}"</h2>
+    <h2>"Invite someone to {me.partnership.name(office)}"</h2>
     <form on.submit={await send(form)}>
       <Field label="Their name" name="name" required autocomplete="off"/>
       <Field label="Their email" name="email" type="email" required autocomplete="off"/>

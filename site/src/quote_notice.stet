@@ -11,8 +11,8 @@ import ./reason_dialog { ReasonDialog }
 import ./wording { deal_text, limit_text, money, their_name }
 
 pub view QuoteNotice(me: Me, quote: Quote, open: OpenQuote, limit: SharingLimit) {
-  live author = me.terms.name(quote.office)
-  live other = me.terms.name(quote.office.other())
+  live author = me.partnership.name(quote.office)
+  live other = me.partnership.name(quote.office.other())
 
   <section class="notice quote" aria-label="{@author}'s quote">
     <div>

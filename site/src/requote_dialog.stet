@@ -32,7 +32,7 @@ pub view RequoteDialog(
   }
 
   <dialog.AlertDialog class="figures-dialog" aria-label="Requote" on.close={on.close()}>
-    <h2>"{title}, in {me.terms.currency.code}"</h2>
+    <h2>"{title}, in {me.partnership.currency.code}"</h2>
     <form edits={edit @draft} key={1} on.submit={await send(form)}>
       if not changes.is_empty() { <p class="alert primary">{changes.join("; ")}</p> }
       <p class="muted">

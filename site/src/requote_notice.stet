@@ -17,7 +17,7 @@ import ./wording { deal_text, limit_text, money, their_name }
 pub view RequoteNotice(me: Me, file: RequoteFile, limit: SharingLimit, booking: Details) {
   live decision = calls.deciding_on(file)
   live is_ours = file.quote.office == me.office
-  live author = me.terms.name(file.quote.office)
+  live author = me.partnership.name(file.quote.office)
   live amount = money(me, total_of(file.requote.charges))
   live changes =
     file.requote.for_details.map(wanted => changed_values(booking, :new_details(wanted)).join("; "))

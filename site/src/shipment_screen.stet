@@ -130,7 +130,7 @@ view Heading(me: Me, file: ShipmentFile) {
         <span><ModeIcon mode={@details.mode}/>{@details.route()}</span>
         <span>{@details.customer}</span>
         <span>"Departs {locale.date(@details.departs_on)}"</span>
-        <span>"Booked by {me.terms.name(file.booked_by)}"</span>
+        <span>"Booked by {me.partnership.name(file.booked_by)}"</span>
       </p>
     </hgroup>
     if file.may_cancel and file.proposal?.proposal.change is not some(:cancellation) {

@@ -62,7 +62,7 @@ view ShipmentsScreen(
       >
         <option value="">"All shipments"</option>
         for office in Office.all key office {
-          <option value={office.name}>"Needs {@me.terms.name(office)}"</option>
+          <option value={office.name}>"Needs {@me.partnership.name(office)}"</option>
         }
       </select>
     }

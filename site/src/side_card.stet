@@ -13,7 +13,7 @@ import ./requote_dialog { RequoteDialog }
 import ./wording { money }
 
 pub view SideCard(me: Me, id: Text, side: SideFile, may_edit: Bool) {
-  live name = me.terms.name(side.office)
+  live name = me.partnership.name(side.office)
 
   <section class="card stack side-card office-{side.office.name}" aria-label="{@name}'s figures">
     <div class="row">
@@ -60,7 +60,11 @@ view Charges(me: Me, side: SideFile) {
     data_table.Query { page_size: 50 },
   )
 
-  <data_table.Table table={@table} label="{me.terms.name(side.office)}'s charges" cards={false}>
+  <data_table.Table
+    table={@table}
+    label="{me.partnership.name(side.office)}'s charges"
+    cards={false}
+  >
     view cell(charge, field) {
       match field {
         "name" => "{charge.name}"

@@ -21,7 +21,7 @@ view StatementScreen(month: YearMonth) at "/statements/{month}" in Shell {
   live readiness = await Server.closing.readiness(month)
 
   // Everything here names the offices as the statement does.
-  live me = Me { ..@reader, terms: @file.terms }
+  live me = Me { ..@reader, partnership: @file.partnership }
   live verb = if @file.phase is :paid { "paid" } else { "owes" }
 
   <title>{month_title(month)}</title>
@@ -95,8 +95,8 @@ view StatementScreen(month: YearMonth) at "/statements/{month}" in Shell {
 }
 
 fn why_left_out(me: Me, row: WaitingRow) -> Text {
-  quotes = row.not_accepted.map(office => "{me.terms.name(office)}'s quote isn't accepted.")
-  sides = row.not_final.map(office => "{me.terms.name(office)}'s side isn't final.")
+  quotes = row.not_accepted.map(office => "{me.partnership.name(office)}'s quote isn't accepted.")
+  sides = row.not_final.map(office => "{me.partnership.name(office)}'s side isn't final.")
   (quotes + sides).join(" ")
 }
 

@@ -39,7 +39,7 @@ fn sheet_for(me: Me, file: StatementFile) -> Text {
       line.customer,
       "{line.departs_on}",
       kind,
-      me.terms.currency.code,
+      me.partnership.currency.code,
     ]
     amounts = [
       line.profit,

@@ -6,10 +6,10 @@ import ../../share/figures { Money }
 import ../../src/account { Me }
 import ../../src/shipments { SharingLimit }
 
-pub fn money(me: Me, amount: Money) -> Text { locale.money(amount, me.terms.currency.code) }
+pub fn money(me: Me, amount: Money) -> Text { locale.money(amount, me.partnership.currency.code) }
 
-pub fn our_name(me: Me) -> Text { me.terms.name(me.office) }
-pub fn their_name(me: Me) -> Text { me.terms.name(me.office.other()) }
+pub fn our_name(me: Me) -> Text { me.partnership.name(me.office) }
+pub fn their_name(me: Me) -> Text { me.partnership.name(me.office.other()) }
 
 // Names both offices, so that it reads the same on paper at either one.
 pub fn who_owes(me: Me, due_to_us: Money, verb: Str = "owes") -> Text {

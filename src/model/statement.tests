@@ -660,7 +660,7 @@ fn Trial.compare_lines(self) {
   for plain in @books.closed + @books.drafts() {
     file = @managers[0].send(Server.statements.get(month_at(plain.month)))
     expect (file.closed is not none) == @books.closed.has(plain)
-    expect Office.all.map(office => file.terms.name(office)) == plain.offices
+    expect Office.all.map(office => file.partnership.name(office)) == plain.offices
 
     // A closed statement is in the order of booking, and an open one in the order of departure.
     var lines = List.filled_by(plain.lines.size, i => (plain.lines[i], copy plain.customers[i]))

@@ -13,16 +13,14 @@ import ../roles { Role }
 
 // Names the forwarder Hamburg and the partner Shanghai, and returns Ann and Wei, who work at those.
 pub fn two_offices(role: Role = :clerk) -> (TestClient, TestClient) {
-  admin = signed_in("admin")
-  named = Partnership { forwarder: "Hamburg", partner: "Shanghai", currency: :usd }
-  _ = admin.send(Server.partnership.update(Edit.of(admin.send(Server.account.me()).terms, named)))
+  name_offices(signed_in("admin"), "Hamburg", "Shanghai")
   (invited("Ann", :forwarder, role), invited("Wei", :partner, role))
 }
 
 pub fn name_offices(admin: TestClient, forwarder: Str, partner: Str) {
-  terms = admin.send(Server.account.me()).terms
-  _ = admin.send(Server.partnership.update(Edit.of(terms, Partnership {
-    ..terms,
+  present = admin.send(Server.account.me()).partnership
+  _ = admin.send(Server.partnership.update(Edit.of(present, Partnership {
+    ..present,
     forwarder,
     partner,
   })))
