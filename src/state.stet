@@ -1,8 +1,14 @@
-// What the server saves. rules.stet has the rules that every change follows, and access.stet says
-// who may see and do what.
+// What the server saves. rules.stet leads to the rules that every change follows, and access.stet
+// says who may see and do what.
 part access
 part proofs/settling
 part rules
+part rules/bookings
+part rules/history
+part rules/offices
+part rules/overruns
+part rules/quotes
+part rules/statements
 
 import calls
 import time { YearMonth }

@@ -1,5 +1,5 @@
-// These tests break each rule in rules.stet on purpose. The mutations never do, so nothing else
-// would notice if a rule were weakened or removed.
+// These tests break each rule on purpose, in the order of rules/. The mutations never do, so
+// nothing else would notice if a rule were weakened or removed.
 import system { FakeDisk }
 import ../share/details { BookingChange }
 import ../share/figures { Amount, Charge, Figures, Money }
@@ -26,6 +26,28 @@ fn broken_by_edit(before: State, user_id: Str, make_edit: fn(edit Shipment)) -> 
 
   expect answers.all(answer => answer == answers[0])
   answers[0]
+}
+
+// The forwarder's admin edits the rows, and gives these roles to Li and Bo. Those two can sign in
+// at the partner, and each begins as a clerk.
+fn broken_from_outside(given: [Role], make_change: fn(edit State)) -> Text? {
+  with saved_state.Store = database.open(store_options) {
+    var before = sample()
+    var tx = saved_state.fake_tx("ann", signed_by("ann").at, Role.admin.rank())
+    password = members.hash_password("a-password", database)
+    for i, name in ["li", "bo"] {
+      id = members.add_account(edit tx, "{name}@example.com", password, database).id
+      before.people.put(id, Person { name, office: :partner })
+      if given.get(i) is some(role) {
+        members.set_role(edit tx, id, role.rank(), members.allowed_by_app(), database)
+      }
+    }
+
+    var after = copy before
+    make_change(edit after)
+    saved_state.run_rules(before, after, edit tx)
+    tx.broken_rule.map(rule => "{rule.text()}")
+  }
 }
 
 const own_figures_rule =
@@ -157,12 +179,17 @@ fn force_close(edit db: State, month: YearMonth) {
   db.shipments.put("1", Shipment { ..saved, settled: total })
 }
 
-// ## Offices and people
+// ## Offices
 
 test "only an admin names the offices" {
   expect broken_by(sample(), "ann", :admin, db => { db.partnership.partner = "Ningbo" }) is none
   expect broken_by(sample(), "ann", :manager, db => { db.partnership.partner = "Ningbo" })
     == "only an admin names the offices"
+}
+
+test "the currency is fixed once there's a shipment" {
+  expect broken_by(sample(), "ann", :admin, db => { db.partnership.currency = :eur })
+    == "the currency is fixed once there's a shipment"
 }
 
 test "nobody moves to the other office" {
@@ -181,28 +208,6 @@ test "only an admin or an office's own manager adds or removes its people" {
   expect broken_by(sample(), "ann", :manager, db => db.people.remove("wei")) == rule
 }
 
-// The forwarder's admin edits the rows, and gives these roles to Li and Bo. Those two can sign in
-// at the partner, and each begins as a clerk.
-fn broken_from_outside(given: [Role], make_change: fn(edit State)) -> Text? {
-  with saved_state.Store = database.open(store_options) {
-    var before = sample()
-    var tx = saved_state.fake_tx("ann", signed_by("ann").at, Role.admin.rank())
-    password = members.hash_password("a-password", database)
-    for i, name in ["li", "bo"] {
-      id = members.add_account(edit tx, "{name}@example.com", password, database).id
-      before.people.put(id, Person { name, office: :partner })
-      if given.get(i) is some(role) {
-        members.set_role(edit tx, id, role.rank(), members.allowed_by_app(), database)
-      }
-    }
-
-    var after = copy before
-    make_change(edit after)
-    saved_state.run_rules(before, after, edit tx)
-    tx.broken_rule.map(rule => "{rule.text()}")
-  }
-}
-
 test "an office's people only change from outside to give it an admin that it lacks"
     with Fs, Disk = FakeDisk() {
   rule = "an office's people only change from outside to give it an admin that it lacks"
@@ -215,10 +220,7 @@ test "an office's people only change from outside to give it an admin that it la
   expect broken_from_outside([:admin], db => db.people.remove("wei")) == rule
 }
 
-test "the currency is fixed once there's a shipment" {
-  expect broken_by(sample(), "ann", :admin, db => { db.partnership.currency = :eur })
-    == "the currency is fixed once there's a shipment"
-}
+// ## Bookings
 
 test "a booking only changes as its office wants, and nobody deletes one" {
   rule = "a booking only changes as its office wants, and nobody deletes one"
@@ -232,6 +234,43 @@ test "a booking only changes as its office wants, and nobody deletes one" {
   booked = Shipment { details: sample_details("SHA-2"), booked_by: :partner }
   expect broken_by(sample(), "wei", :clerk, db => db.shipments.put("2", booked)) is none
   expect broken_by(sample(), "ann", :admin, db => db.shipments.put("2", booked)) == rule
+}
+
+test "the other office can make the change that was proposed, and no other" {
+  rule = "a booking only changes as its office wants, and nobody deletes one"
+  by_air = Details { ..sample_details("HAM-1"), mode: :air }
+  by_rail = Details { ..by_air, mode: :rail }
+  editing = with_proposal(sample(), :new_details(by_air))
+  expect broken_by_edit(editing, "wei", saved => rebook(edit saved, by_air)) is none
+  expect broken_by_edit(editing, "", saved => rebook(edit saved, by_air)) == rule
+  expect broken_by_edit(editing, "wei", saved => rebook(edit saved, by_rail)) == rule
+  expect broken_by_edit(editing, "ann", saved => rebook(edit saved, by_air))
+    == "the booking office doesn't change or cancel a quoted deal alone"
+
+  either = each(editing, with_proposal(sample(), :cancellation))
+  both = broken_by_edit(either, "wei", saved => {
+    rebook(edit saved, by_air)
+    cancel(edit saved)
+  })
+
+  expect both == rule
+}
+
+test "a settled shipment's booking is fixed, but for its office renaming the customer" {
+  rule = "a booking only changes as its office wants, and nobody deletes one"
+  settled = closed_state().shipments.get("1") else panic("it's in the sample")
+  renamed = settled.with_customer("Other", january)
+  expect broken_by_edit(closed_state(), "ann", saved => { saved = copy renamed }) is none
+  expect broken_by_edit(closed_state(), each("wei", ""), saved => { saved = copy renamed }) == rule
+
+  start = each(settled, renamed)
+  changed = each(
+    Shipment { ..start, is_canceled: true },
+    Shipment { ..start, details: Details { ..start.details, reference: "HAM-2" } },
+    Shipment { ..start, details: Details { ..start.details, mode: :air } },
+    Shipment { ..renamed, forwarder: Side { ..renamed.forwarder, is_final: false } },
+  )
+  expect broken_by_edit(closed_state(), "ann", saved => { saved = copy changed }) == rule
 }
 
 test "the booking office doesn't change or cancel a quoted deal alone" {
@@ -272,26 +311,6 @@ test "the booking office doesn't change or cancel a quoted deal alone" {
     is none
 }
 
-test "the other office can make the change that was proposed, and no other" {
-  rule = "a booking only changes as its office wants, and nobody deletes one"
-  by_air = Details { ..sample_details("HAM-1"), mode: :air }
-  by_rail = Details { ..by_air, mode: :rail }
-  editing = with_proposal(sample(), :new_details(by_air))
-  expect broken_by_edit(editing, "wei", saved => rebook(edit saved, by_air)) is none
-  expect broken_by_edit(editing, "", saved => rebook(edit saved, by_air)) == rule
-  expect broken_by_edit(editing, "wei", saved => rebook(edit saved, by_rail)) == rule
-  expect broken_by_edit(editing, "ann", saved => rebook(edit saved, by_air))
-    == "the booking office doesn't change or cancel a quoted deal alone"
-
-  either = each(editing, with_proposal(sample(), :cancellation))
-  both = broken_by_edit(either, "wei", saved => {
-    rebook(edit saved, by_air)
-    cancel(edit saved)
-  })
-
-  expect both == rule
-}
-
 test "only the booking office proposes, and a proposal ends when its booking changes or is settled" {
   rule =
     "only the booking office proposes, and a proposal ends when its booking changes or is settled"
@@ -305,19 +324,56 @@ test "only the booking office proposes, and a proposal ends when its booking cha
   expect broken_by_edit(waiting, "wei", saved => { saved.is_canceled = true }) == rule
 }
 
-test "the history is only added to, in one's own name" {
-  rule = "the history is only added to, in one's own name"
-  honest = booking_by("wei", :partner)
-  forged = each(booking_by("ann", :partner), booking_by("wei", :forwarder), Event {
-    ..honest,
-    at: Moment.epoch(),
+test "a reference that was quoted under stays with its shipment" {
+  rule = "a reference that was quoted under stays with its shipment"
+  quoted = quoted_state(:forwarder, one_charge(400, none))
+  var renamed = copy quoted
+  _ = renamed.shipments.update("1", saved => { saved.details.reference = "VOID" })
+  expect broken_by(quoted, "ann", :admin, db => { db = copy renamed }) == rule
+
+  var misheld = copy renamed
+  misheld.hold_reference("HAM-1", "2")
+  expect broken_by(quoted, "ann", :admin, db => { db = copy misheld }) == rule
+
+  renamed.hold_reference("HAM-1", "1")
+  expect broken_by(quoted, "ann", :clerk, db => { db = copy renamed }) is none
+
+  again = Shipment { details: sample_details("ham-1"), booked_by: :forwarder }
+  expect broken_by(renamed, "ann", :admin, db => db.shipments.put("2", again)) == rule
+  expect broken_by(renamed, "ann", :admin, db => db.former_references.remove("ham-1")) == rule
+}
+
+test "a restored shipment is open on both sides" {
+  rule = "a restored shipment is open on both sides"
+  is_own_side_opened = each(false, true)
+  broken = broken_by_edit(canceled_state(), "wei", saved => {
+    saved.is_canceled = false
+    saved.partner.is_final = not is_own_side_opened
   })
 
-  expect broken_by(sample(), "wei", :clerk, db => db.history.put(("1", "b"), honest)) is none
-  expect broken_by(sample(), "wei", :clerk, db => db.history.put(("1", "b"), forged)) == rule
-  expect broken_by(sample(), "wei", :clerk, db => db.history.put(("1", "a"), honest)) == rule
-  expect broken_by(sample(), "ann", :admin, db => db.history.remove(("1", "a"))) == rule
+  expect broken == rule
 }
+
+test "no money has moved on a canceled shipment" {
+  rule = "no money has moved on a canceled shipment"
+  office = each(Office.forwarder, Office.partner)
+  unspent = canceling_state(office, each(one_charge(1_000, none), one_charge(1_000, 0)))
+  expect broken_by_edit(unspent, "wei", saved => cancel(edit saved)) is none
+  spent = canceling_state(office, each(one_charge(1_000, 0.01), Figures { collected: 0.01 }))
+  expect broken_by_edit(spent, "wei", saved => cancel(edit saved)) == rule
+
+  canceled = edited(quoted_state(office, Figures {}), saved => cancel(edit saved))
+  expect broken_by_edit(canceled, "wei", saved => { saved.partner.figures.collected = 0.01 })
+    == rule
+}
+
+test "no requote waits on a canceled shipment" {
+  canceled = edited(quoted_state(:partner, one_charge(1_000, none)), saved => cancel(edit saved))
+  expect broken_by_edit(canceled, "wei", saved => { saved.partner.requote = requote_to(1_100) })
+    == "no requote waits on a canceled shipment"
+}
+
+// ## Quotes
 
 test "only an office changes its own figures" {
   rule = own_figures_rule
@@ -329,6 +385,54 @@ test "only an office changes its own figures" {
 
   // This would fix the forwarder's quote at nothing.
   expect broken_by_edit(sample(), "wei", saved => { saved.forwarder.has_quoted = true }) == rule
+}
+
+test "only restoring lets an office open the other's side, and that leaves its figures" {
+  restored = (canceled_state().shipments.get("1") else panic("it's in the sample")).restored()
+  expect broken_by_edit(canceled_state(), each("ann", "wei"), saved => { saved = copy restored })
+    is none
+  expect broken_by_edit(canceled_state(), "", saved => { saved = copy restored })
+    == own_figures_rule
+
+  var changed = copy restored
+  changed.forwarder.figures.collected = 5
+  expect broken_by_edit(canceled_state(), "wei", saved => { saved = copy changed })
+    == own_figures_rule
+
+  before = each(canceled_state(), ready_state())
+  expect broken_by_edit(before, "wei", saved => { saved.forwarder.is_final = false })
+    == own_figures_rule
+}
+
+test "the other office can put in place just the requote that was asked for" {
+  raised = Side { figures: one_charge(1_100, 1_200), has_quoted: true }
+  expect broken_by_edit(requoted_state(), "ann", saved => { saved.partner = raised }) is none
+  expect broken_by_edit(requoted_state(), "wei", saved => { saved.partner = raised }) == rising_rule
+  expect broken_by_edit(requoted_state(), "", saved => { saved.partner = raised })
+    == own_figures_rule
+  expect broken_by_edit(sample(), "ann", saved => { saved.partner = raised }) == own_figures_rule
+
+  other = each(
+    Side { ..raised, figures: one_charge(1_100.01, 1_200) },
+    Side { ..raised, figures: one_charge(1_099.99, 1_200) },
+    Side { ..raised, figures: one_charge(1_100, 1_100) },
+    Side { ..raised, figures: one_charge(1_100, none) },
+    Side { ..raised, figures: one_charge(1_100, 1_200, collected: 5) },
+    Side { ..raised, is_final: true },
+    Side { ..raised, open_quote: unanswered },
+    Side { ..raised, requote: requote_to(1_100) },
+  )
+  expect broken_by_edit(requoted_state(), "ann", saved => { saved.partner = other })
+    == own_figures_rule
+}
+
+test "nor can it drop a charge that was paid, even if the requote lacks it" {
+  before = edited(requoted_state(), saved => {
+    saved.partner.figures.charges.push(Charge { id: 2, name: "Storage", quoted: 0, paid: 80 })
+  })
+
+  raised = Side { figures: one_charge(1_100, 1_200), has_quoted: true }
+  expect broken_by_edit(before, "ann", saved => { saved.partner = raised }) == own_figures_rule
 }
 
 test "an office never raises its quote alone" {
@@ -362,37 +466,6 @@ test "only the other office accepts a quote, and that's never undone" {
   expect broken_by_edit(sample(), "ann", saved => {
     saved.forwarder = Side { ..first, open_quote: unanswered }
   }) is none
-}
-
-test "the other office can put in place just the requote that was asked for" {
-  raised = Side { figures: one_charge(1_100, 1_200), has_quoted: true }
-  expect broken_by_edit(requoted_state(), "ann", saved => { saved.partner = raised }) is none
-  expect broken_by_edit(requoted_state(), "wei", saved => { saved.partner = raised }) == rising_rule
-  expect broken_by_edit(requoted_state(), "", saved => { saved.partner = raised })
-    == own_figures_rule
-  expect broken_by_edit(sample(), "ann", saved => { saved.partner = raised }) == own_figures_rule
-
-  other = each(
-    Side { ..raised, figures: one_charge(1_100.01, 1_200) },
-    Side { ..raised, figures: one_charge(1_099.99, 1_200) },
-    Side { ..raised, figures: one_charge(1_100, 1_100) },
-    Side { ..raised, figures: one_charge(1_100, none) },
-    Side { ..raised, figures: one_charge(1_100, 1_200, collected: 5) },
-    Side { ..raised, is_final: true },
-    Side { ..raised, open_quote: unanswered },
-    Side { ..raised, requote: requote_to(1_100) },
-  )
-  expect broken_by_edit(requoted_state(), "ann", saved => { saved.partner = other })
-    == own_figures_rule
-}
-
-test "nor can it drop a charge that was paid, even if the requote lacks it" {
-  before = edited(requoted_state(), saved => {
-    saved.partner.figures.charges.push(Charge { id: 2, name: "Storage", quoted: 0, paid: 80 })
-  })
-
-  raised = Side { figures: one_charge(1_100, 1_200), has_quoted: true }
-  expect broken_by_edit(before, "ann", saved => { saved.partner = raised }) == own_figures_rule
 }
 
 test "an office only requotes for itself, and a requote ends when its quote is edited" {
@@ -439,30 +512,15 @@ test "a price is accepted with the change that it answers, or ends with that pro
     == deal_rule
 }
 
-test "no requote waits on a canceled shipment" {
-  canceled = edited(quoted_state(:partner, one_charge(1_000, none)), saved => cancel(edit saved))
-  expect broken_by_edit(canceled, "wei", saved => { saved.partner.requote = requote_to(1_100) })
-    == "no requote waits on a canceled shipment"
+test "final figures are all paid, and their quote is given" {
+  rule = "final figures are all paid, and their quote is given"
+  unpaid = Side { figures: one_charge(1_000, none), has_quoted: true, is_final: true }
+  expect broken_by_edit(sample(), "wei", saved => { saved.partner.is_final = true }) is none
+  expect broken_by_edit(sample(), "wei", saved => { saved.partner = unpaid }) == rule
+  expect broken_by_edit(sample(), "ann", saved => { saved.forwarder.is_final = true }) == rule
 }
 
-test "a reference that was quoted under stays with its shipment" {
-  rule = "a reference that was quoted under stays with its shipment"
-  quoted = quoted_state(:forwarder, one_charge(400, none))
-  var renamed = copy quoted
-  _ = renamed.shipments.update("1", saved => { saved.details.reference = "VOID" })
-  expect broken_by(quoted, "ann", :admin, db => { db = copy renamed }) == rule
-
-  var misheld = copy renamed
-  misheld.hold_reference("HAM-1", "2")
-  expect broken_by(quoted, "ann", :admin, db => { db = copy misheld }) == rule
-
-  renamed.hold_reference("HAM-1", "1")
-  expect broken_by(quoted, "ann", :clerk, db => { db = copy renamed }) is none
-
-  again = Shipment { details: sample_details("ham-1"), booked_by: :forwarder }
-  expect broken_by(renamed, "ann", :admin, db => db.shipments.put("2", again)) == rule
-  expect broken_by(renamed, "ann", :admin, db => db.former_references.remove("ham-1")) == rule
-}
+// ## Overruns
 
 test "only the other office agrees to share an overrun, and never more than there is" {
   rule = "only the other office agrees to share an overrun, and never more than there is"
@@ -490,56 +548,37 @@ test "what's agreed lies between zero and the overrun" {
   expect broken_by_edit(agreed_state(), "wei", saved => set_overrun(edit saved, 900, 0)) is none
 }
 
-test "final figures are all paid, and their quote is given" {
-  rule = "final figures are all paid, and their quote is given"
-  unpaid = Side { figures: one_charge(1_000, none), has_quoted: true, is_final: true }
-  expect broken_by_edit(sample(), "wei", saved => { saved.partner.is_final = true }) is none
-  expect broken_by_edit(sample(), "wei", saved => { saved.partner = unpaid }) == rule
-  expect broken_by_edit(sample(), "ann", saved => { saved.forwarder.is_final = true }) == rule
-}
+// ## History
 
-test "no money has moved on a canceled shipment" {
-  rule = "no money has moved on a canceled shipment"
-  office = each(Office.forwarder, Office.partner)
-  unspent = canceling_state(office, each(one_charge(1_000, none), one_charge(1_000, 0)))
-  expect broken_by_edit(unspent, "wei", saved => cancel(edit saved)) is none
-  spent = canceling_state(office, each(one_charge(1_000, 0.01), Figures { collected: 0.01 }))
-  expect broken_by_edit(spent, "wei", saved => cancel(edit saved)) == rule
-
-  canceled = edited(quoted_state(office, Figures {}), saved => cancel(edit saved))
-  expect broken_by_edit(canceled, "wei", saved => { saved.partner.figures.collected = 0.01 })
-    == rule
-}
-
-test "a restored shipment is open on both sides" {
-  rule = "a restored shipment is open on both sides"
-  is_own_side_opened = each(false, true)
-  broken = broken_by_edit(canceled_state(), "wei", saved => {
-    saved.is_canceled = false
-    saved.partner.is_final = not is_own_side_opened
+test "the history is only added to, in one's own name" {
+  rule = "the history is only added to, in one's own name"
+  honest = booking_by("wei", :partner)
+  forged = each(booking_by("ann", :partner), booking_by("wei", :forwarder), Event {
+    ..honest,
+    at: Moment.epoch(),
   })
 
-  expect broken == rule
+  expect broken_by(sample(), "wei", :clerk, db => db.history.put(("1", "b"), honest)) is none
+  expect broken_by(sample(), "wei", :clerk, db => db.history.put(("1", "b"), forged)) == rule
+  expect broken_by(sample(), "wei", :clerk, db => db.history.put(("1", "a"), honest)) == rule
+  expect broken_by(sample(), "ann", :admin, db => db.history.remove(("1", "a"))) == rule
 }
 
-test "only restoring lets an office open the other's side, and that leaves its figures" {
-  restored = (canceled_state().shipments.get("1") else panic("it's in the sample")).restored()
-  expect broken_by_edit(canceled_state(), each("ann", "wei"), saved => { saved = copy restored })
-    is none
-  expect broken_by_edit(canceled_state(), "", saved => { saved = copy restored })
-    == own_figures_rule
+test "only an office writes its own notes" {
+  note =
+    Private("partner", Note { author_id: "wei", at: Moment.epoch(), text: "Chase the trucker" })
+  expect broken_by(sample(), "wei", :clerk, db => db.notes.put(("1", "a"), note)) is none
+  rule = "only an office writes its own notes"
+  expect broken_by(sample(), "ann", :admin, db => db.notes.put(("1", "a"), note)) == rule
 
-  var changed = copy restored
-  changed.forwarder.figures.collected = 5
-  expect broken_by_edit(canceled_state(), "wei", saved => { saved = copy changed })
-    == own_figures_rule
-
-  before = each(canceled_state(), ready_state())
-  expect broken_by_edit(before, "wei", saved => { saved.forwarder.is_final = false })
-    == own_figures_rule
+  var noted = sample()
+  noted.notes.put(("1", "a"), note)
+  hers = Private("forwarder", Note { author_id: "ann", at: Moment.epoch(), text: "Mine now" })
+  expect broken_by(noted, "ann", :admin, db => db.notes.put(("1", "a"), hers)) == rule
+  expect broken_by(noted, "ann", :admin, db => db.notes.remove(("1", "a"))) == rule
 }
 
-// ## Closing
+// ## Statements
 
 test "only a manager closes a month, once it has ended" {
   rule = "only a manager closes a month, once it has ended"
@@ -587,23 +626,6 @@ test "a closed statement never changes" {
   expect broken_by(closed_state(), "ann", :admin, db => db.lines.put((january, "2"), late)) == rule
 }
 
-test "a settled shipment's booking is fixed, but for its office renaming the customer" {
-  rule = "a booking only changes as its office wants, and nobody deletes one"
-  settled = closed_state().shipments.get("1") else panic("it's in the sample")
-  renamed = settled.with_customer("Other", january)
-  expect broken_by_edit(closed_state(), "ann", saved => { saved = copy renamed }) is none
-  expect broken_by_edit(closed_state(), each("wei", ""), saved => { saved = copy renamed }) == rule
-
-  start = each(settled, renamed)
-  changed = each(
-    Shipment { ..start, is_canceled: true },
-    Shipment { ..start, details: Details { ..start.details, reference: "HAM-2" } },
-    Shipment { ..start, details: Details { ..start.details, mode: :air } },
-    Shipment { ..renamed, forwarder: Side { ..renamed.forwarder, is_final: false } },
-  )
-  expect broken_by_edit(closed_state(), "ann", saved => { saved = copy changed }) == rule
-}
-
 test "a closed statement keeps its customers' names" {
   rule = "a closed statement keeps its customers' names"
   var db = closed_state()
@@ -639,20 +661,6 @@ test "a closed statement keeps the offices' names" {
     == rule
 }
 
-test "nothing is settled twice" {
-  expect broken_by(closed_state(), "ann", :manager, db => force_close(edit db, february))
-    == "nothing is settled twice"
-}
-
-test "a statement's amount is the sum of its lines" {
-  broken = broken_by(ready_state(), "ann", :manager, db => {
-    force_close(edit db, february)
-    _ = db.statements.update(february, closed => { closed.total = Split {} })
-  })
-
-  expect broken == "a statement's amount is the sum of its lines"
-}
-
 test "only a manager of the office that's due confirms a payment" {
   rule = "only a manager of the office that's due confirms a payment"
   receipt = signed_by("wei")
@@ -676,18 +684,16 @@ test "a close or a payment is signed by whoever made it, at that time" {
   expect broken_by(ready_state(), "wei", :manager, db => force_close(edit db, february)) == rule
 }
 
-// ## Notes
+test "nothing is settled twice" {
+  expect broken_by(closed_state(), "ann", :manager, db => force_close(edit db, february))
+    == "nothing is settled twice"
+}
 
-test "only an office writes its own notes" {
-  note =
-    Private("partner", Note { author_id: "wei", at: Moment.epoch(), text: "Chase the trucker" })
-  expect broken_by(sample(), "wei", :clerk, db => db.notes.put(("1", "a"), note)) is none
-  rule = "only an office writes its own notes"
-  expect broken_by(sample(), "ann", :admin, db => db.notes.put(("1", "a"), note)) == rule
+test "a statement's amount is the sum of its lines" {
+  broken = broken_by(ready_state(), "ann", :manager, db => {
+    force_close(edit db, february)
+    _ = db.statements.update(february, closed => { closed.total = Split {} })
+  })
 
-  var noted = sample()
-  noted.notes.put(("1", "a"), note)
-  hers = Private("forwarder", Note { author_id: "ann", at: Moment.epoch(), text: "Mine now" })
-  expect broken_by(noted, "ann", :admin, db => db.notes.put(("1", "a"), hers)) == rule
-  expect broken_by(noted, "ann", :admin, db => db.notes.remove(("1", "a"))) == rule
+  expect broken == "a statement's amount is the sum of its lines"
 }
