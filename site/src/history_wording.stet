@@ -1,11 +1,10 @@
 // Puts an entry of a shipment's history into words.
-import locale
-import ../../share/details { BookingChange, Details }
-import ../../share/figures { Charge, ChargeChange, QuotedCharge, total_of }
+import ../../share/figures { Charge, ChargeChange, total_of }
 import ../../share/split { Totals }
 import ../../src/account { Me }
 import ../../src/shipments { Deed, Requoting }
-import ./wording { money, month_title }
+import ./change_wording { Fact, aim_of, changed_values, differences }
+import ./wording { money, month_title, quote_text }
 
 // This follows the author's name.
 pub fn summary_of(me: Me, deed: Deed) -> Text {
@@ -42,20 +41,10 @@ fn rise_of(me: Me, requoting: Requoting) -> Text {
   "from {money(me, was)} to {money(me, now)}{purpose}"
 }
 
-pub fn aim_of(change: BookingChange) -> Text {
-  if change is :cancellation { "cancel the shipment" } else { "change the details" }
-}
-
-// Gives the old and new value of each detail that would change.
-pub fn changed_values(booking: Details, change: BookingChange) -> List<Text> {
-  :new_details(wanted) = change else return []
-  differences(listed_details(booking), listed_details(wanted))
-}
-
 // Returns no lines if the summary says it all.
 pub fn detail_lines(me: Me, deed: Deed) -> List<Text> {
   match deed {
-    :changed_details(was, now) => differences(listed_details(was), listed_details(now))
+    :changed_details(was, now) => changed_values(was, :new_details(now))
     :entered_figures(was, now) => differences(listed_totals(me, was), listed_totals(me, now))
     :changed_figures(was, now, charges) => {
       totals = differences(listed_totals(me, was), listed_totals(me, now))
@@ -90,10 +79,6 @@ fn requote_lines(me: Me, requoting: Requoting) -> List<Text> {
   charges + changed_values(requoting.booking, :new_details(wanted))
 }
 
-pub fn quote_text(me: Me, charges: [QuotedCharge]) -> Text {
-  charges.map(charge => "{charge.name}: {money(me, charge.quoted)}").join(" · ")
-}
-
 fn change_text(me: Me, change: ChargeChange) -> Text {
   match change {
     :added(charge) => "Added {charge_text(me, charge)}"
@@ -107,19 +92,6 @@ fn charge_text(me: Me, charge: Charge) -> Text {
   "{charge.name} (quoted {money(me, charge.quoted)}, {payment})"
 }
 
-data Fact { label: Text, value: Text }
-
-fn listed_details(details: Details) -> List<Fact> {
-  [
-    Fact { label: "Reference", value: details.reference },
-    Fact { label: "Customer", value: details.customer },
-    Fact { label: "From", value: details.origin },
-    Fact { label: "To", value: details.destination },
-    Fact { label: "Mode", value: details.mode.title },
-    Fact { label: "Departure", value: locale.date(details.departs_on) },
-  ]
-}
-
 fn listed_totals(me: Me, totals: Totals) -> List<Fact> {
   [
     Fact { label: "Quoted", value: money(me, totals.quoted) },
@@ -127,13 +99,4 @@ fn listed_totals(me: Me, totals: Totals) -> List<Fact> {
     Fact { label: "Collected", value: money(me, totals.collected) },
     Fact { label: "Shared overrun", value: money(me, totals.agreed) },
   ]
-}
-
-fn differences(was: [Fact], now: [Fact]) -> List<Text> {
-  var changes = List<Text>()
-  for i, fact in now {
-    if fact != was[i] { changes.push("{fact.label}: {was[i].value} → {fact.value}") }
-  }
-
-  changes
 }

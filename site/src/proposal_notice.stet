@@ -6,7 +6,7 @@ import ../../src/proposals { ProposalFile }
 import ../../src/quotes { Quote }
 import ../../src/requotes
 import ../../src/shipments { SideFile }
-import ./history_wording { aim_of, changed_values }
+import ./change_wording { aim_of, changed_values }
 import ./reason_dialog { ReasonDialog }
 import ./requote_dialog { RequoteDialog }
 import ./wording { money, our_name, their_name }

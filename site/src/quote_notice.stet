@@ -6,9 +6,8 @@ import ../../share/figures { total_of }
 import ../../src/account { Me }
 import ../../src/quotes { Quote }
 import ../../src/shipments { OpenQuote, SharingLimit }
-import ./history_wording { quote_text }
 import ./reason_dialog { ReasonDialog }
-import ./wording { deal_text, limit_text, money, their_name }
+import ./wording { deal_text, limit_text, money, quote_text, their_name }
 
 pub view QuoteNotice(me: Me, quote: Quote, open: OpenQuote, limit: SharingLimit) {
   live author = me.partnership.name(quote.office)

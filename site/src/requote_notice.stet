@@ -9,7 +9,7 @@ import ../../share/figures { Money, total_of }
 import ../../src/account { Me }
 import ../../src/requotes { RequoteFile }
 import ../../src/shipments { SharingLimit }
-import ./history_wording { changed_values }
+import ./change_wording { changed_values }
 import ./marks { Figure }
 import ./reason_dialog { ReasonDialog }
 import ./wording { deal_text, limit_text, money, their_name }

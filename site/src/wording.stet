@@ -2,7 +2,7 @@
 import locale
 import time { YearMonth }
 import ../../share/details { Deal }
-import ../../share/figures { Money }
+import ../../share/figures { Money, QuotedCharge }
 import ../../src/account { Me }
 import ../../src/shipments { SharingLimit }
 
@@ -27,6 +27,10 @@ pub fn profit_or_loss(me: Me, profit: Money) -> Text {
   } else {
     "Shared profit of {money(me, profit)}"
   }
+}
+
+pub fn quote_text(me: Me, charges: [QuotedCharge]) -> Text {
+  charges.map(charge => "{charge.name}: {money(me, charge.quoted)}").join(" · ")
 }
 
 // This ends the question for accepting a quote or a requote.
