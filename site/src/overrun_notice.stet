@@ -1,10 +1,9 @@
 // Says who bears an office's overrun. Its author can ask to share it, and the other office answers.
 import calls
-import widgets/dialog
 import ../../src/account { Me }
 import ../../src/overruns { Overrun }
 import ../../src/shipments { SideFile }
-import ./reason_dialog { ReasonDialog }
+import ./answering { ReasonDialog, confirmed, reason_form }
 import ./wording { money, their_name }
 
 pub view OverrunNotice(me: Me, side: SideFile) {
@@ -44,17 +43,15 @@ pub view OverrunNotice(me: Me, side: SideFile) {
 view AskButton(me: Me, overrun: Overrun) {
   live decision = calls.deciding_on(overrun)
   live label = "Ask {their_name(me)} to share {money(me, overrun.unshared)}"
-  var is_asking = false
+  live asking = reason_form()
 
-  <button on.click={@is_asking = true}>{@label}</button>
-  if @is_asking {
-    <ReasonDialog
-      title={@label}
-      question="Why did it cost more than you quoted?"
-      on.send={await Server.overruns.ask(@decision.seen, value)}
-      on.close={@is_asking = false}
-    />
-  }
+  <button on.click={@asking.open()}>{@label}</button>
+  <ReasonDialog
+    asking={@asking}
+    title={@label}
+    question="Why did it cost more than you quoted?"
+    on.send={await Server.overruns.ask(@decision.seen, value)}
+  />
 }
 
 // If the amount changes on the screen, `deciding_on` stops the next press, so that nobody agrees to
@@ -62,29 +59,26 @@ view AskButton(me: Me, overrun: Overrun) {
 view AnswerButtons(me: Me, overrun: Overrun, is_asked: Bool) {
   live decision = calls.deciding_on(overrun)
   live amount = money(me, overrun.unshared)
-  var is_declining = false
+  live declining = reason_form()
 
   fn agree() {
-    // The question's words don't follow the screen behind it, so what's sent mustn't either.
-    asked_about = @decision.seen
-    is_sure = await dialog.confirm(
+    seen = await confirmed(
+      @decision.seen,
       "Share {@amount} of {their_name(me)}'s overrun?",
-      detail: "Your office will bear half of it, and you can't take this back. If the overrun grows, the extra stays with {their_name(me)}.",
+      "Your office will bear half of it, and you can't take this back. If the overrun grows, the extra stays with {their_name(me)}.",
       accept: "Share it",
-    )
-    if is_sure { await Server.overruns.agree(asked_about) }
+    ) else return
+    await Server.overruns.agree(seen)
   }
 
   <div class="row">
-    if is_asked { <button on.click={@is_declining = true}>"Decline"</button> }
+    if is_asked { <button on.click={@declining.open()}>"Decline"</button> }
     <button class.primary={is_asked} on.click={await agree()}>"Agree to share {@amount}"</button>
   </div>
-  if @is_declining {
-    <ReasonDialog
-      title="Decline to share {@amount}"
-      question="Why should it stay with {their_name(me)}?"
-      on.send={await Server.overruns.decline(@decision.seen, value)}
-      on.close={@is_declining = false}
-    />
-  }
+  <ReasonDialog
+    asking={@declining}
+    title="Decline to share {@amount}"
+    question="Why should it stay with {their_name(me)}?"
+    on.send={await Server.overruns.decline(@decision.seen, value)}
+  />
 }

@@ -1,13 +1,12 @@
 // A change to the booking that's waiting. The other office answers it, or its author withdraws it.
 import calls
-import widgets/dialog
 import ../../src/account { Me }
 import ../../src/proposals { ProposalFile }
 import ../../src/quotes { Quote }
 import ../../src/requotes
 import ../../src/shipments { SideFile }
+import ./answering { ReasonDialog, confirmed, reason_form }
 import ./change_wording { aim_of, changed_values }
-import ./reason_dialog { ReasonDialog }
 import ./requote_dialog { RequoteDialog }
 import ./wording { money, our_name, their_name }
 
@@ -18,24 +17,22 @@ pub view ProposalNotice(me: Me, file: ProposalFile, is_ours: Bool, side: SideFil
   live values = changed_values(file.booking, file.proposal.change)
   live author = if is_ours { our_name(me) } else { their_name(me) }
   live may_price = side.has_quoted and file.proposal.change is :new_details(_)
-  var is_declining = false
+  live declining = reason_form()
   var is_pricing = false
 
   fn accept() {
-    // The question's words don't follow the screen behind it, so what's sent mustn't either.
-    asked_about = @decision.seen
-    is_sure = await dialog.confirm(
+    seen = await confirmed(
+      @decision.seen,
       "Agree to {@aim}?",
-      detail: if file.proposal.change is :cancellation {
+      if file.proposal.change is :cancellation {
         "It won't be on any statement. Either office can restore it."
       } else if file.price is some(price) {
         "{@values.join("; ")}. This gives up your new price of {money(me, price)}, so your quote stays as it is."
       } else {
         "{@values.join("; ")}. Your figures stay as they are, and so does your quote."
       },
-      accept: "Accept it",
-    )
-    if is_sure { await Server.proposals.accept(asked_about) }
+    ) else return
+    await Server.proposals.accept(seen)
   }
 
   <section class="notice proposal" aria-label="Proposal">
@@ -58,7 +55,7 @@ pub view ProposalNotice(me: Me, file: ProposalFile, is_ours: Bool, side: SideFil
       </button>
     } else {
       <div class="row">
-        <button on.click={@is_declining = true}>"Decline the proposal"</button>
+        <button on.click={@declining.open()}>"Decline the proposal"</button>
         if @may_price {
           <button on.click={@is_pricing = true}>"Name a new price"</button>
         }
@@ -68,14 +65,12 @@ pub view ProposalNotice(me: Me, file: ProposalFile, is_ours: Bool, side: SideFil
       </div>
     }
   </section>
-  if @is_declining {
-    <ReasonDialog
-      title="Decline to {@aim}"
-      question="Why should it stay as it is?"
-      on.send={await Server.proposals.decline(@decision.seen, value)}
-      on.close={@is_declining = false}
-    />
-  }
+  <ReasonDialog
+    asking={@declining}
+    title="Decline to {@aim}"
+    question="Why should it stay as it is?"
+    on.send={await Server.proposals.decline(@decision.seen, value)}
+  />
   if @is_pricing {
     <Pricing me={me} file={file} quote={side.quote} on.close={@is_pricing = false}/>
   }

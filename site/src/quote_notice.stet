@@ -1,12 +1,11 @@
 // A quote that hasn't been accepted. The other office answers it here.
 import calls
 import locale
-import widgets/dialog
 import ../../share/figures { total_of }
 import ../../src/account { Me }
 import ../../src/quotes { Quote }
 import ../../src/shipments { OpenQuote, SharingLimit }
-import ./reason_dialog { ReasonDialog }
+import ./answering { ReasonDialog, confirmed, reason_form }
 import ./wording { deal_text, limit_text, money, quote_text, their_name }
 
 pub view QuoteNotice(me: Me, quote: Quote, open: OpenQuote, limit: SharingLimit) {
@@ -38,31 +37,27 @@ pub view QuoteNotice(me: Me, quote: Quote, open: OpenQuote, limit: SharingLimit)
 view AnswerButtons(me: Me, quote: Quote, limit: SharingLimit, is_waiting: Bool) {
   live decision = calls.deciding_on(quote)
   live amount = money(me, total_of(quote.charges))
-  var is_declining = false
+  live declining = reason_form()
 
   fn accept() {
-    // The question's words don't follow the screen behind it, so what's sent mustn't either.
-    (asked_about, named) = (@decision.seen, limit.total)
-    is_sure = await dialog.confirm(
+    (seen, most_shared) = await confirmed(
+      (@decision.seen, limit.total),
       "Accept {their_name(me)}'s quote of {@amount}?",
-      detail: "It's for {deal_text(quote.deal)}. {limit_text(me, limit)}",
-      accept: "Accept it",
-    )
-    if is_sure { await Server.quotes.accept(asked_about, named) }
+      "It's for {deal_text(quote.deal)}. {limit_text(me, limit)}",
+    ) else return
+    await Server.quotes.accept(seen, most_shared)
   }
 
   <div class="row">
     if is_waiting {
-      <button on.click={@is_declining = true}>"Decline the quote"</button>
+      <button on.click={@declining.open()}>"Decline the quote"</button>
     }
     <button class.primary={is_waiting} on.click={await accept()}>"Accept the quote"</button>
   </div>
-  if @is_declining {
-    <ReasonDialog
-      title="Decline the quote of {@amount}"
-      question="What's wrong with this quote?"
-      on.send={await Server.quotes.decline(@decision.seen, value)}
-      on.close={@is_declining = false}
-    />
-  }
+  <ReasonDialog
+    asking={@declining}
+    title="Decline the quote of {@amount}"
+    question="What's wrong with this quote?"
+    on.send={await Server.quotes.decline(@decision.seen, value)}
+  />
 }

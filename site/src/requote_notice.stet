@@ -3,15 +3,14 @@
 import calls
 import fields
 import extra/data_table
-import widgets/dialog
 import ../../share/details { Details }
 import ../../share/figures { Money, total_of }
 import ../../src/account { Me }
 import ../../src/requotes { RequoteFile }
 import ../../src/shipments { SharingLimit }
+import ./answering { ReasonDialog, confirmed, reason_form }
 import ./change_wording { changed_values }
 import ./marks { Figure }
-import ./reason_dialog { ReasonDialog }
 import ./wording { deal_text, limit_text, money, their_name }
 
 pub view RequoteNotice(me: Me, file: RequoteFile, limit: SharingLimit, booking: Details) {
@@ -27,17 +26,15 @@ pub view RequoteNotice(me: Me, file: RequoteFile, limit: SharingLimit, booking: 
     "It's for {deal_text(file.quote.deal)}."
   }
 
-  var is_declining = false
+  live declining = reason_form()
 
   fn accept() {
-    // The question's words don't follow the screen behind it, so what's sent mustn't either.
-    (asked_about, named) = (@decision.seen, limit.total)
-    is_sure = await dialog.confirm(
+    (seen, most_shared) = await confirmed(
+      (@decision.seen, limit.total),
       "Accept {@author}'s requote of {@amount}?",
-      detail: "{@subject} {limit_text(me, limit)}",
-      accept: "Accept it",
-    )
-    if is_sure { await Server.requotes.accept(asked_about, named) }
+      "{@subject} {limit_text(me, limit)}",
+    ) else return
+    await Server.requotes.accept(seen, most_shared)
   }
 
   <section class="notice requote" aria-label="{@author}'s requote">
@@ -60,19 +57,17 @@ pub view RequoteNotice(me: Me, file: RequoteFile, limit: SharingLimit, booking: 
       </button>
     } else {
       <div class="row">
-        <button on.click={@is_declining = true}>"Decline the requote"</button>
+        <button on.click={@declining.open()}>"Decline the requote"</button>
         <button class="primary" on.click={await accept()}>"Accept the requote"</button>
       </div>
     }
   </section>
-  if @is_declining {
-    <ReasonDialog
-      title="Decline the requote of {@amount}"
-      question="Why should the quote stay as it is?"
-      on.send={await Server.requotes.decline(@decision.seen, value)}
-      on.close={@is_declining = false}
-    />
-  }
+  <ReasonDialog
+    asking={@declining}
+    title="Decline the requote of {@amount}"
+    question="Why should the quote stay as it is?"
+    on.send={await Server.requotes.decline(@decision.seen, value)}
+  />
 }
 
 // `was` is none for a charge that the requote adds.
