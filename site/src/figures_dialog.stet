@@ -1,12 +1,12 @@
 // The form in which an office enters what it quoted, paid and collected.
 import editing { Draft }
-import icons { Icon }
 import widgets/dialog
 import ../../share/details { Deal, deal_changed }
-import ../../share/figures { Charge, Figures, max_charges }
+import ../../share/figures { Figures }
 import ../../src/account { Me }
 import ../../src/shipments { SideFile }
 import ../../src/sides
+import ./charge_rows { ChargeAmount, ChargeHeadings, ChargeRow, ChargeRows }
 import ./layout { Field }
 import ./wording { deal_text, money, our_name, their_name }
 
@@ -22,11 +22,6 @@ pub view FiguresDialog(me: Me, id: Text, side: SideFile, on.close) {
     file = await Server.shipments.get(id)
     @former_deal = @deal
     @deal = file.details.deal()
-  }
-
-  fn add_charge() {
-    @draft.charges.add().id.set(Random.below(1 << 50))
-    Window.focus("charge-{@draft.charges.size}")
   }
 
   // A slip, or an Enter after the first charge, would otherwise fix the quote too low for good.
@@ -74,23 +69,34 @@ pub view FiguresDialog(me: Me, id: Text, side: SideFile, on.close) {
       if side.requote is not none {
         <p class="muted">"Any edit of the charges, but for what was paid, ends your requote."</p>
       }
-      <div class="charge-rows">
-        if @draft.charges.size > 0 {
-          <div class="charge-row charge-headings" aria-hidden="true">
-            <span>"Charge"</span><span>"Quoted"</span><span>"Paid"</span>
-          </div>
-        }
+      <ChargeRows count={@draft.charges.size} on.add={@draft.charges.add().id.set(value)}>
+        if @draft.charges.size > 0 { <ChargeHeadings first_amount="Quoted" second_amount="Paid"/> }
         for i, _charge in @draft.charges {
-          <ChargeFields
+          <ChargeRow
             number={i + 1}
-            charge={edit @draft.charges[i]}
+            name={edit @draft.charges[i].name}
             on.remove={_ = @draft.charges.remove(i)}
-          />
+          >
+            <ChargeAmount caption="Quoted">
+              <input
+                aria-label="Quoted {i + 1}"
+                placeholder="Quoted"
+                inputmode="decimal"
+                value={edit @draft.charges[i].quoted}
+                required
+              />
+            </ChargeAmount>
+            <ChargeAmount caption="Paid">
+              <input
+                aria-label="Paid {i + 1}"
+                placeholder="Not paid yet"
+                inputmode="decimal"
+                value={edit @draft.charges[i].paid}
+              />
+            </ChargeAmount>
+          </ChargeRow>
         }
-        <button type="button" disabled={@draft.charges.size >= max_charges} on.click={add_charge()}>
-          <Icon name={icons.plus}/>"Add a charge"
-        </button>
-      </div>
+      </ChargeRows>
       <div class="pairs">
         <Field
           label="Collected from the customer"
@@ -111,47 +117,6 @@ pub view FiguresDialog(me: Me, id: Text, side: SideFile, on.close) {
       </footer>
     </form>
   </dialog.AlertDialog>
-}
-
-view ChargeFields(number: Int, edit charge: Draft<Charge>, on.remove) {
-  <div class="charge-row">
-    <div>
-      <input
-        id="charge-{number}"
-        aria-label="Charge {number}"
-        placeholder="Such as trucking"
-        value={edit @charge.name}
-        required
-      />
-    </div>
-    <div>
-      <span class="charge-caption" aria-hidden="true">"Quoted"</span>
-      <input
-        aria-label="Quoted {number}"
-        placeholder="Quoted"
-        inputmode="decimal"
-        value={edit @charge.quoted}
-        required
-      />
-    </div>
-    <div>
-      <span class="charge-caption" aria-hidden="true">"Paid"</span>
-      <input
-        aria-label="Paid {number}"
-        placeholder="Not paid yet"
-        inputmode="decimal"
-        value={edit @charge.paid}
-      />
-    </div>
-    <button
-      type="button"
-      class="ghost icon"
-      aria-label="Remove charge {number}"
-      on.click={on.remove()}
-    >
-      <Icon name={icons.x}/>
-    </button>
-  </div>
 }
 
 view Preview(me: Me, typed: Figures) {

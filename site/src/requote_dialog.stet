@@ -1,10 +1,10 @@
 // The form in which an office asks for a higher quote.
 import editing { Draft }
-import icons { Icon }
 import widgets/dialog
-import ../../share/figures { NewQuote, QuotedCharge, max_charges, total_of }
+import ../../share/figures { NewQuote, QuotedCharge, total_of }
 import ../../share/reason { Reason }
 import ../../src/account { Me }
+import ./charge_rows { ChargeAmount, ChargeHeadings, ChargeRow, ChargeRows }
 import ./marks { Figure }
 import ./wording { money, their_name }
 
@@ -21,11 +21,6 @@ pub view RequoteDialog(
   // allow(unchecked-edit): A requote saves over nothing, and is refused if the quote has changed.
   var draft = Draft.of(NewQuote { charges })
 
-  fn add_charge() {
-    @draft.charges.add().id.set(Random.below(1 << 50))
-    Window.focus("charge-{@draft.charges.size}")
-  }
-
   fn send(wanted: NewQuote, reason: Reason) {
     await on.send((wanted, reason))
     await on.close()
@@ -38,23 +33,31 @@ pub view RequoteDialog(
       <p class="muted">
         "The new total has to be higher. Nothing changes until {their_name(me)} accepts it. This replaces any requote of yours that's waiting."
       </p>
-      <div class="charge-rows">
-        <div class="charge-row charge-headings" aria-hidden="true">
-          <span>"Charge"</span><span>"Old quote"</span><span>"New quote"</span>
-        </div>
+      <ChargeRows count={@draft.charges.size} on.add={@draft.charges.add().id.set(value)}>
+        <ChargeHeadings first_amount="Old quote" second_amount="New quote"/>
         for i, charge in @draft.charges {
-          <ChargeFields
-            me={me}
+          // This is none for a charge that the requote adds.
+          was = charges.first_where(quoted => charge.id.value() == quoted.id)
+          <ChargeRow
             number={i + 1}
-            was={charges.first_where(was => charge.id.value() == was.id)}
-            charge={edit @draft.charges[i]}
+            name={edit @draft.charges[i].name}
+            is_fixed={was is not none}
             on.remove={_ = @draft.charges.remove(i)}
-          />
+          >
+            <ChargeAmount caption="Old quote">
+              <span class="old-quote"><Figure me={me} amount={was?.quoted}/></span>
+            </ChargeAmount>
+            <ChargeAmount caption="New quote">
+              <input
+                aria-label="New quote {i + 1}"
+                inputmode="decimal"
+                value={edit @draft.charges[i].quoted}
+                required
+              />
+            </ChargeAmount>
+          </ChargeRow>
         }
-        <button type="button" disabled={@draft.charges.size >= max_charges} on.click={add_charge()}>
-          <Icon name={icons.plus}/>"Add a charge"
-        </button>
-      </div>
+      </ChargeRows>
       <div>
         <label>
           "Why has the price gone up?" <textarea name="reason" rows="2" required></textarea>
@@ -72,49 +75,4 @@ pub view RequoteDialog(
       </footer>
     </form>
   </dialog.AlertDialog>
-}
-
-// `was` is none for a charge that the requote adds. Only those can be named or removed.
-view ChargeFields(
-  me: Me,
-  number: Int,
-  was: QuotedCharge?,
-  edit charge: Draft<QuotedCharge>,
-  on.remove,
-) {
-  <div class="charge-row">
-    <div>
-      <input
-        id="charge-{number}"
-        aria-label="Charge {number}"
-        placeholder="Such as trucking"
-        value={edit @charge.name}
-        readonly={was is not none}
-        required
-      />
-    </div>
-    <div>
-      <span class="charge-caption" aria-hidden="true">"Old quote"</span>
-      <span class="old-quote"><Figure me={me} amount={was?.quoted}/></span>
-    </div>
-    <div>
-      <span class="charge-caption" aria-hidden="true">"New quote"</span>
-      <input
-        aria-label="New quote {number}"
-        inputmode="decimal"
-        value={edit @charge.quoted}
-        required
-      />
-    </div>
-    if was is none {
-      <button
-        type="button"
-        class="ghost icon"
-        aria-label="Remove charge {number}"
-        on.click={on.remove()}
-      >
-        <Icon name={icons.x}/>
-      </button>
-    }
-  </div>
 }
