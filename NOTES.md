@@ -59,7 +59,7 @@ None.
 
 ### References and customers
 - A reference is refused if it *reads the same* as another shipment's, whatever its case, the width of its letters and gaps, its kind of dash or its invisible characters. So are two such names for the offices. Letters of different alphabets count as different, even if they look alike. A shipment can go back to a reference that it still holds.
-- A rename needs no consent, and covers open, settled and canceled shipments whose customer reads the same. The new name is saved as typed, and may be one that other shipments have. The screen says how many were renamed, and lists those that only a waiting proposal held back.
+- A rename needs no consent, and covers open, settled and canceled shipments whose customer reads the same. The new name is saved as typed, and may be one that other shipments have. One that has exactly that name already is left alone. The screen says how many were renamed, and lists those that only a waiting proposal held back.
 
 ### Changing and canceling a booking
 - Either office can book a shipment. An edit of its mode, origin, destination or month is a *proposal* once the other office has quoted, collected anything or accepted the booking office's quote, and the whole edit waits. The other office accepts it, or declines with a reason. If the change is no longer allowed, as when money has moved or the reference has been taken, accepting is refused and it goes on waiting.

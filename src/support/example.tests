@@ -1,5 +1,5 @@
-// One shipment, at each stage that a scene starts from. Ann books it, quotes and pays 400,
-// and collects 3,000. Wei quotes 2,000, so it makes 600 as quoted, and her office owes his 2,300.
+// One shipment, at each stage that a scene starts from. Ann books it, quotes and pays 400, and
+// collects 3,000. Wei quotes 2,000, so it makes 600 as quoted, and her office owes his 2,300.
 //
 //                          Ann's side            Wei's side
 //   book_partner_quoted    blank                 quoted
